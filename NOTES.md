@@ -1,0 +1,42 @@
+# Notes
+
+## Open questions
+
+The brief is silent on these. Each has the answer that the app gives today.
+
+- **Who gets a pot that two people want?** Whoever has been ready for it longest. In a tie, the chore that the organizer listed first.
+- **Can someone walk away from a simmering pot?** No. A chore takes its person and its equipment for all of its minutes.
+- **Is the best attempt still the best once the chores change?** No. An attempt counts only while the minutes, equipment and earlier chores are as they were when it was played. Renaming changes nothing, and neither does a relative joining or leaving.
+- **What if a relative claims chores and goes quiet?** The organizer may put their chores back up for grabs, but may never add to their list or reorder it.
+
+## Rules that always hold
+
+Who may see and do what:
+
+- A visitor can only create an account, sign in or reset a password.
+- Anyone who is signed in can start a canning day, and is then its organizer.
+- Nobody is in a day unless they started it or joined it themselves, by its current link.
+- Only the people in a day can see it. That goes for the site's staff and admins too, who only look after accounts. Someone who has the link sees the day's title, date, organizer and head count.
+- Only the organizer changes a day's details, chores and equipment, sees or replaces its link, removes someone else, or deletes the day.
+- Everyone in a day, the organizer included, can see every list, claim chores and play the lists.
+
+The lists:
+
+- A chore is never on two lists, and nobody can take one that's on someone else's.
+- Only you can add to your list or reorder it.
+- A list holds only chores that exist, and belongs to someone who is in the day.
+- A chore never needs equipment or an earlier chore that doesn't exist, and never has to come after itself.
+
+Playing:
+
+- The lists are played only when every chore belongs to someone.
+- No person does two jobs at once, and no pot, burner or other piece of equipment does either.
+- Everyone follows their list in order. No chore starts before its earlier chores are done, or without its equipment.
+- Nobody stands idle when their next chore could start.
+- If people end up waiting on each other in a circle, everyone in it is named, and the attempt has no finishing time.
+- The chain of waits runs from the first minute to the last, with no gap.
+- An attempt never changes once it's been played.
+
+## Other rules
+
+- A chore takes one of each kind of equipment that it needs, all at the same moment. Nobody holds a pot while they wait for a burner.
