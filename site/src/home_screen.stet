@@ -1,0 +1,61 @@
+// The first screen lists someone's canning days, and lets them start another.
+import icons { Icon }
+import widgets/dialog
+import ../../src/account
+import ../../src/days { Summary }
+import ./layout { Field, Shell }
+import ./words
+
+view Home() at "/" in Shell {
+  live my_days = await Server.days.mine()
+  live name = await Server.account.my_name()
+  var is_starting = false
+
+  <header>
+    <h1>"Your canning days"</h1>
+    <button class="primary" on.click={@is_starting = true}>
+      <Icon name={icons.plus}/>"Organize a day"
+    </button>
+  </header>
+  if @my_days.is_empty() {
+    <p class="empty">
+      "Nothing is on the boil yet. Organize a day, or ask your organizer for their link."
+    </p>
+  }
+  <ul class="days">
+    for day in @my_days { <DayCard day={day}/> }
+  </ul>
+  if @is_starting {
+    <NewDayDialog my_name={@name} on.close={@is_starting = false}/>
+  }
+}
+
+view DayCard(day: Summary) {
+  <li class="card stack">
+    <h2>{day.details.title}</h2>
+    <p class="muted">{words.when(day.details.date, day.details.starts)}</p>
+  </li>
+}
+
+view NewDayDialog(my_name: Str, on.close) {
+  <dialog.Dialog aria-label="A new canning day" on.close={on.close()}>
+    <h2>"A new canning day"</h2>
+    <form
+      on.submit={
+        _ = await Server.days.start(form)
+        on.close()
+      }
+    >
+      <Field label="Title" name="title" required placeholder="Passata at Nonna's"/>
+      <div class="pair">
+        <Field label="Date, if you have one" name="date" type="date"/>
+        <Field label="Work starts at" name="starts" type="time" value="08:00" required/>
+      </div>
+      <Field label="What the family calls you" name="name" value={my_name} required/>
+      <footer>
+        <button type="button" on.click={on.close()}>"Cancel"</button>
+        <button class="primary">"Start the day"</button>
+      </footer>
+    </form>
+  </dialog.Dialog>
+}

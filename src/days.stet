@@ -1,0 +1,39 @@
+// Starting a canning day, and listing the ones that someone is in.
+import server/backend { Tx, User }
+import server/private_rows { Private }
+import ./access
+import ./access { Viewer }
+import ./state { Day, Nickname, Seat, State }
+
+pub type Details = state.Details
+
+// How someone is drawn.
+pub data Face { name: Text, color: Int }
+
+pub data Summary { key id: Text, details: Details, is_organizer: Bool, family: List<Face> }
+
+fn summarize(db: State, viewer: Viewer) -> Summary {
+  Summary {
+    id: viewer.day_id,
+    details: viewer.day(db).details,
+    is_organizer: viewer.seat.is_organizer,
+    family: viewer.seats(db).map(((_, seat)) => Face { name: seat.name, color: seat.color }),
+  }
+}
+
+export query mine(user: User, db: State) -> List<Summary> {
+  access.viewers(db, user).map(viewer => summarize(db, viewer))
+}
+
+export mutation start(
+  user: User,
+  edit db: State,
+  edit tx: Tx,
+  details: Details,
+  name: Nickname,
+) -> Text {
+  id = tx.new_id()
+  db.days.insert(id, Private(id, Day { details }))
+  db.seats.insert((id, user.id), Seat { name, color: 0, is_organizer: true })
+  id
+}
