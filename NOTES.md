@@ -40,3 +40,7 @@ Playing:
 ## Other rules
 
 - A chore takes one of each kind of equipment that it needs, all at the same moment. Nobody holds a pot while they wait for a burner.
+- A day has at most 12 people, and no two of them go by the same name, so a circle's names are never ambiguous.
+- Removing someone replaces the day's link, so that they can't walk back in. Someone who leaves by themselves can come back.
+- The organizer can't leave their own day. They can delete it.
+- A day's date is only a label. Everything still works once it has passed.

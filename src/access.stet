@@ -3,7 +3,7 @@
 import calls
 import server/backend { User }
 import server/private_rows { Reader }
-import ./state { Day, Seat, State }
+import ./state { Day, Details, Seat, State }
 
 // Someone who is in a day. Only this module can make one, so an export can't skip the check.
 pub check Viewer {
@@ -35,8 +35,37 @@ pub fn Viewer.day(self, db: State) -> Day {
   stored.read(@reader) else fail calls.not_found(no_such_day)
 }
 
-// Everyone in the day, with their user ids. The organizer comes first.
-pub fn Viewer.seats(self, db: State) -> List<(Text, Seat)> {
-  seats = db.seats.all().under(@day_id).map(row => (copy row.key().1, row.value()))
+pub fn Viewer.seats(self, db: State) -> List<(Text, Seat)> { seats_in(db, @day_id) }
+
+// Everyone in a day, with their user ids. The organizer comes first.
+fn seats_in(db: State, day_id: Str) -> List<(Text, Seat)> {
+  seats = db.seats.all().under(day_id).map(row => (copy row.key().1, row.value()))
   seats.sorted_by(((_, seat)) => seat.color)
+}
+
+// ## The organizer
+
+pub fn organizer(db: State, user: User, day_id: Str) -> Viewer {
+  claim succeeds == (db.seats.get((day_id, user.id))?.is_organizer == true)
+
+  found = viewer(db, user, day_id)
+  if not found.seat.is_organizer { fail calls.forbidden("Only the organizer can do that.") }
+  found
+}
+
+pub fn Viewer.invitation(self, db: State) -> Text? {
+  claim if succeeds and result is not none { @seat.is_organizer }
+
+  if @seat.is_organizer { @day(db).invitation } else { none }
+}
+
+// ## Someone who has the link
+
+pub data Invitation { day_id: Text, details: Details, seats: List<(Text, Seat)> }
+
+pub fn invitation(db: State, code: Str) -> Invitation {
+  expired = calls.not_found("That link doesn't work any more. Ask the organizer for a new one.")
+  (day_id, stored) = db.days.find(it => it.invitation, state.invitation_key(code)) else fail expired
+  day = stored.read(private_rows.read_as(day_id)) else fail expired
+  Invitation { day_id, details: day.details, seats: seats_in(db, day_id) }
 }

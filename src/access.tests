@@ -3,6 +3,7 @@ import server/scenarios { anonymous }
 import server/two_worlds
 import ./account { joined, signed_in }
 import ./days { start_day }
+import ./family { bring, id_of, link_of }
 import ./main { play }
 import ./people { invited }
 
@@ -13,6 +14,8 @@ test "each route keeps users apart" with scenarios {
   access_test.run(play, set_up_users, [
     :shared("/_calls/account/join"),
     :shared("/_calls/reset/*"),
+    // A link works for whoever has it.
+    :shared_input("/_calls/family/invitation /_calls/family/join", "code"),
   ])
 }
 
@@ -38,20 +41,33 @@ const only_for_admins = """
   /_calls/people/set_disabled
   """
 
-// This is called for each of two users, on one server. If the test can't make an export work, it
-// prints a line to add here, and a release waits for that.
+const only_for_organizers = """
+  /_calls/days/update /_calls/days/delete /_calls/family/remove /_calls/family/replace_link
+  """
+
+// This is called for each of two families, on one server.
 fn set_up_users(name: Str) -> Customer {
-  (user, signed_out, admin) = (joined(name), joined("old-{name}"), signed_in("admin"))
+  (organizer, signed_out, admin) = (joined(name), joined("old-{name}"), signed_in("admin"))
   expect signed_out.post("/_calls/sign_out", "").status() == 204
   ((clerk, _), (leaver, leaver_id)) =
     (invited("clerk-{name}", :staff), invited("left-{name}", :staff))
-  _ = start_day(user, title: "{name}'s day", name: name)
-  _ = start_day(leaver, title: "left-{name}'s day", name: name)
+
+  day = start_day(organizer, title: "{name}'s day", name: name)
+  (cousin, guest) = (bring(organizer, day, "cousin-{name}"), bring(organizer, day, "guest-{name}"))
+  _ = leaver.send(Server.family.join(link_of(organizer, day), "left-{name}"))
+  removing_guest = Server.family.remove(day, id_of(organizer, day, "guest-{name}"))
   Customer {
-    people: [user],
-    staff: [copy admin, copy clerk],  // They may see every user's data.
+    people: [copy organizer, copy cousin],
+    staff: [copy admin, copy clerk],
     staff_only: ["/_calls/people/*"],
-    refused: [(signed_out, "/_calls/account/my_name"), (clerk, only_for_admins)],
-    leavers: [(leaver, admin.new_call(Server.people.set_disabled(leaver_id, true)))],
+    refused: [
+      (signed_out, "/_calls/account/my_name"),
+      (clerk, only_for_admins),
+      (cousin, only_for_organizers),
+    ],
+    leavers: [
+      (leaver, admin.new_call(Server.people.set_disabled(leaver_id, true))),
+      (guest, organizer.new_call(removing_guest)),
+    ],
   }
 }

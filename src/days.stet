@@ -1,4 +1,5 @@
-// Starting a canning day, and listing the ones that someone is in.
+// Starting, listing, changing and deleting canning days.
+import calls { Edit }
 import server/backend { Tx, User }
 import server/private_rows { Private }
 import ./access
@@ -25,6 +26,10 @@ export query mine(user: User, db: State) -> List<Summary> {
   access.viewers(db, user).map(viewer => summarize(db, viewer))
 }
 
+export query one(user: User, db: State, day_id: Text) -> Summary {
+  summarize(db, access.viewer(db, user, day_id))
+}
+
 export mutation start(
   user: User,
   edit db: State,
@@ -33,7 +38,20 @@ export mutation start(
   name: Nickname,
 ) -> Text {
   id = tx.new_id()
-  db.days.insert(id, Private(id, Day { details }))
+  db.days.insert(id, Private(id, Day { details, invitation: tx.new_id() }))
   db.seats.insert((id, user.id), Seat { name, color: 0, is_organizer: true })
   id
+}
+
+export mutation update(user: User, edit db: State, day_id: Text, change: Edit<Details>) -> Details {
+  day = access.organizer(db, user, day_id).day(db)
+  details = change.over(day.details)
+  db.days.put(day_id, Private(day_id, Day { ..day, details }))
+  details
+}
+
+export mutation delete(user: User, edit db: State, day_id: Text) {
+  _ = access.organizer(db, user, day_id)
+  for key in db.seats.all().under(day_id).keys() { db.seats.remove(key) }
+  db.days.remove(day_id)
 }

@@ -2,6 +2,7 @@ import test_tabs { css }
 import time
 import server/scenarios { TestClient, anonymous }
 import ./account { joined }
+import ./family { gather }
 import ./main { play }
 
 // Work starts at 8:00 in every test.
@@ -40,5 +41,19 @@ test "a day is started once, even if the call is repeated after a restart" with 
     expect start_day(same_call) == first
     _ = start_day(ann, title: "Pelati")
     expect ann.send(Server.days.mine()).map(day => Text(day.details.title)) == ["Pelati", "Passata"]
+  })
+}
+
+test "only the organizer changes or deletes a day" with scenarios {
+  play(() => {
+    (day, ann, bo, _) = gather()
+    renaming = Server.days.update(day, Edit.of(details_of("Passata"), details_of("Sugo")))
+    expect bo.send(renaming) fails e and e.message == "Only the organizer can do that."
+    expect bo.send(Server.days.delete(day)) fails e and e.kind is :forbidden
+    _ = ann.send(renaming)
+    expect bo.send(Server.days.one(day)).details.title == "Sugo"
+    ann.send(Server.days.delete(day))
+    expect bo.send(Server.days.mine()).is_empty()
+    expect bo.send(Server.days.one(day)) fails e and e.kind is :not_found
   })
 }

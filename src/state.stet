@@ -1,5 +1,7 @@
 // What the server saves, and the rules that it follows. Rows are held in memory, and each change is
 // synced to a log on disk before the reply is sent.
+import codec
+import sha256
 import time
 import server/members
 import server/private_rows { Private }
@@ -19,7 +21,22 @@ pub type Nickname = Text
 
 pub data Details { title: Title, date: time.Date?, starts: time.TimeOfDay }
 
-pub data Day { details: Details }
+// `invitation` is the secret part of the link that relatives join by.
+pub data Day { details: Details, invitation: Text }
+
+pub data DayIndexes { invitation: store.Index<Text> }
+
+pub DayIndexes is store.Indexes<Text, Private<Day>> {
+  fn add_keys(edit self, _id: Text, stored: Private<Day>) {
+    @invitation.add_unique(invitation_key(stored.read_for_index(@invitation).invitation))
+  }
+}
+
+// An index's keys aren't private, so it holds only a hash of each invitation.
+pub fn invitation_key(invitation: Str) -> Text { codec.hex(sha256.sha256(invitation)) }
+
+// There's a color for each of them.
+pub const max_relatives = 12
 
 // Someone's place in a day. `name` is what this family calls them, and `color` tells their chores
 // from the others'.
@@ -35,7 +52,7 @@ pub SeatIndexes is store.Indexes<(Text, Text), Seat> {
 pub type State {
   // By user id. Show these to others, and not email addresses.
   pub names: store.Table<Text, UserName> = store.Table(),
-  pub days: store.Table<Text, Private<Day>> = store.Table(),
+  pub days: store.Table<Text, Private<Day>, store.InMemory, DayIndexes> = store.Table(),
 
   // By day and user.
   pub seats: store.Table<(Text, Text), Seat, store.InMemory, SeatIndexes> = store.Table(),

@@ -3,7 +3,7 @@
 
 fn day_called(title: Title) -> Private<Day> {
   starts = time.TimeOfDay.from_ms_since_midnight(0)
-  Private("day", Day { details: Details { title, date: none, starts } })
+  Private("day", Day { details: Details { title, date: none, starts }, invitation: "secret" })
 }
 
 fn seat(edit db: State, user_id: Str, is_organizer: Bool = false) {

@@ -1,0 +1,114 @@
+// Who is in a day, and how they join and leave it.
+import calls { Edit }
+import unicode
+import server/backend { Tx, User }
+import server/private_rows { Private }
+import ./access
+import ./access { Viewer }
+import ./state { Day, Details, max_relatives, Seat, State }
+
+pub type Nickname = state.Nickname
+
+pub data Relative { key id: Text, name: Nickname, color: Int, is_organizer: Bool, is_me: Bool }
+
+// Only the organizer gets the `invitation`.
+pub data Family { relatives: List<Relative>, invitation: Text? }
+
+// What someone sees of a day before they join. They get its id only if they're in it already.
+pub data Welcome { details: Details, organizer: Text, head_count: Int, day_id: Text? }
+
+export query everyone(user: User, db: State, day_id: Text) -> Family {
+  viewer = access.viewer(db, user, day_id)
+  relatives = viewer.seats(db).map(((id, seat)) => Relative {
+    id,
+    name: seat.name,
+    color: seat.color,
+    is_organizer: seat.is_organizer,
+    is_me: id == user.id,
+  })
+
+  Family { relatives, invitation: viewer.invitation(db) }
+}
+
+export query invitation(user: User, db: State, code: Text) -> Welcome {
+  found = access.invitation(db, code)
+  Welcome {
+    details: found.details,
+    organizer: found.seats[0].1.name,
+    head_count: found.seats.size,
+    day_id: if db.seats.has((found.day_id, user.id)) { found.day_id } else { none },
+  }
+}
+
+// Returns the day's id.
+export mutation join(user: User, edit db: State, code: Text, name: Nickname) -> Text {
+  access.Invitation { day_id, seats, .. } = access.invitation(db, code)
+  if db.seats.has((day_id, user.id)) { return day_id }
+
+  color = unused_color(seats)
+    else fail calls.invalid("The courtyard is full. A day has room for {max_relatives} people.")
+  check_name_is_free(seats, user.id, name)
+  db.seats.insert((day_id, user.id), Seat { name, color, is_organizer: false })
+  day_id
+}
+
+fn unused_color(seats: [(Text, Seat)]) -> Int? {
+  for color in 0..max_relatives {
+    if not seats.any(((_, seat)) => seat.color == color) { return color }
+  }
+
+  none
+}
+
+// A circle of waits is reported by name, so no two people in a day may share one.
+fn check_name_is_free(seats: [(Text, Seat)], user_id: Str, name: Str) {
+  for (id, seat) in seats {
+    if id != user_id and unicode.name_key(seat.name) == unicode.name_key(name) {
+      fail calls.invalid("Someone here is already called {seat.name}. Try a nickname.")
+    }
+  }
+}
+
+export mutation rename(
+  user: User,
+  edit db: State,
+  day_id: Text,
+  change: Edit<Nickname>,
+) -> Nickname {
+  viewer = access.viewer(db, user, day_id)
+  name = change.over(viewer.seat.name)
+  check_name_is_free(viewer.seats(db), user.id, name)
+  db.seats.put((day_id, user.id), Seat { ..viewer.seat, name })
+  name
+}
+
+export mutation leave(user: User, edit db: State, day_id: Text) {
+  _ = access.viewer(db, user, day_id)
+  unseat(edit db, day_id, user.id)
+}
+
+// The link is replaced too, or they could walk straight back in.
+export mutation remove(user: User, edit db: State, edit tx: Tx, day_id: Text, relative_id: Text) {
+  organizer = access.organizer(db, user, day_id)
+  unseat(edit db, day_id, relative_id)
+  set_invitation(edit db, organizer, tx.new_id())
+}
+
+export mutation replace_link(user: User, edit db: State, edit tx: Tx, day_id: Text) {
+  organizer = access.organizer(db, user, day_id)
+  set_invitation(edit db, organizer, tx.new_id())
+}
+
+fn unseat(edit db: State, day_id: Str, user_id: Str) {
+  seat = db.seats.get((day_id, user_id)) else fail calls.not_found("They have already left.")
+  if seat.is_organizer {
+    fail calls.invalid("The organizer can't leave, but can delete the day.")
+  }
+
+  db.seats.remove((day_id, user_id))
+}
+
+fn set_invitation(edit db: State, organizer: Viewer, code: Str) {
+  day = Day { ..organizer.day(db), invitation: code }
+  db.days.put(organizer.day_id, Private(organizer.day_id, day))
+}

@@ -1,0 +1,98 @@
+import tasks
+import server/scenarios { TestClient }
+import ./account { joined, signed_in }
+import ./days { start_day }
+import ./main { play }
+
+pub fn link_of(organizer: TestClient, day: Str) -> Text {
+  organizer.send(Server.family.everyone(day)).invitation else panic("an organizer has the link")
+}
+
+pub fn id_of(member: TestClient, day: Str, name: Str) -> Text {
+  relatives = member.send(Server.family.everyone(day)).relatives
+  relatives.first_where(it => it.name == name)?.id else panic("they're in the day")
+}
+
+// Gives someone an account, and has them join the day.
+pub fn bring(organizer: TestClient, day: Str, name: Str) -> TestClient {
+  relative = joined(name.lower_ascii())
+  _ = relative.send(Server.family.join(link_of(organizer, day), name))
+  relative
+}
+
+// Returns a day that has no chores, its organizer Ann, and her relatives Bo and Cy.
+pub fn gather() -> (Text, TestClient, TestClient, TestClient) {
+  ann = joined("ann")
+  day = start_day(ann)
+  (copy day, copy ann, bring(ann, day, "Bo"), bring(ann, day, "Cy"))
+}
+
+fn names(member: TestClient, day: Str) -> List<Text> {
+  member.send(Server.family.everyone(day)).relatives.map(it => Text(it.name))
+}
+
+test "relatives join by the link, once each, and only the organizer sees it" with scenarios {
+  play(() => {
+    (day, ann, bo, _) = gather()
+    _ = each(copy ann, copy bo).send(Server.family.join(link_of(ann, day), "Again"))
+    expect names(bo, day) == ["Ann", "Bo", "Cy"]
+    expect bo.send(Server.family.everyone(day)).invitation is none
+  })
+}
+
+test "a stranger can't see a day or guess their way in, even if they run the site" with scenarios {
+  play(() => {
+    (day, _, _, _) = gather()
+    for stranger in [joined("mal"), signed_in("admin")] {
+      expect stranger.send(Server.family.everyone(day)) fails e and e.kind is :not_found
+      expect stranger.send(Server.family.join(day, "Mal")) fails e and e.kind is :not_found
+      expect stranger.send(Server.family.join("", "Mal")) fails e and e.kind is :not_found
+    }
+  })
+}
+
+test "no two people in a day go by the same name" with scenarios {
+  play(() => {
+    (day, ann, bo, _) = gather()
+    expect joined("di").send(Server.family.join(link_of(ann, day), " bO ")) fails e
+      and e.message == "Someone here is already called Bo. Try a nickname."
+    expect bo.send(Server.family.rename(day, Edit.of("Bo", "CY"))) fails e and e.kind is :invalid
+    _ = bo.send(Server.family.rename(day, Edit.of("Bo", "BO")))
+    expect names(ann, day) == ["Ann", "BO", "Cy"]
+  })
+}
+
+test "someone who leaves can come back, but not someone who is removed" with scenarios {
+  play(() => {
+    (day, ann, bo, _) = gather()
+    joining = Server.family.join(link_of(ann, day), "Bo")
+    bo.send(Server.family.leave(day))
+    expect names(ann, day) == ["Ann", "Cy"]
+    _ = bo.send(joining)
+    ann.send(Server.family.remove(day, id_of(ann, day, "Bo")))
+    expect bo.send(Server.family.everyone(day)) fails e and e.kind is :not_found
+    expect bo.send(joining) fails e and e.message.starts_with("That link doesn't work any more.")
+  })
+}
+
+test "only the organizer removes people or replaces the link, and they can't leave" with scenarios {
+  play(() => {
+    (day, ann, bo, _) = gather()
+    expect bo.send(Server.family.remove(day, id_of(bo, day, "Cy"))) fails e and e.kind is :forbidden
+    expect bo.send(Server.family.replace_link(day)) fails e and e.kind is :forbidden
+    expect ann.send(Server.family.leave(day)) fails e and e.kind is :invalid
+    expect ann.send(Server.family.remove(day, id_of(bo, day, "Ann"))) fails e and e.kind is :invalid
+  })
+}
+
+test "thirteen relatives rush in at once, and eleven fit, each in their own color" with scenarios {
+  play(() => {
+    ann = joined("ann")
+    day = start_day(ann)
+    (link, cousins) = (link_of(ann, day), List.filled_by(13, i => joined("cousin{i}")))
+    replies = tasks.map_index(13, i => cousins[i].post_call(Server.family.join(link, "No. {i}")))
+    expect replies.count(reply => reply.contains("The courtyard is full.")) == 2
+    colors = ann.send(Server.family.everyone(day)).relatives.map(it => it.color)
+    expect colors == List.filled_by(12, i => Int(i))
+  })
+}
