@@ -4,6 +4,7 @@
   <meta charset="utf-8">
   <meta name="viewport" content="width=device-width, initial-scale=1">
   <title>Everyone to the Courtyard</title>
+  <link rel="icon" href="/tomato.svg">
   %SCRIPTS%
   %STYLES%
 </head>

@@ -17,11 +17,24 @@ const config = site.Config {}
 view ErrorPage(error: CallError) at else in Layout {
   // If a session has just ended, the layout is already offering a sign-in.
   if error.kind is :signed_out and not Server.session_ended {
-    <SignInForm/>
+    <Welcome/>
   } else {
     <main class="flow narrow">
       <h1>{error.message}</h1>
       <a href="/">"Go to your canning days"</a>
     </main>
   }
+}
+
+view Welcome() {
+  <main class="welcome">
+    <div class="stack">
+      <img class="scene" src="/courtyard.svg" alt=""/>
+      <h1>"Everyone to the Courtyard"</h1>
+      <p class="muted">
+        "A mountain of tomatoes, two burners and only one mill. Each of you writes your own list of chores. Play the lists together, see who stood waiting, and try to finish sooner."
+      </p>
+    </div>
+    <SignInForm/>
+  </main>
 }

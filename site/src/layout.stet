@@ -25,7 +25,11 @@ pub view Shell(children: view()) in Layout {
 
   <div class="shell">
     <header>
-      <a class="brand" href="/">"Everyone to the Courtyard"</a>
+      <a class="brand" href="/" aria-label="Your canning days">
+        <img src="/tomato.svg" alt="" width="26" height="26"/>
+        <span class="wide-only">"Everyone to the Courtyard"</span>
+        <span class="narrow-only">"Courtyard"</span>
+      </a>
       <div class="row end">
         <a href="/account">{@name}</a>
         <button class="ghost small" on.click={Server.sign_out("/")}>"Sign out"</button>
