@@ -14,6 +14,30 @@ h2 { font-size: 1.25rem }
 .brand { font-family: var(--font-heading); font-size: 1.1rem }
 .pair { display: grid; grid-template-columns: repeat(auto-fit, minmax(9rem, 1fr)); gap: 1rem }
 
+.halves { display: grid; grid-template-columns: repeat(auto-fit, minmax(min(100%, 24rem), 1fr)); gap: 1rem; align-items: start }
+.invitation { width: 100%; max-width: 30rem; margin-inline: auto }
+
+/* Each relative has a hue, which gives a pale tint, a solid color and an ink for text. */
+.color-0 { --hue: 28 }
+.color-1 { --hue: 145 }
+.color-2 { --hue: 250 }
+.color-3 { --hue: 80 }
+.color-4 { --hue: 315 }
+.color-5 { --hue: 195 }
+.color-6 { --hue: 355 }
+.color-7 { --hue: 115 }
+.color-8 { --hue: 280 }
+.color-9 { --hue: 55 }
+.color-10 { --hue: 170 }
+.color-11 { --hue: 225 }
+[class*="color-"] {
+  --tint: light-dark(oklch(.92 .055 var(--hue)), oklch(.35 .06 var(--hue)));
+  --solid: oklch(.53 .14 var(--hue));
+  --ink: light-dark(oklch(.33 .09 var(--hue)), oklch(.93 .04 var(--hue)));
+}
+.face { background: var(--solid); color: white }
+.name-tag { display: inline-flex; align-items: center; gap: .5rem; min-width: 0; overflow-wrap: anywhere }
+
 /* Signing in */
 .welcome { display: grid; grid-template-columns: repeat(auto-fit, minmax(min(100%, 20rem), 1fr)); gap: 2rem 3rem; align-items: center; align-content: center; min-height: 100dvh; max-width: 66rem; margin-inline: auto; padding: 1.25rem }
 .scene { width: 100%; border-radius: 16px }

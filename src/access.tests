@@ -51,6 +51,7 @@ fn set_up_users(name: Str) -> Customer {
   expect signed_out.post("/_calls/sign_out", "").status() == 204
   ((clerk, _), (leaver, leaver_id)) =
     (invited("clerk-{name}", :staff), invited("left-{name}", :staff))
+  admin.send(Server.people.invite("new-{name}", "new-{name}@example.com", :member))
 
   day = start_day(organizer, title: "{name}'s day", name: name)
   (cousin, guest) = (bring(organizer, day, "cousin-{name}"), bring(organizer, day, "guest-{name}"))

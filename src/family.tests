@@ -1,6 +1,7 @@
 import tasks
-import server/scenarios { TestClient }
-import ./account { joined, signed_in }
+import test_tabs { css, open_tab }
+import server/scenarios { TestClient, becomes_true }
+import ./account { join_by_form, joined, signed_in }
 import ./days { start_day }
 import ./main { play }
 
@@ -94,5 +95,60 @@ test "thirteen relatives rush in at once, and eleven fit, each in their own colo
     expect replies.count(reply => reply.contains("The courtyard is full.")) == 2
     colors = ann.send(Server.family.everyone(day)).relatives.map(it => it.color)
     expect colors == List.filled_by(12, i => Int(i))
+  })
+}
+
+// ## Through the page
+
+test "a newcomer follows the link, makes an account and joins" with scenarios, test_tabs {
+  play(() => {
+    (day, ann, _, _) = gather()
+    (organizer, path) = (ann.open_tab("/days/{day}/family"), "/join/{link_of(ann, day)}")
+    organizer.click("Copy link")
+    expect organizer.copied() is some(link) and link.starts_with("http") and link.ends_with(path)
+
+    tab = open_tab(path)
+    join_by_form(tab, "di")
+    expect tab.is_visible("Ann is calling everyone to the courtyard. 3 people have come so far.")
+    tab.type("What the family calls you", "Zia Di")
+    tab.click("Count me in")
+    expect becomes_true(
+      5s,
+      () => organizer.texts(css(".list strong")) == ["Ann", "Bo", "Cy", "Zia Di"],
+    )
+  })
+}
+
+test "a relative renames themselves and leaves, with none of the organizer's buttons"
+    with scenarios, test_tabs {
+  play(() => {
+    (day, ann, bo, _) = gather()
+    tab = bo.open_tab("/days/{day}/family")
+    for label in ["Copy link", "Remove Cy", "Save day"] { expect not tab.is_visible(label) }
+    tab.type("What the family calls you", "Zio Bo")
+    tab.click("Save name")
+    expect names(ann, day) == ["Ann", "Zio Bo", "Cy"]
+    tab.click("Leave this day")
+    tab.click("Leave")
+    expect tab.address() == "/" and names(ann, day) == ["Ann", "Cy"]
+  })
+}
+
+test "the organizer removes someone, changes the day and deletes it" with scenarios, test_tabs {
+  play(() => {
+    (day, ann, bo, _) = gather()
+    (tab, removed) = (ann.open_tab("/days/{day}/family"), bo.open_tab("/days/{day}/family"))
+    tab.click("Remove Bo")
+    tab.click("Remove")
+    expect becomes_true(
+      5s,
+      () => removed.is_visible("That day has been deleted, or you aren't part of it."),
+    )
+    tab.type("Work starts at", "06:15")
+    tab.click("Save day")
+    expect tab.is_visible("Starts at 6:15 AM")
+    tab.click("Delete this day")
+    tab.click("Delete")
+    expect tab.address() == "/" and ann.send(Server.days.mine()).is_empty()
   })
 }

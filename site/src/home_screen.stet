@@ -1,8 +1,10 @@
 // The first screen lists someone's canning days, and lets them start another.
 import icons { Icon }
+import router
 import widgets/dialog
 import ../../src/account
 import ../../src/days { Summary }
+import ./faces { Face }
 import ./layout { Field, Shell }
 import ./words
 
@@ -18,9 +20,10 @@ view Home() at "/" in Shell {
     </button>
   </header>
   if @my_days.is_empty() {
-    <p class="empty">
-      "Nothing is on the boil yet. Organize a day, or ask your organizer for their link."
-    </p>
+    <div class="empty">
+      <img class="scene" src="/courtyard.svg" alt=""/>
+      <p>"Nothing is on the boil yet. Organize a day, or ask your organizer for their link."</p>
+    </div>
   }
   <ul class="days">
     for day in @my_days { <DayCard day={day}/> }
@@ -32,8 +35,14 @@ view Home() at "/" in Shell {
 
 view DayCard(day: Summary) {
   <li class="card stack">
-    <h2>{day.details.title}</h2>
+    <h2><a href="/days/{day.id}/family">{day.details.title}</a></h2>
     <p class="muted">{words.when(day.details.date, day.details.starts)}</p>
+    <div class="row">
+      for relative in day.family key relative.color {
+        <Face name={relative.name} color={relative.color}/>
+      }
+      if day.is_organizer { <span class="badge end">"You organize"</span> }
+    </div>
   </li>
 }
 
@@ -42,8 +51,8 @@ view NewDayDialog(my_name: Str, on.close) {
     <h2>"A new canning day"</h2>
     <form
       on.submit={
-        _ = await Server.days.start(form)
-        on.close()
+        day_id = await Server.days.start(form)
+        router.push("/days/{day_id}/family")
       }
     >
       <Field label="Title" name="title" required placeholder="Passata at Nonna's"/>
