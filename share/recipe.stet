@@ -1,0 +1,47 @@
+// A recipe is what the organizer writes: a day's equipment and its chores.
+
+pub const max_chores = 60
+pub const max_equipment = 12
+
+pub type Name = Text
+  where not it.is_blank() and it.char_count() <= 40, "Enter a name of up to 40 characters."
+
+pub type Count = Int where 1 <= it <= 12, "Enter a number from 1 to 12."
+pub type Minutes = Int where 1 <= it <= 480, "A chore takes from 1 to 480 minutes."
+
+// One kind of equipment, such as burners, and how many the family has.
+pub data Equipment { key id: Int, name: Name, count: Count }
+
+// A chore `needs` one of each kind of equipment that's listed, and comes `after` the chores that
+// are. Both lists hold ids.
+pub data Chore {
+  key id: Int,
+  name: Name,
+  minutes: Minutes,
+  needs: List<Int> = [],
+  after: List<Int> = [],
+}
+
+// Both lists are in the order of their ids, which is the order that they were added in.
+pub data Recipe { equipment: List<Equipment> = [], chores: List<Chore> = [] }
+
+pub fn Recipe.chore(self, id: Int) -> Chore? { @chores.first_where(it => it.id == id) }
+pub fn Recipe.kind(self, id: Int) -> Equipment? { @equipment.first_where(it => it.id == id) }
+
+pub fn Recipe.chore_names(self, ids: [Int]) -> List<Text> {
+  ids.filter_map(id => @chore(id).map(it => Text(it.name)))
+}
+
+pub fn Recipe.equipment_names(self, ids: [Int]) -> List<Text> {
+  ids.filter_map(id => @kind(id).map(it => Text(it.name)))
+}
+
+pub fn Recipe.remove_chore(edit self, id: Int) {
+  @chores.retain(it => it.id != id)
+  for edit chore in @chores { chore.after.retain(it => it != id) }
+}
+
+pub fn Recipe.remove_equipment(edit self, id: Int) {
+  @equipment.retain(it => it.id != id)
+  for edit chore in @chores { chore.needs.retain(it => it != id) }
+}
