@@ -44,3 +44,5 @@ Playing:
 - Removing someone replaces the day's link, so that they can't walk back in. Someone who leaves by themselves can come back.
 - The organizer can't leave their own day. They can delete it.
 - A day's date is only a label. Everything still works once it has passed.
+- A day has at most 60 chores and 12 kinds of equipment, with up to 12 of each. A chore takes 1 to 480 minutes. No two chores share a name, and no two kinds of equipment do.
+- Deleting a chore or some equipment also takes it off the chores that needed it.

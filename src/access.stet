@@ -3,6 +3,7 @@
 import calls
 import server/backend { User }
 import server/private_rows { Reader }
+import /share/recipe { Chore, Equipment }
 import ./state { Day, Details, Seat, State }
 
 // Someone who is in a day. Only this module can make one, so an export can't skip the check.
@@ -33,6 +34,14 @@ pub fn viewers(db: State, user: User) -> List<Viewer> {
 pub fn Viewer.day(self, db: State) -> Day {
   stored = db.days.get(@day_id) else fail calls.not_found(no_such_day)
   stored.read(@reader) else fail calls.not_found(no_such_day)
+}
+
+pub fn Viewer.chore(self, db: State, id: Int) -> Chore {
+  @day(db).recipe.chore(id) else fail calls.not_found("That chore has been deleted.")
+}
+
+pub fn Viewer.equipment(self, db: State, id: Int) -> Equipment {
+  @day(db).recipe.kind(id) else fail calls.not_found("That equipment has been deleted.")
 }
 
 pub fn Viewer.seats(self, db: State) -> List<(Text, Seat)> { seats_in(db, @day_id) }

@@ -2,6 +2,7 @@ import server/access_test { Customer }
 import server/scenarios { anonymous }
 import server/two_worlds
 import ./account { joined, signed_in }
+import ./chores { ChoreForm, write_recipe }
 import ./days { start_day }
 import ./family { bring, id_of, link_of }
 import ./main { play }
@@ -43,6 +44,7 @@ const only_for_admins = """
 
 const only_for_organizers = """
   /_calls/days/update /_calls/days/delete /_calls/family/remove /_calls/family/replace_link
+  /_calls/chores/* except /_calls/chores/all
   """
 
 // This is called for each of two families, on one server.
@@ -56,6 +58,8 @@ fn set_up_users(name: Str) -> Customer {
   day = start_day(organizer, title: "{name}'s day", name: name)
   (cousin, guest) = (bring(organizer, day, "cousin-{name}"), bring(organizer, day, "guest-{name}"))
   _ = leaver.send(Server.family.join(link_of(organizer, day), "left-{name}"))
+  write_recipe(organizer, day)
+  organizer.send(Server.chores.add(day, ChoreForm { name: "Feed {name}", minutes: 5 }))
   removing_guest = Server.family.remove(day, id_of(organizer, day, "guest-{name}"))
   Customer {
     people: [copy organizer, copy cousin],

@@ -7,6 +7,8 @@ import server/members
 import server/private_rows { Private }
 import server/saved_state
 import server/store
+import /share/recipe { Recipe }
+import ./game/flaws
 import ./roles { Role }
 
 // A form shows the message that follows each `where`.
@@ -21,8 +23,10 @@ pub type Nickname = Text
 
 pub data Details { title: Title, date: time.Date?, starts: time.TimeOfDay }
 
-// `invitation` is the secret part of the link that relatives join by.
-pub data Day { details: Details, invitation: Text }
+// `invitation` is the secret part of the link that relatives join by, and `next_id` is for the next
+// chore or kind of equipment.
+pub data Day { details: Details, invitation: Text, recipe: Recipe = Recipe {}, next_id: Int = 1 }
+  where flaws.find(recipe) is none
 
 pub data DayIndexes { invitation: store.Index<Text> }
 

@@ -1,0 +1,111 @@
+// The organizer writes a day's chores and equipment, and everyone in the day reads them.
+import calls { Edit, Seen }
+import server/backend { User }
+import server/private_rows { Private }
+import /share/recipe { Chore, Count, Equipment, Minutes, Name, Recipe }
+import ./access
+import ./access { Viewer }
+import ./game/flaws
+import ./state { Day, State }
+
+export query all(user: User, db: State, day_id: Text) -> Recipe {
+  access.viewer(db, user, day_id).day(db).recipe
+}
+
+// Saves a change to the recipe, unless that would leave it unplayable. `make_edit` is also given an
+// id that nothing in this day has had before, so that a screen which is behind can't mistake a new
+// chore for a deleted one.
+fn revise(edit db: State, organizer: Viewer, make_edit: fn(edit Recipe, Int)) {
+  day = organizer.day(db)
+  var revised = copy day.recipe
+  make_edit(edit revised, day.next_id)
+  if flaws.find(revised) is some(flaw) { fail calls.invalid(flaw) }
+
+  saved = Day { ..day, recipe: revised, next_id: day.next_id + 1 }
+  db.days.put(organizer.day_id, Private(organizer.day_id, saved))
+}
+
+// ## Chores
+
+pub data ChoreForm { name: Name, minutes: Minutes, needs: List<Int> = [], after: List<Int> = [] }
+
+fn ChoreForm.new(chore: Chore) -> ChoreForm {
+  ChoreForm { name: chore.name, minutes: chore.minutes, needs: chore.needs, after: chore.after }
+}
+
+fn ChoreForm.with_id(self, id: Int) -> Chore {
+  Chore { id, name: @name, minutes: @minutes, needs: once_each(@needs), after: once_each(@after) }
+}
+
+fn once_each(ids: [Int]) -> List<Int> {
+  var distinct = List<Int>()
+  for id in Set.of(ids) { distinct.push(id) }
+  distinct.sorted()
+}
+
+export mutation add(user: User, edit db: State, day_id: Text, chore: ChoreForm) {
+  organizer = access.organizer(db, user, day_id)
+  revise(edit db, organizer, (revised, id) => revised.chores.push(chore.with_id(id)))
+}
+
+export mutation update(
+  user: User,
+  edit db: State,
+  day_id: Text,
+  id: Int,
+  change: Edit<ChoreForm>,
+) -> ChoreForm {
+  organizer = access.organizer(db, user, day_id)
+  edited = change.over(ChoreForm(organizer.chore(db, id))).with_id(id)
+  revise(edit db, organizer, (revised, _) => {
+    for edit chore in revised.chores {
+      if chore.id == id { chore = edited }
+    }
+  })
+
+  ChoreForm(edited)
+}
+
+export mutation delete(user: User, edit db: State, day_id: Text, seen: Seen<Chore>) {
+  (organizer, id) = (access.organizer(db, user, day_id), seen.value.id)
+  seen.check_unchanged(organizer.chore(db, id))
+  revise(edit db, organizer, (revised, _) => revised.remove_chore(id))
+}
+
+// ## Equipment
+
+pub data EquipmentForm { name: Name, count: Count = 1 }
+
+export mutation add_equipment(user: User, edit db: State, day_id: Text, kind: EquipmentForm) {
+  organizer = access.organizer(db, user, day_id)
+  revise(edit db, organizer, (revised, id) => {
+    revised.equipment.push(Equipment { id, name: kind.name, count: kind.count })
+  })
+}
+
+export mutation update_equipment(
+  user: User,
+  edit db: State,
+  day_id: Text,
+  id: Int,
+  change: Edit<EquipmentForm>,
+) -> EquipmentForm {
+  organizer = access.organizer(db, user, day_id)
+  saved = organizer.equipment(db, id)
+  edited = change.over(EquipmentForm { name: saved.name, count: saved.count })
+  revise(edit db, organizer, (revised, _) => {
+    for edit kind in revised.equipment {
+      if kind.id == id {
+        kind = Equipment { id, name: edited.name, count: edited.count }
+      }
+    }
+  })
+
+  edited
+}
+
+export mutation delete_equipment(user: User, edit db: State, day_id: Text, seen: Seen<Equipment>) {
+  (organizer, id) = (access.organizer(db, user, day_id), seen.value.id)
+  seen.check_unchanged(organizer.equipment(db, id))
+  revise(edit db, organizer, (revised, _) => revised.remove_equipment(id))
+}

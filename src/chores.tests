@@ -1,0 +1,108 @@
+import server/scenarios { TestClient }
+import ./family { gather }
+import ./main { play }
+
+// These are the ids that `write_recipe` gives out in a new day.
+pub const the_mill = 1
+pub const wash = 2
+pub const mill_reds = 3
+pub const mill_plums = 4
+pub const fill_jars = 5
+
+// Two chores want the one mill. Both come after the washing, and the jars come after the reds.
+pub fn write_recipe(organizer: TestClient, day: Str) {
+  organizer.send(Server.chores.add_equipment(day, EquipmentForm { name: "Mill" }))
+  for chore in [
+    ChoreForm { name: "Wash", minutes: 10 },
+    ChoreForm { name: "Mill reds", minutes: 30, needs: [the_mill], after: [wash] },
+    ChoreForm { name: "Mill plums", minutes: 20, needs: [the_mill], after: [wash] },
+    ChoreForm { name: "Fill jars", minutes: 15, after: [mill_reds] },
+  ] {
+    organizer.send(Server.chores.add(day, chore))
+  }
+}
+
+pub fn chore_of(member: TestClient, day: Str, id: Int) -> Chore {
+  member.send(Server.chores.all(day)).chore(id) else panic("it's in the recipe")
+}
+
+pub fn change_chore(member: TestClient, day: Str, id: Int, make_edit: fn(edit ChoreForm)) {
+  seen = ChoreForm(chore_of(member, day, id))
+  var changed = copy seen
+  make_edit(edit changed)
+  _ = member.send(Server.chores.update(day, id, Edit.of(seen, changed)))
+}
+
+test "a relative reads the recipe, but can't change any of it" with scenarios {
+  play(() => {
+    (day, ann, bo, _) = gather()
+    write_recipe(ann, day)
+    written = bo.send(Server.chores.all(day))
+    expect written.chore_names([wash, fill_jars]) == ["Wash", "Fill jars"]
+    for call in [
+      Server.chores.add(day, ChoreForm { name: "Nap", minutes: 60 }),
+      Server.chores.delete(day, Seen.of(written.chores[0])),
+      Server.chores.add_equipment(day, EquipmentForm { name: "Hammock" }),
+      Server.chores.delete_equipment(day, Seen.of(written.equipment[0])),
+    ] {
+      expect bo.send(call) fails e and e.kind is :forbidden
+    }
+
+    two_mills = Edit.of(EquipmentForm { name: "Mill" }, EquipmentForm { name: "Mill", count: 2 })
+    expect bo.send(Server.chores.update_equipment(day, the_mill, two_mills)) fails e
+      and e.kind is :forbidden
+    expect change_chore(bo, day, wash, chore => { chore.minutes = 1 }) fails e
+      and e.kind is :forbidden
+  })
+}
+
+test "an edit that would make the day unplayable is refused" with scenarios {
+  play(() => {
+    (day, ann, _, _) = gather()
+    write_recipe(ann, day)
+    expect change_chore(ann, day, wash, chore => { chore.after = [mill_reds] }) fails e
+      and e.message == "That would go in a circle: “Wash” after “Mill reds” after “Wash”."
+    expect change_chore(ann, day, wash, chore => { chore.needs = [99] }) fails e
+      and e.kind is :invalid
+
+    // A chore that needed the only mill twice could never start.
+    change_chore(ann, day, wash, chore => { chore.needs = [the_mill, the_mill] })
+    expect chore_of(ann, day, wash)
+      == Chore { id: wash, name: "Wash", minutes: 10, needs: [the_mill] }
+  })
+}
+
+test "a screen that's behind can't delete a changed chore, or edit a deleted one" with scenarios {
+  play(() => {
+    (day, ann, _, _) = gather()
+    write_recipe(ann, day)
+    stale = chore_of(ann, day, fill_jars)
+    change_chore(ann, day, fill_jars, chore => { chore.minutes = 5 })
+    expect ann.send(Server.chores.delete(day, Seen.of(stale))) fails e
+      and e.code == "changed_elsewhere"
+
+    ann.send(Server.chores.delete(day, Seen.of(chore_of(ann, day, fill_jars))))
+    ann.send(Server.chores.add(day, ChoreForm(stale)))
+    change = Edit.of(ChoreForm(stale), ChoreForm { name: "Nap", minutes: 60 })
+    expect ann.send(Server.chores.update(day, fill_jars, change)) fails e
+      and e.message == "That chore has been deleted."
+  })
+}
+
+test "a day holds 60 chores and 12 kinds of equipment" with scenarios {
+  play(() => {
+    (day, ann, _, _) = gather()
+    for n in 1..=60 {
+      ann.send(Server.chores.add(day, ChoreForm { name: "No. {n}", minutes: 1 }))
+    }
+
+    for n in 1..=12 {
+      ann.send(Server.chores.add_equipment(day, EquipmentForm { name: "No. {n}" }))
+    }
+
+    expect ann.send(Server.chores.add(day, ChoreForm { name: "More", minutes: 1 })) fails e
+      and e.message == "A day can have up to 60 chores."
+    expect ann.send(Server.chores.add_equipment(day, EquipmentForm { name: "More" })) fails e
+      and e.message == "A day can have up to 12 kinds of equipment."
+  })
+}
