@@ -6,11 +6,14 @@
 :root {
   --background: light-dark(#fdf9f2, #1b1613);
   --font-heading: "Iowan Old Style", "Palatino Linotype", Palatino, Georgia, serif;
+  --font-size: 15px;
   --radius: 10px;
 }
 
 h1 { font-size: clamp(1.6rem, 4vw, 2.2rem); overflow-wrap: anywhere }
-h2 { font-size: 1.25rem }
+h2 { font-family: var(--font-heading); font-size: 1.35rem; font-weight: 700; letter-spacing: 0 }
+.card.stack { --gap: .9rem }
+.list > li { align-items: center }
 .brand { font-family: var(--font-heading); font-size: 1.1rem }
 .pair { display: grid; grid-template-columns: repeat(auto-fit, minmax(9rem, 1fr)); gap: 1rem }
 

@@ -1,8 +1,9 @@
+import calls { Edit }
 import server/access_test { Customer }
 import server/scenarios { anonymous }
 import server/two_worlds
 import ./account { joined, signed_in }
-import ./chores { ChoreForm, write_recipe }
+import ./chores { ChoreForm, EquipmentForm, change_chore, the_mill, wash, write_recipe }
 import ./days { start_day }
 import ./family { bring, id_of, link_of }
 import ./main { play }
@@ -60,6 +61,9 @@ fn set_up_users(name: Str) -> Customer {
   _ = leaver.send(Server.family.join(link_of(organizer, day), "left-{name}"))
   write_recipe(organizer, day)
   organizer.send(Server.chores.add(day, ChoreForm { name: "Feed {name}", minutes: 5 }))
+  change_chore(organizer, day, wash, chore => { chore.minutes = 10 })
+  one_mill = EquipmentForm { name: "Mill" }
+  _ = organizer.send(Server.chores.update_equipment(day, the_mill, Edit.of(one_mill, one_mill)))
   removing_guest = Server.family.remove(day, id_of(organizer, day, "guest-{name}"))
   Customer {
     people: [copy organizer, copy cousin],

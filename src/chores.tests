@@ -1,3 +1,4 @@
+import test_tabs { css }
 import server/scenarios { TestClient }
 import ./family { gather }
 import ./main { play }
@@ -104,5 +105,73 @@ test "a day holds 60 chores and 12 kinds of equipment" with scenarios {
       and e.message == "A day can have up to 60 chores."
     expect ann.send(Server.chores.add_equipment(day, EquipmentForm { name: "More" })) fails e
       and e.message == "A day can have up to 12 kinds of equipment."
+  })
+}
+
+// ## Through the page
+
+test "a relative sees every chore and piece of equipment, and no buttons"
+    with scenarios, test_tabs {
+  play(() => {
+    (day, ann, bo, _) = gather()
+    write_recipe(ann, day)
+    tab = bo.open_tab("/days/{day}/chores")
+    expect tab.is_visible("4 chores, with 1 h 15 min of work to share.")
+    expect tab.texts(css(".shelf span, .shelf strong, .shelf small"))
+      == ["1×", "Mill", "for 2 chores"]
+    expect tab.texts(css("tbody td")).filter(it => it != "").join("|")
+      == "Wash|10|Mill reds|30|Mill|Wash|Mill plums|20|Mill|Wash|Fill jars|15|Mill reds"
+    for label in ["Add a chore", "Edit Wash", "Add equipment", "Edit equipment Mill"] {
+      expect not tab.is_visible(label)
+    }
+  })
+}
+
+test "the organizer adds a chore, and is told of their mistakes" with scenarios, test_tabs {
+  play(() => {
+    (day, ann, _, _) = gather()
+    write_recipe(ann, day)
+    tab = ann.open_tab("/days/{day}/chores")
+    tab.click("Add a chore")
+    tab.type("Chore's name", "Rinse the mill")
+    tab.type("Minutes it takes", "0")
+    tab.click(css("dialog input[type=checkbox]"))
+    tab.type("Chores that come first", "plum")
+    tab.click(css("[role=option]", text: "Mill plums"))
+    tab.click("Add")
+    expect tab.is_visible("A chore takes from 1 to 480 minutes.")
+    tab.type("Minutes it takes", "5")
+    tab.click("Add")
+    expect chore_of(ann, day, 6)
+      == Chore { id: 6, name: "Rinse the mill", minutes: 5, needs: [the_mill], after: [mill_plums] }
+
+    tab.click("Edit Wash")
+    tab.type("Chores that come first", "reds")
+    tab.click(css("[role=option]", text: "Mill reds"))
+    tab.click("Save")
+    expect tab.has_text(css("dialog"), "That would go in a circle")
+  })
+}
+
+test "the organizer edits and deletes chores and equipment" with scenarios, test_tabs {
+  play(() => {
+    (day, ann, _, _) = gather()
+    write_recipe(ann, day)
+    tab = ann.open_tab("/days/{day}/chores")
+    tab.click("Add equipment")
+    tab.type("What it is", "Burner")
+    tab.click("Add")
+    tab.click("Edit equipment Burner")
+    tab.type("How many you have", "2")
+    tab.click("Save")
+    expect tab.texts(css(".shelf .count")) == ["1×", "2×"]
+
+    tab.click("Edit Mill reds")
+    tab.type("Minutes it takes", "25")
+    tab.click("Save")
+    for label in ["Edit equipment Mill", "Delete this equipment", "Delete"] { tab.click(label) }
+    for label in ["Edit Wash", "Delete this chore", "Delete"] { tab.click(label) }
+    expect chore_of(ann, day, mill_reds) == Chore { id: mill_reds, name: "Mill reds", minutes: 25 }
+    expect tab.is_visible("3 chores, with 1 h of work to share.")
   })
 }
