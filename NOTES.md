@@ -46,3 +46,4 @@ Playing:
 - A day's date is only a label. Everything still works once it has passed.
 - A day has at most 60 chores and 12 kinds of equipment, with up to 12 of each. A chore takes 1 to 480 minutes. No two chores share a name, and no two kinds of equipment do.
 - Deleting a chore or some equipment also takes it off the chores that needed it.
+- Anyone in a day may start a new day from a copy of its chores and equipment. Its people, lists and attempts aren't copied.

@@ -28,6 +28,10 @@ pub data Recipe { equipment: List<Equipment> = [], chores: List<Chore> = [] }
 pub fn Recipe.chore(self, id: Int) -> Chore? { @chores.first_where(it => it.id == id) }
 pub fn Recipe.kind(self, id: Int) -> Equipment? { @equipment.first_where(it => it.id == id) }
 
+pub fn Recipe.highest_id(self) -> Int {
+  (@chores.map(it => it.id) + @equipment.map(it => it.id)).max() else 0
+}
+
 pub fn Recipe.chore_names(self, ids: [Int]) -> List<Text> {
   ids.filter_map(id => @chore(id).map(it => Text(it.name)))
 }

@@ -2,8 +2,10 @@
 import calls { Edit }
 import server/backend { Tx, User }
 import server/private_rows { Private }
+import /share/recipe { Recipe }
 import ./access
 import ./access { Viewer }
+import ./game/sample
 import ./state { Day, Nickname, Seat, State }
 
 pub type Details = state.Details
@@ -30,15 +32,26 @@ export query one(user: User, db: State, day_id: Text) -> Summary {
   summarize(db, access.viewer(db, user, day_id))
 }
 
+// Where a new day's chores and equipment come from.
+pub type Source = blank | sample | copy_of(day_id: Text)
+
 export mutation start(
   user: User,
   edit db: State,
   edit tx: Tx,
+  source: Source,
   details: Details,
   name: Nickname,
 ) -> Text {
+  first: Recipe = match source {
+    :blank => Recipe {}
+    :sample => sample.passata()
+    :copy_of(day_id) => access.viewer(db, user, day_id).day(db).recipe
+  }
+
   id = tx.new_id()
-  db.days.insert(id, Private(id, Day { details, invitation: tx.new_id() }))
+  day = Day { details, invitation: tx.new_id(), recipe: first, next_id: first.highest_id() + 1 }
+  db.days.insert(id, Private(id, day))
   db.seats.insert((id, user.id), Seat { name, color: 0, is_organizer: true })
   id
 }

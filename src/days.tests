@@ -2,6 +2,7 @@ import test_tabs { css }
 import time
 import server/scenarios { TestClient, anonymous }
 import ./account { joined }
+import ./chores { ChoreForm, write_recipe }
 import ./family { gather }
 import ./main { play }
 
@@ -11,7 +12,7 @@ pub fn details_of(title: Str) -> Details {
 }
 
 pub fn start_day(organizer: TestClient, title: Str = "Passata", name: Str = "Ann") -> Text {
-  organizer.send(Server.days.start(details_of(title), name))
+  organizer.send(Server.days.start(:blank, details_of(title), name))
 }
 
 test "someone starts a day, and only they see it" with scenarios, test_tabs {
@@ -55,5 +56,32 @@ test "only the organizer changes or deletes a day" with scenarios {
     ann.send(Server.days.delete(day))
     expect bo.send(Server.days.mine()).is_empty()
     expect bo.send(Server.days.one(day)) fails e and e.kind is :not_found
+  })
+}
+
+test "a new day has the classic chores unless the organizer chooses otherwise"
+    with scenarios, test_tabs {
+  play(() => {
+    (day, ann, bo, _) = gather()
+    write_recipe(ann, day)
+    (choice, count) = each(("", 18), ("None, I'll write my own", 0), ("Those of “Passata”", 4))
+    tab = bo.open_tab("/")
+    tab.click("Organize a day")
+    tab.type("Title", "Next year")
+    if choice != "" { tab.type("Chores to start with", choice) }
+    tab.click("Start the day")
+    expect bo.send(Server.chores.all(bo.send(Server.days.mine())[0].id)).chores.size == count
+  })
+}
+
+test "a copy's ids go on from the original's, and a stranger can't make one" with scenarios {
+  play(() => {
+    (day, ann, _, _) = gather()
+    write_recipe(ann, day)
+    copying = Server.days.start(:copy_of(day), details_of("Next year"), "Me")
+    expect joined("mal").send(copying) fails e and e.kind is :not_found
+    next_year = ann.send(copying)
+    ann.send(Server.chores.add(next_year, ChoreForm { name: "Sweep", minutes: 5 }))
+    expect ann.send(Server.chores.all(next_year)).chores.map(it => it.id) == [2, 3, 4, 5, 6]
   })
 }

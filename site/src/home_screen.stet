@@ -3,7 +3,7 @@ import icons { Icon }
 import router
 import widgets/dialog
 import ../../src/account
-import ../../src/days { Summary }
+import ../../src/days { Source, Summary }
 import ./faces { Face }
 import ./layout { Field, Shell }
 import ./words
@@ -29,7 +29,7 @@ view Home() at "/" in Shell {
     for day in @my_days { <DayCard day={day}/> }
   </ul>
   if @is_starting {
-    <NewDayDialog my_name={@name} on.close={@is_starting = false}/>
+    <NewDayDialog my_name={@name} earlier_days={@my_days} on.close={@is_starting = false}/>
   }
 }
 
@@ -46,12 +46,19 @@ view DayCard(day: Summary) {
   </li>
 }
 
-view NewDayDialog(my_name: Str, on.close) {
+view NewDayDialog(my_name: Str, earlier_days: [Summary], on.close) {
+  var choice = "sample"
+  live source: Source = match @choice {
+    "sample" => :sample
+    "blank" => :blank
+    else => :copy_of(@choice)
+  }
+
   <dialog.Dialog aria-label="A new canning day" on.close={on.close()}>
     <h2>"A new canning day"</h2>
     <form
       on.submit={
-        day_id = await Server.days.start(form)
+        day_id = await Server.days.start(@source, form)
         router.push("/days/{day_id}/family")
       }
     >
@@ -61,6 +68,16 @@ view NewDayDialog(my_name: Str, on.close) {
         <Field label="Work starts at" name="starts" type="time" value="08:00" required/>
       </div>
       <Field label="What the family calls you" name="name" value={my_name} required/>
+      <label>
+        "Chores to start with"
+        <select value={edit @choice}>
+          <option value="sample">"A classic passata day"</option>
+          <option value="blank">"None, I'll write my own"</option>
+          for day in earlier_days {
+            <option value={day.id}>"Those of “{day.details.title}”"</option>
+          }
+        </select>
+      </label>
       <footer>
         <button type="button" on.click={on.close()}>"Cancel"</button>
         <button class="primary">"Start the day"</button>
