@@ -52,6 +52,33 @@ fn seats_in(db: State, day_id: Str) -> List<(Text, Seat)> {
   seats.sorted_by(((_, seat)) => seat.color)
 }
 
+// ## Lists
+
+// The ids of the chores on someone's list, in order.
+pub fn Viewer.list_of(self, db: State, user_id: Str) -> List<Int> {
+  var claims = db.claims.all().under(@day_id).to_list()
+  claims.retain(((_, claimed)) => claimed.user_id == user_id)
+  claims.sort_by(((_, claimed)) => claimed.position)
+  claims.map(((key, _)) => key.1)
+}
+
+pub fn Viewer.owner_of(self, db: State, chore_id: Int) -> Text? {
+  db.claims.get((@day_id, chore_id))?.user_id
+}
+
+pub fn Viewer.check_may_claim(self, db: State, chore_id: Int) {
+  if @owner_of(db, chore_id) is some(owner_id) and owner_id != @user_id {
+    owner = db.seats.get((@day_id, owner_id)) else panic("a list's owner is in the day")
+    fail calls.invalid("{owner.name} has already claimed that.")
+  }
+}
+
+pub fn Viewer.check_may_put_back(self, owner_id: Str) {
+  if owner_id != @user_id and not @seat.is_organizer {
+    fail calls.forbidden("Only the organizer can put back someone else's chore.")
+  }
+}
+
 // ## The organizer
 
 pub fn organizer(db: State, user: User, day_id: Str) -> Viewer {

@@ -3,9 +3,10 @@ import server/access_test { Customer }
 import server/scenarios { anonymous }
 import server/two_worlds
 import ./account { joined, signed_in }
-import ./chores { ChoreForm, EquipmentForm, change_chore, the_mill, wash, write_recipe }
+import ./chores { ChoreForm, EquipmentForm, change_chore, mill_reds, the_mill, wash, write_recipe }
 import ./days { start_day }
 import ./family { bring, id_of, link_of }
+import ./lists { claim_all }
 import ./main { play }
 import ./people { invited }
 
@@ -64,6 +65,8 @@ fn set_up_users(name: Str) -> Customer {
   change_chore(organizer, day, wash, chore => { chore.minutes = 10 })
   one_mill = EquipmentForm { name: "Mill" }
   _ = organizer.send(Server.chores.update_equipment(day, the_mill, Edit.of(one_mill, one_mill)))
+  claim_all(organizer, day, organizer.send(Server.lists.board(day)).unclaimed)
+  organizer.send(Server.lists.move(day, wash, mill_reds))
   removing_guest = Server.family.remove(day, id_of(organizer, day, "guest-{name}"))
   Customer {
     people: [copy organizer, copy cousin],

@@ -70,6 +70,7 @@ export mutation delete(user: User, edit db: State, day_id: Text, seen: Seen<Chor
   (organizer, id) = (access.organizer(db, user, day_id), seen.value.id)
   seen.check_unchanged(organizer.chore(db, id))
   revise(edit db, organizer, (revised, _) => revised.remove_chore(id))
+  db.claims.remove((day_id, id))
 }
 
 // ## Equipment

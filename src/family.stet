@@ -83,14 +83,14 @@ export mutation rename(
 }
 
 export mutation leave(user: User, edit db: State, day_id: Text) {
-  _ = access.viewer(db, user, day_id)
-  unseat(edit db, day_id, user.id)
+  viewer = access.viewer(db, user, day_id)
+  unseat(edit db, viewer, user.id)
 }
 
 // The link is replaced too, or they could walk straight back in.
 export mutation remove(user: User, edit db: State, edit tx: Tx, day_id: Text, relative_id: Text) {
   organizer = access.organizer(db, user, day_id)
-  unseat(edit db, day_id, relative_id)
+  unseat(edit db, organizer, relative_id)
   set_invitation(edit db, organizer, tx.new_id())
 }
 
@@ -99,12 +99,14 @@ export mutation replace_link(user: User, edit db: State, edit tx: Tx, day_id: Te
   set_invitation(edit db, organizer, tx.new_id())
 }
 
-fn unseat(edit db: State, day_id: Str, user_id: Str) {
+fn unseat(edit db: State, viewer: Viewer, user_id: Str) {
+  day_id = viewer.day_id
   seat = db.seats.get((day_id, user_id)) else fail calls.not_found("They have already left.")
   if seat.is_organizer {
     fail calls.invalid("The organizer can't leave, but can delete the day.")
   }
 
+  for chore_id in viewer.list_of(db, user_id) { db.claims.remove((day_id, chore_id)) }
   db.seats.remove((day_id, user_id))
 }
 

@@ -6,6 +6,7 @@ import ./account_mail
 import ./chores
 import ./days
 import ./family
+import ./lists
 import ./people
 import ./reset
 import ./state { database }
@@ -23,6 +24,7 @@ pub fn add(edit router: backend.Router) {
   chores.add_routes(edit router)
   days.add_routes(edit router)
   family.add_routes(edit router)
+  lists.add_routes(edit router)
   people.add_routes(edit router)
   reset.add_routes(edit router)
   backend.add_sign_out(edit router, database)

@@ -52,6 +52,9 @@ pub SeatIndexes is store.Indexes<(Text, Text), Seat> {
   fn add_keys(edit self, key: (Text, Text), _seat: Seat) { @user.add(key.1) }
 }
 
+// Someone's list is the chores that they've claimed, in order of `position`.
+pub data Claim { user_id: Text, position: Int }
+
 // A private row's owner is its day's id. access.stet opens it for the people in that day.
 pub type State {
   // By user id. Show these to others, and not email addresses.
@@ -60,6 +63,9 @@ pub type State {
 
   // By day and user.
   pub seats: store.Table<(Text, Text), Seat, store.InMemory, SeatIndexes> = store.Table(),
+
+  // By day and chore, so a chore can't be on two lists.
+  pub claims: store.Table<(Text, Int), Claim> = store.Table(),
 }
 
 pub State is store.Tables
@@ -85,7 +91,7 @@ pub State is saved_state.Stored {
   // This runs after every change, whichever mutation, job or sign-up made it. If a rule is broken,
   // nothing is saved. state.tests breaks each one on purpose.
   fn rules(before: State, after: State, edit tx: saved_state.Tx) {
-    State { names, days, seats } = after
+    State { names, days, seats, claims } = after
 
     only_own_name = names.all_changes(before.names, (member_id, _, _) => member_id == tx.user_id)
     tx.guard_rule(
@@ -110,9 +116,51 @@ pub State is saved_state.Stored {
     })
 
     tx.guard_rule("only the person who starts a day becomes its organizer", no_takeover)
+
+    own_list = claims.all_changes(before.claims, (key, old_claim, new_claim) => {
+      was_mine_or_free = old_claim is none or old_claim?.user_id == tx.user_id
+      match new_claim {
+        some(placed) => placed.user_id == tx.user_id and was_mine_or_free
+        none => was_mine_or_free or before.is_organizer(key.0, tx.user_id)
+      }
+    })
+
+    tx.guard_rule("only you change your list, though the organizer can put a chore back", own_list)
+  }
+
+  // Each reference is tested from both ends, since a change to either can break it.
+  fn invariants(before: State, after: State, edit checks: saved_state.Checks) {
+    State { days, seats, claims, .. } = after
+
+    owners_are_seated = claims.all_changes(
+      before.claims,
+      (key, _, _) => after.owners_are_seated(key.0),
+    ) and seats.all_changes(before.seats, (key, _, _) => after.owners_are_seated(key.0))
+    checks.guard_rule("a list belongs to someone who is in the day", owners_are_seated)
+
+    claimed_chores_exist = claims.all_changes(before.claims, (key, _, new_claim) => {
+      stored = days.get(key.0) else return new_claim is none
+      new_claim is none or stored.read(private_rows.read_as(key.0))?.recipe.chore(key.1) is not none
+    })
+
+    no_claims_are_left = days.all_changes(before.days, (day_id, _, new_day) => {
+      keys = claims.all().under(day_id).keys()
+      stored = new_day else return keys.is_empty()
+      day = stored.read(private_rows.read_as(day_id)) else return false
+      keys.all(key => day.recipe.chore(key.1) is not none)
+    })
+
+    checks.guard_rule(
+      "a list holds only chores that exist",
+      claimed_chores_exist and no_claims_are_left,
+    )
   }
 }
 
 fn State.is_organizer(self, day_id: Str, user_id: Str) -> Bool {
   @seats.get((day_id, user_id))?.is_organizer == true
+}
+
+fn State.owners_are_seated(self, day_id: Str) -> Bool {
+  @claims.all().under(day_id).values().all(it => @seats.has((day_id, it.user_id)))
 }

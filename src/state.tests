@@ -1,20 +1,28 @@
 // These tests break each rule on purpose. The mutations never do, so nothing else would notice if a
 // rule were weakened or removed.
+import /share/recipe { Chore }
 
-fn day_called(title: Title) -> Private<Day> {
+fn day_called(title: Title, chore_ids: [Int] = [1, 2]) -> Private<Day> {
   starts = time.TimeOfDay.from_ms_since_midnight(0)
-  Private("day", Day { details: Details { title, date: none, starts }, invitation: "secret" })
+  details = Details { title, date: none, starts }
+  chores = chore_ids.map(id => Chore { id, name: "Chore {id}", minutes: 5 })
+  Private("day", Day { details, invitation: "secret", recipe: Recipe { chores } })
 }
 
 fn seat(edit db: State, user_id: Str, is_organizer: Bool = false) {
   db.seats.put(("day", user_id), Seat { name: "Someone", color: 0, is_organizer })
 }
 
-// Ann organizes a day, and Bo and Cy are in it.
+fn place(edit db: State, chore_id: Int, user_id: Str, position: Int = 0) {
+  db.claims.put(("day", chore_id), Claim { user_id, position })
+}
+
+// Ann organizes a day, and Bo and Cy are in it. Bo has claimed the first of its two chores.
 fn family_state() -> State {
   var db = State {}
   db.days.insert("day", day_called("Passata"))
   for user_id in ["ann", "bo", "cy"] { seat(edit db, user_id, is_organizer: user_id == "ann") }
+  place(edit db, 1, "bo")
   db
 }
 
@@ -47,4 +55,29 @@ test "people join by themselves, and only the organizer removes another" {
 test "only the person who starts a day becomes its organizer" {
   user_id = each("bo", "mal")
   expect not is_allowed(user_id, db => seat(edit db, user_id, is_organizer: true))
+}
+
+test "only you can add to your list or reorder it" {
+  expect is_allowed("bo", db => place(edit db, each(1, 2), "bo", position: 7))
+  expect not is_allowed(each("ann", "cy"), db => place(edit db, each(1, 2), "bo", position: 7))
+}
+
+test "nobody takes a chore from another's list, or hands one over" {
+  expect not is_allowed(each("ann", "bo"), db => place(edit db, 1, "ann"))
+}
+
+test "only its owner or the organizer puts a chore back" {
+  expect is_allowed(each("ann", "bo"), db => db.claims.remove(("day", 1)))
+  expect not is_allowed("cy", db => db.claims.remove(("day", 1)))
+}
+
+test "a list belongs to someone who is in the day" {
+  expect not is_allowed("mal", db => place(edit db, 2, "mal"))
+  expect not is_allowed("bo", db => db.seats.remove(("day", "bo")))
+}
+
+test "a list holds only chores that exist" {
+  expect not is_allowed("bo", db => place(edit db, 3, "bo"))
+  expect not is_allowed("ann", db => db.days.put("day", day_called("Passata", chore_ids: [2])))
+  expect not is_allowed("ann", db => db.days.remove("day"))
 }

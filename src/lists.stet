@@ -1,0 +1,76 @@
+// Each relative claims chores, and puts their own list in order.
+import calls
+import server/backend { User }
+import /share/recipe { Recipe }
+import ./access
+import ./access { Viewer }
+import ./state { Claim, State }
+
+// `chores` has ids, in the order that they'll be done.
+pub data RelativeList { key id: Text, name: Text, color: Int, is_mine: Bool, chores: List<Int> }
+
+pub data Board {
+  recipe: Recipe,
+  lists: List<RelativeList>,
+  unclaimed: List<Int>,
+  is_organizer: Bool,
+}
+
+export query board(user: User, db: State, day_id: Text) -> Board {
+  viewer = access.viewer(db, user, day_id)
+  day = viewer.day(db)
+  lists = viewer.seats(db).map(((id, seat)) => RelativeList {
+    id,
+    name: seat.name,
+    color: seat.color,
+    is_mine: id == user.id,
+    chores: viewer.list_of(db, id),
+  })
+
+  unclaimed = day.recipe.chores.map(it => it.id).filter(id => viewer.owner_of(db, id) is none)
+  Board { recipe: day.recipe, lists, unclaimed, is_organizer: viewer.seat.is_organizer }
+}
+
+// Adds a chore to the end of the user's list.
+export mutation claim_chore(user: User, edit db: State, day_id: Text, chore_id: Int) {
+  viewer = access.viewer(db, user, day_id)
+  _ = viewer.chore(db, chore_id)
+  mine = viewer.list_of(db, user.id)
+  if not mine.has(chore_id) { save_own_list(edit db, viewer, mine + [chore_id]) }
+}
+
+// Puts a chore just ahead of another on the user's list, or else last.
+export mutation move(user: User, edit db: State, day_id: Text, chore_id: Int, ahead_of: Int?) {
+  viewer = access.viewer(db, user, day_id)
+  var mine = viewer.list_of(db, user.id)
+  from = mine.find(chore_id) else fail calls.forbidden("You can only reorder your own list.")
+  _ = mine.remove(from)
+
+  to = match ahead_of {
+    some(next) => mine.find(next) else fail calls.invalid("Your list has changed. Try that again.")
+    none => mine.size
+  }
+
+  mine.insert(to, chore_id)
+  save_own_list(edit db, viewer, mine)
+}
+
+// `owner_id` is whose list the user saw it on, so a screen that's behind can't take it from someone
+// who has claimed it since.
+export mutation put_back(user: User, edit db: State, day_id: Text, chore_id: Int, owner_id: Text) {
+  viewer = access.viewer(db, user, day_id)
+  viewer.check_may_put_back(owner_id)
+  current_owner = viewer.owner_of(db, chore_id) else return
+  if current_owner != owner_id {
+    fail calls.invalid("That chore is on someone else's list now.")
+  }
+
+  db.claims.remove((day_id, chore_id))
+}
+
+fn save_own_list(edit db: State, viewer: Viewer, chore_ids: [Int]) {
+  for position, chore_id in chore_ids {
+    viewer.check_may_claim(db, chore_id)
+    db.claims.put((viewer.day_id, chore_id), Claim { user_id: viewer.user_id, position })
+  }
+}
