@@ -32,8 +32,10 @@ pub fn Recipe.highest_id(self) -> Int {
   (@chores.map(it => it.id) + @equipment.map(it => it.id)).max() else 0
 }
 
+pub fn Recipe.chores_with(self, ids: [Int]) -> List<Chore> { ids.filter_map(id => @chore(id)) }
+
 pub fn Recipe.chore_names(self, ids: [Int]) -> List<Text> {
-  ids.filter_map(id => @chore(id).map(it => Text(it.name)))
+  @chores_with(ids).map(it => Text(it.name))
 }
 
 pub fn Recipe.equipment_names(self, ids: [Int]) -> List<Text> {

@@ -41,6 +41,15 @@ h2 { font-family: var(--font-heading); font-size: 1.35rem; font-weight: 700; let
 .face { background: var(--solid); color: white }
 .name-tag { display: inline-flex; align-items: center; gap: .5rem; min-width: 0; overflow-wrap: anywhere }
 
+/* One relative's numbered list. */
+.notepad { border-top: 5px solid var(--solid); counter-reset: chore }
+.notepad .chore { position: relative; padding-inline-start: 2rem }
+.notepad .chore::before {
+  content: counter(chore); counter-increment: chore; position: absolute; inset-inline-start: 0;
+  width: 1.4rem; border-radius: 50%; background: var(--tint); color: var(--ink);
+  font-size: .75rem; font-weight: 700; line-height: 1.4rem; text-align: center;
+}
+
 /* Signing in */
 .welcome { display: grid; grid-template-columns: repeat(auto-fit, minmax(min(100%, 20rem), 1fr)); gap: 2rem 3rem; align-items: center; align-content: center; min-height: 100dvh; max-width: 66rem; margin-inline: auto; padding: 1.25rem }
 .scene { width: 100%; border-radius: 16px }

@@ -1,6 +1,7 @@
 import calls { Seen }
 import tasks
-import server/scenarios { TestClient }
+import test_tabs { BrowserTab, css }
+import server/scenarios { TestClient, becomes_true, wait }
 import ./account { joined }
 import ./chores { chore_of, fill_jars, mill_plums, mill_reds, wash, write_recipe }
 import ./family { gather, id_of }
@@ -94,5 +95,77 @@ test "a deleted chore leaves its list, and a leaver's chores go back" with scena
     bo.send(Server.family.leave(day))
     expect ann.send(Server.lists.board(day)).unclaimed == [mill_reds, mill_plums]
     ann.send(Server.days.delete(day))
+  })
+}
+
+// ## Through the page
+
+fn chores_in(tab: BrowserTab, list: Str) -> List<Text> { tab.texts(css("{list} .chore strong")) }
+
+test "the board shows whose each chore is, what it needs and what it adds up to"
+    with scenarios, test_tabs {
+  play(() => {
+    (day, ann, bo, _) = gather_with_chores()
+    claim_all(ann, day, [wash])
+    tab = bo.open_tab("/days/{day}")
+    tab.click("Claim Mill reds")
+    tab.click("Claim Fill jars")
+    expect chores_in(tab, ".mine") == ["Mill reds", "Fill jars"]
+    expect chores_in(tab, ".unclaimed") == ["Mill plums"] and chores_in(tab, ".theirs") == ["Wash"]
+    expect tab.texts(css(".total")) == ["2 chores · 45 min", "1 chore · 20 min", "1 chore · 10 min"]
+    expect tab.texts(css(".mine .facts span")) == ["30 min", "Mill", "15 min"]
+    expect tab.texts(css(".mine .chore small")) == ["After Wash (Ann)", "After Mill reds (you)"]
+    expect not tab.is_visible("Put back Wash")
+
+    tab.click("Put back Mill reds")
+    organizer = ann.open_tab("/days/{day}")
+    organizer.click("Put back Fill jars")
+    organizer.click("Take it off")
+    expect becomes_true(
+      5s,
+      () => chores_in(tab, ".unclaimed") == ["Mill reds", "Mill plums", "Fill jars"],
+    )
+  })
+}
+
+test "a relative reorders their list, and the family sees it" with scenarios, test_tabs {
+  play(() => {
+    (day, ann, bo, _) = gather_with_chores()
+    claim_all(bo, day, [mill_reds, wash, fill_jars])
+    (tab, watcher) = (bo.open_tab("/days/{day}"), ann.open_tab("/days/{day}"))
+    expect tab.texts(css(".mine .danger")) == ["Put “Wash” above this, or you'll be stuck."]
+
+    tab.set_network(:late_request(2s))
+    tab.press_in("Move Mill reds", "space")
+    for key in ["arrowdown", "space"] { tab.press(key) }
+    expect chores_in(tab, ".mine") == ["Wash", "Mill reds", "Fill jars"]
+    expect tab.count(css(".mine .danger")) == 0
+    expect becomes_true(
+      9s,
+      () => chores_in(watcher, ".theirs") == ["Wash", "Mill reds", "Fill jars"],
+    )
+  })
+}
+
+test "someone whose claim arrives second is told who was quicker" with scenarios, test_tabs {
+  play(() => {
+    (day, _, bo, cy) = gather_with_chores()
+    tab = cy.open_tab("/days/{day}")
+    tab.set_network(:late_request(2s))
+    tab.click("Claim Wash")
+    claim_all(bo, day, [wash])
+    expect becomes_true(9s, () => tab.is_visible("Bo has already claimed that."))
+    expect own_list(cy, day).is_empty()
+  })
+}
+
+test "a chore is claimed once, whatever the network does" with scenarios, test_tabs {
+  play(() => {
+    (day, _, bo, _) = gather_with_chores()
+    tab = bo.open_tab("/days/{day}")
+    tab.set_network(each(:lost_request(1), :lost_reply(1), :repeat(5s)))
+    tab.click("Claim Wash")
+    wait(45s)
+    expect own_list(bo, day) == [wash] and chores_in(tab, ".mine") == ["Wash"]
   })
 }

@@ -8,6 +8,7 @@ import ./chores_screen
 import ./family_screen
 import ./home_screen
 import ./join_screen
+import ./lists_screen
 import ./people_screen
 import ./reset_screens
 import ./sign_in { SignInForm }

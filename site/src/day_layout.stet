@@ -15,6 +15,9 @@ pub view DayLayout(day_id: Text, children: view()) at "/days/{day_id}" in Shell 
       <p>{words.when(@day.details.date, @day.details.starts)}</p>
     </hgroup>
     <nav aria-label="This day">
+      <a href="/days/{day_id}" aria-current={if is_open("") { "page" }}>
+        <Icon name={icons.list_ordered}/>"Lists"
+      </a>
       <a href="/days/{day_id}/chores" aria-current={if is_open("chores") { "page" }}>
         <Icon name={icons.cooking_pot}/>"Chores"
       </a>

@@ -35,7 +35,7 @@ view Home() at "/" in Shell {
 
 view DayCard(day: Summary) {
   <li class="card stack">
-    <h2><a href="/days/{day.id}/family">{day.details.title}</a></h2>
+    <h2><a href="/days/{day.id}">{day.details.title}</a></h2>
     <p class="muted">{words.when(day.details.date, day.details.starts)}</p>
     <div class="row">
       for relative in day.family key relative.color {
@@ -59,7 +59,7 @@ view NewDayDialog(my_name: Str, earlier_days: [Summary], on.close) {
     <form
       on.submit={
         day_id = await Server.days.start(@source, form)
-        router.push("/days/{day_id}/family")
+        router.push("/days/{day_id}")
       }
     >
       <Field label="Title" name="title" required placeholder="Passata at Nonna's"/>

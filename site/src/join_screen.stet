@@ -19,12 +19,12 @@ view JoinScreen(code: Text) at "/join/{code}" in Shell {
       "{@welcome.organizer} is calling everyone to the courtyard. {@welcome.head_count.with_noun("person has", "people have")} come so far."
     </p>
     if @welcome.day_id is some(day_id) {
-      <a class="button primary" href="/days/{day_id}/family">"You're one of them. Go in"</a>
+      <a class="button primary" href="/days/{day_id}">"You're one of them. Go in"</a>
     } else {
       <form
         on.submit={
           joined_id = await Server.family.join(code, form)
-          router.replace("/days/{joined_id}/family")
+          router.replace("/days/{joined_id}")
         }
       >
         <Field label="What the family calls you" name="name" value={@name} required/>

@@ -1,0 +1,83 @@
+// A day's main screen has your list, the chores that are up for grabs, and everyone else's lists.
+import icons { Icon }
+import widgets/dialog
+import ../../share/recipe { Chore }
+import ../../src/lists { Board, RelativeList }
+import ./chore_card { ChoreCard, ListTotal }
+import ./day_layout { DayLayout }
+import ./faces { NameTag }
+import ./own_list { OwnList }
+
+view ListsScreen(day_id: Text) at "/days/{day_id}" in DayLayout {
+  live board = await Server.lists.board(day_id)
+
+  <div class="board">
+    for list in @board.lists if list.is_mine {
+      <OwnList day_id={day_id} board={@board} list={list}/>
+    }
+    <div class="others">
+      if not @board.unclaimed.is_empty() { <UpForGrabs day_id={day_id} board={@board}/> }
+      for list in @board.lists if not list.is_mine {
+        <TheirList day_id={day_id} board={@board} list={list}/>
+      }
+    </div>
+  </div>
+}
+
+view UpForGrabs(day_id: Str, board: Board) {
+  <div class="card stack unclaimed">
+    <div class="row">
+      <h2>"Up for grabs"</h2>
+      <ListTotal chores={board.recipe.chores_with(board.unclaimed)}/>
+    </div>
+    <ul>
+      for chore in board.recipe.chores_with(board.unclaimed) {
+        <li>
+          <ChoreCard board={board} chore={chore}/>
+          <button
+            class="small"
+            aria-label="Claim {chore.name}"
+            on.click={await Server.lists.claim_chore(day_id, chore.id)}
+          >
+            "Claim"
+          </button>
+        </li>
+      }
+    </ul>
+  </div>
+}
+
+view TheirList(day_id: Str, board: Board, list: RelativeList) {
+  action put_back(chore: Chore) {
+    skip if running
+
+    if await dialog.confirm("Take “{chore.name}” off {list.name}'s list?", accept: "Take it off") {
+      await Server.lists.put_back(day_id, chore.id, list.id)
+    }
+  }
+
+  <div class="card stack notepad theirs color-{list.color}">
+    <div class="row">
+      <h3><NameTag name={list.name} color={list.color}/></h3>
+      <ListTotal chores={board.recipe.chores_with(list.chores)}/>
+    </div>
+    if list.chores.is_empty() { <p class="muted">"Nothing claimed yet."</p> }
+    <ol class="list">
+      for chore in board.recipe.chores_with(list.chores) {
+        <li>
+          <ChoreCard board={board} chore={chore}/>
+          if board.is_organizer {
+            <button
+              class="ghost icon small"
+              aria-label="Put back {chore.name}"
+              data-tip="Put it back"
+              on.click={put_back(chore)}
+            >
+              <Icon name={icons.x}/>
+            </button>
+          }
+        </li>
+      }
+    </ol>
+  </div>
+}
