@@ -1,0 +1,17 @@
+// A plan is everyone's lists at one moment, and jobs are what comes of playing it. Times are in
+// minutes from the start of the day, and a worker is known by their position in the plan.
+import ./recipe { Chore, Equipment }
+
+pub data Worker { key id: Text, name: Text, color: Int, chores: List<Chore> }
+
+pub data Plan { equipment: List<Equipment>, workers: List<Worker> }
+
+// One pot or one burner. Those of a kind are numbered from 0.
+pub data Piece { kind: Int, number: Int }
+
+// A chore as it was done.
+pub data Job { worker: Int, chore: Chore, pieces: List<Piece>, start: Int, end: Int }
+
+pub fn Plan.count_of(self, kind: Int) -> Int {
+  @equipment.first_where(it => it.id == kind)?.count else 0
+}
