@@ -15,3 +15,12 @@ pub data Job { worker: Int, chore: Chore, pieces: List<Piece>, start: Int, end: 
 pub fn Plan.count_of(self, kind: Int) -> Int {
   @equipment.first_where(it => it.id == kind)?.count else 0
 }
+
+// A stretch for which someone couldn't start `job`, until `blocker` ended. Those are positions in
+// the list of jobs. If `equipment` is none, the blocker is one of the job's earlier chores.
+pub data Wait { job: Int, blocker: Int, equipment: Int?, start: Int, end: Int }
+
+// Why a job on the chain started just when the one before it ended.
+pub type Cause = start_of_day | own_list | earlier_chore | equipment(kind: Int)
+
+pub data Link { job: Int, cause: Cause }

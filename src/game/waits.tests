@@ -1,0 +1,67 @@
+import ./plans { burner, chore, mill, plan_of, random_plan }
+import ./schedule
+
+test "a wait is split by its causes, and the chain follows the last of them" {
+  drawn = plan_of([
+    [chore(1, 30, [mill])],
+    [chore(2, 10)],
+    [chore(3, 20, [mill], after: [2]), chore(4, 5)],
+    [chore(5, 1, after: [2, 4])],
+  ])
+
+  jobs = schedule.play(drawn)
+  expect find(drawn, jobs) == [
+    Wait { job: 2, blocker: 1, equipment: none, start: 0, end: 10 },
+    Wait { job: 2, blocker: 0, equipment: mill, start: 10, end: 30 },
+    Wait { job: 4, blocker: 3, equipment: none, start: 0, end: 55 },
+  ]
+
+  expect chain(jobs, find(drawn, jobs)) == [
+    Link { job: 0, cause: :start_of_day },
+    Link { job: 2, cause: :equipment(mill) },
+    Link { job: 3, cause: :own_list },
+    Link { job: 4, cause: :earlier_chore },
+  ]
+}
+
+test "a burner isn't blamed while another is free" {
+  drawn = plan_of([[chore(1, 90, [burner])], [chore(2, 10, [mill])], [chore(3, 5, [mill, burner])]])
+  expect find(drawn, schedule.play(drawn))
+    == [Wait { job: 2, blocker: 1, equipment: mill, start: 0, end: 10 }]
+}
+
+test "until their list is done, everyone is either working or waiting" (seed: u32) {
+  drawn = random_plan(seed)
+  jobs = schedule.play(drawn)
+  for worker in 0..drawn.workers.size {
+    working = jobs.filter(it => it.worker == worker).map(it => (it.start, it.end))
+    waiting =
+      find(drawn, jobs).filter(it => jobs[it.job].worker == worker).map(it => (it.start, it.end))
+    var now = 0
+    for (start, end) in (working + waiting).sorted() {
+      expect start == now and end > start
+      now = end
+    }
+  }
+}
+
+test "the chain covers the day with no gap, and each cause is true" (seed: u32) {
+  drawn = random_plan(seed)
+  jobs = schedule.play(drawn)
+  var previous: Job? = none
+  for link in chain(jobs, find(drawn, jobs)) {
+    job = jobs[link.job]
+    expect job.start == (previous?.end else 0)
+    expect match (link.cause, previous) {
+      (:start_of_day, none) => true
+      (:own_list, some(last)) => last.worker == job.worker
+      (:earlier_chore, some(last)) => job.chore.after.has(last.chore.id)
+      (:equipment(kind), some(last)) => job.chore.needs.has(kind) and last.chore.needs.has(kind)
+      else => false
+    }
+
+    previous = job
+  }
+
+  expect previous?.end == jobs.map(it => it.end).max()
+}
