@@ -24,3 +24,8 @@ pub data Wait { job: Int, blocker: Int, equipment: Int?, start: Int, end: Int }
 pub type Cause = start_of_day | own_list | earlier_chore | equipment(kind: Int)
 
 pub data Link { job: Int, cause: Cause }
+
+// One step round a circle: `worker` can't start `chore` until `owner` has done `awaited`.
+pub data Holdup { worker: Int, chore: Text, owner: Int, awaited: Text }
+
+pub data Circle { holdups: List<Holdup> }
