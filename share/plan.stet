@@ -1,6 +1,6 @@
 // A plan is everyone's lists at one moment, and jobs are what comes of playing it. Times are in
 // minutes from the start of the day, and a worker is known by their position in the plan.
-import ./recipe { Chore, Equipment }
+import ./recipe { Chore, Equipment, Recipe }
 
 pub data Worker { key id: Text, name: Text, color: Int, chores: List<Chore> }
 
@@ -11,6 +11,12 @@ pub data Piece { kind: Int, number: Int }
 
 // A chore as it was done.
 pub data Job { worker: Int, chore: Chore, pieces: List<Piece>, start: Int, end: Int }
+
+// The recipe that these lists share out.
+pub fn Plan.recipe(self) -> Recipe {
+  chores = @workers.flat_map(it => copy it.chores).sorted_by(it => it.id)
+  Recipe { equipment: @equipment, chores }
+}
 
 pub fn Plan.count_of(self, kind: Int) -> Int {
   @equipment.first_where(it => it.id == kind)?.count else 0

@@ -4,7 +4,7 @@ import calls
 import server/backend { User }
 import server/private_rows { Reader }
 import /share/recipe { Chore, Equipment }
-import ./state { Day, Details, Seat, State }
+import ./state { Attempt, Day, Details, Seat, State }
 
 // Someone who is in a day. Only this module can make one, so an export can't skip the check.
 pub check Viewer {
@@ -42,6 +42,11 @@ pub fn Viewer.chore(self, db: State, id: Int) -> Chore {
 
 pub fn Viewer.equipment(self, db: State, id: Int) -> Equipment {
   @day(db).recipe.kind(id) else fail calls.not_found("That equipment has been deleted.")
+}
+
+// The day's attempts, from the first.
+pub fn Viewer.attempts(self, db: State) -> List<Attempt> {
+  db.attempts.all().under(@day_id).values().filter_map(stored => copy stored.read(@reader))
 }
 
 pub fn Viewer.seats(self, db: State) -> List<(Text, Seat)> { seats_in(db, @day_id) }

@@ -3,6 +3,7 @@ import server/access_test { Customer }
 import server/scenarios { anonymous }
 import server/two_worlds
 import ./account { joined, signed_in }
+import ./attempts { try_lists }
 import ./chores { ChoreForm, EquipmentForm, change_chore, mill_reds, the_mill, wash, write_recipe }
 import ./days { start_day }
 import ./family { bring, id_of, link_of }
@@ -67,6 +68,7 @@ fn set_up_users(name: Str) -> Customer {
   _ = organizer.send(Server.chores.update_equipment(day, the_mill, Edit.of(one_mill, one_mill)))
   claim_all(organizer, day, organizer.send(Server.lists.board(day)).unclaimed)
   organizer.send(Server.lists.move(day, wash, mill_reds))
+  _ = organizer.send(Server.attempts.report(day, try_lists(organizer, day)))
   removing_guest = Server.family.remove(day, id_of(organizer, day, "guest-{name}"))
   Customer {
     people: [copy organizer, copy cousin],

@@ -65,6 +65,7 @@ export mutation update(user: User, edit db: State, day_id: Text, change: Edit<De
 
 export mutation delete(user: User, edit db: State, day_id: Text) {
   _ = access.organizer(db, user, day_id)
+  for key in db.attempts.all().under(day_id).keys() { db.attempts.remove(key) }
   for key in db.claims.all().under(day_id).keys() { db.claims.remove(key) }
   for key in db.seats.all().under(day_id).keys() { db.seats.remove(key) }
   db.days.remove(day_id)

@@ -21,6 +21,7 @@ import ./state { database }
 claim never uses private_rows.read_as except [
   access.viewer,
   access.invitation,
+  state.State.rules,
   state.State.invariants,
 ]
 

@@ -7,8 +7,10 @@ import server/members
 import server/private_rows { Private }
 import server/saved_state
 import server/store
+import /share/plan { Job, Plan }
 import /share/recipe { Recipe }
 import ./game/flaws
+import ./game/schedule
 import ./roles { Role }
 
 // A form shows the message that follows each `where`.
@@ -55,6 +57,9 @@ pub SeatIndexes is store.Indexes<(Text, Text), Seat> {
 // Someone's list is the chores that they've claimed, in order of `position`.
 pub data Claim { user_id: Text, position: Int }
 
+// An attempt has its own copy of the lists, so it outlasts any change to the chores or the family.
+pub data Attempt { plan: Plan, jobs: List<Job>, played_by: Text, played_at: Moment }
+
 // A private row's owner is its day's id. access.stet opens it for the people in that day.
 pub type State {
   // By user id. Show these to others, and not email addresses.
@@ -66,6 +71,9 @@ pub type State {
 
   // By day and chore, so a chore can't be on two lists.
   pub claims: store.Table<(Text, Int), Claim> = store.Table(),
+
+  // By day and number, which counts from 1.
+  pub attempts: store.Table<(Text, Int), Private<Attempt>> = store.Table(),
 }
 
 pub State is store.Tables
@@ -91,7 +99,7 @@ pub State is saved_state.Stored {
   // This runs after every change, whichever mutation, job or sign-up made it. If a rule is broken,
   // nothing is saved. state.tests breaks each one on purpose.
   fn rules(before: State, after: State, edit tx: saved_state.Tx) {
-    State { names, days, seats, claims } = after
+    State { names, days, seats, claims, attempts } = after
 
     only_own_name = names.all_changes(before.names, (member_id, _, _) => member_id == tx.user_id)
     tx.guard_rule(
@@ -126,6 +134,24 @@ pub State is saved_state.Stored {
     })
 
     tx.guard_rule("only you change your list, though the organizer can put a chore back", own_list)
+
+    attempts_stay = attempts.all_changes(before.attempts, (key, old_attempt, new_attempt) => {
+      old_attempt is none or (new_attempt is none and not days.has(key.0))
+    })
+
+    tx.guard_rule("an attempt never changes, and goes only with its day", attempts_stay)
+
+    played_fairly = attempts.all_changes(before.attempts, (key, _, new_attempt) => {
+      stored = new_attempt else return true
+      stored_day = days.get(key.0) else return false
+      reader = private_rows.read_as(key.0)
+      attempt = stored.read(reader) else return false
+      seats.has((key.0, tx.user_id))
+        and stored_day.read(reader)?.recipe == attempt.plan.recipe()
+        and attempt.jobs == schedule.play(attempt.plan)
+    })
+
+    tx.guard_rule("an attempt is a relative's true playing of every chore, once", played_fairly)
   }
 
   // Each reference is tested from both ends, since a change to either can break it.

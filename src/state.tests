@@ -1,11 +1,14 @@
 // These tests break each rule on purpose. The mutations never do, so nothing else would notice if a
 // rule were weakened or removed.
+import /share/plan { Worker }
 import /share/recipe { Chore }
+
+fn chore(id: Int) -> Chore { Chore { id, name: "Chore {id}", minutes: 5 } }
 
 fn day_called(title: Title, chore_ids: [Int] = [1, 2]) -> Private<Day> {
   starts = time.TimeOfDay.from_ms_since_midnight(0)
   details = Details { title, date: none, starts }
-  chores = chore_ids.map(id => Chore { id, name: "Chore {id}", minutes: 5 })
+  chores = chore_ids.map(chore)
   Private("day", Day { details, invitation: "secret", recipe: Recipe { chores } })
 }
 
@@ -17,12 +20,23 @@ fn place(edit db: State, chore_id: Int, user_id: Str, position: Int = 0) {
   db.claims.put(("day", chore_id), Claim { user_id, position })
 }
 
+fn attempt_at(chore_ids: [Int]) -> Attempt {
+  bo = Worker { id: "bo", name: "Bo", color: 1, chores: chore_ids.map(chore) }
+  lists = Plan { equipment: [], workers: [bo] }
+  Attempt { jobs: schedule.play(lists), plan: lists, played_by: "Bo", played_at: Moment.epoch() }
+}
+
+fn record(edit db: State, number: Int, take attempt: Attempt) {
+  db.attempts.put(("day", number), Private("day", attempt))
+}
+
 // Ann organizes a day, and Bo and Cy are in it. Bo has claimed the first of its two chores.
 fn family_state() -> State {
   var db = State {}
   db.days.insert("day", day_called("Passata"))
   for user_id in ["ann", "bo", "cy"] { seat(edit db, user_id, is_organizer: user_id == "ann") }
   place(edit db, 1, "bo")
+  record(edit db, 1, attempt_at([1, 2]))
   db
 }
 
@@ -80,4 +94,18 @@ test "a list holds only chores that exist" {
   expect not is_allowed("bo", db => place(edit db, 3, "bo"))
   expect not is_allowed("ann", db => db.days.put("day", day_called("Passata", chore_ids: [2])))
   expect not is_allowed("ann", db => db.days.remove("day"))
+}
+
+test "an attempt never changes" {
+  expect not is_allowed("ann", db => record(edit db, 1, attempt_at([2, 1])))
+  expect not is_allowed("ann", db => db.attempts.remove(("day", 1)))
+}
+
+test "an attempt is a relative's true playing of every chore, once" {
+  fair = attempt_at([2, 1])
+  expect is_allowed("cy", db => record(edit db, 2, fair))
+  expect not is_allowed("mal", db => record(edit db, 2, fair))
+  expect not is_allowed("cy", db => record(edit db, 2, Attempt { ..fair, jobs: [] }))
+  expect not is_allowed("cy", db => record(edit db, 2, attempt_at([1])))
+  expect not is_allowed("cy", db => record(edit db, 2, attempt_at([1, 2, 2])))
 }

@@ -17,7 +17,12 @@ pub fn plan_of(lists: [List<Chore>]) -> Plan {
       Equipment { id: mill, name: "Mill", count: 1 },
       Equipment { id: burner, name: "Burner", count: 2 },
     ],
-    workers: List.filled_by(lists.size, i => Worker { id: "{i}", name: "No. {i}", color: i, chores: lists[i] }),
+    workers: List.filled_by(lists.size, i => Worker {
+      id: "{i}",
+      name: "No. {i}",
+      color: i,
+      chores: lists[i],
+    }),
   }
 }
 

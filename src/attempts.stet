@@ -1,0 +1,130 @@
+// Playing the lists, and looking back at each attempt.
+import calls
+import time
+import server/backend { Now, User }
+import server/private_rows { Private }
+import /share/plan { Circle, Job, Link, Plan, Wait, Worker }
+import ./access
+import ./access { Viewer }
+import ./game/circles
+import ./game/schedule
+import ./game/scoring
+import ./game/scoring { Puzzle }
+import ./game/waits
+import ./state { Attempt, State }
+
+const max_attempts = 200
+
+// The lists as they stand now.
+fn current_plan(db: State, viewer: Viewer) -> Plan {
+  day = viewer.day(db)
+  workers = viewer.seats(db).map(((id, seat)) => Worker {
+    id,
+    name: seat.name,
+    color: seat.color,
+    chores: day.recipe.chores_with(viewer.list_of(db, id)),
+  })
+
+  Plan { equipment: day.recipe.equipment, workers }
+}
+
+// Returns the attempt's number. The same lists always play out in the same way, so they're only
+// saved once, even if two people press together.
+export mutation play_lists(user: User, now: Now, edit db: State, day_id: Text) -> Int {
+  viewer = access.viewer(db, user, day_id)
+  lists = current_plan(db, viewer)
+  check_all_claimed(db, viewer)
+
+  earlier = viewer.attempts(db)
+  if earlier.find_where(it => it.plan == lists) is some(at) { return at + 1 }
+  if earlier.size >= max_attempts {
+    fail calls.invalid("A day holds {max_attempts} attempts. Start a new day from these chores.")
+  }
+
+  attempt = Attempt {
+    jobs: schedule.play(lists),
+    plan: lists,
+    played_by: viewer.seat.name,
+    played_at: now,
+  }
+
+  number = earlier.size + 1
+  db.attempts.insert((day_id, number), Private(day_id, attempt))
+  number
+}
+
+fn check_all_claimed(db: State, viewer: Viewer) {
+  day = viewer.day(db)
+  if day.recipe.chores.is_empty() { fail calls.invalid("There are no chores to play yet.") }
+  if day.recipe.chores.first_where(it => viewer.owner_of(db, it.id) is none) is some(chore) {
+    fail calls.invalid("Nobody has claimed “{chore.name}” yet.")
+  }
+}
+
+// `finish` is none if the lists got stuck. An attempt `counts` while the chores are as they were.
+pub data Score { key number: Int, finish: Int?, counts: Bool, played_by: Text, played_at: Moment }
+
+// `current` is the attempt that has the lists as they stand, if they've been played.
+pub data Scoreboard { scores: List<Score>, best: Score?, current: Int? }
+
+fn scores_for(puzzle: Puzzle, attempts: [Attempt]) -> List<Score> {
+  List.filled_by(attempts.size, i => Score {
+    number: i + 1,
+    finish: scoring.finish(attempts[i].plan, attempts[i].jobs),
+    counts: Puzzle(attempts[i].plan.recipe()) == puzzle,
+    played_by: attempts[i].played_by,
+    played_at: attempts[i].played_at,
+  })
+}
+
+// A tie doesn't beat the earlier attempt.
+fn best_of(scores: [Score]) -> Score? {
+  claim (result is none) == not scores.any(it => it.counts and it.finish is not none)
+  claim if result is some(best) {
+    scores.has(best) and best.counts and best.finish is some(least) and every other in scores {
+      if other.counts and other.finish is some(end) { least <= end }
+    }
+  }
+
+  scores.filter(it => it.counts and it.finish is not none).min_by(it => it.finish else 0)
+}
+
+export query scoreboard(user: User, db: State, day_id: Text) -> Scoreboard {
+  viewer = access.viewer(db, user, day_id)
+  (attempts, lists) = (viewer.attempts(db), current_plan(db, viewer))
+  scores = scores_for(Puzzle(viewer.day(db).recipe), attempts)
+  current = attempts.find_where(it => it.plan == lists).map(at => at + 1)
+  Scoreboard { best: best_of(scores), scores, current }
+}
+
+// `to_beat` is the best finish that these chores had before this attempt.
+pub data Report {
+  score: Score,
+  to_beat: Int?,
+  starts: time.TimeOfDay,
+  plan: Plan,
+  jobs: List<Job>,
+  waits: List<Wait>,
+  chain: List<Link>,
+  circles: List<Circle>,
+}
+
+export query report(user: User, db: State, day_id: Text, number: Int) -> Report {
+  viewer = access.viewer(db, user, day_id)
+  (day, attempts) = (viewer.day(db), viewer.attempts(db))
+  if not (1 <= number <= attempts.size) { fail calls.not_found("That attempt hasn't been played.") }
+
+  attempt = attempts[number - 1]
+  score = copy scores_for(Puzzle(day.recipe), attempts)[number - 1]
+  stretches = waits.find(attempt.plan, attempt.jobs)
+  Report {
+    to_beat: best_of(scores_for(Puzzle(attempt.plan.recipe()), attempts[..number - 1]))?.finish,
+    starts: day.details.starts,
+    plan: attempt.plan,
+    jobs: attempt.jobs,
+    chain: if score.finish is none { [] } else { waits.chain(attempt.jobs, stretches) },
+    circles: circles.find(attempt.plan, attempt.jobs),
+    waits: stretches,
+    score,
+  }
+}

@@ -1,0 +1,126 @@
+import tasks
+import server/scenarios { TestClient, kill, start, wait }
+import ./account { joined, signed_in }
+import ./chores { change_chore, fill_jars, mill_plums, mill_reds, wash }
+import ./days { details_of }
+import ./family { gather, id_of }
+import ./lists { claim_all, gather_with_chores }
+import ./main { play }
+
+// Ann washes (0 to 10). Bo mills the reds (10 to 40), while Cy waits for the mill. Cy then mills
+// the plums (40 to 60) and fills the jars (60 to 75).
+pub fn gather_with_lists() -> (Text, TestClient, TestClient, TestClient) {
+  (day, ann, bo, cy) = gather_with_chores()
+  claim_all(ann, day, [wash])
+  claim_all(bo, day, [mill_reds])
+  claim_all(cy, day, [mill_plums, fill_jars])
+  (day, ann, bo, cy)
+}
+
+// Ann can fill the jars from 40 to 55, so the day then ends at 60.
+pub fn give_ann_the_jars(ann: TestClient, day: Str) {
+  ann.send(Server.lists.put_back(day, fill_jars, id_of(ann, day, "Cy")))
+  claim_all(ann, day, [fill_jars])
+}
+
+pub fn try_lists(relative: TestClient, day: Str) -> ignorable Int {
+  relative.send(Server.attempts.play_lists(day))
+}
+
+fn best_number(relative: TestClient, day: Str) -> Int? {
+  relative.send(Server.attempts.scoreboard(day)).best?.number
+}
+
+test "the lists aren't played until there are chores, and all are claimed" with scenarios {
+  play(() => {
+    (day, ann, bo, _) = gather()
+    expect try_lists(bo, day) fails e and e.message == "There are no chores to play yet."
+    chores.write_recipe(ann, day)
+    claim_all(bo, day, [wash, mill_reds, fill_jars])
+    expect try_lists(bo, day) fails e and e.message == "Nobody has claimed “Mill plums” yet."
+    expect bo.send(Server.attempts.report(day, each(-1, 0, 1))) fails e and e.kind is :not_found
+  })
+}
+
+test "the best attempt is the quickest, and not the latest or one that got stuck" with scenarios {
+  play(() => {
+    (day, ann, bo, _) = gather_with_lists()
+    try_lists(bo, day)
+    give_ann_the_jars(ann, day)
+    try_lists(bo, day)
+    ann.send(Server.lists.move(day, wash, none))
+    try_lists(bo, day)
+    scores = bo.send(Server.attempts.scoreboard(day)).scores
+    expect scores.map(it => it.finish) == [some(75), some(60), none]
+    expect best_number(bo, day) == 2
+    expect [1, 2, 3].map(n => bo.send(Server.attempts.report(day, n)).to_beat)
+      == [none, some(75), some(60)]
+  })
+}
+
+test "an attempt counts only while the chores are the same, whatever they're called"
+    with scenarios {
+  play(() => {
+    (day, ann, bo, _) = gather_with_lists()
+    try_lists(bo, day)
+    change_chore(ann, day, wash, chore => { chore.name = "Rinse" })
+    expect try_lists(bo, day) == 2 and best_number(bo, day) == 1
+    change_chore(ann, day, wash, chore => { chore.minutes = 1 })
+    expect best_number(bo, day) is none
+    expect try_lists(bo, day) == 3 and bo.send(Server.attempts.report(day, 3)).to_beat is none
+    change_chore(ann, day, wash, chore => { chore.minutes = 10 })
+    expect best_number(bo, day) == 1
+
+    mills = calls.Edit.of(
+      chores.EquipmentForm { name: "Mill" },
+      chores.EquipmentForm { name: "Mill", count: 2 },
+    )
+    _ = ann.send(Server.chores.update_equipment(day, chores.the_mill, mills))
+    expect best_number(bo, day) is none
+  })
+}
+
+test "three people press play at once, and share one attempt" with scenarios {
+  play(() => {
+    (day, ann, bo, cy) = gather_with_lists()
+    everyone = [ann, bo, cy]
+    expect tasks.map_index(3, i => try_lists(everyone[i], day)) == [1, 1, 1]
+  })
+}
+
+test "an attempt is saved once, even if the server crashes or its disk fails" with scenarios {
+  play(() => {
+    (day, ann, _, _) = gather_with_lists()
+    _ = simulate(() => ann.post_call(Server.attempts.play_lists(day)))
+    expect try_lists(ann, day) == 1
+  })
+}
+
+test "an attempt stays as it was after a restart, and after its people have left" with scenarios {
+  play(() => {
+    (day, ann, bo, _) = gather_with_lists()
+    first = Server.attempts.report(day, try_lists(bo, day))
+    as_played = ann.send(first)
+    bo.send(Server.family.leave(day))
+    kill()
+    start([])
+    expect ann.send(first) == as_played
+    for outsider in [bo, joined("mal")] {
+      expect outsider.send(first) fails e and e.kind is :not_found
+      expect try_lists(outsider, day) fails e and e.kind is :not_found
+    }
+
+    ann.send(Server.days.delete(day))
+  })
+}
+
+test "a day can still be played once its date has passed" with scenarios {
+  play(() => {
+    (day, ann, _, _) = gather_with_lists()
+    var dated = details_of("Passata")
+    dated.date = time.Date.parse("2027-03-01")
+    _ = ann.send(Server.days.update(day, calls.Edit.of(details_of("Passata"), dated)))
+    wait(48h)
+    expect try_lists(signed_in("bo"), day) == 1
+  })
+}

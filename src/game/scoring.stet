@@ -1,0 +1,25 @@
+// How an attempt is scored, and which attempts can be compared.
+import /share/plan { Job, Plan }
+import /share/recipe { Recipe }
+
+// Returns none if the lists got stuck.
+pub fn finish(plan: Plan, jobs: [Job]) -> Int? {
+  claim (result is none) == (jobs.size < plan.workers.sum(it => it.chores.size) or jobs.is_empty())
+  claim if result is some(end) {
+    (every job in jobs { job.end <= end }) and any job in jobs { job.end == end }
+  }
+
+  if jobs.size < plan.workers.sum(it => it.chores.size) { return none }
+  jobs.map(it => it.end).max()
+}
+
+// The parts of a recipe that can affect the finishing time. Names and unused equipment can't.
+pub type Puzzle { counts: List<(Int, Int)>, chores: List<(Int, Int, List<Int>, List<Int>)> }
+
+pub fn Puzzle.new(recipe: Recipe) -> Puzzle {
+  needed = recipe.equipment.filter(kind => recipe.chores.any(it => it.needs.has(kind.id)))
+  Puzzle {
+    counts: needed.map(it => (it.id, Int(it.count))),
+    chores: recipe.chores.map(it => (it.id, Int(it.minutes), copy it.needs, copy it.after)),
+  }
+}
