@@ -58,6 +58,7 @@ view NewDayDialog(my_name: Str, earlier_days: [Summary], on.close) {
     <h2>"A new canning day"</h2>
     <form
       on.submit={
+        // allow(unchecked-edit): the name is only a suggestion, and the day is new.
         day_id = await Server.days.start(@source, form)
         router.push("/days/{day_id}")
       }

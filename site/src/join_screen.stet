@@ -23,6 +23,7 @@ view JoinScreen(code: Text) at "/join/{code}" in Shell {
     } else {
       <form
         on.submit={
+          // allow(unchecked-edit): the name is only a suggestion, and replaces nothing.
           joined_id = await Server.family.join(code, form)
           router.replace("/days/{joined_id}")
         }

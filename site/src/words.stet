@@ -7,6 +7,13 @@ pub fn when(date: time.Date?, starts: time.TimeOfDay) -> Text {
   "{locale.date(day, :full)}, from {locale.time(starts)}"
 }
 
+// The time of day that's `minute` minutes after the start.
+pub fn clock(starts: time.TimeOfDay, minute: Int) -> Text {
+  shown = locale.time(starts.plus(1m * minute))
+  days_later = (Int(starts.hour) * 60 + starts.minute + minute) / (24 * 60)
+  if days_later == 0 { shown } else { "{shown} (day {days_later + 1})" }
+}
+
 pub fn length(minutes: Int) -> Text {
   match (minutes / 60, minutes % 60) {
     (0, rest) => "{rest} min"

@@ -1,0 +1,44 @@
+.controls { --gap: 1.25rem; font-size: .9rem }
+.zoom { display: flex; align-items: center; gap: .5rem }
+.zoom input { width: 6rem }
+
+.scroller { overflow-x: auto; padding-bottom: .4rem }
+.lanes { --names: 10.5rem; position: relative }
+.lanes hr { margin: .5rem 0 }
+.lane { display: grid; grid-template-columns: var(--names) minmax(0, 1fr) }
+.person { height: 4.2rem }
+.piece { height: 1.6rem }
+.track { position: relative }
+
+/* The names stay put while the day scrolls under them. */
+.who { position: sticky; left: 0; z-index: 3; display: flex; align-items: center; gap: .5rem; padding-right: .5rem; background: var(--card) }
+.who div { display: grid; min-width: 0 }
+.who strong, .who span { overflow: hidden; text-overflow: ellipsis; white-space: nowrap }
+.who small, .piece .who { color: var(--muted-foreground); font-size: .78rem; line-height: 1.2 }
+
+.axis .track { height: 1.5rem; overflow: hidden }
+.axis span { position: absolute; height: 100%; padding-left: .3rem; border-left: 1px solid var(--input); color: var(--muted-foreground); font-size: .75rem; white-space: nowrap }
+
+.block { position: absolute; inset-block: .55rem .25rem; display: flex; align-items: center; justify-content: center; border-radius: 7px; outline: 1px solid var(--card); outline-offset: -1px; transition: opacity .2s }
+.block span { max-height: 3.45em; padding: 0 3px; overflow: hidden; font-size: .72rem; line-height: 1.15; text-align: center; text-overflow: ellipsis }
+.block b { position: absolute; top: -.5rem; left: 1px; z-index: 1; min-width: 1.1rem; border-radius: 1rem; background: var(--foreground); color: var(--background); font-size: .65rem; line-height: 1.1rem; text-align: center }
+.piece .block { inset-block: 1px; border-radius: 5px }
+.piece .block span { white-space: nowrap }
+.piece .block b { display: none }
+.chain-only .block:not(.on-chain) { opacity: .2 }
+
+.works { background: var(--tint); color: var(--ink) }
+.on-chain { background: var(--solid); color: white }
+.queues { --stripe: light-dark(#f3c463, #7a5610); background-color: var(--warning-soft); color: var(--foreground) }
+.waits { --stripe: var(--secondary); color: var(--muted-foreground) }
+.stuck { --stripe: light-dark(#f5bcb4, #66241e); background-color: var(--destructive-soft); color: var(--foreground) }
+.queues, .waits, .stuck { background-image: repeating-linear-gradient(135deg, var(--stripe) 0 3px, #0000 3px 7px); font-style: italic }
+
+.legend { --gap: .4rem 1.25rem; padding: 0; list-style: none; color: var(--muted-foreground); font-size: .8rem }
+.legend li { display: flex; align-items: center; gap: .4rem }
+.legend i { width: 1.4rem; height: .9rem; border: 1px solid var(--border); border-radius: 4px }
+
+@media (max-width: 40rem) {
+  .lanes { --names: 5rem }
+  .who :global(.face) { display: none }
+}

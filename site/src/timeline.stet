@@ -1,0 +1,124 @@
+// Draws an attempt, with a lane for each person and for each piece of equipment.
+import markup
+import ../../share/plan { Piece }
+import ../../share/recipe { Equipment }
+import ../../src/attempts { Report }
+import ./faces { Face }
+import ./story
+import ./story { Stretch }
+import ./words
+
+pub view Timeline(report: Report) {
+  var zoom = 1
+  var is_chain_only = false
+  live span = story.span(report)
+  live step = tick_step(@span / @zoom)
+
+  <div class="row">
+    <h2>"Who worked, and who waited"</h2>
+    <div class="row end controls">
+      if not report.chain.is_empty() {
+        <label><input type="checkbox" role="switch" checked={edit @is_chain_only}/>"Pick out the chain"</label>
+      }
+      <label class="zoom">"Zoom" <input type="range" min="1" max="8" value={edit @zoom}/></label>
+    </div>
+  </div>
+  <div class="scroller" tabindex="0" role="group" aria-label="Timeline">
+    <div class="lanes" class.chain-only={@is_chain_only} style.min-width="{@zoom * 62}rem">
+      <div class="lane axis" aria-hidden="true">
+        <div class="who"></div>
+        <div class="track">
+          for i in 0..@span.ceil_div(@step) key i {
+            <span style.left="{percent(i * @step, @span)}%">{story.clock(report, i * @step)}</span>
+          }
+        </div>
+      </div>
+      for worker in 0..report.plan.workers.size key worker { <PersonLane report={report} worker={worker}/> }
+      <hr/>
+      for kind in report.plan.equipment {
+        for number in 0..kind.count key number { <PieceLane report={report} kind={kind} number={number}/> }
+      }
+    </div>
+  </div>
+  <ul class="row legend">
+    <li><i class="works color-1"></i>"Working"</li>
+    if not report.chain.is_empty() { <li><i class="works on-chain color-1"></i>"On the chain"</li> }
+    <li><i class="queues"></i>"Waiting for equipment"</li>
+    <li><i class="waits"></i>"Waiting for an earlier chore"</li>
+  </ul>
+}
+
+view PersonLane(report: Report, worker: Int) {
+  live person = report.plan.workers[worker]
+  live waited = story.minutes_of(report.waits.filter(it => report.jobs[it.job].worker == worker))
+
+  <div class="lane person">
+    <div class="who">
+      <Face name={@person.name} color={@person.color}/>
+      <div>
+        <strong>{@person.name}</strong>
+        if @person.chores.is_empty() {
+          <small>"has no chores"</small>
+        } else if @waited > 0 {
+          <small>"waited {words.length(@waited)}"</small>
+        }
+      </div>
+    </div>
+    <Track report={report} stretches={story.day_of(report, worker)}/>
+  </div>
+}
+
+view PieceLane(report: Report, kind: Equipment, number: Int) {
+  live stretches = uses_of(report, Piece { kind: kind.id, number })
+
+  if not @stretches.is_empty() {
+    <div class="lane piece">
+      <div class="who"><span>if kind.count == 1 { {kind.name} } else { "{kind.name} {number + 1}" }</span></div>
+      <Track report={report} stretches={@stretches}/>
+    </div>
+  }
+}
+
+fn uses_of(report: Report, piece: Piece) -> List<Stretch> {
+  var stretches = List<Stretch>()
+  for at, job in report.jobs {
+    if job.pieces.has(piece) { stretches.push(story.working(report, at)) }
+  }
+
+  stretches
+}
+
+view Track(report: Report, stretches: [Stretch]) {
+  live span = story.span(report)
+
+  <div class="track">
+    for stretch in stretches {
+      told = describe(report, stretch)
+      <div
+        class="block {stretch.activity.name} color-{stretch.color}"
+        class.on-chain={stretch.link is not none}
+        style.left="{percent(stretch.start, @span)}%"
+        style.width="{percent(stretch.end - stretch.start, @span)}%"
+        role="img"
+        aria-label={told}
+        data-tip={markup.attribute_text(told)}
+      >
+        <span>{stretch.label}</span>
+        if stretch.link is some(link) { <b>"{link}"</b> }
+      </div>
+    }
+  </div>
+}
+
+fn describe(report: Report, stretch: Stretch) -> Text {
+  if stretch.activity is :stuck { return stretch.sentence }
+  "{stretch.sentence}, {story.clock(report, stretch.start)} to {story.clock(report, stretch.end)}"
+}
+
+fn percent(minutes: Int, span: Int) -> F64 { F64(minutes * 100) / F64(span) }
+
+// A round number of minutes that puts up to ten ticks in view.
+fn tick_step(minutes_in_view: Int) -> Int {
+  steps = [1, 5, 10, 15, 30, 60, 120, 240, 720, 1440]
+  steps.first_where(step => step * 10 >= minutes_in_view) else 2880
+}
