@@ -50,6 +50,17 @@ h2 { font-family: var(--font-heading); font-size: 1.35rem; font-weight: 700; let
   font-size: .75rem; font-weight: 700; line-height: 1.4rem; text-align: center;
 }
 
+/* The red band that says how things stand. */
+.banner { display: flex; flex-wrap: wrap; align-items: center; gap: 1rem 2.25rem; padding: 1.25rem 1.5rem; border-radius: 16px; background: linear-gradient(110deg, #a92b1b, #c2412a); color: white }
+.banner hgroup { flex: 1 1 15rem }
+.banner h2 { font-size: 1.75rem }
+.banner :is(p, small, dt) { color: #fff0e8 }
+.banner dl { display: flex; flex-wrap: wrap; gap: .5rem 1.75rem }
+.banner dl div { display: block }
+.banner dt { font-size: .8rem }
+.banner dd { font: 700 1.35rem var(--font-heading) }
+.banner :is(button, .button) { min-height: 2.7rem; padding-inline: 1.1rem; background: #fffaf0; color: #8f2314; font-weight: 700; outline-color: white }
+
 /* Signing in */
 .welcome { display: grid; grid-template-columns: repeat(auto-fit, minmax(min(100%, 20rem), 1fr)); gap: 2rem 3rem; align-items: center; align-content: center; min-height: 100dvh; max-width: 66rem; margin-inline: auto; padding: 1.25rem }
 .scene { width: 100%; border-radius: 16px }

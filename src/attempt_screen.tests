@@ -2,8 +2,10 @@
 import calls { Edit }
 import test_tabs { BrowserTab, css }
 import server/scenarios
-import ./attempts { gather_with_lists, try_lists }
+import ./attempts { gather_with_lists, give_ann_the_jars, try_lists }
+import ./chores { change_chore, fill_jars, mill_plums, mill_reds, wash }
 import ./days { details_of }
+import ./lists { claim_all, gather_with_chores }
 import ./main { play }
 
 with scenarios, test_tabs
@@ -40,5 +42,64 @@ test "a day that runs past midnight says so" {
     _ = ann.send(Server.days.update(day, Edit.of(details_of("Passata"), late)))
     tab = ann.open_tab("/days/{day}/attempts/{try_lists(ann, day)}")
     expect tab.texts(css(".axis span"))[5..7] == ["11:50 PM", "12:00 AM (day 2)"]
+  })
+}
+
+test "an attempt has its figures, and the chain that set its finish" {
+  play(() => {
+    (day, ann, bo, _) = gather_with_lists()
+    tab = ann.open_tab("/days/{day}/attempts/{try_lists(bo, day)}")
+    expect tab.texts(css(".banner hgroup > *")) == [
+      "Attempt 1, played by Bo",
+      "All done at 9:15 AM",
+      "The first time on the board. Can you beat it?",
+    ]
+    expect tab.texts(css(".banner dd")) == ["1 h 15 min", "50 min", "30 min"]
+    expect tab.is_visible("In line for the Mill")
+    expect tab.texts(css(".chain li strong, .chain li p, .chain li small"))
+        .chunks(3)
+        .map(it => it.join(" | "))
+      == [
+        "Ann: Wash | Started first thing. | 8:00 AM to 8:10 AM",
+        "Bo: Mill reds | Couldn't start until Ann had finished “Wash”. | 8:10 AM to 8:40 AM",
+        "Cy: Mill plums | Stood 30 min waiting for the Mill, until Bo was done. | 8:40 AM to 9:00 AM",
+        "Cy: Fill jars | Came next on Cy's list. | 9:00 AM to 9:15 AM",
+      ]
+
+    expect tab.texts(css(".avoidable")).map(it => Text(it.first_bytes(5))) == ["Stood", "Came "]
+  })
+}
+
+test "a quicker attempt is a new best, until the chores change" {
+  play(() => {
+    (day, ann, _, _) = gather_with_lists()
+    try_lists(ann, day)
+    give_ann_the_jars(ann, day)
+    tab = ann.open_tab("/days/{day}/attempts/{try_lists(ann, day)}")
+    expect tab.is_visible("A new best, by 15 min!") and tab.count(css(".alert")) == 0
+    expect tab.texts(css(".person .on-chain > *"))
+      == ["Wash", "1", "Mill reds", "2", "Mill plums", "3"]
+    change_chore(ann, day, wash, chore => { chore.minutes = 5 })
+    tab.reload()
+    expect tab.has_text(css(".alert"), "this attempt no longer counts")
+  })
+}
+
+test "a circle is reported by name, without the person who is only stuck behind it" {
+  play(() => {
+    (day, ann, bo, cy) = gather_with_chores()
+    claim_all(ann, day, [mill_plums])
+    claim_all(bo, day, [fill_jars, wash])
+    claim_all(cy, day, [mill_reds])
+    tab = ann.open_tab("/days/{day}/attempts/{try_lists(ann, day)}")
+    expect tab.texts(css(".circle h2, .circle li")) == [
+      "Bo and Cy are waiting on each other",
+      "Bo can't start “Fill jars” until Cy does “Mill reds”.",
+      "Cy can't start “Mill reds” until Bo does “Wash”.",
+    ]
+
+    expect tab.is_visible("0 of 4 chores got done.") and tab.count(css(".chain, .banner dd")) == 0
+    expect tab.texts(css(".stuck span"))
+      == ["Can't start “Mill plums”", "Can't start “Fill jars”", "Can't start “Mill reds”"]
   })
 }

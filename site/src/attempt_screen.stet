@@ -1,10 +1,66 @@
 // One attempt: how it ended, its timeline, and why it took as long as it did.
-import ../../src/attempts
+import ../../src/attempts { Report }
+import ./chain { Chain }
+import ./circle { CircleCard }
 import ./day_layout { DayLayout }
+import ./story
 import ./timeline { Timeline }
+import ./words
 
 view AttemptScreen(day_id: Text, number: Int) at "/days/{day_id}/attempts/{number}" in DayLayout {
   live report = await Server.attempts.report(day_id, number)
 
+  <div class="banner">
+    <hgroup>
+      <small>"Attempt {number}, played by {@report.score.played_by}"</small>
+      if @report.score.finish is some(finish) {
+        <h2>"All done at {story.clock(@report, finish)}"</h2>
+        <p>{verdict(finish, @report.to_beat)}</p>
+      } else {
+        <h2>"The day ground to a halt"</h2>
+        <p>"{@report.jobs.size} of {@report.plan.recipe().chores.size} chores got done."</p>
+      }
+    </hgroup>
+    if @report.score.finish is some(finish) { <Figures report={@report} finish={finish}/> }
+    <a class="button" href="/days/{day_id}">"Revise your list"</a>
+  </div>
+  if not @report.score.counts {
+    <p class="alert warning">"The chores or equipment have changed since, so this attempt no longer counts."</p>
+  }
+  for i, circle in @report.circles key i { <CircleCard plan={@report.plan} circle={circle}/> }
   <div class="card stack"><Timeline report={@report}/></div>
+  if not @report.chain.is_empty() { <Chain report={@report}/> }
+}
+
+fn verdict(finish: Int, to_beat: Int?) -> Text {
+  best = to_beat else return "The first time on the board. Can you beat it?"
+  if finish < best {
+    "A new best, by {words.length(best - finish)}!"
+  } else if finish == best {
+    "That ties the best before it."
+  } else {
+    "That's {words.length(finish - best)} slower than the best before it."
+  }
+}
+
+expect verdict(60, 60) == "That ties the best before it."
+expect verdict(75, 60) == "That's 15 min slower than the best before it."
+
+view Figures(report: Report, finish: Int) {
+  <dl>
+    <div><dt>"Start to finish"</dt><dd>{words.length(finish)}</dd></div>
+    <div><dt>"Everyone's waiting"</dt><dd>{words.length(story.minutes_of(report.waits))}</dd></div>
+    if longest_queue(report) is some((name, minutes)) {
+      <div><dt>"In line for the {name}"</dt><dd>{words.length(minutes)}</dd></div>
+    }
+  </dl>
+}
+
+// The equipment that people waited for most, and for how long in all.
+fn longest_queue(report: Report) -> (Text, Int)? {
+  queues = report.plan.equipment.map(kind => {
+    (Text(kind.name), story.minutes_of(report.waits.filter(it => it.equipment == kind.id)))
+  })
+
+  queues.filter(((_, minutes)) => minutes > 0).max_by(((_, minutes)) => minutes)
 }

@@ -1,5 +1,5 @@
 // Works out who stood waiting for what, and which waits set the finishing time.
-import /share/plan { Job, Link, Plan, Wait }
+import /share/plan { Cause, Job, Link, Plan, Wait }
 
 pub fn find(plan: Plan, jobs: [Job]) -> List<Wait> {
   var waits = List<Wait>()
@@ -50,21 +50,16 @@ pub fn chain(jobs: [Job], waits: [Wait]) -> List<Link> {
   var links = List<Link>()
   var next: Int? = positions_where(jobs, _ => true).max_by(i => jobs[i].end)
   while next is some(at) {
-    if waits.last_where(it => it.job == at) is some(wait) {
-      links.push(Link {
-        job: at,
-        cause: if wait.equipment is some(kind) { :equipment(kind) } else { :earlier_chore },
-      })
-
-      next = wait.blocker
-    } else {
-      links.push(Link {
-        job: at,
-        cause: if jobs[at].start == 0 { :start_of_day } else { :own_list },
-      })
-
-      next = previous_job(jobs, at)
+    last_wait = waits.last_where(it => it.job == at)
+    next = last_wait?.blocker else previous_job(jobs, at)
+    cause: Cause = match (last_wait?.equipment, next) {
+      (some(kind), _) => :equipment(kind)
+      (none, some(previous)) if jobs[at].chore.after.has(jobs[previous].chore.id) => :earlier_chore
+      (none, some(_)) => :own_list
+      (none, none) => :start_of_day
     }
+
+    links.push(Link { job: at, cause })
   }
 
   links.reversed()

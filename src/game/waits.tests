@@ -54,7 +54,8 @@ test "the chain covers the day with no gap, and each cause is true" (seed: u32) 
     expect job.start == (previous?.end else 0)
     expect match (link.cause, previous) {
       (:start_of_day, none) => true
-      (:own_list, some(last)) => last.worker == job.worker
+      (:own_list, some(last)) =>
+        last.worker == job.worker and not job.chore.after.has(last.chore.id)
       (:earlier_chore, some(last)) => job.chore.after.has(last.chore.id)
       (:equipment(kind), some(last)) => job.chore.needs.has(kind) and last.chore.needs.has(kind)
       else => false

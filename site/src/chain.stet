@@ -1,0 +1,54 @@
+// The chain of waits that set an attempt's finishing time.
+import ../../share/plan { Cause }
+import ../../src/attempts { Report }
+import ./story
+import ./words
+
+pub view Chain(report: Report) {
+  <div class="card stack chain">
+    <hgroup>
+      <h2>"The chain that set the finish"</h2>
+      <p>
+        "Each of these began the minute that the one before it ended. "
+        if report.chain.any(it => is_avoidable(it.cause)) {
+          "Different lists could break the marked links."
+        } else {
+          "Each one needs the last, so no lists could be quicker."
+        }
+      </p>
+    </hgroup>
+    <ol>
+      for position, link in report.chain key link.job {
+        job = report.jobs[link.job]
+        person = report.plan.workers[job.worker]
+        <li class="color-{person.color}">
+          <div>
+            <strong>"{person.name}: {job.chore.name}"</strong>
+            <p class.avoidable={is_avoidable(link.cause)}>{reason(report, position)}</p>
+          </div>
+          <small class="muted">"{story.clock(report, job.start)} to {story.clock(report, job.end)}"</small>
+        </li>
+      }
+    </ol>
+  </div>
+}
+
+table is_avoidable(cause: Cause) -> Bool {
+  :own_list or :equipment(_) => true
+  :start_of_day or :earlier_chore => false
+}
+
+fn reason(report: Report, position: Int) -> Text {
+  link = report.chain[position]
+  previous = report.jobs[report.chain[max(position - 1, 0)].job]
+  other = report.plan.workers[previous.worker].name
+  match link.cause {
+    :start_of_day => "Started first thing."
+    :earlier_chore => "Couldn't start until {other} had finished “{previous.chore.name}”."
+    :own_list => "Came next on {other}'s list."
+    :equipment(kind) => {
+      minutes = story.minutes_of(report.waits.filter(it => it.job == link.job and it.equipment == kind))
+      "Stood {words.length(minutes)} waiting for {story.one_of(report, kind)}, until {other} was done."
+    }
+  }
+}
