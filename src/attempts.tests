@@ -1,5 +1,6 @@
 import tasks
-import server/scenarios { TestClient, kill, start, wait }
+import test_tabs { css }
+import server/scenarios { TestClient, becomes_true, kill, start, wait }
 import ./account { joined, signed_in }
 import ./chores { change_chore, fill_jars, mill_plums, mill_reds, wash }
 import ./days { details_of }
@@ -122,5 +123,51 @@ test "a day can still be played once its date has passed" with scenarios {
     _ = ann.send(Server.days.update(day, calls.Edit.of(details_of("Passata"), dated)))
     wait(48h)
     expect try_lists(signed_in("bo"), day) == 1
+  })
+}
+
+// ## Through the page
+
+test "a relative plays the lists once all are claimed, and the others are told"
+    with scenarios, test_tabs {
+  play(() => {
+    (day, ann, bo, _) = gather_with_chores()
+    claim_all(ann, day, [wash, mill_reds, fill_jars])
+    (tab, watcher) = (bo.open_tab("/days/{day}"), ann.open_tab("/days/{day}"))
+    expect tab.is_visible("1 chore still needs a pair of hands.")
+      and tab.is_disabled("Play the lists")
+    tab.click("Claim Mill plums")
+    tab.set_network(each(:ok, :lost_reply(1)))
+    tab.click("Play the lists")
+    expect becomes_true(5s, () => watcher.is_visible("The time to beat is 1 h"))
+    expect watcher.is_visible("Bo has played the lists.") and watcher.is_visible("See how it went")
+    wait(1s)
+    watcher.click("Watch")
+    expect watcher.address() == "/days/{day}/attempts/1"
+    expect becomes_true(45s, () => tab.is_visible("All done at 9:00 AM"))
+    expect not tab.is_visible("Bo has played the lists.")
+  })
+}
+
+test "the attempts are listed with their times, and the best is marked" with scenarios, test_tabs {
+  play(() => {
+    (day, ann, bo, _) = gather_with_lists()
+    tab = bo.open_tab("/days/{day}/attempts")
+    expect tab.has_text(css(".empty"), "Nothing has been played yet.")
+    try_lists(bo, day)
+    give_ann_the_jars(ann, day)
+    try_lists(bo, day)
+    change_chore(ann, day, wash, chore => { chore.minutes = 1 })
+    try_lists(bo, day)
+    change_chore(ann, day, wash, chore => { chore.minutes = 10 })
+    ann.send(Server.lists.move(day, wash, none))
+    try_lists(bo, day)
+
+    tab.reload()
+    expect tab.texts(css(".banner hgroup > *"))
+      == ["The family's best is 1 h", "Attempt 2 had it all done at 9:00 AM."]
+    expect tab.texts(css(".scores a, .scores .result, .scores .badge")).join("|")
+      == "Attempt 4|Stuck in a circle|Attempt 3|51 min|Other chores|Attempt 2|1 h|Best|Attempt 1|1 h 15 min"
+    expect tab.attribute(css(".best .bar"), "style")?.contains("80%") == true
   })
 }

@@ -13,12 +13,13 @@ pub type Details = state.Details
 // How someone is drawn.
 pub data Face { name: Text, color: Int }
 
-pub data Summary { key id: Text, details: Details, is_organizer: Bool, family: List<Face> }
+pub data Summary { key id: Text, details: Details, my_name: Text, is_organizer: Bool, family: List<Face> }
 
 fn summarize(db: State, viewer: Viewer) -> Summary {
   Summary {
     id: viewer.day_id,
     details: viewer.day(db).details,
+    my_name: viewer.seat.name,
     is_organizer: viewer.seat.is_organizer,
     family: viewer.seats(db).map(((_, seat)) => Face { name: seat.name, color: seat.color }),
   }

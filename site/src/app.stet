@@ -5,6 +5,7 @@ import site
 import ./layout { Layout }
 import ./account_screen
 import ./attempt_screen
+import ./attempts_screen
 import ./chores_screen
 import ./family_screen
 import ./home_screen

@@ -2,15 +2,22 @@
 import icons { Icon }
 import widgets/dialog
 import ../../share/recipe { Chore }
+import ../../src/attempts
 import ../../src/lists { Board, RelativeList }
 import ./chore_card { ChoreCard, ListTotal }
 import ./day_layout { DayLayout }
 import ./faces { NameTag }
 import ./own_list { OwnList }
+import ./play_banner { PlayBanner }
 
 view ListsScreen(day_id: Text) at "/days/{day_id}" in DayLayout {
   live board = await Server.lists.board(day_id)
+  live scoreboard = await Server.attempts.scoreboard(day_id)
 
+  <PlayBanner day_id={day_id} board={@board} scoreboard={@scoreboard}/>
+  if @board.lists.size == 1 {
+    <p class="alert"><span>"It's only you so far. " <a href="/days/{day_id}/family">"Call the family"</a></span></p>
+  }
   <div class="board">
     for list in @board.lists if list.is_mine {
       <OwnList day_id={day_id} board={@board} list={list}/>

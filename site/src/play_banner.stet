@@ -1,0 +1,45 @@
+// Says how the family stands, and has the button that plays the lists.
+import icons { Icon }
+import router
+import ../../src/attempts { Scoreboard }
+import ../../src/lists { Board }
+import ./words
+
+pub view PlayBanner(day_id: Str, board: Board, scoreboard: Scoreboard) {
+  <div class="banner">
+    <hgroup>
+      <h2>
+        if scoreboard.best?.finish is some(best) { "The time to beat is {words.length(best)}" } else { "No time on the board yet" }
+      </h2>
+      <p>{next_step(board, scoreboard)}</p>
+    </hgroup>
+    if board.recipe.chores.is_empty() {
+      if board.is_organizer { <a class="button" href="/days/{day_id}/chores">"List the chores"</a> }
+    } else if scoreboard.current is some(number) and board.unclaimed.is_empty() {
+      <a class="button" href="/days/{day_id}/attempts/{number}">"See how it went"</a>
+    } else {
+      <button disabled={not board.unclaimed.is_empty()} on.click={play_lists(day_id)}>
+        <Icon name={icons.play}/>"Play the lists"
+      </button>
+    }
+  </div>
+}
+
+action play_lists(day_id: Text) {
+  skip if running
+
+  number = await Server.attempts.play_lists(day_id)
+  router.push("/days/{day_id}/attempts/{number}")
+}
+
+fn next_step(board: Board, scoreboard: Scoreboard) -> Text {
+  if board.recipe.chores.is_empty() { return "First the organizer lists the chores." }
+  if not board.unclaimed.is_empty() {
+    return "{board.unclaimed.size.with_noun("chore still needs", "chores still need")} a pair of hands."
+  }
+
+  match scoreboard.current {
+    some(number) => "These lists were attempt {number}. Reorder yours or trade a chore, and play again."
+    none => "Every chore is claimed. Put your list in order, and play them all together."
+  }
+}
