@@ -1,7 +1,7 @@
 // Reads an attempt back from the page. `gather_with_lists` says how its day goes.
 import calls { Edit }
 import test_tabs { BrowserTab, css }
-import server/scenarios
+import server/scenarios { wait }
 import ./attempts { gather_with_lists, give_ann_the_jars, try_lists }
 import ./chores { change_chore, fill_jars, mill_plums, mill_reds, wash }
 import ./days { details_of }
@@ -101,5 +101,23 @@ test "a circle is reported by name, without the person who is only stuck behind 
     expect tab.is_visible("0 of 4 chores got done.") and tab.count(css(".chain, .banner dd")) == 0
     expect tab.texts(css(".stuck span"))
       == ["Can't start “Mill plums”", "Can't start “Fill jars”", "Can't start “Mill reds”"]
+  })
+}
+
+test "a replay says what everyone is doing at each minute, and stops at the end" {
+  play(() => {
+    (day, ann, _, _) = gather_with_lists()
+    tab = ann.open_tab("/days/{day}/attempts/{try_lists(ann, day)}")
+    tab.type("Time of day", "39")
+    expect tab.texts(css(".snapshot small"))
+      == ["Rests in the shade", "Mill reds", "Waits for the Mill, behind Bo"]
+    tab.type("Time of day", "40")
+    expect tab.texts(css(".replay strong")) == ["8:40 AM"]
+    expect tab.texts(css(".snapshot small"))
+      == ["Rests in the shade", "Rests in the shade", "Mill plums"]
+
+    tab.click("Replay")
+    wait(10s)
+    expect tab.texts(css(".replay strong")) == ["9:15 AM"] and tab.is_visible("Replay")
   })
 }

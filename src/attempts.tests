@@ -143,7 +143,7 @@ test "a relative plays the lists once all are claimed, and the others are told"
     expect watcher.is_visible("Bo has played the lists.") and watcher.is_visible("See how it went")
     wait(1s)
     watcher.click("Watch")
-    expect watcher.address() == "/days/{day}/attempts/1"
+    expect watcher.address() == "/days/{day}/attempts/1?watch=true" and watcher.is_visible("Pause")
     expect becomes_true(45s, () => tab.is_visible("All done at 9:00 AM"))
     expect not tab.is_visible("Bo has played the lists.")
   })

@@ -7,7 +7,7 @@ import ./story
 import ./timeline { Timeline }
 import ./words
 
-view AttemptScreen(day_id: Text, number: Int) at "/days/{day_id}/attempts/{number}" in DayLayout {
+view AttemptScreen(day_id: Text, number: Int, watch: Bool = false) at "/days/{day_id}/attempts/{number}" in DayLayout {
   live report = await Server.attempts.report(day_id, number)
 
   <div class="banner">
@@ -28,7 +28,7 @@ view AttemptScreen(day_id: Text, number: Int) at "/days/{day_id}/attempts/{numbe
     <p class="alert warning">"The chores or equipment have changed since, so this attempt no longer counts."</p>
   }
   for i, circle in @report.circles key i { <CircleCard plan={@report.plan} circle={circle}/> }
-  <div class="card stack"><Timeline report={@report}/></div>
+  <div class="card stack"><Timeline report={@report} replays_at_once={watch}/></div>
   if not @report.chain.is_empty() { <Chain report={@report}/> }
 }
 

@@ -50,6 +50,6 @@ action announce(day_id: Text, score: Score) {
   overlap if running
 
   if await toasts.show_with_button("{score.played_by} has played the lists.", "Watch") {
-    router.push("/days/{day_id}/attempts/{score.number}")
+    router.push("/days/{day_id}/attempts/{score.number}?watch=true")
   }
 }

@@ -29,7 +29,7 @@ action play_lists(day_id: Text) {
   skip if running
 
   number = await Server.attempts.play_lists(day_id)
-  router.push("/days/{day_id}/attempts/{number}")
+  router.push("/days/{day_id}/attempts/{number}?watch=true")
 }
 
 fn next_step(board: Board, scoreboard: Scoreboard) -> Text {

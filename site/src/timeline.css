@@ -27,6 +27,10 @@
 .piece .block b { display: none }
 .chain-only .block:not(.on-chain) { opacity: .2 }
 
+/* Covers what a replay hasn't reached. */
+.veil { position: absolute; inset: 1.5rem 0 0 var(--names); z-index: 2; pointer-events: none }
+.veil div { position: absolute; inset-block: 0; right: 0; border-left: 2px solid var(--primary); background: color-mix(in srgb, var(--card) 88%, transparent) }
+
 .works { background: var(--tint); color: var(--ink) }
 .on-chain { background: var(--solid); color: white }
 .queues { --stripe: light-dark(#f3c463, #7a5610); background-color: var(--warning-soft); color: var(--foreground) }

@@ -4,11 +4,13 @@ import ../../share/plan { Piece }
 import ../../share/recipe { Equipment }
 import ../../src/attempts { Report }
 import ./faces { Face }
+import ./replay { ReplayControls, Snapshot }
 import ./story
 import ./story { Stretch }
 import ./words
 
-pub view Timeline(report: Report) {
+pub view Timeline(report: Report, replays_at_once: Bool = false) {
+  var minute = if replays_at_once { 0 } else { story.span(report) }
   var zoom = 1
   var is_chain_only = false
   live span = story.span(report)
@@ -23,6 +25,7 @@ pub view Timeline(report: Report) {
       <label class="zoom">"Zoom" <input type="range" min="1" max="8" value={edit @zoom}/></label>
     </div>
   </div>
+  <ReplayControls report={report} minute={edit @minute}/>
   <div class="scroller" tabindex="0" role="group" aria-label="Timeline">
     <div class="lanes" class.chain-only={@is_chain_only} style.min-width="{@zoom * 62}rem">
       <div class="lane axis" aria-hidden="true">
@@ -38,8 +41,12 @@ pub view Timeline(report: Report) {
       for kind in report.plan.equipment {
         for number in 0..kind.count key number { <PieceLane report={report} kind={kind} number={number}/> }
       }
+      if @minute < @span {
+        <div class="veil"><div style.left="{percent(@minute, @span)}%"></div></div>
+      }
     </div>
   </div>
+  if @minute < @span { <Snapshot report={report} minute={@minute}/> }
   <ul class="row legend">
     <li><i class="works color-1"></i>"Working"</li>
     if not report.chain.is_empty() { <li><i class="works on-chain color-1"></i>"On the chain"</li> }

@@ -1,0 +1,59 @@
+// Runs through an attempt minute by minute, and says what everyone is doing.
+import icons { Icon }
+import ../../src/attempts { Report }
+import ./faces { Face }
+import ./story
+
+// However long the day is, a replay has at most this many steps, and takes about this long.
+const max_steps = 240
+const replay_time = 16s
+
+pub view ReplayControls(report: Report, edit minute: Int) {
+  live span = story.span(report)
+  var is_running = @minute == 0
+
+  task advance {
+    run while @is_running
+
+    step = @span.ceil_div(max_steps)
+    while @minute < @span {
+      await sleep(replay_time * step / @span)
+      @minute = min(@minute + step, @span)
+    }
+
+    @is_running = false
+  }
+
+  fn toggle() {
+    if @minute == @span { @minute = 0 }
+    @is_running = not @is_running
+  }
+
+  <div class="replay">
+    <button on.click={toggle()}>
+      if @is_running { <Icon name={icons.pause}/> "Pause" } else { <Icon name={icons.play}/> "Replay" }
+    </button>
+    <input type="range" aria-label="Time of day" min="0" max={@span} value={edit @minute} on.input={@is_running = false}/>
+    <strong>{story.clock(report, @minute)}</strong>
+  </div>
+}
+
+pub view Snapshot(report: Report, minute: Int) {
+  <ul class="snapshot">
+    for worker in 0..report.plan.workers.size key worker { <Doing report={report} worker={worker} minute={minute}/> }
+  </ul>
+}
+
+view Doing(report: Report, worker: Int, minute: Int) {
+  live person = report.plan.workers[worker]
+  live stretches = story.day_of(report, worker)
+  live current = @stretches.first_where(it => it.start <= minute < it.end)
+
+  <li class="color-{@person.color}" class.busy={@current?.activity == :works}>
+    <Face name={@person.name} color={@person.color}/>
+    <div>
+      <strong>{@person.name}</strong>
+      <small>{@current?.sentence else "Rests in the shade"}</small>
+    </div>
+  </li>
+}
