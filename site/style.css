@@ -61,6 +61,11 @@ h2 { font-family: var(--font-heading); font-size: 1.35rem; font-weight: 700; let
 .banner dd { font: 700 1.35rem var(--font-heading) }
 .banner :is(button, .button) { min-height: 2.7rem; padding-inline: 1.1rem; background: #fffaf0; color: #8f2314; font-weight: 700; outline-color: white }
 
+@media print {
+  .screen-only, .banner :is(button, .button) { display: none }
+  .banner, .banner :is(p, small, dt) { padding: 0; background: none; color: black }
+}
+
 /* Signing in */
 .welcome { display: grid; grid-template-columns: repeat(auto-fit, minmax(min(100%, 20rem), 1fr)); gap: 2rem 3rem; align-items: center; align-content: center; min-height: 100dvh; max-width: 66rem; margin-inline: auto; padding: 1.25rem }
 .scene { width: 100%; border-radius: 16px }

@@ -121,3 +121,19 @@ test "a replay says what everyone is doing at each minute, and stops at the end"
     expect tab.texts(css(".replay strong")) == ["9:15 AM"] and tab.is_visible("Replay")
   })
 }
+
+test "each person gets their own day by the clock, and can read the others'" {
+  play(() => {
+    (day, _, _, cy) = gather_with_lists()
+    tab = cy.open_tab("/days/{day}/attempts/{try_lists(cy, day)}")
+    expect tab.texts(css(".sheet.selected span")).chunks(3).map(it => it.join(" | ")) == [
+      "8:00 AM | Waits for Ann to finish “Wash” | 10 min",
+      "8:10 AM | Waits for the Mill, behind Bo | 30 min",
+      "8:40 AM | Mill plums | 20 min",
+      "9:00 AM | Fill jars | 15 min",
+    ]
+
+    tab.click(css("[role=tab]", text: "Ann"))
+    expect tab.texts(css(".sheet.selected span")) == ["8:00 AM", "Wash", "10 min"]
+  })
+}

@@ -97,10 +97,12 @@ export query scoreboard(user: User, db: State, day_id: Text) -> Scoreboard {
   Scoreboard { best: best_of(scores), scores, current }
 }
 
-// `to_beat` is the best finish that these chores had before this attempt.
+// `to_beat` is the best finish that these chores had before this attempt, and `me` is the
+// user's position in its plan.
 pub data Report {
   score: Score,
   to_beat: Int?,
+  me: Int?,
   starts: time.TimeOfDay,
   plan: Plan,
   jobs: List<Job>,
@@ -119,6 +121,7 @@ export query report(user: User, db: State, day_id: Text, number: Int) -> Report 
   stretches = waits.find(attempt.plan, attempt.jobs)
   Report {
     to_beat: best_of(scores_for(Puzzle(attempt.plan.recipe()), attempts[..number - 1]))?.finish,
+    me: attempt.plan.workers.find_where(it => it.id == user.id),
     starts: day.details.starts,
     plan: attempt.plan,
     jobs: attempt.jobs,

@@ -3,6 +3,7 @@ import ../../src/attempts { Report }
 import ./chain { Chain }
 import ./circle { CircleCard }
 import ./day_layout { DayLayout }
+import ./run_sheets { RunSheets }
 import ./story
 import ./timeline { Timeline }
 import ./words
@@ -28,8 +29,11 @@ view AttemptScreen(day_id: Text, number: Int, watch: Bool = false) at "/days/{da
     <p class="alert warning">"The chores or equipment have changed since, so this attempt no longer counts."</p>
   }
   for i, circle in @report.circles key i { <CircleCard plan={@report.plan} circle={circle}/> }
-  <div class="card stack"><Timeline report={@report} replays_at_once={watch}/></div>
-  if not @report.chain.is_empty() { <Chain report={@report}/> }
+  <div class="card stack screen-only"><Timeline report={@report} replays_at_once={watch}/></div>
+  <div class="halves">
+    if not @report.chain.is_empty() { <Chain report={@report}/> }
+    <RunSheets report={@report}/>
+  </div>
 }
 
 fn verdict(finish: Int, to_beat: Int?) -> Text {

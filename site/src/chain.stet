@@ -5,7 +5,7 @@ import ./story
 import ./words
 
 pub view Chain(report: Report) {
-  <div class="card stack chain">
+  <div class="card stack chain screen-only">
     <hgroup>
       <h2>"The chain that set the finish"</h2>
       <p>
