@@ -50,3 +50,4 @@ Playing:
 - Playing lists that have been played before opens that attempt, and doesn't add another. A day holds 200 attempts.
 - Matching the best time doesn't beat it. The earlier attempt stays the best.
 - If several things held a chore up, the one that cleared last is blamed. Where they cleared together, one chain is shown.
+- Going back to an attempt restores only your own list, without any chores that someone else has claimed since.

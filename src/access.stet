@@ -49,6 +49,12 @@ pub fn Viewer.attempts(self, db: State) -> List<Attempt> {
   db.attempts.all().under(@day_id).values().filter_map(stored => copy stored.read(@reader))
 }
 
+pub fn Viewer.attempt(self, db: State, number: Int) -> Attempt {
+  unplayed = calls.not_found("That attempt hasn't been played.")
+  stored = db.attempts.get((@day_id, number)) else fail unplayed
+  stored.read(@reader) else fail unplayed
+}
+
 pub fn Viewer.seats(self, db: State) -> List<(Text, Seat)> { seats_in(db, @day_id) }
 
 // Everyone in a day, with their user ids. The organizer comes first.

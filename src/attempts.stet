@@ -114,9 +114,7 @@ pub data Report {
 export query report(user: User, db: State, day_id: Text, number: Int) -> Report {
   viewer = access.viewer(db, user, day_id)
   (day, attempts) = (viewer.day(db), viewer.attempts(db))
-  if not (1 <= number <= attempts.size) { fail calls.not_found("That attempt hasn't been played.") }
-
-  attempt = attempts[number - 1]
+  attempt = viewer.attempt(db, number)
   score = copy scores_for(Puzzle(day.recipe), attempts)[number - 1]
   stretches = waits.find(attempt.plan, attempt.jobs)
   Report {

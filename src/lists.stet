@@ -68,6 +68,21 @@ export mutation put_back(user: User, edit db: State, day_id: Text, chore_id: Int
   db.claims.remove((day_id, chore_id))
 }
 
+// Makes the user's list what it was in an attempt, as far as it can without touching anyone else's.
+// Returns the names of the chores that others have claimed since.
+export mutation restore(user: User, edit db: State, day_id: Text, number: Int) -> List<Text> {
+  viewer = access.viewer(db, user, day_id)
+  (day, attempt) = (viewer.day(db), viewer.attempt(db, number))
+  me = attempt.plan.workers.first_where(it => it.id == user.id)
+    else fail calls.invalid("You had no list in that attempt.")
+
+  for chore_id in viewer.list_of(db, user.id) { db.claims.remove((day_id, chore_id)) }
+  wanted = day.recipe.chores_with(me.chores.map(it => it.id)).map(it => it.id)
+  free = wanted.filter(id => viewer.owner_of(db, id) is none)
+  save_own_list(edit db, viewer, free)
+  day.recipe.chore_names(wanted.filter(id => not free.has(id)))
+}
+
 fn save_own_list(edit db: State, viewer: Viewer, chore_ids: [Int]) {
   for position, chore_id in chore_ids {
     viewer.check_may_claim(db, chore_id)

@@ -3,8 +3,9 @@ import tasks
 import test_tabs { BrowserTab, css }
 import server/scenarios { TestClient, becomes_true, wait }
 import ./account { joined }
+import ./attempts { gather_with_lists, give_ann_the_jars, try_lists }
 import ./chores { chore_of, fill_jars, mill_plums, mill_reds, wash, write_recipe }
-import ./family { gather, id_of }
+import ./family { bring, gather, id_of }
 import ./main { play }
 import ./days
 
@@ -98,6 +99,20 @@ test "a deleted chore leaves its list, and a leaver's chores go back" with scena
   })
 }
 
+test "going back to an attempt restores the order, without the chores that are gone"
+    with scenarios {
+  play(() => {
+    (day, ann, bo, cy) = gather_with_lists()
+    going_back = Server.lists.restore(day, try_lists(cy, day))
+    cy.send(Server.lists.move(day, mill_plums, none))
+    ann.send(Server.chores.delete(day, Seen.of(chore_of(ann, day, mill_reds))))
+    expect cy.send(going_back).is_empty() and own_list(cy, day) == [mill_plums, fill_jars]
+    expect bo.send(going_back).is_empty() and own_list(bo, day).is_empty()
+    expect bring(ann, day, "Di").send(going_back) fails e
+      and e.message == "You had no list in that attempt."
+  })
+}
+
 // ## Through the page
 
 fn chores_in(tab: BrowserTab, list: Str) -> List<Text> { tab.texts(css("{list} .chore strong")) }
@@ -167,5 +182,20 @@ test "a chore is claimed once, whatever the network does" with scenarios, test_t
     tab.click("Claim Wash")
     wait(45s)
     expect own_list(bo, day) == [wash] and chores_in(tab, ".mine") == ["Wash"]
+  })
+}
+
+test "going back to an attempt never takes a chore from someone else" with scenarios, test_tabs {
+  play(() => {
+    (day, ann, _, cy) = gather_with_lists()
+    tab = cy.open_tab("/days/{day}/attempts/{try_lists(cy, day)}")
+    give_ann_the_jars(ann, day)
+    tab.click("Put my list back as it was here")
+    tab.click("Go back")
+    expect tab.is_visible("Your list is back, except for “Fill jars”, which someone else has now.")
+    expect chores_in(tab, ".mine") == ["Mill plums"] and own_list(ann, day) == [wash, fill_jars]
+
+    for relative in [ann, copy cy] { _ = relative.send(Server.lists.restore(day, 1)) }
+    expect cy.send(Server.attempts.scoreboard(day)).current == 1
   })
 }

@@ -1,5 +1,11 @@
 // One attempt: how it ended, its timeline, and why it took as long as it did.
+import icons { Icon }
+import locale
+import router
+import widgets/dialog
+import widgets/toasts
 import ../../src/attempts { Report }
+import ../../src/lists
 import ./chain { Chain }
 import ./circle { CircleCard }
 import ./day_layout { DayLayout }
@@ -32,8 +38,29 @@ view AttemptScreen(day_id: Text, number: Int, watch: Bool = false) at "/days/{da
   <div class="card stack screen-only"><Timeline report={@report} replays_at_once={watch}/></div>
   <div class="halves">
     if not @report.chain.is_empty() { <Chain report={@report}/> }
-    <RunSheets report={@report}/>
+    <RunSheets report={@report}>
+      if @report.me is not none {
+        <div class="screen-only">
+          <button on.click={restore(day_id, number)}><Icon name={icons.undo_2}/>"Put my list back as it was here"</button>
+        </div>
+      }
+    </RunSheets>
   </div>
+}
+
+action restore(day_id: Text, number: Int) {
+  skip if running
+
+  detail = "It replaces the one that you have now. Everyone else's stays as it is."
+  if not await dialog.confirm("Go back to your list from attempt {number}?", detail: detail, accept: "Go back") { return }
+
+  taken = await Server.lists.restore(day_id, number)
+  if not taken.is_empty() {
+    names = locale.list(taken.map(name => "“{name}”"))
+    toasts.show("Your list is back, except for {names}, which someone else has now.", kind: :warning, duration: 15s)
+  }
+
+  router.push("/days/{day_id}")
 }
 
 fn verdict(finish: Int, to_beat: Int?) -> Text {

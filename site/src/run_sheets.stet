@@ -5,7 +5,7 @@ import ../../src/attempts { Report }
 import ./story
 
 // The screen shows one sheet at a time, and a printout has them all.
-pub view RunSheets(report: Report) {
+pub view RunSheets(report: Report, children: view()) {
   var selected = report.me else 0
   live workers = List.filled_by(report.plan.workers.size, i => Int(i))
 
@@ -20,6 +20,7 @@ pub view RunSheets(report: Report) {
     <tabs.Panel id="sheets" class="panel">
       for worker in @workers key worker { <Sheet report={report} worker={worker} is_selected={worker == @selected}/> }
     </tabs.Panel>
+    children()
   </div>
 }
 
