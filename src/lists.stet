@@ -4,10 +4,17 @@ import server/backend { User }
 import /share/recipe { Recipe }
 import ./access
 import ./access { Viewer }
-import ./state { Claim, State }
+import ./state { Claim, Readiness, Seat, State }
 
 // `chores` has ids, in the order that they'll be done.
-pub data RelativeList { key id: Text, name: Text, color: Int, is_mine: Bool, chores: List<Int> }
+pub data RelativeList {
+  key id: Text,
+  name: Text,
+  color: Int,
+  is_mine: Bool,
+  is_ready: Bool,
+  chores: List<Int>,
+}
 
 pub data Board {
   recipe: Recipe,
@@ -24,11 +31,26 @@ export query board(user: User, db: State, day_id: Text) -> Board {
     name: seat.name,
     color: seat.color,
     is_mine: id == user.id,
+    is_ready: seat.ready_with == readiness(db, viewer, id),
     chores: viewer.list_of(db, id),
   })
 
   unclaimed = day.recipe.chores.map(it => it.id).filter(id => viewer.owner_of(db, id) is none)
   Board { recipe: day.recipe, lists, unclaimed, is_organizer: viewer.seat.is_organizer }
+}
+
+fn readiness(db: State, viewer: Viewer, user_id: Str) -> Readiness {
+  Readiness {
+    list: viewer.list_of(db, user_id),
+    attempt_count: db.attempts.count_under(viewer.day_id),
+  }
+}
+
+// This only tells the family. The lists can be played whoever is ready.
+export mutation set_ready(user: User, edit db: State, day_id: Text, is_ready: Bool) {
+  viewer = access.viewer(db, user, day_id)
+  ready_with = if is_ready { some(readiness(db, viewer, user.id)) } else { none }
+  db.seats.put((day_id, user.id), Seat { ..viewer.seat, ready_with })
 }
 
 // Adds a chore to the end of the user's list.

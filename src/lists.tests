@@ -199,3 +199,21 @@ test "going back to an attempt never takes a chore from someone else" with scena
     expect cy.send(Server.attempts.scoreboard(day)).current == 1
   })
 }
+
+test "the family sees who is ready, until their list changes or is played"
+    with scenarios, test_tabs {
+  play(() => {
+    (day, ann, bo, cy) = gather_with_lists()
+    (tab, watcher) = (cy.open_tab("/days/{day}"), ann.open_tab("/days/{day}"))
+    tab.click("My list is ready")
+    expect becomes_true(5s, () => watcher.has_text(css(".banner"), "Still thinking: Ann and Bo."))
+    expect watcher.texts(css(".theirs h3 strong, .theirs .success")) == ["Bo", "Cy", "Ready"]
+    for relative in [copy ann, bo] { relative.send(Server.lists.set_ready(day, true)) }
+    expect becomes_true(5s, () => watcher.has_text(css(".banner"), "Every list is ready."))
+
+    cy.send(Server.lists.move(day, mill_plums, none))
+    expect becomes_true(5s, () => watcher.has_text(css(".banner"), "Still thinking: Cy."))
+    try_lists(ann, day)
+    expect not ann.send(Server.lists.board(day)).lists.any(it => it.is_ready)
+  })
+}

@@ -46,7 +46,10 @@ pub const max_relatives = 12
 
 // Someone's place in a day. `name` is what this family calls them, and `color` tells their chores
 // from the others'.
-pub data Seat { name: Nickname, color: Int, is_organizer: Bool }
+pub data Seat { name: Nickname, color: Int, is_organizer: Bool, ready_with: Readiness? = none }
+
+// How things stood when someone said that they were ready. It lapses when either part changes.
+pub data Readiness { list: List<Int>, attempt_count: Int }
 
 pub data SeatIndexes { user: store.Index<Text> }
 

@@ -66,6 +66,7 @@ view TheirList(day_id: Str, board: Board, list: RelativeList) {
   <div class="card stack notepad theirs color-{list.color}">
     <div class="row">
       <h3><NameTag name={list.name} color={list.color}/></h3>
+      if list.is_ready { <span class="badge success">"Ready"</span> }
       <ListTotal chores={board.recipe.chores_with(list.chores)}/>
     </div>
     if list.chores.is_empty() { <p class="muted">"Nothing claimed yet."</p> }

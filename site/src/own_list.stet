@@ -12,6 +12,7 @@ pub view OwnList(day_id: Str, board: Board, list: RelativeList) {
     Server.lists.move.pending.map(call => (call.args.chore_id, call.args.ahead_of)),
   )
   live chores = board.recipe.chores_with(@order)
+  live is_ready = Server.lists.set_ready.pending_for(day_id)?.is_ready else list.is_ready
 
   <div class="card stack notepad mine color-{list.color}">
     <div class="row">
@@ -48,6 +49,10 @@ pub view OwnList(day_id: Str, board: Board, list: RelativeList) {
         }
       </Sortable>
       <small class="muted">"You'll work from top to bottom. Drag a chore to move it."</small>
+      <label>
+        <input type="checkbox" role="switch" checked={@is_ready} on.change={Server.lists.set_ready(day_id, checked)}/>
+        "My list is ready"
+      </label>
     }
   </div>
 }

@@ -1,5 +1,6 @@
 // Says how the family stands, and has the button that plays the lists.
 import icons { Icon }
+import locale
 import router
 import ../../src/attempts { Scoreboard }
 import ../../src/lists { Board }
@@ -38,8 +39,10 @@ fn next_step(board: Board, scoreboard: Scoreboard) -> Text {
     return "{board.unclaimed.size.with_noun("chore still needs", "chores still need")} a pair of hands."
   }
 
+  thinking = board.lists.filter(it => not it.is_ready and not it.chores.is_empty())
   match scoreboard.current {
     some(number) => "These lists were attempt {number}. Reorder yours or trade a chore, and play again."
-    none => "Every chore is claimed. Put your list in order, and play them all together."
+    none if thinking.is_empty() => "Every list is ready. Everyone to the courtyard!"
+    none => "Every chore is claimed. Still thinking: {locale.list(thinking.map(it => copy it.name))}."
   }
 }
