@@ -52,3 +52,4 @@ Playing:
 - If several things held a chore up, the one that cleared last is blamed. Where they cleared together, one chain is shown.
 - Going back to an attempt restores only your own list, without any chores that someone else has claimed since.
 - “My list is ready” only tells the family, and never stops anyone from playing. It lapses when that list changes or a new attempt is played.
+- “No lists can go below” is a limit for the people who are in the day now. It can't always be reached.

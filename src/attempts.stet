@@ -7,6 +7,7 @@ import /share/plan { Circle, Job, Link, Plan, Wait, Worker }
 import ./access
 import ./access { Viewer }
 import ./game/circles
+import ./game/floor
 import ./game/schedule
 import ./game/scoring
 import ./game/scoring { Puzzle }
@@ -64,8 +65,9 @@ fn check_all_claimed(db: State, viewer: Viewer) {
 // `finish` is none if the lists got stuck. An attempt `counts` while the chores are as they were.
 pub data Score { key number: Int, finish: Int?, counts: Bool, played_by: Text, played_at: Moment }
 
-// `current` is the attempt that has the lists as they stand, if they've been played.
-pub data Scoreboard { scores: List<Score>, best: Score?, current: Int? }
+// `current` is the attempt that has the lists as they stand, if they've been played. No lists can
+// finish sooner than `floor`.
+pub data Scoreboard { scores: List<Score>, best: Score?, current: Int?, floor: Int }
 
 fn scores_for(puzzle: Puzzle, attempts: [Attempt]) -> List<Score> {
   List.filled_by(attempts.size, i => Score {
@@ -92,9 +94,15 @@ fn best_of(scores: [Score]) -> Score? {
 export query scoreboard(user: User, db: State, day_id: Text) -> Scoreboard {
   viewer = access.viewer(db, user, day_id)
   (attempts, lists) = (viewer.attempts(db), current_plan(db, viewer))
-  scores = scores_for(Puzzle(viewer.day(db).recipe), attempts)
+  day = viewer.day(db)
+  scores = scores_for(Puzzle(day.recipe), attempts)
   current = attempts.find_where(it => it.plan == lists).map(at => at + 1)
-  Scoreboard { best: best_of(scores), scores, current }
+  Scoreboard {
+    best: best_of(scores),
+    scores,
+    current,
+    floor: floor.minutes(day.recipe, lists.workers.size),
+  }
 }
 
 // `to_beat` is the best finish that these chores had before this attempt, and `me` is the

@@ -139,7 +139,7 @@ test "a relative plays the lists once all are claimed, and the others are told"
     tab.click("Claim Mill plums")
     tab.set_network(each(:ok, :lost_reply(1)))
     tab.click("Play the lists")
-    expect becomes_true(5s, () => watcher.is_visible("The time to beat is 1 h"))
+    expect becomes_true(5s, () => watcher.is_visible("1 h can't be beaten. Bravi!"))
     expect watcher.is_visible("Bo has played the lists.") and watcher.is_visible("See how it went")
     wait(1s)
     watcher.click("Watch")
@@ -169,5 +169,14 @@ test "the attempts are listed with their times, and the best is marked" with sce
     expect tab.texts(css(".scores a, .scores .result, .scores .badge")).join("|")
       == "Attempt 4|Stuck in a circle|Attempt 3|51 min|Other chores|Attempt 2|1 h|Best|Attempt 1|1 h 15 min"
     expect tab.attribute(css(".best .bar"), "style")?.contains("80%") == true
+  })
+}
+
+test "the lists show the time to beat, and one that can't be beaten" with scenarios, test_tabs {
+  play(() => {
+    (day, ann, _, _) = gather_with_lists()
+    try_lists(ann, day)
+    tab = ann.open_tab("/days/{day}")
+    expect tab.texts(css(".banner h2, .banner dd")) == ["The time to beat is 1 h 15 min", "1 h"]
   })
 }

@@ -9,11 +9,12 @@ import ./words
 pub view PlayBanner(day_id: Str, board: Board, scoreboard: Scoreboard) {
   <div class="banner">
     <hgroup>
-      <h2>
-        if scoreboard.best?.finish is some(best) { "The time to beat is {words.length(best)}" } else { "No time on the board yet" }
-      </h2>
+      <h2>{headline(scoreboard)}</h2>
       <p>{next_step(board, scoreboard)}</p>
     </hgroup>
+    if not board.recipe.chores.is_empty() {
+      <dl><div><dt>"No lists can go below"</dt><dd>{words.length(scoreboard.floor)}</dd></div></dl>
+    }
     if board.recipe.chores.is_empty() {
       if board.is_organizer { <a class="button" href="/days/{day_id}/chores">"List the chores"</a> }
     } else if scoreboard.current is some(number) and board.unclaimed.is_empty() {
@@ -31,6 +32,14 @@ action play_lists(day_id: Text) {
 
   number = await Server.attempts.play_lists(day_id)
   router.push("/days/{day_id}/attempts/{number}?watch=true")
+}
+
+fn headline(scoreboard: Scoreboard) -> Text {
+  match scoreboard.best?.finish {
+    some(best) if best <= scoreboard.floor => "{words.length(best)} can't be beaten. Bravi!"
+    some(best) => "The time to beat is {words.length(best)}"
+    none => "No time on the board yet"
+  }
 }
 
 fn next_step(board: Board, scoreboard: Scoreboard) -> Text {
