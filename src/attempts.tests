@@ -172,11 +172,13 @@ test "the attempts are listed with their times, and the best is marked" with sce
   })
 }
 
-test "the lists show the time to beat, and one that can't be beaten" with scenarios, test_tabs {
+test "the lists show the time to beat, the floor and the last timeline" with scenarios, test_tabs {
   play(() => {
     (day, ann, _, _) = gather_with_lists()
     try_lists(ann, day)
     tab = ann.open_tab("/days/{day}")
     expect tab.texts(css(".banner h2, .banner dd")) == ["The time to beat is 1 h 15 min", "1 h"]
+    tab.click("Look back at attempt 1")
+    expect tab.texts(css(".person small")) == ["waited 10 min", "waited 40 min"]
   })
 }

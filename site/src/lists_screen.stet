@@ -9,6 +9,7 @@ import ./day_layout { DayLayout }
 import ./faces { NameTag }
 import ./own_list { OwnList }
 import ./play_banner { PlayBanner }
+import ./timeline { Timeline }
 
 view ListsScreen(day_id: Text) at "/days/{day_id}" in DayLayout {
   live board = await Server.lists.board(day_id)
@@ -18,6 +19,7 @@ view ListsScreen(day_id: Text) at "/days/{day_id}" in DayLayout {
   if @board.lists.size == 1 {
     <p class="alert"><span>"It's only you so far. " <a href="/days/{day_id}/family">"Call the family"</a></span></p>
   }
+  if @scoreboard.scores.last() is some(latest) { <LastAttempt day_id={day_id} number={latest.number}/> }
   <div class="board">
     for list in @board.lists if list.is_mine {
       <OwnList day_id={day_id} board={@board} list={list}/>
@@ -29,6 +31,24 @@ view ListsScreen(day_id: Text) at "/days/{day_id}" in DayLayout {
       }
     </div>
   </div>
+}
+
+// Keeps the last timeline at hand while people revise.
+view LastAttempt(day_id: Str, number: Int) {
+  var is_open = false
+
+  <div class="card stack last-attempt">
+    <button class="ghost" aria-expanded={@is_open} on.click={@is_open = not @is_open}>
+      <Icon name={if @is_open { icons.chevron_down } else { icons.chevron_right }}/>"Look back at attempt {number}"
+    </button>
+    if @is_open { <LoadedTimeline day_id={day_id} number={number} key={number}/> }
+  </div>
+}
+
+view LoadedTimeline(day_id: Str, number: Int) {
+  live report = Server.attempts.report(day_id, number)
+
+  if @report is some(report) { <Timeline report={report}/> } else { <div class="skeleton"></div> }
 }
 
 view UpForGrabs(day_id: Str, board: Board) {
