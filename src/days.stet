@@ -13,7 +13,13 @@ pub type Details = state.Details
 // How someone is drawn.
 pub data Face { name: Text, color: Int }
 
-pub data Summary { key id: Text, details: Details, my_name: Text, is_organizer: Bool, family: List<Face> }
+pub data Summary {
+  key id: Text,
+  details: Details,
+  my_name: Text,
+  is_organizer: Bool,
+  family: List<Face>,
+}
 
 fn summarize(db: State, viewer: Viewer) -> Summary {
   Summary {

@@ -64,7 +64,7 @@ test "a new day has the classic chores unless the organizer chooses otherwise"
   play(() => {
     (day, ann, bo, _) = gather()
     write_recipe(ann, day)
-    (choice, count) = each(("", 18), ("None, I'll write my own", 0), ("Those of “Passata”", 4))
+    (choice, count) = each(("", 21), ("None, I'll write my own", 0), ("Those of “Passata”", 4))
     tab = bo.open_tab("/")
     tab.click("Organize a day")
     tab.type("Title", "Next year")

@@ -37,6 +37,9 @@ pub fn passata() -> Recipe {
       Chore { id: 16, name: "Seal the Romas", minutes: 40, needs: [pot, burner], after: [14] },
       Chore { id: 17, name: "Seal the Marzanos", minutes: 40, needs: [pot, burner], after: [15] },
       Chore { id: 18, name: "Cook lunch", minutes: 45, needs: [pot, burner], after: [5, 11] },
+      Chore { id: 19, name: "Write the labels", minutes: 35 },
+      Chore { id: 20, name: "Scrub the mill", minutes: 25, needs: [tub, mill], after: [10, 11] },
+      Chore { id: 21, name: "Set the long table", minutes: 30 },
     ],
   }
 }
