@@ -4,7 +4,7 @@
 @palette { color: #c23522; gray: warm }
 
 :root {
-  --background: light-dark(#fdf9f2, #1b1613);
+  --background: light-dark(#fdf9f2, #130f0d);
   --font-heading: "Iowan Old Style", "Palatino Linotype", Palatino, Georgia, serif;
   --font-size: 15px;
   --radius: 10px;
@@ -13,8 +13,10 @@
 h1 { font-size: clamp(1.6rem, 4vw, 2.2rem); overflow-wrap: anywhere }
 h2 { font-family: var(--font-heading); font-size: 1.35rem; font-weight: 700; letter-spacing: 0 }
 .card.stack { --gap: .9rem }
+.tight { --gap: .4rem }
 .list > li { align-items: center }
 .brand { font-family: var(--font-heading); font-size: 1.1rem }
+fieldset .row { column-gap: 1.25rem }
 .pair { display: grid; grid-template-columns: repeat(auto-fit, minmax(9rem, 1fr)); gap: 1rem }
 
 .halves { display: grid; grid-template-columns: repeat(auto-fit, minmax(min(100%, 24rem), 1fr)); gap: 1rem; align-items: start }
@@ -45,7 +47,7 @@ h2 { font-family: var(--font-heading); font-size: 1.35rem; font-weight: 700; let
 .notepad { border-top: 5px solid var(--solid); counter-reset: chore }
 .notepad .chore { position: relative; padding-inline-start: 2rem }
 .notepad .chore::before {
-  content: counter(chore); counter-increment: chore; position: absolute; inset-inline-start: 0;
+  content: counter(chore); counter-increment: chore; position: absolute; top: .3rem; inset-inline-start: 0;
   width: 1.4rem; border-radius: 50%; background: var(--tint); color: var(--ink);
   font-size: .75rem; font-weight: 700; line-height: 1.4rem; text-align: center;
 }
@@ -62,7 +64,8 @@ h2 { font-family: var(--font-heading); font-size: 1.35rem; font-weight: 700; let
 .banner :is(button, .button) { min-height: 2.7rem; padding-inline: 1.1rem; background: #fffaf0; color: #8f2314; font-weight: 700; outline-color: white }
 
 @media print {
-  .screen-only, .banner :is(button, .button) { display: none }
+  :root { --background: white }
+  .screen-only, .shell > header, .banner :is(button, .button) { display: none }
   .banner, .banner :is(p, small, dt) { padding: 0; background: none; color: black }
 }
 

@@ -137,3 +137,14 @@ test "each person gets their own day by the clock, and can read the others'" {
     expect tab.texts(css(".sheet.selected span")) == ["8:00 AM", "Wash", "10 min"]
   })
 }
+
+test "on a phone, the timeline scrolls to follow the replay, and the page doesn't" {
+  play(() => {
+    (day, ann, _, _) = gather_with_lists()
+    tab = ann.open_tab("/days/{day}/attempts/{try_lists(ann, day)}")
+    tab.resize(390, 800)
+    tab.type("Time of day", "60")
+    expect 100.0 < tab.bounding_box(css(".veil div")).x < 390.0
+    expect not tab.overflows_horizontally(css("html"))
+  })
+}

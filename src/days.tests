@@ -21,7 +21,7 @@ test "someone starts a day, and only they see it" with scenarios, test_tabs {
     expect tab.has_text(css(".empty"), "Nothing is on the boil yet.")
     tab.click("Organize a day")
     tab.type("Title", "Passata")
-    tab.type("Date, if you have one", "2027-08-28")
+    tab.type("Date (optional)", "2027-08-28")
     tab.type("Work starts at", "07:30")
     tab.click("Start the day")
     tab.visit("/")

@@ -80,7 +80,7 @@ expect verdict(75, 60) == "That's 15 min slower than the best before it."
 view Figures(report: Report, finish: Int) {
   <dl>
     <div><dt>"Start to finish"</dt><dd>{words.length(finish)}</dd></div>
-    <div><dt>"Everyone's waiting"</dt><dd>{words.length(story.minutes_of(report.waits))}</dd></div>
+    <div><dt>"Waiting, all told"</dt><dd>{words.length(story.minutes_of(report.waits))}</dd></div>
     if longest_queue(report) is some((name, minutes)) {
       <div><dt>"In line for the {name}"</dt><dd>{words.length(minutes)}</dd></div>
     }

@@ -11,7 +11,7 @@ pub view Chain(report: Report) {
       <p>
         "Each of these began the minute that the one before it ended. "
         if report.chain.any(it => is_avoidable(it.cause)) {
-          "Different lists could break the marked links."
+          "To finish sooner, try breaking a marked link."
         } else {
           "Each one needs the last, so no lists could be quicker."
         }
@@ -44,6 +44,7 @@ fn reason(report: Report, position: Int) -> Text {
   other = report.plan.workers[previous.worker].name
   match link.cause {
     :start_of_day => "Started first thing."
+    :earlier_chore if previous.worker == report.jobs[link.job].worker => "Has to come after “{previous.chore.name}”."
     :earlier_chore => "Couldn't start until {other} had finished “{previous.chore.name}”."
     :own_list => "Came next on {other}'s list."
     :equipment(kind) => {

@@ -101,7 +101,7 @@ view ChoreFields(edit chore: Draft<ChoreForm>, recipe: Recipe, others: [Chore]) 
     </fieldset>
   }
   if not others.is_empty() {
-    <div>
+    <div class="stack tight">
       <label for="earlier">"Chores that come first"</label>
       <MultiSelect
         id="earlier"

@@ -42,7 +42,7 @@ pub view DaySettings(day: Summary) {
     <h2>"The day"</h2>
     <Field label="Title" value={edit @draft.title} required/>
     <div class="pair">
-      <Field label="Date, if you have one" type="date" value={edit @draft.date}/>
+      <Field label="Date (optional)" type="date" value={edit @draft.date}/>
       <Field label="Work starts at" type="time" value={edit @draft.starts} required/>
     </div>
     <div class="row">

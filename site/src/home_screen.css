@@ -1,5 +1,5 @@
 .days { display: grid; grid-template-columns: repeat(auto-fill, minmax(min(100%, 20rem), 1fr)); gap: 1rem; padding: 0; list-style: none }
-.days li { position: relative; padding-top: 2.6rem; overflow: hidden; --gap: .6rem }
+.days li { position: relative; padding-top: 2.6rem; overflow: hidden }
 .days li:hover { border-color: var(--primary) }
 
 /* A strip of tablecloth */
@@ -12,4 +12,4 @@
 .days a { color: inherit; text-decoration: none; overflow-wrap: anywhere }
 .days a::after { content: ""; position: absolute; inset: 0 }
 .days .row { --gap: .25rem }
-.empty .scene { max-width: 26rem }
+.empty .scene { max-width: 26rem; margin-bottom: .75rem }

@@ -65,7 +65,7 @@ view NewDayDialog(my_name: Str, earlier_days: [Summary], on.close) {
     >
       <Field label="Title" name="title" required placeholder="Passata at Nonna's"/>
       <div class="pair">
-        <Field label="Date, if you have one" name="date" type="date"/>
+        <Field label="Date (optional)" name="date" type="date"/>
         <Field label="Work starts at" name="starts" type="time" value="08:00" required/>
       </div>
       <Field label="What the family calls you" name="name" value={my_name} required/>

@@ -1,5 +1,5 @@
 .last-attempt { padding-block: .5rem }
-.last-attempt > button { justify-content: start; width: 100%; padding-inline: 0; font-weight: 600 }
+.last-attempt > button { justify-content: start; width: 100%; font-weight: 600 }
 .board { display: grid; grid-template-columns: minmax(0, 25rem) minmax(0, 1fr); gap: 1rem; align-items: start }
 .others { display: grid; grid-template-columns: repeat(auto-fill, minmax(min(100%, 19rem), 1fr)); gap: 1rem; align-items: start }
 .unclaimed { grid-column: 1 / -1 }

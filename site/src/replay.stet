@@ -29,7 +29,7 @@ pub view ReplayControls(report: Report, edit minute: Int) {
     @is_running = not @is_running
   }
 
-  <div class="replay">
+  <div class="replay" data-never-store="">
     <button on.click={toggle()}>
       if @is_running { <Icon name={icons.pause}/> "Pause" } else { <Icon name={icons.play}/> "Replay" }
     </button>

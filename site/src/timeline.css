@@ -1,4 +1,4 @@
-.controls { --gap: 1.25rem; font-size: .9rem }
+.controls { gap: .5rem 1.25rem; font-size: .9rem }
 .zoom { display: flex; align-items: center; gap: .5rem }
 .zoom input { width: 6rem }
 
@@ -38,11 +38,14 @@
 .stuck { --stripe: light-dark(#f5bcb4, #66241e); background-color: var(--destructive-soft); color: var(--foreground) }
 .queues, .waits, .stuck { background-image: repeating-linear-gradient(135deg, var(--stripe) 0 3px, #0000 3px 7px); font-style: italic }
 
-.legend { --gap: .4rem 1.25rem; padding: 0; list-style: none; color: var(--muted-foreground); font-size: .8rem }
+.legend { gap: .4rem 1.25rem; padding: 0; list-style: none; color: var(--muted-foreground); font-size: .8rem }
 .legend li { display: flex; align-items: center; gap: .4rem }
 .legend i { width: 1.4rem; height: .9rem; border: 1px solid var(--border); border-radius: 4px }
 
 @media (max-width: 40rem) {
-  .lanes { --names: 5rem }
+  .lanes { --names: 6.2rem }
+  .who { font-size: .85rem }
+  .who small { font-size: .7rem }
+  .overview .block span { display: none }
   .who :global(.face) { display: none }
 }

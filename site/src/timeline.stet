@@ -1,5 +1,6 @@
 // Draws an attempt, with a lane for each person and for each piece of equipment.
 import markup
+import page
 import ../../share/plan { Piece }
 import ../../share/recipe { Equipment }
 import ../../src/attempts { Report }
@@ -9,25 +10,38 @@ import ./story
 import ./story { Stretch }
 import ./words
 
+const pixels_behind_replay = 170.0
+
 pub view Timeline(report: Report, replays_at_once: Bool = false) {
   var minute = if replays_at_once { 0 } else { story.span(report) }
   var zoom = 1
   var is_chain_only = false
   live span = story.span(report)
-  live step = tick_step(@span / @zoom)
+  
+  // At a zoom of 0, the whole day fits on a phone, which has room for a third as many ticks.
+  live step = tick_step(if @zoom == 0 { @span * 3 } else { @span / @zoom })
+
+  task keep_replay_in_view {
+    run while @minute < @span
+    restart on @minute
+
+    track = page.rect("#timeline .track") else return
+    left = track.width * percent(@minute, @span) / 100.0 - pixels_behind_replay
+    Window.scroll("timeline", left.to_int_clamped(0, 100_000), 0)
+  }
 
   <div class="row">
     <h2>"Who worked, and who waited"</h2>
-    <div class="row end controls">
+    <div class="row end controls" data-never-store="">
       if not report.chain.is_empty() {
         <label><input type="checkbox" role="switch" checked={edit @is_chain_only}/>"Pick out the chain"</label>
       }
-      <label class="zoom">"Zoom" <input type="range" min="1" max="8" value={edit @zoom}/></label>
+      <label class="zoom">"Zoom" <input type="range" min="0" max="8" value={edit @zoom}/></label>
     </div>
   </div>
   <ReplayControls report={report} minute={edit @minute}/>
-  <div class="scroller" tabindex="0" role="group" aria-label="Timeline">
-    <div class="lanes" class.chain-only={@is_chain_only} style.min-width="{@zoom * 62}rem">
+  <div id="timeline" class="scroller" tabindex="0" role="group" aria-label="Timeline">
+    <div class="lanes" class.overview={@zoom == 0} class.chain-only={@is_chain_only} style.min-width="{@zoom * 62}rem">
       <div class="lane axis" aria-hidden="true">
         <div class="who"></div>
         <div class="track">
