@@ -14,7 +14,11 @@ import ./story
 import ./timeline { Timeline }
 import ./words
 
-view AttemptScreen(day_id: Text, number: Int, watch: Bool = false) at "/days/{day_id}/attempts/{number}" in DayLayout {
+view AttemptScreen(
+  day_id: Text,
+  number: Int,
+  watch: Bool = false,
+) at "/days/{day_id}/attempts/{number}" in DayLayout {
   live report = await Server.attempts.report(day_id, number)
 
   <div class="banner">
@@ -32,7 +36,9 @@ view AttemptScreen(day_id: Text, number: Int, watch: Bool = false) at "/days/{da
     <a class="button" href="/days/{day_id}">"Revise your list"</a>
   </div>
   if not @report.score.counts {
-    <p class="alert warning">"The chores or equipment have changed since, so this attempt no longer counts."</p>
+    <p class="alert warning">
+      "The chores or equipment have changed since, so this attempt no longer counts."
+    </p>
   }
   for i, circle in @report.circles key i { <CircleCard plan={@report.plan} circle={circle}/> }
   <div class="card stack screen-only"><Timeline report={@report} replays_at_once={watch}/></div>
@@ -41,7 +47,9 @@ view AttemptScreen(day_id: Text, number: Int, watch: Bool = false) at "/days/{da
     <RunSheets report={@report}>
       if @report.me is not none {
         <div class="screen-only">
-          <button on.click={restore(day_id, number)}><Icon name={icons.undo_2}/>"Put my list back as it was here"</button>
+          <button on.click={restore(day_id, number)}>
+            <Icon name={icons.undo_2}/>"Put my list back as it was here"
+          </button>
         </div>
       }
     </RunSheets>
@@ -52,12 +60,22 @@ action restore(day_id: Text, number: Int) {
   skip if running
 
   detail = "It replaces the one that you have now. Everyone else's stays as it is."
-  if not await dialog.confirm("Go back to your list from attempt {number}?", detail: detail, accept: "Go back") { return }
+  if not await dialog.confirm(
+    "Go back to your list from attempt {number}?",
+    detail: detail,
+    accept: "Go back",
+  ) {
+    return
+  }
 
   taken = await Server.lists.restore(day_id, number)
   if not taken.is_empty() {
     names = locale.list(taken.map(name => "“{name}”"))
-    toasts.show("Your list is back, except for {names}, which someone else has now.", kind: :warning, duration: 15s)
+    toasts.show(
+      "Your list is back, except for {names}, which someone else has now.",
+      kind: :warning,
+      duration: 15s,
+    )
   }
 
   router.push("/days/{day_id}")

@@ -26,7 +26,9 @@ pub view Chain(report: Report) {
             <strong>"{person.name}: {job.chore.name}"</strong>
             <p class.avoidable={is_avoidable(link.cause)}>{reason(report, position)}</p>
           </div>
-          <small class="muted">"{story.clock(report, job.start)} to {story.clock(report, job.end)}"</small>
+          <small class="muted">
+            "{story.clock(report, job.start)} to {story.clock(report, job.end)}"
+          </small>
         </li>
       }
     </ol>
@@ -34,7 +36,7 @@ pub view Chain(report: Report) {
 }
 
 table is_avoidable(cause: Cause) -> Bool {
-  :own_list or :equipment(_) => true
+  :own_list or :equipment(_)      => true
   :start_of_day or :earlier_chore => false
 }
 
@@ -44,11 +46,13 @@ fn reason(report: Report, position: Int) -> Text {
   other = report.plan.workers[previous.worker].name
   match link.cause {
     :start_of_day => "Started first thing."
-    :earlier_chore if previous.worker == report.jobs[link.job].worker => "Has to come after “{previous.chore.name}”."
+    :earlier_chore if previous.worker == report.jobs[link.job].worker =>
+      "Has to come after “{previous.chore.name}”."
     :earlier_chore => "Couldn't start until {other} had finished “{previous.chore.name}”."
     :own_list => "Came next on {other}'s list."
     :equipment(kind) => {
-      minutes = story.minutes_of(report.waits.filter(it => it.job == link.job and it.equipment == kind))
+      minutes =
+        story.minutes_of(report.waits.filter(it => it.job == link.job and it.equipment == kind))
       "Stood {words.length(minutes)} waiting for {story.one_of(report, kind)}, until {other} was done."
     }
   }

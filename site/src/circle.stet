@@ -10,7 +10,11 @@ pub view CircleCard(plan: Plan, circle: Circle) {
 
   <div class="card stack circle">
     <h2>
-      if @people.size == 1 { "{@names} is waiting on their own list" } else { "{@names} are waiting on each other" }
+      if @people.size == 1 {
+        "{@names} is waiting on their own list"
+      } else {
+        "{@names} are waiting on each other"
+      }
     </h2>
     <div class="row" aria-hidden="true">
       for i, person in @people + @people[..1] key i {
@@ -25,6 +29,8 @@ pub view CircleCard(plan: Plan, circle: Circle) {
         </li>
       }
     </ul>
-    <p class="muted">"To break the circle, move a chore that's being waited for further up its list."</p>
+    <p class="muted">
+      "To break the circle, move a chore that's being waited for further up its list."
+    </p>
   </div>
 }

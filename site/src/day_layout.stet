@@ -16,7 +16,10 @@ pub view DayLayout(day_id: Text, children: view()) at "/days/{day_id}" in Shell 
     restart on @scoreboard
 
     latest = copy (@scoreboard.scores.last() else return)
-    if latest.number > @attempts_seen and latest.played_by != @day.my_name { announce(day_id, latest) }
+    if latest.number > @attempts_seen and latest.played_by != @day.my_name {
+      announce(day_id, latest)
+    }
+
     @attempts_seen = @scoreboard.scores.size
   }
 

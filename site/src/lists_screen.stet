@@ -17,9 +17,13 @@ view ListsScreen(day_id: Text) at "/days/{day_id}" in DayLayout {
 
   <PlayBanner day_id={day_id} board={@board} scoreboard={@scoreboard}/>
   if @board.lists.size == 1 {
-    <p class="alert"><span>"It's only you so far. " <a href="/days/{day_id}/family">"Call the family"</a></span></p>
+    <p class="alert">
+      <span>"It's only you so far. " <a href="/days/{day_id}/family">"Call the family"</a></span>
+    </p>
   }
-  if @scoreboard.scores.last() is some(latest) { <LastAttempt day_id={day_id} number={latest.number}/> }
+  if @scoreboard.scores.last() is some(latest) {
+    <LastAttempt day_id={day_id} number={latest.number}/>
+  }
   <div class="board">
     for list in @board.lists if list.is_mine {
       <OwnList day_id={day_id} board={@board} list={list}/>
@@ -39,9 +43,12 @@ view LastAttempt(day_id: Str, number: Int) {
 
   <div class="card stack last-attempt">
     <button class="ghost" aria-expanded={@is_open} on.click={@is_open = not @is_open}>
-      <Icon name={if @is_open { icons.chevron_down } else { icons.chevron_right }}/>"Look back at attempt {number}"
+      <Icon name={if @is_open { icons.chevron_down } else { icons.chevron_right }}/>
+      "Look back at attempt {number}"
     </button>
-    if @is_open { <LoadedTimeline day_id={day_id} number={number} key={number}/> }
+    if @is_open {
+      <LoadedTimeline day_id={day_id} number={number} key={number}/>
+    }
   </div>
 }
 

@@ -50,7 +50,12 @@ pub view OwnList(day_id: Str, board: Board, list: RelativeList) {
       </Sortable>
       <small class="muted">"You'll work from top to bottom. Drag a chore to move it."</small>
       <label>
-        <input type="checkbox" role="switch" checked={@is_ready} on.change={Server.lists.set_ready(day_id, checked)}/>
+        <input
+          type="checkbox"
+          role="switch"
+          checked={@is_ready}
+          on.change={Server.lists.set_ready(day_id, checked)}
+        />
         "My list is ready"
       </label>
     }

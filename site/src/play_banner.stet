@@ -16,7 +16,9 @@ pub view PlayBanner(day_id: Str, board: Board, scoreboard: Scoreboard) {
       <dl><div><dt>"No lists can go below"</dt><dd>{words.length(scoreboard.floor)}</dd></div></dl>
     }
     if board.recipe.chores.is_empty() {
-      if board.is_organizer { <a class="button" href="/days/{day_id}/chores">"List the chores"</a> }
+      if board.is_organizer {
+        <a class="button" href="/days/{day_id}/chores">"List the chores"</a>
+      }
     } else if scoreboard.current is some(number) and board.unclaimed.is_empty() {
       <a class="button" href="/days/{day_id}/attempts/{number}">"See how it went"</a>
     } else {
@@ -50,8 +52,10 @@ fn next_step(board: Board, scoreboard: Scoreboard) -> Text {
 
   thinking = board.lists.filter(it => not it.is_ready and not it.chores.is_empty())
   match scoreboard.current {
-    some(number) => "These lists were attempt {number}. Reorder yours or trade a chore, and play again."
+    some(number) =>
+      "These lists were attempt {number}. Reorder yours or trade a chore, and play again."
     none if thinking.is_empty() => "Every list is ready. Everyone to the courtyard!"
-    none => "Every chore is claimed. Still thinking: {locale.list(thinking.map(it => copy it.name))}."
+    none =>
+      "Every chore is claimed. Still thinking: {locale.list(thinking.map(it => copy it.name))}."
   }
 }

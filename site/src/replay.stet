@@ -31,16 +31,29 @@ pub view ReplayControls(report: Report, edit minute: Int) {
 
   <div class="replay" data-never-store="">
     <button on.click={toggle()}>
-      if @is_running { <Icon name={icons.pause}/> "Pause" } else { <Icon name={icons.play}/> "Replay" }
+      if @is_running {
+        <Icon name={icons.pause}/> "Pause"
+      } else {
+        <Icon name={icons.play}/> "Replay"
+      }
     </button>
-    <input type="range" aria-label="Time of day" min="0" max={@span} value={edit @minute} on.input={@is_running = false}/>
+    <input
+      type="range"
+      aria-label="Time of day"
+      min="0"
+      max={@span}
+      value={edit @minute}
+      on.input={@is_running = false}
+    />
     <strong>{story.clock(report, @minute)}</strong>
   </div>
 }
 
 pub view Snapshot(report: Report, minute: Int) {
   <ul class="snapshot">
-    for worker in 0..report.plan.workers.size key worker { <Doing report={report} worker={worker} minute={minute}/> }
+    for worker in 0..report.plan.workers.size key worker {
+      <Doing report={report} worker={worker} minute={minute}/>
+    }
   </ul>
 }
 

@@ -12,13 +12,24 @@ pub view RunSheets(report: Report, children: view()) {
   <div class="card stack sheets">
     <div class="row screen-only">
       <h2>"By the clock"</h2>
-      <button class="ghost small end" on.click={Window.print()}><Icon name={icons.printer}/>"Print everyone's"</button>
+      <button class="ghost small end" on.click={Window.print()}>
+        <Icon name={icons.printer}/>"Print everyone's"
+      </button>
     </div>
-    <tabs.Tabs id="sheets" class="screen-only" aria-label="Whose day" items={@workers} selected={@selected} on.select={@selected = value}>
+    <tabs.Tabs
+      id="sheets"
+      class="screen-only"
+      aria-label="Whose day"
+      items={@workers}
+      selected={@selected}
+      on.select={@selected = value}
+    >
       view label(worker) { {report.plan.workers[worker].name} }
     </tabs.Tabs>
     <tabs.Panel id="sheets" class="panel">
-      for worker in @workers key worker { <Sheet report={report} worker={worker} is_selected={worker == @selected}/> }
+      for worker in @workers key worker {
+        <Sheet report={report} worker={worker} is_selected={worker == @selected}/>
+      }
     </tabs.Panel>
     children()
   </div>
@@ -35,7 +46,9 @@ view Sheet(report: Report, worker: Int, is_selected: Bool) {
         <li class.muted={stretch.activity is not :works}>
           <span class="number">{story.clock(report, stretch.start)}</span>
           <span>{stretch.sentence}</span>
-          if stretch.activity is not :stuck { <span class="number">"{stretch.end - stretch.start} min"</span> }
+          if stretch.activity is not :stuck {
+            <span class="number">"{stretch.end - stretch.start} min"</span>
+          }
         </li>
       }
     </ul>

@@ -38,7 +38,14 @@ pub fn day_of(report: Report, worker: Int) -> List<Stretch> {
   if person.chores.get(report.jobs.count(it => it.worker == worker)) is some(chore) {
     start = stretches.last()?.end else 0
     sentence = "Can't start “{chore.name}”"
-    stretches.push(Stretch { start, end: span(report), activity: :stuck, label: sentence, sentence, color: person.color })
+    stretches.push(Stretch {
+      start,
+      end: span(report),
+      activity: :stuck,
+      label: sentence,
+      sentence,
+      color: person.color,
+    })
   }
 
   stretches
@@ -61,16 +68,28 @@ fn waiting(report: Report, wait: Wait) -> Stretch {
   blocker = report.jobs[wait.blocker]
   holder = report.plan.workers[blocker.worker].name
   (activity, label, sentence) = match wait.equipment {
-    some(kind) => (Activity.queues, equipment_name(report, kind), "Waits for {one_of(report, kind)}, behind {holder}")
+    some(kind) => (
+      Activity.queues,
+      equipment_name(report, kind),
+      "Waits for {one_of(report, kind)}, behind {holder}",
+    )
     none => (Activity.waits, copy holder, "Waits for {holder} to finish “{blocker.chore.name}”")
   }
 
   color = report.plan.workers[report.jobs[wait.job].worker].color
-  Stretch { start: wait.start, end: wait.end, activity, label: "Waits for {label}", sentence, color }
+  Stretch {
+    start: wait.start,
+    end: wait.end,
+    activity,
+    label: "Waits for {label}",
+    sentence,
+    color,
+  }
 }
 
 pub fn equipment_name(report: Report, kind: Int) -> Text {
-  report.plan.equipment.first_where(it => it.id == kind)?.name else panic("a plan has what its chores need")
+  report.plan.equipment.first_where(it => it.id == kind)?.name
+    else panic("a plan has what its chores need")
 }
 
 pub fn one_of(report: Report, kind: Int) -> Text {

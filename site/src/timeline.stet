@@ -17,7 +17,7 @@ pub view Timeline(report: Report, replays_at_once: Bool = false) {
   var zoom = 1
   var is_chain_only = false
   live span = story.span(report)
-  
+
   // At a zoom of 0, the whole day fits on a phone, which has room for a third as many ticks.
   live step = tick_step(if @zoom == 0 { @span * 3 } else { @span / @zoom })
 
@@ -34,14 +34,21 @@ pub view Timeline(report: Report, replays_at_once: Bool = false) {
     <h2>"Who worked, and who waited"</h2>
     <div class="row end controls" data-never-store="">
       if not report.chain.is_empty() {
-        <label><input type="checkbox" role="switch" checked={edit @is_chain_only}/>"Pick out the chain"</label>
+        <label>
+          <input type="checkbox" role="switch" checked={edit @is_chain_only}/>"Pick out the chain"
+        </label>
       }
       <label class="zoom">"Zoom" <input type="range" min="0" max="8" value={edit @zoom}/></label>
     </div>
   </div>
   <ReplayControls report={report} minute={edit @minute}/>
   <div id="timeline" class="scroller" tabindex="0" role="group" aria-label="Timeline">
-    <div class="lanes" class.overview={@zoom == 0} class.chain-only={@is_chain_only} style.min-width="{@zoom * 62}rem">
+    <div
+      class="lanes"
+      class.overview={@zoom == 0}
+      class.chain-only={@is_chain_only}
+      style.min-width="{@zoom * 62}rem"
+    >
       <div class="lane axis" aria-hidden="true">
         <div class="who"></div>
         <div class="track">
@@ -50,10 +57,14 @@ pub view Timeline(report: Report, replays_at_once: Bool = false) {
           }
         </div>
       </div>
-      for worker in 0..report.plan.workers.size key worker { <PersonLane report={report} worker={worker}/> }
+      for worker in 0..report.plan.workers.size key worker {
+        <PersonLane report={report} worker={worker}/>
+      }
       <hr/>
       for kind in report.plan.equipment {
-        for number in 0..kind.count key number { <PieceLane report={report} kind={kind} number={number}/> }
+        for number in 0..kind.count key number {
+          <PieceLane report={report} kind={kind} number={number}/>
+        }
       }
       if @minute < @span {
         <div class="veil"><div style.left="{percent(@minute, @span)}%"></div></div>
@@ -63,7 +74,9 @@ pub view Timeline(report: Report, replays_at_once: Bool = false) {
   if @minute < @span { <Snapshot report={report} minute={@minute}/> }
   <ul class="row legend">
     <li><i class="works color-1"></i>"Working"</li>
-    if not report.chain.is_empty() { <li><i class="works on-chain color-1"></i>"On the chain"</li> }
+    if not report.chain.is_empty() {
+      <li><i class="works on-chain color-1"></i>"On the chain"</li>
+    }
     <li><i class="queues"></i>"Waiting for equipment"</li>
     <li><i class="waits"></i>"Waiting for an earlier chore"</li>
   </ul>
@@ -94,7 +107,11 @@ view PieceLane(report: Report, kind: Equipment, number: Int) {
 
   if not @stretches.is_empty() {
     <div class="lane piece">
-      <div class="who"><span>if kind.count == 1 { {kind.name} } else { "{kind.name} {number + 1}" }</span></div>
+      <div class="who">
+        <span>
+          if kind.count == 1 { {kind.name} } else { "{kind.name} {number + 1}" }
+        </span>
+      </div>
       <Track report={report} stretches={@stretches}/>
     </div>
   }
