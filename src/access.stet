@@ -19,10 +19,17 @@ const no_such_day = "That day has been deleted, or you aren't part of it."
 
 pub fn viewer(db: State, user: User, day_id: Str) -> Viewer {
   claim succeeds == db.seats.has((day_id, user.id))
-  claim if succeeds { result.reader.owner == day_id }
+  claim if succeeds { result.is_for(db, user.id, day_id) }
 
   seat = db.seats.get((day_id, user.id)) else fail calls.not_found(no_such_day)
   Viewer { day_id, user_id: user.id, seat, reader: private_rows.read_as(day_id) }
+}
+
+spec fn Viewer.is_for(self, db: State, user_id: Str, day_id: Str) -> Bool {
+  @user_id == user_id
+    and @day_id == day_id
+    and @reader.owner == day_id
+    and db.seats.get((day_id, user_id)) == @seat
 }
 
 // A Viewer for each day that the user is in, with the newest day first.
@@ -94,6 +101,7 @@ pub fn Viewer.check_may_put_back(self, owner_id: Str) {
 
 pub fn organizer(db: State, user: User, day_id: Str) -> Viewer {
   claim succeeds == (db.seats.get((day_id, user.id))?.is_organizer == true)
+  claim if succeeds { result.is_for(db, user.id, day_id) }
 
   found = viewer(db, user, day_id)
   if not found.seat.is_organizer { fail calls.forbidden("Only the organizer can do that.") }

@@ -1,11 +1,11 @@
 import calls { Edit }
 import server/access_test { Customer }
-import server/scenarios { anonymous }
+import server/scenarios { Reply, TestClient, anonymous }
 import server/two_worlds
 import ./account { joined, signed_in }
 import ./attempts { try_lists }
 import ./chores { ChoreForm, EquipmentForm, change_chore, mill_reds, the_mill, wash, write_recipe }
-import ./days { start_day }
+import ./days { details_of, start_day }
 import ./family { bring, id_of, link_of }
 import ./lists { claim_all }
 import ./main { play }
@@ -36,7 +36,44 @@ test "only staff can tell what a member's email address is" with scenarios {
       () => admin.post_call(Server.people.invite("Ann", "ann@example.com", :member)),
       () => admin.post_call(Server.people.invite("Ann", "amy@example.com", :member)),
     )
+
+    _ = organize(bo, "bo")
   })
+}
+
+test "an outsider can't tell what a day's chores are, or how it went" with scenarios {
+  set_time_limit(5m)
+  two_worlds.run(play, worlds => {
+    (ann, mal) = (joined("ann"), joined("mal"))
+    day = start_day(ann)
+    _ = worlds.secretly_either(
+      owner: ann,
+      outsiders: [copy mal, signed_in("admin"), anonymous()],
+      () => play_one_chore(ann, day, ChoreForm { name: "Add sugar", minutes: 11 }),
+      () => play_one_chore(ann, day, ChoreForm { name: "Add chili", minutes: 22 }),
+    )
+
+    _ = organize(mal, "mal")
+  })
+}
+
+fn play_one_chore(organizer: TestClient, day: Str, chore: ChoreForm) -> Reply {
+  organizer.send(Server.chores.add(day, chore))
+  claim_all(organizer, day, [1])
+  organizer.post_call(Server.attempts.play_lists(day))
+}
+
+// Starts a day, and sends the edits that the tests above can't make up for themselves.
+fn organize(organizer: TestClient, name: Str) -> Text {
+  day = start_day(organizer, title: "{name}'s day", name: name)
+  details = details_of("{name}'s day")
+  _ = organizer.send(Server.days.update(day, Edit.of(details, details)))
+  write_recipe(organizer, day)
+  organizer.send(Server.chores.add(day, ChoreForm { name: "Feed {name}", minutes: 5 }))
+  change_chore(organizer, day, wash, chore => { chore.minutes = 10 })
+  one_mill = EquipmentForm { name: "Mill" }
+  _ = organizer.send(Server.chores.update_equipment(day, the_mill, Edit.of(one_mill, one_mill)))
+  day
 }
 
 // List what a lower role may use after `except`, so that a route that's added later is refused too.
@@ -58,14 +95,9 @@ fn set_up_users(name: Str) -> Customer {
     (invited("clerk-{name}", :staff), invited("left-{name}", :staff))
   admin.send(Server.people.invite("new-{name}", "new-{name}@example.com", :member))
 
-  day = start_day(organizer, title: "{name}'s day", name: name)
+  day = organize(organizer, name)
   (cousin, guest) = (bring(organizer, day, "cousin-{name}"), bring(organizer, day, "guest-{name}"))
   _ = leaver.send(Server.family.join(link_of(organizer, day), "left-{name}"))
-  write_recipe(organizer, day)
-  organizer.send(Server.chores.add(day, ChoreForm { name: "Feed {name}", minutes: 5 }))
-  change_chore(organizer, day, wash, chore => { chore.minutes = 10 })
-  one_mill = EquipmentForm { name: "Mill" }
-  _ = organizer.send(Server.chores.update_equipment(day, the_mill, Edit.of(one_mill, one_mill)))
   claim_all(organizer, day, organizer.send(Server.lists.board(day)).unclaimed)
   organizer.send(Server.lists.move(day, wash, mill_reds))
   _ = organizer.send(Server.attempts.report(day, try_lists(organizer, day)))

@@ -98,7 +98,10 @@ export mutation restore(user: User, edit db: State, day_id: Text, number: Int) -
   me = attempt.plan.workers.first_where(it => it.id == user.id)
     else fail calls.invalid("You had no list in that attempt.")
 
-  for chore_id in viewer.list_of(db, user.id) { db.claims.remove((day_id, chore_id)) }
+  for chore in day.recipe.chores {
+    if viewer.owner_of(db, chore.id) == user.id { db.claims.remove((day_id, chore.id)) }
+  }
+
   wanted = day.recipe.chores_with(me.chores.map(it => it.id)).map(it => it.id)
   free = wanted.filter(id => viewer.owner_of(db, id) is none)
   save_own_list(edit db, viewer, free)

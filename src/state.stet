@@ -28,7 +28,6 @@ pub data Details { title: Title, date: time.Date?, starts: time.TimeOfDay }
 // `invitation` is the secret part of the link that relatives join by, and `next_id` is for the next
 // chore or kind of equipment.
 pub data Day { details: Details, invitation: Text, recipe: Recipe = Recipe {}, next_id: Int = 1 }
-  where flaws.find(recipe) is none
 
 pub data DayIndexes { invitation: store.Index<Text> }
 
@@ -114,19 +113,24 @@ pub State is saved_state.Stored {
       old_day is none or before.is_organizer(day_id, tx.user_id)
     })
 
-    tx.guard_rule("only its organizer can change or delete a day", by_organizer)
+    kept_by_organizer = tx.keeps_rule("only its organizer can change or delete a day", by_organizer)
+    proved require kept_by_organizer
 
     own_seat = seats.all_changes(before.seats, (key, _, new_seat) => {
       key.1 == tx.user_id or (new_seat is none and before.is_organizer(key.0, tx.user_id))
     })
 
-    tx.guard_rule("people join by themselves, and only the organizer removes another", own_seat)
+    kept_own_seat =
+      tx.keeps_rule("people join by themselves, and only the organizer removes another", own_seat)
+    proved require kept_own_seat
 
     no_takeover = seats.all_changes(before.seats, (key, old_seat, new_seat) => {
       new_seat?.is_organizer != true or old_seat?.is_organizer == true or not before.days.has(key.0)
     })
 
-    tx.guard_rule("only the person who starts a day becomes its organizer", no_takeover)
+    kept_no_takeover =
+      tx.keeps_rule("only the person who starts a day becomes its organizer", no_takeover)
+    proved require kept_no_takeover
 
     own_list = claims.all_changes(before.claims, (key, old_claim, new_claim) => {
       was_mine_or_free = old_claim is none or old_claim?.user_id == tx.user_id
@@ -136,13 +140,19 @@ pub State is saved_state.Stored {
       }
     })
 
-    tx.guard_rule("only you change your list, though the organizer can put a chore back", own_list)
+    kept_own_list = tx.keeps_rule(
+      "only you change your list, though the organizer can put a chore back",
+      own_list,
+    )
+    proved require kept_own_list
 
     attempts_stay = attempts.all_changes(before.attempts, (key, old_attempt, new_attempt) => {
       old_attempt is none or (new_attempt is none and not days.has(key.0))
     })
 
-    tx.guard_rule("an attempt never changes, and goes only with its day", attempts_stay)
+    kept_attempts_stay =
+      tx.keeps_rule("an attempt never changes, and goes only with its day", attempts_stay)
+    proved require kept_attempts_stay
 
     played_fairly = attempts.all_changes(before.attempts, (key, _, new_attempt) => {
       stored = new_attempt else return true
@@ -167,22 +177,22 @@ pub State is saved_state.Stored {
     ) and seats.all_changes(before.seats, (key, _, _) => after.owners_are_seated(key.0))
     checks.guard_rule("a list belongs to someone who is in the day", owners_are_seated)
 
-    claimed_chores_exist = claims.all_changes(before.claims, (key, _, new_claim) => {
-      stored = days.get(key.0) else return new_claim is none
-      new_claim is none or stored.read(private_rows.read_as(key.0))?.recipe.chore(key.1) is not none
+    recipes_are_playable = days.all_changes(before.days, (day_id, _, new_day) => {
+      stored = new_day else return true
+      stored.read(private_rows.read_as(day_id)) is some(day) and flaws.find(day.recipe) is none
     })
 
-    no_claims_are_left = days.all_changes(before.days, (day_id, _, new_day) => {
-      keys = claims.all().under(day_id).keys()
-      stored = new_day else return keys.is_empty()
-      day = stored.read(private_rows.read_as(day_id)) else return false
-      keys.all(key => day.recipe.chore(key.1) is not none)
+    checks.guard_rule("a day's chores can be done in some order", recipes_are_playable)
+
+    chores_exist = claims.all_changes(before.claims, (key, _, _) => {
+      after.claimed_chores_exist(private_rows.read_as(key.0))
     })
 
-    checks.guard_rule(
-      "a list holds only chores that exist",
-      claimed_chores_exist and no_claims_are_left,
-    )
+    chores_remain = days.all_changes(before.days, (day_id, _, _) => {
+      after.claimed_chores_exist(private_rows.read_as(day_id))
+    })
+
+    checks.guard_rule("a list holds only chores that exist", chores_exist and chores_remain)
   }
 }
 
@@ -192,4 +202,11 @@ fn State.is_organizer(self, day_id: Str, user_id: Str) -> Bool {
 
 fn State.owners_are_seated(self, day_id: Str) -> Bool {
   @claims.all().under(day_id).values().all(it => @seats.has((day_id, it.user_id)))
+}
+
+// Tests the day that `reader` is for.
+fn State.claimed_chores_exist(self, reader: private_rows.Reader) -> Bool {
+  keys = @claims.all().under(reader.owner).keys()
+  stored = @days.get(reader.owner) else return keys.is_empty()
+  stored.read(reader) is some(day) and keys.all(key => day.recipe.chores.any(it => it.id == key.1))
 }

@@ -109,3 +109,12 @@ test "an attempt is a relative's true playing of every chore, once" {
   expect not is_allowed("cy", db => record(edit db, 2, attempt_at([1])))
   expect not is_allowed("cy", db => record(edit db, 2, attempt_at([1, 2, 2])))
 }
+
+test "a day's chores can be done in some order" {
+  stored = day_called("Passata")
+  var tangled: Day = stored.read(private_rows.read_as("day")) else never
+  tangled.recipe.chores[0].after = [2]
+  expect is_allowed("ann", db => db.days.put("day", Private("day", tangled)))
+  tangled.recipe.chores[1].after = [1]
+  expect not is_allowed("ann", db => db.days.put("day", Private("day", tangled)))
+}
