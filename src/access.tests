@@ -1,5 +1,6 @@
 import calls { Edit }
 import server/access_test { Customer }
+import server/request_search
 import server/scenarios { Reply, TestClient, anonymous }
 import server/two_worlds
 import ./account { joined, signed_in }
@@ -54,6 +55,8 @@ test "an outsider can't tell what a day's chores are, or how it went" with scena
     )
 
     _ = organize(mal, "mal")
+    _ = mal.post_call(Server.family.leave(day))
+    _ = mal.post_call(Server.family.remove(day, id_of(ann, day, "Ann")))
   })
 }
 
@@ -101,6 +104,8 @@ fn set_up_users(name: Str) -> Customer {
   claim_all(organizer, day, organizer.send(Server.lists.board(day)).unclaimed)
   organizer.send(Server.lists.move(day, wash, mill_reds))
   _ = organizer.send(Server.attempts.report(day, try_lists(organizer, day)))
+  _ = organizer.send(Server.lists.restore(day, 1))
+  _ = organizer.send(Server.family.rename(day, Edit.of(name, "Zia {name}")))
   removing_guest = Server.family.remove(day, id_of(organizer, day, "guest-{name}"))
   Customer {
     people: [copy organizer, copy cousin],
@@ -116,4 +121,10 @@ fn set_up_users(name: Str) -> Customer {
       (guest, organizer.new_call(removing_guest)),
     ],
   }
+}
+
+// Each seed takes some 15 seconds, so this has two and not all 128.
+test "no request breaks a rule" with scenarios {
+  set_time_limit(5m)
+  request_search.run(play, each(1, 2), set_up_users)
 }
