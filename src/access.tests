@@ -54,7 +54,9 @@ test "an outsider can't tell what a day's chores are, or how it went" with scena
       () => play_one_chore(ann, day, ChoreForm { name: "Add chili", minutes: 22 }),
     )
 
-    _ = organize(mal, "mal")
+    own_day = organize(mal, "mal")
+    _ = bring(mal, own_day, "Di")
+    mal.send(Server.family.remove(own_day, id_of(mal, own_day, "Di")))
     _ = mal.post_call(Server.family.leave(day))
     _ = mal.post_call(Server.family.remove(day, id_of(ann, day, "Ann")))
   })

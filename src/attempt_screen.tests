@@ -3,8 +3,9 @@ import calls { Edit }
 import test_tabs { BrowserTab, css }
 import server/scenarios { wait }
 import ./attempts { gather_with_lists, give_ann_the_jars, try_lists }
-import ./chores { change_chore, fill_jars, mill_plums, mill_reds, wash }
+import ./chores { ChoreForm, EquipmentForm, change_chore, fill_jars, mill_plums, mill_reds, wash }
 import ./days { details_of }
+import ./family { gather }
 import ./lists { claim_all, gather_with_chores }
 import ./main { play }
 
@@ -31,6 +32,32 @@ test "the timeline shows who worked, who waited for what, and who had the mill" 
     expect place_of(tab, "Fill jars, 9:00 AM to 9:15 AM") == "left:80% width:20%"
     queue = place_of(tab, "Waits for the Mill, behind Bo, 8:10 AM to 8:40 AM")
     expect queue.starts_with("left:13.33") and queue.ends_with("width:40%")
+  })
+}
+
+test "each burner has its own lane, and the longest queue is the one that's named" {
+  play(() => {
+    (day, ann, bo, cy) = gather()
+    (mill, burner) = (1, 2)
+    ann.send(Server.chores.add_equipment(day, EquipmentForm { name: "Mill" }))
+    ann.send(Server.chores.add_equipment(day, EquipmentForm { name: "Burner", count: 2 }))
+    for (relative, chore) in [
+      (copy ann, ChoreForm { name: "Boil", minutes: 30, needs: [burner] }),
+      (copy bo, ChoreForm { name: "Scald", minutes: 20, needs: [burner] }),
+      (copy cy, ChoreForm { name: "Simmer", minutes: 15, needs: [burner] }),
+      (copy bo, ChoreForm { name: "Grind", minutes: 15, needs: [mill] }),
+      (copy ann, ChoreForm { name: "Sieve", minutes: 5, needs: [mill] }),
+    ] {
+      ann.send(Server.chores.add(day, chore))
+      claim_all(relative, day, ann.send(Server.lists.board(day)).unclaimed)
+    }
+
+    // Cy waits 20 minutes for a burner, and Ann waits 5 for the mill.
+    tab = ann.open_tab("/days/{day}/attempts/{try_lists(ann, day)}")
+    expect tab.texts(css(".piece span")).join(" ")
+      == "Mill Grind Sieve Burner 1 Boil Burner 2 Scald Simmer"
+    expect tab.texts(css(".banner dd")) == ["40 min", "25 min", "20 min"]
+    expect tab.is_visible("In line for the Burner")
   })
 }
 
@@ -67,6 +94,7 @@ test "an attempt has its figures, and the chain that set its finish" {
       ]
 
     expect tab.texts(css(".avoidable")).map(it => Text(it.first_bytes(5))) == ["Stood", "Came "]
+    expect tab.has_text(css(".chain"), "try breaking a marked link")
   })
 }
 

@@ -71,6 +71,12 @@ test "an attempt counts only while the chores are the same, whatever they're cal
     expect try_lists(bo, day) == 3 and bo.send(Server.attempts.report(day, 3)).to_beat is none
     change_chore(ann, day, wash, chore => { chore.minutes = 10 })
     expect best_number(bo, day) == 1
+    change_chore(ann, day, fill_jars, chore => { chore.after = [] })
+    expect best_number(bo, day) is none
+    change_chore(ann, day, fill_jars, chore => { chore.after = [mill_reds] })
+    change_chore(ann, day, wash, chore => { chore.needs = [chores.the_mill] })
+    expect best_number(bo, day) is none
+    change_chore(ann, day, wash, chore => { chore.needs = [] })
 
     mills = calls.Edit.of(
       chores.EquipmentForm { name: "Mill" },
