@@ -53,3 +53,4 @@ Playing:
 - Going back to an attempt restores only your own list, without any chores that someone else has claimed since.
 - “My list is ready” only tells the family, and never stops anyone from playing. It lapses when that list changes or a new attempt is played.
 - “No lists can go below” is a limit for the people who are in the day now. It can't always be reached.
+- Time after someone's last chore is rest, and isn't counted as waiting.
