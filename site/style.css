@@ -13,6 +13,7 @@
 h1 { font-size: clamp(1.6rem, 4vw, 2.2rem); overflow-wrap: anywhere }
 h2 { font-family: var(--font-heading); font-size: 1.35rem; font-weight: 700; letter-spacing: 0 }
 .card.stack { --gap: .9rem }
+.alert { max-width: none }
 .tight { --gap: .4rem }
 .list > li { align-items: center }
 .brand { font-family: var(--font-heading); font-size: 1.1rem }

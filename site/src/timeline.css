@@ -27,6 +27,12 @@
 .piece .block b { display: none }
 .chain-only .block:not(.on-chain) { opacity: .2 }
 
+/* A sliver has no room for its label, which is in its tooltip too. */
+.block { container-type: inline-size }
+@container (max-width: 1.6rem) {
+  .block span { display: none }
+}
+
 /* Covers what a replay hasn't reached. */
 .veil { position: absolute; inset: 1.5rem 0 0 var(--names); z-index: 2; pointer-events: none }
 .veil div { position: absolute; inset-block: 0; right: 0; border-left: 2px solid var(--primary); background: color-mix(in srgb, var(--card) 88%, transparent) }
