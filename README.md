@@ -31,7 +31,7 @@ About the score (src/game/scoring.stet and src/attempts.stet):
 
 - **Checked on every save:** a list holds only chores that exist and belongs to someone in the day, no chore has to come after itself, and an attempt plays every chore once.
 - **Tested on generated days:** that chores start as soon as they can, and who gets a contested pot, both against a model that ticks minute by minute. So are the waits, the chain, the circles, and the time that no lists can go below.
-- **Who can see a day.** Its details, chores and attempts are private rows, and it's proved that only someone in the day gets the `Viewer` that opens them. That joining takes the link, and that no reply tells an outsider anything, is only tested.
+- **Who can see a day.** Its details, chores and attempts are private rows, and it's proved that only someone in the day gets the `Viewer` that opens them. What a link shows, that joining takes one, and that no reply tells an outsider anything are only tested.
 - **The page.** Nothing about it is proved. Its tests read back the lists, figures and timeline, with several people at once, screens that are behind and lost replies.
 
 ## Finding your way
