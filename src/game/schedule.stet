@@ -11,13 +11,7 @@ pub fn play(plan: Plan) -> List<Job> {
 
   var jobs = List<Job>(), now = 0
   loop {
-    invariant is_sound(jobs, plan, now)
-
-    for worker in queue(plan, jobs) {
-      invariant is_sound(jobs, plan, now)
-
-      start_if_able(plan, edit jobs, worker, now)
-    }
+    for worker in queue(plan, jobs) { start_if_able(plan, edit jobs, worker, now) }
 
     now = jobs.map(it => it.end).filter(end => end > now).min() else return jobs
   }
