@@ -43,7 +43,7 @@ fn minute_by_minute(plan: Plan) -> Map<Int, Int> {
   var to_do = plan.workers.map(it => copy it.chores)
   var doing = List<(Int, Chore)>(), line = List<(Int, Chore)>()
   var started = Map<Int, Int>(), done = Set<Int>()
-  for now in 0..100 {
+  for now in 0..plan.recipe().chores.sum(it => Int(it.minutes)) {
     for (_, current) in doing {
       if started.get(current.id) == now - current.minutes { done.add(current.id) }
     }
