@@ -66,3 +66,37 @@ test "the chain covers the day with no gap, and each cause is true" (seed: u32) 
 
   expect previous?.end == jobs.map(it => it.end).max()
 }
+
+// What keeps a job from starting at `minute`, and the minute at which each of those clears. Earlier
+// chores come first, since nobody is in line for equipment until those are done.
+fn obstacles(plan: Plan, jobs: [Job], job: Job, minute: Int) -> List<(Int?, Int)> {
+  unfinished = jobs.filter(it => job.chore.after.has(it.chore.id) and it.end > minute)
+  if not unfinished.is_empty() { return unfinished.map(it => (none, it.end)) }
+
+  var found = List<(Int?, Int)>()
+  for kind in plan.equipment.filter(it => job.chore.needs.has(it.id)) {
+    holders = jobs.filter(it => it.start <= minute < it.end and holds(it, kind.id))
+    if holders.size == kind.count { found.push((kind.id, holders.map(it => it.end).sorted()[0])) }
+  }
+
+  found
+}
+
+fn holds(job: Job, kind: Int) -> Bool { job.pieces.any(it => it.kind == kind) }
+
+test "every wait blames a job that was in its way, and the one that cleared last" (seed: u32) {
+  drawn = random_plan(seed)
+  jobs = schedule.play(drawn)
+  for wait in find(drawn, jobs) {
+    (job, blocker) = (jobs[wait.job], jobs[wait.blocker])
+    expect blocker.worker != job.worker and blocker.end == wait.end
+    expect match wait.equipment {
+      none => job.chore.after.has(blocker.chore.id)
+      some(kind) => holds(blocker, kind) and blocker.start <= wait.start
+    }
+
+    in_the_way = obstacles(drawn, jobs, job, wait.start)
+    expect in_the_way.has((wait.equipment, wait.end))
+    expect in_the_way.all(((_, cleared)) => cleared <= wait.end)
+  }
+}
