@@ -1,4 +1,5 @@
-import ./plans { burner, chore, mill, plan_of, random_plan }
+import random
+import ./plans { burner, chore, mill, plan_of, plan_with, random_plan, random_recipe }
 import ./schedule
 import ./scoring
 
@@ -23,4 +24,42 @@ test "no lists ever beat it" (seed: u32) {
   drawn = random_plan(seed)
   finish = scoring.finish(drawn, schedule.play(drawn)) else return
   expect minutes(drawn.recipe(), drawn.workers.size) <= finish
+}
+
+// Tries every way to add the chores that are `left` to these lists, and returns the best finish.
+fn best_finish(recipe: Recipe, edit lists: List<List<Chore>>, left: [Chore]) -> Int? {
+  next = left.first() else {
+    whole = plan_with(recipe.equipment, lists)
+    return scoring.finish(whole, schedule.play(whole))
+  }
+
+  var finishes = List<Int>()
+  for owner in 0..lists.size {
+    for position in 0..=lists[owner].size {
+      lists[owner].insert(position, next)
+      if best_finish(recipe, edit lists, left[1..]) is some(finish) { finishes.push(finish) }
+      _ = lists[owner].remove(position)
+    }
+
+    if lists[owner].is_empty() { break }  // One empty list is as good as another.
+  }
+
+  finishes.min()
+}
+
+test "the best lists for a small day don't beat it" (seed: u32) {
+  var rng = random.new(seed)
+  (chore_count, head_count) = (1 + rng.below(6), 1 + rng.below(4))
+  drawn = random_recipe(edit rng, chore_count)
+  var lists = List.filled(head_count, List<Chore>())
+  best = best_finish(drawn, edit lists, drawn.chores) else panic("some lists finish")
+  least = minutes(plan_with(drawn.equipment, [drawn.chores]).recipe(), head_count)
+  expect least <= best
+
+  // A floor of 0 would pass that. It's exact for someone alone, and when nothing has to be shared.
+  shares_nothing = head_count >= chore_count and drawn.equipment.all(kind => {
+    drawn.chores.count(it => it.needs.has(kind.id)) <= kind.count
+  })
+
+  if head_count == 1 or shares_nothing { expect least == best }
 }
