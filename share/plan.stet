@@ -19,6 +19,12 @@ pub fn Plan.recipe(self) -> Recipe {
 }
 
 pub fn Plan.count_of(self, kind: Int) -> Int {
+  claim if result == 0 {
+    every listed in @equipment { listed.id != kind }
+  } else {
+    any listed in @equipment { listed.id == kind and listed.count == result }
+  }
+
   @equipment.first_where(it => it.id == kind)?.count else 0
 }
 

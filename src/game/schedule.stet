@@ -2,26 +2,69 @@
 import /share/plan { Job, Piece, Plan }
 import /share/recipe { Chore }
 
+part proofs/schedule
+
 // Returns the jobs in the order that they start. It stops when nobody is working and nobody can
 // start, so if people are waiting on each other in a circle, some chores have no job.
 pub fn play(plan: Plan) -> List<Job> {
   claim has_no_clash(result)
   claim every job in result { is_done_properly(job, plan, result) }
   claim follows_the_lists(result, plan)
+  claim starts_promptly(result, plan)
+  claim can_go_no_further(result, plan)
 
   var jobs = List<Job>(), now = 0
   loop {
-    for worker in queue(plan, jobs) { start_if_able(plan, edit jobs, worker, now) }
+    invariant now >= 0 and is_sound(jobs, plan, now) and is_prompt_until(jobs, plan, now)
 
-    now = jobs.map(it => it.end).filter(end => end > now).min() else return jobs
+    start_all_who_can(plan, edit jobs, now)
+    proof stuck_if_nobody_is_working(plan, jobs, now)
+    next = next_end(jobs, now) else return jobs
+    proof nothing_changes_until(plan, jobs, now, next)
+    now = next
+  }
+}
+
+fn next_end(jobs: [Job], now: Int) -> Int? {
+  claim (result is none) == every job in jobs { job.end <= now }
+  claim if result is some(next) {
+    next > now and every job in jobs { job.end <= now or job.end >= next }
+  }
+
+  jobs.map(it => it.end).filter(end => end > now).min()
+}
+
+fn start_all_who_can(plan: Plan, edit jobs: List<Job>, now: Int) {
+  proved require now >= 0 and is_sound(jobs, plan, now) and is_prompt_until(jobs, plan, now)
+  claim is_sound(jobs, plan, now) and is_prompt_until(jobs, plan, now)
+  claim nobody_can_start(plan, jobs, now)
+
+  workers = queue(plan, jobs)
+  for at, worker in workers {
+    invariant is_sound(jobs, plan, now) and is_prompt_until(jobs, plan, now)
+    invariant every other in 0..plan.workers.size {
+      if can_start(plan, jobs, other, now) { workers[at..].has(other) }
+    }
+
+    start_if_able(plan, edit jobs, worker, now)
   }
 }
 
 // The workers who have chores left, in the order that they get their pick of the equipment. Whoever
 // has been ready longest goes first, and a tie goes to the chore that was listed first.
 fn queue(plan: Plan, jobs: [Job]) -> List<Int> {
+  claim every worker in 0..plan.workers.size {
+    if upcoming(plan, jobs, worker) is not none { result.has(worker) }
+  }
+
   var turns = List<(Int, Int, Int)>()
   for worker in 0..plan.workers.size {
+    invariant every other in 0..worker {
+      if upcoming(plan, jobs, other) is not none {
+        any turn in turns { turn.2 == other }
+      }
+    }
+
     chore = next_chore(plan, jobs, worker) else continue
     awaited = jobs.filter(it => it.worker == worker or chore.after.has(it.chore.id))
     turns.push((awaited.map(it => it.end).max() else 0, chore.id, worker))
@@ -31,12 +74,20 @@ fn queue(plan: Plan, jobs: [Job]) -> List<Int> {
 }
 
 pub fn next_chore(plan: Plan, jobs: [Job], worker: Int) -> Chore? {
+  claim result == upcoming(plan, jobs, worker)
+
   plan.workers[worker].chores.get(jobs.count(it => it.worker == worker))
 }
 
 fn start_if_able(plan: Plan, edit jobs: List<Job>, worker: Int, now: Int) {
-  proved require is_sound(jobs, plan, now)
+  proved require now >= 0 and is_sound(jobs, plan, now) and is_prompt_until(jobs, plan, now)
   claim is_sound(jobs, plan, now)
+  claim is_prompt_until(jobs, plan, now)
+  claim every other in 0..plan.workers.size {
+    if can_start(plan, jobs, other, now) {
+      other != worker and can_start(plan, old jobs, other, now)
+    }
+  }
 
   if jobs.any(it => it.worker == worker and it.end > now) { return }
   chore = next_chore(plan, jobs, worker) else return
@@ -46,21 +97,34 @@ fn start_if_able(plan: Plan, edit jobs: List<Job>, worker: Int, now: Int) {
 }
 
 fn free_pieces(plan: Plan, jobs: [Job], kinds: [Int], now: Int) -> List<Piece>? {
+  proved require is_sound(jobs, plan, now)
+  claim (result is none) == any kind in kinds { is_used_up(plan, jobs, kind, now) }
+  claim if result is some(found) { has_one_of_each(found) }
   claim if result is some(found) {
     found.map(it => it.kind) == kinds
       and every piece in found { is_real(piece, plan) and is_free(piece, jobs, now) }
   }
 
   var pieces = List<Piece>()
-  for kind in kinds { pieces.push(try free_piece(plan, jobs, kind, now)) }
+  for at, kind in kinds {
+    invariant pieces.map(it => it.kind) == kinds[..at]
+    invariant every earlier in kinds[..at] { not is_used_up(plan, jobs, earlier, now) }
+    invariant every piece in pieces { is_real(piece, plan) and is_first_free(piece, jobs, now) }
+
+    pieces.push(try free_piece(plan, jobs, kind, now))
+  }
+
   pieces
 }
 
 fn free_piece(plan: Plan, jobs: [Job], kind: Int, now: Int) -> Piece? {
+  proved require is_sound(jobs, plan, now)
+  claim (result is none) == is_used_up(plan, jobs, kind, now)
   claim if result is some(found) {
-    found.kind == kind and is_real(found, plan) and is_free(found, jobs, now)
+    found.kind == kind and is_real(found, plan) and is_first_free(found, jobs, now)
   }
 
+  proof users_match_pieces(plan, jobs, kind, now)
   for number in 0..plan.count_of(kind) {
     piece = Piece { kind, number }
     if is_free(piece, jobs, now) { return piece }
@@ -92,11 +156,12 @@ spec fn has_no_clash(jobs: [Job]) -> Bool {
   }
 }
 
-// A job takes its chore's minutes, has a real piece of each kind that it needs, and starts only
+// A job takes its chore's minutes, has one real piece of each kind that it needs, and starts only
 // when its earlier chores are over.
 spec fn is_done_properly(job: Job, plan: Plan, jobs: [Job]) -> Bool {
   job.end - job.start == job.chore.minutes
     and job.pieces.map(it => it.kind) == job.chore.needs
+    and has_one_of_each(job.pieces)
     and every piece in job.pieces { is_real(piece, plan) }
     and every id in job.chore.after {
       any earlier in jobs { earlier.chore.id == id and earlier.end <= job.start }
@@ -105,6 +170,19 @@ spec fn is_done_properly(job: Job, plan: Plan, jobs: [Job]) -> Bool {
 
 spec fn is_real(piece: Piece, plan: Plan) -> Bool {
   any kind in plan.equipment { kind.id == piece.kind and 0 <= piece.number < kind.count }
+    and piece.number < plan.count_of(piece.kind)
+}
+
+spec fn has_one_of_each(pieces: [Piece]) -> Bool {
+  every a in pieces {
+    every b in pieces { a.kind != b.kind or a.number == b.number }
+  }
+}
+
+spec fn is_first_free(piece: Piece, jobs: [Job], now: Int) -> Bool {
+  is_free(piece, jobs, now) and every number in 0..piece.number {
+    not is_free(Piece { kind: piece.kind, number }, jobs, now)
+  }
 }
 
 // The jobs are in order of time, and each is the next chore on its worker's list.
@@ -114,4 +192,58 @@ spec fn follows_the_lists(jobs: [Job], plan: Plan) -> Bool {
     plan.workers.get(job.worker)?.chores.get(done_before) == job.chore
       and every earlier in jobs[..i] { earlier.start <= job.start }
   }
+}
+
+// Each job starts in the first minute that it can, given the jobs that started before it.
+pub spec fn starts_promptly(jobs: [Job], plan: Plan) -> Bool {
+  every i, job in jobs { is_first_chance(plan, jobs[..i], job.worker, job.start) }
+}
+
+pub spec fn is_first_chance(plan: Plan, jobs: [Job], worker: Int, start: Int) -> Bool {
+  start >= 0
+    and can_start(plan, jobs, worker, start)
+    and every minute in 0..start { not can_start(plan, jobs, worker, minute) }
+}
+
+// Whoever has chores left needs one that was never started, or equipment that the family lacks.
+pub spec fn can_go_no_further(jobs: [Job], plan: Plan) -> Bool {
+  every worker in 0..plan.workers.size {
+    if upcoming(plan, jobs, worker) is some(chore) {
+      (any id in chore.after {
+        every job in jobs { job.chore.id != id }
+      }) or any kind in chore.needs { plan.count_of(kind) == 0 }
+    }
+  }
+}
+
+// The worker's hands are free, and their next chore has its earlier chores and its equipment.
+pub spec fn can_start(plan: Plan, jobs: [Job], worker: Int, minute: Int) -> Bool {
+  upcoming(plan, jobs, worker) is some(chore)
+    and every job in jobs { job.worker != worker or job.end <= minute }
+    and every id in chore.after { is_done(jobs, id, minute) }
+    and every kind in chore.needs { not is_used_up(plan, jobs, kind, minute) }
+}
+
+pub spec fn upcoming(plan: Plan, jobs: [Job], worker: Int) -> Chore? {
+  plan.workers.get(worker)?.chores.get(jobs.count(it => it.worker == worker))
+}
+
+pub spec fn is_done(jobs: [Job], id: Int, minute: Int) -> Bool {
+  any job in jobs { job.chore.id == id and job.end <= minute }
+}
+
+pub spec fn is_used_up(plan: Plan, jobs: [Job], kind: Int, minute: Int) -> Bool {
+  jobs.count(it => is_using(it, kind, minute)) >= plan.count_of(kind)
+}
+
+pub spec fn is_using(job: Job, kind: Int, minute: Int) -> Bool {
+  job.start <= minute < job.end and job.chore.needs.has(kind)
+}
+
+spec fn nobody_can_start(plan: Plan, jobs: [Job], minute: Int) -> Bool {
+  every worker in 0..plan.workers.size { not can_start(plan, jobs, worker, minute) }
+}
+
+spec fn is_prompt_until(jobs: [Job], plan: Plan, now: Int) -> Bool {
+  starts_promptly(jobs, plan) and every minute in 0..now { nobody_can_start(plan, jobs, minute) }
 }
