@@ -12,15 +12,20 @@ pub fn play(plan: Plan) -> List<Job> {
   claim follows_the_lists(result, plan)
   claim starts_promptly(result, plan)
   claim can_go_no_further(result, plan)
+  claim terminates
 
   var jobs = List<Job>(), now = 0
   loop {
     invariant now >= 0 and is_sound(jobs, plan, now) and is_prompt_until(jobs, plan, now)
+    invariant jobs.size <= chore_count(plan)
+    decreases (chore_count(plan) - jobs.size, jobs.count(it => it.end > now))
 
     start_all_who_can(plan, edit jobs, now)
+    proof counting_tells_if_all_is_done(jobs, plan)
     proof stuck_if_nobody_is_working(plan, jobs, now)
     next = next_end(jobs, now) else return jobs
     proof nothing_changes_until(plan, jobs, now, next)
+    proof fewer_are_working(jobs, now, next)
     now = next
   }
 }
@@ -28,7 +33,9 @@ pub fn play(plan: Plan) -> List<Job> {
 fn next_end(jobs: [Job], now: Int) -> Int? {
   claim (result is none) == every job in jobs { job.end <= now }
   claim if result is some(next) {
-    next > now and every job in jobs { job.end <= now or job.end >= next }
+    next > now
+      and (any job in jobs { job.end == next })
+      and every job in jobs { job.end <= now or job.end >= next }
   }
 
   jobs.map(it => it.end).filter(end => end > now).min()
@@ -38,10 +45,12 @@ fn start_all_who_can(plan: Plan, edit jobs: List<Job>, now: Int) {
   proved require now >= 0 and is_sound(jobs, plan, now) and is_prompt_until(jobs, plan, now)
   claim is_sound(jobs, plan, now) and is_prompt_until(jobs, plan, now)
   claim nobody_can_start(plan, jobs, now)
+  claim jobs.size > (old jobs).size or jobs == old jobs
 
   workers = queue(plan, jobs)
   for at, worker in workers {
     invariant is_sound(jobs, plan, now) and is_prompt_until(jobs, plan, now)
+    invariant jobs.size > (old jobs).size or jobs == old jobs
     invariant every other in 0..plan.workers.size {
       if can_start(plan, jobs, other, now) { workers[at..].has(other) }
     }
@@ -83,6 +92,7 @@ fn start_if_able(plan: Plan, edit jobs: List<Job>, worker: Int, now: Int) {
   proved require now >= 0 and is_sound(jobs, plan, now) and is_prompt_until(jobs, plan, now)
   claim is_sound(jobs, plan, now)
   claim is_prompt_until(jobs, plan, now)
+  claim jobs.size > (old jobs).size or jobs == old jobs
   claim every other in 0..plan.workers.size {
     if can_start(plan, jobs, other, now) {
       other != worker and can_start(plan, old jobs, other, now)
@@ -186,7 +196,7 @@ spec fn is_first_free(piece: Piece, jobs: [Job], now: Int) -> Bool {
 }
 
 // The jobs are in order of time, and each is the next chore on its worker's list.
-spec fn follows_the_lists(jobs: [Job], plan: Plan) -> Bool {
+pub spec fn follows_the_lists(jobs: [Job], plan: Plan) -> Bool {
   every i, job in jobs {
     done_before = jobs[..i].count(it => it.worker == job.worker)
     plan.workers.get(job.worker)?.chores.get(done_before) == job.chore
@@ -239,6 +249,12 @@ pub spec fn is_used_up(plan: Plan, jobs: [Job], kind: Int, minute: Int) -> Bool 
 pub spec fn is_using(job: Job, kind: Int, minute: Int) -> Bool {
   job.start <= minute < job.end and job.chore.needs.has(kind)
 }
+
+pub spec fn is_all_done(jobs: [Job], plan: Plan) -> Bool {
+  every worker in 0..plan.workers.size { upcoming(plan, jobs, worker) is none }
+}
+
+pub spec fn chore_count(plan: Plan) -> Int { plan.workers.sum(it => it.chores.size) }
 
 spec fn nobody_can_start(plan: Plan, jobs: [Job], minute: Int) -> Bool {
   every worker in 0..plan.workers.size { not can_start(plan, jobs, worker, minute) }

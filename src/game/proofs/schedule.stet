@@ -1,6 +1,8 @@
 // The lemmas behind schedule.stet's claims.
 part of schedule
 
+// ## Moving the clock
+
 proof fn nothing_changes_until(plan: Plan, jobs: [Job], now: Int, next: Int) {
   require is_sound(jobs, plan, now) and is_prompt_until(jobs, plan, now)
   require nobody_can_start(plan, jobs, now)
@@ -38,6 +40,16 @@ proof fn stuck_if_nobody_is_working(plan: Plan, jobs: [Job], now: Int) {
     prove every worker in 0..plan.workers.size { not can_start(plan, jobs, worker, now) }
   }
 }
+
+proof fn fewer_are_working(jobs: [Job], now: Int, next: Int) {
+  require now < next
+  claim jobs.count(it => it.end > next) + Int(jobs.any(it => it.end == next))
+    <= jobs.count(it => it.end > now)
+
+  if jobs.size > 0 { fewer_are_working(jobs[..jobs.size - 1], now, next) }
+}
+
+// ## Counting equipment
 
 // Counting the jobs that use a kind of equipment tells whether any piece of it is free.
 proof fn users_match_pieces(plan: Plan, jobs: [Job], kind: Int, now: Int) {
@@ -99,4 +111,55 @@ proof fn at_most_one_holder(jobs: [Job], kind: Int, number: Int, now: Int) {
     == Int(is_taken(jobs, kind, number, now))
 
   if jobs.size > 0 { at_most_one_holder(jobs[..jobs.size - 1], kind, number, now) }
+}
+
+// ## Counting chores
+
+pub proof fn counting_tells_if_all_is_done(jobs: [Job], plan: Plan) {
+  require follows_the_lists(jobs, plan)
+  claim jobs.size <= chore_count(plan)
+  claim (jobs.size == chore_count(plan)) == is_all_done(jobs, plan)
+
+  first_lists_add_up(jobs, plan, plan.workers.size)
+  prove every job in jobs { 0 <= job.worker < plan.workers.size }
+}
+
+proof fn first_lists_add_up(jobs: [Job], plan: Plan, count: Int) {
+  require follows_the_lists(jobs, plan) and 0 <= count <= plan.workers.size
+  decreases count
+
+  spec started = jobs.count(it => 0 <= it.worker < count)
+  spec listed = plan.workers[..count].sum(it => it.chores.size)
+  claim started <= listed
+  claim (started == listed) == every worker in 0..count { upcoming(plan, jobs, worker) is none }
+
+  if count > 0 {
+    first_lists_add_up(jobs, plan, count - 1)
+    workers_add_up(jobs, count)
+    started_chores_have_jobs(jobs, plan, count - 1)
+  }
+}
+
+proof fn workers_add_up(jobs: [Job], count: Int) {
+  require count > 0
+  claim jobs.count(it => 0 <= it.worker < count)
+    == jobs.count(it => 0 <= it.worker < count - 1) + jobs.count(it => it.worker == count - 1)
+
+  if jobs.size > 0 { workers_add_up(jobs[..jobs.size - 1], count) }
+}
+
+pub proof fn started_chores_have_jobs(jobs: [Job], plan: Plan, worker: Int) {
+  require follows_the_lists(jobs, plan) and 0 <= worker < plan.workers.size
+
+  spec started = jobs.count(it => it.worker == worker)
+  claim started <= plan.workers[worker].chores.size
+  claim every at, chore in plan.workers[worker].chores {
+    if at < started {
+      any job in jobs { job.worker == worker and job.chore == chore }
+    }
+  }
+
+  if jobs.size > 0 {
+    started_chores_have_jobs(jobs[..jobs.size - 1], plan, worker)
+  }
 }
