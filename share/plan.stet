@@ -28,6 +28,16 @@ pub fn Plan.count_of(self, kind: Int) -> Int {
   @equipment.first_where(it => it.id == kind)?.count else 0
 }
 
+pub spec fn Plan.lists_nothing_twice(self) -> Bool {
+  every a, one in @workers {
+    every b, other in @workers {
+      every i, chore in one.chores {
+        every j, twin in other.chores { chore.id != twin.id or (a == b and i == j) }
+      }
+    }
+  }
+}
+
 // A stretch for which someone couldn't start `job`, until `blocker` ended. Those are positions in
 // the list of jobs. If `equipment` is none, the blocker is one of the job's earlier chores.
 pub data Wait { job: Int, blocker: Int, equipment: Int?, start: Int, end: Int }

@@ -12,6 +12,7 @@ pub fn play(plan: Plan) -> List<Job> {
   claim follows_the_lists(result, plan)
   claim starts_promptly(result, plan)
   claim can_go_no_further(result, plan)
+  claim is_playing(result, plan)
   claim terminates
 
   var jobs = List<Job>(), now = 0
@@ -148,6 +149,14 @@ fn is_free(piece: Piece, jobs: [Job], now: Int) -> Bool {
 }
 
 // ## What's proved
+
+// What the claims about waits and circles take as given. It's true of all that `play` returns.
+pub spec fn is_playing(jobs: [Job], plan: Plan) -> Bool {
+  follows_the_lists(jobs, plan)
+    and starts_promptly(jobs, plan)
+    and can_go_no_further(jobs, plan)
+    and every job in jobs { job.start < job.end }
+}
 
 spec fn is_sound(jobs: [Job], plan: Plan, now: Int) -> Bool {
   has_no_clash(jobs)

@@ -1,47 +1,151 @@
 // Works out who stood waiting for what, and which waits set the finishing time.
 import /share/plan { Cause, Job, Link, Plan, Wait }
+import ./schedule { can_start, is_done, is_playing, is_used_up, is_using }
+
+part proofs/waits
 
 pub fn find(plan: Plan, jobs: [Job]) -> List<Wait> {
+  claim if is_true_day(plan, jobs) { explains(result, plan, jobs, jobs.size) }
+
   var waits = List<Wait>()
-  for at, job in jobs {
-    var now = previous_job(jobs, at).map(previous => jobs[previous].end) else 0
-    while now < job.start {
-      wait = for_earlier_chore(jobs, at, now)
-        else for_equipment(plan, jobs, at, now)
-        else panic("nobody stands idle when they could start")
-      now = wait.end
-      waits.push(wait)
-    }
+  for at in 0..jobs.size {
+    invariant if is_true_day(plan, jobs) { explains(waits, plan, jobs, at) }
+
+    more = waits_before(plan, jobs, at)
+    proof one_more_is_explained(waits, more, plan, jobs, at)
+    waits.append(more)
   }
 
   waits
 }
 
+fn waits_before(plan: Plan, jobs: [Job], at: Int) -> List<Wait> {
+  require 0 <= at < jobs.size
+  claim if is_true_day(plan, jobs) {
+    fills(result, free_from(jobs, at), jobs[at].start)
+      and every wait in result { wait.job == at and blames_truly(wait, plan, jobs) }
+  }
+
+  var waits = List<Wait>()
+  var now = previous_job(jobs, at).map(previous => jobs[previous].end) else 0
+  while now < jobs[at].start {
+    invariant if is_true_day(plan, jobs) {
+      free_from(jobs, at) <= now <= jobs[at].start
+        and fills(waits, free_from(jobs, at), now)
+        and every wait in waits { wait.job == at and blames_truly(wait, plan, jobs) }
+    }
+
+    wait = wait_from(plan, jobs, at, now) else stood_idle(plan, jobs)
+    now = wait.end
+    waits.push(wait)
+  }
+
+  waits
+}
+
+// It's proved that this isn't reached with the jobs that `schedule.play` returns.
+fn stood_idle(plan: Plan, jobs: [Job]) -> never {
+  proved require not is_true_day(plan, jobs)
+
+  panic("nobody stands idle when they could start")
+}
+
+fn wait_from(plan: Plan, jobs: [Job], at: Int, now: Int) -> Wait? {
+  require 0 <= at < jobs.size
+  claim if is_true_day(plan, jobs) and free_from(jobs, at) <= now < jobs[at].start {
+    result is some(wait)
+      and wait.job == at
+      and wait.start == now
+      and blames_truly(wait, plan, jobs)
+      and wait.end <= jobs[at].start
+  } by {
+    something_is_in_the_way(plan, jobs, at, now)
+    if result is some(found) { ends_in_time(found, plan, jobs) }
+  }
+
+  for_earlier_chore(jobs, at, now) else for_equipment(plan, jobs, at, now)
+}
+
 fn previous_job(jobs: [Job], at: Int) -> Int? {
+  require 0 <= at < jobs.size
+  claim if result is some(previous) {
+    0 <= previous < at and jobs[previous].worker == jobs[at].worker
+  }
+
+  claim every later in (result else -1) + 1..at { jobs[later].worker != jobs[at].worker }
+
   jobs[..at].find_last_where(it => it.worker == jobs[at].worker)
 }
 
 fn positions_where(jobs: [Job], is_wanted: fn(Job) -> Bool) -> List<Int> {
-  List.filled_by(jobs.size, i => Int(i)).filter(i => is_wanted(jobs[i]))
+  claim every i in result { 0 <= i < jobs.size and is_wanted(jobs[i]) }
+  claim every i, job in jobs { result.has(i) or not is_wanted(job) }
+  claim result.size == jobs.count(is_wanted)
+
+  var positions = List<Int>()
+  for at, job in jobs {
+    invariant every i in positions { 0 <= i < jobs.size and is_wanted(jobs[i]) }
+    invariant every i in 0..at { positions.has(i) or not is_wanted(jobs[i]) }
+    invariant positions.size == jobs[..at].count(is_wanted)
+
+    if is_wanted(job) { positions.push(at) }
+  }
+
+  positions
 }
 
 // Of several earlier chores, this blames the last to finish.
 fn for_earlier_chore(jobs: [Job], at: Int, now: Int) -> Wait? {
-  unfinished = positions_where(jobs, it => it.end > now and jobs[at].chore.after.has(it.chore.id))
+  require 0 <= at < jobs.size
+  claim (result is none) == has_earlier_chores_by(jobs[at], jobs, now)
+  claim if result is some(wait) {
+    wait.job == at
+      and wait.start == now
+      and wait.equipment is none
+      and ends_with_blocker(wait, jobs)
+      and is_for_earlier_chore(wait, jobs[at], jobs[wait.blocker], jobs)
+  }
+
+  awaited = jobs[at].chore.after
+  unfinished = positions_where(jobs, it => it.end > now and awaited.has(it.chore.id))
   blocker = try unfinished.max_by(i => jobs[i].end)
   Wait { job: at, blocker, equipment: none, start: now, end: jobs[blocker].end }
 }
 
 // Of several kinds that are all in use, this blames the last to have a piece come free.
 fn for_equipment(plan: Plan, jobs: [Job], at: Int, now: Int) -> Wait? {
-  waits = jobs[at].chore.needs.filter_map(kind => {
-    users = positions_where(jobs, it => it.start <= now < it.end and it.chore.needs.has(kind))
-    if users.size < plan.count_of(kind) { return none }
-    blocker = try users.min_by(i => jobs[i].end)
-    some(Wait { job: at, blocker, equipment: kind, start: now, end: jobs[blocker].end })
-  })
+  require 0 <= at < jobs.size
+  claim if result is some(wait) {
+    wait.job == at
+      and wait.start == now
+      and wait.equipment is some(kind)
+      and jobs[at].chore.needs.has(kind)
+      and ends_with_blocker(wait, jobs)
+      and is_for_equipment(wait, kind, jobs[wait.blocker], plan, jobs)
+  } else {
+    every kind in jobs[at].chore.needs {
+      plan.count_of(kind) == 0 or not is_used_up(plan, jobs, kind, now)
+    }
+  }
 
-  waits.max_by(it => it.end)
+  jobs[at].chore.needs.filter_map(kind => for_kind(plan, jobs, at, now, kind)).max_by(it => it.end)
+}
+
+fn for_kind(plan: Plan, jobs: [Job], at: Int, now: Int, kind: Int) -> Wait? {
+  claim if result is some(wait) {
+    wait.job == at
+      and wait.start == now
+      and wait.equipment == kind
+      and ends_with_blocker(wait, jobs)
+      and is_for_equipment(wait, kind, jobs[wait.blocker], plan, jobs)
+  } else {
+    plan.count_of(kind) == 0 or not is_used_up(plan, jobs, kind, now)
+  }
+
+  users = positions_where(jobs, it => it.start <= now < it.end and it.chore.needs.has(kind))
+  if users.size < plan.count_of(kind) { return none }
+  blocker = try users.min_by(i => jobs[i].end)
+  Wait { job: at, blocker, equipment: kind, start: now, end: jobs[blocker].end }
 }
 
 // Goes back from the job that ended last, asking each time what let it start. The chain is returned
@@ -63,4 +167,67 @@ pub fn chain(jobs: [Job], waits: [Wait]) -> List<Link> {
   }
 
   links.reversed()
+}
+
+// ## What's proved
+
+spec fn is_true_day(plan: Plan, jobs: [Job]) -> Bool {
+  plan.lists_nothing_twice() and is_playing(jobs, plan)
+}
+
+// Each wait is true, and for the first `count` jobs they fill all the time that anyone stood by.
+spec fn explains(waits: [Wait], plan: Plan, jobs: [Job], count: Int) -> Bool {
+  (every wait in waits { wait.job < count and blames_truly(wait, plan, jobs) })
+    and every at, job in jobs {
+      if at < count { fills(waits_of(waits, at), free_from(jobs, at), job.start) }
+    }
+}
+
+spec fn waits_of(waits: [Wait], at: Int) -> [Wait] { waits.filter(it => it.job == at) }
+
+// When this job's worker finished the one before it.
+spec fn free_from(jobs: [Job], at: Int) -> Int {
+  if 0 <= at < jobs.size and previous_job(jobs, at) is some(previous) {
+    jobs[previous].end
+  } else {
+    0
+  }
+}
+
+// The waits run from `start` to `end`, with no gap or overlap.
+spec fn fills(waits: [Wait], start: Int, end: Int) -> Bool {
+  end == (waits.last()?.end else start) and every i, wait in waits {
+    wait.start == if i == 0 { start } else { waits[i - 1].end }
+  }
+}
+
+spec fn blames_truly(wait: Wait, plan: Plan, jobs: [Job]) -> Bool {
+  if not ends_with_blocker(wait, jobs) or not (0 <= wait.job < jobs.size) { return false }
+  (job, blocker) = (jobs[wait.job], jobs[wait.blocker])
+  kind = wait.equipment else return is_for_earlier_chore(wait, job, blocker, jobs)
+  has_earlier_chores_by(job, jobs, wait.start)
+    and job.chore.needs.has(kind)
+    and is_for_equipment(wait, kind, blocker, plan, jobs)
+}
+
+spec fn ends_with_blocker(wait: Wait, jobs: [Job]) -> Bool {
+  0 <= wait.blocker < jobs.size and wait.start < wait.end and wait.end == jobs[wait.blocker].end
+}
+
+// The blocker is one of the job's earlier chores, and none of those ended later.
+spec fn is_for_earlier_chore(wait: Wait, job: Job, blocker: Job, jobs: [Job]) -> Bool {
+  job.chore.after.has(blocker.chore.id) and has_earlier_chores_by(job, jobs, wait.end)
+}
+
+spec fn has_earlier_chores_by(job: Job, jobs: [Job], minute: Int) -> Bool {
+  every earlier in jobs {
+    earlier.end <= minute or not job.chore.after.has(earlier.chore.id)
+  }
+}
+
+// Every piece was in use when the wait began, and the blocker's was the first to come free.
+spec fn is_for_equipment(wait: Wait, kind: Int, blocker: Job, plan: Plan, jobs: [Job]) -> Bool {
+  is_used_up(plan, jobs, kind, wait.start)
+    and is_using(blocker, kind, wait.start)
+    and every user in jobs { wait.end <= user.end or not is_using(user, kind, wait.start) }
 }
