@@ -6,6 +6,7 @@ part proofs/waits
 
 pub fn find(plan: Plan, jobs: [Job]) -> List<Wait> {
   claim if is_true_day(plan, jobs) { explains(result, plan, jobs, jobs.size) }
+  claim if is_true_day(plan, jobs) { leads_up_to_each_job(result, jobs) }
 
   var waits = List<Wait>()
   for at in 0..jobs.size {
@@ -151,22 +152,35 @@ fn for_kind(plan: Plan, jobs: [Job], at: Int, now: Int, kind: Int) -> Wait? {
 // Goes back from the job that ended last, asking each time what let it start. The chain is returned
 // in the order of the day.
 pub fn chain(jobs: [Job], waits: [Wait]) -> List<Link> {
+  claim if leads_up_to_each_job(waits, jobs) { is_whole_chain(result, jobs) }
+
   var links = List<Link>()
   var next: Int? = positions_where(jobs, _ => true).max_by(i => jobs[i].end)
   while next is some(at) {
-    last_wait = waits.last_where(it => it.job == at)
-    next = last_wait?.blocker else previous_job(jobs, at)
-    cause: Cause = match (last_wait?.equipment, next) {
-      (some(kind), _) => :equipment(kind)
-      (none, some(previous)) if jobs[at].chore.after.has(jobs[previous].chore.id) => :earlier_chore
-      (none, some(_)) => :own_list
-      (none, none) => :start_of_day
-    }
+    invariant if leads_up_to_each_job(waits, jobs) { runs_to_the_end(next, links, jobs) }
 
-    links.push(Link { job: at, cause })
+    (previous, cause) = what_let_it_start(jobs, waits, at)
+    links.insert(0, Link { job: at, cause })
+    next = previous
   }
 
-  links.reversed()
+  links
+}
+
+fn what_let_it_start(jobs: [Job], waits: [Wait], at: Int) -> (Int?, Cause) {
+  require 0 <= at < jobs.size
+  claim if leads_up_to_each_job(waits, jobs) { follows(at, result.1, result.0, jobs) }
+
+  last_wait = waits.filter(it => it.job == at).last()
+  trigger = last_wait?.blocker else previous_job(jobs, at)
+  cause: Cause = match (last_wait?.equipment, trigger) {
+    (some(kind), _) => :equipment(kind)
+    (none, some(previous)) if jobs[at].chore.after.has(jobs[previous].chore.id) => :earlier_chore
+    (none, some(_)) => :own_list
+    (none, none) => :start_of_day
+  }
+
+  (trigger, cause)
 }
 
 // ## What's proved
@@ -230,4 +244,55 @@ spec fn is_for_equipment(wait: Wait, kind: Int, blocker: Job, plan: Plan, jobs: 
   is_used_up(plan, jobs, kind, wait.start)
     and is_using(blocker, kind, wait.start)
     and every user in jobs { wait.end <= user.end or not is_using(user, kind, wait.start) }
+}
+
+// The chain of any day that's played runs from its first minute to its last, with no gap.
+pub proof fn chain_has_no_gap(plan: Plan) {
+  require plan.lists_nothing_twice()
+  claim if schedule.play(plan) returns jobs
+      and find(plan, jobs) returns waits
+      and chain(jobs, waits) returns links {
+    is_whole_chain(links, jobs)
+  }
+}
+
+spec fn is_whole_chain(links: [Link], jobs: [Job]) -> Bool { runs_to_the_end(none, links, jobs) }
+
+// The links follow on from the job `first`, or else from the start of the day, and no job ends
+// later than they do.
+spec fn runs_to_the_end(first: Int?, links: [Link], jobs: [Job]) -> Bool {
+  (every i, link in links {
+    follows(link.job, link.cause, if i == 0 { first } else { links[i - 1].job }, jobs)
+  })
+    and match links.last()?.job else first {
+      some(last) => 0 <= last < jobs.size and every job in jobs { job.end <= jobs[last].end }
+      none => jobs.is_empty()
+    }
+}
+
+// A job started in the minute that the previous one ended, and for the reason that's given.
+spec fn follows(at: Int, cause: Cause, previous: Int?, jobs: [Job]) -> Bool {
+  job = jobs.get(at) else return false
+  position = previous else return job.start == 0 and cause is :start_of_day
+  last = jobs.get(position) else return false
+  job.start == last.end and match cause {
+    :start_of_day => false
+    :own_list => last.worker == job.worker and not job.chore.after.has(last.chore.id)
+    :earlier_chore => job.chore.after.has(last.chore.id)
+    :equipment(kind) => job.chore.needs.has(kind) and last.chore.needs.has(kind)
+  }
+}
+
+// All that `chain` needs to know about the waits.
+spec fn leads_up_to_each_job(waits: [Wait], jobs: [Job]) -> Bool {
+  every at, job in jobs {
+    match waits_of(waits, at).last() {
+      some(wait) => follows(at, cause_of(wait), wait.blocker, jobs)
+      none => job.start == free_from(jobs, at)
+    }
+  }
+}
+
+spec fn cause_of(wait: Wait) -> Cause {
+  if wait.equipment is some(kind) { :equipment(kind) } else { :earlier_chore }
 }
