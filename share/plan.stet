@@ -38,6 +38,15 @@ pub spec fn Plan.lists_nothing_twice(self) -> Bool {
   }
 }
 
+pub spec fn Plan.has_all_it_needs(self) -> Bool {
+  every worker in @workers {
+    every chore in worker.chores {
+      (every kind in chore.needs { @count_of(kind) > 0 })
+        and every id in chore.after { any other in @workers { other.chores.any(it => it.id == id) } }
+    }
+  }
+}
+
 // A stretch for which someone couldn't start `job`, until `blocker` ended. Those are positions in
 // the list of jobs. If `equipment` is none, the blocker is one of the job's earlier chores.
 pub data Wait { job: Int, blocker: Int, equipment: Int?, start: Int, end: Int }
