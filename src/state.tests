@@ -40,74 +40,90 @@ fn family_state() -> State {
   db
 }
 
-fn is_allowed(user_id: Str, role: Int = 0, make_edit: fn(edit State)) -> Bool {
+// A refusal is tested by the rule's name, so that a second rule can't cover for a weakened one.
+fn broken_by(user_id: Str, role: Int = 0, make_edit: fn(edit State)) -> Text? {
   before = family_state()
   var after = copy before, tx = saved_state.fake_tx(user_id, Moment.epoch(), role)
   make_edit(edit after)
   saved_state.run_rules(before, after, edit tx)
-  tx.broken_rule is none
+  tx.broken_rule.map(it => "{it.text()}")
+}
+
+fn is_allowed(user_id: Str, role: Int = 0, make_edit: fn(edit State)) -> Bool {
+  broken_by(user_id, role, make_edit) is none
 }
 
 test "only staff can set someone else's name" {
   expect is_allowed("ann", db => db.names.put("ann", "Ann"))
-  expect not is_allowed("bo", db => db.names.put("ann", "Ann"))
+  expect broken_by("bo", db => db.names.put("ann", "Ann"))
+    == "only staff can set someone else's name"
   expect is_allowed("bo", Role.staff.rank(), db => db.names.put("ann", "Ann"))
 }
 
 test "only its organizer can change a day" {
   expect is_allowed("ann", db => db.days.put("day", day_called("Sugo")))
-  expect not is_allowed(each("bo", "mal"), each(0, 5), db => db.days.put("day", day_called("Sugo")))
+  expect broken_by(each("bo", "mal"), each(0, 5), db => db.days.put("day", day_called("Sugo")))
+    == "only its organizer can change or delete a day"
 }
 
 test "people join by themselves, and only the organizer removes another" {
+  rule = "people join by themselves, and only the organizer removes another"
   expect is_allowed("di", db => seat(edit db, "di"))
-  expect not is_allowed(each("ann", "bo"), db => seat(edit db, "di"))
+  expect broken_by(each("ann", "bo"), db => seat(edit db, "di")) == rule
   expect is_allowed(each("ann", "cy"), db => db.seats.remove(("day", "cy")))
-  expect not is_allowed(each("bo", "mal"), db => db.seats.remove(("day", "cy")))
+  expect broken_by(each("bo", "mal"), db => db.seats.remove(("day", "cy"))) == rule
 }
 
 test "only the person who starts a day becomes its organizer" {
   user_id = each("bo", "mal")
-  expect not is_allowed(user_id, db => seat(edit db, user_id, is_organizer: true))
+  expect broken_by(user_id, db => seat(edit db, user_id, is_organizer: true))
+    == "only the person who starts a day becomes its organizer"
 }
+
+const own_list_rule = "only you change your list, though the organizer can put a chore back"
 
 test "only you can add to your list or reorder it" {
   expect is_allowed("bo", db => place(edit db, each(1, 2), "bo", position: 7))
-  expect not is_allowed(each("ann", "cy"), db => place(edit db, each(1, 2), "bo", position: 7))
+  expect broken_by(each("ann", "cy"), db => place(edit db, each(1, 2), "bo", position: 7))
+    == own_list_rule
 }
 
 test "nobody takes a chore from another's list, or hands one over" {
-  expect not is_allowed(each("ann", "bo"), db => place(edit db, 1, "ann"))
+  expect broken_by(each("ann", "bo"), db => place(edit db, 1, "ann")) == own_list_rule
 }
 
 test "only its owner or the organizer puts a chore back" {
   expect is_allowed(each("ann", "bo"), db => db.claims.remove(("day", 1)))
-  expect not is_allowed("cy", db => db.claims.remove(("day", 1)))
+  expect broken_by("cy", db => db.claims.remove(("day", 1))) == own_list_rule
 }
 
 test "a list belongs to someone who is in the day" {
-  expect not is_allowed("mal", db => place(edit db, 2, "mal"))
-  expect not is_allowed("bo", db => db.seats.remove(("day", "bo")))
+  rule = "a list belongs to someone who is in the day"
+  expect broken_by("mal", db => place(edit db, 2, "mal")) == rule
+  expect broken_by("bo", db => db.seats.remove(("day", "bo"))) == rule
 }
 
 test "a list holds only chores that exist" {
-  expect not is_allowed("bo", db => place(edit db, 3, "bo"))
-  expect not is_allowed("ann", db => db.days.put("day", day_called("Passata", chore_ids: [2])))
-  expect not is_allowed("ann", db => db.days.remove("day"))
+  rule = "a list holds only chores that exist"
+  expect broken_by("bo", db => place(edit db, 3, "bo")) == rule
+  expect broken_by("ann", db => db.days.put("day", day_called("Passata", chore_ids: [2]))) == rule
+  expect broken_by("ann", db => db.days.remove("day")) == rule
 }
 
 test "an attempt never changes" {
-  expect not is_allowed("ann", db => record(edit db, 1, attempt_at([2, 1])))
-  expect not is_allowed("ann", db => db.attempts.remove(("day", 1)))
+  rule = "an attempt never changes, and goes only with its day"
+  expect broken_by("ann", db => record(edit db, 1, attempt_at([2, 1]))) == rule
+  expect broken_by("ann", db => db.attempts.remove(("day", 1))) == rule
 }
 
 test "an attempt is a relative's true playing of every chore, once" {
+  rule = "an attempt is a relative's true playing of every chore, once"
   fair = attempt_at([2, 1])
   expect is_allowed("cy", db => record(edit db, 2, fair))
-  expect not is_allowed("mal", db => record(edit db, 2, fair))
-  expect not is_allowed("cy", db => record(edit db, 2, Attempt { ..fair, jobs: [] }))
-  expect not is_allowed("cy", db => record(edit db, 2, attempt_at([1])))
-  expect not is_allowed("cy", db => record(edit db, 2, attempt_at([1, 2, 2])))
+  expect broken_by("mal", db => record(edit db, 2, fair)) == rule
+  expect broken_by("cy", db => record(edit db, 2, Attempt { ..fair, jobs: [] })) == rule
+  expect broken_by("cy", db => record(edit db, 2, attempt_at([1]))) == rule
+  expect broken_by("cy", db => record(edit db, 2, attempt_at([1, 2, 2]))) == rule
 }
 
 test "a day's chores can be done in some order" {
@@ -116,5 +132,6 @@ test "a day's chores can be done in some order" {
   tangled.recipe.chores[0].after = [2]
   expect is_allowed("ann", db => db.days.put("day", Private("day", tangled)))
   tangled.recipe.chores[1].after = [1]
-  expect not is_allowed("ann", db => db.days.put("day", Private("day", tangled)))
+  expect broken_by("ann", db => db.days.put("day", Private("day", tangled)))
+    == "a day's chores can be done in some order"
 }
