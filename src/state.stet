@@ -3,6 +3,7 @@
 import codec
 import sha256
 import time
+import unicode
 import server/members
 import server/private_rows { Private }
 import server/saved_state
@@ -169,7 +170,7 @@ pub State is saved_state.Stored {
 
   // Each reference is tested from both ends, since a change to either can break it.
   fn invariants(before: State, after: State, edit checks: saved_state.Checks) {
-    State { days, seats, claims, .. } = after
+    State { days, seats, claims, attempts, .. } = after
 
     owners_are_seated = claims.all_changes(
       before.claims,
@@ -193,11 +194,39 @@ pub State is saved_state.Stored {
     })
 
     checks.guard_rule("a list holds only chores that exist", chores_exist and chores_remain)
+
+    family_fits = seats.all_changes(before.seats, (key, _, _) => seats.count_under(key.0) <= 12)
+    checks.guard_rule("a day has at most 12 people", family_fits)
+
+    names_differ = seats.all_changes(before.seats, (key, _, _) => after.names_differ(key.0))
+    checks.guard_rule("no two people in a day go by the same name", names_differ)
+
+    is_organized = seats.all_changes(before.seats, (key, _, _) => after.is_organized(key.0))
+      and days.all_changes(before.days, (day_id, _, _) => after.is_organized(day_id))
+    checks.guard_rule("a day has one organizer", is_organized)
+
+    has_no_strays = seats.all_changes(before.seats, (key, _, _) => after.has_no_strays(key.0))
+      and attempts.all_changes(before.attempts, (key, _, _) => after.has_no_strays(key.0))
+      and days.all_changes(before.days, (day_id, _, _) => after.has_no_strays(day_id))
+    checks.guard_rule("people and attempts belong to a day that exists", has_no_strays)
   }
 }
 
 fn State.is_organizer(self, day_id: Str, user_id: Str) -> Bool {
   @seats.get((day_id, user_id))?.is_organizer == true
+}
+
+fn State.names_differ(self, day_id: Str) -> Bool {
+  keys = @seats.all().under(day_id).values().map(it => unicode.name_key(it.name))
+  Set.of(keys).size == keys.size
+}
+
+fn State.is_organized(self, day_id: Str) -> Bool {
+  not @days.has(day_id) or @seats.all().under(day_id).values().count(it => it.is_organizer) == 1
+}
+
+fn State.has_no_strays(self, day_id: Str) -> Bool {
+  @days.has(day_id) or (@seats.count_under(day_id) == 0 and @attempts.count_under(day_id) == 0)
 }
 
 fn State.owners_are_seated(self, day_id: Str) -> Bool {

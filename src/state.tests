@@ -13,7 +13,7 @@ fn day_called(title: Title, chore_ids: [Int] = [1, 2]) -> Private<Day> {
 }
 
 fn seat(edit db: State, user_id: Str, is_organizer: Bool = false) {
-  db.seats.put(("day", user_id), Seat { name: "Someone", color: 0, is_organizer })
+  db.seats.put(("day", user_id), Seat { name: user_id, color: 0, is_organizer })
 }
 
 fn place(edit db: State, chore_id: Int, user_id: Str, position: Int = 0) {
@@ -42,7 +42,10 @@ fn family_state() -> State {
 
 // A refusal is tested by the rule's name, so that a second rule can't cover for a weakened one.
 fn broken_by(user_id: Str, role: Int = 0, make_edit: fn(edit State)) -> Text? {
-  before = family_state()
+  broken_from(family_state(), user_id, role, make_edit)
+}
+
+fn broken_from(before: State, user_id: Str, role: Int = 0, make_edit: fn(edit State)) -> Text? {
   var after = copy before, tx = saved_state.fake_tx(user_id, Moment.epoch(), role)
   make_edit(edit after)
   saved_state.run_rules(before, after, edit tx)
@@ -134,4 +137,50 @@ test "a day's chores can be done in some order" {
   tangled.recipe.chores[1].after = [1]
   expect broken_by("ann", db => db.days.put("day", Private("day", tangled)))
     == "a day's chores can be done in some order"
+}
+
+test "a day has at most 12 people" {
+  var before = family_state()
+  for n in 4..=11 { seat(edit before, "cousin {n}") }
+  expect broken_from(before, "di", db => seat(edit db, "di")) is none
+  seat(edit before, "cousin 12")
+  expect broken_from(before, "di", db => seat(edit db, "di")) == "a day has at most 12 people"
+}
+
+fn call_themselves(edit db: State, user_id: Str, name: Nickname) {
+  db.seats.put(("day", user_id), Seat { name, color: 0, is_organizer: false })
+}
+
+test "no two people in a day go by the same name" {
+  user_id = each("cy", "di")
+  expect is_allowed(user_id, db => call_themselves(edit db, user_id, "Bob"))
+  expect broken_by(user_id, db => call_themselves(edit db, user_id, each("bo", " BO ")))
+    == "no two people in a day go by the same name"
+}
+
+test "a day starts with one organizer, and keeps them" {
+  rule = "a day has one organizer"
+  expect broken_by("ann", db => db.seats.remove(("day", "ann"))) == rule
+  expect broken_by("ann", db => seat(edit db, "ann", is_organizer: false)) == rule
+  expect broken_from(State {}, "ann", db => db.days.put("day", day_called("Sugo"))) == rule
+  expect broken_from(State {}, "ann", db => {
+    db.days.put("day", day_called("Sugo"))
+    seat(edit db, "ann", is_organizer: true)
+  }) is none
+}
+
+fn delete_day(edit db: State, keeps_cy: Bool = false, keeps_attempt: Bool = false) {
+  db.days.remove("day")
+  db.claims.remove(("day", 1))
+  for user_id in ["ann", "bo"] { db.seats.remove(("day", user_id)) }
+  if not keeps_cy { db.seats.remove(("day", "cy")) }
+  if not keeps_attempt { db.attempts.remove(("day", 1)) }
+}
+
+test "people and attempts belong to a day that exists" {
+  rule = "people and attempts belong to a day that exists"
+  expect is_allowed("ann", db => delete_day(edit db))
+  expect broken_by("ann", db => delete_day(edit db, keeps_cy: true)) == rule
+  expect broken_by("ann", db => delete_day(edit db, keeps_attempt: true)) == rule
+  expect broken_from(State {}, "di", db => seat(edit db, "di")) == rule
 }
