@@ -41,8 +41,9 @@ pub spec fn Plan.lists_nothing_twice(self) -> Bool {
 pub spec fn Plan.has_all_it_needs(self) -> Bool {
   every worker in @workers {
     every chore in worker.chores {
-      (every kind in chore.needs { @count_of(kind) > 0 })
-        and every id in chore.after { any other in @workers { other.chores.any(it => it.id == id) } }
+      (every kind in chore.needs { @count_of(kind) > 0 }) and every id in chore.after {
+        any other in @workers { other.chores.any(it => it.id == id) }
+      }
     }
   }
 }

@@ -66,7 +66,14 @@ pub fn Viewer.seats(self, db: State) -> List<(Text, Seat)> { seats_in(db, @day_i
 
 // Everyone in a day, with their user ids. The organizer comes first.
 fn seats_in(db: State, day_id: Str) -> List<(Text, Seat)> {
-  seats = db.seats.all().under(day_id).map(row => (copy row.key().1, row.value()))
+  claim every found in result { db.seats.row((day_id, found.0)) == found.1 }
+  claim every user_id: Text {
+    if db.seats.row((day_id, user_id)) is not none {
+      any found in result { found.0 == user_id }
+    }
+  }
+
+  seats = db.seats.all().under(day_id).to_list().map(((key, seat)) => (copy key.1, copy seat))
   seats.sorted_by(((_, seat)) => seat.color)
 }
 

@@ -72,8 +72,8 @@ export mutation update(user: User, edit db: State, day_id: Text, change: Edit<De
 
 export mutation delete(user: User, edit db: State, day_id: Text) {
   _ = access.organizer(db, user, day_id)
-  for key in db.attempts.all().under(day_id).keys() { db.attempts.remove(key) }
-  for key in db.claims.all().under(day_id).keys() { db.claims.remove(key) }
-  for key in db.seats.all().under(day_id).keys() { db.seats.remove(key) }
+  _ = db.attempts.remove_range(:under(day_id))
+  _ = db.claims.remove_range(:under(day_id))
+  _ = db.seats.remove_range(:under(day_id))
   db.days.remove(day_id)
 }

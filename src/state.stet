@@ -166,6 +166,11 @@ pub State is saved_state.Stored {
     })
 
     tx.guard_rule("an attempt is a relative's true playing of every chore, once", played_fairly)
+
+    // The invariants would refuse such a change. This proves that no mutation makes one.
+    if not tx.skips_proof {
+      proved require if before.has_sound_families() { after.has_sound_families() }
+    }
   }
 
   // Each reference is tested from both ends, since a change to either can break it.
@@ -238,4 +243,45 @@ fn State.claimed_chores_exist(self, reader: private_rows.Reader) -> Bool {
   keys = @claims.all().under(reader.owner).keys()
   stored = @days.get(reader.owner) else return keys.is_empty()
   stored.read(reader) is some(day) and keys.all(key => day.recipe.chores.any(it => it.id == key.1))
+}
+
+// ## What's proved of every day's people
+
+pub proof fn new_state_has_sound_families() { claim State {}.has_sound_families() }
+
+spec fn State.has_sound_families(self) -> Bool {
+  @seats_are_in_days() and @relatives_differ() and @days_have_organizers()
+}
+
+// There are 12 colors, and no two people share one, so a day has at most 12 people.
+spec fn State.seats_are_in_days(self) -> Bool {
+  every key: (Text, Text) {
+    if @seats.row(key) is some(seat) { 0 <= seat.color < 12 and @days.row(key.0) is not none }
+  }
+}
+
+spec fn State.relatives_differ(self) -> Bool {
+  every a: (Text, Text) {
+    every b: (Text, Text) {
+      if a.0 == b.0 and a.1 != b.1 and @seats.row(a) is some(one) and @seats.row(b) is some(other) {
+        one.color != other.color
+          and are_told_apart(one.name, other.name)
+          and not (one.is_organizer and other.is_organizer)
+      }
+    }
+  }
+}
+
+spec fn are_told_apart(name: Str, other: Str) -> Bool {
+  if unicode.name_key(name) returns key and unicode.name_key(other) returns other_key {
+    key != other_key
+  }
+}
+
+spec fn State.days_have_organizers(self) -> Bool {
+  every day_id: Text {
+    if @days.row(day_id) is not none {
+      any user_id: Text { @seats.row((day_id, user_id))?.is_organizer == true }
+    }
+  }
 }
