@@ -4,7 +4,7 @@ import calls
 import server/backend { User }
 import server/private_rows { Reader }
 import /share/recipe { Chore, Equipment }
-import ./state { Attempt, Day, Details, Seat, State }
+import ./state { Attempt, Claim, Day, Details, Seat, State }
 
 // Someone who is in a day. Only this module can make one, so an export can't skip the check.
 pub check Viewer {
@@ -66,6 +66,7 @@ pub fn Viewer.seats(self, db: State) -> List<(Text, Seat)> { seats_in(db, @day_i
 
 // Everyone in a day, with their user ids. The organizer comes first.
 fn seats_in(db: State, day_id: Str) -> List<(Text, Seat)> {
+  claim result.size == db.seats.count_in(:under(day_id))
   claim every found in result { db.seats.row((day_id, found.0)) == found.1 }
   claim every user_id: Text {
     if db.seats.row((day_id, user_id)) is not none {
@@ -81,10 +82,32 @@ fn seats_in(db: State, day_id: Str) -> List<(Text, Seat)> {
 
 // The ids of the chores on someone's list, in order.
 pub fn Viewer.list_of(self, db: State, user_id: Str) -> List<Int> {
-  var claims = db.claims.all().under(@day_id).to_list()
-  claims.retain(((_, claimed)) => claimed.user_id == user_id)
-  claims.sort_by(((_, claimed)) => claimed.position)
+  claim db.is_list_of(@day_id, user_id, result)
+
+  claims = claims_of(db, @day_id, user_id).sorted_by(((_, claimed)) => claimed.position)
   claims.map(((key, _)) => key.1)
+}
+
+fn claims_of(db: State, day_id: Str, user_id: Str) -> List<((Text, Int), Claim)> {
+  claim every found in result {
+    found.1.user_id == user_id and db.claims.row((day_id, found.0.1)) == found.1
+  }
+
+  claim every id: Int {
+    if db.claims.row((day_id, id))?.user_id == user_id {
+      any found in result { found.0.1 == id }
+    }
+  }
+
+  claims = db.claims.all().under(day_id).to_list()
+  prove every found in claims { db.claims.row((day_id, found.0.1)) == found.1 }
+  prove every id: Int {
+    if db.claims.row((day_id, id)) is not none {
+      any found in claims { found.0.1 == id }
+    }
+  }
+
+  claims.filter(((_, claimed)) => claimed.user_id == user_id)
 }
 
 pub fn Viewer.owner_of(self, db: State, chore_id: Int) -> Text? {

@@ -4,6 +4,7 @@ import time
 import server/backend { Now, User }
 import server/private_rows { Private }
 import /share/plan { Circle, Job, Link, Plan, Wait, Worker }
+import /share/recipe { Chore, Recipe }
 import ./access
 import ./access { Viewer }
 import ./game/circles
@@ -18,15 +19,24 @@ const max_attempts = 200
 
 // The lists as they stand now.
 fn current_plan(db: State, viewer: Viewer) -> Plan {
+  claim if succeeds { db.are_the_lists(viewer.day_id, result.workers) }
+
   day = viewer.day(db)
   workers = viewer.seats(db).map(((id, seat)) => Worker {
     id,
     name: seat.name,
     color: seat.color,
-    chores: day.recipe.chores_with(viewer.list_of(db, id)),
+    chores: chores_of(db, viewer, day.recipe, id),
   })
 
   Plan { equipment: day.recipe.equipment, workers }
+}
+
+fn chores_of(db: State, viewer: Viewer, recipe: Recipe, user_id: Str) -> List<Chore> {
+  claim db.is_list_of(viewer.day_id, user_id, result.map(it => it.id))
+
+  viewer.list_of(db, user_id)
+    .map(id => recipe.chore(id) else panic("a list holds only chores that exist"))
 }
 
 // Returns the attempt's number. The same lists always play out in the same way, so they're only

@@ -8,8 +8,8 @@ import server/members
 import server/private_rows { Private }
 import server/saved_state
 import server/store
-import /share/plan { Job, Plan }
-import /share/recipe { Recipe }
+import /share/plan { Job, Plan, Worker }
+import /share/recipe { Chore, Recipe }
 import ./game/flaws
 import ./game/schedule
 import ./roles { Role }
@@ -167,6 +167,16 @@ pub State is saved_state.Stored {
 
     tx.guard_rule("an attempt is a relative's true playing of every chore, once", played_fairly)
 
+    has_saved_lists = attempts.all_changes(before.attempts, (key, _, new_attempt) => {
+      stored = new_attempt else return true
+      attempt = stored.read(private_rows.read_as(key.0)) else return false
+      before.has_lists(key.0, attempt.plan)
+    })
+
+    kept_saved_lists =
+      tx.keeps_rule("an attempt has everyone's saved list, in its order", has_saved_lists)
+    proved require kept_saved_lists
+
     // The invariants would refuse such a change. This proves that no mutation makes one.
     if not tx.skips_proof {
       proved require if before.has_sound_families() { after.has_sound_families() }
@@ -219,6 +229,47 @@ pub State is saved_state.Stored {
 
 fn State.is_organizer(self, day_id: Str, user_id: Str) -> Bool {
   @seats.get((day_id, user_id))?.is_organizer == true
+}
+
+fn State.has_lists(self, day_id: Str, plan: Plan) -> Bool {
+  claim result == @are_the_lists(day_id, plan.workers)
+
+  keys = @seats.all().under(day_id).keys()
+  prove every key in keys { @seats.row((day_id, key.1)) is not none }
+  plan.workers.size == @seats.count_under(day_id)
+    and keys.all(key => plan.workers.any(it => it.id == key.1))
+    and plan.workers.all(worker => @has_list(day_id, worker))
+}
+
+fn State.has_list(self, day_id: Str, worker: Worker) -> Bool {
+  claim result == @is_true_worker(day_id, worker)
+
+  seat = @seats.get((day_id, worker.id)) else return false
+  has_every_claim = @claims.all().under(day_id).keys().all(key => {
+    @claims.get(key)?.user_id != worker.id or worker.chores.any(it => it.id == key.1)
+  })
+
+  seat.name == worker.name
+    and seat.color == worker.color
+    and has_every_claim
+    and @is_in_list_order(day_id, worker.id, worker.chores)
+}
+
+fn State.is_in_list_order(self, day_id: Str, user_id: Str, chores: [Chore]) -> Bool {
+  claim result == @follows_list(day_id, user_id, chores.map(it => it.id))
+
+  var position = Int.min_value()
+  for at, chore in chores {
+    invariant @follows_list(day_id, user_id, chores[..at].map(it => it.id))
+    invariant position
+      == if at == 0 { Int.min_value() } else { @position_of(day_id, chores[at - 1].id) }
+
+    claimed = @claims.get((day_id, chore.id)) else return false
+    if claimed.user_id != user_id or claimed.position < position { return false }
+    position = claimed.position
+  }
+
+  true
 }
 
 fn State.names_differ(self, day_id: Str) -> Bool {
@@ -284,4 +335,43 @@ spec fn State.days_have_organizers(self) -> Bool {
       any user_id: Text { @seats.row((day_id, user_id))?.is_organizer == true }
     }
   }
+}
+
+// ## What's proved of an attempt's lists
+
+// There's a worker for each person in the day, and no others.
+pub spec fn State.are_the_lists(self, day_id: Str, workers: [Worker]) -> Bool {
+  workers.size == @seats.count_in(:under(day_id))
+    and (every worker in workers { @is_true_worker(day_id, worker) })
+    and every user_id: Text {
+      if @seats.row((day_id, user_id)) is not none {
+        any worker in workers { worker.id == user_id }
+      }
+    }
+}
+
+pub spec fn State.is_true_worker(self, day_id: Str, worker: Worker) -> Bool {
+  @seats.row((day_id, worker.id)) is some(seat)
+    and seat.name == worker.name
+    and seat.color == worker.color
+    and @is_list_of(day_id, worker.id, worker.chores.map(it => it.id))
+}
+
+pub spec fn State.is_list_of(self, day_id: Str, user_id: Str, chore_ids: [Int]) -> Bool {
+  @follows_list(day_id, user_id, chore_ids) and every id: Int {
+    chore_ids.has(id) or @claims.row((day_id, id))?.user_id != user_id
+  }
+}
+
+// These chores are all on the user's saved list, and in its order.
+pub spec fn State.follows_list(self, day_id: Str, user_id: Str, chore_ids: [Int]) -> Bool {
+  every i, id in chore_ids {
+    @claims.row((day_id, id))?.user_id == user_id and every j in 0..i {
+      @position_of(day_id, chore_ids[j]) <= @position_of(day_id, id)
+    }
+  }
+}
+
+pub spec fn State.position_of(self, day_id: Str, chore_id: Int) -> Int {
+  @claims.row((day_id, chore_id))?.position else 0
 }

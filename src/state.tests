@@ -1,7 +1,5 @@
 // These tests break each rule on purpose. The mutations never do, so nothing else would notice if a
 // rule were weakened or removed.
-import /share/plan { Worker }
-import /share/recipe { Chore }
 
 fn chore(id: Int) -> Chore { Chore { id, name: "Chore {id}", minutes: 5 } }
 
@@ -20,10 +18,18 @@ fn place(edit db: State, chore_id: Int, user_id: Str, position: Int = 0) {
   db.claims.put(("day", chore_id), Claim { user_id, position })
 }
 
-fn attempt_at(chore_ids: [Int]) -> Attempt {
-  bo = Worker { id: "bo", name: "Bo", color: 1, chores: chore_ids.map(chore) }
-  lists = Plan { equipment: [], workers: [bo] }
+fn worker(user_id: Str, chore_ids: [Int] = []) -> Worker {
+  Worker { id: user_id, name: user_id, color: 0, chores: chore_ids.map(chore) }
+}
+
+fn attempt_by(workers: [Worker]) -> Attempt {
+  lists = Plan { equipment: [], workers }
   Attempt { jobs: schedule.play(lists), plan: lists, played_by: "Bo", played_at: Moment.epoch() }
+}
+
+// Bo does these chores, and the others do none.
+fn attempt_at(chore_ids: [Int]) -> Attempt {
+  attempt_by([worker("ann"), worker("bo", chore_ids), worker("cy")])
 }
 
 fn record(edit db: State, number: Int, take attempt: Attempt) {
@@ -119,14 +125,42 @@ test "an attempt never changes" {
   expect broken_by("ann", db => db.attempts.remove(("day", 1))) == rule
 }
 
+// Saves an attempt when Bo's list is chore 2 and then chore 1.
+fn broken_by_playing(user_id: Str, attempt: Attempt) -> Text? {
+  var before = family_state()
+  place(edit before, 2, "bo", position: 0)
+  place(edit before, 1, "bo", position: 3)
+  broken_from(before, user_id, db => record(edit db, 2, attempt))
+}
+
 test "an attempt is a relative's true playing of every chore, once" {
   rule = "an attempt is a relative's true playing of every chore, once"
   fair = attempt_at([2, 1])
-  expect is_allowed("cy", db => record(edit db, 2, fair))
-  expect broken_by("mal", db => record(edit db, 2, fair)) == rule
-  expect broken_by("cy", db => record(edit db, 2, Attempt { ..fair, jobs: [] })) == rule
-  expect broken_by("cy", db => record(edit db, 2, attempt_at([1]))) == rule
-  expect broken_by("cy", db => record(edit db, 2, attempt_at([1, 2, 2]))) == rule
+  expect broken_by_playing("cy", fair) is none
+  expect broken_by_playing("mal", fair) == rule
+  expect broken_by_playing("cy", Attempt { ..fair, jobs: [] }) == rule
+  expect broken_by_playing("cy", attempt_at([1])) == rule
+  expect broken_by_playing("cy", attempt_at([1, 2, 2])) == rule
+}
+
+test "an attempt has everyone's saved list, in its order" {
+  rule = "an attempt has everyone's saved list, in its order"
+  (ann, bo, cy) = (worker("ann"), worker("bo", [2, 1]), worker("cy"))
+  for forged in [
+    attempt_at([1, 2]),
+    attempt_by([ann, worker("bo", [2]), worker("cy", [1])]),
+    attempt_by([ann, Worker { ..bo, name: "cy" }, Worker { ..cy, name: "bo" }]),
+    attempt_by([ann, Worker { ..bo, color: 5 }, cy]),
+    attempt_by([ann, bo]),
+    attempt_by([ann, bo, ann]),
+    attempt_by([ann, bo, cy, cy]),
+    attempt_by([ann, bo, worker("mal")]),
+  ] {
+    expect broken_by_playing("ann", forged) == rule
+  }
+
+  // Nobody has claimed chore 2 here.
+  expect broken_by("bo", db => record(edit db, 2, attempt_at([1, 2]))) == rule
 }
 
 test "a day's chores can be done in some order" {
