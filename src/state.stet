@@ -200,6 +200,13 @@ pub State is saved_state.Stored {
 
     checks.guard_rule("a day's chores can be done in some order", recipes_are_playable)
 
+    ids_are_unique = days.all_changes(before.days, (day_id, _, new_day) => {
+      stored = new_day else return true
+      stored.read(private_rows.read_as(day_id)) is some(day) and day.has_unique_ids()
+    })
+
+    checks.guard_rule("each chore and kind of equipment has its own id", ids_are_unique)
+
     chores_exist = claims.all_changes(before.claims, (key, _, _) => {
       after.claimed_chores_exist(private_rows.read_as(key.0))
     })
@@ -225,6 +232,12 @@ pub State is saved_state.Stored {
       and days.all_changes(before.days, (day_id, _, _) => after.has_no_strays(day_id))
     checks.guard_rule("people and attempts belong to a day that exists", has_no_strays)
   }
+}
+
+// The proofs about waits and circles take this as given.
+fn Day.has_unique_ids(self) -> Bool {
+  ids = @recipe.chores.map(it => it.id) + @recipe.equipment.map(it => it.id)
+  Set.of(ids).size == ids.size and ids.all(id => id < @next_id)
 }
 
 fn State.is_organizer(self, day_id: Str, user_id: Str) -> Bool {

@@ -7,7 +7,7 @@ fn day_called(title: Title, chore_ids: [Int] = [1, 2]) -> Private<Day> {
   starts = time.TimeOfDay.from_ms_since_midnight(0)
   details = Details { title, date: none, starts }
   chores = chore_ids.map(chore)
-  Private("day", Day { details, invitation: "secret", recipe: Recipe { chores } })
+  Private("day", Day { details, invitation: "secret", recipe: Recipe { chores }, next_id: 3 })
 }
 
 fn seat(edit db: State, user_id: Str, is_organizer: Bool = false) {
@@ -171,6 +171,14 @@ test "a day's chores can be done in some order" {
   tangled.recipe.chores[1].after = [1]
   expect broken_by("ann", db => db.days.put("day", Private("day", tangled)))
     == "a day's chores can be done in some order"
+}
+
+test "no id is used twice, or is still to be given out" {
+  stored = day_called("Passata")
+  var day: Day = stored.read(private_rows.read_as("day")) else never
+  day.recipe.chores[1].id = each(1, 3)
+  expect broken_by("ann", db => db.days.put("day", Private("day", day)))
+    == "each chore and kind of equipment has its own id"
 }
 
 test "a day has at most 12 people" {

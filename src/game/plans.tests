@@ -105,3 +105,9 @@ test "the generated days are ones that the app accepts, and they reach its limit
   chores = recipes.flat_map(it => copy it.chores)
   expect chores.any(it => it.minutes == 480) and chores.any(it => it.after.any(id => id > it.id))
 }
+
+// Otherwise the proofs about waits and circles could be true of no real day.
+test "every generated day has what the proofs take as given" (seed: u32) {
+  drawn = random_plan(seed)
+  claim drawn.lists_nothing_twice() and drawn.has_all_it_needs()
+}
