@@ -1,16 +1,21 @@
-import calls { Edit }
+import calls { Edit, Seen }
 import server/access_test { Customer }
 import server/request_search
 import server/scenarios { Reply, TestClient, anonymous }
 import server/two_worlds
-import ./account { joined, signed_in }
+import ./account { joined, mailed_code, signed_in }
 import ./attempts { try_lists }
-import ./chores { ChoreForm, EquipmentForm, change_chore, mill_reds, the_mill, wash, write_recipe }
+import ./chores {
+  ChoreForm, EquipmentForm, change_chore, chore_of, fill_jars, mill_plums, mill_reds, the_mill,
+  wash, write_recipe,
+}
 import ./days { details_of, start_day }
 import ./family { bring, id_of, link_of }
 import ./lists { claim_all }
 import ./main { play }
 import ./people { invited }
+import ./roles { Role }
+import ./reset
 
 // This fails if a user can see or change what's another's, or use what's only for staff. It finds
 // each export by itself. What the app is meant to share is listed here.
@@ -125,8 +130,61 @@ fn set_up_users(name: Str) -> Customer {
   }
 }
 
-// Each seed takes some 15 seconds, so this has two and not all 128.
+// The search replays and varies the set-up's requests, and seldom gets these to work by itself.
+fn set_up_day_search(name: Str) -> Customer {
+  customer = set_up_users(name)
+  (organizer, cousin, admin) = (customer.people[0], customer.people[1], customer.staff[0])
+  day = organizer.send(Server.days.mine())[0].id
+  organizer.send(Server.lists.put_back(day, fill_jars, id_of(organizer, day, "Zia {name}")))
+  claim_all(cousin, day, [fill_jars])
+  cousin.send(Server.family.leave(day))
+  _ = cousin.send(Server.family.join(link_of(organizer, day), "cousin-{name}"))
+  claim_all(cousin, day, [fill_jars])
+  organizer.send(Server.chores.delete(day, Seen.of(chore_of(organizer, day, mill_plums))))
+  organizer.send(Server.chores.add_equipment(day, EquipmentForm { name: "Ladle" }))
+  ladle = copy organizer.send(Server.chores.all(day)).equipment[1]
+  organizer.send(Server.chores.delete_equipment(day, Seen.of(ladle)))
+  _ = bring(organizer, day, "aunt-{name}")
+  organizer.send(Server.family.remove(day, id_of(organizer, day, "aunt-{name}")))
+  customer
+}
+
+fn set_up_account_search(name: Str) -> Customer {
+  (admin, (member, member_id)) = (signed_in("admin"), invited(name))
+  admin.send(Server.people.invite("new-{name}", "new-{name}@example.com", :member))
+  for role in [Role.staff, :member] { admin.send(Server.people.set_role(member_id, role)) }
+
+  // A link works once, and the search can't read mail. This refused call shows it an unused one.
+  since = scenarios.checkpoint()
+  anonymous().send(Server.reset.send_link("{name}@example.com"))
+  _ = member.post_call(Server.reset.set_password(mailed_code(name, since), ""))
+  Customer { people: [member], staff: [admin] }
+}
+
+// Both searches try every route. Each has to get one of these lists to save, or the run says so.
+const day_writes = """
+  attempts/play_lists chores/add chores/add_equipment chores/delete chores/delete_equipment
+  chores/update chores/update_equipment days/delete days/start days/update family/join family/leave
+  family/remove family/rename family/replace_link lists/claim_chore lists/move lists/put_back
+  lists/restore lists/set_ready
+  """
+
+const account_writes = """
+  account/change_password account/join account/sign_in people/invite people/set_disabled
+  people/set_role people/withdraw reset/send_link reset/set_password
+  """
+
+fn routes_of(exports: Str) -> List<Text> { exports.words().list().map(it => "POST /_calls/{it}") }
+
+// Each seed takes up to 40 seconds, so these have two and not all 128.
 test "no request breaks a rule" with scenarios {
   set_time_limit(5m)
-  request_search.run(play, each(1, 2), set_up_users)
+  others = routes_of(account_writes)
+  request_search.run(play, each(1, 2), set_up_day_search, except: others.map(it => it[..]))
+}
+
+test "no request about accounts breaks a rule" with scenarios {
+  set_time_limit(5m)
+  others = routes_of(day_writes)
+  request_search.run(play, each(1, 2), set_up_account_search, except: others.map(it => it[..]))
 }
