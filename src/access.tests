@@ -4,7 +4,7 @@ import server/request_search
 import server/scenarios { Reply, TestClient, anonymous }
 import server/two_worlds
 import ./account { joined, mailed_code, signed_in }
-import ./attempts { try_lists }
+import ./attempts { gather_with_lists, try_lists }
 import ./chores {
   ChoreForm, EquipmentForm, change_chore, chore_of, fill_jars, mill_plums, mill_reds, the_mill,
   wash, write_recipe,
@@ -64,6 +64,35 @@ test "an outsider can't tell what a day's chores are, or how it went" with scena
     mal.send(Server.family.remove(own_day, id_of(mal, own_day, "Di")))
     _ = mal.post_call(Server.family.leave(day))
     _ = mal.post_call(Server.family.remove(day, id_of(ann, day, "Ann")))
+
+    (eve, _) = invited("eve")
+    eves_day = start_day(eve, name: "Eve")
+    _ = mal.send(Server.family.join(link_of(eve, eves_day), "Mal"))
+    mal.send(Server.family.leave(eves_day))
+  })
+}
+
+// Any export that has a Viewer can read the link. two_worlds can't test this, since it would hand
+// the relative the link to try.
+test "only the organizer is sent the day's link" with scenarios {
+  play(() => {
+    (day, ann, bo, _) = gather_with_lists()
+    link = link_of(ann, day)
+    expect ann.post_call(Server.family.everyone(day)).contains(link)
+    for reply in [
+      bo.post_call(Server.days.mine()),
+      bo.post_call(Server.days.one(day)),
+      bo.post_call(Server.family.everyone(day)),
+      bo.post_call(Server.chores.all(day)),
+      bo.post_call(Server.lists.board(day)),
+      bo.post_call(Server.attempts.report(day, try_lists(bo, day))),
+      bo.post_call(Server.attempts.scoreboard(day)),
+    ] {
+      expect reply.status() == 200 and not reply.contains(link)
+    }
+
+    refusal = bo.post_call(Server.family.replace_link(day))
+    expect refusal.status() == 403 and not refusal.contains(link)
   })
 }
 
