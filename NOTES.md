@@ -47,7 +47,7 @@ Playing:
 - A day has at most 60 chores and 12 kinds of equipment, with up to 12 of each. A chore takes 1 to 480 minutes. No two chores share a name, and no two kinds of equipment do.
 - Deleting a chore or some equipment also takes it off the chores that needed it.
 - Anyone in a day may start a new day from a copy of its chores and equipment. Its people, lists and attempts aren't copied.
-- Playing lists that have been played before opens that attempt, and doesn't add another. A day holds 200 attempts.
+- Playing opens an earlier attempt, and doesn't add another, if it has the same lists, people, chores and equipment, down to their names and colors. After a rename, or with one more relative, the same lists make a new attempt, since the printed sheets need the new names. A day holds 200 attempts.
 - Matching the best time doesn't beat it. The earlier attempt stays the best.
 - If several things held a chore up, the one that cleared last is blamed. Where they cleared together, one chain is shown.
 - Going back to an attempt restores only your own list, without any chores that someone else has claimed since.

@@ -40,7 +40,7 @@ fn chores_of(db: State, viewer: Viewer, recipe: Recipe, user_id: Str) -> List<Ch
 }
 
 // Returns the attempt's number. The same lists always play out in the same way, so they're only
-// saved once, even if two people press together.
+// saved once, even if two people press together. A new name makes a new attempt, for the sheets.
 export mutation play_lists(user: User, now: Now, edit db: State, day_id: Text) -> Int {
   viewer = access.viewer(db, user, day_id)
   lists = current_plan(db, viewer)

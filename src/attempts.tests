@@ -4,7 +4,7 @@ import server/scenarios { TestClient, becomes_true, kill, start, wait }
 import ./account { joined, signed_in }
 import ./chores { change_chore, fill_jars, mill_plums, mill_reds, wash }
 import ./days { details_of }
-import ./family { gather, id_of }
+import ./family { bring, gather, id_of }
 import ./lists { claim_all, gather_with_chores }
 import ./main { play }
 
@@ -84,6 +84,25 @@ test "an attempt counts only while the chores are the same, whatever they're cal
     )
     _ = ann.send(Server.chores.update_equipment(day, chores.the_mill, mills))
     expect best_number(bo, day) is none
+  })
+}
+
+test "the same lists make a new attempt only when something on their sheets is new" with scenarios {
+  play(() => {
+    (day, ann, bo, _) = gather_with_lists()
+    expect try_lists(bo, day) == 1 and try_lists(ann, day) == 1
+    _ = bo.send(Server.family.rename(day, calls.Edit.of("Bo", "Zio Bo")))
+    expect try_lists(bo, day) == 2
+    expect [1, 2].map(n => copy bo.send(Server.attempts.report(day, n)).plan.workers[1].name)
+      == ["Bo", "Zio Bo"]
+
+    _ = bo.send(Server.family.rename(day, calls.Edit.of("Zio Bo", "Bo")))
+    expect try_lists(bo, day) == 1
+    change_chore(ann, day, wash, chore => { chore.name = "Rinse" })
+    expect try_lists(bo, day) == 3
+    expect bo.send(Server.attempts.report(day, 3)).jobs[0].chore.name == "Rinse"
+    _ = bring(ann, day, "Di")
+    expect try_lists(bo, day) == 4 and best_number(bo, day) == 1
   })
 }
 
