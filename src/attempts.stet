@@ -98,6 +98,10 @@ fn best_of(scores: [Score]) -> Score? {
     }
   }
 
+  claim if result is some(best) {
+    scores.first_where(it => it.counts and it.finish == best.finish) == best
+  }
+
   scores.filter(it => it.counts and it.finish is not none).min_by(it => it.finish else 0)
 }
 
