@@ -63,3 +63,11 @@ test "the best lists for a small day don't beat it" (seed: u32) {
 
   if head_count == 1 or shares_nothing { expect least == best }
 }
+
+test "with a person for each chore and no equipment, it's the finishing time" (seed: u32) {
+  lists: List<List<Chore>> =
+    random_plan(seed).recipe().chores.map(it => List.filled(1, Chore { ..it, needs: [] }))
+  drawn = plan_with([], lists)
+  finish = scoring.finish(drawn, schedule.play(drawn)) else return
+  expect minutes(drawn.recipe(), lists.size) == finish
+}
