@@ -26,9 +26,6 @@ pub fn find(plan: Plan, jobs: [Job]) -> List<Circle> {
 
   var circles = List<Circle>()
   for worker in 0..plan.workers.size {
-    invariant every circle in circles { is_true_circle(circle, plan, jobs) }
-    invariant every earlier in 0..worker { is_named_if_in_a_ring(earlier, circles, plan, jobs) }
-
     if circles.any(circle => circle.holdups.any(it => it.worker == worker)) { continue }
     if cycles.shortest_through(worker, arrows) is some(workers) {
       circles.push(circle_of(workers, holdups))
@@ -45,12 +42,8 @@ fn all_holdups(plan: Plan, jobs: [Job]) -> List<Holdup> {
   done = Set.of(jobs.map(it => it.chore.id))
   var holdups = List<Holdup>()
   for worker in 0..plan.workers.size {
-    invariant every holdup in holdups { is_true_holdup(holdup, plan, jobs) }
-    invariant every earlier in 0..worker { lists_the_waits_of(earlier, holdups, plan, jobs) }
-
     next = schedule.next_chore(plan, jobs, worker) else continue
     for owner, other in plan.workers {
-      invariant every holdup in holdups { is_true_holdup(holdup, plan, jobs) }
       invariant every earlier in 0..worker { lists_the_waits_of(earlier, holdups, plan, jobs) }
       invariant every earlier in 0..owner {
         if waits_on(worker, earlier, plan, jobs) { has_holdup(holdups, worker, earlier) }

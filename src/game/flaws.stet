@@ -44,9 +44,6 @@ fn circle(recipe: Recipe) -> Text? {
   claim if result is none and recipe.chores.all_distinct(it => it.id) { has_no_circle(recipe) }
 
   arrows = Map.of(recipe.chores, chore => (chore.id, copy chore.after))
-  prove if recipe.chores.all_distinct(it => it.id) {
-    every chore in recipe.chores { arrows.get(chore.id) == chore.after }
-  }
 
   for at, chore in recipe.chores {
     invariant every earlier in recipe.chores[..at] {

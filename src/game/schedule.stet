@@ -17,8 +17,6 @@ pub fn play(plan: Plan) -> List<Job> {
 
   var jobs = List<Job>(), now = 0
   loop {
-    invariant now >= 0 and is_sound(jobs, plan, now) and is_prompt_until(jobs, plan, now)
-    invariant jobs.size <= chore_count(plan)
     decreases (chore_count(plan) - jobs.size, jobs.count(it => it.end > now))
 
     start_all_who_can(plan, edit jobs, now)
@@ -26,7 +24,6 @@ pub fn play(plan: Plan) -> List<Job> {
     proof stuck_if_nobody_is_working(plan, jobs, now)
     next = next_end(jobs, now) else return jobs
     proof nothing_changes_until(plan, jobs, now, next)
-    proof fewer_are_working(jobs, now, next)
     now = next
   }
 }
@@ -50,8 +47,6 @@ fn start_all_who_can(plan: Plan, edit jobs: List<Job>, now: Int) {
 
   workers = queue(plan, jobs)
   for at, worker in workers {
-    invariant is_sound(jobs, plan, now) and is_prompt_until(jobs, plan, now)
-    invariant jobs.size > (old jobs).size or jobs == old jobs
     invariant every other in 0..plan.workers.size {
       if can_start(plan, jobs, other, now) { workers[at..].has(other) }
     }
@@ -117,9 +112,7 @@ fn free_pieces(plan: Plan, jobs: [Job], kinds: [Int], now: Int) -> List<Piece>? 
   }
 
   var pieces = List<Piece>()
-  for at, kind in kinds {
-    invariant pieces.map(it => it.kind) == kinds[..at]
-    invariant every earlier in kinds[..at] { not is_used_up(plan, jobs, earlier, now) }
+  for kind in kinds {
     invariant every piece in pieces { is_real(piece, plan) and is_first_free(piece, jobs, now) }
 
     pieces.push(try free_piece(plan, jobs, kind, now))

@@ -10,8 +10,6 @@ pub fn find(plan: Plan, jobs: [Job]) -> List<Wait> {
 
   var waits = List<Wait>()
   for at in 0..jobs.size {
-    invariant if is_true_day(plan, jobs) { explains(waits, plan, jobs, at) }
-
     more = waits_before(plan, jobs, at)
     proof one_more_is_explained(waits, more, plan, jobs, at)
     waits.append(more)
@@ -85,10 +83,6 @@ fn positions_where(jobs: [Job], is_wanted: fn(Job) -> Bool) -> List<Int> {
 
   var positions = List<Int>()
   for at, job in jobs {
-    invariant every i in positions { 0 <= i < jobs.size and is_wanted(jobs[i]) }
-    invariant every i in 0..at { positions.has(i) or not is_wanted(jobs[i]) }
-    invariant positions.size == jobs[..at].count(is_wanted)
-
     if is_wanted(job) { positions.push(at) }
   }
 

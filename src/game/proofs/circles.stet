@@ -25,12 +25,6 @@ proof fn arrows_are_waits(arrows: Map<Int, List<Int>>, holdups: [Holdup], plan: 
   claim every ring: List<Int> {
     if is_ring(ring, plan, jobs) { cycles.is_way_round(ring, ring[0], arrows) }
   }
-
-  prove every worker: Int {
-    every owner: Int {
-      if waits_on(worker, owner, plan, jobs) { cycles.leads(worker, owner, arrows) }
-    }
-  }
 }
 
 proof fn stuck_just_if_there_is_a_circle(circles: [Circle], plan: Plan, jobs: [Job]) {
@@ -44,10 +38,7 @@ proof fn stuck_just_if_there_is_a_circle(circles: [Circle], plan: Plan, jobs: [J
 
   if circles.is_empty() {
     prove every ring: List<Int> { not is_ring(ring, plan, jobs) } by {
-      if is_ring(ring, plan, jobs) {
-        prove waits_on(ring[0], ring[if ring.size > 1 { 1 } else { 0 }], plan, jobs)
-        prove is_named_if_in_a_ring(ring[0], circles, plan, jobs)
-      }
+      if is_ring(ring, plan, jobs) { prove is_named_if_in_a_ring(ring[0], circles, plan, jobs) }
     }
 
     prove every worker in 0..plan.workers.size {
@@ -57,8 +48,6 @@ proof fn stuck_just_if_there_is_a_circle(circles: [Circle], plan: Plan, jobs: [J
         line_leads_to_a_ring([worker], plan, jobs)
       }
     }
-  } else {
-    prove is_true_holdup(circles[0].holdups[0], plan, jobs)
   }
 }
 
@@ -95,12 +84,6 @@ proof fn waits_on_someone_stuck(worker: Int, plan: Plan, jobs: [Job]) {
     waits_on(worker, owner, plan, jobs) and schedule.upcoming(plan, jobs, owner) is not none
   }
 
-  next = schedule.upcoming(plan, jobs, worker) else return
-  prove any id in next.after {
-    every job in jobs { job.chore.id != id }
-  }
-
-  prove any owner in 0..plan.workers.size { waits_on(worker, owner, plan, jobs) }
   prove every owner in 0..plan.workers.size {
     if waits_on(worker, owner, plan, jobs) { schedule.upcoming(plan, jobs, owner) is not none }
   } by {

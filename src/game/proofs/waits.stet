@@ -7,8 +7,6 @@ proof fn no_chore_is_done_twice(plan: Plan, jobs: [Job], i: Int, j: Int) {
   claim jobs[i].chore.id != jobs[j].chore.id
 
   count_join(jobs[..i], jobs[i..j], it => it.worker == jobs[i].worker)
-  count_range(jobs[i..j], it => it.worker == jobs[i].worker)
-  prove jobs[i..j][0] == jobs[i]
 }
 
 proof fn something_is_in_the_way(plan: Plan, jobs: [Job], at: Int, now: Int) {
@@ -21,20 +19,9 @@ proof fn something_is_in_the_way(plan: Plan, jobs: [Job], at: Int, now: Int) {
   }
 
   (job, earlier) = (jobs[at], jobs[..at])
-  prove now >= 0
-  prove schedule.upcoming(plan, earlier, job.worker) == job.chore
-  prove can_start(plan, earlier, job.worker, job.start)
   prove not can_start(plan, earlier, job.worker, now)
-  prove every other in earlier { other.worker != job.worker or other.end <= now }
-  prove every kind in job.chore.needs { plan.count_of(kind) > 0 }
   prove every kind in job.chore.needs {
     if is_used_up(plan, earlier, kind, now) { is_used_up(plan, jobs, kind, now) }
-  } by {
-    count_join(earlier, jobs[at..], it => is_using(it, kind, now))
-  }
-
-  prove if has_earlier_chores_by(job, jobs, now) {
-    every id in job.chore.after { is_done(earlier, id, now) }
   }
 }
 
@@ -44,17 +31,10 @@ proof fn ends_in_time(wait: Wait, plan: Plan, jobs: [Job]) {
   require wait.start < jobs[wait.job].start
   claim wait.end <= jobs[wait.job].start
 
-  (job, earlier, later) = (jobs[wait.job], jobs[..wait.job], jobs[wait.job..])
-  prove schedule.upcoming(plan, earlier, job.worker) == job.chore
-  prove can_start(plan, earlier, job.worker, job.start)
+  (job, earlier) = (jobs[wait.job], jobs[..wait.job])
   if wait.equipment is some(kind) {
-    prove not is_used_up(plan, earlier, kind, job.start)
-    prove every other in later { not is_using(other, kind, wait.start) }
-    count_join(earlier, later, it => is_using(it, kind, wait.start))
-    count_range(later, it => is_using(it, kind, wait.start))
     if wait.end > job.start { users_remain(earlier, kind, wait.start, job.start) }
   } else {
-    prove is_done(earlier, jobs[wait.blocker].chore.id, job.start)
     prove every i, other in jobs {
       i == wait.blocker or other.chore.id != jobs[wait.blocker].chore.id
     } by {
@@ -83,8 +63,5 @@ proof fn one_more_is_explained(waits: [Wait], more: [Wait], plan: Plan, jobs: [J
   if is_given {
     prove waits_of(waits, at) == [] and waits_of(more, at) == more
     prove waits_of(waits + more, at) == more
-    prove every other in 0..at { waits_of(waits + more, other) == waits_of(waits, other) } by {
-      prove waits_of(more, other) == []
-    }
   }
 }
