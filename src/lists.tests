@@ -113,6 +113,17 @@ test "going back to an attempt restores the order, without the chores that are g
   })
 }
 
+test "a list is ready again if its change is undone before anyone plays" with scenarios {
+  play(() => {
+    (day, ann, _, cy) = gather_with_lists()
+    cy.send(Server.lists.set_ready(day, true))
+    for (chore_id, is_ready) in [(mill_plums, false), (fill_jars, true)] {
+      cy.send(Server.lists.move(day, chore_id, none))
+      expect ann.send(Server.lists.board(day)).lists[2].is_ready == is_ready
+    }
+  })
+}
+
 // ## Through the page
 
 fn chores_in(tab: BrowserTab, list: Str) -> List<Text> { tab.texts(css("{list} .chore strong")) }
