@@ -15,6 +15,7 @@ Who may see and do what:
 
 - A visitor can only create an account, sign in or reset a password.
 - Anyone who is signed in can start a canning day, and is then its organizer.
+- A day keeps its one organizer. It has at most 12 people, and no two of them go by the same name, so a circle's names are never ambiguous.
 - Nobody is in a day unless they started it or joined it themselves, by its current link.
 - Only the people in a day can see it. That goes for the site's staff and admins too, who only look after accounts. Someone who has the link sees the day's title, date, organizer and head count.
 - Only the organizer changes a day's details, chores and equipment, sees or replaces its link, removes someone else, or deletes the day.
@@ -30,6 +31,7 @@ The lists:
 Playing:
 
 - The lists are played only when every chore belongs to someone.
+- An attempt plays everyone's list just as they had saved it.
 - No person does two jobs at once, and no pot, burner or other piece of equipment does either.
 - Everyone follows their list in order. No chore starts before its earlier chores are done, or without its equipment.
 - Nobody stands idle when their next chore could start.
@@ -40,7 +42,6 @@ Playing:
 ## Other rules
 
 - A chore takes one of each kind of equipment that it needs, all at the same moment. Nobody holds a pot while they wait for a burner.
-- A day has at most 12 people, and no two of them go by the same name, so a circle's names are never ambiguous.
 - Removing someone replaces the day's link, so that they can't walk back in. Someone who leaves by themselves can come back.
 - The organizer can't leave their own day. They can delete it.
 - A day's date is only a label. Everything still works once it has passed.
@@ -51,6 +52,6 @@ Playing:
 - Matching the best time doesn't beat it. The earlier attempt stays the best.
 - If several things held a chore up, the one that cleared last is blamed. Where they cleared together, one chain is shown.
 - Going back to an attempt restores only your own list, without any chores that someone else has claimed since.
-- “My list is ready” only tells the family, and never stops anyone from playing. It lapses when that list changes or a new attempt is played.
+- “My list is ready” only tells the family, and never stops anyone from playing. It lapses when that list changes or a new attempt is played. Undoing the change before anyone plays brings it back.
 - “No lists can go below” is a limit for the people who are in the day now. It can't always be reached.
 - Time after someone's last chore is rest, and isn't counted as waiting.

@@ -12,31 +12,48 @@ It needs no settings, but those commands need Node 22.15 or later. Create an acc
 
 ## What's proved
 
+A proof is about calls that return, and trusts Stet's store.
+
 About playing any lists (src/game/schedule.stet):
 
 - No person or piece of equipment does two jobs at once.
 - Everyone works down their own list in order. A chore that's started takes its minutes, has its equipment, and starts only when its earlier chores are done.
+- Nobody stands idle: each chore starts in the first minute that it can.
+- Playing always ends, and only when everyone who has chores left needs one that was never started, or equipment that the day doesn't have.
+
+About circles, waits and the chain (src/game/circles.stet and waits.stet). These take as given that no chore is listed twice, and that all it needs is in the day, which is checked on every save.
+
+- Everyone who is in a circle is named, and every step of a reported circle is true.
+- Lists that get stuck always show a circle, and lists that finish never do.
+- The waits fill all the time that someone stands by before a chore that they get to start. Each blames the earlier chore that ended last, or else equipment that was all in use and the job that freed it first. Which kind is blamed when several are all in use is only tested.
+- The chain runs from the first minute to the last with no gap. Each link starts as the one before it ends, and that one is its earlier chore, needs the equipment that's named, or is the same person's, as its cause says.
 
 About every mutation (src/state.stet):
 
 - Only you can add to your list or reorder it, and you can't claim a chore that's on another. Only you or the organizer can take one off yours.
+- A new attempt has just the people who are in the day, by their names, each with their whole saved list in its order.
 - Only the organizer changes a day's details, chores or equipment, deletes it, or removes someone else. Nobody is put in a day by someone else, or becomes the organizer of one that already exists.
+- A day keeps its one organizer, and its people have different names and different colors, of which there are 12. That's true of a new server, and every mutation keeps it true.
 - A saved attempt never changes, and goes only when its day does.
 
-About the score (src/game/scoring.stet and src/attempts.stet):
+About the chores (src/game/flaws.stet) and the score (src/game/scoring.stet and src/attempts.stet):
 
-- A finishing time is when the last job ends, and the best attempt is the quickest of those that count. Which ones count is only tested.
+- Chores that pass the check on an organizer's edits number at most 60, with at most 12 kinds of equipment, and need only what exists. As long as their ids differ, none has to come after itself. That sound chores do pass is only tested.
+- An attempt that has any chores has a finishing time just when every list got done, and that's when the last job ends.
+- The best attempt is the earliest of the quickest that count. Which ones count is only tested.
 
 ## What's only checked or tested
 
-- **Checked on every save:** a list holds only chores that exist and belongs to someone in the day, no chore has to come after itself, and an attempt plays every chore once.
-- **Tested on generated days:** that chores start as soon as they can, and who gets a contested pot, both against a model that ticks minute by minute. So are the waits, the chain, the circles, and the time that no lists can go below.
-- **Who can see a day.** Its details, chores and attempts are private rows, and it's proved that only someone in the day gets the `Viewer` that opens them. What a link shows, that joining takes one, and that no reply tells an outsider anything are only tested.
+- **Checked on every save:** an attempt is a relative's true playing of every chore once, with the day's equipment, and only staff set someone else's account name.
+- **Checked on every save, and on the rows that a new release starts with:** a list holds only chores that exist and belongs to someone in the day. A day's chores pass the check above, and have their own ids. A day has one organizer and at most 12 people, with different names, and leaves no people or attempts behind.
+- **Tested on generated days,** up to the app's limits, with any equipment and with ids in any order: who gets a contested pot, against a model that ticks minute by minute, and the time that no lists can go below. For days of up to six chores and four people, that's compared with the best of all possible lists.
+- **Tested through the server:** that a report passes on its attempt's circles, waits and chain, when playing adds an attempt, and that valid requests are accepted. Two searches for a request that breaks a rule get every route in src/ that writes to save, between them.
+- **Who can see a day.** Its details, chores and attempts are private rows, and it's proved that only someone in the day gets the `Viewer` that opens them. What a link shows, that joining takes one, that only the organizer is sent it, and that no reply tells an outsider anything are only tested.
 - **The page.** Nothing about it is proved. Its tests read back the lists, figures and timeline, with several people at once, screens that are behind and lost replies.
 
 ## Finding your way
 
-- share/ has the game's types, and src/game/ has its logic, as pure functions.
+- share/ has the game's types, and src/game/ has its logic, as pure functions. Their longer proofs are in src/game/proofs/.
 - src/state.stet has what's saved and its rules, and src/access.stet says who may see and do what. days, family, chores, lists and attempts export what the screens in site/src/ call.
 - Accounts are Stet's starter's. Anyone can make one. The site's staff invite and disable accounts, and its admins also give roles and can demote or disable each other. Neither can see a family's day.
 
