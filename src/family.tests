@@ -63,6 +63,18 @@ test "no two people in a day go by the same name" with scenarios {
   })
 }
 
+test "nobody joins under a name that looks like another's, or like nothing" with scenarios {
+  play(() => {
+    ann = joined("ann")
+    day = start_day(ann, name: "Zia Maria")
+    (bo, link) = (joined("bo"), link_of(ann, day))
+    expect bo.send(Server.family.join(link, "Zia  Maria")) fails e
+      and e.message == "Someone here is already called Zia Maria. Try a nickname."
+    expect bo.send(Server.family.join(link, "\u{3164}")) fails e
+      and e.message == "That name can't be read. Try typing it again."
+  })
+}
+
 test "someone who leaves can come back, but not someone who is removed" with scenarios {
   play(() => {
     (day, ann, bo, _) = gather()
