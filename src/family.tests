@@ -2,7 +2,9 @@ import tasks
 import test_tabs { css, open_tab }
 import server/scenarios { TestClient, becomes_true }
 import ./account { join_by_form, joined, signed_in }
-import ./days { start_day }
+import ./chores { ChoreForm, EquipmentForm, mill_plums, the_mill, wash, write_recipe }
+import ./days { details_of, start_day }
+import ./game/lookalikes { clear_names, fillers }
 import ./main { play }
 
 pub fn link_of(organizer: TestClient, day: Str) -> Text {
@@ -72,6 +74,51 @@ test "nobody joins under a name that looks like another's, or like nothing" with
       and e.message == "Someone here is already called Zia Maria. Try a nickname."
     expect bo.send(Server.family.join(link, "\u{3164}")) fails e
       and e.message == "That name can't be read. Try typing it again."
+  })
+}
+
+test "no way of giving a name takes one that's blank or a look-alike" with scenarios {
+  play(() => {
+    (day, ann, bo, _) = gather()
+    write_recipe(ann, day)
+    ann.send(Server.chores.add_equipment(day, EquipmentForm { name: "Pot" }))
+    (di, link) = (joined("di"), link_of(ann, day))
+    plums = ChoreForm { name: "Mill plums", minutes: 20, needs: [the_mill], after: [wash] }
+    mill = EquipmentForm { name: "Mill" }
+    for filler in fillers {
+      blank = "\u{200e}{filler}"
+      expect ann.post_call(Server.days.start(:blank, details_of("Sugo"), blank)).status() == 400
+      for (person, chore, kind) in [
+        (copy blank, copy blank, copy blank),
+        ("An{filler}n", "Mill {filler}reds", "Po{filler}t"),
+        ("{filler}Ann", "{filler}Wash", "Pot{filler}"),
+      ] {
+        (new_chore, new_kind) = (ChoreForm { ..plums, name: chore }, EquipmentForm { name: kind })
+        replies = [
+          di.post_call(Server.family.join(link, person)),
+          bo.post_call(Server.family.rename(day, Edit.of("Bo", person))),
+          ann.post_call(Server.chores.add(day, new_chore)),
+          ann.post_call(Server.chores.update(day, mill_plums, Edit.of(plums, new_chore))),
+          ann.post_call(Server.chores.add_equipment(day, new_kind)),
+          ann.post_call(Server.chores.update_equipment(day, the_mill, Edit.of(mill, new_kind))),
+        ]
+
+        expect replies.all(it => it.status() == 400)
+      }
+    }
+  })
+}
+
+test "names that a reader can tell apart are saved as they were typed" with scenarios {
+  play(() => {
+    (day, ann, _, _) = gather()
+    for name in clear_names {
+      ann.send(Server.chores.add(day, ChoreForm { name, minutes: 5 }))
+      _ = ann.send(Server.family.rename(day, Edit.of(names(ann, day)[0], name)))
+      expect names(ann, day)[0] == name
+    }
+
+    expect ann.send(Server.chores.all(day)).chores.map(it => Text(it.name)) == clear_names
   })
 }
 

@@ -11,6 +11,7 @@ import server/store
 import /share/plan { Job, Plan, Worker }
 import /share/recipe { Chore, Recipe }
 import ./game/flaws
+import ./game/lookalikes
 import ./game/schedule
 import ./roles { Role }
 
@@ -177,7 +178,21 @@ pub State is saved_state.Stored {
       tx.keeps_rule("an attempt has everyone's saved list, in its order", has_saved_lists)
     proved require kept_saved_lists
 
-    // The invariants would refuse such a change. This proves that no mutation makes one.
+    // This isn't an invariant, since a day from an earlier release may have names that look alike.
+    new_names_are_clear = seats.all_changes(before.seats, (key, _, _) => {
+      lookalikes.first_unclear(before.nicknames(key.0), after.nicknames(key.0)) is none
+    })
+      and days.all_changes(before.days, (day_id, old_day, new_day) => {
+        reader = private_rows.read_as(day_id)
+        (was, now) = (old_day else return true, new_day else return true)
+        was.read(reader) is some(saved)
+          and now.read(reader) is some(revised)
+          and flaws.in_new_names(saved.recipe, revised.recipe) is none
+      })
+
+    tx.guard_rule("a new name can be read, and told from the others", new_names_are_clear)
+
+    // The checks on every save would refuse such a change. This proves that no mutation makes one.
     if not tx.skips_proof {
       proved require if before.has_sound_families() { after.has_sound_families() }
     }
@@ -285,8 +300,12 @@ fn State.is_in_list_order(self, day_id: Str, user_id: Str, chores: [Chore]) -> B
   true
 }
 
+fn State.nicknames(self, day_id: Str) -> List<Text> {
+  @seats.all().under(day_id).values().map(it => Text(it.name))
+}
+
 fn State.names_differ(self, day_id: Str) -> Bool {
-  keys = @seats.all().under(day_id).values().map(it => unicode.name_key(it.name))
+  keys = @nicknames(day_id).map(name => unicode.name_key(name))
   Set.of(keys).size == keys.size
 }
 
@@ -337,7 +356,7 @@ spec fn State.relatives_differ(self) -> Bool {
 }
 
 spec fn are_told_apart(name: Str, other: Str) -> Bool {
-  if unicode.name_key(name) returns key and unicode.name_key(other) returns other_key {
+  if lookalikes.key(name) returns key and lookalikes.key(other) returns other_key {
     key != other_key
   }
 }

@@ -193,11 +193,37 @@ fn call_themselves(edit db: State, user_id: Str, name: Nickname) {
   db.seats.put(("day", user_id), Seat { name, color: 0, is_organizer: false })
 }
 
+const clear_names_rule = "a new name can be read, and told from the others"
+
 test "no two people in a day go by the same name" {
   user_id = each("cy", "di")
   expect is_allowed(user_id, db => call_themselves(edit db, user_id, "Bob"))
-  expect broken_by(user_id, db => call_themselves(edit db, user_id, each("bo", " BO ")))
+  expect broken_by(user_id, db => call_themselves(edit db, user_id, "bo"))
     == "no two people in a day go by the same name"
+  expect broken_by(user_id, db => call_themselves(edit db, user_id, each(" BO ", "b o", "\u{ad}")))
+    == clear_names_rule
+}
+
+fn with_chores_called(first: Str, second: Str) -> Private<Day> {
+  stored = day_called("Passata")
+  var day: Day = stored.read(private_rows.read_as("day")) else never
+  day.recipe.chores[0].name = first
+  day.recipe.chores[1].name = second
+  Private("day", day)
+}
+
+test "a chore's new name can be read, and told from the others" {
+  renamed = with_chores_called("Chore 1", each("Chore  1", "\u{ad}"))
+  expect broken_by("ann", db => db.days.put("day", renamed)) == clear_names_rule
+}
+
+test "a day that already has names that look alike can still be changed" {
+  var before = family_state()
+  call_themselves(edit before, "cy", "b o")
+  before.days.put("day", with_chores_called("Wash up", "Wash  up"))
+  expect broken_from(before, "di", db => seat(edit db, "di")) is none
+  expect broken_from(before, "ann", db => db.days.put("day", with_chores_called("Wash up", "Dry")))
+    is none
 }
 
 test "a day starts with one organizer, and keeps them" {
