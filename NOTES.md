@@ -15,7 +15,7 @@ Who may see and do what:
 
 - A visitor can only create an account, sign in or reset a password.
 - Anyone who is signed in can start a canning day, and is then its organizer.
-- A day keeps its one organizer. It has at most 12 people, and no two of them go by the same name, so a circle's names are never ambiguous.
+- A day keeps its one organizer. It has at most 12 people, and no two of them go by the same name, so that a circle says who is in it.
 - Nobody is in a day unless they started it or joined it themselves, by its current link.
 - Only the people in a day can see it. That goes for the site's staff and admins too, who only look after accounts. Someone who has the link sees the day's title, date, organizer and head count.
 - Only the organizer changes a day's details, chores and equipment, sees or replaces its link, removes someone else, or deletes the day.
@@ -46,6 +46,7 @@ Playing:
 - The organizer can't leave their own day. They can delete it.
 - A day's date is only a label. Everything still works once it has passed.
 - A day has at most 60 chores and 12 kinds of equipment, with up to 12 of each. A chore takes 1 to 480 minutes. No two chores share a name, and no two kinds of equipment do.
+- Two names are the same if they differ only in case, spaces or characters that aren't drawn, so “Mary Ann” and “Maryann” are. A name that shows nothing, or would be drawn backwards, is refused. That goes for people, chores and equipment, but names that an earlier release saved stay until someone changes them.
 - Deleting a chore or some equipment also takes it off the chores that needed it.
 - Anyone in a day may start a new day from a copy of its chores and equipment. Its people, lists and attempts aren't copied.
 - Playing opens an earlier attempt, and doesn't add another, if it has the same lists, people, chores and equipment, down to their names and colors. After a rename, or with one more relative, the same lists make a new attempt, since the printed sheets need the new names. A day holds 200 attempts.

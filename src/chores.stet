@@ -20,6 +20,7 @@ fn revise(edit db: State, organizer: Viewer, make_edit: fn(edit Recipe, Int)) {
   var revised = copy day.recipe
   make_edit(edit revised, day.next_id)
   if flaws.find(revised) is some(flaw) { fail calls.invalid(flaw) }
+  if flaws.in_new_names(day.recipe, revised) is some(flaw) { fail calls.invalid(flaw) }
 
   saved = Day { ..day, recipe: revised, next_id: day.next_id + 1 }
   db.days.put(organizer.day_id, Private(organizer.day_id, saved))

@@ -5,6 +5,7 @@ import server/private_rows { Private }
 import /share/recipe { Recipe }
 import ./access
 import ./access { Viewer }
+import ./family
 import ./game/sample
 import ./state { Day, Nickname, Seat, State }
 
@@ -56,6 +57,7 @@ export mutation start(
     :copy_of(day_id) => access.viewer(db, user, day_id).day(db).recipe
   }
 
+  family.check_name([], user.id, name)
   id = tx.new_id()
   day = Day { details, invitation: tx.new_id(), recipe: first, next_id: first.highest_id() + 1 }
   db.days.insert(id, Private(id, day))

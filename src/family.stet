@@ -1,10 +1,10 @@
 // Who is in a day, and how they join and leave it.
 import calls { Edit }
-import unicode
 import server/backend { Tx, User }
 import server/private_rows { Private }
 import ./access
 import ./access { Viewer }
+import ./game/lookalikes
 import ./state { Day, Details, max_relatives, Seat, State }
 
 pub type Nickname = state.Nickname
@@ -47,12 +47,16 @@ export mutation join(user: User, edit db: State, code: Text, name: Nickname) -> 
 
   color = unused_color(seats)
     else fail calls.invalid("The courtyard is full. A day has room for {max_relatives} people.")
-  check_name_is_free(seats, user.id, name)
+  check_name(seats, user.id, name)
   db.seats.insert((day_id, user.id), Seat { name, color, is_organizer: false })
   day_id
 }
 
 fn unused_color(seats: [(Text, Seat)]) -> Int? {
+  claim if result is some(color) {
+    0 <= color < max_relatives and every found in seats { found.1.color != color }
+  }
+
   for color in 0..max_relatives {
     if not seats.any(((_, seat)) => seat.color == color) { return color }
   }
@@ -60,10 +64,17 @@ fn unused_color(seats: [(Text, Seat)]) -> Int? {
   none
 }
 
-// A circle of waits is reported by name, so no two people in a day may share one.
-fn check_name_is_free(seats: [(Text, Seat)], user_id: Str, name: Str) {
+// A circle of waits is reported by name, so a reader has to be able to tell whose each one is.
+pub fn check_name(seats: [(Text, Seat)], user_id: Str, name: Str) {
+  claim if succeeds {
+    every found in seats {
+      found.0 == user_id or state.are_told_apart(found.1.name, name)
+    }
+  }
+
+  if not lookalikes.is_readable(name) { fail calls.invalid(lookalikes.unreadable) }
   for (id, seat) in seats {
-    if id != user_id and unicode.name_key(seat.name) == unicode.name_key(name) {
+    if id != user_id and lookalikes.key(seat.name) == lookalikes.key(name) {
       fail calls.invalid("Someone here is already called {seat.name}. Try a nickname.")
     }
   }
@@ -77,7 +88,7 @@ export mutation rename(
 ) -> Nickname {
   viewer = access.viewer(db, user, day_id)
   name = change.over(viewer.seat.name)
-  check_name_is_free(viewer.seats(db), user.id, name)
+  check_name(viewer.seats(db), user.id, name)
   db.seats.put((day_id, user.id), Seat { ..viewer.seat, name })
   name
 }

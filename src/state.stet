@@ -355,7 +355,7 @@ spec fn State.relatives_differ(self) -> Bool {
   }
 }
 
-spec fn are_told_apart(name: Str, other: Str) -> Bool {
+pub spec fn are_told_apart(name: Str, other: Str) -> Bool {
   if lookalikes.key(name) returns key and lookalikes.key(other) returns other_key {
     key != other_key
   }
