@@ -1,5 +1,5 @@
 import test_tabs { css }
-import server/scenarios { TestClient }
+import server/scenarios { TestClient, wait }
 import ./family { gather }
 import ./main { play }
 
@@ -173,5 +173,25 @@ test "the organizer edits and deletes chores and equipment" with scenarios, test
     for label in ["Edit Wash", "Delete this chore", "Delete"] { tab.click(label) }
     expect chore_of(ann, day, mill_reds) == Chore { id: mill_reds, name: "Mill reds", minutes: 25 }
     expect tab.is_visible("3 chores, with 1 h of work to share.")
+  })
+}
+
+test "a new chore can still be added once equipment that was ticked for it is deleted"
+    with scenarios, test_tabs {
+  play(() => {
+    (day, ann, _, _) = gather()
+    write_recipe(ann, day)
+    tab = ann.open_tab("/days/{day}/chores")
+    tab.click("Add a chore")
+    tab.type("Chore's name", "Rinse")
+    tab.type("Minutes it takes", "5")
+    tab.click(css("dialog input[type=checkbox]"))
+
+    mill = copy ann.send(Server.chores.all(day)).equipment[0]
+    ann.send(Server.chores.delete_equipment(day, Seen.of(mill)))
+    wait(5s)
+    tab.click("Add")
+    expect tab.texts(css("dialog")).is_empty()
+    expect chore_of(ann, day, 7) == Chore { id: 7, name: "Rinse", minutes: 5 }
   })
 }
