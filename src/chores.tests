@@ -1,4 +1,4 @@
-import test_tabs { css }
+import test_tabs { BrowserTab, css }
 import server/scenarios { TestClient, wait }
 import ./family { gather }
 import ./main { play }
@@ -193,5 +193,55 @@ test "a new chore can still be added once equipment that was ticked for it is de
     tab.click("Add")
     expect tab.texts(css("dialog")).is_empty()
     expect chore_of(ann, day, 7) == Chore { id: 7, name: "Rinse", minutes: 5 }
+  })
+}
+
+// Opens a form for a chore that needs the mill, and comes after the washing and the reds.
+fn open_form(tab: BrowserTab, is_new: Bool) {
+  tab.click(if is_new { "Add a chore" } else { "Edit Mill plums" })
+  tab.type("Chore's name", "Rinse")
+  tab.type("Minutes it takes", "5")
+  if is_new { tab.click(css("dialog input[type=checkbox]")) }
+  for name in if is_new { ["Wash", "Mill reds"][..] } else { ["Mill reds"][..] } {
+    tab.type("Chores that come first", name)
+    tab.click(css("[role=option]", text: name))
+  }
+}
+
+test "whatever is deleted while a chore's form is open, the rest of the form is saved"
+    with scenarios, test_tabs {
+  set_time_limit(3m)
+  play(() => {
+    (day, ann, _, _) = gather()
+    write_recipe(ann, day)
+    (is_new, deleted) = (each(true, false), each(the_mill, wash, mill_reds))
+    tab = ann.open_tab("/days/{day}/chores")
+    open_form(tab, is_new)
+
+    written = ann.send(Server.chores.all(day))
+    if written.kind(deleted) is some(kind) {
+      ann.send(Server.chores.delete_equipment(day, Seen.of(kind)))
+    } else {
+      ann.send(Server.chores.delete(day, Seen.of(chore_of(ann, day, deleted))))
+    }
+
+    wait(5s)
+    tab.click(if is_new { "Add" } else { "Save" })
+
+    // The saved chore needed it too and so has changed, which a form points out once.
+    if not is_new and deleted != mill_reds {
+      expect tab.has_text(css("dialog"), "this has changed since you opened it")
+      if deleted == wash { tab.click("Keep mine") }  // Both have changed what it comes after.
+      tab.click("Save")
+    }
+
+    expect tab.texts(css("dialog")).is_empty()
+    saved = chore_of(ann, day, if is_new { 7 } else { mill_plums })
+    expect ChoreForm(saved) == ChoreForm {
+      name: "Rinse",
+      minutes: 5,
+      needs: [the_mill].filter(id => id != deleted),
+      after: [wash, mill_reds].filter(id => id != deleted),
+    }
   })
 }
