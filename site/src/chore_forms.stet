@@ -83,6 +83,17 @@ fn option_for(chore: Chore) -> Option { Option { value: "{chore.id}", label: cho
 view ChoreFields(edit chore: Draft<ChoreForm>, recipe: Recipe, others: [Chore]) {
   var search = ""
   live earlier = @chore.after.value() else []
+  live needed = @chore.needs.value() else []
+
+  // Something that has been deleted has no box left to untick, and would stop every save.
+  task forget_deleted {
+    restart on recipe, @needed, @earlier
+
+    kinds = @needed.filter(id => recipe.kind(id) is not none)
+    if kinds != @needed { @chore.needs.set(kinds) }
+    ids = @earlier.filter(id => recipe.chore(id) is not none)
+    if ids != @earlier { @chore.after.set(ids) }
+  }
 
   <div class="pair">
     <Field label="Chore's name" value={edit @chore.name} placeholder="Mill the Romas" required/>
