@@ -185,6 +185,20 @@ test "someone whose claim arrives second is told who was quicker" with scenarios
   })
 }
 
+test "the organizer can put back a second chore while the first is on its way"
+    with scenarios, test_tabs {
+  play(() => {
+    (day, ann, _, cy) = gather_with_lists()
+    tab = ann.open_tab("/days/{day}")
+    tab.set_network(:late_request(3s))
+    for label in ["Put back Mill plums", "Take it off", "Put back Fill jars"] { tab.click(label) }
+    expect tab.is_visible("Take “Fill jars” off Cy's list?")
+    tab.click("Take it off")
+    wait(30s)
+    expect own_list(cy, day).is_empty()
+  })
+}
+
 test "a chore is claimed once, whatever the network does" with scenarios, test_tabs {
   play(() => {
     (day, _, bo, _) = gather_with_chores()
