@@ -199,6 +199,39 @@ test "the organizer can put back a second chore while the first is on its way"
   })
 }
 
+test "on a slow line, no row's button ignores a press because of another's"
+    with scenarios, test_tabs {
+  play(() => {
+    (day, ann, bo, _) = gather_with_chores()
+    (verb, holder, confirm) = each<(Str, TestClient?, Str?)>(
+      ("Claim", none, none),
+      ("Put back", some(copy ann), none),
+      ("Put back", some(copy bo), some("Take it off")),
+      ("Remove", none, some("Remove")),
+    )
+
+    if holder is some(relative) { claim_all(relative, day, [wash, mill_reds]) }
+    (path, rows) = if verb == "Remove" {
+      ("/family", ["Bo", "Cy"])
+    } else {
+      ("", ["Wash", "Mill reds"])
+    }
+
+    tab = ann.open_tab("/days/{day}{path}")
+    tab.set_network(:late_request(3s))
+    for row in rows {
+      tab.click("{verb} {row}")
+      if confirm is some(label) {
+        expect tab.is_visible(label)
+        tab.click(label)
+      }
+    }
+
+    wait(30s)
+    for row in rows { expect not tab.is_visible("{verb} {row}") }
+  })
+}
+
 test "a chore is claimed once, whatever the network does" with scenarios, test_tabs {
   play(() => {
     (day, _, bo, _) = gather_with_chores()
