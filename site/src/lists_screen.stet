@@ -82,9 +82,7 @@ view UpForGrabs(day_id: Str, board: Board) {
 }
 
 view TheirList(day_id: Str, board: Board, list: RelativeList) {
-  action put_back(chore: Chore) {
-    skip if running
-
+  fn put_back(chore: Chore) {
     if await dialog.confirm("Take “{chore.name}” off {list.name}'s list?", accept: "Take it off") {
       await Server.lists.put_back(day_id, chore.id, list.id)
     }
@@ -106,7 +104,7 @@ view TheirList(day_id: Str, board: Board, list: RelativeList) {
               class="ghost icon small"
               aria-label="Put back {chore.name}"
               data-tip="Put it back"
-              on.click={put_back(chore)}
+              on.click={await put_back(chore)}
             >
               <Icon name={icons.x}/>
             </button>
