@@ -4,10 +4,12 @@
 
 The brief is silent on these. Each has the answer that the app gives today.
 
+- **How much may one account save? Decide this before the site is open to strangers.** There's no limit on days, and anyone can make an account. Two accounts filled a 256 MB server in under a minute, by copying a large day, and then no family could save. Staff can disable them, but can't delete their days. The choices are to let only invited people join (share/joining.stet), or to limit each organizer's days and attempts and let staff delete an account's days. A limit alone won't do, since the largest day takes about 20 MB.
 - **Who gets a pot that two people want?** Whoever has been ready for it longest. In a tie, the chore that the organizer listed first.
 - **Can someone walk away from a simmering pot?** No. A chore takes its person and its equipment for all of its minutes.
-- **Is the best attempt still the best once the chores change?** No. An attempt counts only while the minutes, equipment and earlier chores are as they were when it was played. Renaming changes nothing, and neither does a relative joining or leaving.
-- **What if a relative claims chores and goes quiet?** The organizer may put their chores back up for grabs, but may never add to their list or reorder it.
+- **Is the best attempt still the best once the chores change?** No. An attempt counts only while the minutes, equipment and earlier chores are as they were when it was played. Renaming changes nothing, and neither does a relative joining or leaving. So after people leave, the best may be quicker than “No lists can go below”, and those who remain can't match it. It could count only while the head count is the same.
+- **What if a relative claims chores and goes quiet?** The organizer may put their chores back up for grabs, but may never add to their list or reorder it. The organizer can then claim those chores like anyone else.
+- **Should a day guard against a relative's mischief?** It doesn't. One relative can use up its 200 attempts by renaming themselves, and attempts can't be deleted. They can copy another's name with letters from a different alphabet. And if they leave just before they're removed, the link isn't replaced, so they can come back until the organizer replaces it.
 
 ## Rules that always hold
 
@@ -44,10 +46,11 @@ Playing:
 - A chore takes one of each kind of equipment that it needs, all at the same moment. Nobody holds a pot while they wait for a burner.
 - Removing someone replaces the day's link, so that they can't walk back in. Someone who leaves by themselves can come back.
 - The organizer can't leave their own day. They can delete it.
+- Every attempt's clock times follow the day's current start time. Its minutes never change.
 - A day's date is only a label. Everything still works once it has passed.
 - A day has at most 60 chores and 12 kinds of equipment, with up to 12 of each. A chore takes 1 to 480 minutes. No two chores share a name, and no two kinds of equipment do.
 - Two names are the same if they differ only in case, spaces or characters that aren't drawn, so “Mary Ann” and “Maryann” are. A name that shows nothing, or would be drawn backwards, is refused. That goes for people, chores and equipment, but names that an earlier release saved stay until someone changes them.
-- Deleting a chore or some equipment also takes it off the chores that needed it.
+- Deleting a chore or some equipment also takes it off the chores that needed it, and out of a chore's form that's open.
 - Anyone in a day may start a new day from a copy of its chores and equipment. Its people, lists and attempts aren't copied.
 - Playing opens an earlier attempt, and doesn't add another, if it has the same lists, people, chores and equipment, down to their names and colors. After a rename, or with one more relative, the same lists make a new attempt, since the printed sheets need the new names. A day holds 200 attempts.
 - Matching the best time doesn't beat it. The earlier attempt stays the best.

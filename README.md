@@ -31,9 +31,9 @@ About circles, waits and the chain (src/game/circles.stet and waits.stet). These
 About every mutation (src/state.stet):
 
 - Only you can add to your list or reorder it, and you can't claim a chore that's on another. Only you or the organizer can take one off yours.
-- A new attempt has just the people who are in the day, by their names, each with their whole saved list in its order.
+- A new attempt has just the people who are in the day, by their names, each with their whole saved list in its order. That it has each chore just once, with the right minutes and equipment, is only checked on every save.
 - Only the organizer changes a day's details, chores or equipment, deletes it, or removes someone else. Nobody is put in a day by someone else, or becomes the organizer of one that already exists.
-- A day keeps its one organizer, and its people have different names and different colors, of which there are 12. That's true of a new server, and every mutation keeps it true.
+- A day keeps its one organizer, and its people have different names and different colors, of which there are 12. That's true of a new server, and every mutation keeps it true. That names which look alike count as the same is only tested.
 - A saved attempt never changes, and goes only when its day does.
 
 About the chores (src/game/flaws.stet) and the score (src/game/scoring.stet and src/attempts.stet):
@@ -44,11 +44,11 @@ About the chores (src/game/flaws.stet) and the score (src/game/scoring.stet and 
 
 ## What's only checked or tested
 
-- **Checked on every save:** an attempt is a relative's true playing of every chore once, with the day's equipment, and only staff set someone else's account name.
+- **Checked on every save:** an attempt is a relative's true playing of every chore once, with the day's equipment. A new name for a person, a chore or some equipment can be read, and told from the others in its day. Only staff set someone else's account name.
 - **Checked on every save, and on the rows that a new release starts with:** a list holds only chores that exist and belongs to someone in the day. A day's chores pass the check above, and have their own ids. A day has one organizer and at most 12 people, with different names, and leaves no people or attempts behind.
 - **Tested on generated days,** up to the app's limits, with any equipment and with ids in any order: who gets a contested pot, against a model that ticks minute by minute, and the time that no lists can go below. For days of up to six chores and four people, that's compared with the best of all possible lists.
 - **Tested through the server:** that a report passes on its attempt's circles, waits and chain, when playing adds an attempt, and that valid requests are accepted. Two searches for a request that breaks a rule get every route in src/ that writes to save, between them.
-- **Who can see a day.** Its details, chores and attempts are private rows, and it's proved that only someone in the day gets the `Viewer` that opens them. What a link shows, that joining takes one, that only the organizer is sent it, and that no reply tells an outsider anything are only tested.
+- **Who can see a day.** Its details, chores and attempts are private rows, and it's proved that only someone in the day gets the `Viewer` that opens them. Who is in it, and who has claimed which chore, aren't private rows. What a link shows, that joining takes one, that only the organizer is sent it, and that no reply tells an outsider anything are only tested.
 - **The page.** Nothing about it is proved. Its tests read back the lists, figures and timeline, with several people at once, screens that are behind and lost replies.
 
 ## Finding your way
@@ -66,5 +66,6 @@ For a hosting service, run `stet release --verify --target x86_64-linux-gnu` and
 - HOST=0.0.0.0 serves other machines, and PORT is 8080 by default. HOSTS lists the names that people call it by, separated by commas, such as notes.example.com or a router's nas.lan or nas.fritz.box. The server refuses any other, apart from an address or a local name such as localhost.
 - STET_BEHIND_PROXY=https says that a proxy in front of it handles TLS. With no proxy, as on a local network, set it to `none`. Passwords and cookies then travel unencrypted.
 - DATA is the folder that it saves in, which has to be on a disk that lasts. After the first start, set DATA_THERE=1, so that it won't start empty if that disk is missing. Back it up with `out/backup --from FOLDER --to NEW_FOLDER`, and never with cp.
+- Everything that's saved is held in memory, and once that's three quarters full nobody can save. STET_MEMORY sets the limit. Nothing limits one account's share, so read the first question in NOTES.md before you let strangers join.
 - ADMIN_EMAIL and ADMIN_PASSWORD add an admin. Use an address that's yours, since its mail can reset the password. If no admin can sign in, a new address adds another.
 - SMTP is the mail relay's HOST:PORT, and SMTP_LOGIN is user:password@HOST if it needs a login. MAIL_FROM is the sender's address, and SITE_URL is where a mail's links lead.
