@@ -304,6 +304,7 @@ fn State.nicknames(self, day_id: Str) -> List<Text> {
   @seats.all().under(day_id).values().map(it => Text(it.name))
 }
 
+// Rows from an earlier release have to pass this, so it lets look-alikes through.
 fn State.names_differ(self, day_id: Str) -> Bool {
   keys = @nicknames(day_id).map(name => unicode.name_key(name))
   Set.of(keys).size == keys.size

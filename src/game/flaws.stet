@@ -24,7 +24,8 @@ pub fn find(recipe: Recipe) -> Text? {
   repeated_name(chore_names(recipe)) else repeated_name(equipment_names(recipe)) else circle(recipe)
 }
 
-// Why a name that an edit brings in can't be used.
+// Why a name that an edit brings in can't be used. It's stricter than `find`, which recipes from an
+// earlier release have to pass.
 pub fn in_new_names(saved: Recipe, revised: Recipe) -> Text? {
   name = try (lookalikes.first_unclear(chore_names(saved), chore_names(revised))
     else lookalikes.first_unclear(equipment_names(saved), equipment_names(revised)))
