@@ -1,9 +1,10 @@
+import tasks
 import test_tabs { css }
 import time
 import server/scenarios { TestClient, anonymous }
 import ./account { joined }
 import ./chores { ChoreForm, write_recipe }
-import ./family { gather }
+import ./family { gather, link_of }
 import ./main { play }
 
 // Work starts at 8:00 in every test.
@@ -83,5 +84,41 @@ test "a copy's ids go on from the original's, and a stranger can't make one" wit
     next_year = ann.send(copying)
     ann.send(Server.chores.add(next_year, ChoreForm { name: "Sweep", minutes: 5 }))
     expect ann.send(Server.chores.all(next_year)).chores.map(it => it.id) == [2, 3, 4, 5, 6]
+  })
+}
+
+// ## The limit on days
+
+const too_many_days = "You can't start a day while you organize 10 or more. Delete one first."
+
+test "nobody starts a day while they organize ten, and joined days don't count" with scenarios {
+  play(() => {
+    (nonna, sal, rosa) = (joined("nonna"), joined("sal"), joined("rosa"))
+    (sals_day, rosas_day) = (start_day(sal, name: "Sal"), start_day(rosa, name: "Rosa"))
+    _ = nonna.send(Server.family.join(link_of(sal, sals_day), "Nonna"))
+    own = List.filled_by(9, _ => start_day(nonna))
+    starting = Server.days.start(:blank, details_of("Sugo"), "Nonna")
+    expect tasks.map_index(2, _ => nonna.post_call(starting).status()).sorted() == [200, 400]
+    for source in [Source.blank, :sample, :copy_of(own[0]), :copy_of(sals_day)] {
+      expect nonna.send(Server.days.start(source, details_of("Sugo"), "Nonna")) fails e
+        and e.message == too_many_days
+    }
+
+    _ = nonna.send(Server.family.join(link_of(rosa, rosas_day), "Nonna"))
+    nonna.send(Server.days.delete(own[0]))
+    _ = nonna.send(starting)
+    expect nonna.send(Server.days.mine()).count(it => it.is_organizer) == 10
+  })
+}
+
+test "the form for an eleventh day says to delete one first" with scenarios, test_tabs {
+  play(() => {
+    nonna = joined("nonna")
+    for _ in 0..10 { _ = start_day(nonna) }
+    tab = nonna.open_tab("/")
+    tab.click("Organize a day")
+    tab.type("Title", "One more")
+    tab.click("Start the day")
+    expect tab.is_visible(too_many_days) and tab.address() == "/"
   })
 }
