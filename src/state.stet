@@ -52,10 +52,13 @@ pub data Seat { name: Nickname, color: Int, is_organizer: Bool, ready_with: Read
 // How things stood when someone said that they were ready. It lapses when either part changes.
 pub data Readiness { list: List<Int>, attempt_count: Int }
 
-pub data SeatIndexes { user: store.Index<Text> }
+pub data SeatIndexes { user: store.Index<Text>, organizer: store.Index<Text> }
 
 pub SeatIndexes is store.Indexes<(Text, Text), Seat> {
-  fn add_keys(edit self, key: (Text, Text), _seat: Seat) { @user.add(key.1) }
+  fn add_keys(edit self, key: (Text, Text), seat: Seat) {
+    @user.add(key.1)
+    if seat.is_organizer { @organizer.add(key.1) }
+  }
 }
 
 // Someone's list is the chores that they've claimed, in order of `position`.
@@ -133,6 +136,16 @@ pub State is saved_state.Stored {
     kept_no_takeover =
       tx.keeps_rule("only the person who starts a day becomes its organizer", no_takeover)
     proved require kept_no_takeover
+
+    // This isn't an invariant, since an earlier release let people start more.
+    within_share = seats.all_changes(before.seats, (key, old_seat, new_seat) => {
+      new_seat?.is_organizer != true
+        or old_seat?.is_organizer == true
+        or seats.count_by(it => it.organizer, key.1) <= 10
+    })
+
+    kept_within_share = tx.keeps_rule("nobody starts a day while they organize ten", within_share)
+    proved require kept_within_share
 
     own_list = claims.all_changes(before.claims, (key, old_claim, new_claim) => {
       was_mine_or_free = old_claim is none or old_claim?.user_id == tx.user_id

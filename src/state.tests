@@ -89,6 +89,30 @@ test "only the person who starts a day becomes its organizer" {
     == "only the person who starts a day becomes its organizer"
 }
 
+fn start_another(edit db: State, user_id: Str) {
+  id = "day {db.days.size()}"
+  stored = day_called("Sugo")
+  day = stored.read(private_rows.read_as("day")) else never
+  db.days.insert(id, Private(id, Day { ..day, invitation: id }))
+  db.seats.insert((id, user_id), Seat { name: user_id, color: 0, is_organizer: true })
+}
+
+test "nobody starts a day while they organize ten" {
+  (rule, count) = ("nobody starts a day while they organize ten", each(9, 10, 12))
+  var before = family_state()
+  for _ in 0..count { start_another(edit before, "bo") }
+  expect broken_from(before, "bo", db => start_another(edit db, "bo"))
+    == if count < 10 { none } else { some(rule) }
+  expect broken_from(before, "bo", db => {
+    for _ in 0..2 { start_another(edit db, "bo") }
+  }) == rule
+
+  // That stops nobody else, and Bo keeps the use of every day.
+  expect broken_from(before, "ann", db => start_another(edit db, "ann")) is none
+  renamed = Seat { name: "Zio Bo", color: 0, is_organizer: true }
+  expect broken_from(before, "bo", db => db.seats.put(("day 1", "bo"), renamed)) is none
+}
+
 const own_list_rule = "only you change your list, though the organizer can put a chore back"
 
 test "only you can add to your list or reorder it" {
