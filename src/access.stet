@@ -129,6 +129,16 @@ pub fn Viewer.check_may_put_back(self, owner_id: Str) {
 
 // ## The organizer
 
+const max_days = 10
+
+pub fn check_may_start_day(db: State, user: User) {
+  if db.seats.count_by(it => it.organizer, user.id) >= max_days {
+    fail calls.invalid(
+      "You can't start a day while you organize {max_days} or more. Delete one first.",
+    )
+  }
+}
+
 pub fn organizer(db: State, user: User, day_id: Str) -> Viewer {
   claim succeeds == (db.seats.get((day_id, user.id))?.is_organizer == true)
   claim if succeeds { result.is_for(db, user.id, day_id) }

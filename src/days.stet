@@ -51,6 +51,7 @@ export mutation start(
   details: Details,
   name: Nickname,
 ) -> Text {
+  access.check_may_start_day(db, user)
   first: Recipe = match source {
     :blank => Recipe {}
     :sample => sample.passata()
