@@ -19,7 +19,7 @@ Who may see and do what:
 - Anyone who is signed in can start a canning day, and is then its organizer. Nobody can while they organize ten or more, and they're told to delete one first. Days that they've only joined don't count, and whoever has more from an earlier release keeps them all.
 - A day keeps its one organizer. It has at most 12 people, and no two of them go by the same name, so that a circle says who is in it.
 - Nobody is in a day unless they started it or joined it themselves, by its current link.
-- Only the people in a day can see it. That goes for the site's staff and admins too, who only look after accounts. Someone who has the link sees the day's title, date, organizer and head count.
+- Only the people in a day can see it. That goes for the site's staff and admins too. Admins see how many days each account organizes, and how many attempts those hold in all, and nothing else of a day. Other staff don't see even that. Someone who has the link sees the day's title, date, organizer and head count.
 - Only the organizer changes a day's details, chores and equipment, sees or replaces its link, removes someone else, or deletes the day.
 - Everyone in a day, the organizer included, can see every list, claim chores and play the lists.
 

@@ -1,9 +1,10 @@
 // Who may see and do what. Queries and mutations get their rows from these functions, and don't
 // test the user themselves.
 import calls
-import server/backend { User }
+import server/backend { Staff, User }
 import server/private_rows { Reader }
 import /share/recipe { Chore, Equipment }
+import ./roles { Role }
 import ./state { Attempt, Claim, Day, Details, Seat, State }
 
 // Someone who is in a day. Only this module can make one, so an export can't skip the check.
@@ -163,4 +164,21 @@ pub fn invitation(db: State, code: Str) -> Invitation {
   (day_id, stored) = db.days.find(it => it.invitation, state.invitation_key(code)) else fail expired
   day = stored.read(private_rows.read_as(day_id)) else fail expired
   Invitation { day_id, details: day.details, seats: seats_in(db, day_id) }
+}
+
+// ## Admins
+
+// How many days an account organizes, and how many attempts those hold in all.
+pub data Holdings { days: Int, attempts: Int }
+
+pub fn holdings(db: State, staff: Staff, user_id: Str) -> Holdings? {
+  claim (result is not none) == (staff.role >= Role.admin.rank())
+
+  if staff.role < Role.admin.rank() { return none }
+  day_ids = days_organized_by(db, user_id)
+  Holdings { days: day_ids.size, attempts: day_ids.sum(id => db.attempts.count_under(id)) }
+}
+
+fn days_organized_by(db: State, user_id: Str) -> List<Text> {
+  db.seats.all_with_key(it => it.organizer, user_id).keys().map(key => copy key.0)
 }

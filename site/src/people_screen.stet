@@ -1,6 +1,6 @@
 // The staff's list of accounts. For anyone else the query is refused, and they get the error page.
 import ../../src/account
-import ../../src/people { Person }
+import ../../src/people { Holdings, Person }
 import ../../src/roles { Role }
 import ./layout { Field, Narrow }
 
@@ -47,6 +47,7 @@ view PersonRow(person: Person, is_admin: Bool) {
         {person.role.name}
         if person.is_invited { ", invited" }
       </small>
+      if person.holdings is some(holdings) { <small>{describe(holdings)}</small> }
     </div>
     if person.may_change {
       for role in Role.all.filter(it => is_admin and it != person.role) key role {
@@ -74,4 +75,10 @@ view PersonRow(person: Person, is_admin: Bool) {
       }
     }
   </li>
+}
+
+fn describe(holdings: Holdings) -> Text {
+  if holdings.days == 0 { return "Organizes no days" }
+  attempts = holdings.attempts.with_noun("attempt", "attempts")
+  "Organizes {holdings.days.with_noun("day", "days")}, with {attempts}"
 }
