@@ -1,7 +1,7 @@
 // Who may see and do what. Queries and mutations get their rows from these functions, and don't
 // test the user themselves.
 import calls
-import server/backend { Staff, User }
+import server/backend { Staff, Tx, User }
 import server/private_rows { Reader }
 import /share/recipe { Chore, Equipment }
 import ./roles { Role }
@@ -135,7 +135,7 @@ const max_days = 10
 pub fn check_may_start_day(db: State, user: User) {
   if db.seats.count_by(it => it.organizer, user.id) >= max_days {
     fail calls.invalid(
-      "You can't start a day while you organize {max_days} or more. Delete one first.",
+      "You can't start a day while you organize {max_days} or more. Delete one first."
     )
   }
 }
@@ -175,10 +175,27 @@ pub fn holdings(db: State, staff: Staff, user_id: Str) -> Holdings? {
   claim (result is not none) == (staff.role >= Role.admin.rank())
 
   if staff.role < Role.admin.rank() { return none }
-  day_ids = days_organized_by(db, user_id)
-  Holdings { days: day_ids.size, attempts: day_ids.sum(id => db.attempts.count_under(id)) }
+  var days = 0, attempts = 0
+  for row in db.seats.all_with_key(it => it.organizer, user_id) {
+    days += 1
+    attempts += db.attempts.count_under(row.key().0)
+  }
+
+  Holdings { days, attempts }
 }
 
-fn days_organized_by(db: State, user_id: Str) -> List<Text> {
-  db.seats.all_with_key(it => it.organizer, user_id).keys().map(key => copy key.0)
+// The ids of up to `limit` of the days that a disabled account organizes.
+pub fn days_to_clear(db: State, tx: Tx, user_id: Str, limit: Size) -> List<Text> {
+  claim if succeeds {
+    tx.role >= Role.admin.rank()
+      and every day_id in result { db.is_disabled_organizer(day_id, user_id, tx.members) }
+  }
+
+  roles.check_at_least(tx.role, :admin)
+  account = tx.members.get(user_id) else fail calls.not_found()
+  if not account.disabled {
+    fail calls.invalid("Disable the account before you delete its days.")
+  }
+
+  db.seats.all_with_key(it => it.organizer, user_id).limit(limit).keys().map(key => copy key.0)
 }

@@ -183,6 +183,11 @@ fn set_up_account_search(name: Str) -> Customer {
   admin.send(Server.people.invite("new-{name}", "new-{name}@example.com", :member))
   for role in [Role.staff, :member] { admin.send(Server.people.set_role(member_id, role)) }
 
+  (leaver, leaver_id) = invited("left-{name}")
+  _ = start_day(leaver)
+  admin.send(Server.people.set_disabled(leaver_id, true))
+  _ = admin.send(Server.people.delete_days(leaver_id))
+
   // A link works once, and the search can't read mail. This refused call shows it an unused one.
   since = scenarios.checkpoint()
   anonymous().send(Server.reset.send_link("{name}@example.com"))
@@ -199,8 +204,8 @@ const day_writes = """
   """
 
 const account_writes = """
-  account/change_password account/join account/sign_in people/invite people/set_disabled
-  people/set_role people/withdraw reset/send_link reset/set_password
+  account/change_password account/join account/sign_in people/delete_days people/invite
+  people/set_disabled people/set_role people/withdraw reset/send_link reset/set_password
   """
 
 fn routes_of(exports: Str) -> List<Text> { exports.words().list().map(it => "POST /_calls/{it}") }

@@ -75,6 +75,10 @@ export mutation update(user: User, edit db: State, day_id: Text, change: Edit<De
 
 export mutation delete(user: User, edit db: State, day_id: Text) {
   _ = access.organizer(db, user, day_id)
+  erase(edit db, day_id)
+}
+
+pub fn erase(edit db: State, day_id: Str) {
   _ = db.attempts.remove_range(:under(day_id))
   _ = db.claims.remove_range(:under(day_id))
   _ = db.seats.remove_range(:under(day_id))

@@ -89,7 +89,7 @@ test "a copy's ids go on from the original's, and a stranger can't make one" wit
 
 // ## The limit on days
 
-const too_many_days = "You can't start a day while you organize 10 or more. Delete one first."
+pub const too_many_days = "You can't start a day while you organize 10 or more. Delete one first."
 
 test "nobody starts a day while they organize ten, and joined days don't count" with scenarios {
   play(() => {

@@ -1,9 +1,18 @@
 // Scenes run the real main on a simulated network, disk and clock.
-import server/scenarios
-import ./account { joined }  // so that stet eval has it
+import test_tabs { css }
+import server/scenarios { TestClient, anonymous, checkpoint, wait }
+import ./account { joined, mailed_code, signed_in }  // so that stet eval has `joined`
+import ./attempts { try_lists }
+import ./chores { ChoreForm }
+import ./days { start_day, too_many_days }
+import ./lists { claim_all }
+import ./reset
 
 // Starts the server and runs a scene. Put any settings that the server needs here, as in "LIMIT=5".
-pub fn play(scene: fn()) {
+pub fn play(scene: fn()) { play_on([], scene) }
+
+// Does that on a disk which has these files.
+fn play_on(files: [(Str, [u8])], scene: fn()) {
   settings: [Str] = [
     "ADMIN_EMAIL=admin@example.com",
     "ADMIN_PASSWORD=a-password",
@@ -12,5 +21,62 @@ pub fn play(scene: fn()) {
     "SITE_URL=https://app.example",
   ]
 
-  scenarios.run(main, settings: settings, scene)
+  scenarios.run(main, settings: settings, files: files, scene)
+}
+
+// ## An earlier release's data
+
+// The last release that had no limit on days wrote this folder. Nonna has 12 blank days in it, and
+// Vito has 101.
+const old_files = embed "old_data/"
+
+fn play_on_old_data(scene: fn()) {
+  paths = old_files.map(((name, _)) => "data/{name}")
+  play_on(List.filled_by(paths.size, i => (paths[i][..], old_files[i].1)), scene)
+}
+
+// A scene can't check a password that a real server saved, so they choose a new one.
+fn returning(name: Str) -> TestClient {
+  since = checkpoint()
+  anonymous().send(Server.reset.send_link("{name}@example.com"))
+  anonymous().send(Server.reset.set_password(mailed_code(name, since), "a-password"))
+  signed_in(name)
+}
+
+test "someone who has 12 days can use them all, and start one after deleting three" with scenarios {
+  play_on_old_data(() => {
+    nonna = returning("nonna")
+    own = nonna.send(Server.days.mine()).map(it => copy it.id)
+    expect own.size == 12
+    for day in own {
+      nonna.send(Server.chores.add(day, ChoreForm { name: "Wash", minutes: 5 }))
+      claim_all(nonna, day, [1])
+      nonna.send(Server.lists.set_ready(day, true))
+      expect try_lists(nonna, day) == 1
+    }
+
+    for day in own[..3] {
+      expect start_day(nonna) fails e and e.message == too_many_days
+      nonna.send(Server.days.delete(day))
+    }
+
+    expect start_day(nonna) succeeds
+  })
+}
+
+test "one confirmation deletes an account's days, even if that takes several calls"
+    with scenarios, test_tabs {
+  play_on_old_data(() => {
+    tab = signed_in("admin").open_tab("/people")
+    expect tab.is_visible("Organizes 101 days, with 0 attempts")
+    for label in ["Disable vito@example.com", "Delete the days of vito@example.com"] {
+      tab.click(label)
+    }
+
+    tab.set_network(each(:ok, :lost_reply(1)))
+    tab.click("Delete")
+    wait(45s)
+    expect tab.texts(css("li small")).filter(it => it.starts_with("Organizes"))
+      == ["Organizes 12 days, with 0 attempts", "Organizes no days", "Organizes no days"]
+  })
 }

@@ -11,6 +11,7 @@ import ./access
 import ./account
 import ./account { UserName }
 import ./account_mail
+import ./days
 import ./roles
 import ./roles { Role }
 import ./state { database, State }
@@ -98,4 +99,29 @@ export mutation set_disabled(
   } else {
     members.enable(edit tx, id, members.as_staff(staff), database)
   }
+}
+
+// An earlier release let one account start any number of days, and a full server hasn't the memory
+// to delete them all in one change.
+const days_per_call = 100
+
+// Deletes the days that a disabled account organizes, which is how an admin makes room on a full
+// server. Returns whether that was the last of them, and the page calls it until it is.
+export mutation delete_days(_: Staff, edit db: State, edit tx: Tx, id: Text) -> Bool {
+  tx.allow_when_full()
+  day_ids = access.days_to_clear(db, tx, id, days_per_call)
+  for day_id in day_ids {
+    invariant every key: (Text, Text) {
+      db.seats.row(key) is none or db.seats.row(key) == (old db).seats.row(key)
+    }
+
+    invariant every other: Text {
+      identical(db.days.row(other), (old db).days.row(other))
+        or (db.days.row(other) is none and day_ids.has(other))
+    }
+
+    days.erase(edit db, day_id)
+  }
+
+  day_ids.size < days_per_call
 }

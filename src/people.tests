@@ -1,3 +1,4 @@
+import tasks
 import test_tabs { css, open_tab }
 import server/scenarios { TestClient, anonymous, checkpoint }
 import ./account { joined, mailed_code, signed_in }
@@ -110,5 +111,73 @@ test "admins see how many days each account organizes and their attempts, and ot
 
     expect clerk.send(Server.people.list()).all(it => it.holdings is none)
     expect not clerk.open_tab("/people").screen().contains("Organizes")
+  })
+}
+
+test "only an admin deletes an account's days, and only while it's disabled" with scenarios {
+  play(() => {
+    (families, admin, (clerk, _)) = (two_families(), signed_in("admin"), invited("clerk", :staff))
+    vito_id = id_of(admin, "vito")
+    deleting = Server.people.delete_days(vito_id)
+    expect admin.send(deleting) fails e
+      and e.message == "Disable the account before you delete its days."
+    clerk.send(Server.people.set_disabled(vito_id, true))
+    for other in [copy clerk, copy families.nonna] {
+      expect other.send(deleting) fails e and e.kind is :forbidden
+    }
+
+    expect admin.send(Server.days.delete(families.vitos_days[0])) fails e and e.kind is :not_found
+    clerk.send(Server.people.set_disabled(vito_id, false))
+    expect admin.send(deleting) fails e and e.kind is :invalid
+    expect admin.send(Server.people.delete_days("nobody")) fails e and e.kind is :not_found
+    expect families.nonna.send(Server.days.mine()).size == 3
+  })
+}
+
+test "a disabled account's days are deleted for everyone, and those that it joined stay"
+    with scenarios, test_tabs {
+  play(() => {
+    Families { nonna, vito, nonnas_day, vitos_days } = two_families()
+    (admin, links) = (signed_in("admin"), vitos_days.map(day => link_of(vito, day)))
+    (board, report) = (Server.lists.board(nonnas_day), Server.attempts.report(nonnas_day, 1))
+    as_it_was = (nonna.send(board), nonna.send(report))
+
+    (tab, button) = (admin.open_tab("/people"), "Delete the days of vito@example.com")
+    expect not tab.is_visible(button)
+    for label in ["Disable vito@example.com", button, "Cancel", button] { tab.click(label) }
+    expect tab.is_visible(
+      "That's 2 days, with 4 attempts. They'll be gone for everyone who is in them."
+    )
+    expect nonna.send(Server.days.mine()).size == 3
+    tab.click("Delete")
+
+    expect tab.texts(css("li")).any(row => row.starts_with("vito") and row.contains("no days"))
+    expect not tab.is_visible(button)
+    expect nonna.send(Server.days.mine()).map(it => copy it.id) == [copy nonnas_day]
+    for link in links {
+      expect nonna.send(Server.family.join(link, "Nonna")) fails e and e.kind is :not_found
+    }
+
+    expect (nonna.send(board), nonna.send(report)) == as_it_was
+    expect nonna.send(board).lists[1].chores == [wash]
+  })
+}
+
+test "an account that's enabled as its days are being deleted keeps all of them or none"
+    with scenarios {
+  play(() => {
+    (families, admin, (clerk, _)) = (two_families(), signed_in("admin"), invited("clerk", :staff))
+    vito_id = id_of(admin, "vito")
+    admin.send(Server.people.set_disabled(vito_id, true))
+    (deleted, _, _) = simulate(
+      only: [],
+      () => tasks.all(
+        () => admin.post_call(Server.people.delete_days(vito_id)).status(),
+        () => clerk.post_call(Server.people.set_disabled(vito_id, false)),
+        () => families.nonna.post_call(Server.lists.set_ready(families.vitos_days[0], true)),
+      ),
+    )
+
+    expect (deleted, families.nonna.send(Server.days.mine()).size) is (200, 1) | (400, 3)
   })
 }

@@ -114,15 +114,25 @@ pub State is saved_state.Stored {
       only_own_name or tx.role >= Role.staff.rank(),
     )
 
-    by_organizer = days.all_changes(before.days, (day_id, old_day, _) => {
-      old_day is none or before.is_organizer(day_id, tx.user_id)
+    by_organizer = days.all_changes(before.days, (day_id, old_day, new_day) => {
+      old_day is none
+        or before.is_organizer(day_id, tx.user_id)
+        or (new_day is none
+          and tx.role >= Role.admin.rank()
+          and before.has_disabled_organizer(day_id, tx.members))
     })
 
-    kept_by_organizer = tx.keeps_rule("only its organizer can change or delete a day", by_organizer)
+    kept_by_organizer = tx.keeps_rule(
+      "only its organizer changes or deletes a day, though an admin can delete a disabled one's",
+      by_organizer,
+    )
     proved require kept_by_organizer
 
+    // Here and in `own_list`, a day that's deleted takes its rows along. `by_organizer` says who
+    // may.
     own_seat = seats.all_changes(before.seats, (key, _, new_seat) => {
-      key.1 == tx.user_id or (new_seat is none and before.is_organizer(key.0, tx.user_id))
+      key.1 == tx.user_id
+        or (new_seat is none and (before.is_organizer(key.0, tx.user_id) or not days.has(key.0)))
     })
 
     kept_own_seat =
@@ -151,7 +161,7 @@ pub State is saved_state.Stored {
       was_mine_or_free = old_claim is none or old_claim?.user_id == tx.user_id
       match new_claim {
         some(placed) => placed.user_id == tx.user_id and was_mine_or_free
-        none => was_mine_or_free or before.is_organizer(key.0, tx.user_id)
+        none => was_mine_or_free or before.is_organizer(key.0, tx.user_id) or not days.has(key.0)
       }
     })
 
@@ -270,6 +280,21 @@ fn Day.has_unique_ids(self) -> Bool {
 
 fn State.is_organizer(self, day_id: Str, user_id: Str) -> Bool {
   @seats.get((day_id, user_id))?.is_organizer == true
+}
+
+fn State.has_disabled_organizer(self, day_id: Str, accounts: members.Members) -> Bool {
+  claim result == any user_id: Text { @is_disabled_organizer(day_id, user_id, accounts) }
+
+  @seats.all().under(day_id).keys().any(key => @is_disabled_organizer(day_id, key.1, accounts))
+}
+
+pub fn State.is_disabled_organizer(
+  self,
+  day_id: Str,
+  user_id: Str,
+  accounts: members.Members,
+) -> Bool {
+  @is_organizer(day_id, user_id) and accounts.get(user_id)?.disabled == true
 }
 
 fn State.has_lists(self, day_id: Str, plan: Plan) -> Bool {

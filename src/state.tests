@@ -69,10 +69,13 @@ test "only staff can set someone else's name" {
   expect is_allowed("bo", Role.staff.rank(), db => db.names.put("ann", "Ann"))
 }
 
+const organizer_rule =
+  "only its organizer changes or deletes a day, though an admin can delete a disabled one's"
+
 test "only its organizer can change a day" {
   expect is_allowed("ann", db => db.days.put("day", day_called("Sugo")))
   expect broken_by(each("bo", "mal"), each(0, 5), db => db.days.put("day", day_called("Sugo")))
-    == "only its organizer can change or delete a day"
+    == organizer_rule
 }
 
 test "people join by themselves, and only the organizer removes another" {
@@ -275,4 +278,36 @@ test "people and attempts belong to a day that exists" {
   expect broken_by("ann", db => delete_day(edit db, keeps_cy: true)) == rule
   expect broken_by("ann", db => delete_day(edit db, keeps_attempt: true)) == rule
   expect broken_from(State {}, "di", db => seat(edit db, "di")) == rule
+}
+
+// Has someone edit a day whose organizer and one relative have accounts, of which one is disabled.
+fn broken_by_staff(role: Role, is_organizer_disabled: Bool, make_edit: fn(edit State)) -> Text? {
+  var before = State {}, tx = saved_state.fake_tx("boss", Moment.epoch(), role.rank())
+  before.days.insert("day", day_called("Passata"))
+  for (name, is_organizer) in [("ann", true), ("bob", false)] {
+    id = members.add_account(edit tx, name, members.no_password(), database).to_member().id
+    before.seats.insert(("day", id), Seat { name, color: 0, is_organizer })
+    if is_organizer == is_organizer_disabled {
+      members.disable(edit tx, id, members.allowed_by_app(), database)
+    }
+  }
+
+  var after = copy before
+  make_edit(edit after)
+  saved_state.run_rules(before, after, edit tx)
+  tx.broken_rule.map(it => "{it.text()}")
+}
+
+test "an admin can delete a day whose organizer is disabled, and do nothing else to it" {
+  (role, is_disabled) = (each(Role.member, :staff, :admin), each(false, true))
+  deleting = broken_by_staff(role, is_disabled, db => {
+    db.days.clear()
+    db.seats.clear()
+  })
+
+  expect deleting == if role is :admin and is_disabled { none } else { some(organizer_rule) }
+  expect broken_by_staff(role, is_disabled, db => db.days.put("day", day_called("Sugo")))
+    == organizer_rule
+  expect broken_by_staff(role, is_disabled, db => db.seats.clear())
+    == "people join by themselves, and only the organizer removes another"
 }

@@ -1,4 +1,5 @@
 // The staff's list of accounts. For anyone else the query is refused, and they get the error page.
+import widgets/dialog
 import ../../src/account
 import ../../src/people { Holdings, Person }
 import ../../src/roles { Role }
@@ -37,6 +38,7 @@ view PeopleScreen() at "/people" in Narrow {
     }
     <button class="primary">"Invite"</button>
   </form>
+  <dialog.ConfirmDialog/>
 }
 
 view PersonRow(person: Person, is_admin: Bool) {
@@ -47,7 +49,7 @@ view PersonRow(person: Person, is_admin: Bool) {
         {person.role.name}
         if person.is_invited { ", invited" }
       </small>
-      if person.holdings is some(holdings) { <small>{describe(holdings)}</small> }
+      if person.holdings is some(holdings) { <small>"Organizes {describe(holdings)}"</small> }
     </div>
     if person.may_change {
       for role in Role.all.filter(it => is_admin and it != person.role) key role {
@@ -65,6 +67,15 @@ view PersonRow(person: Person, is_admin: Bool) {
       >
         {verb}
       </button>
+      if person.is_disabled and person.holdings is some(holdings) and holdings.days > 0 {
+        <button
+          class="danger"
+          aria-label="Delete the days of {person.email}"
+          on.click={await delete_days(person, holdings)}
+        >
+          "Delete their days"
+        </button>
+      }
       if person.is_invited {
         <button
           aria-label="Delete {person.email}"
@@ -77,8 +88,19 @@ view PersonRow(person: Person, is_admin: Bool) {
   </li>
 }
 
+fn delete_days(person: Person, holdings: Holdings) {
+  if await dialog.confirm(
+    "Delete all the days that {person.email} organizes?",
+    detail: "That's {describe(holdings)}. They'll be gone for everyone who is in them.",
+    accept: "Delete",
+    is_destructive: true,
+  ) {
+    while not await Server.people.delete_days(person.id) {}
+  }
+}
+
 fn describe(holdings: Holdings) -> Text {
-  if holdings.days == 0 { return "Organizes no days" }
+  if holdings.days == 0 { return "no days" }
   attempts = holdings.attempts.with_noun("attempt", "attempts")
-  "Organizes {holdings.days.with_noun("day", "days")}, with {attempts}"
+  "{holdings.days.with_noun("day", "days")}, with {attempts}"
 }

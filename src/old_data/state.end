@@ -1,0 +1,2 @@
+
+2811295522 79155 126 2 4899
