@@ -4,7 +4,6 @@
 
 The brief is silent on these. Each has the answer that the app gives today.
 
-- **How much may one account save? Decide this before the site is open to strangers.** There's no limit on days, and anyone can make an account. Two accounts filled a 256 MB server in under a minute, by copying a large day, and then no family could save. Staff can disable them, but can't delete their days. The choices are to let only invited people join (share/joining.stet), or to limit each organizer's days and attempts and let staff delete an account's days. A limit alone won't do, since the largest day takes about 20 MB.
 - **Who gets a pot that two people want?** Whoever has been ready for it longest. In a tie, the chore that the organizer listed first.
 - **Can someone walk away from a simmering pot?** No. A chore takes its person and its equipment for all of its minutes.
 - **Is the best attempt still the best once the chores change?** No. An attempt counts only while the minutes, equipment and earlier chores are as they were when it was played. Renaming changes nothing, and neither does a relative joining or leaving. So after people leave, the best may be quicker than “No lists can go below”, and those who remain can't match it. It could count only while the head count is the same.

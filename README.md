@@ -55,7 +55,7 @@ About the chores (src/game/flaws.stet) and the score (src/game/scoring.stet and 
 
 - share/ has the game's types, and src/game/ has its logic, as pure functions. Their longer proofs are in src/game/proofs/.
 - src/state.stet has what's saved and its rules, and src/access.stet says who may see and do what. days, family, chores, lists and attempts export what the screens in site/src/ call.
-- Accounts are Stet's starter's. Anyone can make one. The site's staff invite and disable accounts, and its admins also give roles and can demote or disable each other. Neither can see a family's day.
+- Accounts are Stet's starter's. Anyone can make one. The site's staff invite and disable accounts, and its admins also give roles and can demote or disable each other. Neither can see a family's day, though admins see how many days and attempts an account has, and can delete a disabled account's days.
 
 The page uses Stet's look, sortable list, data table, MultiSelect, dialogs, tabs, toasts, tooltips, avatars and icons. It leaves out extra/zoomable, which would enlarge the timeline's text and pan the names out of view, where only time should stretch. A day's four sections are links and not the tabs widget, so that each has an address.
 
@@ -66,6 +66,7 @@ For a hosting service, run `stet release --verify --target x86_64-linux-gnu` and
 - HOST=0.0.0.0 serves other machines, and PORT is 8080 by default. HOSTS lists the names that people call it by, separated by commas, such as notes.example.com or a router's nas.lan or nas.fritz.box. The server refuses any other, apart from an address or a local name such as localhost.
 - STET_BEHIND_PROXY=https says that a proxy in front of it handles TLS. With no proxy, as on a local network, set it to `none`. Passwords and cookies then travel unencrypted.
 - DATA is the folder that it saves in, which has to be on a disk that lasts. After the first start, set DATA_THERE=1, so that it won't start empty if that disk is missing. Back it up with `out/backup --from FOLDER --to NEW_FOLDER`, and never with cp.
-- Everything that's saved is held in memory, and once that's three quarters full nobody can save. STET_MEMORY sets the limit. Nothing limits one account's share, so read the first question in NOTES.md before you let strangers join.
+- Everything that's saved is held in memory, and once that's three quarters full nobody can save. STET_MEMORY sets the limit. Give it at least 1 GB if strangers can join, since the largest day takes nearly 30 MB, and one account may have ten. Below 112 MB, not even an admin can sign in to a full server.
+- Several accounts can still fill a server of any size. If they do, sign in as an admin and open People from your account's page. Disable the accounts that have the most days and attempts, and press "Delete their days" beside each. That works while the site is full, and saving resumes with no restart. If new accounts keep coming, set `anyone_may_join` to false in share/joining.stet and release again.
 - ADMIN_EMAIL and ADMIN_PASSWORD add an admin. Use an address that's yours, since its mail can reset the password. If no admin can sign in, a new address adds another.
 - SMTP is the mail relay's HOST:PORT, and SMTP_LOGIN is user:password@HOST if it needs a login. MAIL_FROM is the sender's address, and SITE_URL is where a mail's links lead.

@@ -1,53 +1,8 @@
 #!/usr/bin/env python3
 """Plays the largest day on the built server: 12 people, 60 chores and 200 attempts."""
-import http.client
-import json
-import os
-import re
-import subprocess
 import time
-import uuid
 
-
-def wait_for_log(pattern, count=1):
-    for _ in range(600):
-        with open("server.log") as log:
-            found = re.findall(pattern, log.read())
-        if len(found) >= count:
-            return found[-1]
-        time.sleep(0.05)
-    raise TimeoutError(f"the server never logged {pattern}")
-
-
-class Relative:
-    def __init__(self, number):
-        self.cookie = ""
-        account = dict(name="Cousin", email=f"cousin{number}@example.com", password="a-long-password")
-        self.call("account/join", code=None, **account)
-        code = wait_for_log(r"(?<![\w-])\w{4}-\w{4}-\w{4}(?![\w-])", count=number + 1)
-        self.call("account/join", code=code, **account)
-
-    def call(self, export, status=200, **arguments):
-        connection = http.client.HTTPConnection("127.0.0.1", int(os.environ["PORT"]), timeout=30)
-        headers = {"content-type": "application/json", "cookie": self.cookie, "idempotency-key": uuid.uuid4().hex}
-        connection.request("POST", f"/_calls/{export}", json.dumps(arguments), headers)
-        reply = connection.getresponse()
-        self.cookie = reply.getheader("set-cookie", self.cookie).split(";")[0]
-        body = reply.read()
-        assert reply.status == status, (export, reply.status, body)
-        return json.loads(body)
-
-
-def write_recipe(organizer, day):
-    """Every chore needs all the equipment, so they can only go one at a time."""
-    kinds, chores = range(1, 13), range(13, 73)
-    for kind in kinds:
-        organizer.call("chores/add_equipment", day_id=day, kind=dict(name=f"Pot {kind}", count=1))
-    for position, chore in enumerate(chores):
-        after = list(chores[: max(0, position - 11)])
-        form = dict(name=f"Chore {chore}", minutes=480, needs=list(kinds), after=after)
-        organizer.call("chores/add", day_id=day, chore=form)
-    return chores
+from built_server import Relative, running_server, write_recipe
 
 
 def play_largest_day():
@@ -75,12 +30,5 @@ def play_largest_day():
     assert (best["number"], best["finish"], len(report["chain"])) == (1, 60 * 480, 60)
 
 
-with open("server.log", "w") as output:
-    settings = dict(os.environ, SMTP="log", DATA="data")
-    server = subprocess.Popen([os.environ["PROGRAM"]], env=settings, stdout=output, stderr=output)
-    try:
-        wait_for_log("ready ")
-        play_largest_day()
-    finally:
-        server.terminate()
-        server.wait()
+with running_server():
+    play_largest_day()
