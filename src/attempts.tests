@@ -2,7 +2,7 @@ import tasks
 import test_tabs { css }
 import server/scenarios { TestClient, becomes_true, kill, start, wait }
 import ./account { joined, signed_in }
-import ./chores { change_chore, fill_jars, mill_plums, mill_reds, wash }
+import ./chores { ChoreForm, change_chore, fill_jars, mill_plums, mill_reds, wash }
 import ./days { details_of }
 import ./family { bring, gather, id_of }
 import ./lists { claim_all, gather_with_chores }
@@ -205,5 +205,68 @@ test "the lists show the time to beat, the floor and the last timeline" with sce
     expect tab.texts(css(".banner h2, .banner dd")) == ["The time to beat is 1 h 15 min", "1 h"]
     tab.click("Look back at attempt 1")
     expect tab.texts(css(".person small")) == ["waited 10 min", "waited 40 min"]
+  })
+}
+
+// ## When people come and go
+
+const label = 3
+
+// Wash, Pick and Label take 30 minutes each. Ann, Bo and Cy take one each, and play attempt 1.
+fn play_one_chore_each() -> (Text, TestClient, TestClient, TestClient) {
+  (day, ann, bo, cy) = gather()
+  for i, (relative, name) in [(copy ann, "Wash"), (copy bo, "Pick"), (copy cy, "Label")] {
+    ann.send(Server.chores.add(day, ChoreForm { name, minutes: 30 }))
+    claim_all(relative, day, [i + 1])
+  }
+
+  try_lists(ann, day)
+  (day, ann, bo, cy)
+}
+
+fn verdict_of(relative: TestClient, day: Str, number: Int) -> Text {
+  copy relative.open_tab("/days/{day}/attempts/{number}").texts(css(".banner p"))[0]
+}
+
+fn listed_attempts(relative: TestClient, day: Str) -> Text {
+  tab = relative.open_tab("/days/{day}/attempts")
+  tab.texts(css(".scores a, .scores .result, .scores .badge")).join("|")
+}
+
+test "an attempt counts only while there are as many people as had chores in it"
+    with scenarios, test_tabs {
+  play(() => {
+    (day, ann, bo, cy) = play_one_chore_each()
+    cy.send(Server.family.leave(day))
+    expect ann.open_tab("/days/{day}").texts(css(".banner h2, .banner dd"))
+      == ["No time on the board yet", "45 min"]
+    expect ann.open_tab("/days/{day}/attempts/1").texts(css(".alert"))
+      == ["This attempt needs 3 people, so it won't count until more join."]
+
+    claim_all(bo, day, [label])
+    first_time = "The first time on the board. Can you beat it?"
+    expect verdict_of(ann, day, try_lists(ann, day)) == first_time
+    expect listed_attempts(ann, day) == "Attempt 2|1 h|Best|Attempt 1|30 min|Needs 3 people"
+
+    di = bring(ann, day, "Di")
+    expect best_number(ann, day) == 1 and verdict_of(ann, day, 2) == first_time
+    slower = "That's 30 min slower than the best before it."
+    expect try_lists(di, day) == 3 and verdict_of(ann, day, 3) == slower
+
+    di.send(Server.family.leave(day))
+    expect listed_attempts(ann, day)
+      == "Attempt 3|1 h|Attempt 2|1 h|Best|Attempt 1|30 min|Needs 3 people"
+    expect verdict_of(ann, day, 3) == slower
+  })
+}
+
+test "the head count is blamed only if the chores are the same" with scenarios, test_tabs {
+  play(() => {
+    (day, ann, _, cy) = play_one_chore_each()
+    cy.send(Server.family.leave(day))
+    change_chore(ann, day, label, chore => { chore.minutes = 5 })
+    expect listed_attempts(ann, day) == "Attempt 1|30 min|Other chores"
+    expect ann.open_tab("/days/{day}/attempts/1").texts(css(".alert"))
+      == ["The chores or equipment have changed since, so this attempt no longer counts."]
   })
 }
