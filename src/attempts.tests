@@ -1,10 +1,12 @@
+import random
 import tasks
 import test_tabs { css }
 import server/scenarios { TestClient, becomes_true, kill, start, wait }
 import ./account { joined, signed_in }
 import ./chores { ChoreForm, change_chore, fill_jars, mill_plums, mill_reds, wash }
 import ./days { details_of }
-import ./family { bring, gather, id_of }
+import ./family { bring, gather, id_of, link_of }
+import ./game/plans { plan_with }
 import ./lists { claim_all, gather_with_chores }
 import ./main { play }
 
@@ -268,5 +270,87 @@ test "the head count is blamed only if the chores are the same" with scenarios, 
     expect listed_attempts(ann, day) == "Attempt 1|30 min|Other chores"
     expect ann.open_tab("/days/{day}/attempts/1").texts(css(".alert"))
       == ["The chores or equipment have changed since, so this attempt no longer counts."]
+  })
+}
+
+table Cousin | nickname: Str {
+  bo         | "Bo"
+  cy         | "Cy"
+  di         | "Di"
+}
+
+type Turn = comes_or_goes(Cousin) | is_removed(Cousin) | plays(seed: u8) | retimes_the_washing
+type Turns = List<Turn> where it.size <= 14
+
+// Gives each chore to someone at random, and plays the lists.
+fn deal_and_play(family: [TestClient], day: Str, seed: u8) -> Int {
+  var rng = random.new(seed)
+  for list in family[0].send(Server.lists.board(day)).lists {
+    for id in list.chores { family[0].send(Server.lists.put_back(day, id, list.id)) }
+  }
+
+  for id in 1..=3 { claim_all(family[rng.below(family.size)], day, [id]) }
+  try_lists(family[0], day)
+}
+
+// How long the people in the day take if each has one of this attempt's lists. It's none if there
+// aren't enough of them.
+fn time_to_repeat(ann: TestClient, day: Str, number: Int) -> Int? {
+  board = ann.send(Server.lists.board(day))
+  var lists = ann.send(Server.attempts.report(day, number)).plan.workers
+    .map(worker => board.recipe.chores_with(worker.chores.map(it => it.id)))
+  lists.retain(it => not it.is_empty())
+  if lists.size > board.lists.size { return none }
+  schedule.play(plan_with(board.recipe.equipment, lists)).map(it => it.end).max()
+}
+
+test "whoever comes and goes, the people in a day can match its time to beat" (turns: Turns)
+    with scenarios {
+  set_time_limit(5m)
+  play(() => {
+    (day, ann, bo, cy) = play_one_chore_each()
+    cousins = [bo, cy, bring(ann, day, "Di")]
+
+    // For each attempt, the washing's minutes and the best on the board as it was played.
+    var is_in = [true, true, true], washing = 30, played: List<(Int, Int?)> = [(30, none)]
+    for turn in turns + [:is_removed(:di), :is_removed(:cy)] {
+      match turn {
+        :comes_or_goes(who) => {
+          if is_in[Int(who)] {
+            cousins[Int(who)].send(Server.family.leave(day))
+          } else {
+            _ = cousins[Int(who)].send(Server.family.join(link_of(ann, day), who.nickname))
+          }
+
+          is_in[Int(who)] = not is_in[Int(who)]
+        }
+        :is_removed(who) => if replace(edit is_in[Int(who)], false) {
+          ann.send(Server.family.remove(day, id_of(ann, day, who.nickname)))
+        }
+        :plays(seed) => {
+          var family: List<TestClient> = [copy ann]
+          for i, cousin in cousins {
+            if is_in[i] { family.push(cousin) }
+          }
+
+          to_beat = ann.send(Server.attempts.scoreboard(day)).best?.finish
+          if deal_and_play(family, day, seed) > played.size { played.push((washing, to_beat)) }
+        }
+        :retimes_the_washing => {
+          washing = 70 - washing
+          change_chore(ann, day, 1, chore => { chore.minutes = washing })
+        }
+      }
+
+      var in_reach = List<Int>()
+      for i, (minutes, to_beat) in played {
+        expect ann.send(Server.attempts.report(day, i + 1)).to_beat == to_beat
+        if minutes == washing and time_to_repeat(ann, day, i + 1) is some(time) {
+          in_reach.push(time)
+        }
+      }
+
+      expect ann.send(Server.attempts.scoreboard(day)).best?.finish == in_reach.min()
+    }
   })
 }

@@ -1,4 +1,5 @@
-import ./plans { burner, chore, mill, plan_of, random_plan }
+import random
+import ./plans { burner, chore, mill, plan_of, plan_with, random_plan }
 
 // When each chore starts, in the order of their ids.
 fn starts(lists: [List<Chore>]) -> List<Int> {
@@ -73,4 +74,15 @@ fn minute_by_minute(plan: Plan) -> Map<Int, Int> {
 test "it agrees with a model that ticks through the day" (seed: u32) {
   drawn = random_plan(seed)
   expect Map.of(play(drawn), job => (job.chore.id, job.start)) == minute_by_minute(drawn)
+}
+
+// That's why an attempt can count for whoever is in the day now.
+test "lists take as long whoever has them, and however many people stand by" (seed: u32) {
+  (drawn, idle) = (random_plan(seed), List<Chore>())
+  var rng = random.new(seed)
+  var lists = drawn.workers.map(it => copy it.chores).filter(it => not it.is_empty())
+  lists.append(List.filled(rng.below(3), idle))
+  rng.shuffle(edit lists)
+  expect Map.of(play(plan_with(drawn.equipment, lists)), job => (job.chore.id, job.start))
+    == Map.of(play(drawn), job => (job.chore.id, job.start))
 }
