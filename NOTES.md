@@ -6,7 +6,6 @@ The brief is silent on these. Each has the answer that the app gives today.
 
 - **Who gets a pot that two people want?** Whoever has been ready for it longest. In a tie, the chore that the organizer listed first.
 - **Can someone walk away from a simmering pot?** No. A chore takes its person and its equipment for all of its minutes.
-- **Is the best attempt still the best once the chores change?** No. An attempt counts only while the minutes, equipment and earlier chores are as they were when it was played. Renaming changes nothing, and neither does a relative joining or leaving. So after people leave, the best may be quicker than “No lists can go below”, and those who remain can't match it. It could count only while the head count is the same.
 - **What if a relative claims chores and goes quiet?** The organizer may put their chores back up for grabs, but may never add to their list or reorder it. The organizer can then claim those chores like anyone else.
 - **Should a day guard against a relative's mischief?** It doesn't. One relative can use up its 200 attempts by renaming themselves, and attempts can't be deleted. They can copy another's name with letters from a different alphabet. And if they leave just before they're removed, the link isn't replaced, so they can come back until the organizer replaces it.
 
@@ -40,6 +39,7 @@ Playing:
 - If people end up waiting on each other in a circle, everyone in it is named, and the attempt has no finishing time.
 - The chain of waits runs from the first minute to the last, with no gap.
 - An attempt never changes once it's been played.
+- The people in a day can always match its time to beat. So an attempt counts only while the minutes, equipment and earlier chores are as they were, whatever they're called, and the day has at least as many people as had chores in it, whoever they are.
 
 ## Other rules
 
@@ -53,6 +53,8 @@ Playing:
 - Deleting a chore or some equipment also takes it off the chores that needed it, and out of a chore's form that's open.
 - Anyone in a day may start a new day from a copy of its chores and equipment. Its people, lists and attempts aren't copied.
 - Playing opens an earlier attempt, and doesn't add another, if it has the same lists, people, chores and equipment, down to their names and colors. After a rename, or with one more relative, the same lists make a new attempt, since the printed sheets need the new names. A day holds 200 attempts.
+- Where only the head count rules an attempt out, the list of attempts and its own page say how many people it needs. If the chores have changed too, they say that instead.
+- An attempt's verdict compares it with the earlier ones that counted when it was played, so it stays the same whoever comes or goes.
 - Matching the best time doesn't beat it. The earlier attempt stays the best.
 - If several things held a chore up, the one that cleared last is blamed. Where they cleared together, one chain is shown.
 - Going back to an attempt restores only your own list, without any chores that someone else has claimed since.

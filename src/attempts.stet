@@ -72,20 +72,36 @@ fn check_all_claimed(db: State, viewer: Viewer) {
   }
 }
 
-// `finish` is none if the lists got stuck. An attempt `counts` while the chores are as they were.
-pub data Score { key number: Int, finish: Int?, counts: Bool, played_by: Text, played_at: Moment }
+// `finish` is none if the lists got stuck. An attempt `counts` while the chores are as they were,
+// and the day has as many people as had chores in it. If only the head count rules it out,
+// `people_needed` is how many that is.
+pub data Score {
+  key number: Int,
+  finish: Int?,
+  counts: Bool,
+  people_needed: Int?,
+  played_by: Text,
+  played_at: Moment,
+}
 
 // `current` is the attempt that has the lists as they stand, if they've been played. No lists can
 // finish sooner than `floor`.
 pub data Scoreboard { scores: List<Score>, best: Score?, current: Int?, floor: Int }
 
-fn scores_for(puzzle: Puzzle, attempts: [Attempt]) -> List<Score> {
-  List.filled_by(attempts.size, i => Score {
-    number: i + 1,
-    finish: scoring.finish(attempts[i].plan, attempts[i].jobs),
-    counts: Puzzle(attempts[i].plan.recipe()) == puzzle,
-    played_by: attempts[i].played_by,
-    played_at: attempts[i].played_at,
+// How the attempts stand in a day that has these chores and this many people.
+fn scores_for(puzzle: Puzzle, head_count: Int, attempts: [Attempt]) -> List<Score> {
+  List.filled_by(attempts.size, i => {
+    lists = attempts[i].plan
+    has_same_chores = Puzzle(lists.recipe()) == puzzle
+    hands = lists.workers.count(it => not it.chores.is_empty())
+    Score {
+      number: i + 1,
+      finish: scoring.finish(lists, attempts[i].jobs),
+      counts: has_same_chores and hands <= head_count,
+      people_needed: if has_same_chores and hands > head_count { some(hands) } else { none },
+      played_by: attempts[i].played_by,
+      played_at: attempts[i].played_at,
+    }
   })
 }
 
@@ -109,7 +125,7 @@ export query scoreboard(user: User, db: State, day_id: Text) -> Scoreboard {
   viewer = access.viewer(db, user, day_id)
   (attempts, lists) = (viewer.attempts(db), current_plan(db, viewer))
   day = viewer.day(db)
-  scores = scores_for(Puzzle(day.recipe), attempts)
+  scores = scores_for(Puzzle(day.recipe), lists.workers.size, attempts)
   current = attempts.find_where(it => it.plan == lists).map(at => at + 1)
   Scoreboard {
     best: best_of(scores),
@@ -119,8 +135,8 @@ export query scoreboard(user: User, db: State, day_id: Text) -> Scoreboard {
   }
 }
 
-// `to_beat` is the best finish that these chores had before this attempt, and `me` is the
-// user's position in its plan.
+// `to_beat` is the best finish that counted when this attempt was played, and `me` is the user's
+// position in its plan.
 pub data Report {
   score: Score,
   to_beat: Int?,
@@ -137,10 +153,15 @@ export query report(user: User, db: State, day_id: Text, number: Int) -> Report 
   viewer = access.viewer(db, user, day_id)
   (day, attempts) = (viewer.day(db), viewer.attempts(db))
   attempt = viewer.attempt(db, number)
-  score = copy scores_for(Puzzle(day.recipe), attempts)[number - 1]
+  head_count = db.seats.count_under(day_id)
+  score = copy scores_for(Puzzle(day.recipe), head_count, attempts)[number - 1]
+
+  // A plan has everyone who was in the day, even if they had no chores.
+  earlier =
+    scores_for(Puzzle(attempt.plan.recipe()), attempt.plan.workers.size, attempts[..number - 1])
   stretches = waits.find(attempt.plan, attempt.jobs)
   Report {
-    to_beat: best_of(scores_for(Puzzle(attempt.plan.recipe()), attempts[..number - 1]))?.finish,
+    to_beat: best_of(earlier)?.finish,
     me: attempt.plan.workers.find_where(it => it.id == user.id),
     starts: day.details.starts,
     plan: attempt.plan,

@@ -132,7 +132,8 @@ test "an attempt stays as it was after a restart, and after its people have left
     bo.send(Server.family.leave(day))
     kill()
     start([])
-    expect ann.send(first) == as_played
+    short_handed = Score { ..as_played.score, counts: false, people_needed: 3 }
+    expect ann.send(first) == Report { ..as_played, score: short_handed }
     for outsider in [bo, joined("mal")] {
       expect outsider.send(first) fails e and e.kind is :not_found
       expect try_lists(outsider, day) fails e and e.kind is :not_found

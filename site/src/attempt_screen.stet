@@ -35,7 +35,11 @@ view AttemptScreen(
     if @report.score.finish is some(finish) { <Figures report={@report} finish={finish}/> }
     <a class="button" href="/days/{day_id}">"Revise your list"</a>
   </div>
-  if not @report.score.counts {
+  if @report.score.people_needed is some(count) {
+    <p class="alert warning">
+      "This attempt needs {count} people, so it won't count until more join."
+    </p>
+  } else if not @report.score.counts {
     <p class="alert warning">
       "The chores or equipment have changed since, so this attempt no longer counts."
     </p>

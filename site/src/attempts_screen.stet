@@ -54,6 +54,10 @@ view ScoreRow(day_id: Str, score: Score, longest: Int, is_best: Bool) {
     if is_best {
       <span class="badge success"><Icon name={icons.trophy}/>"Best"</span>
     }
-    if not score.counts { <span class="badge">"Other chores"</span> }
+    if score.people_needed is some(count) {
+      <span class="badge">"Needs {count} people"</span>
+    } else if not score.counts {
+      <span class="badge">"Other chores"</span>
+    }
   </li>
 }
