@@ -1,6 +1,6 @@
 import tasks
 import test_tabs { css, open_tab }
-import server/scenarios { TestClient, becomes_true }
+import server/scenarios { TestClient, becomes_true, wait }
 import ./account { join_by_form, joined, signed_in }
 import ./chores { ChoreForm, EquipmentForm, mill_plums, the_mill, wash, write_recipe }
 import ./days { details_of, start_day }
@@ -209,5 +209,24 @@ test "the organizer removes someone, changes the day and deletes it" with scenar
     tab.click("Delete this day")
     tab.click("Delete")
     expect tab.address() == "/" and ann.send(Server.days.mine()).is_empty()
+  })
+}
+
+test "someone who leaves while they're being removed can't use the old link"
+    with scenarios, test_tabs {
+  play(() => {
+    (day, ann, bo, cy) = gather()
+    (tab, old_link) = (ann.open_tab("/days/{day}/family"), link_of(ann, day))
+    tab.click("Remove Bo")
+    bo.send(Server.family.leave(day))
+    tab.click("Remove")
+    wait(2s)
+    new_link = link_of(ann, day)
+    expect new_link != old_link and tab.value("Link to join").ends_with(new_link)
+    expect not tab.screen().contains("already left") and tab.count(css("[role=alert]")) == 0
+    expect bo.send(Server.family.join(old_link, "Bo")) fails e and e.kind is :not_found
+
+    cy.send(Server.family.leave(day))
+    expect cy.send(Server.family.join(new_link, "Cy")) == day
   })
 }
