@@ -230,3 +230,55 @@ test "someone who leaves while they're being removed can't use the old link"
     expect cy.send(Server.family.join(new_link, "Cy")) == day
   })
 }
+
+type Dodge = leaves | joins | is_removed_on_another_screen | waits_for_the_screen_to_follow
+type Dodges = List<Dodge> where it.size <= 6
+
+test "whatever happens before a removal is confirmed, it shuts that relative out" (dodges: Dodges)
+    with scenarios, test_tabs {
+  set_time_limit(5m)
+  play(() => {
+    (day, ann, bo, _) = gather()
+    (tab, bo_id) = (ann.open_tab("/days/{day}/family"), id_of(ann, day, "Bo"))
+    var links: List<Text> = [link_of(ann, day)]
+    tab.click("Remove Bo")
+    for dodge in dodges {
+      match dodge {
+        :leaves => _ = bo.post_call(Server.family.leave(day))
+        :joins => _ = bo.post_call(Server.family.join(link_of(ann, day), "Zio Bo"))
+        :is_removed_on_another_screen => _ = ann.post_call(Server.family.remove(day, bo_id))
+        :waits_for_the_screen_to_follow => wait(5s)
+      }
+
+      links.push(link_of(ann, day))
+    }
+
+    tab.click("Remove")
+    wait(2s)
+    for link in links {
+      expect bo.send(Server.family.join(link, "Bo")) fails e and e.kind is :not_found
+    }
+
+    expect names(ann, day) == ["Ann", "Cy"] and tab.count(css("[role=alert]")) == 0
+  })
+}
+
+test "a removal that crosses with leaving and rejoining shuts them out, in any order"
+    with scenarios {
+  play(() => {
+    (day, ann, bo, _) = gather()
+    removing = Server.family.remove(day, id_of(ann, day, "Bo"))
+    joining = Server.family.join(link_of(ann, day), "Bo")
+    (removal, _, _) = simulate(
+      only: [],
+      () => tasks.all(
+        () => ann.post_call(removing),
+        () => bo.post_call(Server.family.leave(day)),
+        () => bo.post_call(joining),
+      ),
+    )
+
+    expect removal.status() == 200 and names(ann, day) == ["Ann", "Cy"]
+    expect bo.send(joining) fails e and e.kind is :not_found
+  })
+}
