@@ -7,7 +7,7 @@ The brief is silent on these. Each has the answer that the app gives today.
 - **Who gets a pot that two people want?** Whoever has been ready for it longest. In a tie, the chore that the organizer listed first.
 - **Can someone walk away from a simmering pot?** No. A chore takes its person and its equipment for all of its minutes.
 - **What if a relative claims chores and goes quiet?** The organizer may put their chores back up for grabs, but may never add to their list or reorder it. The organizer can then claim those chores like anyone else.
-- **Should a day guard against a relative's mischief?** It doesn't. One relative can use up its 200 attempts by renaming themselves, and attempts can't be deleted. They can copy another's name with letters from a different alphabet. And if they leave just before they're removed, the link isn't replaced, so they can come back until the organizer replaces it.
+- **Should a day guard against a relative's mischief?** It doesn't. One relative can use up its 200 attempts by renaming themselves, and attempts can't be deleted. They can copy another's name with letters from a different alphabet.
 
 ## Rules that always hold
 
@@ -44,7 +44,7 @@ Playing:
 ## Other rules
 
 - A chore takes one of each kind of equipment that it needs, all at the same moment. Nobody holds a pot while they wait for a burner.
-- Removing someone replaces the day's link, so that they can't walk back in. Someone who leaves by themselves can come back.
+- Removing someone replaces the day's link, so that they can't walk back in, even if they leave before the removal is confirmed. Otherwise someone who leaves by themselves can come back.
 - The organizer can't leave their own day. They can delete it.
 - Every attempt's clock times follow the day's current start time. Its minutes never change.
 - A day's date is only a label. Everything still works once it has passed.

@@ -57,7 +57,7 @@ About the chores (src/game/flaws.stet) and the score (src/game/scoring.stet and 
 - src/state.stet has what's saved and its rules, and src/access.stet says who may see and do what. days, family, chores, lists and attempts export what the screens in site/src/ call.
 - Accounts are Stet's starter's. Anyone can make one. The site's staff invite and disable accounts, and its admins also give roles and can demote or disable each other. Neither can see a family's day, though admins see how many days and attempts an account has, and can delete a disabled account's days.
 
-The page uses Stet's look, sortable list, data table, MultiSelect, dialogs, tabs, toasts, tooltips, avatars and icons. It leaves out extra/zoomable, which would enlarge the timeline's text and pan the names out of view, where only time should stretch. A day's four sections are links and not the tabs widget, so that each has an address.
+The page uses Stet's look, sortable list, data table, MultiSelect, dialogs, tabs, toasts, tooltips, avatars and icons. It leaves out extra/zoomable, which would enlarge the timeline's text and pan the names out of view, where only time should stretch. Removing a relative asks with the dialog widget's AlertDialog, since its `confirm` closes if that relative leaves meanwhile. A day's four sections are links and not the tabs widget, so that each has an address.
 
 ## Putting it online
 Stet's pages are experimental, and `stet doc KNOWN.pages` lists their known bugs.

@@ -98,7 +98,7 @@ export mutation leave(user: User, edit db: State, day_id: Text) {
   unseat(edit db, viewer, user.id)
 }
 
-// The link is replaced too, or they could walk straight back in.
+// The link is replaced too, even if they have just left, or they could walk straight back in.
 export mutation remove(user: User, edit db: State, edit tx: Tx, day_id: Text, relative_id: Text) {
   organizer = access.organizer(db, user, day_id)
   unseat(edit db, organizer, relative_id)
@@ -112,7 +112,7 @@ export mutation replace_link(user: User, edit db: State, edit tx: Tx, day_id: Te
 
 fn unseat(edit db: State, viewer: Viewer, user_id: Str) {
   day_id = viewer.day_id
-  seat = db.seats.get((day_id, user_id)) else fail calls.not_found("They have already left.")
+  seat = db.seats.get((day_id, user_id)) else return
   if seat.is_organizer {
     fail calls.invalid("The organizer can't leave, but can delete the day.")
   }

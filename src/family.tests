@@ -197,8 +197,8 @@ test "the organizer removes someone, changes the day and deletes it" with scenar
   play(() => {
     (day, ann, bo, _) = gather()
     (tab, removed) = (ann.open_tab("/days/{day}/family"), bo.open_tab("/days/{day}/family"))
-    tab.click("Remove Bo")
-    tab.click("Remove")
+    for label in ["Remove Cy", "Cancel", "Remove Bo", "Remove"] { tab.click(label) }
+    expect names(ann, day) == ["Ann", "Cy"]
     expect becomes_true(
       5s,
       () => removed.is_visible("That day has been deleted, or you aren't part of it."),
@@ -219,6 +219,10 @@ test "someone who leaves while they're being removed can't use the old link"
     (tab, old_link) = (ann.open_tab("/days/{day}/family"), link_of(ann, day))
     tab.click("Remove Bo")
     bo.send(Server.family.leave(day))
+    if each(false, true) {
+      expect becomes_true(5s, () => tab.count(css(".list > li")) == 2)
+    }
+
     tab.click("Remove")
     wait(2s)
     new_link = link_of(ann, day)

@@ -12,6 +12,14 @@ import ./faces { NameTag }
 view FamilyScreen(day_id: Text) at "/days/{day_id}/family" in DayLayout {
   live day = await Server.days.one(day_id)
   live everyone = await Server.family.everyone(day_id)
+  var removing: Relative? = none
+
+  action remove(relative_id: Text) {
+    overlap if running
+
+    @removing = none
+    await Server.family.remove(day_id, relative_id)
+  }
 
   <div class="halves">
     <div class="stack">
@@ -21,9 +29,9 @@ view FamilyScreen(day_id: Text) at "/days/{day_id}/family" in DayLayout {
         <ul class="list">
           for relative in @everyone.relatives {
             <RelativeRow
-              day_id={day_id}
               relative={relative}
               may_remove={@day.is_organizer and not relative.is_me}
+              on.remove={@removing = relative}
             />
           }
         </ul>
@@ -38,6 +46,22 @@ view FamilyScreen(day_id: Text) at "/days/{day_id}/family" in DayLayout {
       if @day.is_organizer { <DaySettings day={@day}/> }
     </div>
   </div>
+  if @removing is some(relative) {
+    <RemovalDialog name={relative.name} on.confirm={remove(relative.id)} on.close={@removing = none}/>
+  }
+}
+
+// `dialog.confirm` would close if they left meanwhile, since their row goes, and the link would
+// stay as it was.
+view RemovalDialog(name: Str, on.confirm, on.close) {
+  <dialog.AlertDialog aria-label="Remove {name}?" on.close={on.close()}>
+    <h2>"Remove {name}?"</h2>
+    <p class="muted">"Their chores go back up for grabs, and the day gets a new link."</p>
+    <footer>
+      <button on.click={on.close()}>"Cancel"</button>
+      <button class="danger" on.click={on.confirm()}>"Remove"</button>
+    </footer>
+  </dialog.AlertDialog>
 }
 
 view InvitationCard(day_id: Str, code: Str) {
@@ -81,27 +105,13 @@ view InvitationCard(day_id: Str, code: Str) {
   </div>
 }
 
-view RelativeRow(day_id: Str, relative: Relative, may_remove: Bool) {
-  action remove() {
-    skip if running
-
-    detail = "Their chores go back up for grabs, and the day gets a new link."
-    if await dialog.confirm(
-      "Remove {relative.name}?",
-      detail: detail,
-      accept: "Remove",
-      is_destructive: true,
-    ) {
-      await Server.family.remove(day_id, relative.id)
-    }
-  }
-
+view RelativeRow(relative: Relative, may_remove: Bool, on.remove) {
   <li>
     <div><NameTag name={relative.name} color={relative.color}/></div>
     if relative.is_me { <span class="badge">"You"</span> }
     if relative.is_organizer { <span class="badge primary">"Organizer"</span> }
     if may_remove {
-      <button class="ghost small" aria-label="Remove {relative.name}" on.click={remove()}>
+      <button class="ghost small" aria-label="Remove {relative.name}" on.click={on.remove()}>
         "Remove"
       </button>
     }
