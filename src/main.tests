@@ -11,8 +11,8 @@ import ./reset
 // Starts the server and runs a scene. Put any settings that the server needs here, as in "LIMIT=5".
 pub fn play(scene: fn()) { play_on([], scene) }
 
-// Does that on a disk which has these files.
-fn play_on(files: [(Str, [u8])], scene: fn()) {
+// Does that with these files in the server's data folder.
+fn play_on(saved: [(Str, [u8])], scene: fn()) {
   settings: [Str] = [
     "ADMIN_EMAIL=admin@example.com",
     "ADMIN_PASSWORD=a-password",
@@ -21,6 +21,8 @@ fn play_on(files: [(Str, [u8])], scene: fn()) {
     "SITE_URL=https://app.example",
   ]
 
+  paths = saved.map(((name, _)) => "data/{name}")
+  files = List.filled_by(saved.size, i => (paths[i][..], saved[i].1))
   scenarios.run(main, settings: settings, files: files, scene)
 }
 
@@ -28,12 +30,7 @@ fn play_on(files: [(Str, [u8])], scene: fn()) {
 
 // The last release that had no limit on days wrote this folder. Nonna has 12 blank days in it, and
 // Vito has 101.
-const old_files = embed "old_data/"
-
-fn play_on_old_data(scene: fn()) {
-  paths = old_files.map(((name, _)) => "data/{name}")
-  play_on(List.filled_by(paths.size, i => (paths[i][..], old_files[i].1)), scene)
-}
+const old_data = embed "old_data/"
 
 // A scene can't check a password that a real server saved, so they choose a new one.
 fn returning(name: Str) -> TestClient {
@@ -44,7 +41,7 @@ fn returning(name: Str) -> TestClient {
 }
 
 test "someone who has 12 days can use them all, and start one after deleting three" with scenarios {
-  play_on_old_data(() => {
+  play_on(old_data, () => {
     nonna = returning("nonna")
     own = nonna.send(Server.days.mine()).map(it => copy it.id)
     expect own.size == 12
@@ -66,7 +63,7 @@ test "someone who has 12 days can use them all, and start one after deleting thr
 
 test "one confirmation deletes an account's days, even if that takes several calls"
     with scenarios, test_tabs {
-  play_on_old_data(() => {
+  play_on(old_data, () => {
     tab = signed_in("admin").open_tab("/people")
     expect tab.is_visible("Organizes 101 days, with 0 attempts")
     for label in ["Disable vito@example.com", "Delete the days of vito@example.com"] {
