@@ -1,11 +1,12 @@
 // Reads an attempt back from the page. `gather_with_lists` says how its day goes.
 import calls { Edit }
 import test_tabs { BrowserTab, css }
-import server/scenarios { wait }
+import server/scenarios { becomes_true, wait }
+import ./account { joined }
 import ./attempts { gather_with_lists, give_ann_the_jars, try_lists }
 import ./chores { ChoreForm, EquipmentForm, change_chore, fill_jars, mill_plums, mill_reds, wash }
 import ./days { details_of }
-import ./family { gather }
+import ./family { bring, gather }
 import ./lists { claim_all, gather_with_chores }
 import ./main { play }
 
@@ -110,6 +111,23 @@ test "a quicker attempt is a new best, until the chores change" {
     change_chore(ann, day, wash, chore => { chore.minutes = 5 })
     tab.reload()
     expect tab.has_text(css(".alert"), "this attempt no longer counts")
+  })
+}
+
+test "an attempt that no lists can go below can't be beaten, until more hands come" {
+  play(() => {
+    nonna = joined("nonna")
+    day = nonna.send(Server.days.start(:sample, details_of("Passata"), "Nonna"))
+    claim_all(nonna, day, nonna.send(Server.lists.board(day)).unclaimed)
+    tab = nonna.open_tab("/days/{day}/attempts/{try_lists(nonna, day)}")
+    expect tab.texts(css(".banner p"))
+      == ["The first time on the board.", "9 h 40 min can't be beaten. Bravi!"]
+    expect not tab.has_text(css(".chain"), "try breaking") and tab.count(css(".avoidable")) == 0
+
+    _ = bring(nonna, day, "Sal")
+    expect nonna.send(Server.attempts.scoreboard(day)).floor == 4 * 60 + 50
+    expect becomes_true(5s, () => tab.has_text(css(".chain"), "try breaking a marked link"))
+    expect tab.texts(css(".banner p")) == ["The first time on the board. Can you beat it?"]
   })
 }
 
