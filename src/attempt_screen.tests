@@ -6,7 +6,7 @@ import ./account { joined }
 import ./attempts { gather_with_lists, give_ann_the_jars, try_lists }
 import ./chores { ChoreForm, EquipmentForm, change_chore, fill_jars, mill_plums, mill_reds, wash }
 import ./days { details_of }
-import ./family { bring, gather }
+import ./family { bring, gather, id_of }
 import ./lists { claim_all, gather_with_chores }
 import ./main { play }
 
@@ -128,6 +128,42 @@ test "an attempt that no lists can go below can't be beaten, until more hands co
     expect nonna.send(Server.attempts.scoreboard(day)).floor == 4 * 60 + 50
     expect becomes_true(5s, () => tab.has_text(css(".chain"), "try breaking a marked link"))
     expect tab.texts(css(".banner p")) == ["The first time on the board. Can you beat it?"]
+  })
+}
+
+test "an attempt's page calls it unbeatable just while it counts and equals the floor" {
+  set_time_limit(2m)
+  play(() => {
+    // The attempts are the first, a new best, a tie and a slower one. The middle two take an hour.
+    (day, ann, bo, _) = gather_with_lists()
+    try_lists(ann, day)
+    give_ann_the_jars(ann, day)
+    try_lists(ann, day)
+    change_chore(ann, day, wash, chore => { chore.name = "Rinse" })
+    try_lists(ann, day)
+    ann.send(Server.lists.put_back(day, fill_jars, id_of(ann, day, "Ann")))
+    claim_all(bo, day, [fill_jars])
+    ann.send(Server.lists.put_back(day, mill_plums, id_of(ann, day, "Cy")))
+    claim_all(bo, day, [mill_plums])
+    try_lists(ann, day)
+
+    // The floor stays at an hour, but the first two stop the quick attempts from counting.
+    match each("Bo leaves", "quicker jars", "nothing") {
+      "Bo leaves" => bo.send(Server.family.leave(day))
+      "quicker jars" => change_chore(ann, day, fill_jars, chore => { chore.minutes = 14 })
+      else => {}
+    }
+
+    board = ann.send(Server.attempts.scoreboard(day))
+    expect board.floor == 60
+    expect board.scores.map(it => it.finish) == [some(75), some(60), some(60), some(75)]
+    for score in board.scores {
+      shown = ann.open_tab("/days/{day}/attempts/{score.number}").screen()
+      is_unbeatable = score.counts and score.finish == board.floor
+      expect shown.contains("can't be beaten") == is_unbeatable
+      expect shown.contains("try breaking a marked link") != is_unbeatable
+      expect shown.contains("Can you beat it?") == (score.number == 1)
+    }
   })
 }
 
