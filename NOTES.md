@@ -55,6 +55,7 @@ Playing:
 - Playing opens an earlier attempt, and doesn't add another, if it has the same lists, people, chores and equipment, down to their names and colors. After a rename, or with one more relative, the same lists make a new attempt, since the printed sheets need the new names. A day holds 200 attempts.
 - Where only the head count rules an attempt out, the list of attempts and its own page say how many people it needs. If the chores have changed too, they say that instead.
 - An attempt's verdict compares it with the earlier ones that counted when it was played, so it stays the same whoever comes or goes.
+- While an attempt counts and equals “No lists can go below”, its page says that it can't be beaten. It doesn't ask anyone to beat it, and marks no link to break.
 - Matching the best time doesn't beat it. The earlier attempt stays the best.
 - If several things held a chore up, the one that cleared last is blamed. Where they cleared together, one chain is shown.
 - Going back to an attempt restores only your own list, without any chores that someone else has claimed since.

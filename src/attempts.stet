@@ -136,10 +136,11 @@ export query scoreboard(user: User, db: State, day_id: Text) -> Scoreboard {
 }
 
 // `to_beat` is the best finish that counted when this attempt was played, and `me` is the user's
-// position in its plan.
+// position in its plan. It `is_unbeatable` while it counts, and no lists can go below it.
 pub data Report {
   score: Score,
   to_beat: Int?,
+  is_unbeatable: Bool,
   me: Int?,
   starts: time.TimeOfDay,
   plan: Plan,
@@ -162,6 +163,7 @@ export query report(user: User, db: State, day_id: Text, number: Int) -> Report 
   stretches = waits.find(attempt.plan, attempt.jobs)
   Report {
     to_beat: best_of(earlier)?.finish,
+    is_unbeatable: score.counts and score.finish == floor.minutes(day.recipe, head_count),
     me: attempt.plan.workers.find_where(it => it.id == user.id),
     starts: day.details.starts,
     plan: attempt.plan,

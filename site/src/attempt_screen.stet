@@ -26,7 +26,11 @@ view AttemptScreen(
       <small>"Attempt {number}, played by {@report.score.played_by}"</small>
       if @report.score.finish is some(finish) {
         <h2>"All done at {story.clock(@report, finish)}"</h2>
-        <p>{verdict(finish, @report.to_beat)}</p>
+        <p>
+          {verdict(finish, @report.to_beat)}
+          if @report.to_beat is none and not @report.is_unbeatable { " Can you beat it?" }
+        </p>
+        if @report.is_unbeatable { <p>{words.unbeatable(finish)}</p> }
       } else {
         <h2>"The day ground to a halt"</h2>
         <p>"{@report.jobs.size} of {@report.plan.recipe().chores.size} chores got done."</p>
@@ -86,7 +90,7 @@ action restore(day_id: Text, number: Int) {
 }
 
 fn verdict(finish: Int, to_beat: Int?) -> Text {
-  best = to_beat else return "The first time on the board. Can you beat it?"
+  best = to_beat else return "The first time on the board."
   if finish < best {
     "A new best, by {words.length(best - finish)}!"
   } else if finish == best {

@@ -10,10 +10,12 @@ pub view Chain(report: Report) {
       <h2>"The chain that set the finish"</h2>
       <p>
         "Each of these began the minute that the one before it ended. "
-        if report.chain.any(it => is_avoidable(it.cause)) {
-          "To finish sooner, try breaking a marked link."
-        } else {
+        if not report.chain.any(it => is_avoidable(it.cause)) {
           "Each one needs the last, so no lists could be quicker."
+        } else if report.is_unbeatable {
+          "No other lists could be quicker."
+        } else {
+          "To finish sooner, try breaking a marked link."
         }
       </p>
     </hgroup>
@@ -24,7 +26,7 @@ pub view Chain(report: Report) {
         <li class="color-{person.color}">
           <div>
             <strong>"{person.name}: {job.chore.name}"</strong>
-            <p class.avoidable={is_avoidable(link.cause)}>{reason(report, position)}</p>
+            <p class.avoidable={is_avoidable(link.cause) and not report.is_unbeatable}>{reason(report, position)}</p>
           </div>
           <small class="muted">
             "{story.clock(report, job.start)} to {story.clock(report, job.end)}"

@@ -38,7 +38,7 @@ action play_lists(day_id: Text) {
 
 fn headline(scoreboard: Scoreboard) -> Text {
   match scoreboard.best?.finish {
-    some(best) if best <= scoreboard.floor => "{words.length(best)} can't be beaten. Bravi!"
+    some(best) if best <= scoreboard.floor => words.unbeatable(best)
     some(best) => "The time to beat is {words.length(best)}"
     none => "No time on the board yet"
   }

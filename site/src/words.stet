@@ -23,3 +23,5 @@ pub fn length(minutes: Int) -> Text {
 }
 
 expect [0, 59, 60, 135].map(length) == ["0 min", "59 min", "1 h", "2 h 15 min"]
+
+pub fn unbeatable(minutes: Int) -> Text { "{length(minutes)} can't be beaten. Bravi!" }
