@@ -200,6 +200,23 @@ test "the attempts are listed with their times, and the best is marked" with sce
   })
 }
 
+test "on a phone, the widest nickname leaves room for the time and the badge"
+    with scenarios, test_tabs {
+  play(() => {
+    (day, _, bo, _) = gather_with_lists()
+    _ = bo.send(Server.family.rename(day, calls.Edit.of("Bo", "W".repeat(24))))
+    try_lists(bo, day)
+    tab = bo.open_tab("/days/{day}/attempts")
+    tab.resize(390, 800)
+    expect tab.texts(css(".scores .result, .scores .badge")) == ["1 h 15 min", "Best"]
+    for box in tab.bounding_boxes(css(".scores .result, .scores .badge")) {
+      expect box.x >= 0.0 and box.x + box.width <= 390.0
+    }
+
+    expect not tab.overflows_horizontally(css("html"))
+  })
+}
+
 test "the lists show the time to beat, the floor and the last timeline" with scenarios, test_tabs {
   play(() => {
     (day, ann, _, _) = gather_with_lists()
