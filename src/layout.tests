@@ -1,0 +1,62 @@
+// Draws every screen with the widest names that can be saved.
+import test_tabs { css }
+import server/scenarios
+import ./account { signed_in }
+import ./attempts { try_lists }
+import ./chores { ChoreForm, EquipmentForm }
+import ./days { details_of }
+import ./family { link_of }
+import ./lists { claim_all }
+import ./main { play }
+import ./people { invited }
+
+fn widest(size: Int, last: Str) -> Text { "W".repeat(size - 1) + last }
+
+test "no name is wide enough to push anything off a screen" with scenarios, test_tabs {
+  set_time_limit(3m)
+  play(() => {
+    ((ann, _), (bo, bo_id), admin) = (invited("ann"), invited("w".repeat(60)), signed_in("admin"))
+    day = ann.send(Server.days.start(:blank, details_of(widest(60, "A")), widest(24, "A")))
+    _ = bo.send(Server.family.join(link_of(ann, day), widest(24, "B")))
+    _ = bo.send(Server.days.start(:blank, details_of("Sugo"), "Bo"))
+    ann.send(Server.chores.add_equipment(day, EquipmentForm { name: widest(40, "M") }))
+    for (last, after) in [("A", List<Int>()), ("B", []), ("C", [3]), ("D", [2])] {
+      ann.send(Server.chores.add(day, ChoreForm {
+        name: widest(40, last),
+        minutes: 480,
+        needs: [1],
+        after,
+      }))
+    }
+
+    // The first attempt gets stuck in a circle, and the second has a queue.
+    claim_all(ann, day, [4, 2])
+    claim_all(bo, day, [5, 3])
+    try_lists(bo, day)
+    ann.send(Server.lists.move(day, 4, none))
+    bo.send(Server.lists.move(day, 5, none))
+    try_lists(bo, day)
+    admin.send(Server.people.set_disabled(bo_id, true))
+
+    (tab, office) = (ann.open_tab("/"), admin.open_tab("/people"))
+    sections = ["", "/attempts", "/attempts/1", "/attempts/2", "/chores", "/family"]
+    var too_wide = List<Text>()
+    for width in [390, 700] {
+      tab.resize(width, 800)
+      for path in sections.map(it => "/days/{day}{it}") + ["/", "/join/{link_of(ann, day)}"] {
+        tab.visit(path)
+        if tab.overflows_horizontally(css("html")) { too_wide.push("{path} at {width}") }
+      }
+
+      office.resize(width, 800)
+      if office.overflows_horizontally(css("html")) { too_wide.push("/people at {width}") }
+    }
+
+    expect too_wide == []
+
+    // Nor does a name run under its attempt's bar, where that's beside it.
+    tab.visit("/days/{day}/attempts")
+    name = tab.bounding_box(css(".best small"))
+    expect name.x + name.width <= tab.bounding_box(css(".best .bar")).x
+  })
+}
