@@ -54,7 +54,7 @@ fieldset .row { column-gap: 1.25rem }
 }
 
 /* The red band that says how things stand. */
-.banner { display: flex; flex-wrap: wrap; align-items: center; gap: 1rem 2.25rem; padding: 1.25rem 1.5rem; border-radius: 16px; background: linear-gradient(110deg, #a92b1b, #c2412a); color: white }
+.banner { display: flex; flex-wrap: wrap; align-items: center; gap: 1rem 2.25rem; padding: 1.25rem 1.5rem; border-radius: 16px; background: linear-gradient(110deg, #a92b1b, #c2412a); color: white; overflow-wrap: anywhere }
 .banner hgroup { flex: 1 1 15rem }
 .banner h2 { font-size: 1.75rem }
 .banner :is(p, small, dt) { color: #fff0e8 }
