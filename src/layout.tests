@@ -53,6 +53,8 @@ test "no name is wide enough to push anything off a screen" with scenarios, test
     }
 
     expect too_wide == []
+    office.resize(390, 800)
+    expect not office.overflows_horizontally(css("small", text: "Organizes 1 day, with 2 attempts"))
 
     // Nor does a name run under its attempt's bar, where that's beside it.
     tab.visit("/days/{day}/attempts")

@@ -1,5 +1,5 @@
 .scores { padding: .5rem; list-style: none }
-li { position: relative; display: grid; grid-template-columns: 13rem minmax(0, 1fr) 7rem; gap: .4rem 1rem; align-items: center; padding: .7rem 1rem; border-radius: var(--radius) }
+li { position: relative; display: grid; grid-template-columns: 13rem minmax(0, 1fr) 8.5rem; gap: .4rem 1rem; align-items: center; padding: .7rem 1rem; border-radius: var(--radius) }
 li:hover { background: var(--background) }
 li div { display: grid; overflow-wrap: anywhere }
 li .badge { justify-self: end }
