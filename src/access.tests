@@ -133,6 +133,9 @@ fn set_up_users(name: Str) -> Customer {
   ((clerk, _), (leaver, leaver_id)) =
     (invited("clerk-{name}", :staff), invited("left-{name}", :staff))
   admin.send(Server.people.invite("new-{name}", "new-{name}@example.com", :member))
+  (_, banned_id) = invited("banned-{name}")
+  admin.send(Server.people.set_disabled(banned_id, true))
+  _ = admin.send(Server.people.delete_days(banned_id))
 
   day = organize(organizer, name)
   (cousin, guest) = (bring(organizer, day, "cousin-{name}"), bring(organizer, day, "guest-{name}"))
