@@ -72,8 +72,7 @@ test "an outsider can't tell what a day's chores are, or how it went" with scena
   })
 }
 
-// Any export that has a Viewer can read the link. two_worlds can't test this, since it would hand
-// the relative the link to try.
+// two_worlds can't test this, since it would hand the relative the link to try.
 test "only the organizer is sent the day's link" with scenarios {
   play(() => {
     (day, ann, bo, _) = gather_with_lists()
@@ -93,6 +92,41 @@ test "only the organizer is sent the day's link" with scenarios {
 
     refusal = bo.post_call(Server.family.replace_link(day))
     expect refusal.status() == 403 and not refusal.contains(link)
+  })
+}
+
+// Calls an export with each mix of these JSON values. Its refusals say which parameters it takes.
+fn replies_to(client: TestClient, path: Str, values: [Text], fields: [Text] = []) -> List<Reply> {
+  reply = client.post(path, "\{{fields.join(",")}}")
+  if not reply.contains(": is needed") { return [reply] }
+  name = reply.text_at("field")
+  if fields.any(it => it.starts_with("\"{name}\":")) { return [reply] }
+  values.flat_map(value => replies_to(client, path, values, fields + ["\"{name}\":{value}"]))
+}
+
+test "no export sends the link to a relative or an admin, even one that's added later"
+    with scenarios {
+  set_time_limit(2m)
+  play(() => {
+    (day, ann, bo, _) = gather_with_lists()
+    try_lists(bo, day)
+    (link, ann_id, admin) = (link_of(ann, day), id_of(ann, day, "Ann"), signed_in("admin"))
+    caller = each(copy bo, copy admin)
+    values: List<Text> = ["\"{day}\"", "\"{ann_id}\"", "1", "{wash}", "true"]
+    expect replies_to(ann, "/_calls/family/everyone", values).any(it => it.contains(link))
+
+    var leaks = List<Text>()
+    for (_, path) in scenarios.served_routes() {
+      if path.split('/').list() is not ["", "_calls", _, _] { continue }
+      if replies_to(caller, path, values).any(it => it.contains(link)) { leaks.push(path) }
+
+      // One export has Bo leave the day, and another disables Ann, so that the next could delete
+      // it.
+      _ = bo.send(Server.family.join(link, "Bo"))
+      admin.send(Server.people.set_disabled(ann_id, false))
+    }
+
+    expect leaks == []
   })
 }
 
