@@ -26,7 +26,9 @@ pub view Chain(report: Report) {
         <li class="color-{person.color}">
           <div>
             <strong>"{person.name}: {job.chore.name}"</strong>
-            <p class.avoidable={is_avoidable(link.cause) and not report.is_unbeatable}>{reason(report, position)}</p>
+            <p class.avoidable={is_avoidable(link.cause) and not report.is_unbeatable}>
+              {reason(report, position)}
+            </p>
           </div>
           <small class="muted">
             "{story.clock(report, job.start)} to {story.clock(report, job.end)}"

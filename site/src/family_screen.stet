@@ -47,7 +47,11 @@ view FamilyScreen(day_id: Text) at "/days/{day_id}/family" in DayLayout {
     </div>
   </div>
   if @removing is some(relative) {
-    <RemovalDialog name={relative.name} on.confirm={remove(relative.id)} on.close={@removing = none}/>
+    <RemovalDialog
+      name={relative.name}
+      on.confirm={remove(relative.id)}
+      on.close={@removing = none}
+    />
   }
 }
 
