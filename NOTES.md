@@ -18,7 +18,8 @@ Who may see and do what:
 - A day keeps its one organizer. It has at most 12 people, and no two of them go by the same name, so that a circle says who is in it.
 - Nobody is in a day unless they started it or joined it themselves, by its current link.
 - Only the people in a day can see it. That goes for the site's staff and admins too. Admins see how many days each account organizes, and how many attempts those hold in all, and nothing else of a day. Other staff don't see even that. Someone who has the link sees the day's title, date, organizer and head count.
-- Only the organizer changes a day's details, chores and equipment, sees or replaces its link, or removes someone else.
+- Only the organizer changes a day's details, chores and equipment, replaces its link, or removes someone else.
+- Nobody but the organizer is sent a day's link.
 - Only its organizer deletes a day, unless their account is disabled and an admin does it. An admin deletes all the days that the account organizes, after confirming, and can even while the site is full. Days that it has only joined stay as they are.
 - Everyone in a day, the organizer included, can see every list, claim chores and play the lists.
 

@@ -152,7 +152,7 @@ pub fn organizer(db: State, user: User, day_id: Str) -> Viewer {
 pub fn Viewer.invitation(self, db: State) -> Text? {
   claim if succeeds and result is not none { @seat.is_organizer }
 
-  if @seat.is_organizer { @day(db).invitation } else { none }
+  if @seat.is_organizer { @day(db).reveal_invitation() } else { none }
 }
 
 // ## Someone who has the link

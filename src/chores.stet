@@ -16,14 +16,15 @@ export query all(user: User, db: State, day_id: Text) -> Recipe {
 // id that nothing in this day has had before, so that a screen which is behind can't mistake a new
 // chore for a deleted one.
 fn revise(edit db: State, organizer: Viewer, make_edit: fn(edit Recipe, Int)) {
-  day = organizer.day(db)
+  var day = organizer.day(db)
   var revised = copy day.recipe
   make_edit(edit revised, day.next_id)
   if flaws.find(revised) is some(flaw) { fail calls.invalid(flaw) }
   if flaws.in_new_names(day.recipe, revised) is some(flaw) { fail calls.invalid(flaw) }
 
-  saved = Day { ..day, recipe: revised, next_id: day.next_id + 1 }
-  db.days.put(organizer.day_id, Private(organizer.day_id, saved))
+  day.recipe = revised
+  day.next_id += 1
+  db.days.put(organizer.day_id, Private(organizer.day_id, day))
 }
 
 // ## Chores

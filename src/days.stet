@@ -60,17 +60,16 @@ export mutation start(
 
   family.check_name([], user.id, name)
   id = tx.new_id()
-  day = Day { details, invitation: tx.new_id(), recipe: first, next_id: first.highest_id() + 1 }
-  db.days.insert(id, Private(id, day))
+  db.days.insert(id, Private(id, Day(details, tx.new_id(), first)))
   db.seats.insert((id, user.id), Seat { name, color: 0, is_organizer: true })
   id
 }
 
 export mutation update(user: User, edit db: State, day_id: Text, change: Edit<Details>) -> Details {
-  day = access.organizer(db, user, day_id).day(db)
-  details = change.over(day.details)
-  db.days.put(day_id, Private(day_id, Day { ..day, details }))
-  details
+  var day = access.organizer(db, user, day_id).day(db)
+  day.details = change.over(day.details)
+  db.days.put(day_id, Private(day_id, day))
+  day.details
 }
 
 export mutation delete(user: User, edit db: State, day_id: Text) {

@@ -122,6 +122,7 @@ fn unseat(edit db: State, viewer: Viewer, user_id: Str) {
 }
 
 fn set_invitation(edit db: State, organizer: Viewer, code: Str) {
-  day = Day { ..organizer.day(db), invitation: code }
+  var day = organizer.day(db)
+  day.replace_invitation(code)
   db.days.put(organizer.day_id, Private(organizer.day_id, day))
 }

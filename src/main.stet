@@ -25,6 +25,9 @@ claim never uses private_rows.read_as except [
   state.State.invariants,
 ]
 
+// Only this function can read a day's link, and it's proved to give it to the organizer alone.
+claim never uses state.Day.reveal_invitation except [access.Viewer.invitation]
+
 fn main() {
   system.private_file_modes()  // so that this machine's other users can't read what it saves
   host = settings.host("HOST") else "127.0.0.1"

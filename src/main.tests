@@ -7,6 +7,7 @@ import ./chores { ChoreForm }
 import ./days { start_day, too_many_days }
 import ./lists { claim_all }
 import ./reset
+import ./family
 
 // Starts the server and runs a scene. Put any settings that the server needs here, as in "LIMIT=5".
 pub fn play(scene: fn()) { play_on([], scene) }
@@ -58,6 +59,15 @@ test "someone who has 12 days can use them all, and start one after deleting thr
     }
 
     expect start_day(nonna) succeeds
+  })
+}
+
+test "a link that's already out still lets a new relative join" with scenarios {
+  play_on(old_data, () => {
+    (gino, link) = (joined("gino"), "06648f02d9a1b15842e1f38d871fed9e")
+    day = gino.send(Server.family.join(link, "Gino"))
+    expect gino.send(Server.days.one(day)).details.title == "Day 1"
+    expect returning("nonna").send(Server.family.everyone(day)).invitation == link
   })
 }
 

@@ -29,7 +29,23 @@ pub data Details { title: Title, date: time.Date?, starts: time.TimeOfDay }
 
 // `invitation` is the secret part of the link that relatives join by, and `next_id` is for the next
 // chore or kind of equipment.
-pub data Day { details: Details, invitation: Text, recipe: Recipe = Recipe {}, next_id: Int = 1 }
+pub type Day {
+  pub details: Details,
+  invitation: Text,
+  pub recipe: Recipe = Recipe {},
+  pub next_id: Int = 1,
+}
+
+pub Day is store.Row
+
+pub fn Day.new(details: Details, invitation: Str, recipe: Recipe) -> Day {
+  Day { details, invitation, recipe, next_id: recipe.highest_id() + 1 }
+}
+
+pub fn Day.replace_invitation(edit self, code: Str) { @invitation = code }
+
+// The only way to read it. A claim in main.stet says who may call this.
+pub fn Day.reveal_invitation(self) -> Text { @invitation }
 
 pub data DayIndexes { invitation: store.Index<Text> }
 
