@@ -2,12 +2,10 @@
 
 ## Open questions
 
-The brief is silent on these. Each has the answer that the app gives today.
+Each has the answer that the app gives today.
 
-- **Who gets a pot that two people want?** Whoever has been ready for it longest. In a tie, the chore that the organizer listed first.
-- **Can someone walk away from a simmering pot?** No. A chore takes its person and its equipment for all of its minutes.
-- **What if a relative claims chores and goes quiet?** The organizer may put their chores back up for grabs, but may never add to their list or reorder it. The organizer can then claim those chores like anyone else.
-- **Should a day guard against a relative's mischief?** It doesn't. One relative can use up its 200 attempts by renaming themselves, and attempts can't be deleted. They can copy another's name with letters from a different alphabet.
+- **Should one account be unable to fill a small server?** It still can. The largest day takes nearly 30 MB, so seven of them fill 256 MB, and an admin then has to delete them. README.md asks for 1 GB. Stopping it would take a limit on an account's attempts.
+- **Should other invitations to try again go too?** Only an unbeatable attempt's own page drops them. The Lists screen still says “Reorder yours or trade a chore, and play again” under “can't be beaten”, and a first attempt that no longer counts still asks “Can you beat it?”.
 
 ## Rules that always hold
 
@@ -26,7 +24,7 @@ Who may see and do what:
 The lists:
 
 - A chore is never on two lists, and nobody can take one that's on someone else's.
-- Only you can add to your list or reorder it.
+- Only you can add to your list or reorder it. The organizer may put another's chores back up for grabs, and then claim them like anyone else, but may never add to or reorder their list.
 - A list holds only chores that exist, and belongs to someone who is in the day.
 - A chore never needs equipment or an earlier chore that doesn't exist, and never has to come after itself.
 
@@ -35,6 +33,8 @@ Playing:
 - The lists are played only when every chore belongs to someone.
 - An attempt plays everyone's list just as they had saved it.
 - No person does two jobs at once, and no pot, burner or other piece of equipment does either.
+- A chore keeps its person and its equipment for all of its minutes, so nobody walks away from a simmering pot.
+- A pot that two people want goes to whoever has been ready for it longest. In a tie, it goes to the chore that the organizer listed first.
 - Everyone follows their list in order. No chore starts before its earlier chores are done, or without its equipment.
 - Nobody stands idle when their next chore could start.
 - If people end up waiting on each other in a circle, everyone in it is named, and the attempt has no finishing time.
@@ -50,7 +50,7 @@ Playing:
 - Every attempt's clock times follow the day's current start time. Its minutes never change.
 - A day's date is only a label. Everything still works once it has passed.
 - A day has at most 60 chores and 12 kinds of equipment, with up to 12 of each. A chore takes 1 to 480 minutes. No two chores share a name, and no two kinds of equipment do.
-- Two names are the same if they differ only in case, spaces or characters that aren't drawn, so “Mary Ann” and “Maryann” are. A name that shows nothing, or would be drawn backwards, is refused. That goes for people, chores and equipment, but names that an earlier release saved stay until someone changes them.
+- Two names are the same if they differ only in case, spaces or characters that aren't drawn, so “Mary Ann” and “Maryann” are one name. A name that shows nothing, or would be drawn backwards, is refused. That goes for people, chores and equipment, but names that an earlier release saved stay until someone changes them.
 - Deleting a chore or some equipment also takes it off the chores that needed it, and out of a chore's form that's open.
 - Anyone in a day may start a new day from a copy of its chores and equipment. Its people, lists and attempts aren't copied.
 - Playing opens an earlier attempt, and doesn't add another, if it has the same lists, people, chores and equipment, down to their names and colors. After a rename, or with one more relative, the same lists make a new attempt, since the printed sheets need the new names. A day holds 200 attempts.

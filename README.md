@@ -10,6 +10,8 @@ It needs no settings, but those commands need Node 22.15 or later. Create an acc
 
 [NOTES.md](NOTES.md) has the rules, and what was decided where the brief is silent.
 
+A day doesn't guard against a relative's mischief. One can use up its 200 attempts by renaming themselves, or copy another's name with look-alike letters from a different alphabet. The organizer can remove that relative, and copy the day to start again with its chores and equipment.
+
 ## What's proved
 
 A proof is about calls that return, and trusts Stet's store.
@@ -30,9 +32,11 @@ About circles, waits and the chain (src/game/circles.stet and waits.stet). These
 
 About every mutation (src/state.stet):
 
-- Only you can add to your list or reorder it, and you can't claim a chore that's on another. Only you or the organizer can take one off yours.
+- Only you can add to your list or reorder it, and you can't claim a chore that's on another. Only you or the organizer can take one off yours, unless the whole day is deleted.
 - A new attempt has just the people who are in the day, by their names, each with their whole saved list in its order. That it has each chore just once, with the right minutes and equipment, is only checked on every save.
-- Only the organizer changes a day's details, chores or equipment, deletes it, or removes someone else. Nobody is put in a day by someone else, or becomes the organizer of one that already exists.
+- Only the organizer changes a day's details, chores or equipment, or removes someone else from a day that goes on. Nobody is put in a day by someone else, or becomes the organizer of one that already exists.
+- Only its organizer deletes a day, unless their account is disabled and an admin does it. That an admin's deletion takes all of that account's days, and works on a full server, is only tested.
+- Nobody starts a day while they organize ten or more. That they can while they have fewer is only tested.
 - A day keeps its one organizer, and its people have different names and different colors, of which there are 12. That's true of a new server, and every mutation keeps it true. That names which look alike count as the same is only tested.
 - A saved attempt never changes, and goes only when its day does.
 
@@ -42,14 +46,18 @@ About the chores (src/game/flaws.stet) and the score (src/game/scoring.stet and 
 - An attempt that has any chores has a finishing time just when every list got done, and that's when the last job ends.
 - The best attempt is the earliest of the quickest that count. Which ones count is only tested.
 
+About a day's link (src/access.stet and main.stet):
+
+- Outside src/state.stet, only one function can read a saved link, and it gives that to the day's organizer alone. The compiler refuses any other way. A test also calls every export that it finds, as a relative and as an admin, and looks for the link, but can't get past a parameter that's a record or a list.
+
 ## What's only checked or tested
 
 - **Checked on every save:** an attempt is a relative's true playing of every chore once, with the day's equipment. A new name for a person, a chore or some equipment can be read, and told from the others in its day. Only staff set someone else's account name.
 - **Checked on every save, and on the rows that a new release starts with:** a list holds only chores that exist and belongs to someone in the day. A day's chores pass the check above, and have their own ids. A day has one organizer and at most 12 people, with different names, and leaves no people or attempts behind.
 - **Tested on generated days,** up to the app's limits, with any equipment and with ids in any order: who gets a contested pot, against a model that ticks minute by minute, and the time that no lists can go below. For days of up to six chores and four people, that's compared with the best of all possible lists.
-- **Tested through the server:** that a report passes on its attempt's circles, waits and chain, when playing adds an attempt, and that valid requests are accepted. Two searches for a request that breaks a rule get every route in src/ that writes to save, between them.
-- **Who can see a day.** Its details, chores and attempts are private rows, and it's proved that only someone in the day gets the `Viewer` that opens them. Who is in it, and who has claimed which chore, aren't private rows. What a link shows, that joining takes one, that only the organizer is sent it, and that no reply tells an outsider anything are only tested.
-- **The page.** Nothing about it is proved. Its tests read back the lists, figures and timeline, with several people at once, screens that are behind and lost replies.
+- **Tested through the server:** that a report passes on its attempt's circles, waits and chain, when playing adds an attempt, and that valid requests are accepted. Generated joins, departures and changes test that the people in a day can match its time to beat, that verdicts don't change, and that a confirmed removal shuts a relative out. Scenes also start on data that an earlier release saved, which is in src/old_data/. Two searches for a request that breaks a rule get every route in src/ that writes to save, between them.
+- **Who can see a day.** Its details, chores and attempts are private rows, and it's proved that only someone in the day gets the `Viewer` that opens them. Who is in it, and who has claimed which chore, aren't private rows. What a link shows, that joining takes one, and that no reply tells an outsider anything are only tested. It's proved that only admins get an account's count of days and attempts from the function that works it out, and tested that the figures are right.
+- **The page.** Nothing about it is proved. Its tests read back the lists, figures and timeline, with several people at once, screens that are behind and lost replies, and draw each of a day's screens on a phone with the widest names.
 
 ## Finding your way
 
