@@ -219,6 +219,10 @@ fn set_up_account_search(name: Str) -> Customer {
   (admin, (member, member_id)) = (signed_in("admin"), invited(name))
   admin.send(Server.people.invite("new-{name}", "new-{name}@example.com", :member))
   for role in [Role.staff, :member] { admin.send(Server.people.set_role(member_id, role)) }
+  admin.send(Server.people.invite("gone-{name}", "gone-{name}@example.com", :member))
+  for person in admin.send(Server.people.list()) {
+    if person.name == "gone-{name}" { admin.send(Server.people.withdraw(person.id)) }
+  }
 
   (leaver, leaver_id) = invited("left-{name}")
   _ = start_day(leaver)
