@@ -4,8 +4,8 @@
 
 Each has the answer that the app gives today.
 
-- **Should one account be unable to fill a small server?** It still can. The largest day takes nearly 30 MB, so seven of them fill 256 MB, and an admin then has to delete them. README.md asks for 1 GB. Stopping it would take a limit on an account's attempts.
-- **Should other invitations to try again go too?** Only an unbeatable attempt's own page drops them. The Lists screen still says “Reorder yours or trade a chore, and play again” under “can't be beaten”, and a first attempt that no longer counts still asks “Can you beat it?”.
+- **Does cutting a chore's minutes down to its hands-on minutes count as “entering all the minutes”?** It does. The chore is then hands-on throughout, its form shows a blank, and raising its minutes again doesn't bring the cooking back.
+- **Does “nothing says that someone is waiting for themselves” cover a list that's stuck on its own order?** It's still a circle of one, under “Nonna is waiting on their own list”. But it now names the chore that's further down, and no longer says “until Nonna does” it.
 
 ## Rules that always hold
 
@@ -27,23 +27,29 @@ The lists:
 - Only you can add to your list or reorder it. The organizer may put another's chores back up for grabs, and then claim them like anyone else, but may never add to or reorder their list.
 - A list holds only chores that exist, and belongs to someone who is in the day.
 - A chore never needs equipment or an earlier chore that doesn't exist, and never has to come after itself.
+- A chore's hands-on minutes are a whole number from 1 to its minutes. An edit that would leave more is refused, and says why.
 
 Playing:
 
 - The lists are played only when every chore belongs to someone.
 - An attempt plays everyone's list just as they had saved it.
-- No person does two jobs at once, and no pot, burner or other piece of equipment does either.
-- A chore keeps its person and its equipment for all of its minutes, so nobody walks away from a simmering pot.
-- A pot that two people want goes to whoever has been ready for it longest. In a tie, it goes to the chore that the organizer listed first.
+- Nobody has their hands on two chores at once, and no pot, burner or other piece of equipment does two jobs at once.
+- A chore keeps its person for its hands-on minutes, which come first. It cooks by itself for the rest, and nobody has to come back for it. One person may have any number cooking.
+- A chore isn't done until all its minutes are up. Until then it keeps its equipment, and nothing that has to come after it starts. The day finishes when the last is done, even if everyone is resting.
+- A pot that two people want goes to whoever has been ready for it longest. Someone is ready once their hands are free and the earlier chores are done. In a tie, it goes to the chore that the organizer listed first.
 - Everyone follows their list in order. No chore starts before its earlier chores are done, or without its equipment.
 - Nobody stands idle when their next chore could start.
-- If people end up waiting on each other in a circle, everyone in it is named, and the attempt has no finishing time.
-- The chain of waits runs from the first minute to the last, with no gap.
+- If people end up waiting on each other in a circle, everyone in it is named, and the attempt has no finishing time. Waiting for your own pot is a wait, and never a circle.
+- The chain of waits runs from the first minute to the last, with no gap. A link ends when the hands come free, if the following link just came next on that list. Otherwise it ends when its chore is done.
+- No lists ever finish below “No lists can go below”.
 - An attempt never changes once it's been played.
-- The people in a day can always match its time to beat. So an attempt counts only while the minutes, equipment and earlier chores are as they were, whatever they're called, and the day has at least as many people as had chores in it, whoever they are.
+- The people in a day can always match its time to beat. So an attempt counts only while the minutes, hands-on minutes, equipment and earlier chores are as they were, whatever they're called, and the day has at least as many people as had chores in it, whoever they are.
 
 ## Other rules
 
+- Leaving a chore's hands-on minutes blank, or entering all its minutes, means hands-on throughout, even if the minutes change later. So is every chore that was saved before there were hands-on minutes.
+- A new classic day has 5 hands-on minutes for sterilizing, and 10 for each simmering and sealing chore. A copy keeps its source's.
+- The Chores and Lists screens show both figures for a chore that cooks. Totals of work count hands-on minutes.
 - A chore takes one of each kind of equipment that it needs, all at the same moment. Nobody holds a pot while they wait for a burner.
 - Removing someone replaces the day's link, so that they can't walk back in, even if they leave before the removal is confirmed. Otherwise someone who leaves by themselves can come back.
 - The organizer can't leave their own day. They can delete it.
@@ -56,10 +62,15 @@ Playing:
 - Playing opens an earlier attempt, and doesn't add another, if it has the same lists, people, chores and equipment, down to their names and colors. After a rename, or with one more relative, the same lists make a new attempt, since the printed sheets need the new names. A day holds 200 attempts.
 - Where only the head count rules an attempt out, the list of attempts and its own page say how many people it needs. If the chores have changed too, they say that instead.
 - An attempt's verdict compares it with the earlier ones that counted when it was played, so it stays the same whoever comes or goes.
-- While an attempt counts and equals “No lists can go below”, its page says that it can't be beaten. It doesn't ask anyone to beat it, and marks no link to break.
+- While an attempt counts and equals “No lists can go below”, its page says that it can't be beaten. It doesn't ask anyone to beat it, and marks no link to break. Nor does the Lists screen suggest playing again, though anyone still can.
+- An attempt that doesn't count never asks “Can you beat it?”.
 - Matching the best time doesn't beat it. The earlier attempt stays the best.
 - If several things held a chore up, the one that cleared last is blamed. Where they cleared together, one chain is shown.
 - Going back to an attempt restores only your own list, without any chores that someone else has claimed since.
 - “My list is ready” only tells the family, and never stops anyone from playing. It lapses when that list changes or a new attempt is played. Undoing the change before anyone plays brings it back.
-- “No lists can go below” is a limit for the people who are in the day now. It can't always be reached.
-- Time after someone's last chore is rest, and isn't counted as waiting.
+- “No lists can go below” is a limit for the people who are in the day now. It shares only hands-on minutes among them, but counts all the minutes for equipment and earlier chores, and the cooking that's left once the last hands come free. It can't always be reached.
+- Waiting starts when someone's hands come free. Time after their last hands-on minute is rest, and isn't counted as waiting.
+- A wait for a chore that cooks names that chore. Nothing says that someone is waiting for themselves.
+- On the timeline, each chore that cooks has a row under its person's lane, which says when it's done. Equipment lanes show the whole chore. A tick that has no room for its whole time is left out.
+- “By the clock” gives a cooking chore's hands-on minutes and the time that it will be done, and the replay says what's cooking.
+- A stuck attempt's replay stops when the last chore is done, and then says who is stuck.
