@@ -4,7 +4,7 @@ import server/scenarios { TestClient, anonymous, checkpoint, wait }
 import ./account { joined, mailed_code, signed_in }  // so that stet eval has `joined`
 import ./attempts { try_lists }
 import ./chores { ChoreForm }
-import ./days { start_day, too_many_days }
+import ./days { details_of, start_day, too_many_days }
 import ./lists { claim_all }
 import ./reset
 import ./family
@@ -85,5 +85,41 @@ test "one confirmation deletes an account's days, even if that takes several cal
     wait(45s)
     expect tab.texts(css("li small")).filter(it => it.starts_with("Organizes"))
       == ["Organizes 12 days, with 0 attempts", "Organizes no days", "Organizes no days"]
+  })
+}
+
+// The last release that had no hands-on minutes wrote this one. Nonna is alone on a classic day,
+// and has played its chores in the order that they're listed.
+const old_classic_day = embed "old_classic_day/"
+
+test "a classic day from before pots cooked by themselves is as it was" with scenarios, test_tabs {
+  play_on(old_classic_day, () => {
+    nonna = returning("nonna")
+    day = copy nonna.send(Server.days.mine())[0].id
+    next_year = nonna.send(Server.days.start(:copy_of(day), details_of("Next year"), "Nonna"))
+    for id in [copy day, next_year] {
+      expect nonna.open_tab("/days/{id}/chores")
+        .is_visible("21 chores, with 9 h 40 min of work to share.")
+    }
+
+    // These are the times and causes that the old release reported.
+    report = nonna.send(Server.attempts.report(day, 1))
+    expect report.jobs.map(it => it.end) == [
+      15, 30, 50, 80, 95, 110, 130, 155, 190, 230, 250, 280, 320, 340, 365, 405, 445, 490, 525, 550,
+      580,
+    ]
+    expect report.waits.is_empty() and report.chain.size == 21
+    for i, link in report.chain {
+      expect link.job == i
+      expect link.cause == match i {
+        0 => :start_of_day
+        1 => :earlier_chore
+        else => :own_list
+      }
+    }
+
+    expect report.score.counts and report.score.finish == 580 and report.is_unbeatable
+    expect try_lists(nonna, day) == 1
+    expect nonna.send(Server.attempts.scoreboard(day)).scores.size == 1
   })
 }
