@@ -9,8 +9,10 @@ pub data Plan { equipment: List<Equipment>, workers: List<Worker> }
 // One pot or one burner. Those of a kind are numbered from 0.
 pub data Piece { kind: Int, number: Int }
 
-// A chore as it was done.
+// A chore as it was done. It has its pieces until its `end`, but its worker may be free sooner.
 pub data Job { worker: Int, chore: Chore, pieces: List<Piece>, start: Int, end: Int }
+
+pub fn Job.hands_free(self) -> Int { @start + @chore.work() }
 
 // The recipe that these lists share out.
 pub fn Plan.recipe(self) -> Recipe {
@@ -52,10 +54,11 @@ pub spec fn Plan.has_all_it_needs(self) -> Bool {
 // the list of jobs. If `equipment` is none, the blocker is one of the job's earlier chores.
 pub data Wait { job: Int, blocker: Int, equipment: Int?, start: Int, end: Int }
 
-// Why a job on the chain started just when the one before it ended.
+// Why a job on the chain started just when the link before it ended.
 pub type Cause = start_of_day | own_list | earlier_chore | equipment(kind: Int)
 
-pub data Link { job: Int, cause: Cause }
+// A link ends when its job does, or when the hands come free if the next one only needed those.
+pub data Link { job: Int, cause: Cause, end: Int }
 
 // One step round a circle: `worker` can't start `chore` until `owner` has done `awaited`.
 pub data Holdup { worker: Int, chore: Text, owner: Int, awaited: Text }

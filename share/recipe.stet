@@ -8,18 +8,31 @@ pub type Name = Text
 
 pub type Count = Int where 1 <= it <= 12, "Enter a number from 1 to 12."
 pub type Minutes = Int where 1 <= it <= 480, "A chore takes from 1 to 480 minutes."
+pub type HandsOn = Int where 1 <= it <= 480, "Hands-on minutes go from 1 to the chore's minutes."
 
 // One kind of equipment, such as burners, and how many the family has.
 pub data Equipment { key id: Int, name: Name, count: Count }
 
 // A chore `needs` one of each kind of equipment that's listed, and comes `after` the chores that
-// are. Both lists hold ids.
+// are. Both lists hold ids. If it has `hands_on` minutes, it cooks by itself once they're up. With
+// none it's hands-on throughout, and there's no other way to write that.
 pub data Chore {
   key id: Int,
   name: Name,
   minutes: Minutes,
   needs: List<Int> = [],
   after: List<Int> = [],
+  hands_on: HandsOn? = none,
+}
+  where (hands_on else 0) < minutes
+
+pub fn Chore.cooks(self) -> Bool { @hands_on is not none }
+
+// How long it keeps its person.
+pub fn Chore.work(self) -> Int {
+  claim 1 <= result <= @minutes and (result < @minutes) == @cooks()
+
+  @hands_on else @minutes
 }
 
 // Both lists are in the order of their ids, which is the order that they were added in.

@@ -110,7 +110,7 @@ test "a classic day from before pots cooked by themselves is as it was" with sce
     ]
     expect report.waits.is_empty() and report.chain.size == 21
     for i, link in report.chain {
-      expect link.job == i
+      expect link.job == i and link.end == report.jobs[i].end
       expect link.cause == match i {
         0 => :start_of_day
         1 => :earlier_chore

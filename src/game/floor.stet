@@ -2,19 +2,31 @@
 // possible to reach it.
 import /share/recipe { Chore, Recipe }
 
-// A chore, with the least time that has to pass before it starts, and after it ends.
-data Timing { chore: Chore, lead: Int, trail: Int }
+// Some minutes of a chore, with the least time that has to pass before them and after them.
+data Timing { chore: Chore, lead: Int, minutes: Int, trail: Int }
 
 pub fn minutes(recipe: Recipe, head_count: Int) -> Int {
   require head_count > 0
 
   all = timings(recipe)
-  longest_chain = all.map(it => it.lead + it.chore.minutes + it.trail).max() else 0
+  longest_chain = all.map(it => it.lead + it.minutes + it.trail).max() else 0
   by_equipment = recipe.equipment.map(kind => {
     least_when_shared(all.filter(it => it.chore.needs.has(kind.id)), kind.count)
   })
 
-  max(max(longest_chain, least_when_shared(all, head_count)), by_equipment.max() else 0)
+  by_hands = least_when_shared(all.map(hands_on_part), head_count)
+  max(max(longest_chain, by_hands), by_equipment.max() else 0)
+}
+
+// The minutes that a chore cooks for need nobody, but still have to pass.
+fn hands_on_part(whole: Timing) -> Timing {
+  work = whole.chore.work()
+  Timing {
+    lead: whole.lead,
+    minutes: work,
+    trail: whole.minutes - work + whole.trail,
+    chore: whole.chore,
+  }
 }
 
 // Any group of chores that share `count` pots or people needs time for the first to get going, for
@@ -24,7 +36,7 @@ fn least_when_shared(sharing: [Timing], count: Int) -> Int {
   var lead = Int.max_value(), work = 0, least = 0
   for timing in sharing.sorted_by(it => -it.trail) {
     lead = min(lead, timing.lead)
-    work += timing.chore.minutes
+    work += timing.minutes
     least = max(least, lead + work.ceil_div(count) + timing.trail)
   }
 
@@ -32,7 +44,10 @@ fn least_when_shared(sharing: [Timing], count: Int) -> Int {
 }
 
 fn timings(recipe: Recipe) -> List<Timing> {
-  var by_id = Map.of(recipe.chores, chore => (chore.id, Timing { chore, lead: 0, trail: 0 }))
+  var by_id = Map.of(
+    recipe.chores,
+    chore => (chore.id, Timing { chore, lead: 0, minutes: chore.minutes, trail: 0 }),
+  )
   ordered = earlier_chores_first(recipe.chores)
   for chore in ordered {
     by_id[chore.id].lead =

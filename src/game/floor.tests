@@ -20,6 +20,17 @@ test "a queue for the mill counts what comes before and after it" {
   expect floor_of(milling + [chore(1, 10), chore(4, 5, after: [2, 3])], 4) == 65
 }
 
+test "people share only hands-on minutes, while equipment and later chores wait for all of them" {
+  simmer = chore(1, 60, [mill], hands_on: 10)
+  expect floor_of([simmer, chore(2, 30), chore(3, 40)], 1) == 80
+  expect floor_of([simmer, chore(2, 40, [mill], hands_on: 5)], 1) == 100
+  expect floor_of([simmer, chore(2, 20, after: [1])], 2) == 80
+}
+
+test "the pot that's started last still has to cook" {
+  expect floor_of([chore(1, 60, hands_on: 10), chore(2, 60, hands_on: 10)], 1) == 70
+}
+
 test "no lists ever beat it" (seed: u32) {
   drawn = random_plan(seed)
   finish = scoring.finish(drawn, schedule.play(drawn)) else return
@@ -56,12 +67,17 @@ test "the best lists for a small day don't beat it" (seed: u32) {
   least = minutes(plan_with(drawn.equipment, [drawn.chores]).recipe(), head_count)
   expect least <= best
 
-  // A floor of 0 would pass that. It's exact for someone alone, and when nothing has to be shared.
+  // A floor of 0 would pass that. It's exact when nothing has to be shared, and for someone alone
+  // unless they may have to wait for a chore that cooks.
   shares_nothing = head_count >= chore_count and drawn.equipment.all(kind => {
     drawn.chores.count(it => it.needs.has(kind.id)) <= kind.count
   })
 
-  if head_count == 1 or shares_nothing { expect least == best }
+  may_wait = drawn.chores.any(it => {
+    it.cooks() and (not it.needs.is_empty() or drawn.chores.any(later => later.after.has(it.id)))
+  })
+
+  if (head_count == 1 and not may_wait) or shares_nothing { expect least == best }
 }
 
 test "with a person for each chore and no equipment, it's the finishing time" (seed: u32) {

@@ -1,14 +1,20 @@
 // Plans for the game's tests.
 import random
 import /share/plan { Plan, Worker }
-import /share/recipe { Chore, Equipment, Recipe }
+import /share/recipe { Chore, Equipment, HandsOn, Recipe }
 import ./flaws
 
 pub const mill = 101
 pub const burner = 102
 
-pub fn chore(id: Int, minutes: Int, needs: List<Int> = [], after: List<Int> = []) -> Chore {
-  Chore { id, name: "Chore {id}", minutes, needs, after }
+pub fn chore(
+  id: Int,
+  minutes: Int,
+  needs: List<Int> = [],
+  after: List<Int> = [],
+  hands_on: HandsOn? = none,
+) -> Chore {
+  Chore { id, name: "Chore {id}", minutes, needs, after, hands_on }
 }
 
 // The family has one mill and two burners.
@@ -57,10 +63,14 @@ pub fn random_recipe(edit rng: random.Rng, chore_count: Int) -> Recipe {
   longest = limit(edit rng, 5, 480)
   need_odds = 2 + rng.below(1 + kind_count / 2)
   after_odds = 2 + rng.below(1 + chore_count)
+  cooking_share = rng.below(3)  // in halves, so on a third of the days nothing cooks
   for at, id in ids[..chore_count] {
     needs = some_of(edit rng, equipment.map(it => it.id), need_odds)
     after = some_of(edit rng, ids[..at].sorted(), after_odds)
-    chores.push(chore(id, 1 + rng.below(longest), needs: needs, after: after))
+    minutes = 1 + rng.below(longest)
+    cooks = minutes > 1 and rng.below(2) < cooking_share
+    hands_on = if cooks { HandsOn.of(1 + rng.below(minutes - 1)) } else { none }
+    chores.push(chore(id, minutes, needs: needs, after: after, hands_on: hands_on))
   }
 
   Recipe { equipment, chores }
@@ -104,6 +114,8 @@ test "the generated days are ones that the app accepts, and they reach its limit
 
   chores = recipes.flat_map(it => copy it.chores)
   expect chores.any(it => it.minutes == 480) and chores.any(it => it.after.any(id => id > it.id))
+  expect chores.any(it => it.hands_on == 1) and chores.any(it => it.hands_on == it.minutes - 1)
+  expect recipes.count(it => it.chores.size > 5 and not it.chores.any(next => next.cooks())) > 100
 }
 
 // Otherwise the proofs about waits and circles could be true of no real day.

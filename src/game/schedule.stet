@@ -4,7 +4,7 @@ import /share/recipe { Chore }
 
 part proofs/schedule
 
-// Returns the jobs in the order that they start. It stops when nobody is working and nobody can
+// Returns the jobs in the order that they start. It stops when nothing is under way and nobody can
 // start, so if people are waiting on each other in a circle, some chores have no job.
 pub fn play(plan: Plan) -> List<Job> {
   claim has_no_clash(result)
@@ -17,26 +17,30 @@ pub fn play(plan: Plan) -> List<Job> {
 
   var jobs = List<Job>(), now = 0
   loop {
-    decreases (chore_count(plan) - jobs.size, jobs.count(it => it.end > now))
+    decreases (
+      chore_count(plan) - jobs.size,
+      jobs.count(it => it.end > now) + jobs.count(it => it.hands_free() > now),
+    )
 
     start_all_who_can(plan, edit jobs, now)
     proof counting_tells_if_all_is_done(jobs, plan)
     proof stuck_if_nobody_is_working(plan, jobs, now)
-    next = next_end(jobs, now) else return jobs
+    next = next_change(jobs, now) else return jobs
     proof nothing_changes_until(plan, jobs, now, next)
     now = next
   }
 }
 
-fn next_end(jobs: [Job], now: Int) -> Int? {
-  claim (result is none) == every job in jobs { job.end <= now }
+// The next minute at which a chore is done, or someone's hands come free.
+fn next_change(jobs: [Job], now: Int) -> Int? {
+  claim (result is none) == every job in jobs { job.end <= now and job.hands_free() <= now }
   claim if result is some(next) {
     next > now
-      and (any job in jobs { job.end == next })
-      and every job in jobs { job.end <= now or job.end >= next }
+      and (any job in jobs { job.end == next or job.hands_free() == next })
+      and is_quiet_between(jobs, now, next)
   }
 
-  jobs.map(it => it.end).filter(end => end > now).min()
+  (jobs.map(it => it.end) + jobs.map(it => it.hands_free())).filter(minute => minute > now).min()
 }
 
 fn start_all_who_can(plan: Plan, edit jobs: List<Job>, now: Int) {
@@ -71,8 +75,9 @@ fn queue(plan: Plan, jobs: [Job]) -> List<Int> {
     }
 
     chore = next_chore(plan, jobs, worker) else continue
-    awaited = jobs.filter(it => it.worker == worker or chore.after.has(it.chore.id))
-    turns.push((awaited.map(it => it.end).max() else 0, chore.id, worker))
+    hands_free = jobs.last_where(it => it.worker == worker)?.hands_free() else 0
+    earlier_done = jobs.filter(it => chore.after.has(it.chore.id)).map(it => it.end).max() else 0
+    turns.push((max(hands_free, earlier_done), chore.id, worker))
   }
 
   turns.sorted().map(((_, _, worker)) => worker)
@@ -95,7 +100,7 @@ fn start_if_able(plan: Plan, edit jobs: List<Job>, worker: Int, now: Int) {
     }
   }
 
-  if jobs.any(it => it.worker == worker and it.end > now) { return }
+  if jobs.any(it => it.worker == worker and it.hands_free() > now) { return }
   chore = next_chore(plan, jobs, worker) else return
   if not chore.after.all(id => jobs.any(it => it.chore.id == id and it.end <= now)) { return }
   pieces = free_pieces(plan, jobs, chore.needs, now) else return
@@ -148,7 +153,7 @@ pub spec fn is_playing(jobs: [Job], plan: Plan) -> Bool {
   follows_the_lists(jobs, plan)
     and starts_promptly(jobs, plan)
     and can_go_no_further(jobs, plan)
-    and every job in jobs { job.start < job.end }
+    and every job in jobs { job.end - job.start == job.chore.minutes }
 }
 
 spec fn is_sound(jobs: [Job], plan: Plan, now: Int) -> Bool {
@@ -157,12 +162,14 @@ spec fn is_sound(jobs: [Job], plan: Plan, now: Int) -> Bool {
     and every job in jobs { job.start <= now and is_done_properly(job, plan, jobs) }
 }
 
-// Two jobs that overlap have different people, and share no piece of equipment.
+// Two jobs that overlap share no piece of equipment. If they're the same person's, their hands-on
+// minutes don't overlap.
 spec fn has_no_clash(jobs: [Job]) -> Bool {
   every i, a in jobs {
     every j, b in jobs {
       if i != j and a.start < b.end and b.start < a.end {
-        a.worker != b.worker and every piece in a.pieces { not b.pieces.has(piece) }
+        (a.worker != b.worker or a.hands_free() <= b.start or b.hands_free() <= a.start)
+          and every piece in a.pieces { not b.pieces.has(piece) }
       }
     }
   }
@@ -231,7 +238,7 @@ pub spec fn can_go_no_further(jobs: [Job], plan: Plan) -> Bool {
 // The worker's hands are free, and their next chore has its earlier chores and its equipment.
 pub spec fn can_start(plan: Plan, jobs: [Job], worker: Int, minute: Int) -> Bool {
   upcoming(plan, jobs, worker) is some(chore)
-    and every job in jobs { job.worker != worker or job.end <= minute }
+    and every job in jobs { job.worker != worker or job.hands_free() <= minute }
     and every id in chore.after { is_done(jobs, id, minute) }
     and every kind in chore.needs { not is_used_up(plan, jobs, kind, minute) }
 }
@@ -260,6 +267,12 @@ pub spec fn chore_count(plan: Plan) -> Int { plan.workers.sum(it => it.chores.si
 
 spec fn nobody_can_start(plan: Plan, jobs: [Job], minute: Int) -> Bool {
   every worker in 0..plan.workers.size { not can_start(plan, jobs, worker, minute) }
+}
+
+spec fn is_quiet_between(jobs: [Job], now: Int, next: Int) -> Bool {
+  every job in jobs {
+    not (now < job.end < next) and not (now < job.hands_free() < next)
+  }
 }
 
 spec fn is_prompt_until(jobs: [Job], plan: Plan, now: Int) -> Bool {

@@ -38,6 +38,34 @@ test "someone who is waiting for a burner doesn't hold the mill meanwhile" {
   ]) == [0, 0, 15, 0]
 }
 
+test "a cooking chore frees its person, but keeps its pot and holds up what comes after it" {
+  expect starts([
+    [chore(1, 60, [mill], hands_on: 10), chore(2, 5), chore(3, 20, after: [1])],
+    [chore(4, 15, [mill])],
+  ]) == [0, 10, 60, 60]
+}
+
+test "one person can have several chores cooking, and waits when their own pots are in the way" {
+  pots = List.filled_by(3, i => chore(i, 60, [burner], hands_on: 10))
+  expect starts([pots]) == [0, 10, 60]
+}
+
+test "someone is in line for the mill once their hands are free, though their last chore cooks on" {
+  expect starts([
+    [chore(1, 30, [mill])],
+    [chore(2, 20), chore(3, 10, [mill])],
+    [chore(4, 60, hands_on: 5), chore(5, 10, [mill])],
+  ]) == [0, 0, 40, 0, 30]
+}
+
+test "they aren't in line until an earlier chore has finished cooking" {
+  expect starts([
+    [chore(1, 30, [mill])],
+    [chore(2, 20), chore(3, 10, [mill])],
+    [chore(4, 25, hands_on: 5), chore(5, 10, [mill], after: [4])],
+  ]) == [0, 0, 30, 0, 40]
+}
+
 // A slow, plain model that ticks through the day, with a line that people join as they get ready.
 // Returns when each chore starts, by its id.
 fn minute_by_minute(plan: Plan) -> Map<Int, Int> {
@@ -52,7 +80,11 @@ fn minute_by_minute(plan: Plan) -> Map<Int, Int> {
     doing.retain(((_, current)) => not done.has(current.id))
     var arrivals = List<(Int, Chore)>()
     for worker in 0..to_do.size {
-      if (doing + line).any(((other, _)) => other == worker) { continue }
+      has_hands_full = doing.any(((other, current)) => {
+        other == worker and now - started[current.id] < (current.hands_on else current.minutes)
+      })
+
+      if has_hands_full or line.any(((other, _)) => other == worker) { continue }
       if to_do[worker].first()?.after.all(id => done.has(id)) == true {
         arrivals.push((worker, to_do[worker].remove(0)))
       }

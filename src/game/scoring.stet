@@ -22,12 +22,12 @@ pub fn finish(plan: Plan, jobs: [Job]) -> Int? {
 }
 
 // The parts of a recipe that can affect the finishing time. Names and unused equipment can't.
-pub type Puzzle { counts: List<(Int, Int)>, chores: List<(Int, Int, List<Int>, List<Int>)> }
+pub type Puzzle { counts: List<(Int, Int)>, chores: List<(Int, Int, Int, List<Int>, List<Int>)> }
 
 pub fn Puzzle.new(recipe: Recipe) -> Puzzle {
   needed = recipe.equipment.filter(kind => recipe.chores.any(it => it.needs.has(kind.id)))
   Puzzle {
     counts: needed.map(it => (it.id, Int(it.count))),
-    chores: recipe.chores.map(it => (it.id, Int(it.minutes), copy it.needs, copy it.after)),
+    chores: recipe.chores.map(it => (it.id, Int(it.minutes), it.work(), copy it.needs, copy it.after)),
   }
 }

@@ -26,7 +26,7 @@ fn waits_before(plan: Plan, jobs: [Job], at: Int) -> List<Wait> {
   }
 
   var waits = List<Wait>()
-  var now = previous_job(jobs, at).map(previous => jobs[previous].end) else 0
+  var now = previous_job(jobs, at).map(previous => jobs[previous].hands_free()) else 0
   while now < jobs[at].start {
     invariant if is_true_day(plan, jobs) {
       free_from(jobs, at) <= now <= jobs[at].start
@@ -151,10 +151,13 @@ pub fn chain(jobs: [Job], waits: [Wait]) -> List<Link> {
   var links = List<Link>()
   var next: Int? = positions_where(jobs, _ => true).max_by(i => jobs[i].end)
   while next is some(at) {
-    invariant if leads_up_to_each_job(waits, jobs) { runs_to_the_end(next, links, jobs) }
+    invariant if leads_up_to_each_job(waits, jobs) {
+      runs_to_the_end(next, links, jobs) and have_no_gap(links, jobs)
+    }
 
     (previous, cause) = what_let_it_start(jobs, waits, at)
-    links.insert(0, Link { job: at, cause })
+    end = if links.first()?.cause == :own_list { jobs[at].hands_free() } else { jobs[at].end }
+    links.insert(0, Link { job: at, cause, end })
     next = previous
   }
 
@@ -193,10 +196,10 @@ spec fn explains(waits: [Wait], plan: Plan, jobs: [Job], count: Int) -> Bool {
 
 spec fn waits_of(waits: [Wait], at: Int) -> [Wait] { waits.filter(it => it.job == at) }
 
-// When this job's worker finished the one before it.
+// When this job's worker had their hands free from the one before it.
 spec fn free_from(jobs: [Job], at: Int) -> Int {
   if 0 <= at < jobs.size and previous_job(jobs, at) is some(previous) {
-    jobs[previous].end
+    jobs[previous].hands_free()
   } else {
     0
   }
@@ -250,7 +253,19 @@ pub proof fn chain_has_no_gap(plan: Plan) {
   }
 }
 
-spec fn is_whole_chain(links: [Link], jobs: [Job]) -> Bool { runs_to_the_end(none, links, jobs) }
+spec fn is_whole_chain(links: [Link], jobs: [Job]) -> Bool {
+  runs_to_the_end(none, links, jobs) and have_no_gap(links, jobs)
+}
+
+// Each link ends as the next one starts, and the last when its chore is done.
+spec fn have_no_gap(links: [Link], jobs: [Job]) -> Bool {
+  every i, link in links {
+    link.end == match links.get(i + 1) {
+      some(next) => jobs.get(next.job)?.start
+      none => jobs.get(link.job)?.end
+    }
+  }
+}
 
 // The links follow on from the job `first`, or else from the start of the day, and no job ends
 // later than they do.
@@ -264,12 +279,12 @@ spec fn runs_to_the_end(first: Int?, links: [Link], jobs: [Job]) -> Bool {
     }
 }
 
-// A job started in the minute that the previous one ended, and for the reason that's given.
+// A job started for the reason that's given, and in the minute that the previous one allowed it.
 spec fn follows(at: Int, cause: Cause, previous: Int?, jobs: [Job]) -> Bool {
   job = jobs.get(at) else return false
   position = previous else return job.start == 0 and cause is :start_of_day
   last = jobs.get(position) else return false
-  job.start == last.end and match cause {
+  job.start == (if cause is :own_list { last.hands_free() } else { last.end }) and match cause {
     :start_of_day => false
     :own_list => last.worker == job.worker and not job.chore.after.has(last.chore.id)
     :earlier_chore => job.chore.after.has(last.chore.id)
@@ -280,9 +295,9 @@ spec fn follows(at: Int, cause: Cause, previous: Int?, jobs: [Job]) -> Bool {
 // All that `chain` needs to know about the waits.
 spec fn leads_up_to_each_job(waits: [Wait], jobs: [Job]) -> Bool {
   every at, job in jobs {
-    match waits_of(waits, at).last() {
+    job.hands_free() <= job.end and match waits_of(waits, at).last() {
       some(wait) => follows(at, cause_of(wait), wait.blocker, jobs)
-      none => job.start == free_from(jobs, at)
+      none => job.start == free_from(jobs, at) and has_earlier_chores_by(job, jobs, job.start)
     }
   }
 }

@@ -1,3 +1,4 @@
+import /share/recipe { Chore }
 import ./plans { burner, chore, mill, plan_of, random_plan }
 import ./schedule
 
@@ -17,10 +18,10 @@ test "a wait is split by its causes, and the chain follows the last of them" {
   ]
 
   expect chain(jobs, find(drawn, jobs)) == [
-    Link { job: 0, cause: :start_of_day },
-    Link { job: 2, cause: :equipment(mill) },
-    Link { job: 3, cause: :own_list },
-    Link { job: 4, cause: :earlier_chore },
+    Link { job: 0, cause: :start_of_day, end: 30 },
+    Link { job: 2, cause: :equipment(mill), end: 50 },
+    Link { job: 3, cause: :own_list, end: 55 },
+    Link { job: 4, cause: :earlier_chore, end: 56 },
   ]
 }
 
@@ -30,11 +31,34 @@ test "a burner isn't blamed while another is free" {
     == [Wait { job: 2, blocker: 1, equipment: mill, start: 0, end: 10 }]
 }
 
+test "a wait for your own pot starts when your hands come free, and its link is the whole chore" {
+  (next, equipment, cause) = each<(Chore, Int?, Cause)>(
+    (chore(2, 20, [mill]), some(mill), Cause.equipment(mill)),
+    (chore(2, 20, after: [1]), none, Cause.earlier_chore),
+  )
+
+  drawn = plan_of([[chore(1, 60, [mill], hands_on: 10), next]])
+  jobs = schedule.play(drawn)
+  expect find(drawn, jobs) == [Wait { job: 1, blocker: 0, equipment, start: 10, end: 60 }]
+  expect chain(jobs, find(drawn, jobs))
+    == [Link { job: 0, cause: :start_of_day, end: 60 }, Link { job: 1, cause, end: 80 }]
+}
+
+test "a link ends when the hands come free if the next only came next, and the last is whole" {
+  drawn = plan_of([[chore(1, 60, hands_on: 10), chore(2, 70, hands_on: 5), chore(3, 5)]])
+  jobs = schedule.play(drawn)
+  expect find(drawn, jobs).is_empty()
+  expect chain(jobs, [])
+    == [Link { job: 0, cause: :start_of_day, end: 10 }, Link { job: 1, cause: :own_list, end: 80 }]
+}
+
+fn hands_off(job: Job) -> Int { job.start + (job.chore.hands_on else job.chore.minutes) }
+
 test "until their list is done, everyone is either working or waiting" (seed: u32) {
   drawn = random_plan(seed)
   jobs = schedule.play(drawn)
   for worker in 0..drawn.workers.size {
-    working = jobs.filter(it => it.worker == worker).map(it => (it.start, it.end))
+    working = jobs.filter(it => it.worker == worker).map(it => (it.start, hands_off(it)))
     waiting =
       find(drawn, jobs).filter(it => jobs[it.job].worker == worker).map(it => (it.start, it.end))
     var now = 0
@@ -48,10 +72,14 @@ test "until their list is done, everyone is either working or waiting" (seed: u3
 test "the chain covers the day with no gap, and each cause is true" (seed: u32) {
   drawn = random_plan(seed)
   jobs = schedule.play(drawn)
-  var previous: Job? = none
+  var previous: Job? = none, now = 0
   for link in chain(jobs, find(drawn, jobs)) {
     job = jobs[link.job]
-    expect job.start == (previous?.end else 0)
+    expect job.start == now
+    if previous is some(last) {
+      expect now == if link.cause is :own_list { hands_off(last) } else { last.end }
+    }
+
     expect match (link.cause, previous) {
       (:start_of_day, none) => true
       (:own_list, some(last)) =>
@@ -62,9 +90,10 @@ test "the chain covers the day with no gap, and each cause is true" (seed: u32) 
     }
 
     previous = job
+    now = link.end
   }
 
-  expect previous?.end == jobs.map(it => it.end).max()
+  expect previous?.end == jobs.map(it => it.end).max() and now == (previous?.end else 0)
 }
 
 // What keeps a job from starting at `minute`, and the minute at which each of those clears. Earlier
@@ -89,7 +118,8 @@ test "every wait blames a job that was in its way, and the one that cleared last
   jobs = schedule.play(drawn)
   for wait in find(drawn, jobs) {
     (job, blocker) = (jobs[wait.job], jobs[wait.blocker])
-    expect blocker.worker != job.worker and blocker.end == wait.end
+    expect blocker.end == wait.end
+    expect blocker.worker != job.worker or hands_off(blocker) <= wait.start
     expect match wait.equipment {
       none => job.chore.after.has(blocker.chore.id)
       some(kind) => holds(blocker, kind) and blocker.start <= wait.start

@@ -6,13 +6,15 @@ part of schedule
 proof fn nothing_changes_until(plan: Plan, jobs: [Job], now: Int, next: Int) {
   require is_sound(jobs, plan, now) and is_prompt_until(jobs, plan, now)
   require nobody_can_start(plan, jobs, now)
-  require next > now and every job in jobs { job.end <= now or job.end >= next }
+  require next > now and is_quiet_between(jobs, now, next)
   claim is_sound(jobs, plan, next) and is_prompt_until(jobs, plan, next)
 }
 
 proof fn stuck_if_nobody_is_working(plan: Plan, jobs: [Job], now: Int) {
   require nobody_can_start(plan, jobs, now)
-  claim if every job in jobs { job.end <= now } { can_go_no_further(jobs, plan) }
+  claim if every job in jobs { job.end <= now and job.hands_free() <= now } {
+    can_go_no_further(jobs, plan)
+  }
 }
 
 // ## Counting equipment
