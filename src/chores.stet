@@ -2,7 +2,7 @@
 import calls { Edit, Seen }
 import server/backend { User }
 import server/private_rows { Private }
-import /share/recipe { Chore, Count, Equipment, Minutes, Name, Recipe }
+import /share/recipe { Chore, Count, Equipment, HandsOn, Minutes, Name, Recipe }
 import ./access
 import ./access { Viewer }
 import ./game/flaws
@@ -15,7 +15,7 @@ export query all(user: User, db: State, day_id: Text) -> Recipe {
 // Saves a change to the recipe, unless that would leave it unplayable. `make_edit` is also given an
 // id that nothing in this day has had before, so that a screen which is behind can't mistake a new
 // chore for a deleted one.
-fn revise(edit db: State, organizer: Viewer, make_edit: fn(edit Recipe, Int)) {
+fn revise<E>(edit db: State, organizer: Viewer, make_edit: fn(edit Recipe, Int) fails E) {
   var day = organizer.day(db)
   var revised = copy day.recipe
   make_edit(edit revised, day.next_id)
@@ -29,14 +29,47 @@ fn revise(edit db: State, organizer: Viewer, make_edit: fn(edit Recipe, Int)) {
 
 // ## Chores
 
-pub data ChoreForm { name: Name, minutes: Minutes, needs: List<Int> = [], after: List<Int> = [] }
+pub data ChoreForm {
+  name: Name,
+  minutes: Minutes,
+  needs: List<Int> = [],
+  after: List<Int> = [],
+  hands_on: HandsOn? = none,
+}
 
 fn ChoreForm.new(chore: Chore) -> ChoreForm {
-  ChoreForm { name: chore.name, minutes: chore.minutes, needs: chore.needs, after: chore.after }
+  ChoreForm {
+    name: chore.name,
+    minutes: chore.minutes,
+    needs: chore.needs,
+    after: chore.after,
+    hands_on: chore.hands_on,
+  }
 }
 
 fn ChoreForm.with_id(self, id: Int) -> Chore {
-  Chore { id, name: @name, minutes: @minutes, needs: once_each(@needs), after: once_each(@after) }
+  claim fails == (@hands_on is some(entered) and entered > @minutes)
+  claim if succeeds {
+    result.minutes == @minutes and result.work() == (@hands_on else @minutes)
+  }
+
+  if @hands_on is some(entered) and entered > @minutes {
+    fail calls.invalid(
+      "A chore that takes {@minutes} min can't have {entered} hands-on minutes.",
+      field: "hands_on",
+    )
+  }
+
+  // All the minutes are saved as a blank, so that they stay all of them if the minutes change.
+  hands_on = if @hands_on == @minutes { none } else { @hands_on }
+  Chore {
+    id,
+    name: @name,
+    minutes: @minutes,
+    needs: once_each(@needs),
+    after: once_each(@after),
+    hands_on,
+  }
 }
 
 fn once_each(ids: [Int]) -> List<Int> {

@@ -7,7 +7,10 @@ pub view ChoreCard(board: Board, chore: Chore, children: view()) {
   <div class="chore">
     <strong>{chore.name}</strong>
     <div class="facts">
-      <span>"{chore.minutes} min"</span>
+      <span>
+        "{chore.minutes} min"
+        if chore.hands_on is some(hands_on) { " ({hands_on} hands-on)" }
+      </span>
       for i, kind in board.recipe.equipment if chore.needs.has(kind.id) {
         <span class="badge hue-{i % 6 + 1}">{kind.name}</span>
       }
@@ -28,7 +31,7 @@ fn with_owner(board: Board, chore: Chore) -> Text {
 pub view ListTotal(chores: [Chore]) {
   if not chores.is_empty() {
     <small class="muted end total">
-      "{chores.size.with_noun("chore", "chores")} · {words.length(chores.sum(it => it.minutes))}"
+      "{chores.size.with_noun("chore", "chores")} · {words.length(chores.sum(it => it.work()))}"
     </small>
   }
 }

@@ -36,6 +36,7 @@ pub view ChoreEditor(day_id: Str, recipe: Recipe, chore: Chore, on.close) {
     minutes: chore.minutes,
     needs: chore.needs,
     after: chore.after,
+    hands_on: chore.hands_on,
   })
 
   live decision = calls.deciding_on(chore)
@@ -98,6 +99,10 @@ view ChoreFields(edit chore: Draft<ChoreForm>, recipe: Recipe, others: [Chore]) 
   <div class="pair">
     <Field label="Chore's name" value={edit @chore.name} placeholder="Mill the Romas" required/>
     <Field label="Minutes it takes" inputmode="numeric" value={edit @chore.minutes} required/>
+  </div>
+  <div class="stack tight">
+    <Field label="Hands-on minutes (optional)" inputmode="numeric" value={edit @chore.hands_on} placeholder="All of them"/>
+    <small class="muted">"After these it cooks by itself, and its person is free."</small>
   </div>
   if not recipe.equipment.is_empty() {
     <fieldset>

@@ -55,7 +55,7 @@ view EquipmentCard(day_id: Str, recipe: Recipe, may_edit: Bool) {
   }
 }
 
-data ChoreRow { id: Int, name: Text, minutes: Int, needs: Text, after: Text }
+data ChoreRow { id: Int, name: Text, minutes: Int, hands_on: Int?, needs: Text, after: Text }
 
 ChoreRow is fields.Fields
 
@@ -64,6 +64,7 @@ fn rows_of(recipe: Recipe) -> List<ChoreRow> {
     id: chore.id,
     name: chore.name,
     minutes: chore.minutes,
+    hands_on: chore.hands_on,
     needs: recipe.equipment_names(chore.needs).join(", "),
     after: recipe.chore_names(chore.after).join(", "),
   })
@@ -80,7 +81,7 @@ view ChoresCard(day_id: Str, recipe: Recipe, may_edit: Bool) {
     data_table.actions_column("Edit"),
   ]
   live table = data_table.table(rows_of(recipe), row => "{row.id}", @columns, is_paged: false)
-  live work = words.length(recipe.chores.sum(chore => chore.minutes))
+  live work = words.length(recipe.chores.sum(chore => chore.work()))
 
   <div class="card stack">
     <div class="row">
@@ -98,6 +99,7 @@ view ChoresCard(day_id: Str, recipe: Recipe, may_edit: Bool) {
       view cell(row, field) {
         match field {
           "name" => <strong>{row.name}</strong>
+          "minutes" if row.hands_on is some(hands_on) => "{row.minutes} ({hands_on} hands-on)"
           "actions" => if may_edit {
             <EditButton label="Edit {row.name}" on.click={@editing = row.id}/>
           }
