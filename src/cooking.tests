@@ -7,6 +7,7 @@ import ./account { joined }
 import ./attempts { try_lists }
 import ./chores { ChoreForm, EquipmentForm, change_chore, chore_of }
 import ./days { start_day }
+import ./family { bring }
 import ./lists { claim_all }
 import ./main { play }
 
@@ -167,5 +168,170 @@ test "attempts count only while the hands-on minutes are as they were" {
     expect counting(nonna, day) == [true, true]
     change_chore(nonna, day, label, chore => { chore.hands_on = 30 })
     expect counting(nonna, day) == [true, true] and try_lists(nonna, day) == 2
+  })
+}
+
+// ## Playing
+
+fn open_attempt(nonna: TestClient, day: Str) -> BrowserTab {
+  nonna.open_tab("/days/{day}/attempts/{try_lists(nonna, day)}")
+}
+
+fn in_threes(tab: BrowserTab, selector: Str) -> List<Text> {
+  tab.texts(css(selector)).chunks(3).map(it => it.join(" | "))
+}
+
+fn chain_of(tab: BrowserTab) -> List<Text> {
+  in_threes(tab, ".chain li strong, .chain li p, .chain li small")
+}
+
+fn sheet_of(tab: BrowserTab) -> List<Text> {
+  in_threes(tab, ".sheet.selected span").map(it => it.replace("\n", " "))
+}
+
+fn replay_at(tab: BrowserTab, minute: Int) -> List<Text> {
+  tab.type("Time of day", "{minute}")
+  tab.texts(css(".snapshot small"))
+}
+
+fn floor_of(nonna: TestClient, day: Str) -> Int {
+  nonna.send(Server.attempts.scoreboard(day)).floor
+}
+
+test "someone labels and sweeps while their pot cooks, or rests until it's done" {
+  play(() => {
+    (day, nonna) = simmer_label_and_sweep()
+    first = open_attempt(nonna, day)
+    expect first.texts(css(".banner h2, .banner dd"))
+      == ["All done at 9:20 AM", "1 h 20 min", "0 min"]
+    expect floor_of(nonna, day) == 80
+    expect sheet_of(first) == [
+      "8:00 AM | Simmer Then it cooks by itself, and is done at 9:00 AM. | 10 min",
+      "8:10 AM | Label | 30 min",
+      "8:40 AM | Sweep | 40 min",
+    ]
+    expect chain_of(first) == [
+      "Nonna: Simmer | Started first thing. | 8:00 AM to 8:10 AM",
+      "Nonna: Label | Came next on Nonna's list. | 8:10 AM to 8:40 AM",
+      "Nonna: Sweep | Came next on Nonna's list. | 8:40 AM to 9:20 AM",
+    ]
+
+    cooking = "“Simmer” is cooking until 9:00 AM"
+    expect [9, 10, 59, 60].map(minute => replay_at(first, minute).join(" | "))
+      == ["Simmer", "Label | {cooking}", "Sweep | {cooking}", "Sweep"]
+    first.set_printing(true)
+    expect first.is_visible("Then it cooks by itself, and is done at 9:00 AM.")
+    first.set_printing(false)
+
+    nonna.send(Server.lists.move(day, simmer, none))
+    second = open_attempt(nonna, day)
+    expect second.texts(css(".banner h2, .banner dd"))
+      == ["All done at 10:10 AM", "2 h 10 min", "0 min"]
+    expect chain_of(second).last()
+      == "Nonna: Simmer | Came next on Nonna's list. | 9:10 AM to 10:10 AM"
+    expect replay_at(second, 80) == ["Rests in the shade", "“Simmer” is cooking until 10:10 AM"]
+  })
+}
+
+test "waits for a chore that cooks name it, and make no circle" {
+  play(() => {
+    (day, nonna) = day_with([
+      simmering(),
+      ChoreForm { name: "Jar", minutes: 20, after: [simmer] },
+      ChoreForm { name: "Fry", minutes: 15, needs: [burner] },
+    ])
+
+    claim_all(nonna, day, [simmer, 3])
+    claim_all(bring(nonna, day, "Sal"), day, [4])
+    tab = open_attempt(nonna, day)
+    expect tab.texts(css(".banner h2, .banner dd"))
+      == ["All done at 9:20 AM", "1 h 20 min", "1 h 50 min", "1 h"]
+    expect tab.count(css(".circle")) == 0
+    expect tab.texts(css(".block.waits, .block.queues"))
+      == ["Waits for Simmer", "Waits for Burner (Simmer)"]
+    expect sheet_of(tab)[1] == "8:10 AM | Waits for “Simmer” to be done | 50 min"
+    tab.click(css("[role=tab]", text: "Sal"))
+    expect sheet_of(tab)[0] == "8:00 AM | Waits for the Burner, until “Simmer” is done | 60 min"
+    expect chain_of(tab) == [
+      "Nonna: Simmer | Started first thing. | 8:00 AM to 9:00 AM",
+      "Nonna: Jar | Has to come after “Simmer”. | 9:00 AM to 9:20 AM",
+    ]
+  })
+}
+
+test "the chain doesn't blame someone who has walked away from their pot" {
+  play(() => {
+    (day, nonna) = day_with([simmering(), ChoreForm { name: "Jar", minutes: 20, after: [simmer] }])
+    claim_all(nonna, day, [simmer])
+    claim_all(bring(nonna, day, "Sal"), day, [3])
+    expect chain_of(open_attempt(nonna, day))[1]
+      == "Sal: Jar | Couldn't start until “Simmer” was done. | 9:00 AM to 9:20 AM"
+  })
+}
+
+fn simmer_and_seal(burners: Int) -> (Text, TestClient) {
+  sealing = ChoreForm { name: "Seal", minutes: 40, hands_on: 5, needs: [burner] }
+  (day, nonna) = day_with([simmering(), sealing], burners: burners)
+  claim_all(nonna, day, [simmer, 3])
+  (day, nonna)
+}
+
+test "someone whose own pot has the burner isn't said to wait for themselves" {
+  play(() => {
+    (day, nonna) = simmer_and_seal(1)
+    tab = open_attempt(nonna, day)
+    expect tab.is_visible("All done at 9:40 AM") and floor_of(nonna, day) == 100
+    expect sheet_of(tab)[1] == "8:10 AM | Waits for the Burner, until “Simmer” is done | 50 min"
+    expect chain_of(tab)[1]
+      == "Nonna: Seal | Stood 50 min waiting for the Burner, until “Simmer” was done. | 9:00 AM to 9:40 AM"
+    for words in ["behind Nonna", "for Nonna", "until Nonna"] {
+      expect not tab.screen().contains(words)
+    }
+  })
+}
+
+test "with two burners, both pots cook while their person rests" {
+  play(() => {
+    (day, nonna) = simmer_and_seal(2)
+    tab = open_attempt(nonna, day)
+    expect tab.is_visible("All done at 9:00 AM")
+    expect sheet_of(tab)[1]
+      == "8:10 AM | Seal Then it cooks by itself, and is done at 8:50 AM. | 5 min"
+    expect chain_of(tab) == ["Nonna: Simmer | Started first thing. | 8:00 AM to 9:00 AM"]
+    expect replay_at(tab, 30) == [
+      "Rests in the shade",
+      "“Simmer” is cooking until 9:00 AM",
+      "“Seal” is cooking until 8:50 AM",
+    ]
+  })
+}
+
+// Cool needs no equipment, and is the last to be done.
+fn three_want_the_burner() -> (Text, TestClient) {
+  (day, nonna) = day_with([
+    ChoreForm { name: "Scald", minutes: 30, needs: [burner] },
+    ChoreForm { name: "Label", minutes: 20 },
+    ChoreForm { name: "Boil", minutes: 10, needs: [burner] },
+    ChoreForm { name: "Cool", minutes: 60, hands_on: 5 },
+    ChoreForm { name: "Fry", minutes: 10, needs: [burner] },
+  ])
+
+  claim_all(bring(nonna, day, "Sal"), day, [2])
+  claim_all(bring(nonna, day, "Rosa"), day, [3, 4])
+  claim_all(nonna, day, [5, 6])
+  (day, nonna)
+}
+
+test "the burner goes to whoever had their hands free first, and the day outlasts everyone's work" {
+  play(() => {
+    (day, nonna) = three_want_the_burner()
+    tab = open_attempt(nonna, day)
+    expect sheet_of(tab)[1..]
+      == ["8:05 AM | Waits for the Burner, behind Sal | 25 min", "8:30 AM | Fry | 10 min"]
+    tab.click(css("[role=tab]", text: "Rosa"))
+    expect sheet_of(tab).last() == "8:40 AM | Boil | 10 min"
+    resting = "Rests in the shade"
+    expect replay_at(tab, 50) == [resting, "“Cool” is cooking until 9:00 AM", resting, resting]
+    expect tab.is_visible("All done at 9:00 AM")
   })
 }

@@ -31,7 +31,7 @@ pub view Chain(report: Report) {
             </p>
           </div>
           <small class="muted">
-            "{story.clock(report, job.start)} to {story.clock(report, job.end)}"
+            "{story.clock(report, job.start)} to {story.clock(report, link.end)}"
           </small>
         </li>
       }
@@ -52,12 +52,14 @@ fn reason(report: Report, position: Int) -> Text {
     :start_of_day => "Started first thing."
     :earlier_chore if previous.worker == report.jobs[link.job].worker =>
       "Has to come after “{previous.chore.name}”."
+    :earlier_chore if previous.chore.cooks() => "Couldn't start until “{previous.chore.name}” was done."
     :earlier_chore => "Couldn't start until {other} had finished “{previous.chore.name}”."
     :own_list => "Came next on {other}'s list."
     :equipment(kind) => {
       minutes =
         story.minutes_of(report.waits.filter(it => it.job == link.job and it.equipment == kind))
-      "Stood {words.length(minutes)} waiting for {story.one_of(report, kind)}, until {other} was done."
+      awaited = if previous.chore.cooks() { "“{previous.chore.name}”" } else { other }
+      "Stood {words.length(minutes)} waiting for {story.one_of(report, kind)}, until {awaited} was done."
     }
   }
 }

@@ -4,3 +4,4 @@
 li { display: flex; align-items: center; gap: .6rem; min-height: 4.75rem; padding: .4rem .75rem; border: 1px dashed var(--input); border-radius: var(--radius); transition: background .2s }
 li div { display: grid; overflow-wrap: anywhere }
 .busy { border-color: transparent; background: var(--tint); color: var(--ink) }
+.cooking { font-style: italic }

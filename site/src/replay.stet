@@ -1,4 +1,4 @@
-// Runs through an attempt minute by minute, and says what everyone is doing.
+// Runs through an attempt minute by minute, and says what everyone is doing and what's cooking.
 import icons { Icon }
 import ../../src/attempts { Report }
 import ./faces { Face }
@@ -67,6 +67,9 @@ view Doing(report: Report, worker: Int, minute: Int) {
     <div>
       <strong>{@person.name}</strong>
       <small>{@current?.sentence else "Rests in the shade"}</small>
+      for stretch in @stretches if stretch.done is some(done) and stretch.end <= minute < done {
+        <small class="cooking">"“{stretch.label}” is cooking until {story.clock(report, done)}"</small>
+      }
     </div>
   </li>
 }

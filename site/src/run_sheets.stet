@@ -45,7 +45,12 @@ view Sheet(report: Report, worker: Int, is_selected: Bool) {
       for stretch in story.day_of(report, worker) {
         <li class.muted={stretch.activity is not :works}>
           <span class="number">{story.clock(report, stretch.start)}</span>
-          <span>{stretch.sentence}</span>
+          <span>
+            {stretch.sentence}
+            if stretch.done is some(done) {
+              <small>"Then it cooks by itself, and is done at {story.clock(report, done)}."</small>
+            }
+          </span>
           if stretch.activity is not :stuck {
             <span class="number">"{stretch.end - stretch.start} min"</span>
           }

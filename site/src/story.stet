@@ -7,7 +7,8 @@ import ./words
 pub type Activity = works | queues | waits | stuck
 
 // `label` is short enough for the timeline, and `sentence` says it in full. `color` is that of the
-// person, and `link` is the stretch's number on the chain.
+// person, and `link` is the stretch's number on the chain. If the chore cooks on afterward,
+// `done` is when that ends.
 pub data Stretch {
   key start: Int,
   end: Int,
@@ -16,6 +17,7 @@ pub data Stretch {
   sentence: Text,
   color: Int,
   link: Int? = none,
+  done: Int? = none,
 }
 
 // How many minutes are drawn. An attempt that got stuck has some extra, to show who was stuck.
@@ -51,29 +53,45 @@ pub fn day_of(report: Report, worker: Int) -> List<Stretch> {
   stretches
 }
 
-pub fn working(report: Report, at: Int) -> Stretch {
+fn working(report: Report, at: Int) -> Stretch {
+  job = report.jobs[at]
+  done = if job.chore.cooks() { some(job.end) } else { none }
+  Stretch { ..part_of(report, at, job.start, job.hands_free()), done }
+}
+
+// Some of a job's minutes. They're on the chain if its link lasts for all of them.
+pub fn part_of(report: Report, at: Int, start: Int, end: Int) -> Stretch {
   job = report.jobs[at]
   Stretch {
-    start: job.start,
-    end: job.end,
+    start,
+    end,
     activity: :works,
     label: job.chore.name,
     sentence: job.chore.name,
     color: report.plan.workers[job.worker].color,
-    link: report.chain.find_where(it => it.job == at).map(position => position + 1),
+    link: report.chain.find_where(it => it.job == at and it.end >= end).map(position => position + 1),
   }
 }
 
 fn waiting(report: Report, wait: Wait) -> Stretch {
   blocker = report.jobs[wait.blocker]
   holder = report.plan.workers[blocker.worker].name
+  awaited = blocker.chore.name
+
+  // The holder of a chore that cooks has walked away, and may be the one who is waiting.
   (activity, label, sentence) = match wait.equipment {
+    some(kind) if blocker.chore.cooks() => (
+      Activity.queues,
+      "{equipment_name(report, kind)} ({awaited})",
+      "Waits for {one_of(report, kind)}, until “{awaited}” is done",
+    )
+    none if blocker.chore.cooks() => (Activity.waits, Text(awaited), "Waits for “{awaited}” to be done")
     some(kind) => (
       Activity.queues,
       equipment_name(report, kind),
       "Waits for {one_of(report, kind)}, behind {holder}",
     )
-    none => (Activity.waits, copy holder, "Waits for {holder} to finish “{blocker.chore.name}”")
+    none => (Activity.waits, copy holder, "Waits for {holder} to finish “{awaited}”")
   }
 
   color = report.plan.workers[report.jobs[wait.job].worker].color

@@ -120,7 +120,7 @@ view PieceLane(report: Report, kind: Equipment, number: Int) {
 fn uses_of(report: Report, piece: Piece) -> List<Stretch> {
   var stretches = List<Stretch>()
   for at, job in report.jobs {
-    if job.pieces.has(piece) { stretches.push(story.working(report, at)) }
+    if job.pieces.has(piece) { stretches.push(story.part_of(report, at, job.start, job.end)) }
   }
 
   stretches
