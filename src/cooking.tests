@@ -335,3 +335,69 @@ test "the burner goes to whoever had their hands free first, and the day outlast
     expect tab.is_visible("All done at 9:00 AM")
   })
 }
+
+// ## The timeline
+
+// What each block in these lanes says, and the percentages of the day that it runs between.
+fn blocks_in(tab: BrowserTab, lanes: Str) -> List<(Text, F64, F64)> {
+  track = tab.bounding_box(css(".axis .track"))
+  labels = tab.texts(css("{lanes} .block span"))
+  boxes = tab.bounding_boxes(css("{lanes} .block"))
+  List.filled_by(boxes.size, i => {
+    left = boxes[i].x - track.x
+    (
+      copy labels[i],
+      (left * 100.0 / track.width).round(),
+      ((left + boxes[i].width) * 100.0 / track.width).round(),
+    )
+  })
+}
+
+fn pots_in(tab: BrowserTab) -> List<Text> {
+  tab.texts(css(".pot .who")).map(it => it.replace("\n", " "))
+}
+
+test "two pots that cook at once each have a row, on a phone too" {
+  play(() => {
+    (day, nonna) = simmer_and_seal(2)
+    tab = open_attempt(nonna, day)
+    for width in [1200, 390] {
+      tab.resize(width, 800)
+      expect blocks_in(tab, ".person") == [("Simmer", 0.0, 17.0), ("Seal", 17.0, 25.0)]
+      expect blocks_in(tab, ".pot")
+        == [("Cooking (Nonna)", 17.0, 100.0), ("Cooking (Nonna)", 25.0, 83.0)]
+      expect blocks_in(tab, ".piece") == [("Simmer", 0.0, 100.0), ("Seal", 17.0, 83.0)]
+      expect pots_in(tab) == ["Simmer done at 9:00 AM", "Seal done at 8:50 AM"]
+      boxes = tab.bounding_boxes(css(".block"))
+      for i, box in boxes {
+        expect box.height > 20.0 and not boxes[..i].any(it => it.y != box.y and it.overlaps(box))
+      }
+
+      expect not tab.overflows_horizontally(css("html"))
+    }
+  })
+}
+
+test "a chore with no equipment is seen to cook on, under its own person" {
+  play(() => {
+    (day, nonna) = three_want_the_burner()
+    tab = open_attempt(nonna, day)
+    expect tab.texts(css(".person strong, .pot small"))
+      == ["Nonna", "done at 9:00 AM", "Sal", "Rosa"]
+    expect tab.attribute(css(".pot .block"), "aria-label")
+      == "Nonna's “Cool” cooks by itself, 8:05 AM to 9:00 AM"
+    expect tab.is_visible("Cooking by itself")
+  })
+}
+
+test "cooking is marked as on the chain only if its link lasts until it's done" {
+  play(() => {
+    (day, nonna) = simmer_label_and_sweep()
+    marked = [".person .on-chain", ".pot .on-chain", ".piece .on-chain"]
+    first = open_attempt(nonna, day)
+    expect marked.map(it => first.count(css(it))) == [3, 0, 0]
+    nonna.send(Server.lists.move(day, simmer, none))
+    second = open_attempt(nonna, day)
+    expect marked.map(it => second.count(css(it))) == [3, 1, 1]
+  })
+}

@@ -47,7 +47,7 @@ view Sheet(report: Report, worker: Int, is_selected: Bool) {
           <span class="number">{story.clock(report, stretch.start)}</span>
           <span>
             {stretch.sentence}
-            if stretch.done is some(done) {
+            if stretch.cooking is some((_, done)) {
               <small>"Then it cooks by itself, and is done at {story.clock(report, done)}."</small>
             }
           </span>

@@ -3,12 +3,12 @@ import ../../share/plan { Wait }
 import ../../src/attempts { Report }
 import ./words
 
-// Someone `queues` for equipment, and `waits` for an earlier chore.
-pub type Activity = works | queues | waits | stuck
+// Someone `queues` for equipment, and `waits` for an earlier chore. A chore `cooks` without them.
+pub type Activity = works | cooks | queues | waits | stuck
 
 // `label` is short enough for the timeline, and `sentence` says it in full. `color` is that of the
-// person, and `link` is the stretch's number on the chain. If the chore cooks on afterward,
-// `done` is when that ends.
+// person, and `link` is the stretch's number on the chain. If its chore cooks by itself, `cooking`
+// has the minutes at which that starts and ends.
 pub data Stretch {
   key start: Int,
   end: Int,
@@ -17,7 +17,7 @@ pub data Stretch {
   sentence: Text,
   color: Int,
   link: Int? = none,
-  done: Int? = none,
+  cooking: (Int, Int)? = none,
 }
 
 // How many minutes are drawn. An attempt that got stuck has some extra, to show who was stuck.
@@ -33,7 +33,7 @@ pub fn day_of(report: Report, worker: Int) -> List<Stretch> {
   for at, job in report.jobs {
     if job.worker != worker { continue }
     for wait in report.waits.filter(it => it.job == at) { stretches.push(waiting(report, wait)) }
-    stretches.push(working(report, at))
+    stretches.push(part_of(report, at, job.start, job.hands_free()))
   }
 
   person = report.plan.workers[worker]
@@ -53,10 +53,15 @@ pub fn day_of(report: Report, worker: Int) -> List<Stretch> {
   stretches
 }
 
-fn working(report: Report, at: Int) -> Stretch {
+pub fn left_to_cook(report: Report, at: Int) -> Stretch {
   job = report.jobs[at]
-  done = if job.chore.cooks() { some(job.end) } else { none }
-  Stretch { ..part_of(report, at, job.start, job.hands_free()), done }
+  owner = report.plan.workers[job.worker].name
+  Stretch {
+    ..part_of(report, at, job.hands_free(), job.end),
+    activity: :cooks,
+    label: "Cooking ({owner})",
+    sentence: "{owner}'s “{job.chore.name}” cooks by itself",
+  }
 }
 
 // Some of a job's minutes. They're on the chain if its link lasts for all of them.
@@ -70,6 +75,7 @@ pub fn part_of(report: Report, at: Int, start: Int, end: Int) -> Stretch {
     sentence: job.chore.name,
     color: report.plan.workers[job.worker].color,
     link: report.chain.find_where(it => it.job == at and it.end >= end).map(position => position + 1),
+    cooking: if job.chore.cooks() { some((job.hands_free(), job.end)) } else { none },
   }
 }
 

@@ -16,15 +16,21 @@
 .who strong, .who span { overflow: hidden; text-overflow: ellipsis; white-space: nowrap }
 .who small, .piece .who { color: var(--muted-foreground); font-size: .78rem; line-height: 1.2 }
 
+/* A chore that cooks hangs from its person's lane, by a line of their color. */
+.pot .who div { width: 100%; margin-left: 1rem; padding: .2rem 0 .2rem .5rem; border-left: 3px solid var(--solid); font-size: .78rem; line-height: 1.2; overflow-wrap: anywhere }
+
 .axis .track { height: 1.5rem; overflow: hidden }
 .axis span { position: absolute; height: 100%; padding-left: .3rem; border-left: 1px solid var(--input); color: var(--muted-foreground); font-size: .75rem; white-space: nowrap }
 
 .block { position: absolute; inset-block: .55rem .25rem; display: flex; align-items: center; justify-content: center; border-radius: 7px; outline: 1px solid var(--card); outline-offset: -1px; transition: opacity .2s }
-.block span { max-height: 3.45em; padding: 0 3px; overflow: hidden; font-size: .72rem; line-height: 1.15; text-align: center; text-overflow: ellipsis }
+.block span { position: relative; max-height: 3.45em; padding: 0 3px; overflow: hidden; font-size: .72rem; line-height: 1.15; text-align: center; text-overflow: ellipsis }
 .block b { position: absolute; top: -.5rem; left: 1px; z-index: 1; min-width: 1.1rem; border-radius: 1rem; background: var(--foreground); color: var(--background); font-size: .65rem; line-height: 1.1rem; text-align: center }
 .piece .block { inset-block: 1px; border-radius: 5px }
 .piece .block span { white-space: nowrap }
-.piece .block b { display: none }
+.piece .block b, .pot .block b { display: none }
+.pot .block { inset-block: .25rem; max-height: 1.8rem }
+.pot .block span { white-space: nowrap }
+.block i { position: absolute; inset-block: 0; right: 0; box-shadow: none }
 .chain-only .block:not(.on-chain) { opacity: .2 }
 
 /* A sliver has no room for its label, which is in its tooltip too. */
@@ -39,6 +45,9 @@
 
 .works { background: var(--tint); color: var(--ink) }
 .on-chain { background: var(--solid); color: white }
+.cooks { background-image: radial-gradient(color-mix(in srgb, var(--solid) 35%, transparent) 1.2px, #0000 1.6px); background-size: 7px 7px; box-shadow: inset 0 0 0 2px var(--solid) }
+.block.cooks:not(.on-chain) { color: var(--ink) }
+.cooks.on-chain, .on-chain .cooks { background-image: radial-gradient(#fff4 1.2px, #0000 1.6px) }
 .queues { --stripe: light-dark(#f3c463, #7a5610); background-color: var(--warning-soft); color: var(--foreground) }
 .waits { --stripe: var(--secondary); color: var(--muted-foreground) }
 .stuck { --stripe: light-dark(#f5bcb4, #66241e); background-color: var(--destructive-soft); color: var(--foreground) }
@@ -52,6 +61,7 @@
   .lanes { --names: 6.2rem }
   .who { font-size: .85rem }
   .who small { font-size: .7rem }
+  .pot .who div { margin-left: 0; padding-left: .3rem }
   .overview .block span { display: none }
   .who :global(.face) { display: none }
 }

@@ -1,4 +1,4 @@
-// Draws an attempt, with a lane for each person and for each piece of equipment.
+// Draws an attempt, with a lane for each person, each chore that cooks and each piece of equipment.
 import markup
 import page
 import ../../share/plan { Piece }
@@ -59,6 +59,9 @@ pub view Timeline(report: Report, replays_at_once: Bool = false) {
       </div>
       for worker in 0..report.plan.workers.size key worker {
         <PersonLane report={report} worker={worker}/>
+        for at, job in report.jobs if job.worker == worker and job.chore.cooks() key at {
+          <CookingLane report={report} at={at}/>
+        }
       }
       <hr/>
       for kind in report.plan.equipment {
@@ -74,6 +77,9 @@ pub view Timeline(report: Report, replays_at_once: Bool = false) {
   if @minute < @span { <Snapshot report={report} minute={@minute}/> }
   <ul class="row legend">
     <li><i class="works color-1"></i>"Working"</li>
+    if report.jobs.any(it => it.chore.cooks()) {
+      <li><i class="cooks color-1"></i>"Cooking by itself"</li>
+    }
     if not report.chain.is_empty() {
       <li><i class="works on-chain color-1"></i>"On the chain"</li>
     }
@@ -99,6 +105,21 @@ view PersonLane(report: Report, worker: Int) {
       </div>
     </div>
     <Track report={report} stretches={story.day_of(report, worker)}/>
+  </div>
+}
+
+// Its name and time are beside the track, since a block may be too short for them or scrolled away.
+view CookingLane(report: Report, at: Int) {
+  live stretch = story.left_to_cook(report, at)
+
+  <div class="lane pot color-{@stretch.color}">
+    <div class="who">
+      <div>
+        {report.jobs[at].chore.name}
+        <small>"done at {story.clock(report, @stretch.end)}"</small>
+      </div>
+    </div>
+    <Track report={report} stretches={[@stretch]}/>
   </div>
 }
 
@@ -141,6 +162,9 @@ view Track(report: Report, stretches: [Stretch]) {
         aria-label={told}
         data-tip={markup.attribute_text(told)}
       >
+        if stretch.cooking is some((left, _)) and stretch.start < left < stretch.end {
+          <i class="cooks" style.left="{percent(left - stretch.start, stretch.end - stretch.start)}%"></i>
+        }
         <span>{stretch.label}</span>
         if stretch.link is some(link) { <b>"{link}"</b> }
       </div>
