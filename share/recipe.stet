@@ -23,8 +23,7 @@ pub data Chore {
   needs: List<Int> = [],
   after: List<Int> = [],
   hands_on: HandsOn? = none,
-}
-  where (hands_on else 0) < minutes
+} where (hands_on else 0) < minutes
 
 pub fn Chore.cooks(self) -> Bool { @hands_on is not none }
 

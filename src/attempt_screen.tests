@@ -2,9 +2,9 @@
 import calls { Edit }
 import test_tabs { BrowserTab, css }
 import server/scenarios { becomes_true, wait }
-import ./account { joined }
 import ./attempts { gather_with_lists, give_ann_the_jars, try_lists }
 import ./chores { ChoreForm, EquipmentForm, change_chore, fill_jars, mill_plums, mill_reds, wash }
+import ./cooking { classic_day_alone, fill_the_waits }
 import ./days { details_of }
 import ./family { bring, gather, id_of }
 import ./lists { claim_all, gather_with_chores }
@@ -116,16 +116,15 @@ test "a quicker attempt is a new best, until the chores change" {
 
 test "an attempt that no lists can go below can't be beaten, until more hands come" {
   play(() => {
-    nonna = joined("nonna")
-    day = nonna.send(Server.days.start(:sample, details_of("Passata"), "Nonna"))
-    claim_all(nonna, day, nonna.send(Server.lists.board(day)).unclaimed)
+    (day, nonna) = classic_day_alone()
+    fill_the_waits(nonna, day)
     tab = nonna.open_tab("/days/{day}/attempts/{try_lists(nonna, day)}")
     expect tab.texts(css(".banner p"))
-      == ["The first time on the board.", "9 h 40 min can't be beaten. Bravi!"]
+      == ["The first time on the board.", "7 h 30 min can't be beaten. Bravi!"]
     expect not tab.has_text(css(".chain"), "try breaking") and tab.count(css(".avoidable")) == 0
 
     _ = bring(nonna, day, "Sal")
-    expect nonna.send(Server.attempts.scoreboard(day)).floor == 4 * 60 + 50
+    expect nonna.send(Server.attempts.scoreboard(day)).floor == 3 * 60 + 45
     expect becomes_true(5s, () => tab.has_text(css(".chain"), "try breaking a marked link"))
     expect tab.texts(css(".banner p")) == ["The first time on the board. Can you beat it?"]
   })

@@ -6,7 +6,7 @@ import server/scenarios { TestClient, wait }
 import ./account { joined }
 import ./attempts { try_lists }
 import ./chores { ChoreForm, EquipmentForm, change_chore, chore_of }
-import ./days { start_day }
+import ./days { details_of, start_day }
 import ./family { bring }
 import ./lists { claim_all }
 import ./main { play }
@@ -98,6 +98,12 @@ test "hands-on minutes that don't fit are refused, and the form says why" {
     expect simmers_figures(nonna, day) == (60, 10)
     too_many = ChoreForm { name: "Seal", minutes: 5, hands_on: 6 }
     expect nonna.send(Server.chores.add(day, too_many)) fails e and e.kind is :invalid
+
+    // The message is at the hands-on minutes, but mending the other field is enough.
+    tab.click("Edit Simmer")
+    save(tab, hands_on_field, "61")
+    save(tab, minutes_field, "90")
+    expect simmers_figures(nonna, day) == (90, 61)
   })
 }
 
@@ -399,5 +405,54 @@ test "cooking is marked as on the chain only if its link lasts until it's done" 
     nonna.send(Server.lists.move(day, simmer, none))
     second = open_attempt(nonna, day)
     expect marked.map(it => second.count(css(it))) == [3, 1, 1]
+  })
+}
+
+// ## The classic day
+
+// Nonna has every chore, in the order that they're listed.
+pub fn classic_day_alone() -> (Text, TestClient) {
+  nonna = joined("nonna")
+  day = nonna.send(Server.days.start(:sample, details_of("Passata"), "Nonna"))
+  claim_all(nonna, day, nonna.send(Server.lists.board(day)).unclaimed)
+  (day, nonna)
+}
+
+// She writes the labels before she jars the Romas, and sets the table before she cooks lunch.
+pub fn fill_the_waits(nonna: TestClient, day: Str) {
+  nonna.send(Server.lists.move(day, 19, 14))
+  nonna.send(Server.lists.move(day, 21, 18))
+}
+
+test "someone alone can do the classic day in its 7 h 30 min of work" {
+  play(() => {
+    (day, nonna) = classic_day_alone()
+    expect nonna.open_tab("/days/{day}/chores")
+      .is_visible("21 chores, with 7 h 30 min of work to share.")
+    expect floor_of(nonna, day) == 450
+    first = nonna.send(Server.attempts.report(day, try_lists(nonna, day)))
+    expect first.score.finish == 480 and not first.is_unbeatable
+    expect first.waits.map(it => "{it.end - it.start} before {first.jobs[it.job].chore.name}")
+      == ["10 before Jar the Romas", "20 before Cook lunch"]
+
+    fill_the_waits(nonna, day)
+    expect open_attempt(nonna, day).is_visible("7 h 30 min can't be beaten. Bravi!")
+  })
+}
+
+test "five of the classic chores cook, and a copy keeps its source's hands-on minutes" {
+  play(() => {
+    (day, nonna) = classic_day_alone()
+    change_chore(nonna, day, 18, chore => { chore.hands_on = 15 })
+    next_year = nonna.send(Server.days.start(:copy_of(day), details_of("Next year"), "Nonna"))
+    cooking = nonna.send(Server.chores.all(next_year)).chores.filter(it => it.cooks())
+    expect cooking.map(it => "{it.name}: {it.work()}") == [
+      "Sterilize the jars: 5",
+      "Simmer the Romas: 10",
+      "Simmer the Marzanos: 10",
+      "Seal the Romas: 10",
+      "Seal the Marzanos: 10",
+      "Cook lunch: 15",
+    ]
   })
 }

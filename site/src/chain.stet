@@ -52,7 +52,8 @@ fn reason(report: Report, position: Int) -> Text {
     :start_of_day => "Started first thing."
     :earlier_chore if previous.worker == report.jobs[link.job].worker =>
       "Has to come after “{previous.chore.name}”."
-    :earlier_chore if previous.chore.cooks() => "Couldn't start until “{previous.chore.name}” was done."
+    :earlier_chore if previous.chore.cooks() =>
+      "Couldn't start until “{previous.chore.name}” was done."
     :earlier_chore => "Couldn't start until {other} had finished “{previous.chore.name}”."
     :own_list => "Came next on {other}'s list."
     :equipment(kind) => {

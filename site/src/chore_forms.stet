@@ -101,7 +101,12 @@ view ChoreFields(edit chore: Draft<ChoreForm>, recipe: Recipe, others: [Chore]) 
     <Field label="Minutes it takes" inputmode="numeric" value={edit @chore.minutes} required/>
   </div>
   <div class="stack tight">
-    <Field label="Hands-on minutes (optional)" inputmode="numeric" value={edit @chore.hands_on} placeholder="All of them"/>
+    <Field
+      label="Hands-on minutes (optional)"
+      inputmode="numeric"
+      value={edit @chore.hands_on}
+      placeholder="All of them"
+    />
     <small class="muted">"After these it cooks by itself, and its person is free."</small>
   </div>
   if not recipe.equipment.is_empty() {

@@ -68,7 +68,9 @@ view Doing(report: Report, worker: Int, minute: Int) {
       <strong>{@person.name}</strong>
       <small>{@current?.sentence else "Rests in the shade"}</small>
       for stretch in @stretches if stretch.cooking is some((left, done)) and left <= minute < done {
-        <small class="cooking">"“{stretch.label}” is cooking until {story.clock(report, done)}"</small>
+        <small class="cooking">
+          "“{stretch.label}” is cooking until {story.clock(report, done)}"
+        </small>
       }
     </div>
   </li>

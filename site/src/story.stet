@@ -74,7 +74,9 @@ pub fn part_of(report: Report, at: Int, start: Int, end: Int) -> Stretch {
     label: job.chore.name,
     sentence: job.chore.name,
     color: report.plan.workers[job.worker].color,
-    link: report.chain.find_where(it => it.job == at and it.end >= end).map(position => position + 1),
+    link: report.chain
+      .find_where(it => it.job == at and it.end >= end)
+      .map(position => position + 1),
     cooking: if job.chore.cooks() { some((job.hands_free(), job.end)) } else { none },
   }
 }
@@ -91,7 +93,8 @@ fn waiting(report: Report, wait: Wait) -> Stretch {
       "{equipment_name(report, kind)} ({awaited})",
       "Waits for {one_of(report, kind)}, until “{awaited}” is done",
     )
-    none if blocker.chore.cooks() => (Activity.waits, Text(awaited), "Waits for “{awaited}” to be done")
+    none if blocker.chore.cooks() =>
+      (Activity.waits, Text(awaited), "Waits for “{awaited}” to be done")
     some(kind) => (
       Activity.queues,
       equipment_name(report, kind),

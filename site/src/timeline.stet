@@ -141,7 +141,9 @@ view PieceLane(report: Report, kind: Equipment, number: Int) {
 fn uses_of(report: Report, piece: Piece) -> List<Stretch> {
   var stretches = List<Stretch>()
   for at, job in report.jobs {
-    if job.pieces.has(piece) { stretches.push(story.part_of(report, at, job.start, job.end)) }
+    if job.pieces.has(piece) {
+      stretches.push(story.part_of(report, at, job.start, job.end))
+    }
   }
 
   stretches
@@ -163,7 +165,10 @@ view Track(report: Report, stretches: [Stretch]) {
         data-tip={markup.attribute_text(told)}
       >
         if stretch.cooking is some((left, _)) and stretch.start < left < stretch.end {
-          <i class="cooks" style.left="{percent(left - stretch.start, stretch.end - stretch.start)}%"></i>
+          <i
+            class="cooks"
+            style.left="{percent(left - stretch.start, stretch.end - stretch.start)}%"
+          ></i>
         }
         <span>{stretch.label}</span>
         if stretch.link is some(link) { <b>"{link}"</b> }

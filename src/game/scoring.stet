@@ -28,6 +28,8 @@ pub fn Puzzle.new(recipe: Recipe) -> Puzzle {
   needed = recipe.equipment.filter(kind => recipe.chores.any(it => it.needs.has(kind.id)))
   Puzzle {
     counts: needed.map(it => (it.id, Int(it.count))),
-    chores: recipe.chores.map(it => (it.id, Int(it.minutes), it.work(), copy it.needs, copy it.after)),
+    chores: recipe.chores.map(
+      it => (it.id, Int(it.minutes), it.work(), copy it.needs, copy it.after)
+    ),
   }
 }
