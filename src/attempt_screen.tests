@@ -1,6 +1,6 @@
 // Reads an attempt back from the page. `gather_with_lists` says how its day goes.
 import calls { Edit }
-import test_tabs { BrowserTab, css }
+import test_tabs { BoundingBox, BrowserTab, css }
 import server/scenarios { becomes_true, wait }
 import ./attempts { gather_with_lists, give_ann_the_jars, try_lists }
 import ./chores { ChoreForm, EquipmentForm, change_chore, fill_jars, mill_plums, mill_reds, wash }
@@ -227,5 +227,53 @@ test "on a phone, the timeline scrolls to follow the replay, and the page doesn'
     tab.type("Time of day", "60")
     expect 100.0 < tab.bounding_box(css(".veil div")).x < 390.0
     expect not tab.overflows_horizontally(css("html"))
+  })
+}
+
+// ## Room on the timeline
+
+test "a name has as much room in its equipment's lane as in its person's, and clears its badge" {
+  play(() => {
+    (day, nonna) = classic_day_alone()
+    tab = nonna.open_tab("/days/{day}/attempts/{try_lists(nonna, day)}")
+    tab.resize(1280, 800)
+    scalding = tab.bounding_boxes(css(".block[aria-label^='Scald the Marzanos'] span"))
+    expect scalding.size == 3 and scalding[0].height > 36.0  // That's three lines.
+    expect scalding.all(it => (it.height - scalding[0].height).abs() < 0.5)
+
+    names = tab.bounding_boxes(css(".person .block span"))
+    badges = tab.bounding_boxes(css(".person .block b"))
+    expect badges.size > 10
+    for badge in badges {
+      expect not names.any(it => it.overlaps(BoundingBox { ..badge, height: badge.height + 1.0 }))
+    }
+  })
+}
+
+test "no tick loses part of its time, whatever is left of the day after it" {
+  set_time_limit(2m)
+  play(() => {
+    (day, ann, _, _) = gather()
+    ann.send(Server.chores.add(day, ChoreForm { name: "Stir", minutes: 1 }))
+    claim_all(ann, day, [1])
+    var late = details_of("Passata")
+    late.starts.hour = each(8, 20)
+    _ = ann.send(Server.days.update(day, Edit.of(details_of("Passata"), late)))
+    tab = ann.open_tab("/")
+    for minutes in [241, 285, 290, 300] {
+      change_chore(ann, day, 1, chore => { chore.minutes = minutes })
+      tab.visit("/days/{day}/attempts/{try_lists(ann, day)}")
+      for (width, zoom, least) in [(1280, "1", 8), (390, "1", 8), (390, "0", 2)] {
+        tab.resize(width, 800)
+        tab.type("Zoom", zoom)
+        axis = tab.bounding_box(css(".axis .track"))
+        ticks = tab.bounding_boxes(css(".axis span"))
+        expect ticks.size >= least
+        for i, tick in ticks {
+          expect tick.x + tick.width <= (ticks.get(i + 1)?.x else (axis.x + axis.width)) + 0.5
+          expect tick.height <= axis.height + 0.5
+        }
+      }
+    }
   })
 }

@@ -6,8 +6,8 @@
 .lanes { --names: 10.5rem; position: relative }
 .lanes hr { margin: .5rem 0 }
 .lane { display: grid; grid-template-columns: var(--names) minmax(0, 1fr) }
-.person { height: 4.2rem }
-.piece { height: 1.6rem }
+.person { height: 4.4rem }
+.piece { height: 3.3rem }
 .track { position: relative }
 
 /* The names stay put while the day scrolls under them. */
@@ -19,14 +19,20 @@
 /* A chore that cooks hangs from its person's lane, by a line of their color. */
 .pot .who div { width: 100%; margin-left: 1rem; padding: .2rem 0 .2rem .5rem; border-left: 3px solid var(--solid); font-size: .78rem; line-height: 1.2; overflow-wrap: anywhere }
 
-.axis .track { height: 1.5rem; overflow: hidden }
-.axis span { position: absolute; height: 100%; padding-left: .3rem; border-left: 1px solid var(--input); color: var(--muted-foreground); font-size: .75rem; white-space: nowrap }
+.axis .track { display: flex; height: 1.5rem; overflow: hidden }
+.tick { flex: none; container-type: inline-size }
+.tick span { display: flex; align-items: center; min-width: min-content; min-height: 100%; padding-left: .3rem; border-left: 1px solid var(--input); color: var(--muted-foreground); font-size: .75rem; line-height: 1 }
+
+/* The day may end too soon after its last tick for that to show a whole time. */
+@container (max-width: 3.75rem) {
+  .tick:last-child span { display: none }
+}
 
 .block { position: absolute; inset-block: .55rem .25rem; display: flex; align-items: center; justify-content: center; border-radius: 7px; outline: 1px solid var(--card); outline-offset: -1px; transition: opacity .2s }
 .block span { position: relative; max-height: 3.45em; padding: 0 3px; overflow: hidden; font-size: .72rem; line-height: 1.15; text-align: center; text-overflow: ellipsis }
-.block b { position: absolute; top: -.5rem; left: 1px; z-index: 1; min-width: 1.1rem; border-radius: 1rem; background: var(--foreground); color: var(--background); font-size: .65rem; line-height: 1.1rem; text-align: center }
-.piece .block { inset-block: 1px; border-radius: 5px }
-.piece .block span { white-space: nowrap }
+.block b { position: absolute; top: -.55rem; left: 1px; z-index: 1; min-width: 1.1rem; border-radius: 1rem; background: var(--foreground); color: var(--background); font-size: .65rem; line-height: 1.1rem; text-align: center }
+.person .block { padding-top: .5rem }
+.piece .block { inset-block: 2px }
 .piece .block b, .pot .block b { display: none }
 .pot .block { inset-block: .25rem; max-height: 1.8rem }
 .pot .block span { white-space: nowrap }

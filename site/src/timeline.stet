@@ -53,7 +53,9 @@ pub view Timeline(report: Report, replays_at_once: Bool = false) {
         <div class="who"></div>
         <div class="track">
           for i in 0..@span.ceil_div(@step) key i {
-            <span style.left="{percent(i * @step, @span)}%">{story.clock(report, i * @step)}</span>
+            <div class="tick" style.width="{percent(min(@step, @span - i * @step), @span)}%">
+              <span>{story.clock(report, i * @step)}</span>
+            </div>
           }
         </div>
       </div>
