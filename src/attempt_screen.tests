@@ -182,6 +182,11 @@ test "a circle is reported by name, without the person who is only stuck behind 
     expect tab.is_visible("0 of 4 chores got done.") and tab.count(css(".chain, .banner dd")) == 0
     expect tab.texts(css(".stuck span"))
       == ["Can't start “Mill plums”", "Can't start “Fill jars”", "Can't start “Mill reds”"]
+
+    // Nothing got done, so the replay has nowhere to go.
+    tab.visit("{tab.address()}?watch=true")
+    wait(20s)
+    expect tab.texts(css(".replay strong")) == ["8:00 AM"] and tab.is_disabled("Replay")
   })
 }
 

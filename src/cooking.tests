@@ -342,6 +342,38 @@ test "the burner goes to whoever had their hands free first, and the day outlast
   })
 }
 
+test "a stuck attempt's pot cooks on, and its replay stops when that's done" {
+  play(() => {
+    (pick, wash, jar, labeling) = (3, 4, 5, 6)
+    (day, nonna) = day_with([
+      simmering(),
+      ChoreForm { name: "Pick", minutes: 10 },
+      ChoreForm { name: "Wash", minutes: 10 },
+      ChoreForm { name: "Jar", minutes: 10, after: [wash] },
+      ChoreForm { name: "Label", minutes: 10, after: [pick] },
+    ])
+
+    claim_all(nonna, day, [simmer, jar, pick])
+    claim_all(bring(nonna, day, "Sal"), day, [labeling, wash])
+    tab = open_attempt(nonna, day)
+    expect tab.texts(css(".banner h2, .banner p, .banner dd, .circle h2")) == [
+      "The day ground to a halt",
+      "1 of 5 chores got done.",
+      "Nonna and Sal are waiting on each other",
+    ]
+    expect tab.attribute(css(".piece .block"), "aria-label") == "Simmer, 8:00 AM to 9:00 AM"
+    expect tab.texts(css(".replay strong")) == ["9:00 AM"]
+    expect replay_at(tab, 10)
+      == ["Can't start “Jar”", "“Simmer” is cooking until 9:00 AM", "Can't start “Label”"]
+
+    tab.click("Replay")
+    wait(20s)
+    expect tab.texts(css(".replay strong")) == ["9:00 AM"] and tab.is_visible("Replay")
+    expect tab.texts(css(".snapshot small")) == ["Can't start “Jar”", "Can't start “Label”"]
+    expect tab.count(css(".veil")) == 0
+  })
+}
+
 // ## The timeline
 
 // What each block in these lanes says, and the percentages of the day that it runs between.

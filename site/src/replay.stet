@@ -9,28 +9,28 @@ const max_steps = 240
 const replay_time = 16s
 
 pub view ReplayControls(report: Report, edit minute: Int) {
-  live span = story.span(report)
+  live end = story.last_minute(report)
   var is_running = @minute == 0
 
   task advance {
     run while @is_running
 
-    step = @span.ceil_div(max_steps)
-    while @minute < @span {
-      await sleep(replay_time * step / @span)
-      @minute = min(@minute + step, @span)
+    step = @end.ceil_div(max_steps)
+    while @minute < @end {
+      await sleep(replay_time * step / @end)
+      @minute = min(@minute + step, @end)
     }
 
     @is_running = false
   }
 
   fn toggle() {
-    if @minute == @span { @minute = 0 }
+    if @minute == @end { @minute = 0 }
     @is_running = not @is_running
   }
 
   <div class="replay" data-never-store="">
-    <button on.click={toggle()}>
+    <button disabled={@end == 0} on.click={toggle()}>
       if @is_running {
         <Icon name={icons.pause}/> "Pause"
       } else {
@@ -41,7 +41,7 @@ pub view ReplayControls(report: Report, edit minute: Int) {
       type="range"
       aria-label="Time of day"
       min="0"
-      max={@span}
+      max={@end}
       value={edit @minute}
       on.input={@is_running = false}
     />

@@ -20,9 +20,12 @@ pub data Stretch {
   cooking: (Int, Int)? = none,
 }
 
+// When the last chore is done, even if the lists got stuck.
+pub fn last_minute(report: Report) -> Int { report.jobs.map(it => it.end).max() else 0 }
+
 // How many minutes are drawn. An attempt that got stuck has some extra, to show who was stuck.
 pub fn span(report: Report) -> Int {
-  last_end = report.jobs.map(it => it.end).max() else 0
+  last_end = last_minute(report)
   report.score.finish else (last_end + max(10, last_end / 4))
 }
 

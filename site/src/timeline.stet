@@ -13,16 +13,17 @@ import ./words
 const pixels_behind_replay = 170.0
 
 pub view Timeline(report: Report, replays_at_once: Bool = false) {
-  var minute = if replays_at_once { 0 } else { story.span(report) }
+  var minute = if replays_at_once { 0 } else { story.last_minute(report) }
   var zoom = 1
   var is_chain_only = false
   live span = story.span(report)
+  live is_replaying = @minute < story.last_minute(report)
 
   // At a zoom of 0, the whole day fits on a phone, which has room for a third as many ticks.
   live step = tick_step(if @zoom == 0 { @span * 3 } else { @span / @zoom })
 
   task keep_replay_in_view {
-    run while @minute < @span
+    run while @is_replaying
     restart on @minute
 
     track = page.rect("#timeline .track") else return
@@ -71,11 +72,13 @@ pub view Timeline(report: Report, replays_at_once: Bool = false) {
           <PieceLane report={report} kind={kind} number={number}/>
         }
       }
-      if @minute < @span {
+      if @is_replaying {
         <div class="veil"><div style.left="{percent(@minute, @span)}%"></div></div>
       }
     </div>
   </div>
+
+  // This stays once a stuck attempt's replay has stopped, to say who is stuck.
   if @minute < @span { <Snapshot report={report} minute={@minute}/> }
   <ul class="row legend">
     <li><i class="works color-1"></i>"Working"</li>
