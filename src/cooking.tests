@@ -405,7 +405,7 @@ test "two pots that cook at once each have a row, on a phone too" {
       expect blocks_in(tab, ".pot")
         == [("Cooking (Nonna)", 17.0, 100.0), ("Cooking (Nonna)", 25.0, 83.0)]
       expect blocks_in(tab, ".piece") == [("Simmer", 0.0, 100.0), ("Seal", 17.0, 83.0)]
-      expect pots_in(tab) == ["Simmer done at 9:00 AM", "Seal done at 8:50 AM"]
+      expect pots_in(tab) == ["Simmer done 9:00 AM", "Seal done 8:50 AM"]
       boxes = tab.bounding_boxes(css(".block"))
       for i, box in boxes {
         expect box.height > 20.0 and not boxes[..i].any(it => it.y != box.y and it.overlaps(box))
@@ -420,8 +420,7 @@ test "a chore with no equipment is seen to cook on, under its own person" {
   play(() => {
     (day, nonna) = three_want_the_burner()
     tab = open_attempt(nonna, day)
-    expect tab.texts(css(".person strong, .pot small"))
-      == ["Nonna", "done at 9:00 AM", "Sal", "Rosa"]
+    expect tab.texts(css(".person strong, .pot small")) == ["Nonna", "done 9:00 AM", "Sal", "Rosa"]
     expect tab.attribute(css(".pot .block"), "aria-label")
       == "Nonna's “Cool” cooks by itself, 8:05 AM to 9:00 AM"
     expect tab.is_visible("Cooking by itself")

@@ -24,6 +24,7 @@ test "no name is wide enough to push anything off a screen" with scenarios, test
       ann.send(Server.chores.add(day, ChoreForm {
         name: widest(40, last),
         minutes: 480,
+        hands_on: if last is "A" | "D" { some(240) } else { none },
         needs: [1],
         after,
       }))
@@ -45,6 +46,7 @@ test "no name is wide enough to push anything off a screen" with scenarios, test
       tab.resize(width, 800)
       for path in sections.map(it => "/days/{day}{it}") + ["/", "/join/{link_of(ann, day)}"] {
         tab.visit(path)
+        if path.ends_with("/attempts/2") { tab.type("Time of day", "300") }  // while a pot cooks
         if tab.overflows_horizontally(css("html")) { too_wide.push("{path} at {width}") }
       }
 

@@ -34,8 +34,8 @@
 .person .block { padding-top: .5rem }
 .piece .block { inset-block: 2px }
 .piece .block b, .pot .block b { display: none }
-.pot .block { inset-block: .25rem; max-height: 1.8rem }
-.pot .block span { white-space: nowrap }
+.pot .block { inset-block: .15rem; max-height: 2rem }
+.pot .block span { max-height: 2.3em }
 .block i { position: absolute; inset-block: 0; right: 0; box-shadow: none }
 .chain-only .block:not(.on-chain) { opacity: .2 }
 

@@ -121,7 +121,7 @@ view CookingLane(report: Report, at: Int) {
     <div class="who">
       <div>
         {report.jobs[at].chore.name}
-        <small>"done at {story.clock(report, @stretch.end)}"</small>
+        <small>"done {story.clock(report, @stretch.end)}"</small>
       </div>
     </div>
     <Track report={report} stretches={[@stretch]}/>
