@@ -161,7 +161,7 @@ test "an attempt's page calls it unbeatable just while it counts and equals the 
       is_unbeatable = score.counts and score.finish == board.floor
       expect shown.contains("can't be beaten") == is_unbeatable
       expect shown.contains("try breaking a marked link") != is_unbeatable
-      expect shown.contains("Can you beat it?") == (score.number == 1)
+      expect shown.contains("Can you beat it?") == (score.number == 1 and score.counts)
     }
   })
 }

@@ -223,6 +223,9 @@ test "the lists show the time to beat, the floor and the last timeline" with sce
     try_lists(ann, day)
     tab = ann.open_tab("/days/{day}")
     expect tab.texts(css(".banner h2, .banner dd")) == ["The time to beat is 1 h 15 min", "1 h"]
+    expect tab.is_visible(
+      "These lists were attempt 1. Reorder yours or trade a chore, and play again."
+    )
     tab.click("Look back at attempt 1")
     expect tab.texts(css(".person small")) == ["waited 10 min", "waited 40 min"]
   })

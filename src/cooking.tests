@@ -170,6 +170,8 @@ test "attempts count only while the hands-on minutes are as they were" {
     try_lists(nonna, day)
     change_chore(nonna, day, simmer, chore => { chore.hands_on = 15 })
     expect counting(nonna, day) == [false, false]
+    expect nonna.open_tab("/days/{day}/attempts/1").texts(css(".banner p"))
+      == ["The first time on the board."]
     change_chore(nonna, day, simmer, chore => { chore.hands_on = 10 })
     expect counting(nonna, day) == [true, true]
     change_chore(nonna, day, label, chore => { chore.hands_on = 30 })
@@ -236,6 +238,18 @@ test "someone labels and sweeps while their pot cooks, or rests until it's done"
     expect chain_of(second).last()
       == "Nonna: Simmer | Came next on Nonna's list. | 9:10 AM to 10:10 AM"
     expect replay_at(second, 80) == ["Rests in the shade", "“Simmer” is cooking until 10:10 AM"]
+  })
+}
+
+test "the lists don't suggest playing again once the best can't be beaten, whichever are played" {
+  play(() => {
+    (day, nonna) = simmer_label_and_sweep()
+    for number in [1, 2] {
+      try_lists(nonna, day)
+      expect nonna.open_tab("/days/{day}").texts(css(".banner h2, .banner p"))
+        == ["1 h 20 min can't be beaten. Bravi!", "These lists were attempt {number}."]
+      nonna.send(Server.lists.move(day, simmer, none))
+    }
   })
 }
 

@@ -28,7 +28,9 @@ view AttemptScreen(
         <h2>"All done at {story.clock(@report, finish)}"</h2>
         <p>
           {verdict(finish, @report.to_beat)}
-          if @report.to_beat is none and not @report.is_unbeatable { " Can you beat it?" }
+          if @report.to_beat is none and @report.score.counts and not @report.is_unbeatable {
+            " Can you beat it?"
+          }
         </p>
         if @report.is_unbeatable { <p>{words.unbeatable(finish)}</p> }
       } else {
