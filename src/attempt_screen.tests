@@ -190,6 +190,18 @@ test "a circle is reported by name, without the person who is only stuck behind 
   })
 }
 
+test "a list that's stuck on its own order doesn't have its owner waiting for themselves" {
+  play(() => {
+    (day, ann, _, _) = gather_with_chores()
+    claim_all(ann, day, [mill_reds, wash, mill_plums, fill_jars])
+    tab = ann.open_tab("/days/{day}/attempts/{try_lists(ann, day)}")
+    expect tab.texts(css(".circle h2, .circle li, .circle p:not(.muted)")) == [
+      "Ann is waiting on their own list",
+      "Ann can't start “Mill reds” before “Wash”, which is further down.",
+    ]
+  })
+}
+
 test "a replay says what everyone is doing at each minute, and stops at the end" {
   play(() => {
     (day, ann, _, _) = gather_with_lists()

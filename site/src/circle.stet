@@ -16,19 +16,23 @@ pub view CircleCard(plan: Plan, circle: Circle) {
         "{@names} are waiting on each other"
       }
     </h2>
-    <div class="row" aria-hidden="true">
-      for i, person in @people + @people[..1] key i {
-        if i > 0 { <Icon name={icons.arrow_right}/> }
-        <NameTag name={person.name} color={person.color}/>
-      }
-    </div>
-    <ul>
-      for holdup in circle.holdups key holdup.worker {
-        <li>
-          "{plan.workers[holdup.worker].name} can't start “{holdup.chore}” until {plan.workers[holdup.owner].name} does “{holdup.awaited}”."
-        </li>
-      }
-    </ul>
+    if circle.holdups is [only] {
+      <p>"{@names} can't start “{only.chore}” before “{only.awaited}”, which is further down."</p>
+    } else {
+      <div class="row" aria-hidden="true">
+        for i, person in @people + @people[..1] key i {
+          if i > 0 { <Icon name={icons.arrow_right}/> }
+          <NameTag name={person.name} color={person.color}/>
+        }
+      </div>
+      <ul>
+        for holdup in circle.holdups key holdup.worker {
+          <li>
+            "{plan.workers[holdup.worker].name} can't start “{holdup.chore}” until {plan.workers[holdup.owner].name} does “{holdup.awaited}”."
+          </li>
+        }
+      </ul>
+    }
     <p class="muted">
       "To break the circle, move a chore that's being waited for further up its list."
     </p>
