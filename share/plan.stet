@@ -12,7 +12,13 @@ pub data Piece { kind: Int, number: Int }
 // A chore as it was done. It has its pieces until its `end`, but its worker may be free sooner.
 pub data Job { worker: Int, chore: Chore, pieces: List<Piece>, start: Int, end: Int }
 
-pub fn Job.hands_free(self) -> Int { @start + @chore.work() }
+pub fn Job.hands_free(self) -> Int {
+  claim result == @hands_on_until()
+
+  @start + @chore.work()
+}
+
+pub spec fn Job.hands_on_until(self) -> Int { @start + (@chore.hands_on else @chore.minutes) }
 
 // The recipe that these lists share out.
 pub fn Plan.recipe(self) -> Recipe {

@@ -19,7 +19,7 @@ pub fn play(plan: Plan) -> List<Job> {
   loop {
     decreases (
       chore_count(plan) - jobs.size,
-      jobs.count(it => it.end > now) + jobs.count(it => it.hands_free() > now),
+      jobs.count(it => it.end > now) + jobs.count(it => it.hands_on_until() > now),
     )
 
     start_all_who_can(plan, edit jobs, now)
@@ -33,10 +33,10 @@ pub fn play(plan: Plan) -> List<Job> {
 
 // The next minute at which a chore is done, or someone's hands come free.
 fn next_change(jobs: [Job], now: Int) -> Int? {
-  claim (result is none) == every job in jobs { job.end <= now and job.hands_free() <= now }
+  claim (result is none) == every job in jobs { job.end <= now and job.hands_on_until() <= now }
   claim if result is some(next) {
     next > now
-      and (any job in jobs { job.end == next or job.hands_free() == next })
+      and (any job in jobs { job.end == next or job.hands_on_until() == next })
       and is_quiet_between(jobs, now, next)
   }
 
@@ -168,7 +168,7 @@ spec fn has_no_clash(jobs: [Job]) -> Bool {
   every i, a in jobs {
     every j, b in jobs {
       if i != j and a.start < b.end and b.start < a.end {
-        (a.worker != b.worker or a.hands_free() <= b.start or b.hands_free() <= a.start)
+        (a.worker != b.worker or a.hands_on_until() <= b.start or b.hands_on_until() <= a.start)
           and every piece in a.pieces { not b.pieces.has(piece) }
       }
     }
@@ -238,7 +238,7 @@ pub spec fn can_go_no_further(jobs: [Job], plan: Plan) -> Bool {
 // The worker's hands are free, and their next chore has its earlier chores and its equipment.
 pub spec fn can_start(plan: Plan, jobs: [Job], worker: Int, minute: Int) -> Bool {
   upcoming(plan, jobs, worker) is some(chore)
-    and every job in jobs { job.worker != worker or job.hands_free() <= minute }
+    and every job in jobs { job.worker != worker or job.hands_on_until() <= minute }
     and every id in chore.after { is_done(jobs, id, minute) }
     and every kind in chore.needs { not is_used_up(plan, jobs, kind, minute) }
 }
@@ -271,7 +271,7 @@ spec fn nobody_can_start(plan: Plan, jobs: [Job], minute: Int) -> Bool {
 
 spec fn is_quiet_between(jobs: [Job], now: Int, next: Int) -> Bool {
   every job in jobs {
-    not (now < job.end < next) and not (now < job.hands_free() < next)
+    not (now < job.end < next) and not (now < job.hands_on_until() < next)
   }
 }
 

@@ -15,6 +15,12 @@ pub fn find(plan: Plan, jobs: [Job]) -> List<Wait> {
     waits.append(more)
   }
 
+  prove if is_true_day(plan, jobs) {
+    every job in jobs { has_earlier_chores_by(job, jobs, job.start) }
+  } by {
+    if is_true_day(plan, jobs) { earlier_chores_are_done(plan, jobs) }
+  }
+
   waits
 }
 
@@ -199,7 +205,7 @@ spec fn waits_of(waits: [Wait], at: Int) -> [Wait] { waits.filter(it => it.job =
 // When this job's worker had their hands free from the one before it.
 spec fn free_from(jobs: [Job], at: Int) -> Int {
   if 0 <= at < jobs.size and previous_job(jobs, at) is some(previous) {
-    jobs[previous].hands_free()
+    jobs[previous].hands_on_until()
   } else {
     0
   }
@@ -284,7 +290,7 @@ spec fn follows(at: Int, cause: Cause, previous: Int?, jobs: [Job]) -> Bool {
   job = jobs.get(at) else return false
   position = previous else return job.start == 0 and cause is :start_of_day
   last = jobs.get(position) else return false
-  job.start == (if cause is :own_list { last.hands_free() } else { last.end }) and match cause {
+  job.start == (if cause is :own_list { last.hands_on_until() } else { last.end }) and match cause {
     :start_of_day => false
     :own_list => last.worker == job.worker and not job.chore.after.has(last.chore.id)
     :earlier_chore => job.chore.after.has(last.chore.id)
@@ -295,7 +301,7 @@ spec fn follows(at: Int, cause: Cause, previous: Int?, jobs: [Job]) -> Bool {
 // All that `chain` needs to know about the waits.
 spec fn leads_up_to_each_job(waits: [Wait], jobs: [Job]) -> Bool {
   every at, job in jobs {
-    job.hands_free() <= job.end and match waits_of(waits, at).last() {
+    job.hands_on_until() <= job.end and match waits_of(waits, at).last() {
       some(wait) => follows(at, cause_of(wait), wait.blocker, jobs)
       none => job.start == free_from(jobs, at) and has_earlier_chores_by(job, jobs, job.start)
     }

@@ -12,7 +12,7 @@ proof fn nothing_changes_until(plan: Plan, jobs: [Job], now: Int, next: Int) {
 
 proof fn stuck_if_nobody_is_working(plan: Plan, jobs: [Job], now: Int) {
   require nobody_can_start(plan, jobs, now)
-  claim if every job in jobs { job.end <= now and job.hands_free() <= now } {
+  claim if every job in jobs { job.end <= now and job.hands_on_until() <= now } {
     can_go_no_further(jobs, plan)
   }
 }

@@ -9,6 +9,18 @@ proof fn no_chore_is_done_twice(plan: Plan, jobs: [Job], i: Int, j: Int) {
   count_join(jobs[..i], jobs[i..j], it => it.worker == jobs[i].worker)
 }
 
+// Each earlier chore has a job that ended in time, and it has no other job.
+proof fn earlier_chores_are_done(plan: Plan, jobs: [Job]) {
+  require is_true_day(plan, jobs)
+  claim every job in jobs { has_earlier_chores_by(job, jobs, job.start) }
+
+  prove every i, one in jobs {
+    every j, other in jobs { i == j or one.chore.id != other.chore.id }
+  } by {
+    if i != j { no_chore_is_done_twice(plan, jobs, min(i, j), max(i, j)) }
+  }
+}
+
 proof fn something_is_in_the_way(plan: Plan, jobs: [Job], at: Int, now: Int) {
   require is_true_day(plan, jobs) and 0 <= at < jobs.size
   require free_from(jobs, at) <= now < jobs[at].start
