@@ -58,12 +58,12 @@ class Relative(Client):
 
 
 def write_recipe(organizer, day):
-    """Every chore needs all the equipment, so they can only go one at a time."""
+    """Every chore needs all the equipment, so they can only go one at a time, though each cooks."""
     kinds, chores = range(1, 13), range(13, 73)
     for kind in kinds:
         organizer.call("chores/add_equipment", day_id=day, kind=dict(name=f"Pot {kind}", count=1))
     for position, chore in enumerate(chores):
         after = list(chores[: max(0, position - 11)])
-        form = dict(name=f"Chore {chore}", minutes=480, needs=list(kinds), after=after)
+        form = dict(name=f"Chore {chore}", minutes=480, hands_on=240, needs=list(kinds), after=after)
         organizer.call("chores/add", day_id=day, chore=form)
     return chores
