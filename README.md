@@ -1,6 +1,6 @@
 # Everyone to the Courtyard
 
-A cooperative scheduling game about a family's tomato canning day. An organizer lists the chores, or starts from a classic passata day, and sends the family a link. Each relative claims chores and drags their own list into order. The app plays the lists together, draws who worked and who stood waiting for the mill, and shows the chain of waits that set the finishing time. The family then revises to beat its best attempt, and can print everyone's day by the clock.
+A cooperative scheduling game about a family's tomato canning day. An organizer lists the chores, or starts from a classic passata day, and sends the family a link. Each relative claims chores and drags their own list into order. A chore with hands-on minutes cooks by itself once they're up, while its person gets on with the next. The app plays the lists together, draws who worked and who stood waiting for the mill, and shows the chain of waits that set the finishing time. The family then revises to beat its best attempt, and can print everyone's day by the clock.
 
     stet run --watch    # serves it at http://127.0.0.1:8081, and prints the mail that it would send
     stet test           # runs the tests, and with --scripts also tries the built server
@@ -18,17 +18,17 @@ A proof is about calls that return, and trusts Stet's store.
 
 About playing any lists (src/game/schedule.stet):
 
-- No person or piece of equipment does two jobs at once.
-- Everyone works down their own list in order. A chore that's started takes its minutes, has its equipment, and starts only when its earlier chores are done.
-- Nobody stands idle: each chore starts in the first minute that it can.
+- Nobody has their hands on two chores at once, and no piece of equipment does two jobs at once.
+- Everyone works down their own list in order. A chore that's started takes all its minutes and keeps its equipment for all of them, even while it cooks by itself. It starts only when all its earlier chores' minutes are up.
+- Nobody stands idle: each chore starts in the first minute that its person's hands, its earlier chores and its equipment allow.
 - Playing always ends, and only when everyone who has chores left needs one that was never started, or equipment that the day doesn't have.
 
 About circles, waits and the chain (src/game/circles.stet and waits.stet). These take as given that no chore is listed twice, and that all it needs is in the day, which is checked on every save.
 
 - Everyone who is in a circle is named, and every step of a reported circle is true.
 - Lists that get stuck always show a circle, and lists that finish never do.
-- The waits fill all the time that someone stands by before a chore that they get to start. Each blames the earlier chore that ended last, or else equipment that was all in use and the job that freed it first. Which kind is blamed when several are all in use is only tested.
-- The chain runs from the first minute to the last with no gap. Each link starts as the one before it ends, and that one is its earlier chore, needs the equipment that's named, or is the same person's, as its cause says.
+- The waits fill all the time from when someone's hands come free to the next chore that they get to start. Each blames the earlier chore that ended last, or else equipment that was all in use and the job that freed it first. Which kind is blamed when several are all in use is only tested.
+- The chain runs from the first minute to the last with no gap. Each link starts as the one before it ends, and that one is its earlier chore, needs the equipment that's named, or is the same person's, as its cause says. A link ends when the hands come free if the next only came next on that list, and otherwise when its chore is done.
 
 About every mutation (src/state.stet):
 
@@ -40,9 +40,10 @@ About every mutation (src/state.stet):
 - A day keeps its one organizer, and its people have different names and different colors, of which there are 12. That's true of a new server, and every mutation keeps it true. That names which look alike count as the same is only tested.
 - A saved attempt never changes, and goes only when its day does.
 
-About the chores (src/game/flaws.stet) and the score (src/game/scoring.stet and src/attempts.stet):
+About the chores (src/chores.stet and src/game/flaws.stet) and the score (src/game/scoring.stet and src/attempts.stet):
 
 - Chores that pass the check on an organizer's edits number at most 60, with at most 12 kinds of equipment, and need only what exists. As long as their ids differ, none has to come after itself. That sound chores do pass is only tested.
+- A chore's form is refused for its hands-on minutes just when they're more than its minutes. Otherwise the chore that's made of it has the figures that were entered. That saving it keeps them is only tested.
 - An attempt that has any chores has a finishing time just when every list got done, and that's when the last job ends.
 - The best attempt is the earliest of the quickest that count. Which ones count is only tested.
 
@@ -54,8 +55,8 @@ About a day's link (src/access.stet and main.stet):
 
 - **Checked on every save:** an attempt is a relative's true playing of every chore once, with the day's equipment. A new name for a person, a chore or some equipment can be read, and told from the others in its day. Only staff set someone else's account name.
 - **Checked on every save, and on the rows that a new release starts with:** a list holds only chores that exist and belongs to someone in the day. A day's chores pass the check above, and have their own ids. A day has one organizer and at most 12 people, with different names, and leaves no people or attempts behind.
-- **Tested on generated days,** up to the app's limits, with any equipment and with ids in any order: who gets a contested pot, against a model that ticks minute by minute, and the time that no lists can go below. For days of up to six chores and four people, that's compared with the best of all possible lists.
-- **Tested through the server:** that a report passes on its attempt's circles, waits and chain, when playing adds an attempt, and that valid requests are accepted. Generated joins, departures and changes test that the people in a day can match its time to beat, that verdicts don't change, and that a confirmed removal shuts a relative out. Scenes also start on data that an earlier release saved, which is in src/old_data/. Two searches for a request that breaks a rule get every route in src/ that writes to save, between them.
+- **Tested on generated days,** up to the app's limits, with any equipment, any chores cooking and ids in any order: who gets a contested pot, against a model that ticks minute by minute, that a wait blames someone's own chore only while it cooks, and the time that no lists can go below. For days of up to six chores and four people, that's compared with the best of all possible lists.
+- **Tested through the server:** that a report passes on its attempt's circles, waits and chain, when playing adds an attempt, and that valid requests are accepted. Generated joins, departures and changes test that the people in a day can match its time to beat, that verdicts don't change, and that a confirmed removal shuts a relative out. Scenes also start on data that earlier releases saved, which is in src/old_data/ and src/old_classic_day/. Two searches for a request that breaks a rule get every route in src/ that writes to save, between them.
 - **Who can see a day.** Its details, chores and attempts are private rows, and it's proved that only someone in the day gets the `Viewer` that opens them. Who is in it, and who has claimed which chore, aren't private rows. What a link shows, that joining takes one, and that no reply tells an outsider anything are only tested. It's proved that only admins get an account's count of days and attempts from the function that works it out, and tested that the figures are right.
 - **The page.** Nothing about it is proved. Its tests read back the lists, figures and timeline, with several people at once, screens that are behind and lost replies, and draw each of a day's screens on a phone with the widest names.
 
@@ -74,7 +75,7 @@ For a hosting service, run `stet release --verify --target x86_64-linux-gnu` and
 - HOST=0.0.0.0 serves other machines, and PORT is 8080 by default. HOSTS lists the names that people call it by, separated by commas, such as notes.example.com or a router's nas.lan or nas.fritz.box. The server refuses any other, apart from an address or a local name such as localhost.
 - STET_BEHIND_PROXY=https says that a proxy in front of it handles TLS. With no proxy, as on a local network, set it to `none`. Passwords and cookies then travel unencrypted.
 - DATA is the folder that it saves in, which has to be on a disk that lasts. After the first start, set DATA_THERE=1, so that it won't start empty if that disk is missing. Back it up with `out/backup --from FOLDER --to NEW_FOLDER`, and never with cp.
-- Everything that's saved is held in memory, and once that's three quarters full nobody can save. STET_MEMORY sets the limit. Give it at least 1 GB if strangers can join, since the largest day takes nearly 30 MB, and one account may have ten. Below 112 MB, not even an admin can sign in to a full server.
+- Everything that's saved is held in memory, and once that's three quarters full nobody can save. STET_MEMORY sets the limit. Give it at least 1 GB if strangers can join, since the largest day takes about 30 MB, and one account may have ten. Below 112 MB, not even an admin can sign in to a full server.
 - Several accounts can still fill a server of any size. If they do, sign in as an admin and open People from your account's page. Disable the accounts that have the most days and attempts, and press "Delete their days" beside each. That works while the site is full, and saving resumes with no restart. If new accounts keep coming, set `anyone_may_join` to false in share/joining.stet and release again.
 - ADMIN_EMAIL and ADMIN_PASSWORD add an admin. Use an address that's yours, since its mail can reset the password. If no admin can sign in, a new address adds another.
 - SMTP is the mail relay's HOST:PORT, and SMTP_LOGIN is user:password@HOST if it needs a login. MAIL_FROM is the sender's address, and SITE_URL is where a mail's links lead.
