@@ -4,3 +4,4 @@
 .shelf div { display: grid; flex: 1; overflow-wrap: anywhere }
 .shelf small { color: var(--muted-foreground) }
 .count { font: 700 1.5rem var(--font-heading); color: var(--primary-text) }
+.hands-on { display: block }

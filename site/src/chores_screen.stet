@@ -99,7 +99,10 @@ view ChoresCard(day_id: Str, recipe: Recipe, may_edit: Bool) {
       view cell(row, field) {
         match field {
           "name" => <strong>{row.name}</strong>
-          "minutes" if row.hands_on is some(hands_on) => "{row.minutes} ({hands_on} hands-on)"
+          "minutes" if row.hands_on is some(hands_on) => {
+            "{row.minutes}"
+            <small class="muted hands-on">"({hands_on} hands-on)"</small>
+          }
           "actions" => if may_edit {
             <EditButton label="Edit {row.name}" on.click={@editing = row.id}/>
           }
