@@ -4,8 +4,8 @@
 
 Each has the answer that the app gives today.
 
-- **Does cutting a chore's minutes down to its hands-on minutes count as “entering all the minutes”?** It does. The chore is then hands-on throughout, its form shows a blank, and raising its minutes again doesn't bring the cooking back.
-- **Does “nothing says that someone is waiting for themselves” cover a list that's stuck on its own order?** It's still a circle of one, under “Nonna is waiting on their own list”. But it now names the chore that's further down, and no longer says “until Nonna does” it.
+- **Should someone else's chore go straight back on their list?** It doesn't, since the organizer may never add to another's list. It comes back up for grabs, marked with whose it was, and one press of Claim puts it at its old number for them. Anyone else can claim it first. The organizer's own chore does go straight back.
+- **What if edits since the deletion would make a chore come after itself once it's back?** Bringing it back is refused, and names the circle. The offer stays. The other way would be to drop one of the links without asking.
 
 ## Rules that always hold
 
@@ -16,7 +16,7 @@ Who may see and do what:
 - A day keeps its one organizer. It has at most 12 people, and no two of them go by the same name, so that a circle says who is in it.
 - Nobody is in a day unless they started it or joined it themselves, by its current link.
 - Only the people in a day can see it. That goes for the site's staff and admins too. Admins see how many days each account organizes, and how many attempts those hold in all, and nothing else of a day. Other staff don't see even that. Someone who has the link sees the day's title, date, organizer and head count.
-- Only the organizer changes a day's details, chores and equipment, replaces its link, or removes someone else.
+- Only the organizer changes a day's details, chores and equipment, brings a chore back, replaces its link, or removes someone else.
 - Nobody but the organizer is sent a day's link.
 - Only its organizer deletes a day, unless their account is disabled and an admin does it. An admin deletes all the days that the account organizes, after confirming, and can even while the site is full. Days that it has only joined stay as they are.
 - Everyone in a day, the organizer included, can see every list, claim chores and play the lists.
@@ -28,6 +28,7 @@ The lists:
 - A list holds only chores that exist, and belongs to someone who is in the day.
 - A chore never needs equipment or an earlier chore that doesn't exist, and never has to come after itself.
 - A chore's hands-on minutes are a whole number from 1 to its minutes. An edit that would leave more is refused, and says why.
+- Deleting a chore and bringing it back, with no edit between, leaves the day's chores exactly as they were, and the same attempts count.
 
 Playing:
 
@@ -47,7 +48,7 @@ Playing:
 
 ## Other rules
 
-- Leaving a chore's hands-on minutes blank, or entering all its minutes, means hands-on throughout, even if the minutes change later. So is every chore that was saved before there were hands-on minutes.
+- Leaving a chore's hands-on minutes blank, or entering all its minutes, means hands-on throughout, even if the minutes change later. Cutting its minutes down to its hands-on minutes does the same. So is every chore that was saved before there were hands-on minutes.
 - A new classic day has 5 hands-on minutes for sterilizing, and 10 for each simmering and sealing chore. A copy keeps its source's.
 - The Chores and Lists screens show both figures for a chore that cooks. Totals of work count hands-on minutes.
 - A chore takes one of each kind of equipment that it needs, all at the same moment. Nobody holds a pot while they wait for a burner.
@@ -57,8 +58,13 @@ Playing:
 - A day's date is only a label. Everything still works once it has passed.
 - A day has at most 60 chores and 12 kinds of equipment, with up to 12 of each. A chore takes 1 to 480 minutes. No two chores share a name, and no two kinds of equipment do.
 - Two names are the same if they differ only in case, spaces or characters that aren't drawn, so “Mary Ann” and “Maryann” are one name. A name that shows nothing, or would be drawn backwards, is refused. That goes for people, chores and equipment, but names that an earlier release saved stay until someone changes them.
-- Deleting a chore or some equipment also takes it off the chores that needed it, and out of a chore's form that's open.
-- Anyone in a day may start a new day from a copy of its chores and equipment. Its people, lists and attempts aren't copied.
+- Deleting a chore or some equipment also takes it off the chores that needed it, and out of a chore's form that's open. Deleting equipment is final.
+- The Chores screen offers the organizer the last chore that was deleted, until it's back or another is deleted. The offer outlasts a restart, and nobody else gets it.
+- A chore comes back as it was, in its place in the listing, but without any equipment that has been deleted since. The chores that came after it do so again, even in a form that's open, and other edits are kept.
+- Bringing a chore back is refused, and says why, if its name has been taken or the day has 60 chores. The offer stays. A look-alike name that was already beside it, from an earlier release, doesn't count as taking it.
+- A screen that's behind is refused unless the chore on offer is just as it last saw it. So is a second press, once the chore is back.
+- Whoever had a deleted chore gets it back at its old number on their list, or last if that's now too short. The number is kept for them until the chore is on their list again, they leave the day, or it's deleted from someone else's list. A chore that was unclaimed comes back up for grabs.
+- Anyone in a day may start a new day from a copy of its chores and equipment. Its people, lists, attempts and deleted chore aren't copied.
 - Playing opens an earlier attempt, and doesn't add another, if it has the same lists, people, chores and equipment, down to their names and colors. After a rename, or with one more relative, the same lists make a new attempt, since the printed sheets need the new names. A day holds 200 attempts.
 - Where only the head count rules an attempt out, the list of attempts and its own page say how many people it needs. If the chores have changed too, they say that instead.
 - An attempt's verdict compares it with the earlier ones that counted when it was played, so it stays the same whoever comes or goes.
@@ -71,6 +77,8 @@ Playing:
 - “No lists can go below” is a limit for the people who are in the day now. It shares only hands-on minutes among them, but counts all the minutes for equipment and earlier chores, and the cooking that's left once the last hands come free. It can't always be reached.
 - Waiting starts when someone's hands come free. Time after their last hands-on minute is rest, and isn't counted as waiting.
 - A wait for a chore that cooks names that chore. Nothing says that someone is waiting for themselves.
+- A list that's stuck on its own order is a circle of one, under “Nonna is waiting on their own list”, and names the chore that's further down.
 - On the timeline, each chore that cooks has a row under its person's lane, which says when it's done. Equipment lanes show the whole chore. A tick that has no room for its whole time is left out.
+- A label that's too long for its block ends with “…”, and a cooking block's words keep clear of its border.
 - “By the clock” gives a cooking chore's hands-on minutes and the time that it will be done, and the replay says what's cooking.
 - A stuck attempt's replay stops when the last chore is done, and then says who is stuck.
