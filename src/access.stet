@@ -155,6 +155,13 @@ pub fn Viewer.invitation(self, db: State) -> Text? {
   if @seat.is_organizer { @day(db).reveal_invitation() } else { none }
 }
 
+// The chore that this viewer may bring back.
+pub fn Viewer.offer(self, db: State) -> Chore? {
+  claim if succeeds and result is not none { @seat.is_organizer }
+
+  if @seat.is_organizer { @day(db).deleted?.chore } else { none }
+}
+
 // ## Someone who has the link
 
 pub data Invitation { day_id: Text, details: Details, seats: List<(Text, Seat)> }

@@ -6,8 +6,8 @@ import server/two_worlds
 import ./account { joined, mailed_code, signed_in }
 import ./attempts { gather_with_lists, try_lists }
 import ./chores {
-  ChoreForm, EquipmentForm, change_chore, chore_of, fill_jars, mill_plums, mill_reds, the_mill,
-  wash, write_recipe,
+  ChoreForm, EquipmentForm, bring_back_last, change_chore, chore_of, delete_chore, fill_jars,
+  mill_plums, mill_reds, the_mill, wash, write_recipe,
 }
 import ./days { details_of, start_day }
 import ./family { bring, id_of, link_of }
@@ -43,7 +43,7 @@ test "only staff can tell what a member's email address is" with scenarios {
       () => admin.post_call(Server.people.invite("Ann", "amy@example.com", :member)),
     )
 
-    _ = organize(bo, "bo")
+    delete_and_bring_back(bo, organize(bo, "bo"))
   })
 }
 
@@ -60,6 +60,7 @@ test "an outsider can't tell what a day's chores are, or how it went" with scena
     )
 
     own_day = organize(mal, "mal")
+    delete_and_bring_back(mal, own_day)
     _ = bring(mal, own_day, "Di")
     mal.send(Server.family.remove(own_day, id_of(mal, own_day, "Di")))
     _ = mal.post_call(Server.family.leave(day))
@@ -133,6 +134,8 @@ test "no export sends the link to a relative or an admin, even one that's added 
 fn play_one_chore(organizer: TestClient, day: Str, chore: ChoreForm) -> Reply {
   organizer.send(Server.chores.add(day, chore))
   claim_all(organizer, day, [1])
+  organizer.send(Server.chores.add(day, ChoreForm { name: "Don't {chore.name}", minutes: 5 }))
+  delete_chore(organizer, day, 2)
   organizer.post_call(Server.attempts.play_lists(day))
 }
 
@@ -149,6 +152,11 @@ fn organize(organizer: TestClient, name: Str) -> Text {
   day
 }
 
+fn delete_and_bring_back(organizer: TestClient, day: Str) {
+  delete_chore(organizer, day, mill_reds)
+  bring_back_last(organizer, day)
+}
+
 // List what a lower role may use after `except`, so that a route that's added later is refused too.
 const only_for_admins = """
   /_calls/people/* except /_calls/people/list /_calls/people/invite /_calls/people/withdraw
@@ -157,7 +165,7 @@ const only_for_admins = """
 
 const only_for_organizers = """
   /_calls/days/update /_calls/days/delete /_calls/family/remove /_calls/family/replace_link
-  /_calls/chores/* except /_calls/chores/all
+  /_calls/chores/* except /_calls/chores/all /_calls/chores/offer
   """
 
 // This is called for each of two families, on one server.
@@ -179,6 +187,7 @@ fn set_up_users(name: Str) -> Customer {
   _ = organizer.send(Server.attempts.report(day, try_lists(organizer, day)))
   _ = organizer.send(Server.lists.restore(day, 1))
   _ = organizer.send(Server.family.rename(day, Edit.of(name, "Zia {name}")))
+  delete_and_bring_back(organizer, day)
   removing_guest = Server.family.remove(day, id_of(organizer, day, "guest-{name}"))
   Customer {
     people: [copy organizer, copy cousin],
@@ -238,10 +247,10 @@ fn set_up_account_search(name: Str) -> Customer {
 
 // Both searches try every route. Each has to get one of these lists to save, or the run says so.
 const day_writes = """
-  attempts/play_lists chores/add chores/add_equipment chores/delete chores/delete_equipment
-  chores/update chores/update_equipment days/delete days/start days/update family/join family/leave
-  family/remove family/rename family/replace_link lists/claim_chore lists/move lists/put_back
-  lists/restore lists/set_ready
+  attempts/play_lists chores/add chores/add_equipment chores/bring_back chores/delete
+  chores/delete_equipment chores/update chores/update_equipment days/delete days/start days/update
+  family/join family/leave family/remove family/rename family/replace_link lists/claim_chore
+  lists/move lists/put_back lists/restore lists/set_ready
   """
 
 const account_writes = """

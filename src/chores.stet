@@ -5,6 +5,7 @@ import server/private_rows { Private }
 import /share/recipe { Chore, Count, Equipment, HandsOn, Minutes, Name, Recipe }
 import ./access
 import ./access { Viewer }
+import ./game/deletion { DeletedChore }
 import ./game/flaws
 import ./state { Day, State }
 
@@ -104,8 +105,33 @@ export mutation update(
 export mutation delete(user: User, edit db: State, day_id: Text, seen: Seen<Chore>) {
   (organizer, id) = (access.organizer(db, user, day_id), seen.value.id)
   seen.check_unchanged(organizer.chore(db, id))
+  deleted = DeletedChore(organizer.day(db).recipe, seen.value)
   revise(edit db, organizer, (revised, _) => revised.remove_chore(id))
+  set_deleted(edit db, organizer, deleted)
   db.claims.remove((day_id, id))
+}
+
+export query offer(user: User, db: State, day_id: Text) -> Chore? {
+  access.viewer(db, user, day_id).offer(db)
+}
+
+export mutation bring_back(user: User, edit db: State, day_id: Text, seen: Seen<Chore>) {
+  organizer = access.organizer(db, user, day_id)
+  day = organizer.day(db)
+  deleted = day.deleted else fail calls.invalid("There's no chore to bring back any more.")
+  seen.check_unchanged(deleted.chore, "Only the last chore that was deleted can be brought back.")
+  if deleted.rival_in(day.recipe) is some(rival) {
+    fail calls.invalid("That name is taken. Rename the chore that's now called “{rival.name}”.")
+  }
+
+  revise(edit db, organizer, (revised, _) => deleted.put_into(edit revised))
+  set_deleted(edit db, organizer, none)
+}
+
+fn set_deleted(edit db: State, organizer: Viewer, deleted: DeletedChore?) {
+  var day = organizer.day(db)
+  day.deleted = deleted
+  db.days.put(organizer.day_id, Private(organizer.day_id, day))
 }
 
 // ## Equipment

@@ -34,6 +34,15 @@ pub fn change_chore(member: TestClient, day: Str, id: Int, make_edit: fn(edit Ch
   _ = member.send(Server.chores.update(day, id, Edit.of(seen, changed)))
 }
 
+pub fn delete_chore(organizer: TestClient, day: Str, id: Int) {
+  organizer.send(Server.chores.delete(day, Seen.of(chore_of(organizer, day, id))))
+}
+
+pub fn bring_back_last(organizer: TestClient, day: Str) {
+  offered = organizer.send(Server.chores.offer(day)) else panic("a chore has been deleted")
+  organizer.send(Server.chores.bring_back(day, Seen.of(offered)))
+}
+
 test "a relative reads the recipe, but can't change any of it" with scenarios {
   play(() => {
     (day, ann, bo, _) = gather()

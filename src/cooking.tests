@@ -22,7 +22,7 @@ fn simmering() -> ChoreForm {
 }
 
 // Nonna organizes it. The chores' ids count from 2.
-fn day_with(listed: [ChoreForm], burners: Int = 1) -> (Text, TestClient) {
+pub fn day_with(listed: [ChoreForm], burners: Int = 1) -> (Text, TestClient) {
   nonna = joined("nonna")
   day = start_day(nonna, name: "Nonna")
   nonna.send(Server.chores.add_equipment(day, EquipmentForm { name: "Burner", count: burners }))

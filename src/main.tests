@@ -3,7 +3,7 @@ import test_tabs { css }
 import server/scenarios { TestClient, anonymous, checkpoint, wait }
 import ./account { joined, mailed_code, signed_in }  // so that stet eval has `joined`
 import ./attempts { try_lists }
-import ./chores { ChoreForm }
+import ./chores { ChoreForm, bring_back_last, delete_chore }
 import ./days { details_of, start_day, too_many_days }
 import ./lists { claim_all }
 import ./reset
@@ -121,5 +121,17 @@ test "a classic day from before pots cooked by themselves is as it was" with sce
     expect report.score.counts and report.score.finish == 580 and report.is_unbeatable
     expect try_lists(nonna, day) == 1
     expect nonna.send(Server.attempts.scoreboard(day)).scores.size == 1
+  })
+}
+
+test "an earlier release's day offers nothing until a chore is deleted" with scenarios, test_tabs {
+  play_on(old_classic_day, () => {
+    nonna = returning("nonna")
+    day = copy nonna.send(Server.days.mine())[0].id
+    expect nonna.open_tab("/days/{day}/chores").count(css(".offer")) == 0
+    delete_chore(nonna, day, 8)
+    expect nonna.open_tab("/days/{day}/chores").is_visible("Bring back “Sterilize the jars”")
+    bring_back_last(nonna, day)
+    expect nonna.send(Server.attempts.scoreboard(day)).best?.number == 1
   })
 }

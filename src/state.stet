@@ -10,6 +10,7 @@ import server/saved_state
 import server/store
 import /share/plan { Job, Plan, Worker }
 import /share/recipe { Chore, Recipe }
+import ./game/deletion { DeletedChore }
 import ./game/flaws
 import ./game/lookalikes
 import ./game/schedule
@@ -28,12 +29,13 @@ pub type Nickname = Text
 pub data Details { title: Title, date: time.Date?, starts: time.TimeOfDay }
 
 // `invitation` is the secret part of the link that relatives join by, and `next_id` is for the next
-// chore or kind of equipment.
+// chore or kind of equipment. `deleted` is the last chore that was deleted, until it's back.
 pub type Day {
   pub details: Details,
   invitation: Text,
   pub recipe: Recipe = Recipe {},
   pub next_id: Int = 1,
+  pub deleted: DeletedChore? = none,
 }
 
 pub Day is store.Row

@@ -44,7 +44,8 @@ pub view ChoreEditor(day_id: Str, recipe: Recipe, chore: Chore, on.close) {
   action delete() {
     skip if running
 
-    detail = "It comes off its list, and no other chore will wait for it."
+    detail = "It comes off its list, and no other chore will wait for it. "
+      + "You can bring it back until you delete another."
     if await dialog.confirm(
       "Delete “{chore.name}”?",
       detail: detail,

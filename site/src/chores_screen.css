@@ -5,3 +5,4 @@
 .shelf small { color: var(--muted-foreground) }
 .count { font: 700 1.5rem var(--font-heading); color: var(--primary-text) }
 .hands-on { display: block }
+.offer button { justify-self: start; max-width: 100%; height: auto; padding-block: .4rem; white-space: normal; overflow-wrap: anywhere; text-align: start }

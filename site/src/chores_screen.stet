@@ -1,8 +1,9 @@
 // A day's chores and equipment. Only the organizer gets the buttons that change them.
+import calls { Seen }
 import fields
 import icons { Icon }
 import extra/data_table
-import ../../share/recipe { Recipe }
+import ../../share/recipe { Chore, Recipe }
 import ../../src/chores
 import ../../src/days
 import ./chore_forms { ChoreEditor, NewChoreDialog }
@@ -13,9 +14,10 @@ import ./words
 view ChoresScreen(day_id: Text) at "/days/{day_id}/chores" in DayLayout {
   live day = await Server.days.one(day_id)
   live written = await Server.chores.all(day_id)
+  live offer = await Server.chores.offer(day_id)
 
   <EquipmentCard day_id={day_id} recipe={@written} may_edit={@day.is_organizer}/>
-  <ChoresCard day_id={day_id} recipe={@written} may_edit={@day.is_organizer}/>
+  <ChoresCard day_id={day_id} recipe={@written} offer={@offer} may_edit={@day.is_organizer}/>
 }
 
 view EquipmentCard(day_id: Str, recipe: Recipe, may_edit: Bool) {
@@ -70,7 +72,7 @@ fn rows_of(recipe: Recipe) -> List<ChoreRow> {
   })
 }
 
-view ChoresCard(day_id: Str, recipe: Recipe, may_edit: Bool) {
+view ChoresCard(day_id: Str, recipe: Recipe, offer: Chore?, may_edit: Bool) {
   var is_adding = false
   var editing: Int? = none
   live columns = [
@@ -95,6 +97,7 @@ view ChoresCard(day_id: Str, recipe: Recipe, may_edit: Bool) {
         </button>
       }
     </div>
+    if offer is some(chore) { <Offer day_id={day_id} chore={chore} key={chore.id}/> }
     <data_table.Table table={@table} label="All chores" empty="No chores have been listed yet.">
       view cell(row, field) {
         match field {
@@ -117,6 +120,12 @@ view ChoresCard(day_id: Str, recipe: Recipe, may_edit: Bool) {
   if @editing is some(id) and recipe.chore(id) is some(chore) {
     <ChoreEditor day_id={day_id} recipe={recipe} chore={chore} on.close={@editing = none}/>
   }
+}
+
+view Offer(day_id: Str, chore: Chore) {
+  <form class="offer" on.submit={await Server.chores.bring_back(day_id, Seen.of(chore))}>
+    <button><Icon name={icons.undo_2}/><span>"Bring back “{chore.name}”"</span></button>
+  </form>
 }
 
 view EditButton(label: Str, on.click) {
