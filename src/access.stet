@@ -115,6 +115,18 @@ pub fn Viewer.owner_of(self, db: State, chore_id: Int) -> Text? {
   db.claims.get((@day_id, chore_id))?.user_id
 }
 
+// Where a chore that has been deleted was on this viewer's own list.
+pub fn Viewer.old_place(self, db: State, chore_id: Int) -> Size? {
+  place = try db.old_places.get((@day_id, chore_id))
+  if place.user_id == @user_id { place.index } else { none }
+}
+
+// The ids of the chores that have an old place on someone's list.
+pub fn Viewer.places_kept_for(self, db: State, user_id: Str) -> List<Int> {
+  places = db.old_places.all().under(@day_id).to_list()
+  places.filter(((_, place)) => place.user_id == user_id).map(((key, _)) => key.1)
+}
+
 pub fn Viewer.check_may_claim(self, db: State, chore_id: Int) {
   if @owner_of(db, chore_id) is some(owner_id) and owner_id != @user_id {
     owner = db.seats.get((@day_id, owner_id)) else panic("a list's owner is in the day")

@@ -6,10 +6,10 @@ import server/scenarios { TestClient, kill, start, wait }
 import ./account { joined, signed_in }
 import ./attempts { try_lists }
 import ./chores { ChoreForm, EquipmentForm, bring_back_last, change_chore, chore_of, delete_chore }
-import ./cooking { day_with }
+import ./cooking { classic_day_alone, day_with }
 import ./days { details_of }
-import ./family { bring }
-import ./lists { claim_all }
+import ./family { bring, id_of, link_of }
+import ./lists { claim_all, own_list }
 import ./main { play }
 
 with scenarios, test_tabs
@@ -221,5 +221,195 @@ test "nobody else is offered the chore or can bring it back, and a copy has no o
     copied = open_chores(nonna, next_year)
     expect listing(copied) == ["Wash", "Sweep"] and offers(copied) == []
     expect offers(open_chores(nonna, day)) == ["Bring back “Label”"]
+  })
+}
+
+// ## Its place on a list
+
+test "the organizer's own chore is back on her list, and the same attempts count" {
+  play(() => {
+    (day, nonna) = classic_day_alone()
+    try_lists(nonna, day)
+    delete_chore(nonna, day, 11)
+    try_lists(nonna, day)
+    tab = open_chores(nonna, day)
+    tab.click("Bring back “Mill the skins again”")
+    expect [11, 18, 20].map(number => row(tab, number)) == [
+      "Mill the skins again|20|Mill|Mill the Romas",
+      "Cook lunch|45|Big pot, Burner|Pick the basil, Mill the skins again",
+      "Scrub the mill|25|Wash tub, Mill|Mill the Marzanos, Mill the skins again",
+    ]
+    expect offers(tab) == []
+
+    tab.visit("/days/{day}")
+    expect tab.texts(css(".mine .chore strong"))[10] == "Mill the skins again"
+    expect tab.is_visible("The time to beat is 8 h") and try_lists(nonna, day) == 1
+    expect nonna.send(Server.attempts.scoreboard(day)).scores.map(it => (it.finish, it.counts))
+      == [(some(480), true), (some(460), false)]
+  })
+}
+
+fn put_back_own(member: TestClient, day: Str, name: Str, chore_ids: [Int]) {
+  for id in chore_ids {
+    member.send(Server.lists.put_back(day, id, id_of(member, day, name)))
+  }
+}
+
+test "a chore has its old number on the list, or is last if that's now too short" {
+  play(() => {
+    (day, nonna) = wash_label_and_sweep()
+    claim_all(nonna, day, [wash, label, sweep])
+    delete_chore(nonna, day, label)
+    nonna.send(Server.lists.move(day, sweep, wash))
+    bring_back_last(nonna, day)
+    expect own_list(nonna, day) == [sweep, label, wash]
+
+    delete_chore(nonna, day, wash)
+    put_back_own(nonna, day, "Nonna", [sweep, label])
+    bring_back_last(nonna, day)
+    expect own_list(nonna, day) == [wash]
+  })
+}
+
+// Label was second of Sal's three chores, and has been deleted and brought back.
+fn sals_label_is_back() -> (Text, TestClient, TestClient) {
+  (day, nonna) = wash_label_and_sweep()
+  sal = bring(nonna, day, "Sal")
+  claim_all(sal, day, [wash, label, sweep])
+  try_lists(sal, day)
+  delete_chore(nonna, day, label)
+  bring_back_last(nonna, day)
+  (day, nonna, sal)
+}
+
+test "the organizer adds nothing to another's list, and one press has the chore back in its place" {
+  play(() => {
+    (day, nonna, sal) = sals_label_is_back()
+    kill()
+    start([])
+    expect own_list(sal, day) == [wash, sweep]
+    expect nonna.open_tab("/days/{day}").texts(css(".unclaimed .chore small"))
+      == ["This was Sal's before it was deleted."]
+
+    tab = sal.open_tab("/days/{day}")
+    expect tab.is_visible("This was yours. Claim it to have it back in its old place.")
+    tab.click("Claim Label")
+    expect tab.texts(css(".mine .chore strong")) == ["Wash", "Label", "Sweep"]
+    expect try_lists(sal, day) == 1
+  })
+}
+
+test "an old place is used once, whether by claiming or by going back to an attempt" {
+  play(() => {
+    (day, _, sal) = sals_label_is_back()
+    if each(true, false) {
+      claim_all(sal, day, [label])
+    } else {
+      _ = sal.send(Server.lists.restore(day, 1))
+    }
+
+    put_back_own(sal, day, "Sal", [label])
+    claim_all(sal, day, [label])
+    expect own_list(sal, day) == [wash, sweep, label]
+  })
+}
+
+test "an old place is no use to anyone else, and waits for its person" {
+  play(() => {
+    (day, nonna, sal) = sals_label_is_back()
+    nonna.send(Server.chores.add(day, ChoreForm { name: "Nap", minutes: 5 }))
+    nonna.send(Server.chores.add(day, ChoreForm { name: "Eat", minutes: 5 }))
+    claim_all(nonna, day, nonna.send(Server.lists.board(day)).unclaimed.reversed())
+    expect own_list(nonna, day).last() == label
+    expect claim_all(sal, day, [label]) fails e and e.message == "Nonna has already claimed that."
+
+    put_back_own(nonna, day, "Nonna", [label])
+    delete_chore(nonna, day, label)
+    bring_back_last(nonna, day)
+    delete_chore(nonna, day, own_list(nonna, day)[0])
+    claim_all(sal, day, [label])
+    expect own_list(sal, day) == [wash, label, sweep]
+  })
+}
+
+test "someone who leaves loses their old places, and a day that has some can be deleted" {
+  play(() => {
+    (day, nonna, sal) = sals_label_is_back()
+    delete_chore(nonna, day, wash)
+    if each(true, false) {
+      sal.send(Server.family.leave(day))
+    } else {
+      nonna.send(Server.family.remove(day, id_of(nonna, day, "Sal")))
+    }
+
+    bring_back_last(nonna, day)
+    _ = sal.send(Server.family.join(link_of(nonna, day), "Sal"))
+    claim_all(sal, day, [sweep, wash, label])
+    expect own_list(sal, day) == [sweep, wash, label]
+    delete_chore(nonna, day, wash)
+    nonna.send(Server.days.delete(day))
+  })
+}
+
+type Cook = nonna | sal
+type Pick = Int where 2 <= it <= 5
+type Step = grab(Cook, Pick) | put_back(Cook, Pick) | to_end(Cook, Pick) | delete(Pick) | bring_back
+type Steps = List<Step> where it.size <= 30
+
+test "the lists agree with a plain model, whatever is deleted and brought back" (steps: Steps) {
+  set_time_limit(2m)
+  play(() => {
+    (day, nonna) = day_with(["A", "B", "C", "D"].map(name => ChoreForm { name, minutes: 5 }))
+    (cooks, names) = ([copy nonna, bring(nonna, day, "Sal")], ["Nonna", "Sal"])
+    var model: List<List<Int>> = [[2, 3], [5, 4]], listed: List<Int> = [2, 3, 4, 5]
+    var places = Map<Int, (Int, Int)>(), offered: Int? = none
+    for i, cook in cooks { claim_all(cook, day, model[i]) }
+
+    for step in steps + [Step.bring_back] {
+      var taken: (Int, Int)? = none
+      match step {
+        :grab(cook, id) => if listed.has(id) and not model.any(it => it.has(id)) {
+          claim_all(cooks[Int(cook)], day, [id])
+          taken = (Int(cook), id)
+        }
+        :put_back(cook, id) => if model[Int(cook)].has(id) {
+          put_back_own(cooks[Int(cook)], day, names[Int(cook)], [id])
+          model[Int(cook)].retain(it => it != id)
+        }
+        :to_end(cook, id) => if model[Int(cook)].has(id) {
+          cooks[Int(cook)].send(Server.lists.move(day, id, none))
+          model[Int(cook)].retain(it => it != id)
+          model[Int(cook)].push(id)
+        }
+        :delete(id) => if listed.has(id) {
+          delete_chore(nonna, day, id)
+          listed.retain(it => it != id)
+          offered = id
+          for who in 0..2 {
+            if model[who].find(id) is some(at) { places[model[who].remove(at)] = (who, at) }
+          }
+        }
+        :bring_back => if offered.take() is some(id) {
+          bring_back_last(nonna, day)
+          listed = (listed + [id]).sorted()
+          if places.get(id) is some((0, _)) { taken = (0, id) }
+        }
+      }
+
+      if taken is some((who, id)) {
+        var at: Int = model[who].size
+        if places.get(id) is some((owner, number)) and owner == who {
+          at = min(at, number)
+          _ = places.swap_remove(id)
+        }
+
+        model[who].insert(at, id)
+      }
+
+      board = nonna.send(Server.lists.board(day))
+      expect board.lists.map(it => copy it.chores) == model
+      expect board.recipe.chores.map(it => it.id) == listed
+      expect nonna.send(Server.chores.offer(day))?.id == offered
+    }
   })
 }

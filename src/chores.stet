@@ -7,7 +7,8 @@ import ./access
 import ./access { Viewer }
 import ./game/deletion { DeletedChore }
 import ./game/flaws
-import ./state { Day, State }
+import ./lists
+import ./state { Day, OldPlace, State }
 
 export query all(user: User, db: State, day_id: Text) -> Recipe {
   access.viewer(db, user, day_id).day(db).recipe
@@ -105,10 +106,17 @@ export mutation update(
 export mutation delete(user: User, edit db: State, day_id: Text, seen: Seen<Chore>) {
   (organizer, id) = (access.organizer(db, user, day_id), seen.value.id)
   seen.check_unchanged(organizer.chore(db, id))
-  deleted = DeletedChore(organizer.day(db).recipe, seen.value)
+  day = organizer.day(db)
   revise(edit db, organizer, (revised, _) => revised.remove_chore(id))
-  set_deleted(edit db, organizer, deleted)
-  db.claims.remove((day_id, id))
+  set_deleted(edit db, organizer, DeletedChore(day.recipe, seen.value))
+
+  // The chore that was on offer until now is gone for good.
+  if day.deleted is some(gone) { db.old_places.remove((day_id, gone.chore.id)) }
+  if organizer.owner_of(db, id) is some(user_id) {
+    index = organizer.list_of(db, user_id).find(id) else panic("it's on its owner's list")
+    db.old_places.put((day_id, id), OldPlace { user_id, index })
+    db.claims.remove((day_id, id))
+  }
 }
 
 export query offer(user: User, db: State, day_id: Text) -> Chore? {
@@ -126,6 +134,10 @@ export mutation bring_back(user: User, edit db: State, day_id: Text, seen: Seen<
 
   revise(edit db, organizer, (revised, _) => deleted.put_into(edit revised))
   set_deleted(edit db, organizer, none)
+
+  // The organizer may not add to another's list, so anyone else has it back by claiming it.
+  id = deleted.chore.id
+  if organizer.old_place(db, id) is not none { lists.add_to_own_list(edit db, organizer, id) }
 }
 
 fn set_deleted(edit db: State, organizer: Viewer, deleted: DeletedChore?) {

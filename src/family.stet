@@ -118,6 +118,7 @@ fn unseat(edit db: State, viewer: Viewer, user_id: Str) {
   }
 
   for chore_id in viewer.list_of(db, user_id) { db.claims.remove((day_id, chore_id)) }
+  for chore_id in viewer.places_kept_for(db, user_id) { db.old_places.remove((day_id, chore_id)) }
   db.seats.remove((day_id, user_id))
 }
 

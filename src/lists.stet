@@ -6,7 +6,8 @@ import ./access
 import ./access { Viewer }
 import ./state { Claim, Readiness, Seat, State }
 
-// `chores` has ids, in the order that they'll be done.
+// `chores` has ids, in the order that they'll be done. `brought_back` has those that were deleted
+// from this list, and are up for grabs again.
 pub data RelativeList {
   key id: Text,
   name: Text,
@@ -14,6 +15,7 @@ pub data RelativeList {
   is_mine: Bool,
   is_ready: Bool,
   chores: List<Int>,
+  brought_back: List<Int>,
 }
 
 pub data Board {
@@ -26,6 +28,7 @@ pub data Board {
 export query board(user: User, db: State, day_id: Text) -> Board {
   viewer = access.viewer(db, user, day_id)
   day = viewer.day(db)
+  unclaimed = day.recipe.chores.map(it => it.id).filter(id => viewer.owner_of(db, id) is none)
   lists = viewer.seats(db).map(((id, seat)) => RelativeList {
     id,
     name: seat.name,
@@ -33,9 +36,9 @@ export query board(user: User, db: State, day_id: Text) -> Board {
     is_mine: id == user.id,
     is_ready: seat.ready_with == readiness(db, viewer, id),
     chores: viewer.list_of(db, id),
+    brought_back: viewer.places_kept_for(db, id).filter(it => unclaimed.has(it)),
   })
 
-  unclaimed = day.recipe.chores.map(it => it.id).filter(id => viewer.owner_of(db, id) is none)
   Board { recipe: day.recipe, lists, unclaimed, is_organizer: viewer.seat.is_organizer }
 }
 
@@ -53,12 +56,18 @@ export mutation set_ready(user: User, edit db: State, day_id: Text, is_ready: Bo
   db.seats.put((day_id, user.id), Seat { ..viewer.seat, ready_with })
 }
 
-// Adds a chore to the end of the user's list.
 export mutation claim_chore(user: User, edit db: State, day_id: Text, chore_id: Int) {
   viewer = access.viewer(db, user, day_id)
   _ = viewer.chore(db, chore_id)
-  mine = viewer.list_of(db, user.id)
-  if not mine.has(chore_id) { save_own_list(edit db, viewer, mine + [chore_id]) }
+  add_to_own_list(edit db, viewer, chore_id)
+}
+
+// The chore goes last, unless it has an old place there.
+pub fn add_to_own_list(edit db: State, viewer: Viewer, chore_id: Int) {
+  var mine = viewer.list_of(db, viewer.user_id)
+  if mine.has(chore_id) { return }
+  mine.insert(min(viewer.old_place(db, chore_id) else mine.size, mine.size), chore_id)
+  save_own_list(edit db, viewer, mine)
 }
 
 // Puts a chore just ahead of another on the user's list, or else last.
@@ -112,5 +121,8 @@ fn save_own_list(edit db: State, viewer: Viewer, chore_ids: [Int]) {
   for position, chore_id in chore_ids {
     viewer.check_may_claim(db, chore_id)
     db.claims.put((viewer.day_id, chore_id), Claim { user_id: viewer.user_id, position })
+    if viewer.old_place(db, chore_id) is not none {
+      db.old_places.remove((viewer.day_id, chore_id))
+    }
   }
 }

@@ -82,6 +82,9 @@ pub SeatIndexes is store.Indexes<(Text, Text), Seat> {
 // Someone's list is the chores that they've claimed, in order of `position`.
 pub data Claim { user_id: Text, position: Int }
 
+// Where a chore was when it was deleted, counting from 0. It's kept until they claim it again.
+pub data OldPlace { user_id: Text, index: Size }
+
 // An attempt has its own copy of the lists, so it outlasts any change to the chores or the family.
 pub data Attempt { plan: Plan, jobs: List<Job>, played_by: Text, played_at: Moment }
 
@@ -96,6 +99,9 @@ pub type State {
 
   // By day and chore, so a chore can't be on two lists.
   pub claims: store.Table<(Text, Int), Claim> = store.Table(),
+
+  // By day and chore.
+  pub old_places: store.Table<(Text, Int), OldPlace> = store.Table(),
 
   // By day and number, which counts from 1.
   pub attempts: store.Table<(Text, Int), Private<Attempt>> = store.Table(),
@@ -124,7 +130,7 @@ pub State is saved_state.Stored {
   // This runs after every change, whichever mutation, job or sign-up made it. If a rule is broken,
   // nothing is saved. state.tests breaks each one on purpose.
   fn rules(before: State, after: State, edit tx: saved_state.Tx) {
-    State { names, days, seats, claims, attempts } = after
+    State { names, days, seats, claims, old_places, attempts } = after
 
     only_own_name = names.all_changes(before.names, (member_id, _, _) => member_id == tx.user_id)
     tx.guard_rule(
@@ -189,6 +195,12 @@ pub State is saved_state.Stored {
     )
     proved require kept_own_list
 
+    kept_for_owner = old_places.all_changes(before.old_places, (key, _, new_place) => {
+      new_place is none or new_place?.user_id == before.claims.get(key)?.user_id
+    })
+
+    tx.guard_rule("a chore's old place is kept only for whoever had it", kept_for_owner)
+
     attempts_stay = attempts.all_changes(before.attempts, (key, old_attempt, new_attempt) => {
       old_attempt is none or (new_attempt is none and not days.has(key.0))
     })
@@ -241,7 +253,7 @@ pub State is saved_state.Stored {
 
   // Each reference is tested from both ends, since a change to either can break it.
   fn invariants(before: State, after: State, edit checks: saved_state.Checks) {
-    State { days, seats, claims, attempts, .. } = after
+    State { days, seats, claims, old_places, attempts, .. } = after
 
     owners_are_seated = claims.all_changes(
       before.claims,
@@ -287,6 +299,12 @@ pub State is saved_state.Stored {
       and attempts.all_changes(before.attempts, (key, _, _) => after.has_no_strays(key.0))
       and days.all_changes(before.days, (day_id, _, _) => after.has_no_strays(day_id))
     checks.guard_rule("people and attempts belong to a day that exists", has_no_strays)
+
+    places_are_seated = old_places.all_changes(
+      before.old_places,
+      (key, _, _) => after.places_are_seated(key.0),
+    ) and seats.all_changes(before.seats, (key, _, _) => after.places_are_seated(key.0))
+    checks.guard_rule("an old place is kept for someone who is in the day", places_are_seated)
   }
 }
 
@@ -376,6 +394,10 @@ fn State.has_no_strays(self, day_id: Str) -> Bool {
 
 fn State.owners_are_seated(self, day_id: Str) -> Bool {
   @claims.all().under(day_id).values().all(it => @seats.has((day_id, it.user_id)))
+}
+
+fn State.places_are_seated(self, day_id: Str) -> Bool {
+  @old_places.all().under(day_id).values().all(it => @seats.has((day_id, it.user_id)))
 }
 
 // Tests the day that `reader` is for.

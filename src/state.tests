@@ -146,6 +146,25 @@ test "a list holds only chores that exist" {
   expect broken_by("ann", db => db.days.remove("day")) == rule
 }
 
+fn keep_place(edit db: State, chore_id: Int, user_id: Str) {
+  db.old_places.put(("day", chore_id), OldPlace { user_id, index: 0 })
+}
+
+test "a chore's old place is kept only for whoever had it" {
+  expect is_allowed("ann", db => keep_place(edit db, 1, "bo"))
+  (chore_id, user_id) = each((1, "ann"), (1, "cy"), (2, "bo"))
+  expect broken_by("ann", db => keep_place(edit db, chore_id, user_id))
+    == "a chore's old place is kept only for whoever had it"
+}
+
+test "an old place is kept for someone who is in the day" {
+  var before = family_state()
+  keep_place(edit before, 2, "cy")
+  rule = "an old place is kept for someone who is in the day"
+  expect broken_from(before, "cy", db => db.seats.remove(("day", "cy"))) == rule
+  expect broken_from(before, "ann", db => delete_day(edit db)) == rule
+}
+
 test "an attempt never changes" {
   rule = "an attempt never changes, and goes only with its day"
   expect broken_by("ann", db => record(edit db, 1, attempt_at([2, 1]))) == rule

@@ -5,6 +5,7 @@
 .unclaimed { grid-column: 1 / -1 }
 .unclaimed ul { display: grid; grid-template-columns: repeat(auto-fill, minmax(min(100%, 17rem), 1fr)); gap: .5rem; padding: 0; list-style: none }
 .unclaimed li { display: flex; align-items: center; gap: .5rem; padding: .6rem .75rem; border-radius: var(--radius); background: var(--background) }
+.brought-back { color: var(--primary-text) }
 .theirs li { flex-wrap: nowrap; gap: .5rem }
 ol:empty { display: none }
 

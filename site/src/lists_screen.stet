@@ -67,7 +67,17 @@ view UpForGrabs(day_id: Str, board: Board) {
     <ul>
       for chore in board.recipe.chores_with(board.unclaimed) {
         <li>
-          <ChoreCard board={board} chore={chore}/>
+          <ChoreCard board={board} chore={chore}>
+            for list in board.lists if list.brought_back.has(chore.id) {
+              <small class="brought-back">
+                if list.is_mine {
+                  "This was yours. Claim it to have it back in its old place."
+                } else {
+                  "This was {list.name}'s before it was deleted."
+                }
+              </small>
+            }
+          </ChoreCard>
           <button
             class="small"
             aria-label="Claim {chore.name}"
