@@ -3,6 +3,7 @@ import calls { Edit, Seen }
 import tasks
 import test_tabs { BrowserTab, css }
 import server/scenarios { TestClient, kill, start, wait }
+import /share/recipe { Chore }
 import ./account { joined, signed_in }
 import ./attempts { try_lists }
 import ./chores { ChoreForm, EquipmentForm, bring_back_last, change_chore, chore_of, delete_chore }
@@ -411,5 +412,27 @@ test "the lists agree with a plain model, whatever is deleted and brought back" 
       expect board.recipe.chores.map(it => it.id) == listed
       expect nonna.send(Server.chores.offer(day))?.id == offered
     }
+  })
+}
+
+// ## Forms that are open meanwhile
+
+test "a form that's open all along still has the chore come first, once it's back" {
+  set_time_limit(2m)
+  play(() => {
+    (day, nonna) = wash_label_and_sweep()
+    change_chore(nonna, day, sweep, chore => { chore.after = [wash, label] })
+    tab = open_chores(nonna, day)
+    tab.click("Edit Sweep")
+    if each(true, false) { tab.type("Minutes it takes", "20") }
+    delete_chore(nonna, day, wash)
+    wait(5s)
+    bring_back_last(nonna, day)
+    wait(5s)
+    tab.type("Minutes it takes", "25")
+    tab.click("Save")
+    expect tab.texts(css("dialog")).is_empty()
+    expect chore_of(nonna, day, sweep)
+      == Chore { id: sweep, name: "Sweep", minutes: 25, after: [wash, label] }
   })
 }
