@@ -22,7 +22,7 @@ fn revise<E>(edit db: State, organizer: Viewer, make_edit: fn(edit Recipe, Int) 
   var revised = copy day.recipe
   make_edit(edit revised, day.next_id)
   if flaws.find(revised) is some(flaw) { fail calls.invalid(flaw) }
-  if flaws.in_new_names(day.recipe, revised) is some(flaw) { fail calls.invalid(flaw) }
+  if day.flaw_in_new_names(revised) is some(flaw) { fail calls.invalid(flaw) }
 
   day.recipe = revised
   day.next_id += 1

@@ -49,6 +49,19 @@ pub fn Day.replace_invitation(edit self, code: Str) { @invitation = code }
 // The only way to read it. A claim in main.stet says who may call this.
 pub fn Day.reveal_invitation(self) -> Text { @invitation }
 
+// Why a name that `revised` brings in can't be used. A chore that's brought back has no new name,
+// unless another has taken it.
+pub fn Day.flaw_in_new_names(self, revised: Recipe) -> Text? {
+  var known = copy @recipe
+  if @deleted is some(deleted)
+      and revised.chore(deleted.chore.id) is not none
+      and deleted.rival_in(@recipe) is none {
+    known.chores.push(deleted.chore)
+  }
+
+  flaws.in_new_names(known, revised)
+}
+
 pub data DayIndexes { invitation: store.Index<Text> }
 
 pub DayIndexes is store.Indexes<Text, Private<Day>> {
@@ -240,7 +253,7 @@ pub State is saved_state.Stored {
         (was, now) = (old_day else return true, new_day else return true)
         was.read(reader) is some(saved)
           and now.read(reader) is some(revised)
-          and flaws.in_new_names(saved.recipe, revised.recipe) is none
+          and saved.flaw_in_new_names(revised.recipe) is none
       })
 
     tx.guard_rule("a new name can be read, and told from the others", new_names_are_clear)

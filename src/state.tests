@@ -272,6 +272,30 @@ test "a day that already has names that look alike can still be changed" {
     is none
 }
 
+// Chore 2 is deleted, chore 1 is given a name, and then chore 2 is added again with this id.
+fn broken_by_returning(names: (Str, Str), renamed: Str, id: Int = 2) -> Text? {
+  stored = with_chores_called(names.0, names.1)
+  var day: Day = stored.read(private_rows.read_as("day")) else never
+  deleted = DeletedChore(day.recipe, day.recipe.chores[1])
+  day.recipe.remove_chore(2)
+  day.deleted = deleted
+  day.recipe.chores[0].name = renamed
+  day.next_id = 4
+  var before = family_state()
+  before.days.put("day", Private("day", day))
+  day.recipe.chores.push(Chore { ..deleted.chore, id })
+  broken_from(before, "ann", db => db.days.put("day", Private("day", day)))
+}
+
+test "a name from an earlier release comes back with its chore, unless it has been taken since" {
+  expect broken_by_returning(("Wash up", "Wash  up"), each("Wash up", "Dry")) is none
+  expect broken_by_returning(("Dry", "\u{ad}"), "Dry") is none
+  expect broken_by_returning((each("Wash up", "Dry"), "Wash  up"), "Washup") == clear_names_rule
+
+  // That doesn't let a new chore have it.
+  expect broken_by_returning(("Wash up", "Wash  up"), "Wash up", id: 3) == clear_names_rule
+}
+
 test "a day starts with one organizer, and keeps them" {
   rule = "a day has one organizer"
   expect broken_by("ann", db => db.seats.remove(("day", "ann"))) == rule

@@ -2,13 +2,16 @@
 import /share/recipe { Chore, Recipe }
 import ./lookalikes
 
-// `later` has the ids of the chores that came after it.
-pub data DeletedChore { chore: Chore, later: List<Int> }
+// `later` has the ids of the chores that came after it. `namesakes` has the names that already
+// looked like its own, which only an earlier release could have saved.
+pub data DeletedChore { chore: Chore, later: List<Int>, namesakes: List<Text> }
 
 // `recipe` still has the chore.
 pub fn DeletedChore.new(recipe: Recipe, chore: Chore) -> DeletedChore {
   later = recipe.chores.filter(it => it.after.has(chore.id)).map(it => it.id)
-  DeletedChore { chore, later }
+  namesakes =
+    recipe.chores.filter(it => it.id != chore.id and look_alike(it, chore)).map(it => Text(it.name))
+  DeletedChore { chore, later, namesakes }
 }
 
 // Ids are never used twice and are listed in order, so its id says where it goes. Its earlier
@@ -25,5 +28,9 @@ pub fn DeletedChore.put_into(self, edit recipe: Recipe) {
 
 // The chore that has taken its name.
 pub fn DeletedChore.rival_in(self, recipe: Recipe) -> Chore? {
-  recipe.chores.first_where(it => lookalikes.key(it.name) == lookalikes.key(@chore.name))
+  recipe.chores.first_where(it => look_alike(it, @chore) and not @namesakes.has(it.name))
+}
+
+fn look_alike(one: Chore, other: Chore) -> Bool {
+  lookalikes.key(one.name) == lookalikes.key(other.name)
 }
