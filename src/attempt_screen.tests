@@ -2,6 +2,7 @@
 import calls { Edit }
 import test_tabs { BoundingBox, BrowserTab, css }
 import server/scenarios { becomes_true, wait }
+import ./account { joined }
 import ./attempts { gather_with_lists, give_ann_the_jars, try_lists }
 import ./chores { ChoreForm, EquipmentForm, change_chore, fill_jars, mill_plums, mill_reds, wash }
 import ./cooking { classic_day_alone, fill_the_waits }
@@ -263,6 +264,50 @@ test "a name has as much room in its equipment's lane as in its person's, and cl
     expect badges.size > 10
     for badge in badges {
       expect not names.any(it => it.overlaps(BoundingBox { ..badge, height: badge.height + 1.0 }))
+    }
+  })
+}
+
+// Four people share the classic day, and Nonna queues for a burner behind Rosa's pot.
+fn open_shared_classic_day() -> BrowserTab {
+  nonna = joined("nonna")
+  day = nonna.send(Server.days.start(:sample, details_of("Passata"), "Nonna"))
+  claim_all(nonna, day, [5, 6, 12, 14, 18])
+  claim_all(bring(nonna, day, "Sal"), day, [1, 2, 9, 11, 16, 21])
+  claim_all(bring(nonna, day, "Rosa"), day, [4, 8, 13, 15, 19])
+  claim_all(bring(nonna, day, "Gino"), day, [3, 7, 10, 17, 20])
+  nonna.open_tab("/days/{day}/attempts/{try_lists(nonna, day)}")
+}
+
+test "a cooking block's words clear its border, on one line or two" {
+  play(() => {
+    tab = open_shared_classic_day()
+    expect tab.is_visible("All done at 11:45 AM")
+    for width in [1280, 390] {
+      tab.resize(width, 800)
+      blocks = tab.bounding_boxes(css(".pot .block"))
+      labels = tab.bounding_boxes(css(".pot .block span"))
+      expect labels.size == 5 and labels.any(it => it.height > 24.0)
+      for i, label in labels {
+        // The label is centered, and the border is 2 pixels thick.
+        expect blocks[i].height - label.height >= 8.0 and blocks[i].width - label.width >= 5.9
+      }
+    }
+  })
+}
+
+// The browser draws the “…”, and a test can't read that. It only shows in a picture.
+test "a label that's too long stops after three whole lines, and its tooltip has the rest" {
+  play(() => {
+    tab = open_shared_classic_day()
+    queue = ".queues[aria-label$='10:20 AM to 10:40 AM']"
+    expect tab.texts(css(queue)) == ["Waits for Burner (Simmer the Marzanos)"]
+    expect tab.attribute(css(queue), "data-tip")
+      == "Waits for a free Burner, until “Simmer the Marzanos” is done, 10:20 AM to 10:40 AM"
+    for width in [1280, 390] {
+      tab.resize(width, 800)
+      line = tab.bounding_box(css(".person [aria-label^='Cook lunch'] span"))
+      expect (tab.bounding_box(css("{queue} span")).height - line.height * 3.0).abs() < 0.5
     }
   })
 }

@@ -8,6 +8,7 @@
 .lane { display: grid; grid-template-columns: var(--names) minmax(0, 1fr) }
 .person { height: 4.4rem }
 .piece { height: 3.3rem }
+.pot { min-height: 2.7rem }
 .track { position: relative }
 
 /* The names stay put while the day scrolls under them. */
@@ -29,15 +30,20 @@
 }
 
 .block { position: absolute; inset-block: .55rem .25rem; display: flex; align-items: center; justify-content: center; border-radius: 7px; outline: 1px solid var(--card); outline-offset: -1px; transition: opacity .2s }
-.block span { position: relative; max-height: 3.45em; padding: 0 3px; overflow: hidden; font-size: .72rem; line-height: 1.15; text-align: center; text-overflow: ellipsis }
+.block span { position: relative; display: -webkit-box; -webkit-box-orient: vertical; -webkit-line-clamp: 3; padding: 0 .5em; overflow: hidden; font-size: .72rem; line-height: 1.15; text-align: center; text-overflow: ellipsis }
 .block b { position: absolute; top: -.55rem; left: 1px; z-index: 1; min-width: 1.1rem; border-radius: 1rem; background: var(--foreground); color: var(--background); font-size: .65rem; line-height: 1.1rem; text-align: center }
 .person .block { padding-top: .5rem }
 .piece .block { inset-block: 2px }
 .piece .block b, .pot .block b { display: none }
-.pot .block { inset-block: .15rem; max-height: 2rem }
-.pot .block span { max-height: 2.3em }
+.pot .block { inset-block: .15rem; max-height: 2.4rem }
+.pot .block span { margin-inline: 3px; -webkit-line-clamp: 2 }
 .block i { position: absolute; inset-block: 0; right: 0; box-shadow: none }
 .chain-only .block:not(.on-chain) { opacity: .2 }
+
+/* The “…” after a centered line hangs into the padding, and a short block can't spare that much. */
+@container (max-width: 3.5rem) {
+  .block span { padding: 0 3px; text-align: start }
+}
 
 /* A sliver has no room for its label, which is in its tooltip too. */
 .block { container-type: inline-size }
