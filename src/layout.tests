@@ -3,7 +3,7 @@ import test_tabs { css }
 import server/scenarios
 import ./account { signed_in }
 import ./attempts { try_lists }
-import ./chores { ChoreForm, EquipmentForm, delete_chore }
+import ./chores { ChoreForm, EquipmentForm, bring_back_last, delete_chore }
 import ./days { details_of }
 import ./family { link_of }
 import ./lists { claim_all }
@@ -37,7 +37,11 @@ test "no name is wide enough to push anything off a screen" with scenarios, test
     ann.send(Server.lists.move(day, 4, none))
     bo.send(Server.lists.move(day, 5, none))
     try_lists(bo, day)
+
+    // One of Bo's chores has been brought back, and another is on offer.
     ann.send(Server.chores.add(day, ChoreForm { name: widest(40, "E"), minutes: 5 }))
+    delete_chore(ann, day, 5)
+    bring_back_last(ann, day)
     delete_chore(ann, day, 6)
     admin.send(Server.people.set_disabled(bo_id, true))
 

@@ -1,5 +1,5 @@
 // A day's chores and equipment. Only the organizer gets the buttons that change them.
-import calls { Seen }
+import calls
 import fields
 import icons { Icon }
 import extra/data_table
@@ -123,7 +123,9 @@ view ChoresCard(day_id: Str, recipe: Recipe, offer: Chore?, may_edit: Bool) {
 }
 
 view Offer(day_id: Str, chore: Chore) {
-  <form class="offer" on.submit={await Server.chores.bring_back(day_id, Seen.of(chore))}>
+  live decision = calls.deciding_on(chore)
+
+  <form class="offer" on.submit={await Server.chores.bring_back(day_id, @decision.seen)}>
     <button><Icon name={icons.undo_2}/><span>"Bring back “{chore.name}”"</span></button>
   </form>
 }
