@@ -55,8 +55,21 @@ pub fn Recipe.equipment_names(self, ids: [Int]) -> List<Text> {
 }
 
 pub fn Recipe.remove_chore(edit self, id: Int) {
+  spec others = (old @chores).filter(it => it.id != id)
+  claim @equipment == old @equipment and @chores.size == others.size
+  claim every i, chore in @chores { chore == others[i].no_longer_after(id) }
+
   @chores.retain(it => it.id != id)
-  for edit chore in @chores { chore.after.retain(it => it != id) }
+  for at, edit chore in @chores {
+    invariant @chores.size == others.size
+    invariant every i, other in @chores { other == if i < at { others[i].no_longer_after(id) } else { others[i] } }
+
+    chore.after.retain(it => it != id)
+  }
+}
+
+pub spec fn Chore.no_longer_after(self, id: Int) -> Chore {
+  Chore { ..self, after: @after.filter(it => it != id) }
 }
 
 pub fn Recipe.remove_equipment(edit self, id: Int) {

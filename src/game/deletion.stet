@@ -2,12 +2,23 @@
 import /share/recipe { Chore, Recipe }
 import ./lookalikes
 
+part proofs/deletion
+
 // `later` has the ids of the chores that came after it. `namesakes` has the names that already
 // looked like its own, which only an earlier release could have saved.
 pub data DeletedChore { chore: Chore, later: List<Int>, namesakes: List<Text> }
 
 // `recipe` still has the chore.
 pub fn DeletedChore.new(recipe: Recipe, chore: Chore) -> DeletedChore {
+  claim result.chore == chore
+  claim every id in result.later {
+    any other in recipe.chores { other.id == id and other.after.has(chore.id) }
+  }
+
+  claim every other in recipe.chores {
+    if other.after.has(chore.id) { result.later.has(other.id) }
+  }
+
   later = recipe.chores.filter(it => it.after.has(chore.id)).map(it => it.id)
   namesakes =
     recipe.chores.filter(it => it.id != chore.id and look_alike(it, chore)).map(it => Text(it.name))
@@ -17,13 +28,19 @@ pub fn DeletedChore.new(recipe: Recipe, chore: Chore) -> DeletedChore {
 // Ids are never used twice and are listed in order, so its id says where it goes. Its earlier
 // chores are all still there, or one of those would be the last that was deleted.
 pub fn DeletedChore.put_into(self, edit recipe: Recipe) {
-  id = @chore.id
-  for edit other in recipe.chores {
-    if @later.has(other.id) { other.after.insert(other.after.count(it => it < id), id) }
+  at = recipe.chores.count(it => it.id < @chore.id)
+  needs = @chore.needs.filter(kind => recipe.kind(kind) is not none)
+  recipe.chores = recipe.chores.map(other => @linked(other))
+  recipe.chores.insert(at, Chore { ..@chore, needs })
+}
+
+// Has another chore come after it again, if that did before.
+fn DeletedChore.linked(self, take other: Chore) -> Chore {
+  if @later.has(other.id) {
+    other.after.insert(other.after.count(it => it < @chore.id), @chore.id)
   }
 
-  needs = @chore.needs.filter(kind => recipe.kind(kind) is not none)
-  recipe.chores.insert(recipe.chores.count(it => it.id < id), Chore { ..@chore, needs })
+  other
 }
 
 // The chore that has taken its name.
@@ -33,4 +50,27 @@ pub fn DeletedChore.rival_in(self, recipe: Recipe) -> Chore? {
 
 fn look_alike(one: Chore, other: Chore) -> Bool {
   lookalikes.key(one.name) == lookalikes.key(other.name)
+}
+
+// ## What's proved
+
+pub proof fn bringing_back_undoes_deleting(recipe: Recipe, at: Int) {
+  require 0 <= at < recipe.chores.size and is_well_kept(recipe)
+  claim if deleted_and_brought_back(recipe, at) returns revised { revised == recipe }
+}
+
+// The chores and each one's earlier chores are in order of id, and each needs only what it could.
+spec fn is_well_kept(recipe: Recipe) -> Bool {
+  every i, chore in recipe.chores {
+    (every j in 0..i { recipe.chores[j].id < chore.id })
+      and is_in_order(chore.after)
+      and not chore.after.has(chore.id)
+      and every id in chore.needs { recipe.equipment.any(it => it.id == id) }
+  }
+}
+
+spec fn is_in_order(ids: [Int]) -> Bool {
+  every i, id in ids {
+    every j in 0..i { ids[j] < id }
+  }
 }
