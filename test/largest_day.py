@@ -29,6 +29,17 @@ def play_largest_day():
     print(f"The scoreboard and a report took {time.monotonic() - began:.3f} seconds.")
     assert (best["number"], best["finish"], len(report["chain"])) == (1, 60 * 480, 60)
 
+    # This chore has many before it and many after it, and is third on a cousin's list.
+    board = organizer.call("lists/board", day_id=day)
+    chore = board["recipe"]["chores"][29]
+    began = time.monotonic()
+    organizer.call("chores/delete", day_id=day, seen=chore)
+    organizer.call("chores/bring_back", day_id=day, seen=organizer.call("chores/offer", day_id=day))
+    family[chore["id"] % 12].call("lists/claim_chore", day_id=day, chore_id=chore["id"])
+    print(f"Deleting a chore and having it back took {time.monotonic() - began:.3f} seconds.")
+    assert organizer.call("lists/board", day_id=day) == board
+    assert all(score["counts"] for score in organizer.call("attempts/scoreboard", day_id=day)["scores"])
+
 
 with running_server():
     play_largest_day()
