@@ -60,7 +60,7 @@ Playing:
 - Two names are the same if they differ only in case, spaces or characters that aren't drawn, so “Mary Ann” and “Maryann” are one name. A name that shows nothing, or would be drawn backwards, is refused. That goes for people, chores and equipment, but names that an earlier release saved stay until someone changes them.
 - Deleting a chore or some equipment also takes it off the chores that needed it, and out of a chore's form that's open. Deleting equipment is final.
 - The Chores screen offers the organizer the last chore that was deleted, until it's back or another is deleted. The offer outlasts a restart, and nobody else gets it.
-- A chore comes back as it was, in its place in the listing, but without any equipment that has been deleted since. The chores that came after it do so again, even in a form that's open, and other edits are kept.
+- A chore comes back as it was, in its place in the listing, but without any equipment that has been deleted since. The chores that came after it do so again, and other edits are kept.
 - Bringing a chore back is refused, and says why, if its name has been taken or the day has 60 chores. The offer stays. A look-alike name that was already beside it, from an earlier release, doesn't count as taking it.
 - A screen that's behind is refused unless the chore on offer is just as it last saw it. So is a second press, once the chore is back.
 - Whoever had a deleted chore gets it back at its old number on their list, or last if that's now too short. The number is kept for them until the chore is on their list again, they leave the day, or it's deleted from someone else's list. A chore that was unclaimed comes back up for grabs.

@@ -1,6 +1,6 @@
 # Everyone to the Courtyard
 
-A cooperative scheduling game about a family's tomato canning day. An organizer lists the chores, or starts from a classic passata day, and sends the family a link. Each relative claims chores and drags their own list into order. A chore with hands-on minutes cooks by itself once they're up, while its person gets on with the next. The app plays the lists together, draws who worked and who stood waiting for the mill, and shows the chain of waits that set the finishing time. The family then revises to beat its best attempt, and can print everyone's day by the clock.
+A cooperative scheduling game about a family's tomato canning day. An organizer lists the chores, or starts from a classic passata day, and sends the family a link. Each relative claims chores and drags their own list into order. A chore with hands-on minutes cooks by itself once they're up, while its person gets on with the next. The app plays the lists together, draws who worked and who stood waiting for the mill, and shows the chain of waits that set the finishing time. The family then revises to beat its best attempt, and can print everyone's day by the clock. To try the day without a chore, the organizer can delete it and then bring it back.
 
     stet run --watch    # serves it at http://127.0.0.1:8081, and prints the mail that it would send
     stet test           # runs the tests, and with --scripts also tries the built server
@@ -34,16 +34,17 @@ About every mutation (src/state.stet):
 
 - Only you can add to your list or reorder it, and you can't claim a chore that's on another. Only you or the organizer can take one off yours, unless the whole day is deleted.
 - A new attempt has just the people who are in the day, by their names, each with their whole saved list in its order. That it has each chore just once, with the right minutes and equipment, is only checked on every save.
-- Only the organizer changes a day's details, chores or equipment, or removes someone else from a day that goes on. Nobody is put in a day by someone else, or becomes the organizer of one that already exists.
+- Only the organizer changes a day's details, chores or equipment, brings a chore back, or removes someone else from a day that goes on. Nobody is put in a day by someone else, or becomes the organizer of one that already exists.
 - Only its organizer deletes a day, unless their account is disabled and an admin does it. That an admin's deletion takes all of that account's days, and works on a full server, is only tested.
 - Nobody starts a day while they organize ten or more. That they can while they have fewer is only tested.
 - A day keeps its one organizer, and its people have different names and different colors, of which there are 12. That's true of a new server, and every mutation keeps it true. That names which look alike count as the same is only tested.
 - A saved attempt never changes, and goes only when its day does.
 
-About the chores (src/chores.stet and src/game/flaws.stet) and the score (src/game/scoring.stet and src/attempts.stet):
+About the chores (src/chores.stet, src/game/flaws.stet and deletion.stet) and the score (src/game/scoring.stet and src/attempts.stet):
 
 - Chores that pass the check on an organizer's edits number at most 60, with at most 12 kinds of equipment, and need only what exists. As long as their ids differ, none has to come after itself. That sound chores do pass is only tested.
 - A chore's form is refused for its hands-on minutes just when they're more than its minutes. Otherwise the chore that's made of it has the figures that were entered. That saving it keeps them is only tested.
+- Taking any chore out and putting it straight back leaves the chores and equipment exactly as they were. That takes as given that the chores pass the check above, and that they and each one's earlier chores are in the order they were added. That order is only tested, and so is that the server saves the result and the same attempts then count.
 - An attempt that has any chores has a finishing time just when every list got done, and that's when the last job ends.
 - The best attempt is the earliest of the quickest that count. Which ones count is only tested.
 
@@ -53,12 +54,12 @@ About a day's link (src/access.stet and main.stet):
 
 ## What's only checked or tested
 
-- **Checked on every save:** an attempt is a relative's true playing of every chore once, with the day's equipment. A new name for a person, a chore or some equipment can be read, and told from the others in its day. Only staff set someone else's account name.
-- **Checked on every save, and on the rows that a new release starts with:** a list holds only chores that exist and belongs to someone in the day. A day's chores pass the check above, and have their own ids. A day has one organizer and at most 12 people, with different names, and leaves no people or attempts behind.
+- **Checked on every save:** an attempt is a relative's true playing of every chore once, with the day's equipment. A new name for a person, a chore or some equipment can be read, and told from the others in its day. A deleted chore's old place is kept only for whoever had it. Only staff set someone else's account name.
+- **Checked on every save, and on the rows that a new release starts with:** a list holds only chores that exist and belongs to someone in the day, as does an old place. A day's chores pass the check above, and have their own ids. A day has one organizer and at most 12 people, with different names, and leaves no people or attempts behind.
 - **Tested on generated days,** up to the app's limits, with any equipment, any chores cooking and ids in any order: who gets a contested pot, against a model that ticks minute by minute, that a wait blames someone's own chore only while it cooks, and the time that no lists can go below. For days of up to six chores and four people, that's compared with the best of all possible lists.
-- **Tested through the server:** that a report passes on its attempt's circles, waits and chain, when playing adds an attempt, and that valid requests are accepted. Generated joins, departures and changes test that the people in a day can match its time to beat, that verdicts don't change, and that a confirmed removal shuts a relative out. Scenes also start on data that earlier releases saved, which is in src/old_data/ and src/old_classic_day/. Two searches for a request that breaks a rule get every route in src/ that writes to save, between them.
-- **Who can see a day.** Its details, chores and attempts are private rows, and it's proved that only someone in the day gets the `Viewer` that opens them. Who is in it, and who has claimed which chore, aren't private rows. What a link shows, that joining takes one, and that no reply tells an outsider anything are only tested. It's proved that only admins get an account's count of days and attempts from the function that works it out, and tested that the figures are right.
-- **The page.** Nothing about it is proved. Its tests read back the lists, figures and timeline, with several people at once, screens that are behind and lost replies, and draw each of a day's screens on a phone with the widest names.
+- **Tested through the server:** that a report passes on its attempt's circles, waits and chain, when playing adds an attempt, and that valid requests are accepted. Generated joins, departures and changes test that the people in a day can match its time to beat, that verdicts don't change, and that a confirmed removal shuts a relative out. Generated claims, moves, deletions and returns test each chore's place on its list, against a plain model. Scenes test when bringing a chore back is refused, and what it keeps of other edits. Scenes also start on data that earlier releases saved, which is in src/old_data/ and src/old_classic_day/. Two searches for a request that breaks a rule get every route in src/ that writes to save, between them.
+- **Who can see a day.** Its details, chores and attempts are private rows, and it's proved that only someone in the day gets the `Viewer` that opens them. Who is in it, and who has or had claimed which chore, aren't private rows. What a link shows, that joining takes one, and that no reply tells an outsider anything are only tested. It's proved that only admins get an account's count of days and attempts from the function that works it out, and tested that the figures are right.
+- **The page.** Nothing about it is proved. Its tests read back the lists, figures and timeline, with several people at once, screens that are behind and lost replies, and draw each of a day's screens on a phone with the widest names. The “…” that ends a long label on the timeline was only checked in pictures, in Chromium.
 
 ## Finding your way
 
