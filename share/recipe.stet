@@ -62,7 +62,9 @@ pub fn Recipe.remove_chore(edit self, id: Int) {
   @chores.retain(it => it.id != id)
   for at, edit chore in @chores {
     invariant @chores.size == others.size
-    invariant every i, other in @chores { other == if i < at { others[i].no_longer_after(id) } else { others[i] } }
+    invariant every i, other in @chores {
+      other == if i < at { others[i].no_longer_after(id) } else { others[i] }
+    }
 
     chore.after.retain(it => it != id)
   }
