@@ -14,43 +14,43 @@ A day doesn't guard against a relative's mischief. One can use up its 200 attemp
 
 ## What's proved
 
-A proof is about calls that return, and trusts Stet's store.
+These proofs are about the server's calls that return, and trust Stet's store. That the times, circles, waits and best attempt reach your screen as they were worked out is only tested. So is that a request which the rules allow is accepted.
 
 About playing any lists (src/game/schedule.stet):
 
 - Nobody has their hands on two chores at once, and no piece of equipment does two jobs at once.
 - Everyone works down their own list in order. A chore that's started takes all its minutes and keeps its equipment for all of them, even while it cooks by itself. It starts only when all its earlier chores' minutes are up.
 - Nobody stands idle: each chore starts in the first minute that its person's hands, its earlier chores and its equipment allow.
-- Playing always ends, and only when everyone who has chores left needs one that was never started, or equipment that the day doesn't have.
+- Playing always ends. It leaves someone with chores undone only if their next one needs a chore that was never started, or equipment that the day doesn't have.
 
-About circles, waits and the chain (src/game/circles.stet and waits.stet). These take as given that no chore is listed twice, and that all it needs is in the day, which is checked on every save.
+About circles, waits and the chain (src/game/circles.stet and waits.stet). These take as given that no chore is listed twice, and that the day has everything its chores need. Both are checked on every save.
 
 - Everyone who is in a circle is named, and every step of a reported circle is true.
 - Lists that get stuck always show a circle, and lists that finish never do.
 - The waits fill all the time from when someone's hands come free to the next chore that they get to start. Each blames the earlier chore that ended last, or else equipment that was all in use and the job that freed it first. Which kind is blamed when several are all in use is only tested.
-- The chain runs from the first minute to the last with no gap. Each link starts as the one before it ends, and that one is its earlier chore, needs the equipment that's named, or is the same person's, as its cause says. A link ends when the hands come free if the next only came next on that list, and otherwise when its chore is done.
+- The chain runs from the first minute to the last with no gap, and gives a true reason for each link. A link that only came next on someone's list starts when their hands come free. Any other, after the first, starts when the link before it is done, and that's one of its earlier chores or used the equipment that's named.
 
-About every mutation (src/state.stet):
+About every change that's saved (src/state.stet):
 
 - Only you can add to your list or reorder it, and you can't claim a chore that's on another. Only you or the organizer can take one off yours, unless the whole day is deleted.
 - A new attempt has just the people who are in the day, by their names, each with their whole saved list in its order. That it has each chore just once, with the right minutes and equipment, is only checked on every save.
 - Only the organizer changes a day's details, chores or equipment, brings a chore back, or removes someone else from a day that goes on. Nobody is put in a day by someone else, or becomes the organizer of one that already exists.
 - Only its organizer deletes a day, unless their account is disabled and an admin does it. That an admin's deletion takes all of that account's days, and works on a full server, is only tested.
 - Nobody starts a day while they organize ten or more. That they can while they have fewer is only tested.
-- A day keeps its one organizer, and its people have different names and different colors, of which there are 12. That's true of a new server, and every mutation keeps it true. That names which look alike count as the same is only tested.
+- A day keeps its one organizer, and its people have different names and different colors, of which there are 12. That's true of a new server, and every change keeps it true. That names which look alike count as the same is only tested.
 - A saved attempt never changes, and goes only when its day does.
 
 About the chores (src/chores.stet, src/game/flaws.stet and deletion.stet) and the score (src/game/scoring.stet and src/attempts.stet):
 
 - Chores that pass the check on an organizer's edits number at most 60, with at most 12 kinds of equipment, and need only what exists. As long as their ids differ, none has to come after itself. That sound chores do pass is only tested.
 - A chore's form is refused for its hands-on minutes just when they're more than its minutes. Otherwise the chore that's made of it has the figures that were entered. That saving it keeps them is only tested.
-- Taking any chore out and putting it straight back leaves the chores and equipment exactly as they were. That takes as given that the chores pass the check above, and that they and each one's earlier chores are in the order they were added. That order is only tested, and so is that the server saves the result and the same attempts then count.
+- Deleting a chore and bringing it back, with no edit between, leaves the chores and equipment exactly as they were. The proof covers taking it out and putting it in, for chores that pass the check above and are kept in the order they were added. The rest is only tested: that order, saving the result, the chore's place on someone's list, that the same attempts count, and bringing it back after other edits.
 - An attempt that has any chores has a finishing time just when every list got done, and that's when the last job ends.
 - The best attempt is the earliest of the quickest that count. Which ones count is only tested.
 
 About a day's link (src/access.stet and main.stet):
 
-- Outside src/state.stet, only one function can read a saved link, and it gives that to the day's organizer alone. The compiler refuses any other way. A test also calls every export that it finds, as a relative and as an admin, and looks for the link, but can't get past a parameter that's a record or a list.
+- Only the organizer is given a day's link. Outside src/state.stet, the compiler lets just one function read it, and that one gives it to nobody else. A test also looks for the link in the replies that a relative and an admin get, but can't make the calls that take a record or a list.
 
 ## What's only checked or tested
 
