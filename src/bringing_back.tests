@@ -436,3 +436,73 @@ test "a form that's open all along still has the chore come first, once it's bac
       == Chore { id: sweep, name: "Sweep", minutes: 25, after: [wash, label] }
   })
 }
+
+const crates = 1
+const basil = 5
+const skins = 11
+const lunch = 18
+
+fn put_first(tab: BrowserTab, name: Str) {
+  tab.type("Chores that come first", name)
+  tab.click(css("[role=option]", text: name))
+}
+
+test "a form's new link is saved beside one whose chore was deleted and brought back meanwhile" {
+  set_time_limit(2m)
+  play(() => {
+    (day, nonna) = classic_day()
+    (tab, adds_while_deleted) = (open_chores(nonna, day), each(false, true))
+    tab.click("Edit Cook lunch")
+    if not adds_while_deleted { put_first(tab, "Unload the crates") }
+    delete_chore(nonna, day, skins)
+    wait(5s)
+    if adds_while_deleted { put_first(tab, "Unload the crates") }
+    bring_back_last(nonna, day)
+    wait(5s)
+    tab.click("Save")
+    expect row(tab, 18)
+      == "Cook lunch|45|Big pot, Burner|Unload the crates, Pick the basil, Mill the skins again"
+  })
+}
+
+test "a new chore still comes after one that was deleted and brought back before it was added" {
+  play(() => {
+    (day, nonna) = classic_day()
+    tab = open_chores(nonna, day)
+    tab.click("Add a chore")
+    tab.type("Chore's name", "Feed the hens")
+    tab.type("Minutes it takes", "5")
+    put_first(tab, "Mill the skins again")
+    delete_chore(nonna, day, skins)
+    wait(5s)
+    bring_back_last(nonna, day)
+    wait(5s)
+    tab.click("Add")
+    expect row(tab, 22) == "Feed the hens|5|Mill the skins again"
+  })
+}
+
+test "a form saves at the first press while an earlier chore is deleted, and that link returns" {
+  set_time_limit(2m)
+  play(() => {
+    (day, nonna) = classic_day()
+    tab = open_chores(nonna, day)
+    tab.click("Edit Cook lunch")
+    put_first(tab, "Unload the crates")
+
+    // A late request crosses with the deletion.
+    is_crossing = each(false, true)
+    if is_crossing {
+      tab.set_network(:late_request(2s))
+      tab.click("Save")
+    }
+
+    delete_chore(nonna, day, skins)
+    wait(10s)
+    if not is_crossing { tab.click("Save") }
+    expect tab.texts(css("dialog")).is_empty()
+    expect chore_of(nonna, day, lunch).after == [crates, basil]
+    bring_back_last(nonna, day)
+    expect chore_of(nonna, day, lunch).after == [crates, basil, skins]
+  })
+}
