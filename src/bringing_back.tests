@@ -506,3 +506,83 @@ test "a form saves at the first press while an earlier chore is deleted, and tha
     expect chore_of(nonna, day, lunch).after == [crates, basil, skins]
   })
 }
+
+type Earlier = Int where 2 <= it <= 4
+type Meanwhile = toggle(Earlier) | delete(Earlier) | bring_back
+type Meanwhiles = List<Meanwhile> where it.size <= 8
+
+test "a form saves each earlier chore in the day that the organizer didn't take off" (
+  steps: Meanwhiles,
+  is_new: Bool,
+  opens_late: Bool,
+) {
+  set_time_limit(5m)
+  play(() => {
+    (day, nonna) = wash_label_and_sweep()
+    names = ["Wash", "Label", "Sweep"]
+    var wanted: List<Int> = [wash, label], listed: List<Int> = [wash, label, sweep]
+    var offered: Int? = none, is_link_lost = false
+    if not is_new {
+      nonna.send(Server.chores.add(day, ChoreForm { name: "Eat", minutes: 5, after: wanted }))
+    }
+
+    if opens_late and not is_new {
+      delete_chore(nonna, day, wash)
+      offered = listed.remove(0)
+    }
+
+    tab = open_chores(nonna, day)
+    tab.click(if is_new { "Add a chore" } else { "Edit Eat" })
+    tab.type("Chore's name", "Feast")
+    tab.type("Minutes it takes", "30")
+    if is_new {
+      for id in wanted { put_first(tab, names[id - wash]) }
+    }
+
+    for step in steps {
+      match step {
+        :toggle(id) => if listed.has(id) and wanted.has(id) {
+          place = wanted.count(it => it < id and listed.has(it)) + 1
+          tab.click(css(".chip:nth-child({place} of .chip) > :last-child"))
+          wanted.retain(it => it != id)
+        } else if listed.has(id) {
+          put_first(tab, names[id - wash])
+          wanted.push(id)
+        }
+        :delete(id) => if listed.has(id) {
+          delete_chore(nonna, day, id)
+          listed.retain(it => it != id)
+          is_link_lost = is_link_lost or (not is_new and (offered == wash or offered == label))
+          offered = id
+        }
+        :bring_back => if offered.take() is some(id) {
+          bring_back_last(nonna, day)
+          listed.push(id)
+        }
+      }
+
+      wait(5s)
+    }
+
+    chosen = wanted.filter(it => listed.has(it)).sorted()
+    expect tab.texts(css("dialog .chip")) == chosen.map(id => "{names[id - wash]} ×")
+    tab.click(if is_new { "Add" } else { "Save" })
+
+    // A saved link that's gone for good is a change, which a form points out once.
+    if is_link_lost {
+      if tab.is_visible("Keep mine") { tab.click("Keep mine") }
+      if tab.is_visible("Save") { tab.click("Save") }
+    }
+
+    expect tab.texts(css("dialog")).is_empty()
+    saved = nonna.send(Server.chores.all(day)).chores.last() else never
+    expect saved.name == "Feast" and saved.after == chosen
+
+    // Only a link that was saved before, and that she left on, returns with its chore.
+    if offered is some(id) {
+      bring_back_last(nonna, day)
+      expect chore_of(nonna, day, saved.id).after.has(id)
+        == (not is_new and id != sweep and wanted.has(id))
+    }
+  })
+}
