@@ -28,6 +28,7 @@ The lists:
 - A list holds only chores that exist, and belongs to someone who is in the day.
 - A chore never needs equipment or an earlier chore that doesn't exist, and never has to come after itself.
 - A chore's hands-on minutes are a whole number from 1 to its minutes. An edit that would leave more is refused, and says why.
+- Saving a chore's form never silently drops an earlier chore that's in the day, unless the organizer took it off.
 - Deleting a chore and bringing it back, with no edit between, leaves the day's chores exactly as they were, and the same attempts count.
 
 Playing:
@@ -59,6 +60,8 @@ Playing:
 - A day has at most 60 chores and 12 kinds of equipment, with up to 12 of each. A chore takes 1 to 480 minutes. No two chores share a name, and no two kinds of equipment do.
 - Two names are the same if they differ only in case, spaces or characters that aren't drawn, so “Mary Ann” and “Maryann” are one name. A name that shows nothing, or would be drawn backwards, is refused. That goes for people, chores and equipment, but names that an earlier release saved stay until someone changes them.
 - Deleting a chore or some equipment also takes it off the chores that needed it, and out of a chore's form that's open. Deleting equipment is final.
+- A chore that's brought back returns to an open form that had it. Neither its deletion nor its return stops that form's save, though the form does ask once if a saved link goes for good.
+- If a form is saved while one of its earlier chores is deleted, a link that was saved before still returns with that chore, unless the organizer had taken it off. One that they had only just picked doesn't.
 - The Chores screen offers the organizer the last chore that was deleted, until it's back or another is deleted. The offer outlasts a restart, and nobody else gets it.
 - A chore comes back as it was, in its place in the listing, but without any equipment that has been deleted since. The chores that came after it do so again, and other edits are kept.
 - Bringing a chore back is refused, and says why, if its name has been taken or the day has 60 chores. The offer stays. A look-alike name that was already beside it, from an earlier release, doesn't count as taking it.

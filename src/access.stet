@@ -4,6 +4,7 @@ import calls
 import server/backend { Staff, Tx, User }
 import server/private_rows { Reader }
 import /share/recipe { Chore, Equipment }
+import ./game/deletion { DeletedChore }
 import ./roles { Role }
 import ./state { Attempt, Claim, Day, Details, Seat, State }
 
@@ -168,10 +169,10 @@ pub fn Viewer.invitation(self, db: State) -> Text? {
 }
 
 // The chore that this viewer may bring back.
-pub fn Viewer.offer(self, db: State) -> Chore? {
+pub fn Viewer.offer(self, db: State) -> DeletedChore? {
   claim if succeeds and result is not none { @seat.is_organizer }
 
-  if @seat.is_organizer { @day(db).deleted?.chore } else { none }
+  if @seat.is_organizer { @day(db).deleted } else { none }
 }
 
 // ## Someone who has the link

@@ -49,10 +49,28 @@ fn ChoreForm.new(chore: Chore) -> ChoreForm {
   }
 }
 
-fn ChoreForm.with_id(self, id: Int) -> Chore {
+// A form still holds its link to the chore that's on offer, though it doesn't show it. So deleting
+// that chore or bringing it back changes no form that's open.
+fn form_for(chore: Chore, deleted: DeletedChore?) -> ChoreForm {
+  ChoreForm(if deleted is some(offered) { offered.linked(chore) } else { chore })
+}
+
+// The earlier chores that each chore's form starts with, by id.
+export query links(user: User, db: State, day_id: Text) -> Map<Int, List<Int>> {
+  viewer = access.viewer(db, user, day_id)
+  deleted = viewer.offer(db)
+  Map.of(viewer.day(db).recipe.chores, chore => (chore.id, form_for(chore, deleted).after))
+}
+
+// Only the server leaves out the deleted chores, since a page may not have heard that one is back.
+fn ChoreForm.to_chore(self, day: Day, id: Int) -> Chore {
   claim fails == (@hands_on is some(entered) and entered > @minutes)
   claim if succeeds {
     result.minutes == @minutes and result.work() == (@hands_on else @minutes)
+  }
+
+  claim if succeeds {
+    every earlier in day.recipe.chores { result.after.has(earlier.id) == @after.has(earlier.id) }
   }
 
   if @hands_on is some(entered) and entered > @minutes {
@@ -69,7 +87,7 @@ fn ChoreForm.with_id(self, id: Int) -> Chore {
     name: @name,
     minutes: @minutes,
     needs: once_each(@needs),
-    after: once_each(@after),
+    after: once_each(@after.filter(it => not day.has_deleted(it))),
     hands_on,
   }
 }
@@ -82,7 +100,8 @@ fn once_each(ids: [Int]) -> List<Int> {
 
 export mutation add(user: User, edit db: State, day_id: Text, chore: ChoreForm) {
   organizer = access.organizer(db, user, day_id)
-  revise(edit db, organizer, (revised, id) => revised.chores.push(chore.with_id(id)))
+  day = organizer.day(db)
+  revise(edit db, organizer, (revised, id) => revised.chores.push(chore.to_chore(day, id)))
 }
 
 export mutation update(
@@ -93,14 +112,23 @@ export mutation update(
   change: Edit<ChoreForm>,
 ) -> ChoreForm {
   organizer = access.organizer(db, user, day_id)
-  edited = change.over(ChoreForm(organizer.chore(db, id))).with_id(id)
+  day = organizer.day(db)
+  entered = change.over(form_for(organizer.chore(db, id), day.deleted))
+  edited = entered.to_chore(day, id)
   revise(edit db, organizer, (revised, _) => {
     for edit chore in revised.chores {
       if chore.id == id { chore = edited }
     }
   })
 
-  ChoreForm(edited)
+  // A link that was taken off before its chore was deleted doesn't return with it.
+  var deleted = copy day.deleted
+  if edit deleted is some(offered) and not entered.after.has(offered.chore.id) {
+    offered.later.retain(it => it != id)
+  }
+
+  set_deleted(edit db, organizer, deleted)
+  form_for(edited, deleted)
 }
 
 export mutation delete(user: User, edit db: State, day_id: Text, seen: Seen<Chore>) {
@@ -120,7 +148,7 @@ export mutation delete(user: User, edit db: State, day_id: Text, seen: Seen<Chor
 }
 
 export query offer(user: User, db: State, day_id: Text) -> Chore? {
-  access.viewer(db, user, day_id).offer(db)
+  access.viewer(db, user, day_id).offer(db)?.chore
 }
 
 export mutation bring_back(user: User, edit db: State, day_id: Text, seen: Seen<Chore>) {

@@ -28,7 +28,8 @@ pub fn chore_of(member: TestClient, day: Str, id: Int) -> Chore {
 }
 
 pub fn change_chore(member: TestClient, day: Str, id: Int, make_edit: fn(edit ChoreForm)) {
-  seen = ChoreForm(chore_of(member, day, id))
+  var seen = ChoreForm(chore_of(member, day, id))
+  seen.after = member.send(Server.chores.links(day)).get(id) else panic("it's in the recipe")
   var changed = copy seen
   make_edit(edit changed)
   _ = member.send(Server.chores.update(day, id, Edit.of(seen, changed)))
@@ -74,6 +75,11 @@ test "an edit that would make the day unplayable is refused" with scenarios {
       and e.message == "That would go in a circle: “Wash” after “Mill reds” after “Wash”."
     expect change_chore(ann, day, wash, chore => { chore.needs = [99] }) fails e
       and e.kind is :invalid
+
+    for id in [the_mill, 99] {
+      expect change_chore(ann, day, wash, chore => { chore.after = [id] }) fails e
+        and e.kind is :invalid
+    }
 
     // A chore that needed the only mill twice could never start.
     change_chore(ann, day, wash, chore => { chore.needs = [the_mill, the_mill] })
@@ -237,10 +243,9 @@ test "whatever is deleted while a chore's form is open, the rest of the form is 
     wait(5s)
     tab.click(if is_new { "Add" } else { "Save" })
 
-    // The saved chore needed it too and so has changed, which a form points out once.
-    if not is_new and deleted != mill_reds {
+    // The saved chore needed the mill too and so has changed, which a form points out once.
+    if not is_new and deleted == the_mill {
       expect tab.has_text(css("dialog"), "this has changed since you opened it")
-      if deleted == wash { tab.click("Keep mine") }  // Both have changed what it comes after.
       tab.click("Save")
     }
 

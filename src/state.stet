@@ -49,6 +49,11 @@ pub fn Day.replace_invitation(edit self, code: Str) { @invitation = code }
 // The only way to read it. A claim in main.stet says who may call this.
 pub fn Day.reveal_invitation(self) -> Text { @invitation }
 
+// Whether an id is old enough to have been given out, and nothing has it now.
+pub fn Day.has_deleted(self, id: Int) -> Bool {
+  0 < id < @next_id and @recipe.chore(id) is none and @recipe.kind(id) is none
+}
+
 // Why a name that `revised` brings in can't be used. A chore that's brought back has no new name,
 // unless another has taken it.
 pub fn Day.flaw_in_new_names(self, revised: Recipe) -> Text? {

@@ -30,12 +30,12 @@ pub view NewChoreDialog(day_id: Str, recipe: Recipe, on.close) {
   </dialog.Dialog>
 }
 
-pub view ChoreEditor(day_id: Str, recipe: Recipe, chore: Chore, on.close) {
+pub view ChoreEditor(day_id: Str, recipe: Recipe, chore: Chore, after: [Int], on.close) {
   var draft = Draft.of(ChoreForm {
     name: chore.name,
     minutes: chore.minutes,
     needs: chore.needs,
-    after: chore.after,
+    after,
     hands_on: chore.hands_on,
   })
 
@@ -87,14 +87,18 @@ view ChoreFields(edit chore: Draft<ChoreForm>, recipe: Recipe, others: [Chore]) 
   live earlier = @chore.after.value() else []
   live needed = @chore.needs.value() else []
 
-  // Something that has been deleted has no box left to untick, and would stop every save.
-  task forget_deleted {
-    restart on recipe, @needed, @earlier
+  // Equipment that has been deleted has no box left to untick, and would stop every save.
+  task forget_deleted_equipment {
+    restart on recipe, @needed
 
     kinds = @needed.filter(id => recipe.kind(id) is not none)
     if kinds != @needed { @chore.needs.set(kinds) }
-    ids = @earlier.filter(id => recipe.chore(id) is not none)
-    if ids != @earlier { @chore.after.set(ids) }
+  }
+
+  // A deleted chore isn't shown, but stays in the draft, since it may be brought back.
+  fn choose_earlier(chosen: [Option]) {
+    hidden = @earlier.filter(id => recipe.chore(id) is none)
+    @chore.after.set((hidden + chosen.filter_map(option => option.value.to_int())).sorted())
   }
 
   <div class="pair">
@@ -130,7 +134,7 @@ view ChoreFields(edit chore: Draft<ChoreForm>, recipe: Recipe, others: [Chore]) 
         chosen={others.filter(it => @earlier.has(it.id)).map(option_for)}
         options={others.filter(it => text_search.contains(it.name, @search)).map(option_for)}
         on.search={@search = value}
-        on.change={@chore.after.set(value.filter_map(option => option.value.to_int()))}
+        on.change={choose_earlier(value)}
       />
     </div>
   }

@@ -15,9 +15,16 @@ view ChoresScreen(day_id: Text) at "/days/{day_id}/chores" in DayLayout {
   live day = await Server.days.one(day_id)
   live written = await Server.chores.all(day_id)
   live offer = await Server.chores.offer(day_id)
+  live links = await Server.chores.links(day_id)
 
   <EquipmentCard day_id={day_id} recipe={@written} may_edit={@day.is_organizer}/>
-  <ChoresCard day_id={day_id} recipe={@written} offer={@offer} may_edit={@day.is_organizer}/>
+  <ChoresCard
+    day_id={day_id}
+    recipe={@written}
+    offer={@offer}
+    links={@links}
+    may_edit={@day.is_organizer}
+  />
 }
 
 view EquipmentCard(day_id: Str, recipe: Recipe, may_edit: Bool) {
@@ -72,7 +79,13 @@ fn rows_of(recipe: Recipe) -> List<ChoreRow> {
   })
 }
 
-view ChoresCard(day_id: Str, recipe: Recipe, offer: Chore?, may_edit: Bool) {
+view ChoresCard(
+  day_id: Str,
+  recipe: Recipe,
+  offer: Chore?,
+  links: Map<Int, List<Int>>,
+  may_edit: Bool,
+) {
   var is_adding = false
   var editing: Int? = none
   live columns = [
@@ -117,8 +130,14 @@ view ChoresCard(day_id: Str, recipe: Recipe, offer: Chore?, may_edit: Bool) {
   if @is_adding {
     <NewChoreDialog day_id={day_id} recipe={recipe} on.close={@is_adding = false}/>
   }
-  if @editing is some(id) and recipe.chore(id) is some(chore) {
-    <ChoreEditor day_id={day_id} recipe={recipe} chore={chore} on.close={@editing = none}/>
+  if @editing is some(id) and recipe.chore(id) is some(chore) and links.get(id) is some(after) {
+    <ChoreEditor
+      day_id={day_id}
+      recipe={recipe}
+      chore={chore}
+      after={after}
+      on.close={@editing = none}
+    />
   }
 }
 

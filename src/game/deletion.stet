@@ -35,7 +35,7 @@ pub fn DeletedChore.put_into(self, edit recipe: Recipe) {
 }
 
 // Has another chore come after it again, if that did before.
-fn DeletedChore.linked(self, take other: Chore) -> Chore {
+pub fn DeletedChore.linked(self, take other: Chore) -> Chore {
   if @later.has(other.id) {
     other.after.insert(other.after.count(it => it < @chore.id), @chore.id)
   }
