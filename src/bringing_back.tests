@@ -586,3 +586,33 @@ test "a form saves each earlier chore in the day that the organizer didn't take 
     }
   })
 }
+
+// ## Dialogs
+
+fn dialogs(tab: BrowserTab) -> List<Text> { tab.texts(css("dialog h2")) }
+
+test "bringing a chore back opens no dialog, in any tab" {
+  set_time_limit(2m)
+  play(() => {
+    (day, nonna) = classic_day()
+    (tab, other) = (open_chores(nonna, day), open_chores(nonna, day))
+    tab.resize(each(1280, 390), 800)
+    other.click("Edit Mill the skins again")
+    for step in ["Edit Mill the skins again", "Delete this chore", "Delete"] { tab.click(step) }
+    wait(5s)
+    other.click("Add a chore")
+    other.type("Chore's name", "Feed the hens")
+
+    tab.click("Bring back “Mill the skins again”")
+    wait(5s)
+    expect listing(tab)[10] == "Mill the skins again" and dialogs(tab) == []
+    expect dialogs(other) == ["A new chore"] and other.value("Chore's name") == "Feed the hens"
+
+    other.click("Cancel")
+    for either in [tab, other] {
+      either.click("Edit Mill the skins again")
+      expect dialogs(either) == ["Edit a chore"]
+      expect either.value("Chore's name") == "Mill the skins again"
+    }
+  })
+}
