@@ -616,3 +616,74 @@ test "bringing a chore back opens no dialog, in any tab" {
     }
   })
 }
+
+type Press = open(Earlier) | add | cancel | delete_here | delete_elsewhere(Earlier) | bring_back
+type Presses = List<Press> where it.size <= 8
+
+test "the only dialog is the one that was asked for, until it's closed or its chore goes" (
+  presses: Presses,
+) {
+  set_time_limit(5m)
+  play(() => {
+    (day, nonna) = wash_label_and_sweep()
+    (tab, names) = (open_chores(nonna, day), ["Wash", "Label", "Sweep"])
+    var listed: List<Int> = [wash, label, sweep], offered: Int? = none
+    var editing: Int? = none, is_adding = false
+    for press in [Press.open(wash)] + presses + [Press.bring_back] {
+      is_clear = editing is none and not is_adding
+      var doomed: Int? = none
+      match press {
+        :open(id) => if is_clear and listed.has(id) {
+          tab.click("Edit {names[id - wash]}")
+          editing = id
+        }
+        :add => if is_clear {
+          tab.click("Add a chore")
+          is_adding = true
+        }
+        :cancel => if not is_clear {
+          tab.click("Cancel")
+          (editing, is_adding) = (none, false)
+        }
+        :delete_here => if editing is some(id) {
+          for step in ["Delete this chore", "Delete"] { tab.click(step) }
+          doomed = id
+        }
+        :delete_elsewhere(id) => if listed.has(id) {
+          delete_chore(nonna, day, id)
+          doomed = id
+        }
+        :bring_back => if offered.take() is some(id) {
+          bring_back_last(nonna, day)
+          listed.push(id)
+        }
+      }
+
+      if doomed is some(id) {
+        listed.retain(it => it != id)
+        offered = id
+        if editing == id { editing = none }
+      }
+
+      wait(5s)
+      if editing is some(id) {
+        expect dialogs(tab) == ["Edit a chore"] and tab.value("Chore's name") == names[id - wash]
+      } else {
+        expect dialogs(tab).join(", ") == if is_adding { "A new chore" } else { "" }
+      }
+    }
+  })
+}
+
+test "a form closes once its chore is deleted from it, even if that's back before the reply" {
+  play(() => {
+    (day, nonna) = wash_label_and_sweep()
+    tab = open_chores(nonna, day)
+    for step in ["Edit Wash", "Delete this chore"] { tab.click(step) }
+    tab.set_network(:lost_reply(1))
+    tab.click("Delete")
+    bring_back_last(nonna, day)
+    wait(45s)
+    expect listing(tab) == ["Wash", "Label", "Sweep"] and dialogs(tab) == []
+  })
+}
