@@ -60,6 +60,7 @@ Playing:
 - A day has at most 60 chores and 12 kinds of equipment, with up to 12 of each. A chore takes 1 to 480 minutes. No two chores share a name, and no two kinds of equipment do.
 - Two names are the same if they differ only in case, spaces or characters that aren't drawn, so “Mary Ann” and “Maryann” are one name. A name that shows nothing, or would be drawn backwards, is refused. That goes for people, chores and equipment, but names that an earlier release saved stay until someone changes them.
 - Deleting a chore or some equipment also takes it off the chores that needed it, and out of a chore's form that's open. Deleting equipment is final.
+- A chore's own form closes when it's deleted, and bringing it back opens no dialog, in any tab.
 - A chore that's brought back returns to an open form that had it. Neither its deletion nor its return stops that form's save, though the form does ask once if a saved link goes for good.
 - If a form is saved while one of its earlier chores is deleted, a link that was saved before still returns with that chore, unless the organizer had taken it off. One that they had only just picked doesn't.
 - The Chores screen offers the organizer the last chore that was deleted, until it's back or another is deleted. The offer outlasts a restart, and nobody else gets it.

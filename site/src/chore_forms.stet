@@ -53,6 +53,7 @@ pub view ChoreEditor(day_id: Str, recipe: Recipe, chore: Chore, after: [Int], on
       is_destructive: true,
     ) {
       await Server.chores.delete(day_id, @decision.seen)
+      on.close()
     }
   }
 

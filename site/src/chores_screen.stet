@@ -98,6 +98,13 @@ view ChoresCard(
   live table = data_table.table(rows_of(recipe), row => "{row.id}", @columns, is_paged: false)
   live work = words.length(recipe.chores.sum(chore => chore.work()))
 
+  // Otherwise the form would open again when its chore is brought back.
+  task forget_deleted_chore {
+    restart on recipe
+
+    if @editing is some(id) and recipe.chore(id) is none { @editing = none }
+  }
+
   <div class="card stack">
     <div class="row">
       <hgroup>
