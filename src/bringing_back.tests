@@ -24,6 +24,15 @@ fn wash_label_and_sweep() -> (Text, TestClient) {
   day_with(["Wash", "Label", "Sweep"].map(name => ChoreForm { name, minutes: 10 }))
 }
 
+// Some of the classic day's chores.
+const crates = 1
+const wash_romas = 2
+const basil = 5
+const scald_romas = 6
+const mill_romas = 9
+const skins = 11
+const lunch = 18
+
 fn classic_day() -> (Text, TestClient) {
   nonna = joined("nonna")
   (nonna.send(Server.days.start(:sample, details_of("Passata"), "Nonna")), nonna)
@@ -352,6 +361,78 @@ test "someone who leaves loses their old places, and a day that has some can be 
   })
 }
 
+fn sal_has(chore_ids: [Int]) -> (Text, TestClient, TestClient) {
+  (day, nonna) = classic_day()
+  sal = bring(nonna, day, "Sal")
+  claim_all(sal, day, chore_ids)
+  (day, nonna, sal)
+}
+
+fn try_without(organizer: TestClient, day: Str, chore_ids: [Int]) {
+  for id in chore_ids {
+    delete_chore(organizer, day, id)
+    bring_back_last(organizer, day)
+  }
+}
+
+const romas: List<Int> = [crates, wash_romas, scald_romas, mill_romas]
+
+test "two chores that come back don't swap places" {
+  play(() => {
+    (day, nonna, sal) = sal_has(romas[..3])
+    try_without(nonna, day, [wash_romas, scald_romas])
+    tab = sal.open_tab("/days/{day}")
+    for step in ["Claim Wash the Romas", "Claim Scald the Romas"] { tab.click(step) }
+    expect tab.texts(css(".mine .chore strong"))
+      == ["Unload the crates", "Wash the Romas", "Scald the Romas"]
+  })
+}
+
+test "a list is as it was, whichever chore is deleted first and whichever is claimed first" {
+  play(() => {
+    (day, nonna, sal) = sal_has(romas)
+    try_without(nonna, day, each([wash_romas, scald_romas], [scald_romas, wash_romas]))
+    if each(false, true) {
+      kill()
+      start([])
+    }
+
+    claim_all(sal, day, each([wash_romas, scald_romas], [scald_romas, wash_romas]))
+    expect own_list(sal, day) == romas
+  })
+}
+
+test "a list keeps its order when someone else claims one of its chores" {
+  play(() => {
+    (day, nonna, sal) = sal_has(romas)
+    try_without(nonna, day, each([wash_romas, scald_romas], [scald_romas, wash_romas]))
+    claim_all(bring(nonna, day, "Gino"), day, [wash_romas])
+    claim_all(sal, day, [scald_romas])
+    expect own_list(sal, day) == [crates, scald_romas, mill_romas]
+  })
+}
+
+test "a list's order comes ahead of a chore's old number" {
+  play(() => {
+    (day, nonna, sal) = sal_has(romas)
+    try_without(nonna, day, [wash_romas])
+    delete_chore(nonna, day, crates)
+    if each(false, true) { delete_chore(nonna, day, lunch) }  // The crates are then gone for good.
+    claim_all(sal, day, [wash_romas])
+    expect own_list(sal, day) == [wash_romas, scald_romas, mill_romas]
+  })
+}
+
+test "the one chore that was deleted from a reordered list has its old number" {
+  play(() => {
+    (day, nonna, sal) = sal_has(romas)
+    try_without(nonna, day, [wash_romas])
+    sal.send(Server.lists.move(day, mill_romas, crates))
+    claim_all(sal, day, [wash_romas])
+    expect own_list(sal, day) == [mill_romas, wash_romas, crates, scald_romas]
+  })
+}
+
 type Cook = nonna | sal
 type Pick = Int where 2 <= it <= 5
 type Step = grab(Cook, Pick) | put_back(Cook, Pick) | to_end(Cook, Pick) | delete(Pick) | bring_back
@@ -436,11 +517,6 @@ test "a form that's open all along still has the chore come first, once it's bac
       == Chore { id: sweep, name: "Sweep", minutes: 25, after: [wash, label] }
   })
 }
-
-const crates = 1
-const basil = 5
-const skins = 11
-const lunch = 18
 
 fn put_first(tab: BrowserTab, name: Str) {
   tab.type("Chores that come first", name)
