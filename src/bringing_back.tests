@@ -433,6 +433,53 @@ test "the one chore that was deleted from a reordered list has its old number" {
   })
 }
 
+type AnyChore = Int where 2 <= it <= 8
+
+type Upset =
+  | delete(AnyChore)
+  | bring_back
+  | try_without(AnyChore)
+  | claim_back(AnyChore)
+  | borrow(AnyChore)
+  | give_up(AnyChore)
+
+type Upsets = List<Upset> where it.size <= 30
+
+// Gino borrows the others' chores while they're up for grabs, and they may be deleted from him too.
+test "deleting chores and claiming them back never reorders a list" (upsets: Upsets) {
+  set_time_limit(2m)
+  play(() => {
+    (day, nonna) = day_with(List.filled_by(7, n => ChoreForm { name: "No. {n}", minutes: 5 }))
+    (sal, gino) = (bring(nonna, day, "Sal"), bring(nonna, day, "Gino"))
+    given: List<List<Int>> = [[8, 4], [5, 2, 7, 3, 6]]
+    claim_all(nonna, day, given[0])
+    claim_all(sal, day, given[1])
+
+    // In the end, Sal has back all that he can.
+    ending = given[1].flat_map(id => [Upset.give_up(id), Upset.claim_back(id)])
+    for upset in upsets + [Upset.bring_back] + ending {
+      board = nonna.send(Server.lists.board(day))
+      match upset {
+        :delete(id) => if board.recipe.chore(id) is not none { delete_chore(nonna, day, id) }
+        :bring_back => if nonna.send(Server.chores.offer(day)) is not none {
+          bring_back_last(nonna, day)
+        }
+        :try_without(id) => if board.recipe.chore(id) is not none { try_without(nonna, day, [id]) }
+        :claim_back(id) => if board.unclaimed.has(id) { claim_all(sal, day, [id]) }
+        :borrow(id) => if board.unclaimed.has(id) { claim_all(gino, day, [id]) }
+        :give_up(id) => if board.lists[2].chores.has(id) { put_back_own(gino, day, "Gino", [id]) }
+      }
+
+      lists = nonna.send(Server.lists.board(day)).lists
+      for who, order in given {
+        expect lists[who].chores == order.filter(id => lists[who].chores.has(id))
+      }
+    }
+
+    expect nonna.send(Server.lists.board(day)).unclaimed == []
+  })
+}
+
 type Cook = nonna | sal
 type Pick = Int where 2 <= it <= 5
 type Step = grab(Cook, Pick) | put_back(Cook, Pick) | to_end(Cook, Pick) | delete(Pick) | bring_back
