@@ -4,7 +4,7 @@
 
 Each has the answer that the app gives today.
 
-- **Should someone else's chore go straight back on their list?** It doesn't, since the organizer may never add to another's list. It comes back up for grabs, marked with whose it was, and one press of Claim puts it at its old number for them. Anyone else can claim it first. The organizer's own chore does go straight back.
+- **Should someone else's chore go straight back on their list?** It doesn't, since the organizer may never add to another's list. It comes back up for grabs, marked with whose it was, and one press of Claim puts it in its old place for them. Anyone else can claim it first. The organizer's own chore does go straight back.
 - **What if edits since the deletion would make a chore come after itself once it's back?** Bringing it back is refused, and names the circle. The offer stays. The other way would be to drop one of the links without asking.
 
 ## Rules that always hold
@@ -29,6 +29,7 @@ The lists:
 - A chore never needs equipment or an earlier chore that doesn't exist, and never has to come after itself.
 - A chore's hands-on minutes are a whole number from 1 to its minutes. An edit that would leave more is refused, and says why.
 - Saving a chore's form never silently drops an earlier chore that's in the day, unless the organizer took it off.
+- Deleting chores and bringing them back never reorders anyone's list. While a list has changed only by deletions and by its person claiming those chores back, its chores stay in the order that they gave them, whichever they claim first.
 - Deleting a chore and bringing it back, with no edit between, leaves the day's chores exactly as they were, and the same attempts count.
 
 Playing:
@@ -67,7 +68,9 @@ Playing:
 - A chore comes back as it was, in its place in the listing, but without any equipment that has been deleted since. The chores that came after it do so again, and other edits are kept.
 - Bringing a chore back is refused, and says why, if its name has been taken or the day has 60 chores. The offer stays. A look-alike name that was already beside it, from an earlier release, doesn't count as taking it.
 - A screen that's behind is refused unless the chore on offer is just as it last saw it. So is a second press, once the chore is back.
-- Whoever had a deleted chore gets it back at its old number on their list, or last if that's now too short. The number is kept for them until the chore is on their list again, they leave the day, or it's deleted from someone else's list. A chore that was unclaimed comes back up for grabs.
+- If a list has changed in other ways and just one chore was deleted from it, that chore returns at its old number, or last if the list is now too short. README.md has the rule for any other mix. A chore that was unclaimed comes back up for grabs.
+- A chore's place is kept for its person until it's on their list again, it's gone for good or they leave the day. If it has been deleted from two people's lists, each has a place, and it's marked with both.
+- An earlier release didn't record the order of several chores that were missing from one list. Their saved numbers are taken as their places, and two with the same number go in the order that they're listed.
 - Anyone in a day may start a new day from a copy of its chores and equipment. Its people, lists, attempts and deleted chore aren't copied.
 - Playing opens an earlier attempt, and doesn't add another, if it has the same lists, people, chores and equipment, down to their names and colors. After a rename, or with one more relative, the same lists make a new attempt, since the printed sheets need the new names. A day holds 200 attempts.
 - Where only the head count rules an attempt out, the list of attempts and its own page say how many people it needs. If the chores have changed too, they say that instead.

@@ -10,6 +10,8 @@ It needs no settings, but those commands need Node 22.15 or later. Create an acc
 
 [NOTES.md](NOTES.md) has the rules, and what was decided where the brief is silent.
 
+A list keeps a gap for each chore that's deleted from it, and the gaps are numbered along with the chores. However the list is changed, each gap stays at its number and the chores fill the other places in their order. A chore that's claimed back fills its gap, or comes last if the list no longer reaches that far. The gap of a chore that's gone for good closes up.
+
 A day doesn't guard against a relative's mischief. One can use up its 200 attempts by renaming themselves, or copy another's name with look-alike letters from a different alphabet. The organizer can remove that relative, and copy the day to start again with its chores and equipment.
 
 ## What's proved

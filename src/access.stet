@@ -5,6 +5,7 @@ import server/backend { Staff, Tx, User }
 import server/private_rows { Reader }
 import /share/recipe { Chore, Equipment }
 import ./game/deletion { DeletedChore }
+import ./game/places { Place }
 import ./roles { Role }
 import ./state { Attempt, Claim, Day, Details, Seat, State }
 
@@ -116,16 +117,15 @@ pub fn Viewer.owner_of(self, db: State, chore_id: Int) -> Text? {
   db.claims.get((@day_id, chore_id))?.user_id
 }
 
-// Where a chore that has been deleted was on this viewer's own list.
-pub fn Viewer.old_place(self, db: State, chore_id: Int) -> Size? {
-  place = try db.old_places.get((@day_id, chore_id))
-  if place.user_id == @user_id { place.index } else { none }
+// Whether this viewer's own list keeps a place for a chore that was deleted from it.
+pub fn Viewer.has_old_place(self, db: State, chore_id: Int) -> Bool {
+  db.old_places.get((@day_id, chore_id))?.by_user.has(@user_id) == true
 }
 
-// The ids of the chores that have an old place on someone's list.
-pub fn Viewer.places_kept_for(self, db: State, user_id: Str) -> List<Int> {
-  places = db.old_places.all().under(@day_id).to_list()
-  places.filter(((_, place)) => place.user_id == user_id).map(((key, _)) => key.1)
+pub fn Viewer.places_kept_for(self, db: State, user_id: Str) -> List<Place> {
+  db.old_places.all().under(@day_id).to_list().filter_map(((key, kept)) => {
+    Place { chore_id: key.1, index: try kept.by_user.get(user_id) }
+  })
 }
 
 pub fn Viewer.check_may_claim(self, db: State, chore_id: Int) {

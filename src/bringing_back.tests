@@ -423,6 +423,24 @@ test "a list's order comes ahead of a chore's old number" {
   })
 }
 
+test "a list keeps its order, even if its chore is deleted from another's meanwhile" {
+  play(() => {
+    (day, nonna, sal) = sal_has(romas)
+    gino = bring(nonna, day, "Gino")
+    try_without(nonna, day, [wash_romas])
+    claim_all(gino, day, [wash_romas, basil])
+    try_without(nonna, day, [wash_romas])
+    expect sal.open_tab("/days/{day}").texts(css(".brought-back")) == [
+      "This was yours. Claim it to have it back in its old place.",
+      "This was Gino's before it was deleted.",
+    ]
+
+    (claimant, expected) = each((copy sal, romas[..]), (copy gino, [wash_romas, basil][..]))
+    claim_all(claimant, day, [wash_romas])
+    expect own_list(claimant, day) == expected
+  })
+}
+
 test "the one chore that was deleted from a reordered list has its old number" {
   play(() => {
     (day, nonna, sal) = sal_has(romas)
@@ -485,13 +503,31 @@ type Pick = Int where 2 <= it <= 5
 type Step = grab(Cook, Pick) | put_back(Cook, Pick) | to_end(Cook, Pick) | delete(Pick) | bring_back
 type Steps = List<Step> where it.size <= 30
 
+// A list written on lined paper, where a deleted chore keeps its line and the rest fill the others.
+fn written_out(take list: List<Int>, lines: [Int?]) -> List<Int> {
+  var written = List<Int>()
+  for line in lines {
+    if line is some(id) {
+      written.push(id)
+    } else if not list.is_empty() {
+      written.push(list.remove(0))
+    }
+  }
+
+  written + list
+}
+
+fn kept_lines(written: [Int], list: [Int]) -> List<Int?> {
+  written.map(id => if list.has(id) { none } else { some(id) })
+}
+
 test "the lists agree with a plain model, whatever is deleted and brought back" (steps: Steps) {
   set_time_limit(2m)
   play(() => {
     (day, nonna) = day_with(["A", "B", "C", "D"].map(name => ChoreForm { name, minutes: 5 }))
     (cooks, names) = ([copy nonna, bring(nonna, day, "Sal")], ["Nonna", "Sal"])
     var model: List<List<Int>> = [[2, 3], [5, 4]], listed: List<Int> = [2, 3, 4, 5]
-    var places = Map<Int, (Int, Int)>(), offered: Int? = none
+    var lines: List<List<Int?>> = [[], []], offered: Int? = none
     for i, cook in cooks { claim_all(cook, day, model[i]) }
 
     for step in steps + [Step.bring_back] {
@@ -513,26 +549,31 @@ test "the lists agree with a plain model, whatever is deleted and brought back" 
         :delete(id) => if listed.has(id) {
           delete_chore(nonna, day, id)
           listed.retain(it => it != id)
-          offered = id
           for who in 0..2 {
-            if model[who].find(id) is some(at) { places[model[who].remove(at)] = (who, at) }
+            var written = written_out(model[who], lines[who])
+            if not written.any(it => it == offered) and not model[who].has(id) { continue }
+            written.retain(it => it != offered)
+            model[who].retain(it => it != id)
+            lines[who] = kept_lines(written, model[who])
           }
+
+          offered = id
         }
         :bring_back => if offered.take() is some(id) {
           bring_back_last(nonna, day)
           listed = (listed + [id]).sorted()
-          if places.get(id) is some((0, _)) { taken = (0, id) }
+          if lines[0].has(id) { taken = (0, id) }
         }
       }
 
       if taken is some((who, id)) {
-        var at: Int = model[who].size
-        if places.get(id) is some((owner, number)) and owner == who {
-          at = min(at, number)
-          _ = places.swap_remove(id)
+        if lines[who].has(id) {
+          written = written_out(model[who], lines[who])
+          model[who] = written.filter(it => it == id or model[who].has(it))
+          lines[who] = kept_lines(written, model[who])
+        } else {
+          model[who].push(id)
         }
-
-        model[who].insert(at, id)
       }
 
       board = nonna.send(Server.lists.board(day))

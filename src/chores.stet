@@ -8,7 +8,7 @@ import ./access { Viewer }
 import ./game/deletion { DeletedChore }
 import ./game/flaws
 import ./lists
-import ./state { Day, OldPlace, State }
+import ./state { Day, State }
 
 export query all(user: User, db: State, day_id: Text) -> Recipe {
   access.viewer(db, user, day_id).day(db).recipe
@@ -139,12 +139,8 @@ export mutation delete(user: User, edit db: State, day_id: Text, seen: Seen<Chor
   set_deleted(edit db, organizer, DeletedChore(day.recipe, seen.value))
 
   // The chore that was on offer until now is gone for good.
-  if day.deleted is some(gone) { db.old_places.remove((day_id, gone.chore.id)) }
-  if organizer.owner_of(db, id) is some(user_id) {
-    index = organizer.list_of(db, user_id).find(id) else panic("it's on its owner's list")
-    db.old_places.put((day_id, id), OldPlace { user_id, index })
-    db.claims.remove((day_id, id))
-  }
+  if day.deleted is some(gone) { lists.forget_places(edit db, organizer, gone.chore.id) }
+  lists.set_aside(edit db, organizer, id)
 }
 
 export query offer(user: User, db: State, day_id: Text) -> Chore? {
@@ -165,7 +161,7 @@ export mutation bring_back(user: User, edit db: State, day_id: Text, seen: Seen<
 
   // The organizer may not add to another's list, so anyone else has it back by claiming it.
   id = deleted.chore.id
-  if organizer.old_place(db, id) is not none { lists.add_to_own_list(edit db, organizer, id) }
+  if organizer.has_old_place(db, id) { lists.add_to_own_list(edit db, organizer, id) }
 }
 
 fn set_deleted(edit db: State, organizer: Viewer, deleted: DeletedChore?) {

@@ -5,7 +5,7 @@ import ./account { joined, mailed_code, signed_in }  // so that stet eval has `j
 import ./attempts { try_lists }
 import ./chores { ChoreForm, bring_back_last, delete_chore }
 import ./days { details_of, start_day, too_many_days }
-import ./lists { claim_all }
+import ./lists { claim_all, own_list }
 import ./reset
 import ./family
 
@@ -133,5 +133,36 @@ test "an earlier release's day offers nothing until a chore is deleted" with sce
     expect nonna.open_tab("/days/{day}/chores").is_visible("Bring back “Sterilize the jars”")
     bring_back_last(nonna, day)
     expect nonna.send(Server.attempts.scoreboard(day)).best?.number == 1
+  })
+}
+
+// The last release that accepted U+FFFC in a name wrote this one. It has four of Nonna's classic
+// days:
+// - In "One place", Sal had chores 1, 2, 6 and 9, and 2 has been deleted and brought back. Gino is
+//   called "Sal\u{fffc}", and chore 106 is "Cook lunch\u{fffc}".
+// - In "Two places", Sal had the same list, and 2 and then 6 have been deleted and brought back.
+// - "Lunch deleted" and "Twin deleted" had chore 106 too. It or "Cook lunch" is on offer.
+const old_places_and_names = embed "old_places_and_names/"
+
+fn day_titled(member: TestClient, title: Str) -> Text {
+  member.send(Server.days.mine()).first_where(it => it.details.title == title)?.id else never
+}
+
+test "the places that an earlier release kept are still there" with scenarios {
+  play_on(old_places_and_names, () => {
+    (nonna, sal) = (returning("nonna"), returning("sal"))
+    day = day_titled(sal, "One place")
+    expect own_list(sal, day) == [1, 6, 9]
+    if each(false, true) {
+      delete_chore(nonna, day, 9)
+      bring_back_last(nonna, day)
+    }
+
+    claim_all(sal, day, [2, 9])
+    expect own_list(sal, day) == [1, 2, 6, 9]
+
+    other_day = day_titled(sal, "Two places")
+    claim_all(sal, other_day, each([2, 6], [6, 2]))
+    expect own_list(sal, other_day) == [1, 2, 6, 9]
   })
 }

@@ -100,8 +100,23 @@ pub SeatIndexes is store.Indexes<(Text, Text), Seat> {
 // Someone's list is the chores that they've claimed, in order of `position`.
 pub data Claim { user_id: Text, position: Int }
 
-// Where a chore was when it was deleted, counting from 0. It's kept until they claim it again.
-pub data OldPlace { user_id: Text, index: Size }
+// A chore's index on each list that it has been deleted from, as game/places.stet counts it. Each
+// is kept until its person claims the chore again.
+pub data OldPlaces { by_user: Map<Text, Size> = Map() }
+
+pub OldPlaces is store.Row {
+  version = 2
+  fn upgrade(take old: OldPlace) -> OldPlaces {
+    var places = OldPlaces {}
+    places.by_user[old.user_id] = old.index
+    places
+  }
+}
+
+// An earlier release kept only the last.
+data OldPlace { user_id: Text, index: Size }
+
+pub OldPlace is store.Row
 
 // An attempt has its own copy of the lists, so it outlasts any change to the chores or the family.
 pub data Attempt { plan: Plan, jobs: List<Job>, played_by: Text, played_at: Moment }
@@ -119,7 +134,7 @@ pub type State {
   pub claims: store.Table<(Text, Int), Claim> = store.Table(),
 
   // By day and chore.
-  pub old_places: store.Table<(Text, Int), OldPlace> = store.Table(),
+  pub old_places: store.Table<(Text, Int), OldPlaces> = store.Table(),
 
   // By day and number, which counts from 1.
   pub attempts: store.Table<(Text, Int), Private<Attempt>> = store.Table(),
@@ -213,8 +228,11 @@ pub State is saved_state.Stored {
     )
     proved require kept_own_list
 
-    kept_for_owner = old_places.all_changes(before.old_places, (key, _, new_place) => {
-      new_place is none or new_place?.user_id == before.claims.get(key)?.user_id
+    kept_for_owner = old_places.all_changes(before.old_places, (key, was, now) => {
+      places = now else return true
+      places.by_user.all((user_id, _) => {
+        was?.by_user.has(user_id) == true or before.claims.get(key)?.user_id == user_id
+      })
     })
 
     tx.guard_rule("a chore's old place is kept only for whoever had it", kept_for_owner)
@@ -415,7 +433,9 @@ fn State.owners_are_seated(self, day_id: Str) -> Bool {
 }
 
 fn State.places_are_seated(self, day_id: Str) -> Bool {
-  @old_places.all().under(day_id).values().all(it => @seats.has((day_id, it.user_id)))
+  @old_places.all().under(day_id).values().all(places => {
+    places.by_user.all((user_id, _) => @seats.has((day_id, user_id)))
+  })
 }
 
 // Tests the day that `reader` is for.

@@ -146,14 +146,24 @@ test "a list holds only chores that exist" {
   expect broken_by("ann", db => db.days.remove("day")) == rule
 }
 
-fn keep_place(edit db: State, chore_id: Int, user_id: Str) {
-  db.old_places.put(("day", chore_id), OldPlace { user_id, index: 0 })
+fn keep_place(edit db: State, chore_id: Int, user_id: Str, index: Size = 0) {
+  var kept = db.old_places.get(("day", chore_id)) else OldPlaces {}
+  kept.by_user[user_id] = index
+  db.old_places.put(("day", chore_id), kept)
 }
 
 test "a chore's old place is kept only for whoever had it" {
   expect is_allowed("ann", db => keep_place(edit db, 1, "bo"))
   (chore_id, user_id) = each((1, "ann"), (1, "cy"), (2, "bo"))
   expect broken_by("ann", db => keep_place(edit db, chore_id, user_id))
+    == "a chore's old place is kept only for whoever had it"
+}
+
+test "an old place can move, which gives nobody else one" {
+  var before = family_state()
+  keep_place(edit before, 2, "cy")
+  expect broken_from(before, "ann", db => keep_place(edit db, 2, "cy", index: 1)) is none
+  expect broken_from(before, "ann", db => keep_place(edit db, 2, "bo"))
     == "a chore's old place is kept only for whoever had it"
 }
 

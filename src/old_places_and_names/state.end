@@ -1,0 +1,2 @@
+
+4231111865 33290 43 2 5205
