@@ -77,6 +77,29 @@ test "nobody joins under a name that looks like another's, or like nothing" with
   })
 }
 
+// The reasons that a name is refused when someone joins under it or takes it later, and for a chore
+// and some equipment. Sal is in the day, and is also the name of a chore and some equipment.
+fn refusals_of(name: Str) -> List<Text> {
+  (day, ann, bo, _) = gather()
+  _ = bring(ann, day, "Sal")
+  ann.send(Server.chores.add(day, ChoreForm { name: "Sal", minutes: 5 }))
+  ann.send(Server.chores.add_equipment(day, EquipmentForm { name: "Sal" }))
+  replies = [
+    joined("gino").post_call(Server.family.join(link_of(ann, day), name)),
+    bo.post_call(Server.family.rename(day, Edit.of("Bo", name))),
+    ann.post_call(Server.chores.add(day, ChoreForm { name, minutes: 5 })),
+    ann.post_call(Server.chores.add_equipment(day, EquipmentForm { name })),
+  ]
+
+  replies.filter(it => it.status() == 400).map(it => it.text_at("message"))
+}
+
+test "a placeholder that isn't drawn gives nobody another's name, or none" with scenarios {
+  play(() => {
+    expect refusals_of(each("Sal\u{fffc}", "\u{fffc}", "Sal\u{fff9}")).size == 4
+  })
+}
+
 test "no way of giving a name takes one that's blank or a look-alike" with scenarios {
   play(() => {
     (day, ann, bo, _) = gather()
