@@ -14,6 +14,7 @@ Who may see and do what:
 - A visitor can only create an account, sign in or reset a password.
 - Anyone who is signed in can start a canning day, and is then its organizer. Nobody can while they organize ten or more, and they're told to delete one first. Days that they've only joined don't count, and whoever has more from an earlier release keeps them all.
 - A day keeps its one organizer. It has at most 12 people, and no two of them go by the same name, so that a circle says who is in it.
+- No new name reads as another's, or as nothing, through characters that aren't drawn. That goes for people, chores and equipment.
 - Nobody is in a day unless they started it or joined it themselves, by its current link.
 - Only the people in a day can see it. That goes for the site's staff and admins too. Admins see how many days each account organizes, and how many attempts those hold in all, and nothing else of a day. Other staff don't see even that. Someone who has the link sees the day's title, date, organizer and head count.
 - Only the organizer changes a day's details, chores and equipment, brings a chore back, replaces its link, or removes someone else.

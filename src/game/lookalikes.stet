@@ -12,13 +12,20 @@ pub fn key(name: Str) -> Text {
   unicode.name_key(drawn)
 }
 
-const blank_braille = '\u{2800}'
+// Unicode counts these as letters, marks or symbols. They're the placeholder for an object, and the
+// blanks of braille, hieroglyphs, Khitan and music.
+const blanks = ['\u{fffc}', '\u{2800}', '\u{13441}', '\u{13442}', '\u{16fe4}', '\u{1d159}']
+
+// These include the room that's set aside for newer emoji.
+const emoji_ranges: List<Int> =
+  unicode.property_ranges("Extended_Pictographic") else panic("it's a property")
 
 fn leaves_a_mark(c: Char) -> Bool {
-  not (c.is_space()
-    or c == blank_braille
-    or unicode.is_default_ignorable(c)
-    or unicode.category(c) is :control)
+  match unicode.category(c) {
+    :control | :format | :private_use => false
+    :unassigned => emoji_ranges.chunks(2).any(range => range[0] <= Int(c) <= range[1])
+    else => not (c.is_space() or unicode.is_default_ignorable(c) or blanks.has(c))
+  }
 }
 
 // A direction override can draw a name backwards, and the rest of its sentence too.
