@@ -100,6 +100,13 @@ test "a placeholder that isn't drawn gives nobody another's name, or none" with 
   })
 }
 
+test "a name that's drawn backwards is refused" with scenarios {
+  play(() => {
+    expect refusals_of("\u{2067}l\u{200f}a\u{200f}S\u{2069}")
+      == List.filled(4, Text("That name can't be read. Try typing it again."))
+  })
+}
+
 test "no way of giving a name takes one that's blank or a look-alike" with scenarios {
   play(() => {
     (day, ann, bo, _) = gather()
