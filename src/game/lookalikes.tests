@@ -73,5 +73,24 @@ test "every emoji is welcome, and tells two names apart" {
   }
 }
 
+// Each character that isn't drawn was put between two letters or digits in Chromium. Besides the
+// marks that are meant to, these swapped them with little or no gap, in a Hebrew name.
+const swappers =
+  "\u{b}\u{1c}\u{1d}\u{1e}\u{1f}\u{85}\u{70f}\u{115f}\u{1160}\u{2006}\u{2009}\u{200a}"
+    + "\u{2028}\u{2029}\u{2800}\u{3164}\u{ffa0}\u{fff9}\u{fffa}\u{fffb}\u{fffc}\u{110bd}\u{13430}"
+
+test "nothing unseen can change the order that a name is drawn in, wherever it goes" {
+  pieces = clear_names[each(0..clear_names.size)].chars.list().map(c => "{c}")
+  for c in chars_with("Bidi_Control") + swappers.chars.list() {
+    for at in 0..=pieces.size {
+      expect not is_readable("{pieces[..at].join("")}{c}{pieces[at..].join("")}")
+    }
+  }
+}
+
+expect is_readable(
+  "Zia{each(" ", "\t", "\n", "\u{a0}", "\u{202f}", "\u{3000}", "\u{ad}", "\u{200b}")}Maria"
+)
+
 expect not is_readable("\u{202e}airaM aiZ")
 expect first_unclear([], clear_names) is none
