@@ -12,7 +12,9 @@ It needs no settings, but those commands need Node 22.15 or later. Create an acc
 
 A list keeps a gap for each chore that's deleted from it, and the gaps are numbered along with the chores. However the list is changed, each gap stays at its number and the chores fill the other places in their order. A chore that's claimed back fills its gap, or comes last if the list no longer reaches that far. The gap of a chore that's gone for good closes up.
 
-A day doesn't guard against a relative's mischief. One can use up its 200 attempts by renaming themselves, or copy another's name with look-alike letters from a different alphabet. The organizer can remove that relative, and copy the day to start again with its chores and equipment.
+A day doesn't guard against a relative's mischief. One can use up its 200 attempts by renaming themselves, or imitate another's name. The organizer can remove that relative, and copy the day to start again with its chores and equipment.
+
+Characters that aren't drawn never tell two names apart, and those that could reverse a name are refused. Names can still look alike through what is drawn: letters such as a Latin and a Cyrillic a, or l and I, an accent that's hard to see, characters that a device has no font for, or words and numbers that swap places in a name that mixes the two directions of writing. A name that an earlier release saved stays as it is, and if it's drawn backwards, a new name can read like it.
 
 ## What's proved
 

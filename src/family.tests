@@ -116,7 +116,7 @@ test "no way of giving a name takes one that's blank or a look-alike" with scena
     plums = ChoreForm { name: "Mill plums", minutes: 20, needs: [the_mill], after: [wash] }
     mill = EquipmentForm { name: "Mill" }
     for filler in fillers {
-      blank = "\u{200e}{filler}"
+      blank = "\u{ad}{filler}"
       expect ann.post_call(Server.days.start(:blank, details_of("Sugo"), blank)).status() == 400
       for (person, chore, kind) in [
         (copy blank, copy blank, copy blank),

@@ -28,10 +28,28 @@ fn leaves_a_mark(c: Char) -> Bool {
   }
 }
 
-// A direction override can draw a name backwards, and the rest of its sentence too.
 pub fn is_readable(name: Str) -> Bool {
-  name.chars.any(leaves_a_mark) and not name.chars.any(c => c is '\u{202d}' | '\u{202e}')
+  name.chars.any(leaves_a_mark) and name.chars.all(c => leaves_a_mark(c) or may_go_unseen(c))
 }
+
+// Names need spaces, and the joiners and selectors of scripts and emoji. Anything else that isn't
+// drawn could have the characters around it drawn backwards.
+fn may_go_unseen(c: Char) -> Bool {
+  if is_direction_mark(c) or is_thin_space(c) { return false }
+  match unicode.category(c) {
+    :space_separator => true
+    :control => c is '\t' | '\n' | '\r'  // These are drawn as spaces.
+    :format | :nonspacing_mark => unicode.is_default_ignorable(c)
+    else => false
+  }
+}
+
+fn is_direction_mark(c: Char) -> Bool {
+  c is '\u{61c}' | '\u{200e}' | '\u{200f}' | '\u{202a}'..='\u{202e}' | '\u{2066}'..='\u{2069}'
+}
+
+// In a name that's written right to left, a space swaps two digits, and these leave no gap to see.
+fn is_thin_space(c: Char) -> Bool { c is '\u{2006}' | '\u{2009}' | '\u{200a}' }
 
 // Returns a name in `now` that's new, and can't be read or looks like another. Those that were
 // there `before` are let off, so that a day from an earlier release can still be edited.
