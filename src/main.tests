@@ -3,7 +3,7 @@ import test_tabs { css }
 import server/scenarios { TestClient, anonymous, checkpoint, wait }
 import ./account { joined, mailed_code, signed_in }  // so that stet eval has `joined`
 import ./attempts { try_lists }
-import ./chores { ChoreForm, bring_back_last, delete_chore }
+import ./chores { ChoreForm, bring_back_last, change_chore, delete_chore }
 import ./days { details_of, start_day, too_many_days }
 import ./lists { claim_all, own_list }
 import ./reset
@@ -139,9 +139,9 @@ test "an earlier release's day offers nothing until a chore is deleted" with sce
 // The last release that accepted U+FFFC in a name wrote this one. It has four of Nonna's classic
 // days:
 // - In "One place", Sal had chores 1, 2, 6 and 9, and 2 has been deleted and brought back. Gino is
-//   called "Sal\u{fffc}", and chore 106 is "Cook lunch\u{fffc}".
+//   called "Sal\u{fffc}", and chore 108 is "Cook lunch\u{fffc}".
 // - In "Two places", Sal had the same list, and 2 and then 6 have been deleted and brought back.
-// - "Lunch deleted" and "Twin deleted" had chore 106 too. It or "Cook lunch" is on offer.
+// - "Lunch deleted" and "Twin deleted" had that name for chore 106. It or "Cook lunch" is on offer.
 const old_places_and_names = embed "old_places_and_names/"
 
 fn day_titled(member: TestClient, title: Str) -> Text {
@@ -164,5 +164,48 @@ test "the places that an earlier release kept are still there" with scenarios {
     other_day = day_titled(sal, "Two places")
     claim_all(sal, other_day, each([2, 6], [6, 2]))
     expect own_list(sal, other_day) == [1, 2, 6, 9]
+  })
+}
+
+test "a day that has names which are now refused opens, and can be edited and played"
+    with scenarios, test_tabs {
+  play_on(old_places_and_names, () => {
+    (nonna, sal) = (returning("nonna"), returning("sal"))
+    day = day_titled(nonna, "One place")
+    tab = nonna.open_tab("/days/{day}/family")
+    expect tab.texts(css(".list strong")) == ["Nonna", "Sal", "Sal\u{fffc}"]
+    claim_all(sal, day, [2])
+    expect own_list(sal, day) == [1, 2, 6, 9]
+
+    for id in [18, 19, 108] {
+      change_chore(nonna, day, id, chore => { chore.minutes = 50 })
+    }
+
+    delete_chore(nonna, day, each(18, 108))
+    bring_back_last(nonna, day)
+    board = nonna.send(Server.lists.board(day))
+    expect board.recipe.chore_names([18, 108]) == ["Cook lunch", "Cook lunch\u{fffc}"]
+    claim_all(nonna, day, board.unclaimed)
+    expect nonna.send(Server.attempts.report(day, try_lists(sal, day))).jobs.size == 22
+  })
+}
+
+test "a chore that an earlier release deleted comes back beside a name that now looks like its own"
+    with scenarios {
+  play_on(old_places_and_names, () => {
+    nonna = returning("nonna")
+    day = day_titled(nonna, each("Lunch deleted", "Twin deleted"))
+    bring_back_last(nonna, day)
+    expect nonna.send(Server.chores.all(day)).chore_names([18, 106])
+      == ["Cook lunch", "Cook lunch\u{fffc}"]
+  })
+}
+
+test "that chore doesn't come back once a new name looks like its own" with scenarios {
+  play_on(old_places_and_names, () => {
+    nonna = returning("nonna")
+    day = day_titled(nonna, "Twin deleted")
+    change_chore(nonna, day, 18, chore => { chore.name = "Cook Lunch" })
+    expect bring_back_last(nonna, day) fails e and e.message.starts_with("That name is taken.")
   })
 }

@@ -38,7 +38,31 @@ pub type Day {
   pub deleted: DeletedChore? = none,
 }
 
-pub Day is store.Row
+pub Day is store.Row {
+  version = 2
+  fn upgrade(take old: DayV1) -> Day {
+    var deleted = copy old.deleted
+    if edit deleted is some(offered) { offered.add_missed_namesakes(old.recipe) }
+    Day {
+      details: old.details,
+      invitation: old.invitation,
+      recipe: old.recipe,
+      next_id: old.next_id,
+      deleted,
+    }
+  }
+}
+
+// An earlier release took fewer names to look alike, so a deleted chore had fewer namesakes.
+type DayV1 {
+  details: Details,
+  invitation: Text,
+  recipe: Recipe = Recipe {},
+  next_id: Int = 1,
+  deleted: DeletedChore? = none,
+}
+
+pub DayV1 is store.Row
 
 pub fn Day.new(details: Details, invitation: Str, recipe: Recipe) -> Day {
   Day { details, invitation, recipe, next_id: recipe.highest_id() + 1 }

@@ -48,6 +48,14 @@ pub fn DeletedChore.rival_in(self, recipe: Recipe) -> Chore? {
   recipe.chores.first_where(it => look_alike(it, @chore) and not @namesakes.has(it.name))
 }
 
+// A name that can't be read is from an earlier release, which may not have seen that it had a twin.
+pub fn DeletedChore.add_missed_namesakes(edit self, recipe: Recipe) {
+  for other in recipe.chores {
+    are_readable = lookalikes.is_readable(other.name) and lookalikes.is_readable(@chore.name)
+    if look_alike(other, @chore) and not are_readable { @namesakes.push(other.name) }
+  }
+}
+
 fn look_alike(one: Chore, other: Chore) -> Bool {
   lookalikes.key(one.name) == lookalikes.key(other.name)
 }
