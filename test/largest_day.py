@@ -40,6 +40,45 @@ def play_largest_day():
     assert organizer.call("lists/board", day_id=day) == board
     assert all(score["counts"] for score in organizer.call("attempts/scoreboard", day_id=day)["scores"])
 
+    keep_every_place(family, day, board["recipe"]["chores"])
+
+
+def keep_every_place(family, day, chores):
+    """Each cousin in turn has all 60 chores deleted from their list, and the last has them back."""
+    organizer, ids, slowest = family[0], [chore["id"] for chore in chores], 0
+
+    def timed(relative, export, **arguments):
+        nonlocal slowest
+        began = time.monotonic()
+        reply = relative.call(export, day_id=day, **arguments)
+        slowest = max(slowest, time.monotonic() - began)
+        return reply
+
+    for listed in timed(organizer, "lists/board")["lists"]:
+        for chore_id in listed["chores"]:
+            timed(organizer, "lists/put_back", chore_id=chore_id, owner_id=listed["id"])
+    for cousin in family[1:]:
+        for chore_id in ids:
+            timed(cousin, "lists/claim_chore", chore_id=chore_id)
+        for chore in chores:
+            timed(organizer, "chores/delete", seen=chore)
+            timed(organizer, "chores/bring_back", seen=chore)
+
+    # The first chore goes for good, and the last is edited while one of its earlier chores is away.
+    timed(organizer, "chores/delete", seen=chores[0])
+    timed(organizer, "chores/delete", seen=chores[1])
+    timed(organizer, "chores/links")
+    form = dict({key: value for key, value in chores[-1].items() if key != "id"}, after=chores[-1]["after"][1:])
+    timed(organizer, "chores/update", id=ids[-1], change=dict(was=form, now=dict(form, minutes=479)))
+    timed(organizer, "chores/bring_back", seen=chores[1])
+    for chore_id in reversed(ids[1:]):
+        timed(family[-1], "lists/claim_chore", chore_id=chore_id)
+
+    board = timed(organizer, "lists/board")
+    print(f"With a place for every chore on 11 lists, the slowest call took {slowest:.3f} seconds.")
+    assert board["lists"][-1]["chores"] == ids[1:]
+    assert board["recipe"]["chores"][-1]["after"] == form["after"]
+
 
 with running_server():
     play_largest_day()
