@@ -93,6 +93,8 @@ fn ChoreForm.to_chore(self, day: Day, id: Int) -> Chore {
 }
 
 fn once_each(ids: [Int]) -> List<Int> {
+  claim every id: Int { result.has(id) == ids.has(id) }
+
   var distinct = List<Int>()
   for id in Set.of(ids) { distinct.push(id) }
   distinct.sorted()

@@ -69,12 +69,12 @@ export mutation claim_chore(user: User, edit db: State, day_id: Text, chore_id: 
 pub fn add_to_own_list(edit db: State, viewer: Viewer, chore_id: Int) {
   mine = viewer.list_of(db, viewer.user_id)
   if mine.has(chore_id) { return }
-  if not viewer.has_old_place(db, chore_id) {
-    save_own_list(edit db, viewer, mine + [chore_id])
-    return
+  whole = if viewer.has_old_place(db, chore_id) {
+    whole_list(db, viewer, viewer.user_id)
+  } else {
+    mine + [chore_id]
   }
 
-  whole = whole_list(db, viewer, viewer.user_id)
   save_own_list(edit db, viewer, whole.filter(id => id == chore_id or mine.has(id)))
   keep_places(edit db, viewer, viewer.user_id, whole)
 }

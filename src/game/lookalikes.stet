@@ -23,7 +23,7 @@ const emoji_ranges: List<Int> =
 fn leaves_a_mark(c: Char) -> Bool {
   match unicode.category(c) {
     :control | :format | :private_use => false
-    :unassigned => emoji_ranges.chunks(2).any(range => range[0] <= Int(c) <= range[1])
+    :unassigned => emoji_ranges.chunks(2).any(it => it is [first, last] and first <= Int(c) <= last)
     else => not (c.is_space() or unicode.is_default_ignorable(c) or blanks.has(c))
   }
 }
