@@ -48,6 +48,7 @@ About the chores (src/chores.stet, src/game/flaws.stet and deletion.stet) and th
 
 - Chores that pass the check on an organizer's edits number at most 60, with at most 12 kinds of equipment, and need only what exists. As long as their ids differ, none has to come after itself. That sound chores do pass is only tested.
 - A chore's form is refused for its hands-on minutes just when they're more than its minutes. Otherwise the chore that's made of it has the figures that were entered. That saving it keeps them is only tested.
+- Of the chores that are in the day, the one that's made of a form comes after just those that the form names. That an open form keeps its links while chores are deleted and brought back is only tested.
 - Deleting a chore and bringing it back, with no edit between, leaves the chores and equipment exactly as they were. The proof covers taking it out and putting it in, for chores that pass the check above and are kept in the order they were added. The rest is only tested: that order, saving the result, the chore's place on someone's list, that the same attempts count, and bringing it back after other edits.
 - An attempt that has any chores has a finishing time just when every list got done, and that's when the last job ends.
 - The best attempt is the earliest of the quickest that count. Which ones count is only tested.
@@ -61,9 +62,10 @@ About a day's link (src/access.stet and main.stet):
 - **Checked on every save:** an attempt is a relative's true playing of every chore once, with the day's equipment. A new name for a person, a chore or some equipment can be read, and told from the others in its day. A deleted chore's old place is kept only for whoever had it. Only staff set someone else's account name.
 - **Checked on every save, and on the rows that a new release starts with:** a list holds only chores that exist and belongs to someone in the day, as does an old place. A day's chores pass the check above, and have their own ids. A day has one organizer and at most 12 people, with different names, and leaves no people or attempts behind.
 - **Tested on generated days,** up to the app's limits, with any equipment, any chores cooking and ids in any order: who gets a contested pot, against a model that ticks minute by minute, that a wait blames someone's own chore only while it cooks, and the time that no lists can go below. For days of up to six chores and four people, that's compared with the best of all possible lists.
-- **Tested through the server:** that a report passes on its attempt's circles, waits and chain, when playing adds an attempt, and that valid requests are accepted. Generated joins, departures and changes test that the people in a day can match its time to beat, that verdicts don't change, and that a confirmed removal shuts a relative out. Generated claims, moves, deletions and returns test each chore's place on its list, against a plain model. Scenes test when bringing a chore back is refused, and what it keeps of other edits. Scenes also start on data that earlier releases saved, which is in src/old_data/ and src/old_classic_day/. Two searches for a request that breaks a rule get every route in src/ that writes to save, between them.
+- **Names** are tested with every character that Unicode gives no shape, every emoji and every direction mark. Which other characters are blank, or can reorder a name, was only tried in Chromium, with a few fonts.
+- **Tested through the server:** that a report passes on its attempt's circles, waits and chain, when playing adds an attempt, and that valid requests are accepted. Generated joins, departures and changes test that the people in a day can match its time to beat, that verdicts don't change, and that a confirmed removal shuts a relative out. Generated claims, moves, deletions and returns test each chore's place on its list, against a plain model, and that deletions and claims never reorder a list. Scenes test when bringing a chore back is refused, and what it keeps of other edits. Scenes also start on data that earlier releases saved, which is in src/old_data/, src/old_classic_day/ and src/old_places_and_names/. Two searches for a request that breaks a rule get every route in src/ that writes to save, between them.
 - **Who can see a day.** Its details, chores and attempts are private rows, and it's proved that only someone in the day gets the `Viewer` that opens them. Who is in it, and who has or had claimed which chore, aren't private rows. What a link shows, that joining takes one, and that no reply tells an outsider anything are only tested. It's proved that only admins get an account's count of days and attempts from the function that works it out, and tested that the figures are right.
-- **The page.** Nothing about it is proved. Its tests read back the lists, figures and timeline, with several people at once, screens that are behind and lost replies, and draw each of a day's screens on a phone with the widest names. The “…” that ends a long label on the timeline was only checked in pictures, in Chromium.
+- **The page.** Nothing about it is proved. Its tests read back the lists, figures and timeline, with several people at once, screens that are behind and lost replies, and draw each of a day's screens on a phone with the widest names. Generated deletions and returns test what an open form saves, and which dialog shows. The “…” that ends a long label on the timeline was only checked in pictures, in Chromium.
 
 ## Finding your way
 
