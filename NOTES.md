@@ -61,6 +61,7 @@ Playing:
 - A day's date is only a label. Everything still works once it has passed.
 - A day has at most 60 chores and 12 kinds of equipment, with up to 12 of each. A chore takes 1 to 480 minutes. No two chores share a name, and no two kinds of equipment do.
 - Two names are the same if they differ only in case, spaces or characters that aren't drawn, so “Mary Ann” and “Maryann” are one name. A name that shows nothing is refused. So is one with any character that isn't drawn, such as a mark that sets the direction of writing, other than a space that's wide enough to see, or the joiners, selectors and break hints that scripts and emoji use. That goes for people, chores and equipment, but names that an earlier release saved stay until someone changes them.
+- A saved name that would now be refused may be drawn in another order, so no new name beside it may have just the same letters.
 - Deleting a chore or some equipment also takes it off the chores that needed it, and out of a chore's form that's open. Deleting equipment is final.
 - A chore's own form closes when it's deleted, and bringing it back opens no dialog, in any tab.
 - A chore that's brought back returns to an open form that had it. Neither its deletion nor its return stops that form's save, though the form does ask once if a saved link goes for good.

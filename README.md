@@ -10,11 +10,11 @@ It needs no settings, but those commands need Node 22.15 or later. Create an acc
 
 [NOTES.md](NOTES.md) has the rules, and what was decided where the brief is silent.
 
-A list keeps a gap for each chore that's deleted from it, and the gaps are numbered along with the chores. However the list is changed, each gap stays at its number and the chores fill the other places in their order. A chore that's claimed back fills its gap, or comes last if the list no longer reaches that far. The gap of a chore that's gone for good closes up.
+A list keeps a gap for each chore that's deleted from it, and the gaps are numbered along with the chores. However the list is changed, each gap stays at its number, and the chores fill the other places in their order. A chore that's claimed back fills its gap, and the gap of one that's gone for good closes up. Whenever a gap is made, filled or closed, any that are past the list's end move up to it.
 
 A day doesn't guard against a relative's mischief. One can use up its 200 attempts by renaming themselves, or imitate another's name. The organizer can remove that relative, and copy the day to start again with its chores and equipment.
 
-Characters that aren't drawn never tell two names apart, and those that could reverse a name are refused. Names can still look alike through what is drawn: letters such as a Latin and a Cyrillic a, or l and I, an accent that's hard to see, characters that a device has no font for, or words and numbers that swap places in a name that mixes the two directions of writing. A name that an earlier release saved stays as it is, and if it's drawn backwards, a new name can read like it.
+Characters that aren't drawn never tell two names apart, and those that could reverse a name are refused. Names can still look alike through what is drawn: letters such as a Latin and a Cyrillic a, or l and I, an accent that's hard to see, characters that a device has no font for, or words and numbers that swap places around right-to-left writing. Names that an earlier release saved stay as they are, even if they look alike.
 
 ## What's proved
 
@@ -48,7 +48,7 @@ About the chores (src/chores.stet, src/game/flaws.stet and deletion.stet) and th
 
 - Chores that pass the check on an organizer's edits number at most 60, with at most 12 kinds of equipment, and need only what exists. As long as their ids differ, none has to come after itself. That sound chores do pass is only tested.
 - A chore's form is refused for its hands-on minutes just when they're more than its minutes. Otherwise the chore that's made of it has the figures that were entered. That saving it keeps them is only tested.
-- Of the chores that are in the day, the one that's made of a form comes after just those that the form names. That an open form keeps its links while chores are deleted and brought back is only tested.
+- The chore that's made of a form comes after each of the day's chores that the form names, and no other of them. That saving it keeps those links, and that an open form holds on to them while chores are deleted and brought back, are only tested.
 - Deleting a chore and bringing it back, with no edit between, leaves the chores and equipment exactly as they were. The proof covers taking it out and putting it in, for chores that pass the check above and are kept in the order they were added. The rest is only tested: that order, saving the result, the chore's place on someone's list, that the same attempts count, and bringing it back after other edits.
 - An attempt that has any chores has a finishing time just when every list got done, and that's when the last job ends.
 - The best attempt is the earliest of the quickest that count. Which ones count is only tested.

@@ -75,7 +75,7 @@ pub fn check_name(seats: [(Text, Seat)], user_id: Str, name: Str) {
 
   if not lookalikes.is_readable(name) { fail calls.invalid(lookalikes.unreadable) }
   for (id, seat) in seats {
-    if id != user_id and lookalikes.key(seat.name) == lookalikes.key(name) {
+    if id != user_id and lookalikes.are_alike(seat.name, name) {
       fail calls.invalid("Someone here is already called {seat.name}. Try a nickname.")
     }
   }

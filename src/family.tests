@@ -107,6 +107,15 @@ test "a name that's drawn backwards is refused" with scenarios {
   })
 }
 
+test "no new name reads like one that an earlier release saved backwards" {
+  saved: Nickname = each("\u{2067}l\u{200f}a\u{200f}S\u{2069}", "S\u{202e}la", "Sal\u{fffc}")
+  seats = [(Text("gino"), Seat { name: saved, color: 0, is_organizer: true })]
+  expect check_name(seats, "sal", "Sal") fails e and e.message.starts_with("Someone here is")
+  expect check_name(seats, "sal", "Sally") succeeds
+  expect lookalikes.first_unclear([saved], [saved, "Sal"]) == "Sal"
+  expect lookalikes.first_unclear(["Las"], ["Las", "Sal"]) is none
+}
+
 test "no way of giving a name takes one that's blank or a look-alike" with scenarios {
   play(() => {
     (day, ann, bo, _) = gather()

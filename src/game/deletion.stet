@@ -56,9 +56,7 @@ pub fn DeletedChore.add_missed_namesakes(edit self, recipe: Recipe) {
   }
 }
 
-fn look_alike(one: Chore, other: Chore) -> Bool {
-  lookalikes.key(one.name) == lookalikes.key(other.name)
-}
+fn look_alike(one: Chore, other: Chore) -> Bool { lookalikes.are_alike(one.name, other.name) }
 
 // ## What's proved
 

@@ -51,11 +51,20 @@ fn is_direction_mark(c: Char) -> Bool {
 // In a name that's written right to left, a space swaps two digits, and these leave no gap to see.
 fn is_thin_space(c: Char) -> Bool { c is '\u{2006}' | '\u{2009}' | '\u{200a}' }
 
+// An earlier release saved names that may be drawn in another order than they were typed in. Such a
+// name is taken to look like any with the same letters.
+pub fn are_alike(one: Str, other: Str) -> Bool {
+  (one_key, other_key) = (key(one), key(other))
+  one_key == other_key
+    or (not (is_readable(one) and is_readable(other))
+      and one_key.chars.list().sorted() == other_key.chars.list().sorted())
+}
+
 // Returns a name in `now` that's new, and can't be read or looks like another. Those that were
 // there `before` are let off, so that a day from an earlier release can still be edited.
 pub fn first_unclear(before: [Text], now: [Text]) -> Text? {
   now.first_where(name => {
-    not before.has(name) and (not is_readable(name) or now.count(it => key(it) == key(name)) > 1)
+    not before.has(name) and (not is_readable(name) or now.count(it => are_alike(it, name)) > 1)
   })
 }
 
