@@ -10,12 +10,6 @@ It needs no settings, but those commands need Node 22.15 or later. Create an acc
 
 [NOTES.md](NOTES.md) has the rules, and what was decided where the brief is silent.
 
-A list keeps a gap for each chore that's deleted from it, and the gaps are numbered along with the chores. However the list is changed, each gap stays at its number, and the chores fill the other places in their order. A chore that's claimed back fills its gap, and the gap of one that's gone for good closes up. Whenever a gap is made, filled or closed, any that are past the list's end move up to it.
-
-A day doesn't guard against a relative's mischief. One can use up its 200 attempts by renaming themselves, or imitate another's name. The organizer can remove that relative, and copy the day to start again with its chores and equipment.
-
-Characters that aren't drawn never tell two names apart, and those that could reverse a name are refused. Names can still look alike through what is drawn: letters such as a Latin and a Cyrillic a, or l and I, an accent that's hard to see, characters that a device has no font for, or words and numbers that swap places around right-to-left writing. Names that an earlier release saved stay as they are, even if they look alike.
-
 ## What's proved
 
 These proofs are about the server's calls that return, and trust Stet's store. That the times, circles, waits and best attempt reach your screen as they were worked out is only tested. So is that a request which the rules allow is accepted.
@@ -66,6 +60,26 @@ About a day's link (src/access.stet and main.stet):
 - **Tested through the server:** that a report passes on its attempt's circles, waits and chain, when playing adds an attempt, and that valid requests are accepted. Generated joins, departures and changes test that the people in a day can match its time to beat, that verdicts don't change, and that a confirmed removal shuts a relative out. Generated claims, moves, deletions and returns test each chore's place on its list, against a plain model, and that deletions and claims never reorder a list. Scenes test when bringing a chore back is refused, and what it keeps of other edits. Scenes also start on data that earlier releases saved, which is in src/old_data/, src/old_classic_day/ and src/old_places_and_names/. Two searches for a request that breaks a rule get every route in src/ that writes to save, between them.
 - **Who can see a day.** Its details, chores and attempts are private rows, and it's proved that only someone in the day gets the `Viewer` that opens them. Who is in it, and who has or had claimed which chore, aren't private rows. What a link shows, that joining takes one, and that no reply tells an outsider anything are only tested. It's proved that only admins get an account's count of days and attempts from the function that works it out, and tested that the figures are right.
 - **The page.** Nothing about it is proved. Its tests read back the lists, figures and timeline, with several people at once, screens that are behind and lost replies, and draw each of a day's screens on a phone with the widest names. Generated deletions and returns test what an open form saves, and which dialog shows. The “…” that ends a long label on the timeline was only checked in pictures, in Chromium.
+
+## Details and limits
+
+**A deleted chore's place.** A list keeps a place for each chore that's deleted from it, and the places are numbered along with the chores. However the list is changed, each place stays at its number, and the chores go around the places in their order. A chore that's claimed back fills its place, and the place of one that's gone for good closes up. Whenever a place is made, filled or closed, any that are past the list's end move up to it. So if just one chore was deleted from a list, it returns at its old number, or last if the list is now too short.
+
+A place is kept until its chore is on that list again, the chore is gone for good or the list's person leaves the day. A chore that has been deleted from two people's lists has a place on each. An earlier release didn't record the order of several chores that were missing from one list. Their saved numbers are taken as their places, and two with the same number go in the order that they're listed.
+
+**Mischief.** A day doesn't guard against a relative's mischief. One can use up its 200 attempts by renaming themselves, or imitate another's name. The organizer can remove that relative, and copy the day to start again with its chores and equipment.
+
+**Names that look alike.** Characters that aren't drawn never tell two names apart, and those that could reverse a name are refused. Names can still look alike through what is drawn: letters such as a Latin and a Cyrillic a, or l and I, an accent that's hard to see, characters that a device has no font for, or words and numbers that swap places around right-to-left writing.
+
+Names that an earlier release saved stay until someone changes them, even if they look alike, and a deleted chore can come back beside a look-alike that it already had. A saved name that would now be refused may be drawn in another order, so no new name beside it may have just the same letters.
+
+**A disabled account still counts.** A relative whose account is disabled counts as a pair of hands until the organizer removes them. Until then, the time to beat and “No lists can go below” may be out of the others' reach.
+
+**Deleting equipment is final.** Deleting equipment that a chore needs stops the earlier attempts counting for good. Adding it again under the same name doesn't bring them back.
+
+**A full day can't take a chore back.** On a day of 60 chores, the offer to bring one back can't be used. The only way to make room is to delete another chore, and that replaces the offer.
+
+**A nearly full server can fail a request,** even one that saves nothing, such as showing a large day's attempt. “Putting it online” says how much memory to give it.
 
 ## Finding your way
 
