@@ -4,11 +4,12 @@ import test_tabs { css }
 import server/scenarios { TestClient, becomes_true, kill, start, wait }
 import ./account { joined, signed_in }
 import ./chores { ChoreForm, change_chore, fill_jars, mill_plums, mill_reds, wash }
-import ./days { details_of }
+import ./days { details_of, start_day }
 import ./family { bring, gather, id_of, link_of }
 import ./game/plans { plan_with }
 import ./lists { claim_all, gather_with_chores }
 import ./main { play }
+import ./people
 
 // Ann washes (0 to 10). Bo mills the reds (10 to 40), while Cy waits for the mill. Cy then mills
 // the plums (40 to 60) and fills the jars (60 to 75).
@@ -86,6 +87,30 @@ test "an attempt counts only while the chores are the same, whatever they're cal
     )
     _ = ann.send(Server.chores.update_equipment(day, chores.the_mill, mills))
     expect best_number(bo, day) is none
+  })
+}
+
+test "deleting equipment that a chore needs stops the earlier attempts counting for good"
+    with scenarios {
+  play(() => {
+    (nonna, mill, milling, new_mill) = (joined("nonna"), 1, 3, 6)
+    day = start_day(nonna, name: "Nonna")
+    for name in ["Mill", "Ladle"] {
+      nonna.send(Server.chores.add_equipment(day, chores.EquipmentForm { name }))
+    }
+
+    nonna.send(Server.chores.add(day, ChoreForm { name: "Mill", minutes: 30, needs: [mill] }))
+    claim_all(nonna, day, [milling])
+    try_lists(nonna, day)
+
+    for kind in nonna.send(Server.chores.all(day)).equipment.reversed() {
+      nonna.send(Server.chores.delete_equipment(day, calls.Seen.of(kind)))
+      expect nonna.send(Server.attempts.report(day, 1)).score.counts == (kind.name == "Ladle")
+    }
+
+    nonna.send(Server.chores.add_equipment(day, chores.EquipmentForm { name: "Mill" }))
+    change_chore(nonna, day, milling, chore => { chore.needs = [new_mill] })
+    expect not nonna.send(Server.attempts.report(day, 1)).score.counts
   })
 }
 
@@ -291,6 +316,29 @@ test "the head count is blamed only if the chores are the same" with scenarios, 
     expect listed_attempts(ann, day) == "Attempt 1|30 min|Other chores"
     expect ann.open_tab("/days/{day}/attempts/1").texts(css(".alert"))
       == ["The chores or equipment have changed since, so this attempt no longer counts."]
+  })
+}
+
+test "a relative whose account is disabled counts as a pair of hands until they're removed"
+    with scenarios, test_tabs {
+  play(() => {
+    nonna = joined("nonna")
+    day = start_day(nonna, name: "Nonna")
+    for i, (relative, name) in [(copy nonna, "Wash"), (bring(nonna, day, "Sal"), "Pick")] {
+      nonna.send(Server.chores.add(day, ChoreForm { name, minutes: 30 }))
+      claim_all(relative, day, [i + 1])
+    }
+
+    try_lists(nonna, day)
+    sal_id = id_of(nonna, day, "Sal")
+    signed_in("admin").send(Server.people.set_disabled(sal_id, true))
+    expect nonna.open_tab("/days/{day}").texts(css(".banner h2, .banner dd"))
+      == ["30 min can't be beaten. Bravi!", "30 min"]
+
+    nonna.send(Server.family.remove(day, sal_id))
+    expect nonna.open_tab("/days/{day}").texts(css(".banner h2, .banner dd"))
+      == ["No time on the board yet", "1 h"]
+    expect listed_attempts(nonna, day) == "Attempt 1|30 min|Needs 2 people"
   })
 }
 

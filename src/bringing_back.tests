@@ -33,7 +33,7 @@ const mill_romas = 9
 const skins = 11
 const lunch = 18
 
-fn classic_day() -> (Text, TestClient) {
+pub fn classic_day() -> (Text, TestClient) {
   nonna = joined("nonna")
   (nonna.send(Server.days.start(:sample, details_of("Passata"), "Nonna")), nonna)
 }
@@ -131,6 +131,23 @@ test "only the last chore is offered, and a screen that offers an earlier one is
     for tab in tabs {
       expect listing(tab) == ["Wash", "Sweep"] and offers(tab) == []
     }
+  })
+}
+
+test "a chore is gone for good once another is deleted, and a new one of its name starts afresh" {
+  play(() => {
+    (day, nonna) = classic_day()
+    for id in [skins, basil] { delete_chore(nonna, day, id) }
+    bring_back_last(nonna, day)
+    nonna.send(Server.chores.add(day, ChoreForm { name: "Mill the skins again", minutes: 20 }))
+    tab = open_chores(nonna, day)
+    expect offers(tab) == []
+    expect [17, 19, 21].map(number => row(tab, number)) == [
+      "Cook lunch|45|Big pot, Burner|Pick the basil",
+      "Scrub the mill|25|Wash tub, Mill|Mill the Marzanos",
+      "Mill the skins again|20",
+    ]
+    expect listing(tab).size == 21
   })
 }
 
@@ -448,6 +465,35 @@ test "the one chore that was deleted from a reordered list has its old number" {
     sal.send(Server.lists.move(day, mill_romas, crates))
     claim_all(sal, day, [wash_romas])
     expect own_list(sal, day) == [mill_romas, wash_romas, crates, scald_romas]
+  })
+}
+
+test "two places stay at their numbers while the list is reordered and added to" {
+  play(() => {
+    (day, nonna, sal) = sal_has(romas)
+    try_without(nonna, day, [wash_romas, scald_romas])
+    sal.send(Server.lists.move(day, mill_romas, crates))
+    claim_all(sal, day, [basil])
+    claim_all(sal, day, each([wash_romas, scald_romas], [scald_romas, wash_romas]))
+    expect own_list(sal, day) == [mill_romas, wash_romas, scald_romas, crates, basil]
+  })
+}
+
+fn is_ready(member: TestClient, day: Str) -> Bool {
+  member.send(Server.lists.board(day)).lists.any(it => it.is_mine and it.is_ready)
+}
+
+test "a list that was ready is ready again once its deleted chore is claimed back" {
+  play(() => {
+    (day, nonna, sal) = sal_has(romas[..3])
+    sal.send(Server.lists.set_ready(day, true))
+    expect is_ready(sal, day)
+    delete_chore(nonna, day, wash_romas)
+    expect not is_ready(sal, day)
+    bring_back_last(nonna, day)
+    expect not is_ready(sal, day)
+    claim_all(sal, day, [wash_romas])
+    expect is_ready(sal, day)
   })
 }
 

@@ -2,6 +2,7 @@ import tasks
 import test_tabs { css, open_tab }
 import server/scenarios { TestClient, becomes_true, wait }
 import ./account { join_by_form, joined, signed_in }
+import ./bringing_back { classic_day }
 import ./chores { ChoreForm, EquipmentForm, mill_plums, the_mill, wash, write_recipe }
 import ./days { details_of, start_day }
 import ./game/lookalikes { clear_names, fillers }
@@ -144,6 +145,25 @@ test "no way of giving a name takes one that's blank or a look-alike" with scena
 
         expect replies.all(it => it.status() == 400)
       }
+    }
+  })
+}
+
+test "a chore's name is compared only with other chores', and a refusal says why" with scenarios {
+  play(() => {
+    (day, nonna) = classic_day()
+    _ = bring(nonna, day, "Sal")
+    for (name, why) in [
+      ("cook lunch", "“Cook lunch” is already listed. Choose another name."),
+      ("Cooklunch", "“Cooklunch” is already listed. Choose another name."),
+      ("Cook lunch\u{200f}", "That name can't be read. Try typing it again."),
+    ] {
+      expect nonna.send(Server.chores.add(day, ChoreForm { name, minutes: 5 })) fails e
+        and e.message == why
+    }
+
+    for name in ["Mill", "Sal"] {
+      expect nonna.send(Server.chores.add(day, ChoreForm { name, minutes: 5 })) succeeds
     }
   })
 }

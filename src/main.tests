@@ -1,4 +1,5 @@
 // Scenes run the real main on a simulated network, disk and clock.
+import calls { Edit }
 import test_tabs { css }
 import server/scenarios { TestClient, anonymous, checkpoint, wait }
 import ./account { joined, mailed_code, signed_in }  // so that stet eval has `joined`
@@ -7,7 +8,7 @@ import ./chores { ChoreForm, bring_back_last, change_chore, delete_chore }
 import ./days { details_of, start_day, too_many_days }
 import ./lists { claim_all, own_list }
 import ./reset
-import ./family
+import ./family { link_of }
 
 // Starts the server and runs a scene. Put any settings that the server needs here, as in "LIMIT=5".
 pub fn play(scene: fn()) { play_on([], scene) }
@@ -187,6 +188,21 @@ test "a day that has names which are now refused opens, and can be edited and pl
     expect board.recipe.chore_names([18, 108]) == ["Cook lunch", "Cook lunch\u{fffc}"]
     claim_all(nonna, day, board.unclaimed)
     expect nonna.send(Server.attempts.report(day, try_lists(sal, day))).jobs.size == 22
+  })
+}
+
+test "a saved name that's now refused blocks its letters until it's changed, and can't be had again"
+    with scenarios {
+  play_on(old_places_and_names, () => {
+    (nonna, gino, newcomer) = (returning("nonna"), returning("gino"), joined("las"))
+    day = day_titled(nonna, "One place")
+    joining = Server.family.join(link_of(nonna, day), "Las")
+    expect newcomer.send(joining) fails e
+      and e.message == "Someone here is already called Sal\u{fffc}. Try a nickname."
+    _ = gino.send(Server.family.rename(day, Edit.of("Sal\u{fffc}", "Gino")))
+    expect newcomer.send(joining) == day
+    expect gino.send(Server.family.rename(day, Edit.of("Gino", "Sal\u{fffc}"))) fails e
+      and e.message == "That name can't be read. Try typing it again."
   })
 }
 
