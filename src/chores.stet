@@ -7,6 +7,7 @@ import ./access
 import ./access { Viewer }
 import ./game/deletion { DeletedChore }
 import ./game/flaws
+import ./game/naming
 import ./lists
 import ./state { Day, State }
 
@@ -22,7 +23,9 @@ fn revise<E>(edit db: State, organizer: Viewer, make_edit: fn(edit Recipe, Int) 
   var revised = copy day.recipe
   make_edit(edit revised, day.next_id)
   if flaws.find(revised) is some(flaw) { fail calls.invalid(flaw) }
-  if day.flaw_in_new_names(revised) is some(flaw) { fail calls.invalid(flaw) }
+  if naming.flaw_in_edit(day.recipe, day.deleted, revised) is some(flaw) {
+    fail calls.invalid(flaw)
+  }
 
   day.recipe = revised
   day.next_id += 1
@@ -154,9 +157,7 @@ export mutation bring_back(user: User, edit db: State, day_id: Text, seen: Seen<
   day = organizer.day(db)
   deleted = day.deleted else fail calls.invalid("There's no chore to bring back any more.")
   seen.check_unchanged(deleted.chore, "Only the last chore that was deleted can be brought back.")
-  if deleted.rival_in(day.recipe) is some(rival) {
-    fail calls.invalid("That name is taken. Rename the chore that's now called “{rival.name}”.")
-  }
+  if naming.flaw_in_bringing_back(deleted, day.recipe) is some(flaw) { fail calls.invalid(flaw) }
 
   revise(edit db, organizer, (revised, _) => deleted.put_into(edit revised))
   set_deleted(edit db, organizer, none)

@@ -4,7 +4,7 @@ import server/backend { Tx, User }
 import server/private_rows { Private }
 import ./access
 import ./access { Viewer }
-import ./game/lookalikes
+import ./game/naming
 import ./lists
 import ./state { Day, Details, max_relatives, Seat, State }
 
@@ -65,20 +65,15 @@ fn unused_color(seats: [(Text, Seat)]) -> Int? {
   none
 }
 
-// A circle of waits is reported by name, so a reader has to be able to tell whose each one is.
 pub fn check_name(seats: [(Text, Seat)], user_id: Str, name: Str) {
   claim if succeeds {
     every found in seats {
-      found.0 == user_id or state.are_told_apart(found.1.name, name)
+      found.0 == user_id or naming.are_told_apart(found.1.name, name)
     }
   }
 
-  if not lookalikes.is_readable(name) { fail calls.invalid(lookalikes.unreadable) }
-  for (id, seat) in seats {
-    if id != user_id and lookalikes.are_alike(seat.name, name) {
-      fail calls.invalid("Someone here is already called {seat.name}. Try a nickname.")
-    }
-  }
+  others = seats.filter(((id, _)) => id != user_id).map(((_, seat)) => Text(seat.name))
+  if naming.flaw_in_nickname(name, others) is some(flaw) { fail calls.invalid(flaw) }
 }
 
 export mutation rename(

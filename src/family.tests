@@ -113,8 +113,8 @@ test "no new name reads like one that an earlier release saved backwards" {
   seats = [(Text("gino"), Seat { name: saved, color: 0, is_organizer: true })]
   expect check_name(seats, "sal", "Sal") fails e and e.message.starts_with("Someone here is")
   expect check_name(seats, "sal", "Sally") succeeds
-  expect lookalikes.first_unclear([saved], [saved, "Sal"]) == "Sal"
-  expect lookalikes.first_unclear(["Las"], ["Las", "Sal"]) is none
+  expect naming.first_unclear([saved], [saved, "Sal"]) == "Sal"
+  expect naming.first_unclear(["Las"], ["Las", "Sal"]) is none
 }
 
 test "no way of giving a name takes one that's blank or a look-alike" with scenarios {

@@ -3,7 +3,6 @@
 import codec
 import sha256
 import time
-import unicode
 import server/members
 import server/private_rows { Private }
 import server/saved_state
@@ -12,7 +11,7 @@ import /share/plan { Job, Plan, Worker }
 import /share/recipe { Chore, Recipe }
 import ./game/deletion { DeletedChore }
 import ./game/flaws
-import ./game/lookalikes
+import ./game/naming
 import ./game/schedule
 import ./roles { Role }
 
@@ -42,7 +41,7 @@ pub Day is store.Row {
   version = 2
   fn upgrade(take old: DayV1) -> Day {
     var deleted = copy old.deleted
-    if edit deleted is some(offered) { offered.add_missed_namesakes(old.recipe) }
+    if edit deleted is some(offered) { naming.add_missed_namesakes(edit offered, old.recipe) }
     Day {
       details: old.details,
       invitation: old.invitation,
@@ -53,7 +52,7 @@ pub Day is store.Row {
   }
 }
 
-// An earlier release took fewer names to look alike, so a deleted chore had fewer namesakes.
+// This has the same fields as a Day, but its deleted chore may be missing some namesakes.
 type DayV1 {
   details: Details,
   invitation: Text,
@@ -76,19 +75,6 @@ pub fn Day.reveal_invitation(self) -> Text { @invitation }
 // Whether an id is old enough to have been given out, and nothing has it now.
 pub fn Day.has_deleted(self, id: Int) -> Bool {
   0 < id < @next_id and @recipe.chore(id) is none and @recipe.kind(id) is none
-}
-
-// Why a name that `revised` brings in can't be used. A chore that's brought back has no new name,
-// unless another has taken it.
-pub fn Day.flaw_in_new_names(self, revised: Recipe) -> Text? {
-  var known = copy @recipe
-  if @deleted is some(deleted)
-      and revised.chore(deleted.chore.id) is not none
-      and deleted.rival_in(@recipe) is none {
-    known.chores.push(deleted.chore)
-  }
-
-  flaws.in_new_names(known, revised)
 }
 
 pub data DayIndexes { invitation: store.Index<Text> }
@@ -293,14 +279,14 @@ pub State is saved_state.Stored {
 
     // This isn't an invariant, since a day from an earlier release may have names that look alike.
     new_names_are_clear = seats.all_changes(before.seats, (key, _, _) => {
-      lookalikes.first_unclear(before.nicknames(key.0), after.nicknames(key.0)) is none
+      naming.first_unclear(before.nicknames(key.0), after.nicknames(key.0)) is none
     })
       and days.all_changes(before.days, (day_id, old_day, new_day) => {
         reader = private_rows.read_as(day_id)
         (was, now) = (old_day else return true, new_day else return true)
         was.read(reader) is some(saved)
           and now.read(reader) is some(revised)
-          and saved.flaw_in_new_names(revised.recipe) is none
+          and naming.flaw_in_edit(saved.recipe, saved.deleted, revised.recipe) is none
       })
 
     tx.guard_rule("a new name can be read, and told from the others", new_names_are_clear)
@@ -348,7 +334,10 @@ pub State is saved_state.Stored {
     family_fits = seats.all_changes(before.seats, (key, _, _) => seats.count_under(key.0) <= 12)
     checks.guard_rule("a day has at most 12 people", family_fits)
 
-    names_differ = seats.all_changes(before.seats, (key, _, _) => after.names_differ(key.0))
+    names_differ = seats.all_changes(before.seats, (key, _, _) => {
+      naming.first_repeated(after.nicknames(key.0)) is none
+    })
+
     checks.guard_rule("no two people in a day go by the same name", names_differ)
 
     is_organized = seats.all_changes(before.seats, (key, _, _) => after.is_organized(key.0))
@@ -438,12 +427,6 @@ fn State.nicknames(self, day_id: Str) -> List<Text> {
   @seats.all().under(day_id).values().map(it => Text(it.name))
 }
 
-// Rows from an earlier release have to pass this, so it lets look-alikes through.
-fn State.names_differ(self, day_id: Str) -> Bool {
-  keys = @nicknames(day_id).map(name => unicode.name_key(name))
-  Set.of(keys).size == keys.size
-}
-
 fn State.is_organized(self, day_id: Str) -> Bool {
   not @days.has(day_id) or @seats.all().under(day_id).values().count(it => it.is_organizer) == 1
 }
@@ -489,16 +472,10 @@ spec fn State.relatives_differ(self) -> Bool {
     every b: (Text, Text) {
       if a.0 == b.0 and a.1 != b.1 and @seats.row(a) is some(one) and @seats.row(b) is some(other) {
         one.color != other.color
-          and are_told_apart(one.name, other.name)
+          and naming.are_told_apart(one.name, other.name)
           and not (one.is_organizer and other.is_organizer)
       }
     }
-  }
-}
-
-pub spec fn are_told_apart(name: Str, other: Str) -> Bool {
-  if lookalikes.key(name) returns key and lookalikes.key(other) returns other_key {
-    key != other_key
   }
 }
 

@@ -1,11 +1,10 @@
 // What a day remembers of a deleted chore, so that it can be brought back.
 import /share/recipe { Chore, Recipe }
-import ./lookalikes
+import ./naming
 
 part proofs/deletion
 
-// `later` has the ids of the chores that came after it. `namesakes` has the names that already
-// looked like its own, which only an earlier release could have saved.
+// `later` has the ids of the chores that came after it. naming.stet explains `namesakes`.
 pub data DeletedChore { chore: Chore, later: List<Int>, namesakes: List<Text> }
 
 // `recipe` still has the chore.
@@ -20,9 +19,7 @@ pub fn DeletedChore.new(recipe: Recipe, chore: Chore) -> DeletedChore {
   }
 
   later = recipe.chores.filter(it => it.after.has(chore.id)).map(it => it.id)
-  namesakes =
-    recipe.chores.filter(it => it.id != chore.id and look_alike(it, chore)).map(it => Text(it.name))
-  DeletedChore { chore, later, namesakes }
+  DeletedChore { chore, later, namesakes: naming.namesakes_of(chore, recipe) }
 }
 
 // Ids are never used twice and are listed in order, so its id says where it goes. Its earlier
@@ -42,21 +39,6 @@ pub fn DeletedChore.linked(self, take other: Chore) -> Chore {
 
   other
 }
-
-// The chore that has taken its name.
-pub fn DeletedChore.rival_in(self, recipe: Recipe) -> Chore? {
-  recipe.chores.first_where(it => look_alike(it, @chore) and not @namesakes.has(it.name))
-}
-
-// A name that can't be read is from an earlier release, which may not have seen that it had a twin.
-pub fn DeletedChore.add_missed_namesakes(edit self, recipe: Recipe) {
-  for other in recipe.chores {
-    are_readable = lookalikes.is_readable(other.name) and lookalikes.is_readable(@chore.name)
-    if look_alike(other, @chore) and not are_readable { @namesakes.push(other.name) }
-  }
-}
-
-fn look_alike(one: Chore, other: Chore) -> Bool { lookalikes.are_alike(one.name, other.name) }
 
 // ## What's proved
 

@@ -1,8 +1,7 @@
 // What would make a recipe impossible to play, in words for the organizer.
-import unicode
 import /share/recipe { Chore, max_chores, max_equipment, Recipe }
 import ./cycles
-import ./lookalikes
+import ./naming
 
 pub fn find(recipe: Recipe) -> Text? {
   claim if result is none { recipe.chores.size <= 60 and recipe.equipment.size <= 12 }
@@ -21,32 +20,11 @@ pub fn find(recipe: Recipe) -> Text? {
     return "Something that this chore needs has been deleted."
   }
 
-  repeated_name(chore_names(recipe)) else repeated_name(equipment_names(recipe)) else circle(recipe)
+  naming.flaw_in_recipe(recipe) else circle(recipe)
 }
-
-// Why a name that an edit brings in can't be used. It's stricter than `find`, which recipes from an
-// earlier release have to pass.
-pub fn in_new_names(saved: Recipe, revised: Recipe) -> Text? {
-  name = try (lookalikes.first_unclear(chore_names(saved), chore_names(revised))
-    else lookalikes.first_unclear(equipment_names(saved), equipment_names(revised)))
-  if lookalikes.is_readable(name) { already_listed(name) } else { lookalikes.unreadable }
-}
-
-fn chore_names(recipe: Recipe) -> List<Text> { recipe.chores.map(it => Text(it.name)) }
-fn equipment_names(recipe: Recipe) -> List<Text> { recipe.equipment.map(it => Text(it.name)) }
-fn already_listed(name: Str) -> Text { "“{name}” is already listed. Choose another name." }
 
 fn refers_to_nothing(recipe: Recipe, chore: Chore) -> Bool {
   chore.needs.any(id => recipe.kind(id) is none) or chore.after.any(id => recipe.chore(id) is none)
-}
-
-fn repeated_name(names: [Text]) -> Text? {
-  keys = names.map(name => unicode.name_key(name))
-  for i, key in keys {
-    if keys[i + 1..].has(key) { return already_listed(names[i]) }
-  }
-
-  none
 }
 
 fn circle(recipe: Recipe) -> Text? {

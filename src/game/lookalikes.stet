@@ -1,5 +1,6 @@
 // Tells names apart as a reader would. A page draws any run of spaces as one, and doesn't draw some
 // characters at all. Letters that look alike, such as a Latin and a Cyrillic a, still differ.
+// naming.stet says which names have to be told apart.
 import unicode
 
 // Names that have the same key can be mistaken for each other.
@@ -59,13 +60,3 @@ pub fn are_alike(one: Str, other: Str) -> Bool {
     or (not (is_readable(one) and is_readable(other))
       and one_key.chars.list().sorted() == other_key.chars.list().sorted())
 }
-
-// Returns a name in `now` that's new, and can't be read or looks like another. Those that were
-// there `before` are let off, so that a day from an earlier release can still be edited.
-pub fn first_unclear(before: [Text], now: [Text]) -> Text? {
-  now.first_where(name => {
-    not before.has(name) and (not is_readable(name) or now.count(it => are_alike(it, name)) > 1)
-  })
-}
-
-pub const unreadable = "That name can't be read. Try typing it again."

@@ -1,3 +1,5 @@
+import ./naming
+
 // Spaces of several widths, and characters that aren't drawn.
 pub const fillers: List<Text> = [
   " ", "\t", "\n", "\u{0}", "\u{7f}", "\u{a0}", "\u{ad}", "\u{34f}", "\u{200a}", "\u{200b}",
@@ -93,4 +95,4 @@ expect is_readable(
 )
 
 expect not is_readable("\u{202e}airaM aiZ")
-expect first_unclear([], clear_names) is none
+expect naming.first_unclear([], clear_names) is none
