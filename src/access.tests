@@ -165,7 +165,8 @@ const only_for_admins = """
 
 const only_for_organizers = """
   /_calls/days/update /_calls/days/delete /_calls/family/remove /_calls/family/replace_link
-  /_calls/chores/* except /_calls/chores/all /_calls/chores/links /_calls/chores/offer
+  /_calls/chores/* except /_calls/chores/all /_calls/chores/forms /_calls/chores/links
+  /_calls/chores/offer
   """
 
 // This is called for each of two families, on one server.

@@ -657,7 +657,7 @@ fn put_first(tab: BrowserTab, name: Str) {
   tab.click(css("[role=option]", text: name))
 }
 
-test "a form's new link is saved beside one whose chore was deleted and brought back meanwhile" {
+test "a form's new earlier chore is saved beside one that was deleted and brought back meanwhile" {
   set_time_limit(2m)
   play(() => {
     (day, nonna) = classic_day()
@@ -692,7 +692,7 @@ test "a new chore still comes after one that was deleted and brought back before
   })
 }
 
-test "a form saves at the first press while an earlier chore is deleted, and that link returns" {
+test "a form saves at the first press while an earlier chore is deleted, and keeps that for later" {
   set_time_limit(2m)
   play(() => {
     (day, nonna) = classic_day()
@@ -717,6 +717,14 @@ test "a form saves at the first press while an earlier chore is deleted, and tha
   })
 }
 
+test "a tab that's still on the last release is sent the earlier chores that a form starts with" {
+  play(() => {
+    (day, nonna) = classic_day()
+    delete_chore(nonna, day, skins)
+    expect nonna.send(Server.chores.links(day)).get(lunch) == [basil, skins]
+  })
+}
+
 type Earlier = Int where 2 <= it <= 4
 type Meanwhile = toggle(Earlier) | delete(Earlier) | bring_back
 type Meanwhiles = List<Meanwhile> where it.size <= 8
@@ -731,7 +739,7 @@ test "a form saves each earlier chore in the day that the organizer didn't take 
     (day, nonna) = wash_label_and_sweep()
     names = ["Wash", "Label", "Sweep"]
     var wanted: List<Int> = [wash, label], listed: List<Int> = [wash, label, sweep]
-    var offered: Int? = none, is_link_lost = false
+    var offered: Int? = none, is_saved_one_gone = false
     if not is_new {
       nonna.send(Server.chores.add(day, ChoreForm { name: "Eat", minutes: 5, after: wanted }))
     }
@@ -762,7 +770,8 @@ test "a form saves each earlier chore in the day that the organizer didn't take 
         :delete(id) => if listed.has(id) {
           delete_chore(nonna, day, id)
           listed.retain(it => it != id)
-          is_link_lost = is_link_lost or (not is_new and (offered == wash or offered == label))
+          is_saved_one_gone =
+            is_saved_one_gone or (not is_new and (offered == wash or offered == label))
           offered = id
         }
         :bring_back => if offered.take() is some(id) {
@@ -778,8 +787,9 @@ test "a form saves each earlier chore in the day that the organizer didn't take 
     expect tab.texts(css("dialog .chip")) == chosen.map(id => "{names[id - wash]} ×")
     tab.click(if is_new { "Add" } else { "Save" })
 
-    // A saved link that's gone for good is a change, which a form points out once.
-    if is_link_lost {
+    // An earlier chore that was saved and is gone for good is a change, which a form points out
+    // once.
+    if is_saved_one_gone {
       if tab.is_visible("Keep mine") { tab.click("Keep mine") }
       if tab.is_visible("Save") { tab.click("Save") }
     }
@@ -788,7 +798,7 @@ test "a form saves each earlier chore in the day that the organizer didn't take 
     saved = nonna.send(Server.chores.all(day)).chores.last() else never
     expect saved.name == "Feast" and saved.after == chosen
 
-    // Only a link that was saved before, and that she left on, returns with its chore.
+    // A chore comes first again only if that was saved before, and she left it on.
     if offered is some(id) {
       bring_back_last(nonna, day)
       expect chore_of(nonna, day, saved.id).after.has(id)

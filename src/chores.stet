@@ -15,19 +15,18 @@ export query all(user: User, db: State, day_id: Text) -> Recipe {
   access.viewer(db, user, day_id).day(db).recipe
 }
 
-// Saves a change to the recipe, unless that would leave it unplayable. `make_edit` is also given an
-// id that nothing in this day has had before, so that a screen which is behind can't mistake a new
-// chore for a deleted one.
-fn revise<E>(edit db: State, organizer: Viewer, make_edit: fn(edit Recipe, Int) fails E) {
-  var day = organizer.day(db)
-  var revised = copy day.recipe
-  make_edit(edit revised, day.next_id)
-  if flaws.find(revised) is some(flaw) { fail calls.invalid(flaw) }
-  if naming.flaw_in_edit(day.recipe, day.deleted, revised) is some(flaw) {
+// Saves a change to the day's recipe, unless that would leave it unplayable. `make_edit` may give
+// out the day's `next_id`, which nothing has had before, so that a screen which is behind can't
+// mistake a new chore for a deleted one.
+fn revise<E>(edit db: State, organizer: Viewer, make_edit: fn(edit Day) fails E) {
+  saved = organizer.day(db)
+  var day = copy saved
+  make_edit(edit day)
+  if flaws.find(day.recipe) is some(flaw) { fail calls.invalid(flaw) }
+  if naming.flaw_in_edit(saved.recipe, saved.deleted, day.recipe) is some(flaw) {
     fail calls.invalid(flaw)
   }
 
-  day.recipe = revised
   day.next_id += 1
   db.days.put(organizer.day_id, Private(organizer.day_id, day))
 }
@@ -42,27 +41,20 @@ pub data ChoreForm {
   hands_on: HandsOn? = none,
 }
 
-fn ChoreForm.new(chore: Chore) -> ChoreForm {
-  ChoreForm {
-    name: chore.name,
-    minutes: chore.minutes,
-    needs: chore.needs,
-    after: chore.after,
-    hands_on: chore.hands_on,
-  }
+// The form that a chore is edited in. If it came after the chore that's on offer, the form still
+// says so, though the page hides that. So deleting that chore or bringing it back changes no form.
+fn ChoreForm.new(chore: Chore, deleted: DeletedChore?) -> ChoreForm {
+  whole = if deleted is some(offered) { offered.as_if_back(chore) } else { chore }
+  Chore { name, minutes, needs, after, hands_on, .. } = whole
+  ChoreForm { name, minutes, needs, after, hands_on }
 }
 
-// A form still holds its link to the chore that's on offer, though it doesn't show it. So deleting
-// that chore or bringing it back changes no form that's open.
-fn form_for(chore: Chore, deleted: DeletedChore?) -> ChoreForm {
-  ChoreForm(if deleted is some(offered) { offered.linked(chore) } else { chore })
-}
-
-// The earlier chores that each chore's form starts with, by id.
-export query links(user: User, db: State, day_id: Text) -> Map<Int, List<Int>> {
+// Each chore's form, by id. `update` refuses an edit that began from any other, so an editor has to
+// start from one of these, and never from a form of its own making.
+export query forms(user: User, db: State, day_id: Text) -> Map<Int, ChoreForm> {
   viewer = access.viewer(db, user, day_id)
   deleted = viewer.offer(db)
-  Map.of(viewer.day(db).recipe.chores, chore => (chore.id, form_for(chore, deleted).after))
+  Map.of(viewer.day(db).recipe.chores, chore => (chore.id, ChoreForm(chore, deleted)))
 }
 
 // Only the server leaves out the deleted chores, since a page may not have heard that one is back.
@@ -105,8 +97,10 @@ fn once_each(ids: [Int]) -> List<Int> {
 
 export mutation add(user: User, edit db: State, day_id: Text, chore: ChoreForm) {
   organizer = access.organizer(db, user, day_id)
-  day = organizer.day(db)
-  revise(edit db, organizer, (revised, id) => revised.chores.push(chore.to_chore(day, id)))
+  revise(edit db, organizer, day => {
+    added = chore.to_chore(day, day.next_id)
+    day.recipe.chores.push(added)
+  })
 }
 
 export mutation update(
@@ -117,34 +111,30 @@ export mutation update(
   change: Edit<ChoreForm>,
 ) -> ChoreForm {
   organizer = access.organizer(db, user, day_id)
-  day = organizer.day(db)
-  entered = change.over(form_for(organizer.chore(db, id), day.deleted))
-  edited = entered.to_chore(day, id)
-  revise(edit db, organizer, (revised, _) => {
-    for edit chore in revised.chores {
+  saved = organizer.day(db)
+  entered = change.over(ChoreForm(organizer.chore(db, id), saved.deleted))
+  edited = entered.to_chore(saved, id)
+  deleted = saved.deleted.map(offered => offered.after_edit(id, entered.after))
+  revise(edit db, organizer, day => {
+    day.deleted = deleted
+    for edit chore in day.recipe.chores {
       if chore.id == id { chore = edited }
     }
   })
 
-  // A link that was taken off before its chore was deleted doesn't return with it.
-  var deleted = copy day.deleted
-  if edit deleted is some(offered) and not entered.after.has(offered.chore.id) {
-    offered.later.retain(it => it != id)
-  }
-
-  set_deleted(edit db, organizer, deleted)
-  form_for(edited, deleted)
+  ChoreForm(edited, deleted)
 }
 
 export mutation delete(user: User, edit db: State, day_id: Text, seen: Seen<Chore>) {
   (organizer, id) = (access.organizer(db, user, day_id), seen.value.id)
   seen.check_unchanged(organizer.chore(db, id))
-  day = organizer.day(db)
-  revise(edit db, organizer, (revised, _) => revised.remove_chore(id))
-  set_deleted(edit db, organizer, DeletedChore(day.recipe, seen.value))
+  gone_for_good = organizer.offer(db)
+  revise(edit db, organizer, day => {
+    day.deleted = DeletedChore(day.recipe, seen.value)
+    day.recipe.remove_chore(id)
+  })
 
-  // The chore that was on offer until now is gone for good.
-  if day.deleted is some(gone) { lists.forget_places(edit db, organizer, gone.chore.id) }
+  if gone_for_good is some(gone) { lists.forget_places(edit db, organizer, gone.chore.id) }
   lists.set_aside(edit db, organizer, id)
 }
 
@@ -154,23 +144,19 @@ export query offer(user: User, db: State, day_id: Text) -> Chore? {
 
 export mutation bring_back(user: User, edit db: State, day_id: Text, seen: Seen<Chore>) {
   organizer = access.organizer(db, user, day_id)
-  day = organizer.day(db)
-  deleted = day.deleted else fail calls.invalid("There's no chore to bring back any more.")
+  saved = organizer.day(db)
+  deleted = saved.deleted else fail calls.invalid("There's no chore to bring back any more.")
   seen.check_unchanged(deleted.chore, "Only the last chore that was deleted can be brought back.")
-  if naming.flaw_in_bringing_back(deleted, day.recipe) is some(flaw) { fail calls.invalid(flaw) }
+  if naming.flaw_in_bringing_back(deleted, saved.recipe) is some(flaw) { fail calls.invalid(flaw) }
 
-  revise(edit db, organizer, (revised, _) => deleted.put_into(edit revised))
-  set_deleted(edit db, organizer, none)
+  revise(edit db, organizer, day => {
+    deleted.put_into(edit day.recipe)
+    day.deleted = none
+  })
 
   // The organizer may not add to another's list, so anyone else has it back by claiming it.
   id = deleted.chore.id
   if organizer.has_old_place(db, id) { lists.add_to_own_list(edit db, organizer, id) }
-}
-
-fn set_deleted(edit db: State, organizer: Viewer, deleted: DeletedChore?) {
-  var day = organizer.day(db)
-  day.deleted = deleted
-  db.days.put(organizer.day_id, Private(organizer.day_id, day))
 }
 
 // ## Equipment
@@ -179,8 +165,8 @@ pub data EquipmentForm { name: Name, count: Count = 1 }
 
 export mutation add_equipment(user: User, edit db: State, day_id: Text, kind: EquipmentForm) {
   organizer = access.organizer(db, user, day_id)
-  revise(edit db, organizer, (revised, id) => {
-    revised.equipment.push(Equipment { id, name: kind.name, count: kind.count })
+  revise(edit db, organizer, day => {
+    day.recipe.equipment.push(Equipment { id: day.next_id, name: kind.name, count: kind.count })
   })
 }
 
@@ -194,8 +180,8 @@ export mutation update_equipment(
   organizer = access.organizer(db, user, day_id)
   saved = organizer.equipment(db, id)
   edited = change.over(EquipmentForm { name: saved.name, count: saved.count })
-  revise(edit db, organizer, (revised, _) => {
-    for edit kind in revised.equipment {
+  revise(edit db, organizer, day => {
+    for edit kind in day.recipe.equipment {
       if kind.id == id {
         kind = Equipment { id, name: edited.name, count: edited.count }
       }
@@ -208,5 +194,14 @@ export mutation update_equipment(
 export mutation delete_equipment(user: User, edit db: State, day_id: Text, seen: Seen<Equipment>) {
   (organizer, id) = (access.organizer(db, user, day_id), seen.value.id)
   seen.check_unchanged(organizer.equipment(db, id))
-  revise(edit db, organizer, (revised, _) => revised.remove_equipment(id))
+  revise(edit db, organizer, day => day.recipe.remove_equipment(id))
+}
+
+// ## For tabs that are still open on the last release
+
+// Their Chores screen calls this in place of `forms`. It can go in the release after this one.
+export query links(user: User, db: State, day_id: Text) -> Map<Int, List<Int>> {
+  viewer = access.viewer(db, user, day_id)
+  deleted = viewer.offer(db)
+  Map.of(viewer.day(db).recipe.chores, chore => (chore.id, ChoreForm(chore, deleted).after))
 }

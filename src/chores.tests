@@ -28,8 +28,7 @@ pub fn chore_of(member: TestClient, day: Str, id: Int) -> Chore {
 }
 
 pub fn change_chore(member: TestClient, day: Str, id: Int, make_edit: fn(edit ChoreForm)) {
-  var seen = ChoreForm(chore_of(member, day, id))
-  seen.after = member.send(Server.chores.links(day)).get(id) else panic("it's in the recipe")
+  seen = member.send(Server.chores.forms(day)).get(id) else panic("it's in the recipe")
   var changed = copy seen
   make_edit(edit changed)
   _ = member.send(Server.chores.update(day, id, Edit.of(seen, changed)))
@@ -98,8 +97,8 @@ test "a screen that's behind can't delete a changed chore, or edit a deleted one
       and e.code == "changed_elsewhere"
 
     ann.send(Server.chores.delete(day, Seen.of(chore_of(ann, day, fill_jars))))
-    ann.send(Server.chores.add(day, ChoreForm(stale)))
-    change = Edit.of(ChoreForm(stale), ChoreForm { name: "Nap", minutes: 60 })
+    ann.send(Server.chores.add(day, ChoreForm(stale, none)))
+    change = Edit.of(ChoreForm(stale, none), ChoreForm { name: "Nap", minutes: 60 })
     expect ann.send(Server.chores.update(day, fill_jars, change)) fails e
       and e.message == "That chore has been deleted."
   })
@@ -251,7 +250,8 @@ test "whatever is deleted while a chore's form is open, the rest of the form is 
 
     expect tab.texts(css("dialog")).is_empty()
     saved = chore_of(ann, day, if is_new { 7 } else { mill_plums })
-    expect ChoreForm(saved) == ChoreForm {
+    expect saved == Chore {
+      id: saved.id,
       name: "Rinse",
       minutes: 5,
       needs: [the_mill].filter(id => id != deleted),

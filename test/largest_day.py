@@ -67,8 +67,8 @@ def keep_every_place(family, day, chores):
     # The first chore goes for good, and the last is edited while one of its earlier chores is away.
     timed(organizer, "chores/delete", seen=chores[0])
     timed(organizer, "chores/delete", seen=chores[1])
-    timed(organizer, "chores/links")
     form = dict({key: value for key, value in chores[-1].items() if key != "id"}, after=chores[-1]["after"][1:])
+    assert dict(timed(organizer, "chores/forms"))[ids[-1]] == form
     timed(organizer, "chores/update", id=ids[-1], change=dict(was=form, now=dict(form, minutes=479)))
     timed(organizer, "chores/bring_back", seen=chores[1])
     for chore_id in reversed(ids[1:]):

@@ -30,15 +30,9 @@ pub view NewChoreDialog(day_id: Str, recipe: Recipe, on.close) {
   </dialog.Dialog>
 }
 
-pub view ChoreEditor(day_id: Str, recipe: Recipe, chore: Chore, after: [Int], on.close) {
-  var draft = Draft.of(ChoreForm {
-    name: chore.name,
-    minutes: chore.minutes,
-    needs: chore.needs,
-    after,
-    hands_on: chore.hands_on,
-  })
-
+// `saved` is the server's form for this chore, which may hold an earlier chore that's deleted.
+pub view ChoreEditor(day_id: Str, recipe: Recipe, chore: Chore, saved: ChoreForm, on.close) {
+  var draft = Draft.of(saved)
   live decision = calls.deciding_on(chore)
 
   action delete() {

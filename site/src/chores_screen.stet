@@ -4,7 +4,7 @@ import fields
 import icons { Icon }
 import extra/data_table
 import ../../share/recipe { Chore, Recipe }
-import ../../src/chores
+import ../../src/chores { ChoreForm }
 import ../../src/days
 import ./chore_forms { ChoreEditor, NewChoreDialog }
 import ./day_layout { DayLayout }
@@ -15,14 +15,14 @@ view ChoresScreen(day_id: Text) at "/days/{day_id}/chores" in DayLayout {
   live day = await Server.days.one(day_id)
   live written = await Server.chores.all(day_id)
   live offer = await Server.chores.offer(day_id)
-  live links = await Server.chores.links(day_id)
+  live forms = await Server.chores.forms(day_id)
 
   <EquipmentCard day_id={day_id} recipe={@written} may_edit={@day.is_organizer}/>
   <ChoresCard
     day_id={day_id}
     recipe={@written}
     offer={@offer}
-    links={@links}
+    forms={@forms}
     may_edit={@day.is_organizer}
   />
 }
@@ -83,7 +83,7 @@ view ChoresCard(
   day_id: Str,
   recipe: Recipe,
   offer: Chore?,
-  links: Map<Int, List<Int>>,
+  forms: Map<Int, ChoreForm>,
   may_edit: Bool,
 ) {
   var is_adding = false
@@ -137,12 +137,12 @@ view ChoresCard(
   if @is_adding {
     <NewChoreDialog day_id={day_id} recipe={recipe} on.close={@is_adding = false}/>
   }
-  if @editing is some(id) and recipe.chore(id) is some(chore) and links.get(id) is some(after) {
+  if @editing is some(id) and recipe.chore(id) is some(chore) and forms.get(id) is some(saved) {
     <ChoreEditor
       day_id={day_id}
       recipe={recipe}
       chore={chore}
-      after={after}
+      saved={saved}
       on.close={@editing = none}
     />
   }

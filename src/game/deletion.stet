@@ -27,17 +27,24 @@ pub fn DeletedChore.new(recipe: Recipe, chore: Chore) -> DeletedChore {
 pub fn DeletedChore.put_into(self, edit recipe: Recipe) {
   at = recipe.chores.count(it => it.id < @chore.id)
   needs = @chore.needs.filter(kind => recipe.kind(kind) is not none)
-  recipe.chores = recipe.chores.map(other => @linked(other))
+  recipe.chores = recipe.chores.map(other => @as_if_back(other))
   recipe.chores.insert(at, Chore { ..@chore, needs })
 }
 
-// Has another chore come after it again, if that did before.
-pub fn DeletedChore.linked(self, take other: Chore) -> Chore {
+// Returns another chore as it would be with this one back, and so after it again if it was before.
+pub fn DeletedChore.as_if_back(self, take other: Chore) -> Chore {
   if @later.has(other.id) {
     other.after.insert(other.after.count(it => it < @chore.id), @chore.id)
   }
 
   other
+}
+
+// Returns what's remembered once another chore's form is saved with these earlier chores. If the
+// organizer had taken this one off that form, it doesn't come first again when it's back.
+pub fn DeletedChore.after_edit(take self, edited_id: Int, earlier: [Int]) -> DeletedChore {
+  if not earlier.has(@chore.id) { @later.retain(it => it != edited_id) }
+  self
 }
 
 // ## What's proved

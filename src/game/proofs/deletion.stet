@@ -17,12 +17,12 @@ fn deleted_and_brought_back(recipe: Recipe, at: Int) -> Recipe {
   }
 
   prove every other in chores { deleted.later.has(other.id) == other.after.has(id) }
-  prove every other in chores { deleted.linked(other.no_longer_after(id)) == other } by {
+  prove every other in chores { deleted.as_if_back(other.no_longer_after(id)) == other } by {
     ids_go_back(other.after, id)
   }
 
   prove every i, other in left {
-    deleted.linked(other) == chores[if i < at { i } else { i + 1 }]
+    deleted.as_if_back(other) == chores[if i < at { i } else { i + 1 }]
   }
 
   proof counting_the_first(left, at, it => it.id < id)
