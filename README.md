@@ -53,8 +53,8 @@ About a day's link (src/access.stet and main.stet):
 
 ## What's only checked or tested
 
-- **Checked on every save:** an attempt is a relative's true playing of every chore once, with the day's equipment. A new name for a person, a chore or some equipment can be read, and told from the others in its day. A deleted chore's old place is kept only for whoever had it. Only staff set someone else's account name.
-- **Checked on every save, and on the rows that a new release starts with:** a list holds only chores that exist and belongs to someone in the day, as does an old place. A day's chores pass the check above, and have their own ids. A day has one organizer and at most 12 people, with different names, and leaves no people or attempts behind.
+- **Checked on every save:** an attempt is a relative's true playing of every chore once, with the day's equipment. A new name for a person, a chore or some equipment can be read, and told from the others in its day. A deleted chore's place is kept only for whoever had it. Only staff set someone else's account name.
+- **Checked on every save, and on the rows that a new release starts with:** a list holds only chores that exist and belongs to someone in the day, as does a deleted chore's place. A day's chores pass the check above, and have their own ids. A day has one organizer and at most 12 people, with different names, and leaves no people or attempts behind.
 - **Tested on generated days,** up to the app's limits, with any equipment, any chores cooking and ids in any order: who gets a contested pot, against a model that ticks minute by minute, that a wait blames someone's own chore only while it cooks, and the time that no lists can go below. For days of up to six chores and four people, that's compared with the best of all possible lists.
 - **Names** are tested with every character that Unicode gives no shape, every emoji and every direction mark. Which other characters are blank, or can reorder a name, was only tried in Chromium, with a few fonts.
 - **Tested through the server:** that a report passes on its attempt's circles, waits and chain, when playing adds an attempt, and that valid requests are accepted. Generated joins, departures and changes test that the people in a day can match its time to beat, that verdicts don't change, and that a confirmed removal shuts a relative out. Generated claims, moves, deletions and returns test each chore's place on its list, against a plain model, and that deletions and claims never reorder a list. Scenes test when bringing a chore back is refused, and what it keeps of other edits. Scenes also start on data that earlier releases saved, which is in src/old_data/, src/old_classic_day/ and src/old_places_and_names/. Two searches for a request that breaks a rule get every route in src/ that writes to save, between them.

@@ -5,7 +5,6 @@ import server/backend { Staff, Tx, User }
 import server/private_rows { Reader }
 import /share/recipe { Chore, Equipment }
 import ./game/deletion { DeletedChore }
-import ./game/places { Place }
 import ./roles { Role }
 import ./state { Attempt, Claim, Day, Details, Seat, State }
 
@@ -115,17 +114,6 @@ fn claims_of(db: State, day_id: Str, user_id: Str) -> List<((Text, Int), Claim)>
 
 pub fn Viewer.owner_of(self, db: State, chore_id: Int) -> Text? {
   db.claims.get((@day_id, chore_id))?.user_id
-}
-
-// Whether this viewer's own list keeps a place for a chore that was deleted from it.
-pub fn Viewer.has_old_place(self, db: State, chore_id: Int) -> Bool {
-  db.old_places.get((@day_id, chore_id))?.by_user.has(@user_id) == true
-}
-
-pub fn Viewer.places_kept_for(self, db: State, user_id: Str) -> List<Place> {
-  db.old_places.all().under(@day_id).to_list().filter_map(((key, kept)) => {
-    Place { chore_id: key.1, index: try kept.by_user.get(user_id) }
-  })
 }
 
 pub fn Viewer.check_may_claim(self, db: State, chore_id: Int) {

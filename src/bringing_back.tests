@@ -326,7 +326,7 @@ test "the organizer adds nothing to another's list, and one press has the chore 
   })
 }
 
-test "an old place is used once, whether by claiming or by going back to an attempt" {
+test "a place is used once, whether by claiming or by going back to an attempt" {
   play(() => {
     (day, _, sal) = sals_label_is_back()
     if each(true, false) {
@@ -341,7 +341,7 @@ test "an old place is used once, whether by claiming or by going back to an atte
   })
 }
 
-test "an old place is no use to anyone else, and waits for its person" {
+test "a place is no use to anyone else, and waits for its person" {
   play(() => {
     (day, nonna, sal) = sals_label_is_back()
     nonna.send(Server.chores.add(day, ChoreForm { name: "Nap", minutes: 5 }))
@@ -359,7 +359,7 @@ test "an old place is no use to anyone else, and waits for its person" {
   })
 }
 
-test "someone who leaves loses their old places, and a day that has some can be deleted" {
+test "someone who leaves loses their places, and a day that has some can be deleted" {
   play(() => {
     (day, nonna, sal) = sals_label_is_back()
     delete_chore(nonna, day, wash)

@@ -9,6 +9,7 @@ import ./game/deletion { DeletedChore }
 import ./game/flaws
 import ./game/naming
 import ./lists
+import ./places
 import ./state { Day, State }
 
 export query all(user: User, db: State, day_id: Text) -> Recipe {
@@ -134,8 +135,8 @@ export mutation delete(user: User, edit db: State, day_id: Text, seen: Seen<Chor
     day.recipe.remove_chore(id)
   })
 
-  if gone_for_good is some(gone) { lists.forget_places(edit db, organizer, gone.chore.id) }
-  lists.set_aside(edit db, organizer, id)
+  if gone_for_good is some(gone) { places.close(edit db, organizer, gone.chore.id) }
+  lists.take_off_deleted(edit db, organizer, id)
 }
 
 export query offer(user: User, db: State, day_id: Text) -> Chore? {
@@ -156,7 +157,7 @@ export mutation bring_back(user: User, edit db: State, day_id: Text, seen: Seen<
 
   // The organizer may not add to another's list, so anyone else has it back by claiming it.
   id = deleted.chore.id
-  if organizer.has_old_place(db, id) { lists.add_to_own_list(edit db, organizer, id) }
+  if places.is_kept(db, organizer, id) { lists.add_to_own_list(edit db, organizer, id) }
 }
 
 // ## Equipment

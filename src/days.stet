@@ -80,7 +80,7 @@ export mutation delete(user: User, edit db: State, day_id: Text) {
 pub fn erase(edit db: State, day_id: Str) {
   _ = db.attempts.remove_range(:under(day_id))
   _ = db.claims.remove_range(:under(day_id))
-  _ = db.old_places.remove_range(:under(day_id))
+  _ = db.places.remove_range(:under(day_id))
   _ = db.seats.remove_range(:under(day_id))
   db.days.remove(day_id)
 }

@@ -5,7 +5,7 @@ import server/private_rows { Private }
 import ./access
 import ./access { Viewer }
 import ./game/naming
-import ./lists
+import ./places
 import ./state { Day, Details, max_relatives, Seat, State }
 
 pub type Nickname = state.Nickname
@@ -114,10 +114,7 @@ fn unseat(edit db: State, viewer: Viewer, user_id: Str) {
   }
 
   for chore_id in viewer.list_of(db, user_id) { db.claims.remove((day_id, chore_id)) }
-  for place in viewer.places_kept_for(db, user_id) {
-    lists.drop_place(edit db, viewer, user_id, place.chore_id)
-  }
-
+  places.discard(edit db, viewer, user_id, places.kept_for(db, viewer, user_id))
   db.seats.remove((day_id, user_id))
 }
 

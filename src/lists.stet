@@ -4,8 +4,8 @@ import server/backend { User }
 import /share/recipe { Recipe }
 import ./access
 import ./access { Viewer }
-import ./game/places
-import ./state { Claim, OldPlaces, Readiness, Seat, State }
+import ./places
+import ./state { Claim, Readiness, Seat, State }
 
 // `chores` has ids, in the order that they'll be done. `brought_back` has those that were deleted
 // from this list, and are up for grabs again.
@@ -37,9 +37,7 @@ export query board(user: User, db: State, day_id: Text) -> Board {
     is_mine: id == user.id,
     is_ready: seat.ready_with == readiness(db, viewer, id),
     chores: viewer.list_of(db, id),
-    brought_back: viewer.places_kept_for(db, id)
-      .map(it => it.chore_id)
-      .filter(it => unclaimed.has(it)),
+    brought_back: places.kept_for(db, viewer, id).filter(it => unclaimed.has(it)),
   })
 
   Board { recipe: day.recipe, lists, unclaimed, is_organizer: viewer.seat.is_organizer }
@@ -65,18 +63,16 @@ export mutation claim_chore(user: User, edit db: State, day_id: Text, chore_id: 
   add_to_own_list(edit db, viewer, chore_id)
 }
 
-// The chore goes last, unless it has an old place there.
+// The chore goes last, unless the list keeps a place for it.
 pub fn add_to_own_list(edit db: State, viewer: Viewer, chore_id: Int) {
-  mine = viewer.list_of(db, viewer.user_id)
-  if mine.has(chore_id) { return }
-  whole = if viewer.has_old_place(db, chore_id) {
-    whole_list(db, viewer, viewer.user_id)
+  if viewer.owner_of(db, chore_id) == viewer.user_id { return }
+  longer = if places.is_kept(db, viewer, chore_id) {
+    places.fill(edit db, viewer, chore_id)
   } else {
-    mine + [chore_id]
+    viewer.list_of(db, viewer.user_id) + [chore_id]
   }
 
-  save_own_list(edit db, viewer, whole.filter(id => id == chore_id or mine.has(id)))
-  keep_places(edit db, viewer, viewer.user_id, whole)
+  save_own_list(edit db, viewer, longer)
 }
 
 // Puts a chore just ahead of another on the user's list, or else last.
@@ -123,6 +119,7 @@ export mutation restore(user: User, edit db: State, day_id: Text, number: Int) -
   wanted = day.recipe.chores_with(me.chores.map(it => it.id)).map(it => it.id)
   free = wanted.filter(id => viewer.owner_of(db, id) is none)
   save_own_list(edit db, viewer, free)
+  places.discard(edit db, viewer, user.id, free)
   day.recipe.chore_names(wanted.filter(id => not free.has(id)))
 }
 
@@ -130,47 +127,12 @@ fn save_own_list(edit db: State, viewer: Viewer, chore_ids: [Int]) {
   for position, chore_id in chore_ids {
     viewer.check_may_claim(db, chore_id)
     db.claims.put((viewer.day_id, chore_id), Claim { user_id: viewer.user_id, position })
-    drop_place(edit db, viewer, viewer.user_id, chore_id)
   }
 }
 
-// ## Old places
-
-// Takes a deleted chore off whichever list has it, and keeps its place there.
-pub fn set_aside(edit db: State, viewer: Viewer, chore_id: Int) {
+// Takes a deleted chore off whichever list has it, and leaves its place there.
+pub fn take_off_deleted(edit db: State, viewer: Viewer, chore_id: Int) {
   owner_id = viewer.owner_of(db, chore_id) else return
-  whole = whole_list(db, viewer, owner_id)
+  places.make(edit db, viewer, owner_id, chore_id)
   db.claims.remove((viewer.day_id, chore_id))
-  keep_places(edit db, viewer, owner_id, whole)
-}
-
-// For a chore that's gone for good. The places below its own move up.
-pub fn forget_places(edit db: State, viewer: Viewer, chore_id: Int) {
-  kept = db.old_places.get((viewer.day_id, chore_id)) else return
-  for user_id, _ in kept.by_user {
-    whole = whole_list(db, viewer, user_id)
-    drop_place(edit db, viewer, user_id, chore_id)
-    keep_places(edit db, viewer, user_id, whole.filter(id => id != chore_id))
-  }
-}
-
-fn whole_list(db: State, viewer: Viewer, user_id: Str) -> List<Int> {
-  places.filled_in(viewer.list_of(db, user_id), viewer.places_kept_for(db, user_id))
-}
-
-// Keeps a place for each chore in `whole` that isn't on the user's list.
-fn keep_places(edit db: State, viewer: Viewer, user_id: Str, whole: [Int]) {
-  for index, chore_id in whole {
-    if viewer.owner_of(db, chore_id) == user_id { continue }
-    var kept = db.old_places.get((viewer.day_id, chore_id)) else OldPlaces {}
-    kept.by_user[user_id] = index
-    db.old_places.put((viewer.day_id, chore_id), kept)
-  }
-}
-
-pub fn drop_place(edit db: State, viewer: Viewer, user_id: Str, chore_id: Int) {
-  key = (copy viewer.day_id, chore_id)
-  var kept = db.old_places.get(key) else return
-  _ = kept.by_user.swap_remove(user_id) else return
-  if kept.by_user.is_empty() { db.old_places.remove(key) } else { db.old_places.put(key, kept) }
 }

@@ -110,23 +110,22 @@ pub SeatIndexes is store.Indexes<(Text, Text), Seat> {
 // Someone's list is the chores that they've claimed, in order of `position`.
 pub data Claim { user_id: Text, position: Int }
 
-// A chore's index on each list that it has been deleted from, as game/places.stet counts it. Each
-// is kept until its person claims the chore again.
-pub data OldPlaces { by_user: Map<Text, Size> = Map() }
+// A chore's index on each list that it has been deleted from, as places.stet counts it.
+pub data Places { by_user: Map<Text, Size> = Map() }
 
-pub OldPlaces is store.Row {
+pub Places is store.Row {
   version = 2
-  fn upgrade(take old: OldPlace) -> OldPlaces {
-    var places = OldPlaces {}
+  fn upgrade(take old: PlacesV1) -> Places {
+    var places = Places {}
     places.by_user[old.user_id] = old.index
     places
   }
 }
 
-// An earlier release kept only the last.
-data OldPlace { user_id: Text, index: Size }
+// A chore had a place on only the last list that it was deleted from.
+data PlacesV1 { user_id: Text, index: Size }
 
-pub OldPlace is store.Row
+pub PlacesV1 is store.Row
 
 // An attempt has its own copy of the lists, so it outlasts any change to the chores or the family.
 pub data Attempt { plan: Plan, jobs: List<Job>, played_by: Text, played_at: Moment }
@@ -144,13 +143,13 @@ pub type State {
   pub claims: store.Table<(Text, Int), Claim> = store.Table(),
 
   // By day and chore.
-  pub old_places: store.Table<(Text, Int), OldPlaces> = store.Table(),
+  pub places: store.Table<(Text, Int), Places> = store.Table(),
 
   // By day and number, which counts from 1.
   pub attempts: store.Table<(Text, Int), Private<Attempt>> = store.Table(),
 }
 
-pub State is store.Tables
+pub State is store.Tables { places as "old_places" }
 
 pub const database = saved_state.Database<State>.new()
 
@@ -173,7 +172,7 @@ pub State is saved_state.Stored {
   // This runs after every change, whichever mutation, job or sign-up made it. If a rule is broken,
   // nothing is saved. state.tests breaks each one on purpose.
   fn rules(before: State, after: State, edit tx: saved_state.Tx) {
-    State { names, days, seats, claims, old_places, attempts } = after
+    State { names, days, seats, claims, places, attempts } = after
 
     only_own_name = names.all_changes(before.names, (member_id, _, _) => member_id == tx.user_id)
     tx.guard_rule(
@@ -238,9 +237,9 @@ pub State is saved_state.Stored {
     )
     proved require kept_own_list
 
-    kept_for_owner = old_places.all_changes(before.old_places, (key, was, now) => {
-      places = now else return true
-      places.by_user.all((user_id, _) => {
+    kept_for_owner = places.all_changes(before.places, (key, was, now) => {
+      kept = now else return true
+      kept.by_user.all((user_id, _) => {
         was?.by_user.has(user_id) == true or before.claims.get(key)?.user_id == user_id
       })
     })
@@ -299,7 +298,7 @@ pub State is saved_state.Stored {
 
   // Each reference is tested from both ends, since a change to either can break it.
   fn invariants(before: State, after: State, edit checks: saved_state.Checks) {
-    State { days, seats, claims, old_places, attempts, .. } = after
+    State { days, seats, claims, places, attempts, .. } = after
 
     owners_are_seated = claims.all_changes(
       before.claims,
@@ -349,8 +348,8 @@ pub State is saved_state.Stored {
       and days.all_changes(before.days, (day_id, _, _) => after.has_no_strays(day_id))
     checks.guard_rule("people and attempts belong to a day that exists", has_no_strays)
 
-    places_are_seated = old_places.all_changes(
-      before.old_places,
+    places_are_seated = places.all_changes(
+      before.places,
       (key, _, _) => after.places_are_seated(key.0),
     ) and seats.all_changes(before.seats, (key, _, _) => after.places_are_seated(key.0))
     checks.guard_rule("an old place is kept for someone who is in the day", places_are_seated)
@@ -440,7 +439,7 @@ fn State.owners_are_seated(self, day_id: Str) -> Bool {
 }
 
 fn State.places_are_seated(self, day_id: Str) -> Bool {
-  @old_places.all().under(day_id).values().all(places => {
+  @places.all().under(day_id).values().all(places => {
     places.by_user.all((user_id, _) => @seats.has((day_id, user_id)))
   })
 }

@@ -147,9 +147,9 @@ test "a list holds only chores that exist" {
 }
 
 fn keep_place(edit db: State, chore_id: Int, user_id: Str, index: Size = 0) {
-  var kept = db.old_places.get(("day", chore_id)) else OldPlaces {}
+  var kept = db.places.get(("day", chore_id)) else Places {}
   kept.by_user[user_id] = index
-  db.old_places.put(("day", chore_id), kept)
+  db.places.put(("day", chore_id), kept)
 }
 
 test "a chore's old place is kept only for whoever had it" {
@@ -159,7 +159,7 @@ test "a chore's old place is kept only for whoever had it" {
     == "a chore's old place is kept only for whoever had it"
 }
 
-test "an old place can move, which gives nobody else one" {
+test "a place can move, which gives nobody else one" {
   var before = family_state()
   keep_place(edit before, 2, "cy")
   expect broken_from(before, "ann", db => keep_place(edit db, 2, "cy", index: 1)) is none
