@@ -1,20 +1,12 @@
 // Scenes run the real main on a simulated network, disk and clock.
-import calls { Edit }
-import test_tabs { css }
-import server/scenarios { TestClient, anonymous, checkpoint, wait }
-import ./account { joined, mailed_code, signed_in }  // so that stet eval has `joined`
-import ./attempts { try_lists }
-import ./chores { ChoreForm, bring_back_last, change_chore, delete_chore }
-import ./days { details_of, start_day, too_many_days }
-import ./lists { claim_all, own_list }
-import ./reset
-import ./family { link_of }
+import server/scenarios
+import ./account { joined }  // so that stet eval has `joined`
 
 // Starts the server and runs a scene. Put any settings that the server needs here, as in "LIMIT=5".
 pub fn play(scene: fn()) { play_on([], scene) }
 
 // Does that with these files in the server's data folder.
-fn play_on(saved: [(Str, [u8])], scene: fn()) {
+pub fn play_on(saved: [(Str, [u8])], scene: fn()) {
   settings: [Str] = [
     "ADMIN_EMAIL=admin@example.com",
     "ADMIN_PASSWORD=a-password",
@@ -26,202 +18,4 @@ fn play_on(saved: [(Str, [u8])], scene: fn()) {
   paths = saved.map(((name, _)) => "data/{name}")
   files = List.filled_by(saved.size, i => (paths[i][..], saved[i].1))
   scenarios.run(main, settings: settings, files: files, scene)
-}
-
-// ## An earlier release's data
-
-// The last release that had no limit on days wrote this folder. Nonna has 12 blank days in it, and
-// Vito has 101.
-const old_data = embed "old_data/"
-
-// A scene can't check a password that a real server saved, so they choose a new one.
-fn returning(name: Str) -> TestClient {
-  since = checkpoint()
-  anonymous().send(Server.reset.send_link("{name}@example.com"))
-  anonymous().send(Server.reset.set_password(mailed_code(name, since), "a-password"))
-  signed_in(name)
-}
-
-test "someone who has 12 days can use them all, and start one after deleting three" with scenarios {
-  play_on(old_data, () => {
-    nonna = returning("nonna")
-    own = nonna.send(Server.days.mine()).map(it => copy it.id)
-    expect own.size == 12
-    for day in own {
-      nonna.send(Server.chores.add(day, ChoreForm { name: "Wash", minutes: 5 }))
-      claim_all(nonna, day, [1])
-      nonna.send(Server.lists.set_ready(day, true))
-      expect try_lists(nonna, day) == 1
-    }
-
-    for day in own[..3] {
-      expect start_day(nonna) fails e and e.message == too_many_days
-      nonna.send(Server.days.delete(day))
-    }
-
-    expect start_day(nonna) succeeds
-  })
-}
-
-test "a link that's already out still lets a new relative join" with scenarios {
-  play_on(old_data, () => {
-    (gino, link) = (joined("gino"), "06648f02d9a1b15842e1f38d871fed9e")
-    day = gino.send(Server.family.join(link, "Gino"))
-    expect gino.send(Server.days.one(day)).details.title == "Day 1"
-    expect returning("nonna").send(Server.family.everyone(day)).invitation == link
-  })
-}
-
-test "one confirmation deletes an account's days, even if that takes several calls"
-    with scenarios, test_tabs {
-  play_on(old_data, () => {
-    tab = signed_in("admin").open_tab("/people")
-    expect tab.is_visible("Organizes 101 days, with 0 attempts")
-    for label in ["Disable vito@example.com", "Delete the days of vito@example.com"] {
-      tab.click(label)
-    }
-
-    tab.set_network(each(:ok, :lost_reply(1)))
-    tab.click("Delete")
-    wait(45s)
-    expect tab.texts(css("li small")).filter(it => it.starts_with("Organizes"))
-      == ["Organizes 12 days, with 0 attempts", "Organizes no days", "Organizes no days"]
-  })
-}
-
-// The last release that had no hands-on minutes wrote this one. Nonna is alone on a classic day,
-// and has played its chores in the order that they're listed.
-const old_classic_day = embed "old_classic_day/"
-
-test "a classic day from before pots cooked by themselves is as it was" with scenarios, test_tabs {
-  play_on(old_classic_day, () => {
-    nonna = returning("nonna")
-    day = copy nonna.send(Server.days.mine())[0].id
-    next_year = nonna.send(Server.days.start(:copy_of(day), details_of("Next year"), "Nonna"))
-    for id in [copy day, next_year] {
-      expect nonna.open_tab("/days/{id}/chores")
-        .is_visible("21 chores, with 9 h 40 min of work to share.")
-    }
-
-    // These are the times and causes that the old release reported.
-    report = nonna.send(Server.attempts.report(day, 1))
-    expect report.jobs.map(it => it.end) == [
-      15, 30, 50, 80, 95, 110, 130, 155, 190, 230, 250, 280, 320, 340, 365, 405, 445, 490, 525, 550,
-      580,
-    ]
-    expect report.waits.is_empty() and report.chain.size == 21
-    for i, link in report.chain {
-      expect link.job == i and link.end == report.jobs[i].end
-      expect link.cause == match i {
-        0 => :start_of_day
-        1 => :earlier_chore
-        else => :own_list
-      }
-    }
-
-    expect report.score.counts and report.score.finish == 580 and report.is_unbeatable
-    expect try_lists(nonna, day) == 1
-    expect nonna.send(Server.attempts.scoreboard(day)).scores.size == 1
-  })
-}
-
-test "an earlier release's day offers nothing until a chore is deleted" with scenarios, test_tabs {
-  play_on(old_classic_day, () => {
-    nonna = returning("nonna")
-    day = copy nonna.send(Server.days.mine())[0].id
-    expect nonna.open_tab("/days/{day}/chores").count(css(".offer")) == 0
-    delete_chore(nonna, day, 8)
-    expect nonna.open_tab("/days/{day}/chores").is_visible("Bring back “Sterilize the jars”")
-    bring_back_last(nonna, day)
-    expect nonna.send(Server.attempts.scoreboard(day)).best?.number == 1
-  })
-}
-
-// The last release that accepted U+FFFC in a name wrote this one. It has four of Nonna's classic
-// days:
-// - In "One place", Sal had chores 1, 2, 6 and 9, and 2 has been deleted and brought back. Gino is
-//   called "Sal\u{fffc}", and chore 108 is "Cook lunch\u{fffc}".
-// - In "Two places", Sal had the same list, and 2 and then 6 have been deleted and brought back.
-// - "Lunch deleted" and "Twin deleted" had that name for chore 106. It or "Cook lunch" is on offer.
-const old_places_and_names = embed "old_places_and_names/"
-
-fn day_titled(member: TestClient, title: Str) -> Text {
-  member.send(Server.days.mine()).first_where(it => it.details.title == title)?.id else never
-}
-
-test "the places that an earlier release kept are still there" with scenarios {
-  play_on(old_places_and_names, () => {
-    (nonna, sal) = (returning("nonna"), returning("sal"))
-    day = day_titled(sal, "One place")
-    expect own_list(sal, day) == [1, 6, 9]
-    if each(false, true) {
-      delete_chore(nonna, day, 9)
-      bring_back_last(nonna, day)
-    }
-
-    claim_all(sal, day, [2, 9])
-    expect own_list(sal, day) == [1, 2, 6, 9]
-
-    other_day = day_titled(sal, "Two places")
-    claim_all(sal, other_day, each([2, 6], [6, 2]))
-    expect own_list(sal, other_day) == [1, 2, 6, 9]
-  })
-}
-
-test "a day that has names which are now refused opens, and can be edited and played"
-    with scenarios, test_tabs {
-  play_on(old_places_and_names, () => {
-    (nonna, sal) = (returning("nonna"), returning("sal"))
-    day = day_titled(nonna, "One place")
-    tab = nonna.open_tab("/days/{day}/family")
-    expect tab.texts(css(".list strong")) == ["Nonna", "Sal", "Sal\u{fffc}"]
-    claim_all(sal, day, [2])
-    expect own_list(sal, day) == [1, 2, 6, 9]
-
-    for id in [18, 19, 108] {
-      change_chore(nonna, day, id, chore => { chore.minutes = 50 })
-    }
-
-    delete_chore(nonna, day, each(18, 108))
-    bring_back_last(nonna, day)
-    board = nonna.send(Server.lists.board(day))
-    expect board.recipe.chore_names([18, 108]) == ["Cook lunch", "Cook lunch\u{fffc}"]
-    claim_all(nonna, day, board.unclaimed)
-    expect nonna.send(Server.attempts.report(day, try_lists(sal, day))).jobs.size == 22
-  })
-}
-
-test "a saved name that's now refused blocks its letters until it's changed, and can't be had again"
-    with scenarios {
-  play_on(old_places_and_names, () => {
-    (nonna, gino, newcomer) = (returning("nonna"), returning("gino"), joined("las"))
-    day = day_titled(nonna, "One place")
-    joining = Server.family.join(link_of(nonna, day), "Las")
-    expect newcomer.send(joining) fails e
-      and e.message == "Someone here is already called Sal\u{fffc}. Try a nickname."
-    _ = gino.send(Server.family.rename(day, Edit.of("Sal\u{fffc}", "Gino")))
-    expect newcomer.send(joining) == day
-    expect gino.send(Server.family.rename(day, Edit.of("Gino", "Sal\u{fffc}"))) fails e
-      and e.message == "That name can't be read. Try typing it again."
-  })
-}
-
-test "a chore that an earlier release deleted comes back beside a name that now looks like its own"
-    with scenarios {
-  play_on(old_places_and_names, () => {
-    nonna = returning("nonna")
-    day = day_titled(nonna, each("Lunch deleted", "Twin deleted"))
-    bring_back_last(nonna, day)
-    expect nonna.send(Server.chores.all(day)).chore_names([18, 106])
-      == ["Cook lunch", "Cook lunch\u{fffc}"]
-  })
-}
-
-test "that chore doesn't come back once a new name looks like its own" with scenarios {
-  play_on(old_places_and_names, () => {
-    nonna = returning("nonna")
-    day = day_titled(nonna, "Twin deleted")
-    change_chore(nonna, day, 18, chore => { chore.name = "Cook Lunch" })
-    expect bring_back_last(nonna, day) fails e and e.message.starts_with("That name is taken.")
-  })
 }
