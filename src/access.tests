@@ -4,18 +4,21 @@ import server/request_search
 import server/scenarios { Reply, TestClient, anonymous }
 import server/two_worlds
 import ./account { joined, mailed_code, signed_in }
-import ./attempts { gather_with_lists, try_lists }
-import ./chores {
-  ChoreForm, EquipmentForm, bring_back_last, change_chore, chore_of, delete_chore, fill_jars,
-  mill_plums, mill_reds, the_mill, wash, write_recipe,
-}
-import ./days { details_of, start_day }
-import ./family { bring, id_of, link_of }
-import ./lists { claim_all }
+import ./attempts
+import ./chores { ChoreForm, EquipmentForm }
+import ./days
+import ./family
+import ./lists
 import ./main { play }
 import ./people { invited }
-import ./roles { Role }
 import ./reset
+import ./helpers/anns_day {
+  fill_jars, gather_with_lists, mill_plums, mill_reds, the_mill, wash, write_recipe,
+}
+import ./helpers/requests {
+  bring, change_chore, chore_of, claim_all, delete_and_bring_back, delete_chore, details_of, id_of,
+  link_of, start_day, try_lists,
+}
 
 // This fails if a user can see or change what's another's, or use what's only for staff. It finds
 // each export by itself. What the app is meant to share is listed here.
@@ -43,7 +46,7 @@ test "only staff can tell what a member's email address is" with scenarios {
       () => admin.post_call(Server.people.invite("Ann", "amy@example.com", :member)),
     )
 
-    delete_and_bring_back(bo, organize(bo, "bo"))
+    delete_and_bring_back(bo, organize(bo, "bo"), [mill_reds])
   })
 }
 
@@ -60,7 +63,7 @@ test "an outsider can't tell what a day's chores are, or how it went" with scena
     )
 
     own_day = organize(mal, "mal")
-    delete_and_bring_back(mal, own_day)
+    delete_and_bring_back(mal, own_day, [mill_reds])
     _ = bring(mal, own_day, "Di")
     mal.send(Server.family.remove(own_day, id_of(mal, own_day, "Di")))
     _ = mal.post_call(Server.family.leave(day))
@@ -152,11 +155,6 @@ fn organize(organizer: TestClient, name: Str) -> Text {
   day
 }
 
-fn delete_and_bring_back(organizer: TestClient, day: Str) {
-  delete_chore(organizer, day, mill_reds)
-  bring_back_last(organizer, day)
-}
-
 // List what a lower role may use after `except`, so that a route that's added later is refused too.
 const only_for_admins = """
   /_calls/people/* except /_calls/people/list /_calls/people/invite /_calls/people/withdraw
@@ -188,7 +186,7 @@ fn set_up_users(name: Str) -> Customer {
   _ = organizer.send(Server.attempts.report(day, try_lists(organizer, day)))
   _ = organizer.send(Server.lists.restore(day, 1))
   _ = organizer.send(Server.family.rename(day, Edit.of(name, "Zia {name}")))
-  delete_and_bring_back(organizer, day)
+  delete_and_bring_back(organizer, day, [mill_reds])
   removing_guest = Server.family.remove(day, id_of(organizer, day, "guest-{name}"))
   Customer {
     people: [copy organizer, copy cousin],

@@ -2,14 +2,18 @@
 import calls { Edit }
 import test_tabs { BoundingBox, BrowserTab, css }
 import server/scenarios { becomes_true, wait }
-import ./account { joined }
-import ./attempts { gather_with_lists, give_ann_the_jars, try_lists }
-import ./chores { ChoreForm, EquipmentForm, change_chore, fill_jars, mill_plums, mill_reds, wash }
-import ./cooking { classic_day_alone, fill_the_waits }
-import ./days { details_of }
-import ./family { bring, gather, id_of }
-import ./lists { claim_all, gather_with_chores }
+import ./attempts
+import ./chores { ChoreForm, EquipmentForm }
+import ./days
+import ./family
+import ./lists
 import ./main { play }
+import ./helpers/anns_day {
+  fill_jars, gather, gather_with_chores, gather_with_lists, give_ann_the_jars, mill_plums,
+  mill_reds, wash,
+}
+import ./helpers/classic { classic_day, classic_day_alone, fill_the_waits }
+import ./helpers/requests { bring, change_chore, claim_all, details_of, id_of, try_lists }
 
 with scenarios, test_tabs
 
@@ -270,8 +274,7 @@ test "a name has as much room in its equipment's lane as in its person's, and cl
 
 // Four people share the classic day, and Nonna queues for a burner behind Rosa's pot.
 fn open_shared_classic_day() -> BrowserTab {
-  nonna = joined("nonna")
-  day = nonna.send(Server.days.start(:sample, details_of("Passata"), "Nonna"))
+  (day, nonna) = classic_day()
   claim_all(nonna, day, [5, 6, 12, 14, 18])
   claim_all(bring(nonna, day, "Sal"), day, [1, 2, 9, 11, 16, 21])
   claim_all(bring(nonna, day, "Rosa"), day, [4, 8, 13, 15, 19])

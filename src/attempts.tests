@@ -1,34 +1,22 @@
+import calls { Edit, Seen }
 import random
 import tasks
 import test_tabs { css }
 import server/scenarios { TestClient, becomes_true, kill, start, wait }
 import ./account { joined, signed_in }
-import ./chores { ChoreForm, change_chore, fill_jars, mill_plums, mill_reds, wash }
-import ./days { details_of, start_day }
-import ./family { bring, gather, id_of, link_of }
+import ./chores { ChoreForm, EquipmentForm }
+import ./days
+import ./family
 import ./game/plans { plan_with }
-import ./lists { claim_all, gather_with_chores }
+import ./lists
 import ./main { play }
 import ./people
-
-// Ann washes (0 to 10). Bo mills the reds (10 to 40), while Cy waits for the mill. Cy then mills
-// the plums (40 to 60) and fills the jars (60 to 75).
-pub fn gather_with_lists() -> (Text, TestClient, TestClient, TestClient) {
-  (day, ann, bo, cy) = gather_with_chores()
-  claim_all(ann, day, [wash])
-  claim_all(bo, day, [mill_reds])
-  claim_all(cy, day, [mill_plums, fill_jars])
-  (day, ann, bo, cy)
+import ./helpers/anns_day {
+  fill_jars, gather, gather_with_chores, gather_with_lists, give_ann_the_jars, mill_reds, the_mill,
+  wash, write_recipe,
 }
-
-// Ann can fill the jars from 40 to 55, so the day then ends at 60.
-pub fn give_ann_the_jars(ann: TestClient, day: Str) {
-  ann.send(Server.lists.put_back(day, fill_jars, id_of(ann, day, "Cy")))
-  claim_all(ann, day, [fill_jars])
-}
-
-pub fn try_lists(relative: TestClient, day: Str) -> ignorable Int {
-  relative.send(Server.attempts.play_lists(day))
+import ./helpers/requests {
+  bring, change_chore, claim_all, details_of, id_of, link_of, start_day, try_lists,
 }
 
 fn best_number(relative: TestClient, day: Str) -> Int? {
@@ -39,7 +27,7 @@ test "the lists aren't played until there are chores, and all are claimed" with 
   play(() => {
     (day, ann, bo, _) = gather()
     expect try_lists(bo, day) fails e and e.message == "There are no chores to play yet."
-    chores.write_recipe(ann, day)
+    write_recipe(ann, day)
     claim_all(bo, day, [wash, mill_reds, fill_jars])
     expect try_lists(bo, day) fails e and e.message == "Nobody has claimed “Mill plums” yet."
     expect bo.send(Server.attempts.report(day, each(-1, 0, 1))) fails e and e.kind is :not_found
@@ -77,15 +65,12 @@ test "an attempt counts only while the chores are the same, whatever they're cal
     change_chore(ann, day, fill_jars, chore => { chore.after = [] })
     expect best_number(bo, day) is none
     change_chore(ann, day, fill_jars, chore => { chore.after = [mill_reds] })
-    change_chore(ann, day, wash, chore => { chore.needs = [chores.the_mill] })
+    change_chore(ann, day, wash, chore => { chore.needs = [the_mill] })
     expect best_number(bo, day) is none
     change_chore(ann, day, wash, chore => { chore.needs = [] })
 
-    mills = calls.Edit.of(
-      chores.EquipmentForm { name: "Mill" },
-      chores.EquipmentForm { name: "Mill", count: 2 },
-    )
-    _ = ann.send(Server.chores.update_equipment(day, chores.the_mill, mills))
+    mills = Edit.of(EquipmentForm { name: "Mill" }, EquipmentForm { name: "Mill", count: 2 })
+    _ = ann.send(Server.chores.update_equipment(day, the_mill, mills))
     expect best_number(bo, day) is none
   })
 }
@@ -96,7 +81,7 @@ test "deleting equipment that a chore needs stops the earlier attempts counting 
     (nonna, mill, milling, new_mill) = (joined("nonna"), 1, 3, 6)
     day = start_day(nonna, name: "Nonna")
     for name in ["Mill", "Ladle"] {
-      nonna.send(Server.chores.add_equipment(day, chores.EquipmentForm { name }))
+      nonna.send(Server.chores.add_equipment(day, EquipmentForm { name }))
     }
 
     nonna.send(Server.chores.add(day, ChoreForm { name: "Mill", minutes: 30, needs: [mill] }))
@@ -104,11 +89,11 @@ test "deleting equipment that a chore needs stops the earlier attempts counting 
     try_lists(nonna, day)
 
     for kind in nonna.send(Server.chores.all(day)).equipment.reversed() {
-      nonna.send(Server.chores.delete_equipment(day, calls.Seen.of(kind)))
+      nonna.send(Server.chores.delete_equipment(day, Seen.of(kind)))
       expect nonna.send(Server.attempts.report(day, 1)).score.counts == (kind.name == "Ladle")
     }
 
-    nonna.send(Server.chores.add_equipment(day, chores.EquipmentForm { name: "Mill" }))
+    nonna.send(Server.chores.add_equipment(day, EquipmentForm { name: "Mill" }))
     change_chore(nonna, day, milling, chore => { chore.needs = [new_mill] })
     expect not nonna.send(Server.attempts.report(day, 1)).score.counts
   })
@@ -118,12 +103,12 @@ test "the same lists make a new attempt only when something on their sheets is n
   play(() => {
     (day, ann, bo, _) = gather_with_lists()
     expect try_lists(bo, day) == 1 and try_lists(ann, day) == 1
-    _ = bo.send(Server.family.rename(day, calls.Edit.of("Bo", "Zio Bo")))
+    _ = bo.send(Server.family.rename(day, Edit.of("Bo", "Zio Bo")))
     expect try_lists(bo, day) == 2
     expect [1, 2].map(n => copy bo.send(Server.attempts.report(day, n)).plan.workers[1].name)
       == ["Bo", "Zio Bo"]
 
-    _ = bo.send(Server.family.rename(day, calls.Edit.of("Zio Bo", "Bo")))
+    _ = bo.send(Server.family.rename(day, Edit.of("Zio Bo", "Bo")))
     expect try_lists(bo, day) == 1
     change_chore(ann, day, wash, chore => { chore.name = "Rinse" })
     expect try_lists(bo, day) == 3
@@ -173,7 +158,7 @@ test "a day can still be played once its date has passed" with scenarios {
     (day, ann, _, _) = gather_with_lists()
     var dated = details_of("Passata")
     dated.date = time.Date.parse("2027-03-01")
-    _ = ann.send(Server.days.update(day, calls.Edit.of(details_of("Passata"), dated)))
+    _ = ann.send(Server.days.update(day, Edit.of(details_of("Passata"), dated)))
     wait(48h)
     expect try_lists(signed_in("bo"), day) == 1
   })
@@ -229,7 +214,7 @@ test "on a phone, the widest nickname leaves room for the time and the badge"
     with scenarios, test_tabs {
   play(() => {
     (day, _, bo, _) = gather_with_lists()
-    _ = bo.send(Server.family.rename(day, calls.Edit.of("Bo", "W".repeat(24))))
+    _ = bo.send(Server.family.rename(day, Edit.of("Bo", "W".repeat(24))))
     try_lists(bo, day)
     tab = bo.open_tab("/days/{day}/attempts")
     tab.resize(390, 800)

@@ -5,48 +5,23 @@ import test_tabs { BrowserTab, css }
 import server/scenarios { TestClient, kill, start, wait }
 import /share/recipe { Chore }
 import ./account { joined, signed_in }
-import ./attempts { try_lists }
-import ./chores { ChoreForm, EquipmentForm, bring_back_last, change_chore, chore_of, delete_chore }
-import ./cooking { classic_day_alone, day_with }
-import ./days { details_of }
-import ./family { bring, id_of, link_of }
-import ./lists { claim_all, own_list }
+import ./attempts
+import ./chores { ChoreForm, EquipmentForm }
+import ./days
+import ./family
+import ./lists
 import ./main { play }
+import ./helpers/classic {
+  basil, classic_day, classic_day_alone, crates, lunch, mill_romas, scald_romas, skins, wash_romas,
+}
+import ./helpers/nonnas_day { burner, day_with, label, sweep, wash, wash_label_and_sweep }
+import ./helpers/requests {
+  bring, bring_back_last, change_chore, chore_of, claim_all, delete_and_bring_back, delete_chore,
+  details_of, id_of, link_of, own_list, put_back_own, try_lists,
+}
+import ./helpers/screens { listing, offers, open_chores, put_first, row }
 
 with scenarios, test_tabs
-
-const burner = 1
-const wash = 2
-const label = 3
-const sweep = 4
-
-fn wash_label_and_sweep() -> (Text, TestClient) {
-  day_with(["Wash", "Label", "Sweep"].map(name => ChoreForm { name, minutes: 10 }))
-}
-
-// Some of the classic day's chores.
-const crates = 1
-const wash_romas = 2
-const basil = 5
-const scald_romas = 6
-const mill_romas = 9
-const skins = 11
-const lunch = 18
-
-pub fn classic_day() -> (Text, TestClient) {
-  nonna = joined("nonna")
-  (nonna.send(Server.days.start(:sample, details_of("Passata"), "Nonna")), nonna)
-}
-
-fn open_chores(member: TestClient, day: Str) -> BrowserTab { member.open_tab("/days/{day}/chores") }
-fn offers(tab: BrowserTab) -> List<Text> { tab.texts(css(".offer button")) }
-fn listing(tab: BrowserTab) -> List<Text> { tab.texts(css("tbody strong")) }
-
-fn row(tab: BrowserTab, number: Int) -> Text {
-  name = copy listing(tab)[number - 1]
-  cells = tab.texts(css("tr:has([aria-label='Edit {name}']) td"))
-  cells.filter(it => it != "").join("|")
-}
 
 test "a chore that's brought back is listed where it was, and so wins the same ties" {
   play(() => {
@@ -276,12 +251,6 @@ test "the organizer's own chore is back on her list, and the same attempts count
   })
 }
 
-fn put_back_own(member: TestClient, day: Str, name: Str, chore_ids: [Int]) {
-  for id in chore_ids {
-    member.send(Server.lists.put_back(day, id, id_of(member, day, name)))
-  }
-}
-
 test "a chore has its old number on the list, or is last if that's now too short" {
   play(() => {
     (day, nonna) = wash_label_and_sweep()
@@ -385,19 +354,12 @@ fn sal_has(chore_ids: [Int]) -> (Text, TestClient, TestClient) {
   (day, nonna, sal)
 }
 
-fn try_without(organizer: TestClient, day: Str, chore_ids: [Int]) {
-  for id in chore_ids {
-    delete_chore(organizer, day, id)
-    bring_back_last(organizer, day)
-  }
-}
-
 const romas: List<Int> = [crates, wash_romas, scald_romas, mill_romas]
 
 test "two chores that come back don't swap places" {
   play(() => {
     (day, nonna, sal) = sal_has(romas[..3])
-    try_without(nonna, day, [wash_romas, scald_romas])
+    delete_and_bring_back(nonna, day, [wash_romas, scald_romas])
     tab = sal.open_tab("/days/{day}")
     for step in ["Claim Wash the Romas", "Claim Scald the Romas"] { tab.click(step) }
     expect tab.texts(css(".mine .chore strong"))
@@ -408,7 +370,7 @@ test "two chores that come back don't swap places" {
 test "a list is as it was, whichever chore is deleted first and whichever is claimed first" {
   play(() => {
     (day, nonna, sal) = sal_has(romas)
-    try_without(nonna, day, each([wash_romas, scald_romas], [scald_romas, wash_romas]))
+    delete_and_bring_back(nonna, day, each([wash_romas, scald_romas], [scald_romas, wash_romas]))
     if each(false, true) {
       kill()
       start([])
@@ -422,7 +384,7 @@ test "a list is as it was, whichever chore is deleted first and whichever is cla
 test "a list keeps its order when someone else claims one of its chores" {
   play(() => {
     (day, nonna, sal) = sal_has(romas)
-    try_without(nonna, day, each([wash_romas, scald_romas], [scald_romas, wash_romas]))
+    delete_and_bring_back(nonna, day, each([wash_romas, scald_romas], [scald_romas, wash_romas]))
     claim_all(bring(nonna, day, "Gino"), day, [wash_romas])
     claim_all(sal, day, [scald_romas])
     expect own_list(sal, day) == [crates, scald_romas, mill_romas]
@@ -432,7 +394,7 @@ test "a list keeps its order when someone else claims one of its chores" {
 test "a list's order comes ahead of a chore's old number" {
   play(() => {
     (day, nonna, sal) = sal_has(romas)
-    try_without(nonna, day, [wash_romas])
+    delete_and_bring_back(nonna, day, [wash_romas])
     delete_chore(nonna, day, crates)
     if each(false, true) { delete_chore(nonna, day, lunch) }  // The crates are then gone for good.
     claim_all(sal, day, [wash_romas])
@@ -444,9 +406,9 @@ test "a list keeps its order, even if its chore is deleted from another's meanwh
   play(() => {
     (day, nonna, sal) = sal_has(romas)
     gino = bring(nonna, day, "Gino")
-    try_without(nonna, day, [wash_romas])
+    delete_and_bring_back(nonna, day, [wash_romas])
     claim_all(gino, day, [wash_romas, basil])
-    try_without(nonna, day, [wash_romas])
+    delete_and_bring_back(nonna, day, [wash_romas])
     expect sal.open_tab("/days/{day}").texts(css(".brought-back")) == [
       "This was yours. Claim it to have it back in its old place.",
       "This was Gino's before it was deleted.",
@@ -461,7 +423,7 @@ test "a list keeps its order, even if its chore is deleted from another's meanwh
 test "the one chore that was deleted from a reordered list has its old number" {
   play(() => {
     (day, nonna, sal) = sal_has(romas)
-    try_without(nonna, day, [wash_romas])
+    delete_and_bring_back(nonna, day, [wash_romas])
     sal.send(Server.lists.move(day, mill_romas, crates))
     claim_all(sal, day, [wash_romas])
     expect own_list(sal, day) == [mill_romas, wash_romas, crates, scald_romas]
@@ -471,7 +433,7 @@ test "the one chore that was deleted from a reordered list has its old number" {
 test "two places stay at their numbers while the list is reordered and added to" {
   play(() => {
     (day, nonna, sal) = sal_has(romas)
-    try_without(nonna, day, [wash_romas, scald_romas])
+    delete_and_bring_back(nonna, day, [wash_romas, scald_romas])
     sal.send(Server.lists.move(day, mill_romas, crates))
     claim_all(sal, day, [basil])
     claim_all(sal, day, each([wash_romas, scald_romas], [scald_romas, wash_romas]))
@@ -528,7 +490,9 @@ test "deleting chores and claiming them back never reorders a list" (upsets: Ups
         :bring_back => if nonna.send(Server.chores.offer(day)) is not none {
           bring_back_last(nonna, day)
         }
-        :try_without(id) => if board.recipe.chore(id) is not none { try_without(nonna, day, [id]) }
+        :try_without(id) => if board.recipe.chore(id) is not none {
+          delete_and_bring_back(nonna, day, [id])
+        }
         :claim_back(id) => if board.unclaimed.has(id) { claim_all(sal, day, [id]) }
         :borrow(id) => if board.unclaimed.has(id) { claim_all(gino, day, [id]) }
         :give_up(id) => if board.lists[2].chores.has(id) { put_back_own(gino, day, "Gino", [id]) }
@@ -650,11 +614,6 @@ test "a form that's open all along still has the chore come first, once it's bac
     expect chore_of(nonna, day, sweep)
       == Chore { id: sweep, name: "Sweep", minutes: 25, after: [wash, label] }
   })
-}
-
-fn put_first(tab: BrowserTab, name: Str) {
-  tab.type("Chores that come first", name)
-  tab.click(css("[role=option]", text: name))
 }
 
 test "a form's new earlier chore is saved beside one that was deleted and brought back meanwhile" {

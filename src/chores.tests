@@ -1,47 +1,8 @@
 import test_tabs { BrowserTab, css }
-import server/scenarios { TestClient, wait }
-import ./family { gather }
+import server/scenarios { wait }
 import ./main { play }
-
-// These are the ids that `write_recipe` gives out in a new day.
-pub const the_mill = 1
-pub const wash = 2
-pub const mill_reds = 3
-pub const mill_plums = 4
-pub const fill_jars = 5
-
-// Two chores want the one mill. Both come after the washing, and the jars come after the reds.
-pub fn write_recipe(organizer: TestClient, day: Str) {
-  organizer.send(Server.chores.add_equipment(day, EquipmentForm { name: "Mill" }))
-  for chore in [
-    ChoreForm { name: "Wash", minutes: 10 },
-    ChoreForm { name: "Mill reds", minutes: 30, needs: [the_mill], after: [wash] },
-    ChoreForm { name: "Mill plums", minutes: 20, needs: [the_mill], after: [wash] },
-    ChoreForm { name: "Fill jars", minutes: 15, after: [mill_reds] },
-  ] {
-    organizer.send(Server.chores.add(day, chore))
-  }
-}
-
-pub fn chore_of(member: TestClient, day: Str, id: Int) -> Chore {
-  member.send(Server.chores.all(day)).chore(id) else panic("it's in the recipe")
-}
-
-pub fn change_chore(member: TestClient, day: Str, id: Int, make_edit: fn(edit ChoreForm)) {
-  seen = member.send(Server.chores.forms(day)).get(id) else panic("it's in the recipe")
-  var changed = copy seen
-  make_edit(edit changed)
-  _ = member.send(Server.chores.update(day, id, Edit.of(seen, changed)))
-}
-
-pub fn delete_chore(organizer: TestClient, day: Str, id: Int) {
-  organizer.send(Server.chores.delete(day, Seen.of(chore_of(organizer, day, id))))
-}
-
-pub fn bring_back_last(organizer: TestClient, day: Str) {
-  offered = organizer.send(Server.chores.offer(day)) else panic("a chore has been deleted")
-  organizer.send(Server.chores.bring_back(day, Seen.of(offered)))
-}
+import ./helpers/anns_day { fill_jars, gather, mill_plums, mill_reds, the_mill, wash, write_recipe }
+import ./helpers/requests { change_chore, chore_of }
 
 test "a relative reads the recipe, but can't change any of it" with scenarios {
   play(() => {

@@ -3,45 +3,22 @@ import calls { Edit }
 import tasks
 import test_tabs { BrowserTab, css }
 import server/scenarios { TestClient, wait }
-import ./account { joined }
-import ./attempts { try_lists }
-import ./chores { ChoreForm, EquipmentForm, change_chore, chore_of }
-import ./days { details_of, start_day }
-import ./family { bring }
-import ./lists { claim_all }
+import ./attempts
+import ./chores { ChoreForm }
+import ./days
+import ./lists
 import ./main { play }
+import ./helpers/classic { classic_day_alone, fill_the_waits }
+import ./helpers/nonnas_day {
+  burner, day_with, label, simmer, simmer_and_seal, simmer_label_and_sweep, simmering,
+  three_want_the_burner,
+}
+import ./helpers/requests {
+  bring, change_chore, chore_of, claim_all, details_of, floor_of, try_lists,
+}
+import ./helpers/screens { chain_of, open_attempt, replay_at, sheet_of }
 
 with scenarios, test_tabs
-
-// The ids in a day that `day_with` starts, if Simmer is its first chore.
-const burner = 1
-const simmer = 2
-
-fn simmering() -> ChoreForm {
-  ChoreForm { name: "Simmer", minutes: 60, hands_on: 10, needs: [burner] }
-}
-
-// Nonna organizes it. The chores' ids count from 2.
-pub fn day_with(listed: [ChoreForm], burners: Int = 1) -> (Text, TestClient) {
-  nonna = joined("nonna")
-  day = start_day(nonna, name: "Nonna")
-  nonna.send(Server.chores.add_equipment(day, EquipmentForm { name: "Burner", count: burners }))
-  for chore in listed { nonna.send(Server.chores.add(day, chore)) }
-  (day, nonna)
-}
-
-const label = 3
-
-fn simmer_label_and_sweep() -> (Text, TestClient) {
-  (day, nonna) = day_with([
-    simmering(),
-    ChoreForm { name: "Label", minutes: 30 },
-    ChoreForm { name: "Sweep", minutes: 40 },
-  ])
-
-  claim_all(nonna, day, [simmer, label, 4])
-  (day, nonna)
-}
 
 // ## Writing hands-on minutes
 
@@ -181,31 +158,6 @@ test "attempts count only while the hands-on minutes are as they were" {
 
 // ## Playing
 
-fn open_attempt(nonna: TestClient, day: Str) -> BrowserTab {
-  nonna.open_tab("/days/{day}/attempts/{try_lists(nonna, day)}")
-}
-
-fn in_threes(tab: BrowserTab, selector: Str) -> List<Text> {
-  tab.texts(css(selector)).chunks(3).map(it => it.join(" | "))
-}
-
-fn chain_of(tab: BrowserTab) -> List<Text> {
-  in_threes(tab, ".chain li strong, .chain li p, .chain li small")
-}
-
-fn sheet_of(tab: BrowserTab) -> List<Text> {
-  in_threes(tab, ".sheet.selected span").map(it => it.replace("\n", " "))
-}
-
-fn replay_at(tab: BrowserTab, minute: Int) -> List<Text> {
-  tab.type("Time of day", "{minute}")
-  tab.texts(css(".snapshot small"))
-}
-
-fn floor_of(nonna: TestClient, day: Str) -> Int {
-  nonna.send(Server.attempts.scoreboard(day)).floor
-}
-
 test "someone labels and sweeps while their pot cooks, or rests until it's done" {
   play(() => {
     (day, nonna) = simmer_label_and_sweep()
@@ -289,13 +241,6 @@ test "the chain doesn't blame someone who has walked away from their pot" {
   })
 }
 
-fn simmer_and_seal(burners: Int) -> (Text, TestClient) {
-  sealing = ChoreForm { name: "Seal", minutes: 40, hands_on: 5, needs: [burner] }
-  (day, nonna) = day_with([simmering(), sealing], burners: burners)
-  claim_all(nonna, day, [simmer, 3])
-  (day, nonna)
-}
-
 test "someone whose own pot has the burner isn't said to wait for themselves" {
   play(() => {
     (day, nonna) = simmer_and_seal(1)
@@ -324,22 +269,6 @@ test "with two burners, both pots cook while their person rests" {
       "“Seal” is cooking until 8:50 AM",
     ]
   })
-}
-
-// Cool needs no equipment, and is the last to be done.
-fn three_want_the_burner() -> (Text, TestClient) {
-  (day, nonna) = day_with([
-    ChoreForm { name: "Scald", minutes: 30, needs: [burner] },
-    ChoreForm { name: "Label", minutes: 20 },
-    ChoreForm { name: "Boil", minutes: 10, needs: [burner] },
-    ChoreForm { name: "Cool", minutes: 60, hands_on: 5 },
-    ChoreForm { name: "Fry", minutes: 10, needs: [burner] },
-  ])
-
-  claim_all(bring(nonna, day, "Sal"), day, [2])
-  claim_all(bring(nonna, day, "Rosa"), day, [3, 4])
-  claim_all(nonna, day, [5, 6])
-  (day, nonna)
 }
 
 test "the burner goes to whoever had their hands free first, and the day outlasts everyone's work" {
@@ -454,20 +383,6 @@ test "cooking is marked as on the chain only if its link lasts until it's done" 
 }
 
 // ## The classic day
-
-// Nonna has every chore, in the order that they're listed.
-pub fn classic_day_alone() -> (Text, TestClient) {
-  nonna = joined("nonna")
-  day = nonna.send(Server.days.start(:sample, details_of("Passata"), "Nonna"))
-  claim_all(nonna, day, nonna.send(Server.lists.board(day)).unclaimed)
-  (day, nonna)
-}
-
-// She writes the labels before she jars the Romas, and sets the table before she cooks lunch.
-pub fn fill_the_waits(nonna: TestClient, day: Str) {
-  nonna.send(Server.lists.move(day, 19, 14))
-  nonna.send(Server.lists.move(day, 21, 18))
-}
 
 test "someone alone can do the classic day in its 7 h 30 min of work" {
   play(() => {

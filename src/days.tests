@@ -1,20 +1,11 @@
 import tasks
 import test_tabs { css }
-import time
-import server/scenarios { TestClient, anonymous }
+import server/scenarios { anonymous }
 import ./account { joined }
-import ./chores { ChoreForm, write_recipe }
-import ./family { gather, link_of }
+import ./chores { ChoreForm }
 import ./main { play }
-
-// Work starts at 8:00 in every test.
-pub fn details_of(title: Str) -> Details {
-  Details { title, date: none, starts: time.TimeOfDay { hour: 8, minute: 0, second: 0, ms: 0 } }
-}
-
-pub fn start_day(organizer: TestClient, title: Str = "Passata", name: Str = "Ann") -> Text {
-  organizer.send(Server.days.start(:blank, details_of(title), name))
-}
+import ./helpers/anns_day { gather, write_recipe }
+import ./helpers/requests { details_of, link_of, start_day }
 
 test "someone starts a day, and only they see it" with scenarios, test_tabs {
   play(() => {

@@ -3,13 +3,17 @@ import calls { Edit }
 import test_tabs { css }
 import server/scenarios { TestClient, anonymous, checkpoint, wait }
 import ./account { joined, mailed_code, signed_in }
-import ./attempts { try_lists }
-import ./chores { ChoreForm, bring_back_last, change_chore, delete_chore }
-import ./days { details_of, start_day, too_many_days }
-import ./family { link_of }
-import ./lists { claim_all, own_list }
+import ./attempts
+import ./chores { ChoreForm }
+import ./days { too_many_days }
+import ./family
+import ./lists
 import ./main { play_on }
 import ./reset
+import ./helpers/requests {
+  bring_back_last, change_chore, claim_all, delete_chore, details_of, link_of, own_list, start_day,
+  try_lists,
+}
 
 with scenarios, test_tabs
 

@@ -2,34 +2,13 @@ import tasks
 import test_tabs { css, open_tab }
 import server/scenarios { TestClient, becomes_true, wait }
 import ./account { join_by_form, joined, signed_in }
-import ./bringing_back { classic_day }
-import ./chores { ChoreForm, EquipmentForm, mill_plums, the_mill, wash, write_recipe }
-import ./days { details_of, start_day }
+import ./chores { ChoreForm, EquipmentForm }
+import ./days
 import ./game/lookalikes { clear_names, fillers }
 import ./main { play }
-
-pub fn link_of(organizer: TestClient, day: Str) -> Text {
-  organizer.send(Server.family.everyone(day)).invitation else panic("an organizer has the link")
-}
-
-pub fn id_of(member: TestClient, day: Str, name: Str) -> Text {
-  relatives = member.send(Server.family.everyone(day)).relatives
-  relatives.first_where(it => it.name == name)?.id else panic("they're in the day")
-}
-
-// Gives someone an account, and has them join the day.
-pub fn bring(organizer: TestClient, day: Str, name: Str) -> TestClient {
-  relative = joined(name.lower_ascii())
-  _ = relative.send(Server.family.join(link_of(organizer, day), name))
-  relative
-}
-
-// Returns a day that has no chores, its organizer Ann, and her relatives Bo and Cy.
-pub fn gather() -> (Text, TestClient, TestClient, TestClient) {
-  ann = joined("ann")
-  day = start_day(ann)
-  (copy day, copy ann, bring(ann, day, "Bo"), bring(ann, day, "Cy"))
-}
+import ./helpers/anns_day { gather, mill_plums, the_mill, wash, write_recipe }
+import ./helpers/classic { classic_day }
+import ./helpers/requests { bring, details_of, id_of, link_of, start_day }
 
 fn names(member: TestClient, day: Str) -> List<Text> {
   member.send(Server.family.everyone(day)).relatives.map(it => Text(it.name))

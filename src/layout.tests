@@ -2,13 +2,15 @@
 import test_tabs { css }
 import server/scenarios
 import ./account { signed_in }
-import ./attempts { try_lists }
-import ./chores { ChoreForm, EquipmentForm, bring_back_last, delete_chore }
-import ./days { details_of }
-import ./family { link_of }
-import ./lists { claim_all }
+import ./chores { ChoreForm, EquipmentForm }
+import ./days
+import ./family
+import ./lists
 import ./main { play }
 import ./people { invited }
+import ./helpers/requests {
+  bring_back_last, claim_all, delete_chore, details_of, link_of, try_lists,
+}
 
 fn widest(size: Int, last: Str) -> Text { "W".repeat(size - 1) + last }
 

@@ -3,26 +3,15 @@ import tasks
 import test_tabs { BrowserTab, css }
 import server/scenarios { TestClient, becomes_true, wait }
 import ./account { joined }
-import ./attempts { gather_with_lists, give_ann_the_jars, try_lists }
-import ./chores { chore_of, fill_jars, mill_plums, mill_reds, wash, write_recipe }
-import ./family { bring, gather, id_of }
-import ./main { play }
+import ./attempts
+import ./chores
 import ./days
-
-// Returns a day that has `write_recipe`'s four chores, with Ann, Bo and Cy.
-pub fn gather_with_chores() -> (Text, TestClient, TestClient, TestClient) {
-  (day, ann, bo, cy) = gather()
-  write_recipe(ann, day)
-  (day, ann, bo, cy)
+import ./family
+import ./main { play }
+import ./helpers/anns_day {
+  fill_jars, gather_with_chores, gather_with_lists, give_ann_the_jars, mill_plums, mill_reds, wash,
 }
-
-pub fn claim_all(relative: TestClient, day: Str, chore_ids: [Int]) {
-  for id in chore_ids { relative.send(Server.lists.claim_chore(day, id)) }
-}
-
-pub fn own_list(relative: TestClient, day: Str) -> List<Int> {
-  relative.send(Server.lists.board(day)).lists.first_where(it => it.is_mine)?.chores else never
-}
+import ./helpers/requests { bring, chore_of, claim_all, id_of, own_list, try_lists }
 
 test "a relative claims chores, reorders them and puts one back" with scenarios {
   play(() => {

@@ -1,16 +1,14 @@
 import tasks
-import test_tabs { css, open_tab }
+import test_tabs { css }
 import server/scenarios { TestClient, anonymous, checkpoint }
 import ./account { joined, mailed_code, signed_in }
-import ./attempts { try_lists }
-import ./chores { fill_jars, mill_plums, mill_reds, wash, write_recipe }
-import ./days { start_day }
-import ./family { bring, link_of }
-import ./lists { claim_all }
+import ./attempts
+import ./family
+import ./lists
 import ./main { play }
-import ./people
 import ./reset
-import ./roles { Role }
+import ./helpers/anns_day { fill_jars, mill_plums, mill_reds, wash, write_recipe }
+import ./helpers/requests { bring, claim_all, link_of, start_day, try_lists }
 
 // Returns someone whom the admin has invited, and their account's id.
 pub fn invited(name: Str, role: Role = :member) -> (TestClient, Text) {
