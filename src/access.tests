@@ -16,8 +16,8 @@ import ./helpers/anns_day {
   fill_jars, gather_with_lists, mill_plums, mill_reds, the_mill, wash, write_recipe,
 }
 import ./helpers/requests {
-  bring, change_chore, chore_of, claim_all, delete_and_bring_back, delete_chore, details_of, id_of,
-  link_of, start_day, try_lists,
+  bring, change_chore, claim_all, delete_and_bring_back, delete_chore, details_of, id_of, link_of,
+  start_day, try_lists,
 }
 
 // This fails if a user can see or change what's another's, or use what's only for staff. It finds
@@ -214,7 +214,7 @@ fn set_up_day_search(name: Str) -> Customer {
   cousin.send(Server.family.leave(day))
   _ = cousin.send(Server.family.join(link_of(organizer, day), "cousin-{name}"))
   claim_all(cousin, day, [fill_jars])
-  organizer.send(Server.chores.delete(day, Seen.of(chore_of(organizer, day, mill_plums))))
+  delete_chore(organizer, day, mill_plums)
   organizer.send(Server.chores.add_equipment(day, EquipmentForm { name: "Ladle" }))
   ladle = copy organizer.send(Server.chores.all(day)).equipment[1]
   organizer.send(Server.chores.delete_equipment(day, Seen.of(ladle)))

@@ -12,8 +12,16 @@ import ./helpers/anns_day {
   fill_jars, gather, gather_with_chores, gather_with_lists, give_ann_the_jars, mill_plums,
   mill_reds, wash,
 }
-import ./helpers/classic { classic_day, classic_day_alone, fill_the_waits }
-import ./helpers/requests { bring, change_chore, claim_all, details_of, id_of, try_lists }
+import ./helpers/classic {
+  basil, classic_day, classic_day_alone, crates, fill_the_waits, jar_marzanos, jar_romas,
+  long_table, lunch, mill_marzanos, mill_romas, scald_marzanos, scald_romas, scrub, seal_marzanos,
+  seal_romas, simmer_marzanos, simmer_romas, skins, sterilize, wash_jars, wash_marzanos, wash_romas,
+  write_labels,
+}
+import ./helpers/requests {
+  bring, change_chore, claim_all, details_of, floor_of, id_of, put_back_own, try_lists,
+}
+import ./helpers/screens { chain_of, open_attempt, replay_at, sheet_of }
 
 with scenarios, test_tabs
 
@@ -26,7 +34,7 @@ fn place_of(tab: BrowserTab, label: Str) -> Text {
 test "the timeline shows who worked, who waited for what, and who had the mill" {
   play(() => {
     (day, ann, _, _) = gather_with_lists()
-    tab = ann.open_tab("/days/{day}/attempts/{try_lists(ann, day)}")
+    tab = open_attempt(ann, day)
     expect tab.texts(css(".person strong, .person small, .person .block span")) == [
       "Ann", "Wash",
       "Bo", "waited 10 min", "Waits for Ann", "Mill reds",
@@ -59,7 +67,7 @@ test "each burner has its own lane, and the longest queue is the one that's name
     }
 
     // Cy waits 20 minutes for a burner, and Ann waits 5 for the mill.
-    tab = ann.open_tab("/days/{day}/attempts/{try_lists(ann, day)}")
+    tab = open_attempt(ann, day)
     expect tab.texts(css(".piece span")).join(" ")
       == "Mill Grind Sieve Burner 1 Boil Burner 2 Scald Simmer"
     expect tab.texts(css(".banner dd")) == ["40 min", "25 min", "20 min"]
@@ -73,7 +81,7 @@ test "a day that runs past midnight says so" {
     var late = details_of("Passata")
     late.starts.hour = 23
     _ = ann.send(Server.days.update(day, Edit.of(details_of("Passata"), late)))
-    tab = ann.open_tab("/days/{day}/attempts/{try_lists(ann, day)}")
+    tab = open_attempt(ann, day)
     expect tab.texts(css(".axis span"))[5..7] == ["11:50 PM", "12:00 AM (day 2)"]
   })
 }
@@ -89,15 +97,12 @@ test "an attempt has its figures, and the chain that set its finish" {
     ]
     expect tab.texts(css(".banner dd")) == ["1 h 15 min", "50 min", "30 min"]
     expect tab.is_visible("In line for the Mill")
-    expect tab.texts(css(".chain li strong, .chain li p, .chain li small"))
-        .chunks(3)
-        .map(it => it.join(" | "))
-      == [
-        "Ann: Wash | Started first thing. | 8:00 AM to 8:10 AM",
-        "Bo: Mill reds | Couldn't start until Ann had finished “Wash”. | 8:10 AM to 8:40 AM",
-        "Cy: Mill plums | Stood 30 min waiting for the Mill, until Bo was done. | 8:40 AM to 9:00 AM",
-        "Cy: Fill jars | Came next on Cy's list. | 9:00 AM to 9:15 AM",
-      ]
+    expect chain_of(tab) == [
+      "Ann: Wash | Started first thing. | 8:00 AM to 8:10 AM",
+      "Bo: Mill reds | Couldn't start until Ann had finished “Wash”. | 8:10 AM to 8:40 AM",
+      "Cy: Mill plums | Stood 30 min waiting for the Mill, until Bo was done. | 8:40 AM to 9:00 AM",
+      "Cy: Fill jars | Came next on Cy's list. | 9:00 AM to 9:15 AM",
+    ]
 
     expect tab.texts(css(".avoidable")).map(it => Text(it.first_bytes(5))) == ["Stood", "Came "]
     expect tab.has_text(css(".chain"), "try breaking a marked link")
@@ -109,7 +114,7 @@ test "a quicker attempt is a new best, until the chores change" {
     (day, ann, _, _) = gather_with_lists()
     try_lists(ann, day)
     give_ann_the_jars(ann, day)
-    tab = ann.open_tab("/days/{day}/attempts/{try_lists(ann, day)}")
+    tab = open_attempt(ann, day)
     expect tab.is_visible("A new best, by 15 min!") and tab.count(css(".alert")) == 0
     expect tab.texts(css(".person .on-chain > *"))
       == ["Wash", "1", "Mill reds", "2", "Mill plums", "3"]
@@ -123,13 +128,13 @@ test "an attempt that no lists can go below can't be beaten, until more hands co
   play(() => {
     (day, nonna) = classic_day_alone()
     fill_the_waits(nonna, day)
-    tab = nonna.open_tab("/days/{day}/attempts/{try_lists(nonna, day)}")
+    tab = open_attempt(nonna, day)
     expect tab.texts(css(".banner p"))
       == ["The first time on the board.", "7 h 30 min can't be beaten. Bravi!"]
     expect not tab.has_text(css(".chain"), "try breaking") and tab.count(css(".avoidable")) == 0
 
     _ = bring(nonna, day, "Sal")
-    expect nonna.send(Server.attempts.scoreboard(day)).floor == 3 * 60 + 45
+    expect floor_of(nonna, day) == 3 * 60 + 45
     expect becomes_true(5s, () => tab.has_text(css(".chain"), "try breaking a marked link"))
     expect tab.texts(css(".banner p")) == ["The first time on the board. Can you beat it?"]
   })
@@ -145,7 +150,7 @@ test "an attempt's page calls it unbeatable just while it counts and equals the 
     try_lists(ann, day)
     change_chore(ann, day, wash, chore => { chore.name = "Rinse" })
     try_lists(ann, day)
-    ann.send(Server.lists.put_back(day, fill_jars, id_of(ann, day, "Ann")))
+    put_back_own(ann, day, "Ann", [fill_jars])
     claim_all(bo, day, [fill_jars])
     ann.send(Server.lists.put_back(day, mill_plums, id_of(ann, day, "Cy")))
     claim_all(bo, day, [mill_plums])
@@ -177,7 +182,7 @@ test "a circle is reported by name, without the person who is only stuck behind 
     claim_all(ann, day, [mill_plums])
     claim_all(bo, day, [fill_jars, wash])
     claim_all(cy, day, [mill_reds])
-    tab = ann.open_tab("/days/{day}/attempts/{try_lists(ann, day)}")
+    tab = open_attempt(ann, day)
     expect tab.texts(css(".circle h2, .circle li")) == [
       "Bo and Cy are waiting on each other",
       "Bo can't start “Fill jars” until Cy does “Mill reds”.",
@@ -199,7 +204,7 @@ test "a list that's stuck on its own order doesn't have its owner waiting for th
   play(() => {
     (day, ann, _, _) = gather_with_chores()
     claim_all(ann, day, [mill_reds, wash, mill_plums, fill_jars])
-    tab = ann.open_tab("/days/{day}/attempts/{try_lists(ann, day)}")
+    tab = open_attempt(ann, day)
     expect tab.texts(css(".circle h2, .circle li, .circle p:not(.muted)")) == [
       "Ann is waiting on their own list",
       "Ann can't start “Mill reds” before “Wash”, which is further down.",
@@ -210,14 +215,11 @@ test "a list that's stuck on its own order doesn't have its owner waiting for th
 test "a replay says what everyone is doing at each minute, and stops at the end" {
   play(() => {
     (day, ann, _, _) = gather_with_lists()
-    tab = ann.open_tab("/days/{day}/attempts/{try_lists(ann, day)}")
-    tab.type("Time of day", "39")
-    expect tab.texts(css(".snapshot small"))
+    tab = open_attempt(ann, day)
+    expect replay_at(tab, 39)
       == ["Rests in the shade", "Mill reds", "Waits for the Mill, behind Bo"]
-    tab.type("Time of day", "40")
+    expect replay_at(tab, 40) == ["Rests in the shade", "Rests in the shade", "Mill plums"]
     expect tab.texts(css(".replay strong")) == ["8:40 AM"]
-    expect tab.texts(css(".snapshot small"))
-      == ["Rests in the shade", "Rests in the shade", "Mill plums"]
 
     tab.click("Replay")
     wait(10s)
@@ -228,8 +230,8 @@ test "a replay says what everyone is doing at each minute, and stops at the end"
 test "each person gets their own day by the clock, and can read the others'" {
   play(() => {
     (day, _, _, cy) = gather_with_lists()
-    tab = cy.open_tab("/days/{day}/attempts/{try_lists(cy, day)}")
-    expect tab.texts(css(".sheet.selected span")).chunks(3).map(it => it.join(" | ")) == [
+    tab = open_attempt(cy, day)
+    expect sheet_of(tab) == [
       "8:00 AM | Waits for Ann to finish “Wash” | 10 min",
       "8:10 AM | Waits for the Mill, behind Bo | 30 min",
       "8:40 AM | Mill plums | 20 min",
@@ -237,14 +239,14 @@ test "each person gets their own day by the clock, and can read the others'" {
     ]
 
     tab.click(css("[role=tab]", text: "Ann"))
-    expect tab.texts(css(".sheet.selected span")) == ["8:00 AM", "Wash", "10 min"]
+    expect sheet_of(tab) == ["8:00 AM | Wash | 10 min"]
   })
 }
 
 test "on a phone, the timeline scrolls to follow the replay, and the page doesn't" {
   play(() => {
     (day, ann, _, _) = gather_with_lists()
-    tab = ann.open_tab("/days/{day}/attempts/{try_lists(ann, day)}")
+    tab = open_attempt(ann, day)
     tab.resize(390, 800)
     tab.type("Time of day", "60")
     expect 100.0 < tab.bounding_box(css(".veil div")).x < 390.0
@@ -257,7 +259,7 @@ test "on a phone, the timeline scrolls to follow the replay, and the page doesn'
 test "a name has as much room in its equipment's lane as in its person's, and clears its badge" {
   play(() => {
     (day, nonna) = classic_day_alone()
-    tab = nonna.open_tab("/days/{day}/attempts/{try_lists(nonna, day)}")
+    tab = open_attempt(nonna, day)
     tab.resize(1280, 800)
     scalding = tab.bounding_boxes(css(".block[aria-label^='Scald the Marzanos'] span"))
     expect scalding.size == 3 and scalding[0].height > 36.0  // That's three lines.
@@ -275,11 +277,30 @@ test "a name has as much room in its equipment's lane as in its person's, and cl
 // Four people share the classic day, and Nonna queues for a burner behind Rosa's pot.
 fn open_shared_classic_day() -> BrowserTab {
   (day, nonna) = classic_day()
-  claim_all(nonna, day, [5, 6, 12, 14, 18])
-  claim_all(bring(nonna, day, "Sal"), day, [1, 2, 9, 11, 16, 21])
-  claim_all(bring(nonna, day, "Rosa"), day, [4, 8, 13, 15, 19])
-  claim_all(bring(nonna, day, "Gino"), day, [3, 7, 10, 17, 20])
-  nonna.open_tab("/days/{day}/attempts/{try_lists(nonna, day)}")
+  claim_all(nonna, day, [basil, scald_romas, simmer_romas, jar_romas, lunch])
+  claim_all(bring(nonna, day, "Sal"), day, [
+    crates,
+    wash_romas,
+    mill_romas,
+    skins,
+    seal_romas,
+    long_table,
+  ])
+  claim_all(bring(nonna, day, "Rosa"), day, [
+    wash_jars,
+    sterilize,
+    simmer_marzanos,
+    jar_marzanos,
+    write_labels,
+  ])
+  claim_all(bring(nonna, day, "Gino"), day, [
+    wash_marzanos,
+    scald_marzanos,
+    mill_marzanos,
+    seal_marzanos,
+    scrub,
+  ])
+  open_attempt(nonna, day)
 }
 
 test "a cooking block's words clear its border, on one line or two" {

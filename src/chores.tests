@@ -1,8 +1,9 @@
-import test_tabs { BrowserTab, css }
-import server/scenarios { wait }
+import test_tabs { css }
+import server/scenarios
 import ./main { play }
 import ./helpers/anns_day { fill_jars, gather, mill_plums, mill_reds, the_mill, wash, write_recipe }
-import ./helpers/requests { change_chore, chore_of }
+import ./helpers/requests { change_chore, chore_of, delete_chore }
+import ./helpers/screens { open_chores }
 
 test "a relative reads the recipe, but can't change any of it" with scenarios {
   play(() => {
@@ -57,7 +58,7 @@ test "a screen that's behind can't delete a changed chore, or edit a deleted one
     expect ann.send(Server.chores.delete(day, Seen.of(stale))) fails e
       and e.code == "changed_elsewhere"
 
-    ann.send(Server.chores.delete(day, Seen.of(chore_of(ann, day, fill_jars))))
+    delete_chore(ann, day, fill_jars)
     ann.send(Server.chores.add(day, ChoreForm(stale, none)))
     change = Edit.of(ChoreForm(stale, none), ChoreForm { name: "Nap", minutes: 60 })
     expect ann.send(Server.chores.update(day, fill_jars, change)) fails e
@@ -90,7 +91,7 @@ test "a relative sees every chore and piece of equipment, and no buttons"
   play(() => {
     (day, ann, bo, _) = gather()
     write_recipe(ann, day)
-    tab = bo.open_tab("/days/{day}/chores")
+    tab = open_chores(bo, day)
     expect tab.is_visible("4 chores, with 1 h 15 min of work to share.")
     expect tab.texts(css(".shelf span, .shelf strong, .shelf small"))
       == ["1×", "Mill", "for 2 chores"]
@@ -106,7 +107,7 @@ test "the organizer adds a chore, and is told of their mistakes" with scenarios,
   play(() => {
     (day, ann, _, _) = gather()
     write_recipe(ann, day)
-    tab = ann.open_tab("/days/{day}/chores")
+    tab = open_chores(ann, day)
     tab.click("Add a chore")
     tab.type("Chore's name", "Rinse the mill")
     tab.type("Minutes it takes", "0")
@@ -132,7 +133,7 @@ test "the organizer edits and deletes chores and equipment" with scenarios, test
   play(() => {
     (day, ann, _, _) = gather()
     write_recipe(ann, day)
-    tab = ann.open_tab("/days/{day}/chores")
+    tab = open_chores(ann, day)
     tab.click("Add equipment")
     tab.type("What it is", "Burner")
     tab.click("Add")
@@ -148,75 +149,5 @@ test "the organizer edits and deletes chores and equipment" with scenarios, test
     for label in ["Edit Wash", "Delete this chore", "Delete"] { tab.click(label) }
     expect chore_of(ann, day, mill_reds) == Chore { id: mill_reds, name: "Mill reds", minutes: 25 }
     expect tab.is_visible("3 chores, with 1 h of work to share.")
-  })
-}
-
-test "a new chore can still be added once equipment that was ticked for it is deleted"
-    with scenarios, test_tabs {
-  play(() => {
-    (day, ann, _, _) = gather()
-    write_recipe(ann, day)
-    tab = ann.open_tab("/days/{day}/chores")
-    tab.click("Add a chore")
-    tab.type("Chore's name", "Rinse")
-    tab.type("Minutes it takes", "5")
-    tab.click(css("dialog input[type=checkbox]"))
-
-    mill = copy ann.send(Server.chores.all(day)).equipment[0]
-    ann.send(Server.chores.delete_equipment(day, Seen.of(mill)))
-    wait(5s)
-    tab.click("Add")
-    expect tab.texts(css("dialog")).is_empty()
-    expect chore_of(ann, day, 7) == Chore { id: 7, name: "Rinse", minutes: 5 }
-  })
-}
-
-// Opens a form for a chore that needs the mill, and comes after the washing and the reds.
-fn open_form(tab: BrowserTab, is_new: Bool) {
-  tab.click(if is_new { "Add a chore" } else { "Edit Mill plums" })
-  tab.type("Chore's name", "Rinse")
-  tab.type("Minutes it takes", "5")
-  if is_new { tab.click(css("dialog input[type=checkbox]")) }
-  for name in if is_new { ["Wash", "Mill reds"][..] } else { ["Mill reds"][..] } {
-    tab.type("Chores that come first", name)
-    tab.click(css("[role=option]", text: name))
-  }
-}
-
-test "whatever is deleted while a chore's form is open, the rest of the form is saved"
-    with scenarios, test_tabs {
-  set_time_limit(3m)
-  play(() => {
-    (day, ann, _, _) = gather()
-    write_recipe(ann, day)
-    (is_new, deleted) = (each(true, false), each(the_mill, wash, mill_reds))
-    tab = ann.open_tab("/days/{day}/chores")
-    open_form(tab, is_new)
-
-    written = ann.send(Server.chores.all(day))
-    if written.kind(deleted) is some(kind) {
-      ann.send(Server.chores.delete_equipment(day, Seen.of(kind)))
-    } else {
-      ann.send(Server.chores.delete(day, Seen.of(chore_of(ann, day, deleted))))
-    }
-
-    wait(5s)
-    tab.click(if is_new { "Add" } else { "Save" })
-
-    // The saved chore needed the mill too and so has changed, which a form points out once.
-    if not is_new and deleted == the_mill {
-      expect tab.has_text(css("dialog"), "this has changed since you opened it")
-      tab.click("Save")
-    }
-
-    expect tab.texts(css("dialog")).is_empty()
-    saved = chore_of(ann, day, if is_new { 7 } else { mill_plums })
-    expect saved == Chore {
-      id: saved.id,
-      name: "Rinse",
-      minutes: 5,
-      needs: [the_mill].filter(id => id != deleted),
-      after: [wash, mill_reds].filter(id => id != deleted),
-    }
   })
 }

@@ -8,7 +8,7 @@ import ./chores { ChoreForm }
 import ./days
 import ./lists
 import ./main { play }
-import ./helpers/classic { classic_day_alone, fill_the_waits }
+import ./helpers/classic { classic_day_alone, fill_the_waits, lunch }
 import ./helpers/nonnas_day {
   burner, day_with, label, simmer, simmer_and_seal, simmer_label_and_sweep, simmering,
   three_want_the_burner,
@@ -16,7 +16,7 @@ import ./helpers/nonnas_day {
 import ./helpers/requests {
   bring, change_chore, chore_of, claim_all, details_of, floor_of, try_lists,
 }
-import ./helpers/screens { chain_of, open_attempt, replay_at, sheet_of }
+import ./helpers/screens { chain_of, open_attempt, open_chores, replay_at, sheet_of }
 
 with scenarios, test_tabs
 
@@ -38,7 +38,7 @@ fn save(tab: BrowserTab, field: Str, text: Str) {
 test "both figures are shown, and totals of work count the hands-on minutes" {
   play(() => {
     (day, nonna) = simmer_label_and_sweep()
-    tab = nonna.open_tab("/days/{day}/chores")
+    tab = open_chores(nonna, day)
     tab.click("Add a chore")
     for (field, text) in [("Chore's name", "Cool"), (minutes_field, "50"), (hands_on_field, "5")] {
       tab.type(field, text)
@@ -59,7 +59,7 @@ test "both figures are shown, and totals of work count the hands-on minutes" {
 test "hands-on minutes that don't fit are refused, and the form says why" {
   play(() => {
     (day, nonna) = simmer_label_and_sweep()
-    tab = nonna.open_tab("/days/{day}/chores")
+    tab = open_chores(nonna, day)
     for (field, text, why) in [
       (hands_on_field, "0", "Hands-on minutes go from 1 to the chore's minutes."),
       (hands_on_field, "61", "A chore that takes 60 min can't have 61 hands-on minutes."),
@@ -93,7 +93,7 @@ test "a blank, or all the minutes, means hands-on throughout even if the minutes
       ("Simmer", simmer, minutes_field, "10"),
     )
 
-    tab = nonna.open_tab("/days/{day}/chores")
+    tab = open_chores(nonna, day)
     tab.click("Edit {name}")
     save(tab, field, text)
     for minutes in [45, 5] {
@@ -109,7 +109,7 @@ test "a blank, or all the minutes, means hands-on throughout even if the minutes
 test "two screens can't leave more hands-on minutes than minutes between them" {
   play(() => {
     (day, nonna) = simmer_label_and_sweep()
-    (one, other) = (nonna.open_tab("/days/{day}/chores"), nonna.open_tab("/days/{day}/chores"))
+    (one, other) = (open_chores(nonna, day), open_chores(nonna, day))
     for tab in [copy one, copy other] { tab.click("Edit Simmer") }
     save(one, minutes_field, "20")
     wait(5s)
@@ -387,8 +387,7 @@ test "cooking is marked as on the chain only if its link lasts until it's done" 
 test "someone alone can do the classic day in its 7 h 30 min of work" {
   play(() => {
     (day, nonna) = classic_day_alone()
-    expect nonna.open_tab("/days/{day}/chores")
-      .is_visible("21 chores, with 7 h 30 min of work to share.")
+    expect open_chores(nonna, day).is_visible("21 chores, with 7 h 30 min of work to share.")
     expect floor_of(nonna, day) == 450
     first = nonna.send(Server.attempts.report(day, try_lists(nonna, day)))
     expect first.score.finish == 480 and not first.is_unbeatable
@@ -403,7 +402,7 @@ test "someone alone can do the classic day in its 7 h 30 min of work" {
 test "five of the classic chores cook, and a copy keeps its source's hands-on minutes" {
   play(() => {
     (day, nonna) = classic_day_alone()
-    change_chore(nonna, day, 18, chore => { chore.hands_on = 15 })
+    change_chore(nonna, day, lunch, chore => { chore.hands_on = 15 })
     next_year = nonna.send(Server.days.start(:copy_of(day), details_of("Next year"), "Nonna"))
     cooking = nonna.send(Server.chores.all(next_year)).chores.filter(it => it.cooks())
     expect cooking.map(it => "{it.name}: {it.work()}") == [

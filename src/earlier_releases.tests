@@ -10,10 +10,14 @@ import ./family
 import ./lists
 import ./main { play_on }
 import ./reset
-import ./helpers/requests {
-  bring_back_last, change_chore, claim_all, delete_chore, details_of, link_of, own_list, start_day,
-  try_lists,
+import ./helpers/classic {
+  crates, lunch, mill_romas, romas, scald_romas, sterilize, wash_romas, write_labels,
 }
+import ./helpers/requests {
+  bring_back_last, change_chore, claim_all, delete_and_bring_back, delete_chore, details_of,
+  link_of, own_list, start_day, try_lists,
+}
+import ./helpers/screens { open_chores }
 
 with scenarios, test_tabs
 
@@ -89,8 +93,7 @@ test "a classic day from before pots cooked by themselves is as it was" {
     day = copy nonna.send(Server.days.mine())[0].id
     next_year = nonna.send(Server.days.start(:copy_of(day), details_of("Next year"), "Nonna"))
     for id in [copy day, next_year] {
-      expect nonna.open_tab("/days/{id}/chores")
-        .is_visible("21 chores, with 9 h 40 min of work to share.")
+      expect open_chores(nonna, id).is_visible("21 chores, with 9 h 40 min of work to share.")
     }
 
     // These are the times and causes that the old release reported.
@@ -119,9 +122,9 @@ test "an earlier release's day offers nothing until a chore is deleted" {
   play_on(old_classic_day, () => {
     nonna = returning("nonna")
     day = copy nonna.send(Server.days.mine())[0].id
-    expect nonna.open_tab("/days/{day}/chores").count(css(".offer")) == 0
-    delete_chore(nonna, day, 8)
-    expect nonna.open_tab("/days/{day}/chores").is_visible("Bring back “Sterilize the jars”")
+    expect open_chores(nonna, day).count(css(".offer")) == 0
+    delete_chore(nonna, day, sterilize)
+    expect open_chores(nonna, day).is_visible("Bring back “Sterilize the jars”")
     bring_back_last(nonna, day)
     expect nonna.send(Server.attempts.scoreboard(day)).best?.number == 1
   })
@@ -131,10 +134,11 @@ test "an earlier release's day offers nothing until a chore is deleted" {
 
 // The last release that accepted U+FFFC in a name wrote this one. It has four of Nonna's classic
 // days:
-// - In "One place", Sal had chores 1, 2, 6 and 9, and 2 has been deleted and brought back. Gino is
-//   called "Sal\u{fffc}", and chore 108 is "Cook lunch\u{fffc}".
-// - In "Two places", Sal had the same list, and 2 and then 6 have been deleted and brought back.
-// - "Lunch deleted" and "Twin deleted" had that name for chore 106. It or "Cook lunch" is on offer.
+// - In "One place", Sal had `romas`, and the washing has been deleted and brought back. Gino is
+//   called "Sal\u{fffc}", and lunch has a twin called "Cook lunch\u{fffc}", which is chore 108.
+// - In "Two places", Sal had the same list, and the washing and then the scalding have been deleted
+//   and brought back.
+// - "Lunch deleted" and "Twin deleted" had that twin as chore 106. It or lunch is on offer.
 const old_places_and_names = embed "earlier_releases/places_and_names/"
 
 fn day_titled(member: TestClient, title: Str) -> Text {
@@ -145,38 +149,34 @@ test "the places that an earlier release kept are still there" {
   play_on(old_places_and_names, () => {
     (nonna, sal) = (returning("nonna"), returning("sal"))
     day = day_titled(sal, "One place")
-    expect own_list(sal, day) == [1, 6, 9]
-    if each(false, true) {
-      delete_chore(nonna, day, 9)
-      bring_back_last(nonna, day)
-    }
+    expect own_list(sal, day) == [crates, scald_romas, mill_romas]
+    if each(false, true) { delete_and_bring_back(nonna, day, [mill_romas]) }
 
-    claim_all(sal, day, [2, 9])
-    expect own_list(sal, day) == [1, 2, 6, 9]
+    claim_all(sal, day, [wash_romas, mill_romas])
+    expect own_list(sal, day) == romas
 
     other_day = day_titled(sal, "Two places")
-    claim_all(sal, other_day, each([2, 6], [6, 2]))
-    expect own_list(sal, other_day) == [1, 2, 6, 9]
+    claim_all(sal, other_day, each([wash_romas, scald_romas], [scald_romas, wash_romas]))
+    expect own_list(sal, other_day) == romas
   })
 }
 
 test "a day that has names which are now refused opens, and can be edited and played" {
   play_on(old_places_and_names, () => {
     (nonna, sal) = (returning("nonna"), returning("sal"))
-    day = day_titled(nonna, "One place")
+    (day, twin) = (day_titled(nonna, "One place"), 108)
     tab = nonna.open_tab("/days/{day}/family")
     expect tab.texts(css(".list strong")) == ["Nonna", "Sal", "Sal\u{fffc}"]
-    claim_all(sal, day, [2])
-    expect own_list(sal, day) == [1, 2, 6, 9]
+    claim_all(sal, day, [wash_romas])
+    expect own_list(sal, day) == romas
 
-    for id in [18, 19, 108] {
+    for id in [lunch, write_labels, twin] {
       change_chore(nonna, day, id, chore => { chore.minutes = 50 })
     }
 
-    delete_chore(nonna, day, each(18, 108))
-    bring_back_last(nonna, day)
+    delete_and_bring_back(nonna, day, [each(lunch, twin)])
     board = nonna.send(Server.lists.board(day))
-    expect board.recipe.chore_names([18, 108]) == ["Cook lunch", "Cook lunch\u{fffc}"]
+    expect board.recipe.chore_names([lunch, twin]) == ["Cook lunch", "Cook lunch\u{fffc}"]
     claim_all(nonna, day, board.unclaimed)
     expect nonna.send(Server.attempts.report(day, try_lists(sal, day))).jobs.size == 22
   })
@@ -199,9 +199,9 @@ test "a saved name that's now refused blocks its letters until it's changed, and
 test "a chore that an earlier release deleted comes back beside a name that now looks like its own" {
   play_on(old_places_and_names, () => {
     nonna = returning("nonna")
-    day = day_titled(nonna, each("Lunch deleted", "Twin deleted"))
+    (day, twin) = (day_titled(nonna, each("Lunch deleted", "Twin deleted")), 106)
     bring_back_last(nonna, day)
-    expect nonna.send(Server.chores.all(day)).chore_names([18, 106])
+    expect nonna.send(Server.chores.all(day)).chore_names([lunch, twin])
       == ["Cook lunch", "Cook lunch\u{fffc}"]
   })
 }
@@ -210,7 +210,7 @@ test "that chore doesn't come back once a new name looks like its own" {
   play_on(old_places_and_names, () => {
     nonna = returning("nonna")
     day = day_titled(nonna, "Twin deleted")
-    change_chore(nonna, day, 18, chore => { chore.name = "Cook Lunch" })
+    change_chore(nonna, day, lunch, chore => { chore.name = "Cook Lunch" })
     expect bring_back_last(nonna, day) fails e and e.message.starts_with("That name is taken.")
   })
 }

@@ -9,7 +9,7 @@ import ./lists
 import ./main { play }
 import ./people { invited }
 import ./helpers/requests {
-  bring_back_last, claim_all, delete_chore, details_of, link_of, try_lists,
+  claim_all, delete_and_bring_back, delete_chore, details_of, link_of, try_lists,
 }
 
 fn widest(size: Int, last: Str) -> Text { "W".repeat(size - 1) + last }
@@ -42,8 +42,7 @@ test "no name is wide enough to push anything off a screen" with scenarios, test
 
     // One of Bo's chores has been brought back, and another is on offer.
     ann.send(Server.chores.add(day, ChoreForm { name: widest(40, "E"), minutes: 5 }))
-    delete_chore(ann, day, 5)
-    bring_back_last(ann, day)
+    delete_and_bring_back(ann, day, [5])
     delete_chore(ann, day, 6)
     admin.send(Server.people.set_disabled(bo_id, true))
 

@@ -1,17 +1,18 @@
-import calls { Seen }
 import tasks
 import test_tabs { BrowserTab, css }
 import server/scenarios { TestClient, becomes_true, wait }
 import ./account { joined }
 import ./attempts
-import ./chores
 import ./days
 import ./family
 import ./main { play }
 import ./helpers/anns_day {
   fill_jars, gather_with_chores, gather_with_lists, give_ann_the_jars, mill_plums, mill_reds, wash,
 }
-import ./helpers/requests { bring, chore_of, claim_all, id_of, own_list, try_lists }
+import ./helpers/requests {
+  bring, claim_all, delete_chore, id_of, own_list, put_back_own, try_lists,
+}
+import ./helpers/screens { open_attempt }
 
 test "a relative claims chores, reorders them and puts one back" with scenarios {
   play(() => {
@@ -22,7 +23,7 @@ test "a relative claims chores, reorders them and puts one back" with scenarios 
     expect own_list(bo, day) == [wash, mill_reds, fill_jars]
     bo.send(Server.lists.move(day, wash, fill_jars))
     expect own_list(bo, day) == [mill_reds, wash, fill_jars]
-    bo.send(Server.lists.put_back(day, mill_reds, id_of(bo, day, "Bo")))
+    put_back_own(bo, day, "Bo", [mill_reds])
     expect bo.send(Server.lists.board(day)).unclaimed == [mill_reds, mill_plums]
     claim_all(bo, day, [mill_reds])
     expect own_list(bo, day) == [wash, fill_jars, mill_reds]
@@ -76,7 +77,7 @@ test "a deleted chore leaves its list, and a leaver's chores go back" with scena
     (day, ann, bo, cy) = gather_with_chores()
     claim_all(bo, day, [wash, mill_reds])
     claim_all(cy, day, [fill_jars])
-    ann.send(Server.chores.delete(day, Seen.of(chore_of(ann, day, wash))))
+    delete_chore(ann, day, wash)
     expect own_list(bo, day) == [mill_reds]
     expect claim_all(bo, day, [wash]) fails e and e.message == "That chore has been deleted."
     expect bo.send(Server.lists.move(day, mill_reds, wash)) fails e
@@ -94,7 +95,7 @@ test "going back to an attempt restores the order, without the chores that are g
     (day, ann, bo, cy) = gather_with_lists()
     going_back = Server.lists.restore(day, try_lists(cy, day))
     cy.send(Server.lists.move(day, mill_plums, none))
-    ann.send(Server.chores.delete(day, Seen.of(chore_of(ann, day, mill_reds))))
+    delete_chore(ann, day, mill_reds)
     expect cy.send(going_back).is_empty() and own_list(cy, day) == [mill_plums, fill_jars]
     expect bo.send(going_back).is_empty() and own_list(bo, day).is_empty()
     expect bring(ann, day, "Di").send(going_back) fails e
@@ -235,7 +236,7 @@ test "a chore is claimed once, whatever the network does" with scenarios, test_t
 test "going back to an attempt never takes a chore from someone else" with scenarios, test_tabs {
   play(() => {
     (day, ann, _, cy) = gather_with_lists()
-    tab = cy.open_tab("/days/{day}/attempts/{try_lists(cy, day)}")
+    tab = open_attempt(cy, day)
     give_ann_the_jars(ann, day)
     tab.click("Put my list back as it was here")
     tab.click("Go back")

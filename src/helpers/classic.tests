@@ -28,6 +28,11 @@ pub const write_labels = 19
 pub const scrub = 20
 pub const long_table = 21
 
+// The chores that take the Romas as far as the mill, in order.
+pub const romas: List<Int> = [crates, wash_romas, scald_romas, mill_romas]
+
+pub const the_burners = 103
+
 pub fn classic_day() -> (Text, TestClient) {
   nonna = joined("nonna")
   (nonna.send(Server.days.start(:sample, details_of("Passata"), "Nonna")), nonna)
