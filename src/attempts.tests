@@ -15,6 +15,7 @@ import ./helpers/anns_day {
   fill_jars, gather, gather_with_chores, gather_with_lists, give_ann_the_jars, mill_reds, the_mill,
   wash, write_recipe,
 }
+import ./helpers/nonnas_day { simmer, simmer_label_and_sweep }
 import ./helpers/requests {
   bring, change_chore, claim_all, details_of, id_of, link_of, start_day, try_lists,
 }
@@ -72,6 +73,27 @@ test "an attempt counts only while the chores are the same, whatever they're cal
     mills = Edit.of(EquipmentForm { name: "Mill" }, EquipmentForm { name: "Mill", count: 2 })
     _ = ann.send(Server.chores.update_equipment(day, the_mill, mills))
     expect best_number(bo, day) is none
+  })
+}
+
+fn counting(nonna: TestClient, day: Str) -> List<Bool> {
+  nonna.send(Server.attempts.scoreboard(day)).scores.map(it => it.counts)
+}
+
+test "attempts count only while the hands-on minutes are as they were" with scenarios, test_tabs {
+  play(() => {
+    (day, nonna) = simmer_label_and_sweep()
+    try_lists(nonna, day)
+    nonna.send(Server.lists.move(day, simmer, none))
+    try_lists(nonna, day)
+    change_chore(nonna, day, simmer, chore => { chore.hands_on = 15 })
+    expect counting(nonna, day) == [false, false]
+    expect nonna.open_tab("/days/{day}/attempts/1").texts(css(".banner p"))
+      == ["The first time on the board."]
+    change_chore(nonna, day, simmer, chore => { chore.hands_on = 10 })
+    expect counting(nonna, day) == [true, true]
+    change_chore(nonna, day, nonnas_day.label, chore => { chore.hands_on = 30 })
+    expect counting(nonna, day) == [true, true] and try_lists(nonna, day) == 2
   })
 }
 

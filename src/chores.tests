@@ -1,7 +1,9 @@
-import test_tabs { css }
-import server/scenarios
+import tasks
+import test_tabs { BrowserTab, css }
+import server/scenarios { TestClient, wait }
 import ./main { play }
 import ./helpers/anns_day { fill_jars, gather, mill_plums, mill_reds, the_mill, wash, write_recipe }
+import ./helpers/nonnas_day { simmer, simmer_label_and_sweep, simmering }
 import ./helpers/requests { change_chore, chore_of, delete_chore }
 import ./helpers/screens { open_chores }
 
@@ -149,5 +151,124 @@ test "the organizer edits and deletes chores and equipment" with scenarios, test
     for label in ["Edit Wash", "Delete this chore", "Delete"] { tab.click(label) }
     expect chore_of(ann, day, mill_reds) == Chore { id: mill_reds, name: "Mill reds", minutes: 25 }
     expect tab.is_visible("3 chores, with 1 h of work to share.")
+  })
+}
+
+// ## Hands-on minutes
+
+const minutes_field = "Minutes it takes"
+const hands_on_field = "Hands-on minutes (optional)"
+
+fn simmers_figures(nonna: TestClient, day: Str) -> (Int, Int) {
+  saved = chore_of(nonna, day, simmer)
+  (saved.minutes, saved.work())
+}
+
+fn save(tab: BrowserTab, field: Str, text: Str) {
+  tab.type(field, text)
+  tab.click("Save")
+}
+
+test "both figures are shown, and totals of work count the hands-on minutes"
+    with scenarios, test_tabs {
+  play(() => {
+    (day, nonna) = simmer_label_and_sweep()
+    tab = open_chores(nonna, day)
+    tab.click("Add a chore")
+    for (field, text) in [("Chore's name", "Cool"), (minutes_field, "50"), (hands_on_field, "5")] {
+      tab.type(field, text)
+    }
+
+    tab.click("Add")
+    expect tab.texts(css("tbody td")).filter(it => it != "").join("|")
+      == "Simmer|60 (10 hands-on)|Burner|Label|30|Sweep|40|Cool|50 (5 hands-on)"
+    expect tab.is_visible("4 chores, with 1 h 25 min of work to share.")
+
+    tab.visit("/days/{day}")
+    expect tab.texts(css(".facts span:not(.badge)"))
+      == ["60 min (10 hands-on)", "30 min", "40 min", "50 min (5 hands-on)"]
+    expect tab.texts(css(".total")) == ["3 chores · 1 h 20 min", "1 chore · 5 min"]
+  })
+}
+
+test "hands-on minutes that don't fit are refused, and the form says why"
+    with scenarios, test_tabs {
+  play(() => {
+    (day, nonna) = simmer_label_and_sweep()
+    tab = open_chores(nonna, day)
+    for (field, text, why) in [
+      (hands_on_field, "0", "Hands-on minutes go from 1 to the chore's minutes."),
+      (hands_on_field, "61", "A chore that takes 60 min can't have 61 hands-on minutes."),
+      (hands_on_field, "2.5", "whole number"),
+      (minutes_field, "9", "A chore that takes 9 min can't have 10 hands-on minutes."),
+    ] {
+      tab.click("Edit Simmer")
+      save(tab, field, text)
+      expect tab.has_text(css("dialog"), why)
+      tab.click("Cancel")
+    }
+
+    expect simmers_figures(nonna, day) == (60, 10)
+    too_many = ChoreForm { name: "Seal", minutes: 5, hands_on: 6 }
+    expect nonna.send(Server.chores.add(day, too_many)) fails e and e.kind is :invalid
+
+    // The message is at the hands-on minutes, but mending the other field is enough.
+    tab.click("Edit Simmer")
+    save(tab, hands_on_field, "61")
+    save(tab, minutes_field, "90")
+    expect simmers_figures(nonna, day) == (90, 61)
+  })
+}
+
+test "a blank, or all the minutes, means hands-on throughout even if the minutes change"
+    with scenarios, test_tabs {
+  play(() => {
+    (day, nonna) = simmer_label_and_sweep()
+    (name, id, field, text) = each(
+      ("Label", nonnas_day.label, hands_on_field, "30"),
+      ("Simmer", simmer, hands_on_field, ""),
+      ("Simmer", simmer, minutes_field, "10"),
+    )
+
+    tab = open_chores(nonna, day)
+    tab.click("Edit {name}")
+    save(tab, field, text)
+    for minutes in [45, 5] {
+      tab.click("Edit {name}")
+      expect tab.value(hands_on_field) == ""
+      save(tab, minutes_field, "{minutes}")
+      saved = chore_of(nonna, day, id)
+      expect saved.minutes == minutes and saved.work() == minutes
+    }
+  })
+}
+
+test "two screens can't leave more hands-on minutes than minutes between them"
+    with scenarios, test_tabs {
+  play(() => {
+    (day, nonna) = simmer_label_and_sweep()
+    (one, other) = (open_chores(nonna, day), open_chores(nonna, day))
+    for tab in [copy one, copy other] { tab.click("Edit Simmer") }
+    save(one, minutes_field, "20")
+    wait(5s)
+    save(other, hands_on_field, "30")
+    expect other.has_text(
+      css("dialog"),
+      "A chore that takes 20 min can't have 30 hands-on minutes.",
+    )
+    expect simmers_figures(nonna, day) == (20, 10)
+  })
+}
+
+test "if those two edits arrive together, just one is saved" with scenarios {
+  play(() => {
+    (day, nonna) = simmer_label_and_sweep()
+    edits = [ChoreForm { ..simmering(), minutes: 20 }, ChoreForm { ..simmering(), hands_on: 30 }]
+    statuses = tasks.map_index(2, i => {
+      nonna.post_call(Server.chores.update(day, simmer, Edit.of(simmering(), edits[i]))).status()
+    })
+
+    expect statuses.sorted() == [200, 400]
+    expect simmers_figures(nonna, day) == if statuses[0] == 200 { (20, 10) } else { (60, 30) }
   })
 }

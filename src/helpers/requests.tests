@@ -30,6 +30,10 @@ pub fn id_of(member: TestClient, day: Str, name: Str) -> Text {
   relatives.first_where(it => it.name == name)?.id else panic("they're in the day")
 }
 
+pub fn names_in(member: TestClient, day: Str) -> List<Text> {
+  member.send(Server.family.everyone(day)).relatives.map(it => Text(it.name))
+}
+
 // Gives someone an account, and has them join the day.
 pub fn bring(organizer: TestClient, day: Str, name: Str) -> TestClient {
   relative = joined(name.lower_ascii())
