@@ -2,7 +2,7 @@
 // test the user themselves.
 import calls
 import server/backend { Staff, Tx, User }
-import server/private_rows { Reader }
+import server/private_rows { Private, Reader }
 import /share/recipe { Chore, Equipment }
 import ./game/deletion { DeletedChore }
 import ./roles { Role }
@@ -43,6 +43,11 @@ pub fn viewers(db: State, user: User) -> List<Viewer> {
 pub fn Viewer.day(self, db: State) -> Day {
   stored = db.days.get(@day_id) else fail calls.not_found(no_such_day)
   stored.read(@reader) else fail calls.not_found(no_such_day)
+}
+
+// `State.rules` refuses this unless the viewer is the organizer.
+pub fn Viewer.save_day(self, edit db: State, take day: Day) {
+  db.days.put(@day_id, Private(@day_id, day))
 }
 
 pub fn Viewer.chore(self, db: State, id: Int) -> Chore {

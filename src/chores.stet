@@ -1,7 +1,6 @@
 // The organizer writes a day's chores and equipment, and everyone in the day reads them.
 import calls { Edit, Seen }
 import server/backend { User }
-import server/private_rows { Private }
 import /share/recipe { Chore, Count, Equipment, HandsOn, Minutes, Name, Recipe }
 import ./access
 import ./access { Viewer }
@@ -29,7 +28,7 @@ fn revise<E>(edit db: State, organizer: Viewer, make_edit: fn(edit Day) fails E)
   }
 
   day.next_id += 1
-  db.days.put(organizer.day_id, Private(organizer.day_id, day))
+  organizer.save_day(edit db, day)
 }
 
 // ## Chores

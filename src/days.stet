@@ -66,9 +66,10 @@ export mutation start(
 }
 
 export mutation update(user: User, edit db: State, day_id: Text, change: Edit<Details>) -> Details {
-  var day = access.organizer(db, user, day_id).day(db)
+  organizer = access.organizer(db, user, day_id)
+  var day = organizer.day(db)
   day.details = change.over(day.details)
-  db.days.put(day_id, Private(day_id, day))
+  organizer.save_day(edit db, day)
   day.details
 }
 

@@ -1,12 +1,11 @@
 // Who is in a day, and how they join and leave it.
 import calls { Edit }
 import server/backend { Tx, User }
-import server/private_rows { Private }
 import ./access
 import ./access { Viewer }
 import ./game/naming
 import ./places
-import ./state { Day, Details, max_relatives, Seat, State }
+import ./state { Details, max_relatives, Seat, State }
 
 pub type Nickname = state.Nickname
 
@@ -121,5 +120,5 @@ fn unseat(edit db: State, viewer: Viewer, user_id: Str) {
 fn set_invitation(edit db: State, organizer: Viewer, code: Str) {
   var day = organizer.day(db)
   day.replace_invitation(code)
-  db.days.put(organizer.day_id, Private(organizer.day_id, day))
+  organizer.save_day(edit db, day)
 }
