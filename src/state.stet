@@ -15,6 +15,8 @@ import ./game/naming
 import ./game/schedule
 import ./roles { Role }
 
+part state/specs, state/upgrades
+
 // A form shows the message that follows each `where`.
 pub type UserName = Text
   where not it.is_blank() and it.char_count() <= 100, "Enter a name of up to 100 characters."
@@ -36,32 +38,6 @@ pub type Day {
   pub next_id: Int = 1,
   pub deleted: DeletedChore? = none,
 }
-
-pub Day is store.Row {
-  version = 2
-  fn upgrade(take old: DayV1) -> Day {
-    var deleted = copy old.deleted
-    if edit deleted is some(offered) { naming.add_missed_namesakes(edit offered, old.recipe) }
-    Day {
-      details: old.details,
-      invitation: old.invitation,
-      recipe: old.recipe,
-      next_id: old.next_id,
-      deleted,
-    }
-  }
-}
-
-// This has the same fields as a Day, but its deleted chore may be missing some namesakes.
-type DayV1 {
-  details: Details,
-  invitation: Text,
-  recipe: Recipe = Recipe {},
-  next_id: Int = 1,
-  deleted: DeletedChore? = none,
-}
-
-pub DayV1 is store.Row
 
 pub fn Day.new(details: Details, invitation: Str, recipe: Recipe) -> Day {
   Day { details, invitation, recipe, next_id: recipe.highest_id() + 1 }
@@ -112,20 +88,6 @@ pub data Claim { user_id: Text, position: Int }
 
 // A chore's index on each list that it has been deleted from, as places.stet counts it.
 pub data Places { by_user: Map<Text, Size> = Map() }
-
-pub Places is store.Row {
-  version = 2
-  fn upgrade(take old: PlacesV1) -> Places {
-    var places = Places {}
-    places.by_user[old.user_id] = old.index
-    places
-  }
-}
-
-// A chore had a place on only the last list that it was deleted from.
-data PlacesV1 { user_id: Text, index: Size }
-
-pub PlacesV1 is store.Row
 
 // An attempt has its own copy of the lists, so it outlasts any change to the chores or the family.
 pub data Attempt { plan: Plan, jobs: List<Job>, played_by: Text, played_at: Moment }
@@ -449,78 +411,4 @@ fn State.claimed_chores_exist(self, reader: private_rows.Reader) -> Bool {
   keys = @claims.all().under(reader.owner).keys()
   stored = @days.get(reader.owner) else return keys.is_empty()
   stored.read(reader) is some(day) and keys.all(key => day.recipe.chores.any(it => it.id == key.1))
-}
-
-// ## What's proved of every day's people
-
-pub proof fn new_state_has_sound_families() { claim State {}.has_sound_families() }
-
-spec fn State.has_sound_families(self) -> Bool {
-  @seats_are_in_days() and @relatives_differ() and @days_have_organizers()
-}
-
-// There are 12 colors, and no two people share one, so a day has at most 12 people.
-spec fn State.seats_are_in_days(self) -> Bool {
-  every key: (Text, Text) {
-    if @seats.row(key) is some(seat) { 0 <= seat.color < 12 and @days.row(key.0) is not none }
-  }
-}
-
-spec fn State.relatives_differ(self) -> Bool {
-  every a: (Text, Text) {
-    every b: (Text, Text) {
-      if a.0 == b.0 and a.1 != b.1 and @seats.row(a) is some(one) and @seats.row(b) is some(other) {
-        one.color != other.color
-          and naming.are_told_apart(one.name, other.name)
-          and not (one.is_organizer and other.is_organizer)
-      }
-    }
-  }
-}
-
-spec fn State.days_have_organizers(self) -> Bool {
-  every day_id: Text {
-    if @days.row(day_id) is not none {
-      any user_id: Text { @seats.row((day_id, user_id))?.is_organizer == true }
-    }
-  }
-}
-
-// ## What's proved of an attempt's lists
-
-// There's a worker for each person in the day, and no others.
-pub spec fn State.are_the_lists(self, day_id: Str, workers: [Worker]) -> Bool {
-  workers.size == @seats.count_in(:under(day_id))
-    and (every worker in workers { @is_true_worker(day_id, worker) })
-    and every user_id: Text {
-      if @seats.row((day_id, user_id)) is not none {
-        any worker in workers { worker.id == user_id }
-      }
-    }
-}
-
-pub spec fn State.is_true_worker(self, day_id: Str, worker: Worker) -> Bool {
-  @seats.row((day_id, worker.id)) is some(seat)
-    and seat.name == worker.name
-    and seat.color == worker.color
-    and @is_list_of(day_id, worker.id, worker.chores.map(it => it.id))
-}
-
-pub spec fn State.is_list_of(self, day_id: Str, user_id: Str, chore_ids: [Int]) -> Bool {
-  @follows_list(day_id, user_id, chore_ids) and every id: Int {
-    chore_ids.has(id) or @claims.row((day_id, id))?.user_id != user_id
-  }
-}
-
-// These chores are all on the user's saved list, and in its order.
-pub spec fn State.follows_list(self, day_id: Str, user_id: Str, chore_ids: [Int]) -> Bool {
-  every i, id in chore_ids {
-    @claims.row((day_id, id))?.user_id == user_id and every j in 0..i {
-      @position_of(day_id, chore_ids[j]) <= @position_of(day_id, id)
-    }
-  }
-}
-
-pub spec fn State.position_of(self, day_id: Str, chore_id: Int) -> Int {
-  @claims.row((day_id, chore_id))?.position else 0
 }
