@@ -136,6 +136,7 @@ pub fn Viewer.check_may_put_back(self, owner_id: Str) {
 
 // ## The organizer
 
+// `State.rules` checks this with its own 10, on purpose.
 const max_days = 10
 
 pub fn check_may_start_day(db: State, user: User) {

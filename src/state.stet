@@ -1,5 +1,8 @@
 // What the server saves, and the rules that it follows. Rows are held in memory, and each change is
 // synced to a log on disk before the reply is sent.
+//
+// The rules are listed at the end of this file. state/rules.stet and state/invariants.stet say what
+// each one tests, and state.tests breaks each one on purpose.
 import codec
 import sha256
 import time
@@ -15,7 +18,7 @@ import ./game/naming
 import ./game/schedule
 import ./roles { Role }
 
-part state/specs, state/upgrades
+part state/invariants, state/rules, state/specs, state/upgrades
 
 // A form shows the message that follows each `where`.
 pub type UserName = Text
@@ -64,7 +67,7 @@ pub DayIndexes is store.Indexes<Text, Private<Day>> {
 // An index's keys aren't private, so it holds only a hash of each invitation.
 pub fn invitation_key(invitation: Str) -> Text { codec.hex(sha256.sha256(invitation)) }
 
-// There's a color for each of them.
+// There's a color for each of them. The checks and proofs in state/ have their own 12, on purpose.
 pub const max_relatives = 12
 
 // Someone's place in a day. `name` is what this family calls them, and `color` tells their chores
@@ -132,125 +135,67 @@ pub State is saved_state.Stored {
   staff_role = Role.staff.rank()  // The lowest rank for an export that takes `Staff`.
 
   // This runs after every change, whichever mutation, job or sign-up made it. If a rule is broken,
-  // nothing is saved. state.tests breaks each one on purpose.
+  // nothing is saved. One that has a `proved require` is also proved of every mutation.
   fn rules(before: State, after: State, edit tx: saved_state.Tx) {
-    State { names, days, seats, claims, places, attempts } = after
+    // A new table won't compile until it's listed here, so give it its rules.
+    State { names: _, days: _, seats: _, claims: _, places: _, attempts: _ } = after
 
-    only_own_name = names.all_changes(before.names, (member_id, _, _) => member_id == tx.user_id)
-    tx.guard_rule(
-      "only staff can set someone else's name",
-      only_own_name or tx.role >= Role.staff.rank(),
-    )
-
-    by_organizer = days.all_changes(before.days, (day_id, old_day, new_day) => {
-      old_day is none
-        or before.is_organizer(day_id, tx.user_id)
-        or (new_day is none
-          and tx.role >= Role.admin.rank()
-          and before.has_disabled_organizer(day_id, tx.members))
-    })
+    tx.guard_rule("only staff can set someone else's name", only_own_name(before, after, tx))
 
     kept_by_organizer = tx.keeps_rule(
       "only its organizer changes or deletes a day, though an admin can delete a disabled one's",
-      by_organizer,
+      by_organizer(before, after, tx),
     )
     proved require kept_by_organizer
 
-    // Here and in `own_list`, a day that's deleted takes its rows along. `by_organizer` says who
-    // may.
-    own_seat = seats.all_changes(before.seats, (key, _, new_seat) => {
-      key.1 == tx.user_id
-        or (new_seat is none and (before.is_organizer(key.0, tx.user_id) or not days.has(key.0)))
-    })
-
-    kept_own_seat =
-      tx.keeps_rule("people join by themselves, and only the organizer removes another", own_seat)
+    kept_own_seat = tx.keeps_rule(
+      "people join by themselves, and only the organizer removes another",
+      own_seat(before, after, tx),
+    )
     proved require kept_own_seat
 
-    no_takeover = seats.all_changes(before.seats, (key, old_seat, new_seat) => {
-      new_seat?.is_organizer != true or old_seat?.is_organizer == true or not before.days.has(key.0)
-    })
-
-    kept_no_takeover =
-      tx.keeps_rule("only the person who starts a day becomes its organizer", no_takeover)
+    kept_no_takeover = tx.keeps_rule(
+      "only the person who starts a day becomes its organizer",
+      no_takeover(before, after),
+    )
     proved require kept_no_takeover
 
-    // This isn't an invariant, since an earlier release let people start more.
-    within_share = seats.all_changes(before.seats, (key, old_seat, new_seat) => {
-      new_seat?.is_organizer != true
-        or old_seat?.is_organizer == true
-        or seats.count_by(it => it.organizer, key.1) <= 10
-    })
-
-    kept_within_share = tx.keeps_rule("nobody starts a day while they organize ten", within_share)
+    kept_within_share =
+      tx.keeps_rule("nobody starts a day while they organize ten", within_share(before, after))
     proved require kept_within_share
-
-    own_list = claims.all_changes(before.claims, (key, old_claim, new_claim) => {
-      was_mine_or_free = old_claim is none or old_claim?.user_id == tx.user_id
-      match new_claim {
-        some(placed) => placed.user_id == tx.user_id and was_mine_or_free
-        none => was_mine_or_free or before.is_organizer(key.0, tx.user_id) or not days.has(key.0)
-      }
-    })
 
     kept_own_list = tx.keeps_rule(
       "only you change your list, though the organizer can put a chore back",
-      own_list,
+      own_list(before, after, tx),
     )
     proved require kept_own_list
 
-    kept_for_owner = places.all_changes(before.places, (key, was, now) => {
-      kept = now else return true
-      kept.by_user.all((user_id, _) => {
-        was?.by_user.has(user_id) == true or before.claims.get(key)?.user_id == user_id
-      })
-    })
+    tx.guard_rule(
+      "a chore's old place is kept only for whoever had it",
+      kept_for_owner(before, after),
+    )
 
-    tx.guard_rule("a chore's old place is kept only for whoever had it", kept_for_owner)
-
-    attempts_stay = attempts.all_changes(before.attempts, (key, old_attempt, new_attempt) => {
-      old_attempt is none or (new_attempt is none and not days.has(key.0))
-    })
-
-    kept_attempts_stay =
-      tx.keeps_rule("an attempt never changes, and goes only with its day", attempts_stay)
+    kept_attempts_stay = tx.keeps_rule(
+      "an attempt never changes, and goes only with its day",
+      attempts_stay(before, after),
+    )
     proved require kept_attempts_stay
 
-    played_fairly = attempts.all_changes(before.attempts, (key, _, new_attempt) => {
-      stored = new_attempt else return true
-      stored_day = days.get(key.0) else return false
-      reader = private_rows.read_as(key.0)
-      attempt = stored.read(reader) else return false
-      seats.has((key.0, tx.user_id))
-        and stored_day.read(reader)?.recipe == attempt.plan.recipe()
-        and attempt.jobs == schedule.play(attempt.plan)
-    })
+    tx.guard_rule(
+      "an attempt is a relative's true playing of every chore, once",
+      played_fairly(before, after, tx),
+    )
 
-    tx.guard_rule("an attempt is a relative's true playing of every chore, once", played_fairly)
-
-    has_saved_lists = attempts.all_changes(before.attempts, (key, _, new_attempt) => {
-      stored = new_attempt else return true
-      attempt = stored.read(private_rows.read_as(key.0)) else return false
-      before.has_lists(key.0, attempt.plan)
-    })
-
-    kept_saved_lists =
-      tx.keeps_rule("an attempt has everyone's saved list, in its order", has_saved_lists)
+    kept_saved_lists = tx.keeps_rule(
+      "an attempt has everyone's saved list, in its order",
+      has_saved_lists(before, after),
+    )
     proved require kept_saved_lists
 
-    // This isn't an invariant, since a day from an earlier release may have names that look alike.
-    new_names_are_clear = seats.all_changes(before.seats, (key, _, _) => {
-      naming.first_unclear(before.nicknames(key.0), after.nicknames(key.0)) is none
-    })
-      and days.all_changes(before.days, (day_id, old_day, new_day) => {
-        reader = private_rows.read_as(day_id)
-        (was, now) = (old_day else return true, new_day else return true)
-        was.read(reader) is some(saved)
-          and now.read(reader) is some(revised)
-          and naming.flaw_in_edit(saved.recipe, saved.deleted, revised.recipe) is none
-      })
-
-    tx.guard_rule("a new name can be read, and told from the others", new_names_are_clear)
+    tx.guard_rule(
+      "a new name can be read, and told from the others",
+      new_names_are_clear(before, after),
+    )
 
     // The checks on every save would refuse such a change. This proves that no mutation makes one.
     if not tx.skips_proof {
@@ -258,157 +203,28 @@ pub State is saved_state.Stored {
     }
   }
 
-  // Each reference is tested from both ends, since a change to either can break it.
+  // These run after every change too, and on all the rows that a new release starts with.
   fn invariants(before: State, after: State, edit checks: saved_state.Checks) {
-    State { days, seats, claims, places, attempts, .. } = after
-
-    owners_are_seated = claims.all_changes(
-      before.claims,
-      (key, _, _) => after.owners_are_seated(key.0),
-    ) and seats.all_changes(before.seats, (key, _, _) => after.owners_are_seated(key.0))
-    checks.guard_rule("a list belongs to someone who is in the day", owners_are_seated)
-
-    recipes_are_playable = days.all_changes(before.days, (day_id, _, new_day) => {
-      stored = new_day else return true
-      stored.read(private_rows.read_as(day_id)) is some(day) and flaws.find(day.recipe) is none
-    })
-
-    checks.guard_rule("a day's chores can be done in some order", recipes_are_playable)
-
-    ids_are_unique = days.all_changes(before.days, (day_id, _, new_day) => {
-      stored = new_day else return true
-      stored.read(private_rows.read_as(day_id)) is some(day) and day.has_unique_ids()
-    })
-
-    checks.guard_rule("each chore and kind of equipment has its own id", ids_are_unique)
-
-    chores_exist = claims.all_changes(before.claims, (key, _, _) => {
-      after.claimed_chores_exist(private_rows.read_as(key.0))
-    })
-
-    chores_remain = days.all_changes(before.days, (day_id, _, _) => {
-      after.claimed_chores_exist(private_rows.read_as(day_id))
-    })
-
-    checks.guard_rule("a list holds only chores that exist", chores_exist and chores_remain)
-
-    family_fits = seats.all_changes(before.seats, (key, _, _) => seats.count_under(key.0) <= 12)
-    checks.guard_rule("a day has at most 12 people", family_fits)
-
-    names_differ = seats.all_changes(before.seats, (key, _, _) => {
-      naming.first_repeated(after.nicknames(key.0)) is none
-    })
-
-    checks.guard_rule("no two people in a day go by the same name", names_differ)
-
-    is_organized = seats.all_changes(before.seats, (key, _, _) => after.is_organized(key.0))
-      and days.all_changes(before.days, (day_id, _, _) => after.is_organized(day_id))
-    checks.guard_rule("a day has one organizer", is_organized)
-
-    has_no_strays = seats.all_changes(before.seats, (key, _, _) => after.has_no_strays(key.0))
-      and attempts.all_changes(before.attempts, (key, _, _) => after.has_no_strays(key.0))
-      and days.all_changes(before.days, (day_id, _, _) => after.has_no_strays(day_id))
-    checks.guard_rule("people and attempts belong to a day that exists", has_no_strays)
-
-    places_are_seated = places.all_changes(
-      before.places,
-      (key, _, _) => after.places_are_seated(key.0),
-    ) and seats.all_changes(before.seats, (key, _, _) => after.places_are_seated(key.0))
-    checks.guard_rule("an old place is kept for someone who is in the day", places_are_seated)
+    checks.guard_rule(
+      "a list belongs to someone who is in the day",
+      lists_have_owners(before, after),
+    )
+    checks.guard_rule(
+      "a day's chores can be done in some order",
+      recipes_are_playable(before, after),
+    )
+    checks.guard_rule(
+      "each chore and kind of equipment has its own id",
+      ids_are_unique(before, after),
+    )
+    checks.guard_rule("a list holds only chores that exist", chores_exist(before, after))
+    checks.guard_rule("a day has at most 12 people", family_fits(before, after))
+    checks.guard_rule("no two people in a day go by the same name", names_differ(before, after))
+    checks.guard_rule("a day has one organizer", days_are_organized(before, after))
+    checks.guard_rule("people and attempts belong to a day that exists", no_strays(before, after))
+    checks.guard_rule(
+      "an old place is kept for someone who is in the day",
+      places_have_owners(before, after),
+    )
   }
-}
-
-// The proofs about waits and circles take this as given.
-fn Day.has_unique_ids(self) -> Bool {
-  ids = @recipe.chores.map(it => it.id) + @recipe.equipment.map(it => it.id)
-  Set.of(ids).size == ids.size and ids.all(id => id < @next_id)
-}
-
-fn State.is_organizer(self, day_id: Str, user_id: Str) -> Bool {
-  @seats.get((day_id, user_id))?.is_organizer == true
-}
-
-fn State.has_disabled_organizer(self, day_id: Str, accounts: members.Members) -> Bool {
-  claim result == any user_id: Text { @is_disabled_organizer(day_id, user_id, accounts) }
-
-  @seats.all().under(day_id).keys().any(key => @is_disabled_organizer(day_id, key.1, accounts))
-}
-
-pub fn State.is_disabled_organizer(
-  self,
-  day_id: Str,
-  user_id: Str,
-  accounts: members.Members,
-) -> Bool {
-  @is_organizer(day_id, user_id) and accounts.get(user_id)?.disabled == true
-}
-
-fn State.has_lists(self, day_id: Str, plan: Plan) -> Bool {
-  claim result == @are_the_lists(day_id, plan.workers)
-
-  keys = @seats.all().under(day_id).keys()
-  prove every key in keys { @seats.row((day_id, key.1)) is not none }
-  plan.workers.size == @seats.count_under(day_id)
-    and keys.all(key => plan.workers.any(it => it.id == key.1))
-    and plan.workers.all(worker => @has_list(day_id, worker))
-}
-
-fn State.has_list(self, day_id: Str, worker: Worker) -> Bool {
-  claim result == @is_true_worker(day_id, worker)
-
-  seat = @seats.get((day_id, worker.id)) else return false
-  has_every_claim = @claims.all().under(day_id).keys().all(key => {
-    @claims.get(key)?.user_id != worker.id or worker.chores.any(it => it.id == key.1)
-  })
-
-  seat.name == worker.name
-    and seat.color == worker.color
-    and has_every_claim
-    and @is_in_list_order(day_id, worker.id, worker.chores)
-}
-
-fn State.is_in_list_order(self, day_id: Str, user_id: Str, chores: [Chore]) -> Bool {
-  claim result == @follows_list(day_id, user_id, chores.map(it => it.id))
-
-  var position = Int.min_value()
-  for at, chore in chores {
-    invariant @follows_list(day_id, user_id, chores[..at].map(it => it.id))
-    invariant position
-      == if at == 0 { Int.min_value() } else { @position_of(day_id, chores[at - 1].id) }
-
-    claimed = @claims.get((day_id, chore.id)) else return false
-    if claimed.user_id != user_id or claimed.position < position { return false }
-    position = claimed.position
-  }
-
-  true
-}
-
-fn State.nicknames(self, day_id: Str) -> List<Text> {
-  @seats.all().under(day_id).values().map(it => Text(it.name))
-}
-
-fn State.is_organized(self, day_id: Str) -> Bool {
-  not @days.has(day_id) or @seats.all().under(day_id).values().count(it => it.is_organizer) == 1
-}
-
-fn State.has_no_strays(self, day_id: Str) -> Bool {
-  @days.has(day_id) or (@seats.count_under(day_id) == 0 and @attempts.count_under(day_id) == 0)
-}
-
-fn State.owners_are_seated(self, day_id: Str) -> Bool {
-  @claims.all().under(day_id).values().all(it => @seats.has((day_id, it.user_id)))
-}
-
-fn State.places_are_seated(self, day_id: Str) -> Bool {
-  @places.all().under(day_id).values().all(places => {
-    places.by_user.all((user_id, _) => @seats.has((day_id, user_id)))
-  })
-}
-
-// Tests the day that `reader` is for.
-fn State.claimed_chores_exist(self, reader: private_rows.Reader) -> Bool {
-  keys = @claims.all().under(reader.owner).keys()
-  stored = @days.get(reader.owner) else return keys.is_empty()
-  stored.read(reader) is some(day) and keys.all(key => day.recipe.chores.any(it => it.id == key.1))
 }
