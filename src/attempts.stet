@@ -5,6 +5,7 @@ import server/backend { Now, User }
 import server/private_rows { Private }
 import /share/plan { Circle, Job, Link, Plan, Wait, Worker }
 import /share/recipe { Chore, Recipe }
+import /share/score { is_unbeatable }
 import ./access
 import ./access { Viewer }
 import ./game/circles
@@ -163,7 +164,8 @@ export query report(user: User, db: State, day_id: Text, number: Int) -> Report 
   stretches = waits.find(attempt.plan, attempt.jobs)
   Report {
     to_beat: best_of(earlier)?.finish,
-    is_unbeatable: score.counts and score.finish == floor.minutes(day.recipe, head_count),
+    is_unbeatable: score.counts
+      and is_unbeatable(score.finish, floor.minutes(day.recipe, head_count)),
     me: attempt.plan.workers.find_where(it => it.id == user.id),
     starts: day.details.starts,
     plan: attempt.plan,

@@ -2,6 +2,7 @@
 import icons { Icon }
 import locale
 import router
+import ../../share/score { is_unbeatable }
 import ../../src/attempts { Scoreboard }
 import ../../src/lists { Board }
 import ./words
@@ -36,13 +37,9 @@ action play_lists(day_id: Text) {
   router.push("/days/{day_id}/attempts/{number}?watch=true")
 }
 
-fn is_unbeatable(scoreboard: Scoreboard) -> Bool {
-  scoreboard.best?.finish is some(best) and best <= scoreboard.floor
-}
-
 fn headline(scoreboard: Scoreboard) -> Text {
   match scoreboard.best?.finish {
-    some(best) if is_unbeatable(scoreboard) => words.unbeatable(best)
+    some(best) if is_unbeatable(best, scoreboard.floor) => words.unbeatable(best)
     some(best) => "The time to beat is {words.length(best)}"
     none => "No time on the board yet"
   }
@@ -56,7 +53,8 @@ fn next_step(board: Board, scoreboard: Scoreboard) -> Text {
 
   thinking = board.lists.filter(it => not it.is_ready and not it.chores.is_empty())
   match scoreboard.current {
-    some(number) if is_unbeatable(scoreboard) => "These lists were attempt {number}."
+    some(number) if is_unbeatable(scoreboard.best?.finish, scoreboard.floor) =>
+      "These lists were attempt {number}."
     some(number) =>
       "These lists were attempt {number}. Reorder yours or trade a chore, and play again."
     none if thinking.is_empty() => "Every list is ready. Everyone to the courtyard!"

@@ -22,14 +22,22 @@ pub fn finish(plan: Plan, jobs: [Job]) -> Int? {
 }
 
 // The parts of a recipe that can affect the finishing time. Names and unused equipment can't.
-pub type Puzzle { counts: List<(Int, Int)>, chores: List<(Int, Int, Int, List<Int>, List<Int>)> }
+pub type Puzzle { supplies: List<Supply>, tasks: List<Task> }
+
+// A kind of equipment and a chore, without their names.
+data Supply { id: Int, count: Int }
+data Task { id: Int, minutes: Int, hands_on: Int, needs: List<Int>, after: List<Int> }
 
 pub fn Puzzle.new(recipe: Recipe) -> Puzzle {
   needed = recipe.equipment.filter(kind => recipe.chores.any(it => it.needs.has(kind.id)))
   Puzzle {
-    counts: needed.map(it => (it.id, Int(it.count))),
-    chores: recipe.chores.map(
-      it => (it.id, Int(it.minutes), it.work(), copy it.needs, copy it.after)
-    ),
+    supplies: needed.map(kind => Supply { id: kind.id, count: kind.count }),
+    tasks: recipe.chores.map(chore => Task {
+      id: chore.id,
+      minutes: chore.minutes,
+      hands_on: chore.work(),
+      needs: chore.needs,
+      after: chore.after,
+    }),
   }
 }
