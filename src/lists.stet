@@ -113,6 +113,8 @@ export mutation restore(user: User, edit db: State, day_id: Text, number: Int) -
     else fail calls.invalid("You had no list in that attempt.")
 
   for chore in day.recipe.chores {
+    invariant changes_only_list_of(user.id, old db, db)
+
     if viewer.owner_of(db, chore.id) == user.id { db.claims.remove((day_id, chore.id)) }
   }
 
@@ -125,6 +127,8 @@ export mutation restore(user: User, edit db: State, day_id: Text, number: Int) -
 
 fn save_own_list(edit db: State, viewer: Viewer, chore_ids: [Int]) {
   for position, chore_id in chore_ids {
+    invariant changes_only_list_of(viewer.user_id, old db, db)
+
     viewer.check_may_claim(db, chore_id)
     db.claims.put((viewer.day_id, chore_id), Claim { user_id: viewer.user_id, position })
   }
@@ -135,4 +139,13 @@ pub fn take_off_deleted(edit db: State, viewer: Viewer, chore_id: Int) {
   owner_id = viewer.owner_of(db, chore_id) else return
   places.make(edit db, viewer, owner_id, chore_id)
   db.claims.remove((viewer.day_id, chore_id))
+}
+
+// No claim that has changed was someone else's, or is now.
+spec fn changes_only_list_of(user_id: Str, before: State, after: State) -> Bool {
+  every key: (Text, Int) {
+    (was, now) = (before.claims.row(key), after.claims.row(key))
+    was == now
+      or ((was is none or was?.user_id == user_id) and (now is none or now?.user_id == user_id))
+  }
 }
