@@ -1,65 +1,128 @@
 # Everyone to the Courtyard
 
-A cooperative scheduling game about a family's tomato canning day. An organizer lists the chores, or starts from a classic passata day, and sends the family a link. Each relative claims chores and drags their own list into order. A chore with hands-on minutes cooks by itself once they're up, while its person gets on with the next. The app plays the lists together, draws who worked and who stood waiting for the mill, and shows the chain of waits that set the finishing time. The family then revises to beat its best attempt, and can print everyone's day by the clock. To try the day without a chore, the organizer can delete it and then bring it back.
+This is a cooperative scheduling game about a family's tomato canning day, for a family to play together in their browsers. An organizer lists the day's chores, with the minutes, equipment and earlier chores that each one needs. Each relative claims some chores and puts their own list in order. The app then plays the lists together, and draws who worked and who stood waiting for the mill. It shows the chain of waits that set the finishing time, and the family revises its lists to beat its best attempt.
 
-    stet run --watch    # serves it at http://127.0.0.1:8081, and prints the mail that it would send
-    stet test           # runs the tests, and with --scripts also tries the built server
-    stet prove          # proves the claims
+## Playing a day
 
-It needs no settings, but those commands need Node 22.15 or later. Create an account with the code that's printed, and press "Organize a day". To play a second relative, open the day's link in a private window.
+You need Stet, and Node 22.15 or later. There's nothing to set up. Start the server from this folder:
 
-[NOTES.md](NOTES.md) has the rules, and what was decided where the brief is silent.
+    stet run --watch
 
-## What's proved
+1. Open http://127.0.0.1:8081 and press “Create an account”. Enter any email address, a name and a password, and press “Join”.
+2. The server prints the mail that it would have sent. Enter the code from it, and press “Join” again.
+3. Press “Organize a day”, and give the day a title. Leave it starting at 8:00 with “A classic passata day”, and press “Start the day”.
+4. Under “Up for grabs”, press “Claim” on the top chore until all 21 are on your list.
+5. Press “Play the lists”. The attempt's page says **“All done at 4:00 PM”**, which is 8 hours from start to finish.
 
-These proofs are about the server's calls that return, and trust Stet's store. That the times, circles, waits and best attempt reach your screen as they were worked out is only tested. So is that a request which the rules allow is accepted.
+You spent 30 minutes of that waiting for pots. A chore that has hands-on minutes cooks by itself once they're up, so you could have got on with something else:
 
-About playing any lists (src/game/schedule.stet):
+6. Press “Revise your list”. Drag “Write the labels” to just above “Jar the Romas”, and “Set the long table” to just above “Cook lunch”.
+7. Press “Play the lists” again. It now says **“All done at 3:30 PM”** and “7 h 30 min can't be beaten. Bravi!”.
+
+Only more hands can do better. The Family screen has a link to send to your relatives, and you can play a second relative by opening it in a private window. On the Chores screen, the organizer can change the chores and equipment, or delete a chore to try the day without it and then bring it back. An attempt's page can print everyone's day by the clock.
+
+[NOTES.md](NOTES.md) has the game's rules, and “Details and limits” below has a few more.
+
+## What's proved, and what isn't
+
+Each statement here is backed in one of three ways:
+
+- **Proved** means that `stet prove` shows it for every input. The proofs are about the server's calls that return, and they trust Stet's store.
+- **Checked** means that the server tests it on every save, and saves nothing if it's false.
+- **Tested** means that `stet test` tries it on chosen or generated cases.
+
+In short, the rules of play and the main rules about who may change what are proved. Nothing about the page is. It's only tested that the times, circles, waits and best attempt reach your screen as they were worked out, and that a request which the rules allow is accepted.
+
+### Playing the lists
+
+These are proved, in src/game/schedule.stet:
 
 - Nobody has their hands on two chores at once, and no piece of equipment does two jobs at once.
-- Everyone works down their own list in order. A chore that's started takes all its minutes and keeps its equipment for all of them, even while it cooks by itself. It starts only when all its earlier chores' minutes are up.
-- Nobody stands idle: each chore starts in the first minute that its person's hands, its earlier chores and its equipment allow.
+- Everyone works down their own list in order. A chore starts only when all its earlier chores' minutes are up.
+- A chore that's started takes all its minutes and keeps its equipment for all of them, even while it cooks by itself.
+- Nobody stands idle. Each chore starts in the first minute that its person's hands, its earlier chores and its equipment allow.
 - Playing always ends. It leaves someone with chores undone only if their next one needs a chore that was never started, or equipment that the day doesn't have.
 
-About circles, waits and the chain (src/game/circles.stet and waits.stet). These take as given that no chore is listed twice, and that the day has everything its chores need. Both are checked on every save.
+Who gets a contested pot is only tested, against a model that ticks minute by minute. The generated days go up to the app's limits, with any equipment, any chores cooking and ids in any order.
+
+### Circles, waits and the chain
+
+These are proved, in src/game/circles.stet and waits.stet. They take as given that no chore is listed twice and that the day has everything its chores need, both of which are checked.
 
 - Everyone who is in a circle is named, and every step of a reported circle is true.
 - Lists that get stuck always show a circle, and lists that finish never do.
-- The waits fill all the time from when someone's hands come free to the next chore that they get to start. Each blames the earlier chore that ended last, or else equipment that was all in use and the job that freed it first. Which kind is blamed when several are all in use is only tested.
+- The waits fill all the time from when someone's hands come free to the next chore that they get to start. Each blames the earlier chore that ended last, or else equipment that was all in use and the job that freed it first.
 - The chain runs from the first minute to the last with no gap, and gives a true reason for each link. A link that only came next on someone's list starts when their hands come free. Any other, after the first, starts when the link before it is done, and that's one of its earlier chores or used the equipment that's named.
 
-About every change that's saved (src/state.stet):
+It's only tested which kind of equipment is blamed when several are all in use, and that a wait blames someone's own chore only while it cooks.
+
+### Attempts and scores
+
+These are proved, in src/state.stet, src/attempts.stet and src/game/scoring.stet:
+
+- A new attempt has just the people who are in the day, by their names, each with their whole saved list in its order.
+- A saved attempt never changes, and goes only when its day does.
+- An attempt that has any chores has a finishing time just when every list got done, and that's when the last job ends.
+- The best attempt is the earliest of the quickest that count.
+
+It's only checked that an attempt is a relative's true playing of every chore once, with the right minutes and equipment.
+
+It's only tested which attempts count, when playing adds one, that verdicts don't change, and that the people in a day can match its time to beat. So is “No lists can go below”, which is compared with the best of all possible lists for days of up to six chores and four people.
+
+### Who may change what
+
+These are proved of every change that's saved, in src/state.stet:
 
 - Only you can add to your list or reorder it, and you can't claim a chore that's on another. Only you or the organizer can take one off yours, unless the whole day is deleted.
-- A new attempt has just the people who are in the day, by their names, each with their whole saved list in its order. That it has each chore just once, with the right minutes and equipment, is only checked on every save.
-- Only the organizer changes a day's details, chores or equipment, brings a chore back, or removes someone else from a day that goes on. Nobody is put in a day by someone else, or becomes the organizer of one that already exists.
-- Only its organizer deletes a day, unless their account is disabled and an admin does it. That an admin's deletion takes all of that account's days, and works on a full server, is only tested.
-- Nobody starts a day while they organize ten or more. That they can while they have fewer is only tested.
-- A day keeps its one organizer, and its people have different names and different colors, of which there are 12. That's true of a new server, and every change keeps it true. That names which look alike count as the same is only tested.
-- A saved attempt never changes, and goes only when its day does.
+- Only the organizer changes a day's details, chores or equipment, brings a chore back, or removes someone else from a day that goes on.
+- Nobody is put in a day by someone else, or becomes the organizer of one that already exists.
+- Only its organizer deletes a day, unless their account is disabled and an admin does it.
+- Nobody starts a day while they organize ten or more.
+- A day keeps its one organizer, and its people have different names and different colors, of which there are 12. That's true of a new server, and every change keeps it true.
 
-About the chores (src/chores.stet, src/game/flaws.stet and deletion.stet) and the score (src/game/scoring.stet and src/attempts.stet):
+These are only checked. All but the first are also checked on the rows that a new release starts with.
 
-- Chores that pass the check on an organizer's edits number at most 60, with at most 12 kinds of equipment, and need only what exists. As long as their ids differ, none has to come after itself. That sound chores do pass is only tested.
-- A chore's form is refused for its hands-on minutes just when they're more than its minutes. Otherwise the chore that's made of it has the figures that were entered. That saving it keeps them is only tested.
-- The chore that's made of a form comes after each of the day's chores that the form names, and no other of them. That saving it keeps those links, and that an open form holds on to them while chores are deleted and brought back, are only tested.
-- Deleting a chore and bringing it back, with no edit between, leaves the chores and equipment exactly as they were. The proof covers taking it out and putting it in, for chores that pass the check above and are kept in the order they were added. The rest is only tested: that order, saving the result, the chore's place on someone's list, that the same attempts count, and bringing it back after other edits.
-- An attempt that has any chores has a finishing time just when every list got done, and that's when the last job ends.
-- The best attempt is the earliest of the quickest that count. Which ones count is only tested.
+- Only staff set someone else's account name, and a deleted chore's place is kept only for whoever had it.
+- A list holds only chores that exist. Lists and places belong to people who are in the day.
+- A day from any release has one organizer and at most 12 people, with different names, and leaves no people or attempts behind.
 
-About a day's link (src/access.stet and main.stet):
+It's only tested that someone with fewer than ten days can start one, and that a confirmed removal shuts a relative out. So is that an admin's deletion takes all of an account's days, and works on a full server. Two searches look for a request that breaks a rule, and between them they get every route in src/ that writes to save.
 
-- Only the organizer is given a day's link. Outside src/state.stet, the compiler lets just one function read it, and that one gives it to nobody else. A test also looks for the link in the replies that a relative and an admin get, but can't make the calls that take a record or a list.
+### Who may see what
 
-## What's only checked or tested
+These are proved, in src/access.stet and main.stet:
 
-- **Checked on every save:** an attempt is a relative's true playing of every chore once, with the day's equipment. A new name for a person, a chore or some equipment can be read, and told from the others in its day. A deleted chore's place is kept only for whoever had it. Only staff set someone else's account name.
-- **Checked on every save, and on the rows that a new release starts with:** a list holds only chores that exist and belongs to someone in the day, as does a deleted chore's place. A day's chores pass the check above, and have their own ids. A day has one organizer and at most 12 people, with different names, and leaves no people or attempts behind.
-- **Tested on generated days,** up to the app's limits, with any equipment, any chores cooking and ids in any order: who gets a contested pot, against a model that ticks minute by minute, that a wait blames someone's own chore only while it cooks, and the time that no lists can go below. For days of up to six chores and four people, that's compared with the best of all possible lists.
-- **Names** are tested with every character that Unicode gives no shape, every emoji and every direction mark. Which other characters are blank, or can reorder a name, was only tried in Chromium, with a few fonts.
-- **Tested through the server:** that a report passes on its attempt's circles, waits and chain, when playing adds an attempt, and that valid requests are accepted. Generated joins, departures and changes test that the people in a day can match its time to beat, that verdicts don't change, and that a confirmed removal shuts a relative out. Generated claims, moves, deletions and returns test each chore's place on its list, against a plain model, and that deletions and claims never reorder a list. Scenes test when bringing a chore back is refused, and what it keeps of other edits. Scenes also start on data that earlier releases saved, which is in src/earlier_releases/. Two searches for a request that breaks a rule get every route in src/ that writes to save, between them.
-- **Who can see a day.** Its details, chores and attempts are private rows, and it's proved that only someone in the day gets the `Viewer` that opens them. Who is in it, and who has or had claimed which chore, aren't private rows. What a link shows, that joining takes one, and that no reply tells an outsider anything are only tested. It's proved that only admins get an account's count of days and attempts from the function that works it out, and tested that the figures are right.
-- **The page.** Nothing about it is proved. Its tests read back the lists, figures and timeline, with several people at once, screens that are behind and lost replies, and draw each of a day's screens on a phone with the widest names. Generated deletions and returns test what an open form saves, and which dialog shows. The “…” that ends a long label on the timeline was only checked in pictures, in Chromium.
+- A day's details, chores and attempts are private rows, and only someone in the day gets the `Viewer` that opens them.
+- Only the organizer is given a day's link. Outside the module `state`, the compiler lets just one function read it, and that one gives it to nobody else.
+- Only admins get an account's count of days and attempts from the function that works it out.
+
+Who is in a day, and who has or had claimed which chore, aren't private rows. It's only tested that no reply tells an outsider anything, what a link shows, that joining takes one, and that the admins' figures are right. A test also looks for the link in the replies that a relative and an admin get, but can't make the calls that take a record or a list.
+
+### Writing the chores
+
+These are proved, in src/chores.stet, src/game/flaws.stet and deletion.stet:
+
+- Chores that pass the check on an organizer's edits number at most 60, with at most 12 kinds of equipment, and need only what exists. As long as their ids differ, none has to come after itself.
+- A chore's form is refused for its hands-on minutes just when they're more than its minutes. Otherwise the chore that's made of it has the figures that were entered.
+- That chore comes after each of the day's chores that the form names, and no other of them.
+- Taking a chore out and putting it back in, with no edit between, leaves the chores and equipment exactly as they were. That's for chores that pass the check above and are kept in the order they were added.
+
+It's checked that a day's chores pass that check and have their own ids, both on every save and when a new release starts.
+
+These are only tested:
+
+- Sound chores pass the check, and are kept in the order they were added.
+- Saving a form keeps its figures and its earlier chores, and an open form holds on to those while chores are deleted and brought back.
+- A chore that's brought back is saved, the same attempts count, and other edits are kept. Bringing it back is refused when it should be.
+- A deleted chore keeps its place on a list as a plain model says it should, and deletions and claims never reorder a list.
+
+### Names, the page and older data
+
+It's checked that a new name for a person, a chore or some equipment can be read, and told from the others in its day. That names which look alike count as the same is only tested, with every character that Unicode gives no shape, every emoji and every direction mark. Which other characters are blank, or can reorder a name, was only tried in Chromium, with a few fonts.
+
+The page is only tested. Its tests read back the lists, figures and timeline, with several people at once, screens that are behind and lost replies. They follow the example above, and draw each of a day's screens on a phone with the widest names. Generated deletions and returns test what an open form saves, and which dialog shows. The “…” that ends a long label on the timeline was only looked at in pictures, in Chromium.
+
+Tests also start the server on data that three earlier releases saved.
 
 ## Details and limits
 
@@ -83,8 +146,17 @@ Names that an earlier release saved stay until someone changes them, even if the
 
 ## Finding your way
 
-- share/ has the game's types, and src/game/ has its logic, as pure functions. Their longer proofs are in src/game/proofs/.
-- src/state.stet has what's saved and its rules, and src/access.stet says who may see and do what. days, family, chores, lists and attempts export what the screens in site/src/ call.
+These commands check a change:
+
+    stet test     # runs the tests, and with --scripts also tries the built server
+    stet prove    # proves the claims
+
+This is where things are:
+
+- share/ has what the server and the page both use, and src/game/ has the game's logic, as pure functions. Their longer proofs are in src/game/proofs/. src/game/naming.stet decides whether a name may be used.
+- src/state.stet has what's saved, and lists its rules. src/state/ has what each rule tests, the spec functions that the proofs use, and the upgrades of earlier releases' rows.
+- src/access.stet says who may see and do what. days, family, chores, lists and attempts export what the screens in site/src/ call, and src/places.stet keeps a deleted chore's place on a list.
+- Each .tests file in src/ is named for a module or a subject. The helpers that they share are in src/helpers/, apart from `play` in main.tests and the starter's for accounts. src/earlier_releases/ has data that earlier releases saved, and test/ has the scripts that try the built server.
 - Accounts are Stet's starter's. Anyone can make one. The site's staff invite and disable accounts, and its admins also give roles and can demote or disable each other. Neither can see a family's day, though admins see how many days and attempts an account has, and can delete a disabled account's days.
 
 The page uses Stet's look, sortable list, data table, MultiSelect, dialogs, tabs, toasts, tooltips, avatars and icons. It leaves out extra/zoomable, which would enlarge the timeline's text and pan the names out of view, where only time should stretch. Removing a relative asks with the dialog widget's AlertDialog, since its `confirm` closes if that relative leaves meanwhile. A day's four sections are links and not the tabs widget, so that each has an address.

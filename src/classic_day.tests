@@ -1,6 +1,7 @@
 // The classic passata day that a new day can start from.
-import test_tabs
+import test_tabs { BrowserTab, css, open_tab }
 import server/scenarios
+import ./account { join_by_form }
 import ./attempts
 import ./chores
 import ./days
@@ -40,5 +41,37 @@ test "five of the classic chores cook, and a copy keeps its source's hands-on mi
       "Seal the Marzanos: 10",
       "Cook lunch: 15",
     ]
+  })
+}
+
+// Moves a chore up its list by the keyboard, which does what dragging it would.
+fn move_above(tab: BrowserTab, name: Str, other: Str) {
+  list = tab.texts(css(".mine .chore strong"))
+  tab.press_in("Move {name}", "space")
+  for _ in (list.find(other) else never)..(list.find(name) else never) { tab.press("arrowup") }
+  tab.press("space")
+}
+
+test "the example in README.md goes as it says" {
+  set_time_limit(3m)
+  play(() => {
+    tab = open_tab("/")
+    join_by_form(tab, "nonna")
+    tab.click("Organize a day")
+    tab.type("Title", "Passata")
+    tab.click("Start the day")
+    for _ in 0..21 {
+      tab.click(css(".unclaimed li:first-child > button", text: "Claim"))
+    }
+
+    tab.click("Play the lists")
+    expect tab.texts(css(".banner h2, .banner dd"))[..3] == ["All done at 4:00 PM", "8 h", "30 min"]
+
+    tab.click("Revise your list")
+    move_above(tab, "Write the labels", "Jar the Romas")
+    move_above(tab, "Set the long table", "Cook lunch")
+    tab.click("Play the lists")
+    expect tab.is_visible("All done at 3:30 PM")
+    expect tab.is_visible("7 h 30 min can't be beaten. Bravi!")
   })
 }
